@@ -1,0 +1,27 @@
+# Notes
+
+## Open questions about the spec
+- **May a late step overfill a day?** The spec shifts the remaining steps by exactly the delay, and refuses only *starts*. So a shift may put a day over the limit. That day is drawn in red, and takes no starts. Pushing the steps further would change the pattern's spacing.
+- **When does a late step shift the rest?** As soon as it's late, and not only once it's ticked. The plan assumes that it'll be done today. Otherwise a rep could start people into days that the overdue work is about to fill.
+- **What's a working day?** Monday to Friday in the team's time zone, less the team's holidays and the rep's own time off. Other working weeks aren't supported.
+- **May a lead change a rep's prospects?** No, a lead can only look. So nobody can take over the prospects of a rep who has left.
+
+## Rules that must always hold
+**Who may do what**
+1. A visitor sees only the sign-in form. Someone who has joined sees nothing of the team until a lead gives them a daily limit.
+2. A rep sees the patterns, the team's holidays, and their own prospects, plan and time off. They learn nothing about another rep's.
+3. A lead also sees every rep's plan and prospects. An admin is a lead who also gives out roles. Either can be given a limit, and work as a rep too.
+4. Only a lead changes the patterns, the daily limits, the team's holidays or its time zone.
+5. Nobody changes someone else's prospects or time off, not even a lead.
+
+**The plan**
+
+6. A start is refused if any of its steps would land on a full day, whatever the rep's screen showed. More generally, nothing that a rep does adds work to a day and leaves it over their limit.
+7. The number of starts that's offered is exact: that many are accepted, and one more would overfill the day that's named.
+8. A late step shifts the remaining ones by the same number of working days. So two steps are never closer together than the pattern says.
+9. Steps are ticked in order, and never before they're due. Ticking one makes no room, since work that's done today still counts toward today.
+10. A reply ends the pattern: its remaining steps leave the plan, and can't be ticked.
+11. A prospect keeps the steps that they were started on, whatever happens to the pattern.
+12. No step is planned for a day off. Days off can be added or taken back only for days after today.
+
+## Other rules
