@@ -9,3 +9,12 @@
 .sign-in-again > .row { order: -1 }
 .sign-in-again::backdrop { background: var(--background) }
 fieldset[name=code] { display: contents }
+
+.wide-dialog { width: 42rem }
+
+/* The round icon for a kind of step. */
+.channel { display: inline-grid; flex: none; place-items: center; width: 2rem; height: 2rem; border-radius: 50% }
+.channel-call { background: var(--selected); color: var(--primary-text) }
+.channel-email { background: var(--tint-3); color: var(--ink-3) }
+.channel-message { background: var(--tint-5); color: var(--ink-5) }
+.channel-visit { background: var(--tint-2); color: var(--ink-2) }

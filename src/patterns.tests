@@ -1,6 +1,7 @@
-import test_tabs { open_tab }
+import test_tabs { css, open_tab }
 import server/scenarios
-import ./account { join_by_form }
+import ../share/pattern { calls_on }
+import ./account { join_by_form, joined, signed_in }
 import ./main { play }
 
 test "a new server has no patterns, and a sign-out clears every tab" with scenarios, test_tabs {
@@ -10,5 +11,72 @@ test "a new server has no patterns, and a sign-out clears every tab" with scenar
     expect tab.is_visible("There are no patterns yet.")
     open_tab("/").click("Sign out")
     expect tab.is_visible("Sign in") and not tab.is_visible("Patterns")
+  })
+}
+
+test "a lead adds, edits and deletes a pattern" with scenarios, test_tabs {
+  play(() => {
+    tab = signed_in("admin").open_tab("/")
+    tab.click("New pattern")
+    tab.type("Name", "Cold")
+    tab.click("Save pattern")
+    expect tab.is_visible("3 steps over 10 working days")
+    expect tab.texts(css("article li")) == ["Day 1: Call", "Day 3: Call", "Day 10: Call"]
+
+    // The new step is typed last, and takes its place by its day.
+    tab.click("Edit Cold")
+    tab.click("Remove step 3")
+    tab.click("Add a step")
+    tab.type("Day of step 3", "2")
+    tab.type("Kind of step 3", "Email")
+    tab.click("Save pattern")
+    expect tab.texts(css("article li")) == ["Day 1: Call", "Day 2: Email", "Day 3: Call"]
+
+    tab.click("Delete Cold")
+    tab.click("Delete")
+    expect tab.is_visible("There are no patterns yet.")
+  })
+}
+
+test "a mistake in a pattern is explained" with scenarios, test_tabs {
+  play(() => {
+    tab = signed_in("admin").open_tab("/")
+    tab.click("New pattern")
+    tab.type("Name", "Cold")
+    tab.type("Day of step 3", "61")
+    tab.click("Save pattern")
+    expect tab.is_visible("Choose a working day from 1 to 60.")
+    tab.type("Day of step 3", "60")
+    tab.type("Day of step 1", "2")
+    tab.click("Save pattern")
+    expect tab.has_text(css("dialog"), "begins on day 1")
+  })
+}
+
+test "a rep can't change the patterns" with scenarios, test_tabs {
+  play(() => {
+    (lead, ann) = (signed_in("admin"), joined("ann"))
+    lead.send(Server.patterns.add(calls_on([1, 3])))
+    listed = copy ann.send(Server.patterns.list())[0]
+    expect ann.open_tab("/").count(css("main button")) == 0
+
+    change = Edit.of(listed.pattern, calls_on([1]))
+    expect ann.send(Server.patterns.add(calls_on([1]))) fails e and e.kind is :forbidden
+    expect ann.send(Server.patterns.update(listed.id, change)) fails e and e.kind is :forbidden
+    expect ann.send(Server.patterns.delete(Seen.of(listed))) fails e and e.kind is :forbidden
+  })
+}
+
+test "a lead on an old screen can't overwrite or delete another's edit" with scenarios {
+  play(() => {
+    lead = signed_in("admin")
+    lead.send(Server.patterns.add(calls_on([1, 3])))
+    seen = copy lead.send(Server.patterns.list())[0]
+    _ = lead.send(Server.patterns.update(seen.id, Edit.of(seen.pattern, calls_on([1, 4]))))
+
+    late_edit = Server.patterns.update(seen.id, Edit.of(seen.pattern, calls_on([1, 5])))
+    expect lead.send(late_edit) fails e and e.code == "changed_elsewhere"
+    expect lead.send(Server.patterns.delete(Seen.of(seen))) fails e
+      and e.code == "changed_elsewhere"
   })
 }
