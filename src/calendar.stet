@@ -1,0 +1,71 @@
+// A rep's working days, which are Monday to Friday less their days off.
+//
+// The plan doesn't hold dates. It numbers the working days, so "three working days later" is just
+// `+ 3`. A new day off then moves all that follows it by a day, with no row to rewrite, and it
+// can't make any day fuller or bring two steps closer.
+import time { Date, DayNumber }
+
+// The number of one of a rep's working days. It only has a date in that rep's Calendar.
+pub type Workday = Int
+
+// The number of a day when only Monday to Friday are counted, from the first Monday of 1970.
+type Weekday = Int
+
+const first_monday = 4
+
+// A Saturday or a Sunday gets the number of the Monday after it.
+fn to_weekday(day: Int) -> Weekday {
+  since_monday = day - first_monday
+  since_monday.floor_div(7) * 5 + min(since_monday.floor_mod(7), 5)
+}
+
+fn from_weekday(weekday: Weekday) -> Int {
+  claim to_weekday(result) == weekday
+  claim (result - first_monday).floor_mod(7) < 5
+
+  first_monday + weekday.floor_div(5) * 7 + weekday.floor_mod(5)
+}
+
+pub type Calendar { days_off: List<Weekday> }
+  claim every i in 0..@days_off.size {
+    every j in 0..i { @days_off[j] < @days_off[i] }
+  }
+
+// The dates may be in any order, repeat, or fall on a weekend.
+pub fn Calendar.new(days_off: [Date]) -> Calendar {
+  var calendar = Calendar { days_off: [] }
+  for date in days_off {
+    if date.weekday() <= 5 { calendar.add_day_off(to_weekday(date.day_number())) }
+  }
+
+  calendar
+}
+
+fn Calendar.add_day_off(edit self, weekday: Weekday) {
+  if @days_off.has(weekday) { return }
+  position = @days_off.find_where(other => other > weekday) else @days_off.size
+  @days_off.insert(position, weekday)
+}
+
+// A day off gets the number of the next working day.
+pub fn Calendar.workday(self, date: Date) -> Workday { @number_of(to_weekday(date.day_number())) }
+
+pub fn Calendar.date(self, workday: Workday) -> Date {
+  Date.from_day_number(DayNumber(from_weekday(@weekday_of(workday))))
+}
+
+fn Calendar.number_of(self, weekday: Weekday) -> Workday {
+  weekday - @days_off.count(day_off => day_off < weekday)
+}
+
+fn Calendar.weekday_of(self, workday: Workday) -> Weekday {
+  claim not @days_off.has(result)
+  claim @number_of(result) == workday
+
+  var weekday = workday
+  for day_off in @days_off {
+    if day_off <= weekday { weekday += 1 }
+  }
+
+  weekday
+}
