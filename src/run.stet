@@ -1,0 +1,113 @@
+// One prospect's way through a pattern. A run saves only what has happened. The day of each step
+// that's left is worked out from that, so a late step shifts the rest with no job to run overnight.
+import time { Date }
+import ../share/outcome { Outcome }
+import ../share/pattern { PatternName, Steps }
+import ./calendar { Workday }
+
+// When something happened. On a day off, `workday` is the next working day, which it counts toward.
+pub data Day { workday: Workday, date: Date }
+
+pub data Reply { outcome: Outcome, date: Date }
+
+// `steps` is a copy of the pattern's, and `ticks` says when each of the first few was done.
+pub data Run {
+  pattern_name: PatternName,
+  steps: Steps,
+  start: Day,
+  ticks: List<Day> = [],
+  reply: Reply? = none,
+} where ticks.size <= steps.size
+
+// The position of the step to do next, or none if the run is over.
+pub fn Run.next_step(self) -> Size? {
+  if @reply is none and @ticks.size < @steps.size { @ticks.size } else { none }
+}
+
+// The day on which a step is due, or was. That's counted from the last one that was done before it.
+pub fn Run.due(self, step: Size) -> Workday {
+  require step < @steps.size
+
+  done = min(step, @ticks.size)
+  if done == 0 { return @start.workday + @steps[step].day - 1 }
+  @ticks[done - 1].workday + @steps[step].day - @steps[done - 1].day
+}
+
+// How many working days the next step is overdue.
+pub fn Run.days_late(self, today: Workday) -> Int {
+  if @next_step() is some(next) { max(0, today - @due(next)) } else { 0 }
+}
+
+// The day that a step counts toward. One that's overdue is expected today, and shifts the rest.
+pub fn Run.planned(self, step: Size, today: Workday) -> Workday {
+  require step < @steps.size
+
+  if step < @ticks.size { @ticks[step].workday } else { @due(step) + @days_late(today) }
+}
+
+// The day of each step that has been done or is still to do.
+pub fn Run.planned_days(self, today: Workday) -> List<Workday> {
+  // A reply takes just the remaining steps out of the plan.
+  claim result.size == if @reply is none { @steps.size } else { @ticks.size }
+  claim every step in 0..result.size { result[step] == @planned(step, today) }
+
+  count = if @reply is none { @steps.size } else { @ticks.size }
+  List.filled_by(count, step => @planned(step, today))
+}
+
+pub type TickRefusal = already_done | replied | out_of_order | not_due
+
+// The caller names the step, so that a second press on an old screen can't tick the one after it.
+pub fn Run.tick(edit self, step: Size, today: Day) {
+  spec was = old self
+  claim succeeds
+    == (was.reply is none
+      and step == was.ticks.size
+      and step < was.steps.size
+      and was.due(step) <= today.workday)
+  claim if fails { identical(self, was) } else { @ticks == was.ticks + [today] }
+  claim identical(self, Run { ..was, ticks: @ticks })
+
+  // A late step shifts the remaining ones by the same number of working days.
+  claim if succeeds {
+    every later in step + 1..@steps.size {
+      @due(later) - was.due(later) == today.workday - was.due(step)
+    }
+  }
+
+  // The plan had allowed for that, so a tick neither makes room nor adds to any day.
+  claim every i in 0..@steps.size { @planned(i, today.workday) == was.planned(i, today.workday) }
+
+  if step < @ticks.size { fail TickRefusal.already_done }
+  if @reply is not none { fail TickRefusal.replied }
+  if @next_step() != step { fail TickRefusal.out_of_order }
+  if today.workday < @due(step) { fail TickRefusal.not_due }
+  @ticks.push(today)
+}
+
+// Only the latest tick can be undone, and only on its own day, when that leaves the plan as it is.
+pub fn Run.can_untick(self, step: Size, today: Workday) -> Bool {
+  step + 1 == @ticks.size and @ticks[step].workday == today
+}
+
+// On the day of the start, the steps fall on the pattern's own days.
+pub proof fn starts_on_the_pattern(run: Run, step: Size) {
+  require run.ticks.is_empty() and step < run.steps.size
+  claim run.planned(step, run.start.workday) == run.start.workday + run.steps[step].day - 1
+}
+
+// However late a rep is, no work is left in the past, where the plan wouldn't count it.
+pub proof fn nothing_is_left_behind(run: Run, step: Size, today: Workday) {
+  require run.reply is none and run.ticks.size <= step < run.steps.size
+  claim run.planned(step, today) >= today
+}
+
+// Nor is a prospect pestered to catch up. A step is never nearer to the one before it than the
+// pattern says, and the steps that are left keep exactly the pattern's gaps.
+pub proof fn steps_keep_their_distance(run: Run, step: Size, today: Workday) {
+  require max(1, run.ticks.size) <= step < run.steps.size
+
+  spec gap = run.planned(step, today) - run.planned(step - 1, today)
+  spec wanted = run.steps[step].day - run.steps[step - 1].day
+  claim if step == run.ticks.size { gap >= wanted } else { gap == wanted }
+}
