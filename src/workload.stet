@@ -1,0 +1,53 @@
+// How full each of a rep's days is, and how much more fits.
+import ./calendar { Workday }
+import ./run { Run }
+
+// A limit of 0 pauses a rep's starts. Nobody makes 500 calls a day, so more is likely a slip.
+pub type DailyLimit = Int where 0 <= it <= 500, "Choose a limit from 0 to 500."
+
+// `booked` has the day of each step, so a day is there as often as it has steps.
+pub type Workload { pub readonly limit: DailyLimit, booked: List<Workday> }
+
+pub fn Workload.new(limit: DailyLimit, runs: [Run], today: Workday) -> Workload {
+  claim result.limit == limit
+  claim every day: Workday {
+    result.load(day) == runs.sum(run => run.planned_days(today).count(it => it == day))
+  }
+
+  Workload { limit, booked: runs.flat_map(run => run.planned_days(today)) }
+}
+
+pub fn Workload.load(self, day: Workday) -> Size { @booked.count(it => it == day) }
+
+// Whether a day would be over the limit with `count` more prospects, each with a step on `days`.
+spec fn Workload.overfills(self, day: Workday, days: [Workday], count: Int) -> Bool {
+  @booked.count(it => it == day) + count * days.count(it => it == day) > @limit
+}
+
+// How many more prospects fit, and the day that one more would overfill.
+pub data Room { count: Int, limiting_day: Workday }
+
+// `days` has the day of each step that one more prospect would add. Of days that are equally tight,
+// this names the first after today, since a rep can already see how full today is.
+pub fn Workload.room(self, days: [Workday], today: Workday) -> Room {
+  require not days.is_empty()
+  claim result.count >= 0
+
+  // Starting up to that many buries nobody.
+  claim every count in 1..=result.count {
+    every day in days { not @overfills(day, days, count) }
+  }
+
+  // And the rep isn't held back for nothing.
+  claim days.has(result.limiting_day) and @overfills(result.limiting_day, days, result.count + 1)
+
+  limiting_day = days.min_by(day => (@room_on(day, days), day == today)) else never
+  Room { count: @room_on(limiting_day, days), limiting_day }
+}
+
+// How many more prospects would fit if only this one of their days mattered.
+pub fn Workload.room_on(self, day: Workday, days: [Workday]) -> Int {
+  require days.has(day)
+
+  max(0, @limit - @load(day)) / days.count(it => it == day)
+}
