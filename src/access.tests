@@ -4,6 +4,7 @@ import server/two_worlds
 import ./account { joined, signed_in }
 import ./main { play }
 import ./people { invited }
+import ./team { new_rep }
 
 // This finds each export by itself, and fails if one lets a rep see or change what's another's, or
 // use what's only for leads.
@@ -40,15 +41,19 @@ const only_for_admins = """
 // This is called for each of two users, on one server. If the test can't make an export work, it
 // prints a line to add here, and a release waits for that.
 fn set_up_users(name: Str) -> Customer {
-  (user, signed_out, admin) = (joined(name), joined("old-{name}"), signed_in("admin"))
+  (user, signed_out, admin) = (new_rep(name, 3), joined("old-{name}"), signed_in("admin"))
   expect signed_out.post("/_calls/sign_out", "").status() == 204
   ((clerk, _), (leaver, leaver_id)) =
     (invited("clerk-{name}", :lead), invited("left-{name}", :lead))
   Customer {
     people: [user],
     staff: [copy admin, copy clerk],  // They may see every user's data.
-    staff_only: ["/_calls/people/*", "/_calls/patterns/* except /_calls/patterns/list"],
-    refused: [(signed_out, "/_calls/account/my_name"), (clerk, only_for_admins)],
+    staff_only: [
+      "/_calls/people/*",
+      "/_calls/team/*",
+      "/_calls/patterns/* except /_calls/patterns/list",
+    ],
+    refused: [(signed_out, "/_calls/account/me"), (clerk, only_for_admins)],
     leavers: [(leaver, admin.new_call(Server.people.set_disabled(leaver_id, true)))],
   }
 }

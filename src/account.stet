@@ -2,18 +2,33 @@
 import calls
 import server/backend { Password, Session, User }
 import ../share/joining { anyone_may_join }
+import ./access
 import ./account_mail
 import ./roles { Role }
 import ./state { database, State }
+import ./workload { DailyLimit }
 
 pub type UserName = state.UserName
 
-pub fn name_of(db: State, user_id: Str) -> Text { db.names.get(user_id) else "" }
+pub data Me {
+  id: Text,
+  name: Text,
+  limit: DailyLimit?,
+  is_on_team: Bool,
+  is_lead: Bool,
+  is_admin: Bool,
+}
 
-export query my_name(user: User, db: State) -> Text { name_of(db, user.id) }
-
-export query is_lead(user: User) -> Bool { user.role >= Role.lead.rank() }
-export query is_admin(user: User) -> Bool { user.role >= Role.admin.rank() }
+export query me(user: User, db: State) -> Me {
+  Me {
+    id: user.id,
+    name: db.name_of(user.id),
+    limit: db.limits.get(user.id),
+    is_on_team: access.is_on_team(db, user),
+    is_lead: access.is_lead(user),
+    is_admin: user.role >= Role.admin.rank(),
+  }
+}
 
 // The page calls this twice: the first call mails a code, and the second brings it. Without that, a
 // stranger could take someone's address, and be given their records by staff who go by it. The

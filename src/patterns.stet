@@ -3,12 +3,14 @@
 import calls { Edit, Seen }
 import server/backend { Staff, Tx, User }
 import ../share/pattern { Pattern }
+import ./access
 import ./state { State }
 
 pub data ListedPattern { key id: Text, pattern: Pattern }
 
 // Gives the oldest first.
-export query list(_user: User, db: State) -> List<ListedPattern> {
+export query list(user: User, db: State) -> List<ListedPattern> {
+  access.check_on_team(db, user)
   db.patterns.all().map(row => ListedPattern { id: row.key(), pattern: row.value() })
 }
 

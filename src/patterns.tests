@@ -1,22 +1,13 @@
-import test_tabs { css, open_tab }
+import test_tabs { css }
 import server/scenarios
 import ../share/pattern { calls_on }
-import ./account { join_by_form, joined, signed_in }
+import ./account { signed_in }
 import ./main { play }
-
-test "a new server has no patterns, and a sign-out clears every tab" with scenarios, test_tabs {
-  play(() => {
-    tab = open_tab("/")
-    join_by_form(tab, "ann")
-    expect tab.is_visible("There are no patterns yet.")
-    open_tab("/").click("Sign out")
-    expect tab.is_visible("Sign in") and not tab.is_visible("Patterns")
-  })
-}
+import ./team { new_rep }
 
 test "a lead adds, edits and deletes a pattern" with scenarios, test_tabs {
   play(() => {
-    tab = signed_in("admin").open_tab("/")
+    tab = signed_in("admin").open_tab("/patterns")
     tab.click("New pattern")
     tab.type("Name", "Cold")
     tab.click("Save pattern")
@@ -40,7 +31,7 @@ test "a lead adds, edits and deletes a pattern" with scenarios, test_tabs {
 
 test "a mistake in a pattern is explained" with scenarios, test_tabs {
   play(() => {
-    tab = signed_in("admin").open_tab("/")
+    tab = signed_in("admin").open_tab("/patterns")
     tab.click("New pattern")
     tab.type("Name", "Cold")
     tab.type("Day of step 3", "61")
@@ -55,10 +46,10 @@ test "a mistake in a pattern is explained" with scenarios, test_tabs {
 
 test "a rep can't change the patterns" with scenarios, test_tabs {
   play(() => {
-    (lead, ann) = (signed_in("admin"), joined("ann"))
+    (lead, ann) = (signed_in("admin"), new_rep("ann", 5))
     lead.send(Server.patterns.add(calls_on([1, 3])))
     listed = copy ann.send(Server.patterns.list())[0]
-    expect ann.open_tab("/").count(css("main button")) == 0
+    expect ann.open_tab("/patterns").count(css("main button")) == 0
 
     change = Edit.of(listed.pattern, calls_on([1]))
     expect ann.send(Server.patterns.add(calls_on([1]))) fails e and e.kind is :forbidden

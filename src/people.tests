@@ -22,8 +22,8 @@ fn id_of(staff: TestClient, name: Str) -> Text {
 test "an admin invites someone as a lead, demotes them, and disables them"
     with scenarios, test_tabs {
   play(() => {
-    (office, since) = (signed_in("admin").open_tab("/account"), checkpoint())
-    office.click("People")
+    (office, since) = (signed_in("admin").open_tab("/team"), checkpoint())
+    office.click("Invitations and roles")
     office.type("Their name", "ann")
     office.type("Their email", "ann@example.com")
     office.type("Their role", "lead")

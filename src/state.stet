@@ -5,6 +5,7 @@ import server/saved_state
 import server/store
 import ../share/pattern { Pattern }
 import ./roles { Role }
+import ./workload { DailyLimit }
 
 // A form shows the message that follows each `where`.
 pub type UserName = Text
@@ -13,10 +14,13 @@ pub type UserName = Text
 pub type State {
   // By user id. Show these to others, and not email addresses.
   pub names: store.Table<Text, UserName> = store.Table(),
-  pub patterns: store.Table<Text, Pattern> = store.Table(),  // by id
+  pub patterns: store.Table<Text, Pattern> = store.Table(),   // by id
+  pub limits: store.Table<Text, DailyLimit> = store.Table(),  // by rep
 }
 
 pub State is store.Tables
+
+pub fn State.name_of(self, user_id: Str) -> Text { @names.get(user_id) else "" }
 
 pub const database = saved_state.Database<State>.new()
 
@@ -39,7 +43,7 @@ pub State is saved_state.Stored {
   // This runs after every change, and nothing is saved if a rule is broken. A `keeps_rule` is also
   // proved for every mutation. state.tests breaks each rule on purpose.
   fn rules(before: State, after: State, edit tx: saved_state.Tx) {
-    State { names, patterns } = after
+    State { names, patterns, limits } = after
     is_lead = tx.role >= Role.lead.rank()
 
     only_own_name = names.all_changes(before.names, (member_id, _, _) => member_id == tx.user_id)
@@ -48,5 +52,9 @@ pub State is saved_state.Stored {
     same_patterns = patterns.all_changes(before.patterns, (_, _, _) => false)
     kept_patterns = tx.keeps_rule("only a lead changes the patterns", is_lead or same_patterns)
     proved require kept_patterns
+
+    same_limits = limits.all_changes(before.limits, (_, _, _) => false)
+    kept_limits = tx.keeps_rule("only a lead changes a daily limit", is_lead or same_limits)
+    proved require kept_limits
   }
 }

@@ -23,3 +23,8 @@ test "only a lead changes the patterns" {
   expect broken_by("ann", db => db.patterns.put("1", calls_on([1])))
     == "only a lead changes the patterns"
 }
+
+test "only a lead changes a daily limit" {
+  expect broken_by("lee", :lead, db => db.limits.put("ann", 9)) is none
+  expect broken_by("ann", db => db.limits.put("ann", 9)) == "only a lead changes a daily limit"
+}

@@ -26,8 +26,7 @@ pub view VisitorLayout(children: view()) in Layout {
 
 // Goes around the screens that need an account.
 pub view Shell(children: view()) in Layout {
-  live name = await Server.account.my_name()
-  live is_lead = await Server.account.is_lead()
+  live me = await Server.account.me()
 
   task live { await Server.follow_changes() }
 
@@ -35,13 +34,18 @@ pub view Shell(children: view()) in Layout {
     <header>
       <a class="brand" href="/"><Icon name={icons.calendar_check}/>"Follow-Ups That Fit"</a>
       <nav>
-        <a href="/" aria-current={current("")}><Icon name={icons.route}/>"Patterns"</a>
-        if @is_lead {
-          <a href="/people" aria-current={current("people")}><Icon name={icons.users}/>"Team"</a>
+        <a href="/" aria-current={current("")}><Icon name={icons.sun}/>"Today"</a>
+        if @me.is_on_team {
+          <a href="/patterns" aria-current={current("patterns")}>
+            <Icon name={icons.route}/>"Patterns"
+          </a>
+        }
+        if @me.is_lead {
+          <a href="/team" aria-current={current("team")}><Icon name={icons.users}/>"Team"</a>
         }
       </nav>
       <div class="row">
-        <a href="/account" aria-label="Your account"><Avatar name={@name}/></a>
+        <a href="/account" aria-label="Your account"><Avatar name={@me.name}/></a>
         <button class="ghost small" on.click={Server.sign_out("/")}>"Sign out"</button>
       </div>
     </header>

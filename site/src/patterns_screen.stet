@@ -8,9 +8,9 @@ import ./layout { Shell }
 import ./pattern_editor { EditPatternDialog, NewPatternDialog }
 import ../../src/account
 
-view PatternsScreen() at "/" in Shell {
+view PatternsScreen() at "/patterns" in Shell {
   live listed = await Server.patterns.list()
-  live is_lead = await Server.account.is_lead()
+  live me = await Server.account.me()
   var is_adding = false
 
   <title>"Patterns"</title>
@@ -19,7 +19,7 @@ view PatternsScreen() at "/" in Shell {
       <h1>"Patterns"</h1>
       <p>"When to get in touch, in working days. The day that you start someone is day 1."</p>
     </hgroup>
-    if @is_lead {
+    if @me.is_lead {
       <button class="primary" on.click={@is_adding = true}>
         <Icon name={icons.plus}/>"New pattern"
       </button>
@@ -28,7 +28,7 @@ view PatternsScreen() at "/" in Shell {
   if @is_adding { <NewPatternDialog on.close={@is_adding = false}/> }
   if @listed.is_empty() { <p class="empty">"There are no patterns yet."</p> }
   <div class="patterns">
-    for entry in @listed { <PatternCard listed={entry} may_edit={@is_lead}/> }
+    for entry in @listed { <PatternCard listed={entry} may_edit={@me.is_lead}/> }
   </div>
 }
 

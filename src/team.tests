@@ -1,0 +1,59 @@
+import test_tabs { css, open_tab }
+import server/scenarios { TestClient, becomes_true }
+import ./account { join_by_form, joined, signed_in }
+import ./main { play }
+import ./patterns
+
+// Returns someone who has joined, and whom the admin has given this limit.
+pub fn new_rep(name: Str, limit: DailyLimit) -> TestClient {
+  rep = joined(name)
+  give_limit(rep, limit)
+  rep
+}
+
+pub fn give_limit(rep: TestClient, limit: DailyLimit?) {
+  me = rep.send(Server.account.me())
+  _ = signed_in("admin").send(Server.team.set_limit(me.id, Edit.of(me.limit, limit)))
+}
+
+test "a newcomer is on the team once a lead gives them a limit" with scenarios, test_tabs {
+  play(() => {
+    ann = open_tab("/")
+    join_by_form(ann, "ann")
+    expect ann.has_text(css("main"), "once your team lead has given you a daily limit")
+    expect signed_in("ann").send(Server.patterns.list()) fails e and e.kind is :forbidden
+
+    lead = signed_in("admin").open_tab("/team")
+    lead.click("Give ann a limit")
+    lead.type("Steps a day", "501")
+    lead.click("Save limit")
+    expect lead.is_visible("Choose a limit from 0 to 500.")
+    lead.type("Steps a day", "12")
+    lead.click("Save limit")
+    expect lead.texts(css("tbody button")) == ["12 a day"]
+    expect becomes_true(5s, () => ann.is_visible("Patterns"))
+
+    lead.click("Change ann's limit")
+    lead.type("Steps a day", "")
+    lead.click("Save limit")
+    expect becomes_true(5s, () => not ann.is_visible("Patterns"))
+  })
+}
+
+test "a rep can't see the team or raise their own limit" with scenarios {
+  play(() => {
+    ann = new_rep("ann", 2)
+    raise = Server.team.set_limit(ann.send(Server.account.me()).id, Edit.of(2, 99))
+    expect ann.send(raise) fails e and e.kind is :forbidden
+    expect ann.send(Server.team.list()) fails e and e.kind is :forbidden
+  })
+}
+
+test "a limit that another lead has just changed isn't overwritten" with scenarios {
+  play(() => {
+    ann = new_rep("ann", 2)
+    late_edit = Server.team.set_limit(ann.send(Server.account.me()).id, Edit.of(2, 9))
+    give_limit(ann, 5)
+    expect signed_in("admin").send(late_edit) fails e and e.code == "changed_elsewhere"
+  })
+}
