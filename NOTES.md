@@ -25,3 +25,7 @@
 12. No step is planned for a day off. Days off can be added or taken back only for days after today.
 
 ## Other rules
+- A pattern has 1 to 20 steps within 60 working days, and begins on day 1. Two steps may share a day, and each takes a place in it.
+- A daily limit is 0 to 500 steps. Lowering it moves nothing that's planned, 0 pauses starts, and clearing it takes the rep off the team but keeps their prospects.
+- A new prospect waits in the rep's queue, oldest first, and takes no room until they're started.
+- A prospect isn't added if the rep already has one with the same name, company, phone and email, whatever their case.

@@ -2,8 +2,9 @@
 // themselves. Those that are only for leads take `Staff`, and the server refuses anyone else.
 import calls
 import server/backend { User }
+import server/private_rows { Reader }
 import ./roles { Role }
-import ./state { State }
+import ./state { Prospect, State }
 
 pub fn is_lead(user: User) -> Bool { user.role >= Role.lead.rank() }
 
@@ -14,4 +15,55 @@ pub fn check_on_team(db: State, user: User) {
   if not is_on_team(db, user) {
     fail calls.forbidden("You aren't on the team yet. Ask your team lead for a daily limit.")
   }
+}
+
+// The right to see one rep's prospects and plan.
+pub check Desk { reader: Reader }
+
+// This is the only way to a Desk, and main.stet claims that nothing else can read a prospect.
+pub fn desk(db: State, user: User, rep_id: Str) -> Desk {
+  claim succeeds
+    == (user.role >= Role.lead.rank() or (rep_id == user.id and db.limits.has(user.id)))
+  claim if succeeds { result.reader.owner == rep_id }
+
+  check_on_team(db, user)
+  if rep_id != user.id and not is_lead(user) {
+    fail calls.forbidden("Only a team lead can see someone else's plan.")
+  }
+
+  Desk { reader: private_rows.read_as(rep_id) }
+}
+
+pub fn own_desk(db: State, user: User) -> Desk { desk(db, user, user.id) }
+
+// Another rep gets the same answer as if there were no such prospect.
+const no_prospect = "There's no such prospect. They may have been deleted."
+
+// The desk of the rep who has this prospect.
+pub fn desk_with(db: State, user: User, prospect_id: Str) -> Desk {
+  stored = db.prospects.get(prospect_id) else fail calls.not_found(no_prospect)
+  if stored.owner != user.id and not is_lead(user) { fail calls.not_found(no_prospect) }
+  desk(db, user, stored.owner)
+}
+
+// Returns the prospect if the user may change them.
+pub fn own_prospect(db: State, user: User, id: Str) -> Prospect {
+  found = desk_with(db, user, id)
+  if found.rep_id() != user.id {
+    fail calls.forbidden("Only {db.name_of(found.rep_id())} can change this prospect.")
+  }
+
+  found.prospect(db, id)
+}
+
+pub fn Desk.rep_id(self) -> Str { @reader.owner }
+
+// Gives the oldest first.
+pub fn Desk.prospect_ids(self, db: State) -> List<Text> {
+  db.prospects.all_with_key(it => it.rep, @rep_id()).keys()
+}
+
+pub fn Desk.prospect(self, db: State, id: Str) -> Prospect {
+  stored = db.prospects.get(id) else fail calls.not_found(no_prospect)
+  stored.read(@reader) else fail calls.not_found(no_prospect)
 }

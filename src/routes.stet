@@ -5,6 +5,7 @@ import ./account
 import ./account_mail
 import ./patterns
 import ./people
+import ./prospects
 import ./reset
 import ./state { database }
 import ./team
@@ -21,6 +22,7 @@ pub fn add(edit router: backend.Router) {
   account.add_routes(edit router)
   patterns.add_routes(edit router)
   people.add_routes(edit router)
+  prospects.add_routes(edit router)
   reset.add_routes(edit router)
   team.add_routes(edit router)
   backend.add_sign_out(edit router, database)

@@ -1,8 +1,10 @@
 // What the server saves, and the rules that it follows. Rows are held in memory, and each change is
 // synced to a log on disk before the reply is sent.
 import server/members
+import server/private_rows { Private }
 import server/saved_state
 import server/store
+import ../share/details { Details }
 import ../share/pattern { Pattern }
 import ./roles { Role }
 import ./workload { DailyLimit }
@@ -11,11 +13,22 @@ import ./workload { DailyLimit }
 pub type UserName = Text
   where not it.is_blank() and it.char_count() <= 100, "Enter a name of up to 100 characters."
 
+// All that's personal about a prospect. The row's owner is their rep.
+pub data Prospect { details: Details }
+
+pub data ProspectIndexes { rep: store.Index<Text> }
+
+pub ProspectIndexes is store.Indexes<Text, Private<Prospect>> {
+  fn add_keys(edit self, _id: Text, stored: Private<Prospect>) { @rep.add(stored.owner) }
+}
+
 pub type State {
   // By user id. Show these to others, and not email addresses.
   pub names: store.Table<Text, UserName> = store.Table(),
   pub patterns: store.Table<Text, Pattern> = store.Table(),   // by id
   pub limits: store.Table<Text, DailyLimit> = store.Table(),  // by rep
+  pub prospects: store.Table<Text, Private<Prospect>, store.InMemory, ProspectIndexes> =
+    store.Table(),
 }
 
 pub State is store.Tables
@@ -43,7 +56,7 @@ pub State is saved_state.Stored {
   // This runs after every change, and nothing is saved if a rule is broken. A `keeps_rule` is also
   // proved for every mutation. state.tests breaks each rule on purpose.
   fn rules(before: State, after: State, edit tx: saved_state.Tx) {
-    State { names, patterns, limits } = after
+    State { names, patterns, limits, prospects } = after
     is_lead = tx.role >= Role.lead.rank()
 
     only_own_name = names.all_changes(before.names, (member_id, _, _) => member_id == tx.user_id)
@@ -56,5 +69,10 @@ pub State is saved_state.Stored {
     same_limits = limits.all_changes(before.limits, (_, _, _) => false)
     kept_limits = tx.keeps_rule("only a lead changes a daily limit", is_lead or same_limits)
     proved require kept_limits
+
+    only_own_prospects = prospects.all_old_rows(before.prospects, row => row.owner == tx.user_id)
+      and prospects.all_new_values(before.prospects, row => row.owner, id => id == tx.user_id)
+    kept_prospects = tx.keeps_rule("reps change only their own prospects", only_own_prospects)
+    proved require kept_prospects
   }
 }

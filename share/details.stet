@@ -1,0 +1,20 @@
+// What a rep types about a prospect. A form shows the message that follows each `where`.
+import json { Json }
+
+pub type ProspectName = Text
+  where not it.is_blank() and it.char_count() <= 100, "Enter a name of up to 100 characters."
+
+pub type ShortText = Text where it.char_count() <= 200, "Keep this to 200 characters."
+pub type Notes = Text where it.char_count() <= 2_000, "Keep this to 2,000 characters."
+
+pub data Details {
+  name: ProspectName,
+  company: ShortText = "",
+  phone: ShortText = "",
+  email: ShortText = "",
+  notes: Notes = "",
+}
+
+pub Details is Json
+
+pub type Batch = List<Details> where 1 <= it.size <= 500, "Add from 1 to 500 prospects at a time."

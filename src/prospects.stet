@@ -1,0 +1,49 @@
+// Adding, editing and deleting prospects. A new one waits in the rep's queue, and takes no room
+// until they're started.
+import calls { Edit, Seen }
+import unicode
+import server/backend { Tx, User }
+import server/private_rows { Private }
+import ../share/details { Batch, Details }
+import ./access
+import ./state { Prospect, State }
+
+pub data Contact { key id: Text, details: Details }
+
+export query contact(user: User, db: State, id: Text) -> Contact {
+  Contact { id, details: access.desk_with(db, user, id).prospect(db, id).details }
+}
+
+// Returns the ids of those that were added. It leaves out anyone whom the rep already has, so that
+// pasting a list twice doesn't get them called twice.
+export mutation add(user: User, edit db: State, edit tx: Tx, batch: Batch) -> List<Text> {
+  desk = access.own_desk(db, user)
+  var known = Set.of(desk.prospect_ids(db).map(id => identity(desk.prospect(db, id).details)))
+  var added = List<Text>()
+  for details in batch {
+    if not known.add(identity(details)) { continue }
+    id = tx.new_id()
+    db.prospects.insert(id, Private(user.id, Prospect { details }))
+    added.push(id)
+  }
+
+  added
+}
+
+// Two people may share a name, so all of these have to match.
+fn identity(details: Details) -> List<Text> {
+  [details.name, details.company, details.phone, details.email].map(part => unicode.name_key(part))
+}
+
+export mutation update(user: User, edit db: State, id: Text, change: Edit<Details>) -> Details {
+  var prospect = access.own_prospect(db, user, id)
+  prospect.details = change.over(prospect.details)
+  db.prospects.put(id, Private(user.id, prospect))
+  prospect.details
+}
+
+export mutation delete(user: User, edit db: State, seen: Seen<Contact>) {
+  id = seen.value.id
+  seen.check_unchanged(Contact { id, details: access.own_prospect(db, user, id).details })
+  db.prospects.remove(id)
+}

@@ -1,0 +1,46 @@
+import server/scenarios { TestClient, anonymous }
+import ./account { joined, signed_in }
+import ./main { play }
+import ./team { new_rep }
+
+// Adds prospects with these names to a rep's queue, and returns their ids.
+pub fn queue(rep: TestClient, names: [Str]) -> List<Text> {
+  rep.send(Server.prospects.add(names.map(name => Details { name })))
+}
+
+test "nobody is added twice, but a namesake can be" with scenarios {
+  play(() => {
+    ann = new_rep("ann", 2)
+    expect queue(ann, ["Ida", "Joe", " ida "]).size == 2
+    expect queue(ann, ["JOE"]).is_empty()
+    expect ann.send(Server.prospects.add([Details { name: "Joe", company: "Acme" }])).size == 1
+    expect queue(new_rep("bo", 2), ["Joe"]).size == 1
+  })
+}
+
+test "a prospect is changed only by their rep, and seen only by them and a lead" with scenarios {
+  play(() => {
+    (ann, bo, lead) = (new_rep("ann", 2), new_rep("bo", 2), signed_in("admin"))
+    ida = Contact { id: queue(ann, ["Ida"])[0], details: Details { name: "Ida" } }
+    renaming = Server.prospects.update(ida.id, Edit.of(ida.details, Details { name: "Ada" }))
+    deleting = Server.prospects.delete(Seen.of(ida))
+
+    expect bo.send(Server.prospects.contact(ida.id)) fails e and e.kind is :not_found
+    expect bo.send(renaming) fails e and e.kind is :not_found
+    expect bo.send(deleting) fails e and e.kind is :not_found
+    expect anonymous().send(deleting) fails e and e.kind is :signed_out
+
+    expect lead.send(Server.prospects.contact(ida.id)) == ida
+    expect lead.send(renaming) fails e and e.message == "Only ann can change this prospect."
+    expect lead.send(deleting) fails e and e.kind is :forbidden
+
+    _ = ann.send(renaming)
+    expect ann.send(deleting) fails e and e.code == "changed_elsewhere"
+  })
+}
+
+test "someone who isn't on the team can't add prospects" with scenarios {
+  play(() => {
+    expect queue(joined("mal"), ["Ida"]) fails e and e.kind is :forbidden
+  })
+}
