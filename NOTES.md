@@ -29,3 +29,5 @@
 - A daily limit is 0 to 500 steps. Lowering it moves nothing that's planned, 0 pauses starts, and clearing it takes the rep off the team but keeps their prospects.
 - A new prospect waits in the rep's queue, oldest first, and takes no room until they're started.
 - A prospect isn't added if the rep already has one with the same name, company, phone and email, whatever their case.
+- Several prospects can be started at once. If they don't all fit, nobody is started.
+- Of days that are equally tight, the first one after today is named as setting the limit. Today is named only if it's tighter than all the others.

@@ -3,6 +3,7 @@
 import calls
 import server/backend { User }
 import server/private_rows { Reader }
+import ./plan { Plan }
 import ./roles { Role }
 import ./state { Prospect, State }
 
@@ -67,3 +68,5 @@ pub fn Desk.prospect(self, db: State, id: Str) -> Prospect {
   stored = db.prospects.get(id) else fail calls.not_found(no_prospect)
   stored.read(@reader) else fail calls.not_found(no_prospect)
 }
+
+pub fn Desk.plan(self, db: State, now: Moment) -> Plan { Plan(db, @rep_id(), now) }

@@ -3,6 +3,7 @@ import server/scenarios { anonymous }
 import server/two_worlds
 import ./account { joined, signed_in }
 import ./main { play }
+import ./outreach { add_pattern, start_new }
 import ./people { invited }
 import ./team { new_rep }
 
@@ -45,6 +46,7 @@ fn set_up_users(name: Str) -> Customer {
   expect signed_out.post("/_calls/sign_out", "").status() == 204
   ((clerk, _), (leaver, leaver_id)) =
     (invited("clerk-{name}", :lead), invited("left-{name}", :lead))
+  _ = start_new(user, ["{name}'s prospect"], add_pattern([1, 3]))
   Customer {
     people: [user],
     staff: [copy admin, copy clerk],  // They may see every user's data.

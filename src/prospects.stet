@@ -46,4 +46,5 @@ export mutation delete(user: User, edit db: State, seen: Seen<Contact>) {
   id = seen.value.id
   seen.check_unchanged(Contact { id, details: access.own_prospect(db, user, id).details })
   db.prospects.remove(id)
+  db.runs.remove((user.id, id))
 }

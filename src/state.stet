@@ -1,12 +1,16 @@
 // What the server saves, and the rules that it follows. Rows are held in memory, and each change is
 // synced to a log on disk before the reply is sent.
+import time { Date }
 import server/members
 import server/private_rows { Private }
 import server/saved_state
 import server/store
 import ../share/details { Details }
 import ../share/pattern { Pattern }
+import ./calendar { Calendar, Workday }
 import ./roles { Role }
+import ./run { Day, Run }
+import ./run_rules
 import ./workload { DailyLimit }
 
 // A form shows the message that follows each `where`.
@@ -22,6 +26,19 @@ pub ProspectIndexes is store.Indexes<Text, Private<Prospect>> {
   fn add_keys(edit self, _id: Text, stored: Private<Prospect>) { @rep.add(stored.owner) }
 }
 
+// This lets a plan skip the runs that are over, however many a rep has had.
+pub data RunIndexes { busy_until: store.Index<(Text, Workday)> }
+
+pub RunIndexes is store.Indexes<(Text, Text), Run> {
+  fn add_keys(edit self, key: (Text, Text), run: Run) {
+    if run.next_step() is not none {
+      @busy_until.add((key.0, Int.max_value()))
+    } else if run.ticks.map(tick => tick.workday).max() is some(last_day) {
+      @busy_until.add((key.0, last_day))
+    }
+  }
+}
+
 pub type State {
   // By user id. Show these to others, and not email addresses.
   pub names: store.Table<Text, UserName> = store.Table(),
@@ -29,11 +46,23 @@ pub type State {
   pub limits: store.Table<Text, DailyLimit> = store.Table(),  // by rep
   pub prospects: store.Table<Text, Private<Prospect>, store.InMemory, ProspectIndexes> =
     store.Table(),
+
+  // By rep and prospect. A prospect who has no run is still in the queue.
+  pub runs: store.Table<(Text, Text), Run, store.InMemory, RunIndexes> = store.Table(),
 }
 
 pub State is store.Tables
 
 pub fn State.name_of(self, user_id: Str) -> Text { @names.get(user_id) else "" }
+
+pub fn State.date_at(self, now: Moment) -> Date { time.date(now) }
+
+pub fn State.calendar_of(self, _rep_id: Str) -> Calendar { Calendar([]) }
+
+pub fn State.today_for(self, rep_id: Str, now: Moment) -> Day {
+  date = @date_at(now)
+  Day { workday: @calendar_of(rep_id).workday(date), date }
+}
 
 pub const database = saved_state.Database<State>.new()
 
@@ -56,7 +85,7 @@ pub State is saved_state.Stored {
   // This runs after every change, and nothing is saved if a rule is broken. A `keeps_rule` is also
   // proved for every mutation. state.tests breaks each rule on purpose.
   fn rules(before: State, after: State, edit tx: saved_state.Tx) {
-    State { names, patterns, limits, prospects } = after
+    State { names, patterns, limits, prospects, runs } = after
     is_lead = tx.role >= Role.lead.rank()
 
     only_own_name = names.all_changes(before.names, (member_id, _, _) => member_id == tx.user_id)
@@ -72,7 +101,35 @@ pub State is saved_state.Stored {
 
     only_own_prospects = prospects.all_old_rows(before.prospects, row => row.owner == tx.user_id)
       and prospects.all_new_values(before.prospects, row => row.owner, id => id == tx.user_id)
+      and runs.all_changes(before.runs, (key, _, _) => key.0 == tx.user_id)
     kept_prospects = tx.keeps_rule("reps change only their own prospects", only_own_prospects)
     proved require kept_prospects
+
+    if runs.all_changes(before.runs, (_, _, _) => false) { return }
+    today = after.today_for(tx.user_id, tx.now)
+
+    fits = run_rules.overfills_no_day(before, after, tx.user_id, tx.now)
+    tx.guard_rule("no work is added to a full day", fits)
+
+    starts_are_kept = runs.all_changes(before.runs, (_, old_run, new_run) => {
+      run_rules.keeps_its_start(old_run, new_run, today)
+    })
+
+    tx.guard_rule("a run starts today, and keeps its steps", starts_are_kept)
+  }
+
+  // These are true of all the rows, so they're also tested on those that a release starts with.
+  fn invariants(before: State, after: State, edit checks: saved_state.Checks) {
+    State { prospects, runs, .. } = after
+    has_prospect = runs.all_changes(before.runs, (key, _, run) => {
+      run is none or prospects.get(key.1)?.owner == key.0
+    })
+
+    leaves_no_run = prospects.all_changes(before.prospects, (id, old_row, new_row) => {
+      was = old_row else return true
+      new_row?.owner == was.owner or not runs.has((was.owner, id))
+    })
+
+    checks.guard_rule("a run belongs to one of its rep's prospects", has_prospect and leaves_no_run)
   }
 }

@@ -1,22 +1,36 @@
 // These tests break each rule in `State.rules` on purpose. The mutations never do, so nothing else
 // would notice if a rule were weakened or removed.
-import ../share/pattern { calls_on }
+import ../share/pattern { StepDay, calls_on }
+import ./calendar { march }
 
 fn prospect_of(rep_id: Str) -> Private<Prospect> {
   Private(rep_id, Prospect { details: Details { name: "Ida" } })
 }
 
-// Ann has one prospect, whose id is "ida".
+const now = march(1).start_of_day()
+
+fn days_from_now(count: Int) -> Day {
+  workday = Calendar([]).workday(march(1)) + count
+  Day { workday, date: Calendar([]).date(workday) }
+}
+
+fn run_on(days: [StepDay], start: Int = 0) -> Run {
+  Run { pattern_name: "Calls", steps: calls_on(days).steps, start: days_from_now(start) }
+}
+
+// Ann's limit is 1. She called Ida on Friday, and is to call again tomorrow. Joe is in her queue.
 fn sample() -> State {
   var db = State {}
-  db.prospects.put("ida", prospect_of("ann"))
+  db.limits.put("ann", 1)
+  for id in ["ida", "joe"] { db.prospects.put(id, prospect_of("ann")) }
+  db.runs.put(("ann", "ida"), Run { ..run_on([1, 3], start: -1), ticks: [days_from_now(-1)] })
   db
 }
 
 // Returns the name of the rule that `user_id` would break by making this edit, if any.
 fn broken_by(user_id: Str, role: Role = :rep, make_edit: fn(edit State)) -> Text? {
   before = sample()
-  var after = copy before, tx = saved_state.fake_tx(user_id, Moment.epoch(), role.rank())
+  var after = copy before, tx = saved_state.fake_tx(user_id, now, role.rank())
   make_edit(edit after)
   saved_state.run_rules(before, after, edit tx)
   tx.broken_rule.map(rule => "{rule.text()}")
@@ -42,8 +56,33 @@ test "only a lead changes a daily limit" {
 
 test "reps change only their own prospects" {
   (rule, role) = ("reps change only their own prospects", each(Role.rep, Role.admin))
-  expect broken_by("ann", db => db.prospects.remove("ida")) is none
-  expect broken_by("bo", role, db => db.prospects.remove("ida")) == rule
-  expect broken_by("bo", role, db => db.prospects.put("ida", prospect_of("bo"))) == rule
-  expect broken_by("bo", role, db => db.prospects.put("joe", prospect_of("ann"))) == rule
+  expect broken_by("ann", db => db.prospects.remove("joe")) is none
+  expect broken_by("bo", role, db => db.prospects.remove("joe")) == rule
+  expect broken_by("bo", role, db => db.prospects.put("joe", prospect_of("bo"))) == rule
+  expect broken_by("bo", role, db => db.runs.remove(("ann", "ida"))) == rule
+  expect broken_by("bo", role, db => db.prospects.put("kim", prospect_of("ann"))) == rule
+}
+
+fn broken_by_saving(prospect_id: Str, run: Run) -> Text? {
+  broken_by("ann", db => db.runs.put(("ann", prospect_id), run))
+}
+
+test "no work is added to a full day" {
+  rule = "no work is added to a full day"
+  expect broken_by_saving("joe", run_on([1, 3])) is none
+  expect broken_by_saving("joe", run_on([1, each(1, 2)])) == rule
+  expect broken_by_saving("joe", run_on([1, 60, 60])) == rule
+}
+
+test "a run starts today, and keeps its steps" {
+  rule = "a run starts today, and keeps its steps"
+  expect broken_by_saving("joe", run_on([1], start: each(-1, 5))) == rule
+  expect broken_by_saving("ida", Run { ..run_on([1, 9], start: -1), ticks: [days_from_now(-1)] })
+    == rule
+}
+
+test "a run belongs to one of its rep's prospects" {
+  rule = "a run belongs to one of its rep's prospects"
+  expect broken_by_saving("nobody", run_on([1])) == rule
+  expect broken_by("ann", db => db.prospects.remove("ida")) == rule
 }
