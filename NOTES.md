@@ -31,3 +31,6 @@
 - A prospect isn't added if the rep already has one with the same name, company, phone and email, whatever their case.
 - Several prospects can be started at once. If they don't all fit, nobody is started.
 - Of days that are equally tight, the first one after today is named as setting the limit. Today is named only if it's tighter than all the others.
+- A start can be undone until a step is ticked or a reply is recorded. A prospect's latest tick can be undone on the working day that it counts toward.
+- A reply can be recorded at any time after the start, even after the last step. It can be taken back if the remaining steps fit. A prospect goes through a pattern only once.
+- Deleting a prospect erases their steps too, including any that were done today.

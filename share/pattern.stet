@@ -16,6 +16,9 @@ pub table Channel | label: Str {
 // The day of the start is day 1.
 pub type StepDay = Int where 1 <= it <= max_days, "Choose a working day from 1 to 60."
 
+// A step's position in its pattern, from 0.
+pub type StepIndex = Int where 0 <= it < max_steps
+
 pub type Hint = Text where it.char_count() <= 120, "Keep the hint to 120 characters."
 
 pub data Step { day: StepDay, channel: Channel = :call, hint: Hint = "" }

@@ -5,6 +5,7 @@ import server/backend { User }
 import server/private_rows { Reader }
 import ./plan { Plan }
 import ./roles { Role }
+import ./run { Run }
 import ./state { Prospect, State }
 
 pub fn is_lead(user: User) -> Bool { user.role >= Role.lead.rank() }
@@ -55,6 +56,12 @@ pub fn own_prospect(db: State, user: User, id: Str) -> Prospect {
   }
 
   found.prospect(db, id)
+}
+
+// Returns the prospect's run if the user may change it.
+pub fn own_run(db: State, user: User, id: Str) -> Run {
+  name = own_prospect(db, user, id).details.name
+  db.runs.get((user.id, id)) else fail calls.invalid("{name} hasn't been started.")
 }
 
 pub fn Desk.rep_id(self) -> Str { @reader.owner }

@@ -1,9 +1,11 @@
+import calls { Seen }
 import server/access_test { Customer }
-import server/scenarios { anonymous }
+import server/scenarios { TestClient, anonymous }
 import server/two_worlds
 import ./account { joined, signed_in }
+import ./calendar { march }
 import ./main { play }
-import ./outreach { add_pattern, start_new }
+import ./outreach { ShownReply, add_pattern, start_new }
 import ./people { invited }
 import ./team { new_rep }
 
@@ -42,11 +44,11 @@ const only_for_admins = """
 // This is called for each of two users, on one server. If the test can't make an export work, it
 // prints a line to add here, and a release waits for that.
 fn set_up_users(name: Str) -> Customer {
-  (user, signed_out, admin) = (new_rep(name, 3), joined("old-{name}"), signed_in("admin"))
+  (user, signed_out, admin) = (new_rep(name, 5), joined("old-{name}"), signed_in("admin"))
   expect signed_out.post("/_calls/sign_out", "").status() == 204
   ((clerk, _), (leaver, leaver_id)) =
     (invited("clerk-{name}", :lead), invited("left-{name}", :lead))
-  _ = start_new(user, ["{name}'s prospect"], add_pattern([1, 3]))
+  work_on_prospects(user, name)
   Customer {
     people: [user],
     staff: [copy admin, copy clerk],  // They may see every user's data.
@@ -58,4 +60,18 @@ fn set_up_users(name: Str) -> Customer {
     refused: [(signed_out, "/_calls/account/me"), (clerk, only_for_admins)],
     leavers: [(leaver, admin.new_call(Server.people.set_disabled(leaver_id, true)))],
   }
+}
+
+// These calls only work in order, so the test couldn't find them by itself.
+fn work_on_prospects(rep: TestClient, name: Str) {
+  ids = start_new(rep, ["{name}'s first", "{name}'s second"], add_pattern([1, 3]))
+  reply = ShownReply { outcome: :meeting, date: march(1), note: "{name}'s note" }
+  rep.send(Server.outreach.tick(ids[0], 0))
+  rep.send(Server.outreach.untick(ids[0], 0))
+  rep.send(Server.outreach.tick(ids[1], 0))
+  for id in ids {
+    rep.send(Server.outreach.record_reply(id, reply.outcome, reply.note))
+  }
+
+  rep.send(Server.outreach.take_back_reply(ids[0], Seen.of(reply)))
 }

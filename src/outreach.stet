@@ -1,12 +1,18 @@
 // What a rep does with their prospects, from the start of a pattern to its end.
 import calls { Seen }
+import time { Date }
 import server/backend { Now, User }
+import server/private_rows { Private }
 import ../share/dates
+import ../share/details { Notes }
+import ../share/outcome { Outcome }
+import ../share/pattern { StepIndex }
 import ./access
 import ./calendar { Workday }
 import ./patterns { ListedPattern }
 import ./plan { Plan }
-import ./state { State }
+import ./run { Reply, Run, TickRefusal }
+import ./state { Prospect, State }
 
 // Starts all of these prospects today, or none of them. The room that the page showed may be out of
 // date, so it's worked out again here.
@@ -28,6 +34,89 @@ export mutation start(
 
   // `plan` is from before those rows were added, and a refusal undoes them.
   check_room(plan, plan.landing_days(pattern), ids.size)
+}
+
+// Undoes a start, and puts the prospect back in the queue.
+export mutation unstart(user: User, edit db: State, id: Text) {
+  run = access.own_run(db, user, id)
+  if not run.is_untouched() {
+    fail calls.invalid("They can't go back in the queue, since you've been in touch.")
+  }
+
+  db.runs.remove((user.id, id))
+}
+
+export mutation tick(user: User, edit db: State, now: Now, id: Text, step: StepIndex) {
+  var run = access.own_run(db, user, id)
+  run.tick(step, db.today_for(user.id, now)) catch refusal { fail calls.invalid(explain(refusal)) }
+  db.runs.put((user.id, id), run)
+}
+
+table explain(refusal: TickRefusal) -> Str {
+  :already_done => "That step has already been ticked off."
+  :replied      => "They've replied, so there are no steps left to do."
+  :out_of_order => "That isn't their next step."
+  :not_due      => "That step isn't due yet."
+}
+
+export mutation untick(user: User, edit db: State, now: Now, id: Text, step: StepIndex) {
+  var run = access.own_run(db, user, id)
+  if not run.can_untick(step, db.today_for(user.id, now).workday) {
+    fail calls.invalid(
+      "Only their latest step can be undone, and only on the day that it was ticked."
+    )
+  }
+
+  run.ticks.truncate(step)
+  db.runs.put((user.id, id), run)
+}
+
+// A reply can be recorded after the last step too, since that's often when it comes.
+export mutation record_reply(
+  user: User,
+  edit db: State,
+  now: Now,
+  id: Text,
+  outcome: Outcome,
+  note: Notes,
+) {
+  run = access.own_run(db, user, id)
+  if run.reply is not none { fail calls.invalid("Their reply has already been recorded.") }
+  db.runs.put((user.id, id), Run { ..run, reply: Reply { outcome, date: db.date_at(now) } })
+  set_reply_note(edit db, user, id, note)
+}
+
+pub data ShownReply { outcome: Outcome, date: Date, note: Text }
+
+// The remaining steps come back, so they have to fit just as a start's do.
+export mutation take_back_reply(
+  user: User,
+  edit db: State,
+  now: Now,
+  id: Text,
+  seen: Seen<ShownReply>,
+) {
+  var run = access.own_run(db, user, id)
+  Reply { outcome, date } =
+    run.reply.take() else fail calls.invalid("That reply has already been taken back.")
+  seen.check_unchanged(ShownReply {
+    outcome,
+    date,
+    note: access.own_prospect(db, user, id).reply_note,
+  })
+
+  if run.next_step() is some(next) {
+    plan = access.own_desk(db, user).plan(db, now)
+    check_room(plan, run.planned_days(plan.today.workday)[next..], 1)
+  }
+
+  db.runs.put((user.id, id), run)
+  set_reply_note(edit db, user, id, "")
+}
+
+fn set_reply_note(edit db: State, user: User, id: Str, reply_note: Notes) {
+  prospect = access.own_prospect(db, user, id)
+  db.prospects.put(id, Private(user.id, Prospect { ..prospect, reply_note }))
 }
 
 // Refuses unless `count` more prospects fit, each with a step on `days`.

@@ -1,8 +1,9 @@
 // These call the server directly, as anyone could. A scene starts on Monday, March 1.
 import tasks
-import server/scenarios { TestClient }
+import server/scenarios { TestClient, day, kill, wait }
 import ../share/pattern { StepDay, calls_on }
 import ./account { signed_in }
+import ./calendar { march }
 import ./main { play }
 import ./prospects { queue }
 import ./team { give_limit, new_rep }
@@ -21,6 +22,10 @@ pub fn start_new(rep: TestClient, names: [Str], pattern: Seen<ListedPattern>) ->
   ids = queue(rep, names)
   rep.send(Server.outreach.start(ids, pattern))
   ids
+}
+
+pub fn tick_each(rep: TestClient, ids: [Text], step: StepIndex) {
+  for id in ids { rep.send(Server.outreach.tick(id, step)) }
 }
 
 test "a start is refused once a day is full, and goes by the limit as it is now" {
@@ -88,5 +93,104 @@ test "a pattern that has changed since it was shown starts nobody" {
     expect start_new(ann, ["Ida"], seen) fails e and e.message.contains("has just been edited")
     lead.send(Server.patterns.delete(Seen.of(lead.send(Server.patterns.list())[0])))
     expect start_new(ann, ["Joe"], seen) fails e and e.message == "That pattern has been deleted."
+  })
+}
+
+test "a start is refused if a later step would land on a full day, though today is empty" {
+  play(() => {
+    (ann, pattern) = (new_rep("ann", 1), add_pattern([1, 3, 10]))
+    ida = start_new(ann, ["Ida"], pattern)
+    tick_each(ann, ida, 0)
+    wait(day * 2)
+    tick_each(ann, ida, 1)
+    wait(day * 7)
+    expect start_new(ann, ["Joe"], pattern) fails e
+      and e.message == "There's no room on Friday, March 12. It has 1 of 1 steps planned."
+    wait(day)
+    _ = start_new(ann, ["Kim"], pattern)
+  })
+}
+
+test "work that was done today still counts, even once the prospect has replied" {
+  play(() => {
+    (ann, pattern) = (new_rep("ann", 1), add_pattern([1, 3]))
+    ida = start_new(ann, ["Ida"], pattern)
+    tick_each(ann, ida, 0)
+    ann.send(Server.outreach.record_reply(ida[0], :meeting, ""))
+    expect start_new(ann, ["Joe"], pattern) fails e and e.message.contains("Monday, March 1.")
+    expect ann.send(Server.outreach.unstart(ida[0])) fails e and e.message.contains("in touch")
+  })
+}
+
+test "a reply frees its days, and can only be taken back while they're free" {
+  play(() => {
+    (ann, pattern) = (new_rep("ann", 1), add_pattern([1, 3]))
+    ida = copy start_new(ann, ["Ida"], pattern)[0]
+    ann.send(Server.outreach.tick(ida, 0))
+    ann.send(Server.outreach.record_reply(ida, :not_now, "Try in May"))
+    reply = ShownReply { outcome: :not_now, date: march(1), note: "Try in May" }
+    taking_back = Server.outreach.take_back_reply(ida, Seen.of(reply))
+
+    // Today is full, but only of a step that has been done.
+    ann.send(taking_back)
+    ann.send(Server.outreach.record_reply(ida, :not_now, "Try in May"))
+
+    wait(day)
+    joe = copy start_new(ann, ["Joe"], add_pattern([1, 2]))[0]
+    expect ann.send(taking_back) fails e and e.message.contains("no room on Wednesday, March 3")
+    ann.send(Server.outreach.unstart(joe))
+    ann.send(taking_back)
+  })
+}
+
+test "a tick or a reply from an old screen is explained" {
+  play(() => {
+    ann = new_rep("ann", 5)
+    ida = start_new(ann, ["Ida"], add_pattern([1, 3]))
+    expect tick_each(ann, ida, 1) fails e and e.message == "That isn't their next step."
+    tick_each(ann, ida, 0)
+    expect tick_each(ann, ida, 1) fails e and e.message == "That step isn't due yet."
+
+    wait(day * 2)
+    expect tick_each(ann, ida, 0) fails e and e.message == "That step has already been ticked off."
+    expect ann.send(Server.outreach.untick(ida[0], 0)) fails e and e.message.contains("on the day")
+
+    replying = Server.outreach.record_reply(ida[0], :meeting, "")
+    ann.send(replying)
+    expect ann.send(replying) fails e and e.message == "Their reply has already been recorded."
+    expect tick_each(ann, ida, 1) fails e and e.message.starts_with("They've replied")
+  })
+}
+
+test "neither another rep nor a lead can move a prospect along" {
+  play(() => {
+    (ann, bo, lead) = (new_rep("ann", 5), new_rep("bo", 5), signed_in("admin"))
+    ida = copy start_new(ann, ["Ida"], add_pattern([1, 3]))[0]
+    reply = ShownReply { outcome: :meeting, date: march(1), note: "" }
+    for call in [
+      Server.outreach.tick(ida, 0),
+      Server.outreach.untick(ida, 0),
+      Server.outreach.record_reply(ida, :meeting, ""),
+      Server.outreach.take_back_reply(ida, Seen.of(reply)),
+      Server.outreach.unstart(ida),
+    ] {
+      expect bo.send(call) fails e and e.kind is :not_found
+      expect lead.send(call) fails e and e.message == "Only ann can change this prospect."
+      ann.send(call)
+    }
+  })
+}
+
+test "a start is saved once through crashes, and its days are still full after a restart" {
+  play(() => {
+    (ann, pattern) = (new_rep("ann", 2), add_pattern([1, 3]))
+    starting = Server.outreach.start(queue(ann, ["Ida", "Joe"]), pattern)
+    same_call = ann.with_header("idempotency-key", "first-start")
+    _ = simulate(() => same_call.post_call(starting))
+    same_call.send(starting)
+
+    kill()
+    scenarios.start([])
+    expect start_new(ann, ["Kim"], pattern) fails e and e.message.contains("2 of 2")
   })
 }

@@ -55,6 +55,8 @@ pub fn Run.planned_days(self, today: Workday) -> List<Workday> {
   List.filled_by(count, step => @planned(step, today))
 }
 
+pub fn Run.is_untouched(self) -> Bool { @ticks.is_empty() and @reply is none }
+
 pub type TickRefusal = already_done | replied | out_of_order | not_due
 
 // The caller names the step, so that a second press on an old screen can't tick the one after it.

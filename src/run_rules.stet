@@ -24,3 +24,13 @@ pub fn keeps_its_start(old_run: Run?, new_run: Run?, today: Day) -> Bool {
   was = old_run else return run.start == today and run.ticks.is_empty()
   run.start == was.start and run.steps == was.steps
 }
+
+pub fn has_honest_ticks(was: Run, run: Run, today: Day) -> Bool {
+  if run.ticks.size > was.ticks.size {
+    next = was.next_step() else return false
+    return was.due(next) <= today.workday and run.ticks == was.ticks + [today]
+  }
+
+  kept = run.ticks.size
+  run.ticks == was.ticks[..kept] and was.ticks[kept..].all(tick => tick.workday == today.workday)
+}

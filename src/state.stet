@@ -5,7 +5,7 @@ import server/members
 import server/private_rows { Private }
 import server/saved_state
 import server/store
-import ../share/details { Details }
+import ../share/details { Details, Notes }
 import ../share/pattern { Pattern }
 import ./calendar { Calendar, Workday }
 import ./roles { Role }
@@ -18,7 +18,7 @@ pub type UserName = Text
   where not it.is_blank() and it.char_count() <= 100, "Enter a name of up to 100 characters."
 
 // All that's personal about a prospect. The row's owner is their rep.
-pub data Prospect { details: Details }
+pub data Prospect { details: Details, reply_note: Notes = "" }
 
 pub data ProspectIndexes { rep: store.Index<Text> }
 
@@ -116,6 +116,13 @@ pub State is saved_state.Stored {
     })
 
     tx.guard_rule("a run starts today, and keeps its steps", starts_are_kept)
+
+    ticks_are_honest = runs.all_changes(before.runs, (_, old_run, new_run) => {
+      (some(was), some(run)) = (old_run, new_run) else return true
+      run_rules.has_honest_ticks(was, run, today)
+    })
+
+    tx.guard_rule("a step is ticked once it's due, and undone only that day", ticks_are_honest)
   }
 
   // These are true of all the rows, so they're also tested on those that a release starts with.

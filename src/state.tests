@@ -81,6 +81,15 @@ test "a run starts today, and keeps its steps" {
     == rule
 }
 
+test "a step is ticked once it's due, and undone only that day" {
+  rule = "a step is ticked once it's due, and undone only that day"
+  (friday, today) = (days_from_now(-1), days_from_now(0))
+  ida = run_on([1, 3], start: -1)
+  expect broken_by_saving("ida", Run { ..ida, ticks: [friday, today] }) == rule
+  expect broken_by_saving("ida", Run { ..ida, ticks: [today] }) == rule
+  expect broken_by_saving("ida", Run { ..ida, ticks: [] }) == rule
+}
+
 test "a run belongs to one of its rep's prospects" {
   rule = "a run belongs to one of its rep's prospects"
   expect broken_by_saving("nobody", run_on([1])) == rule
