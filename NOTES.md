@@ -34,3 +34,4 @@
 - A start can be undone until a step is ticked or a reply is recorded. A prospect's latest tick can be undone on the working day that it counts toward.
 - A reply can be recorded at any time after the start, even after the last step. It can be taken back if the remaining steps fit. A prospect goes through a pattern only once.
 - Deleting a prospect erases their steps too, including any that were done today.
+- Whatever is started or ticked on a day off counts toward the next working day. So Friday's step is a day late if it's ticked on Saturday.

@@ -47,3 +47,5 @@ pub data Pattern { name: PatternName, steps: Steps }
 pub Pattern is Json
 
 pub fn Pattern.last_day(self) -> StepDay { @steps[@steps.size - 1].day }
+
+pub fn Pattern.steps_on(self, day: Int) -> Int { @steps.count(step => step.day == day) }

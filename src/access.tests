@@ -8,12 +8,13 @@ import ./main { play }
 import ./outreach { ShownReply, add_pattern, start_new }
 import ./people { invited }
 import ./team { new_rep }
+import ./patterns
 
 // This finds each export by itself, and fails if one lets a rep see or change what's another's, or
 // use what's only for leads.
 test "each route keeps users apart" with scenarios {
   set_time_limit(5m)
-  access_test.run(play, set_up_users, [
+  access_test.run(play_with_a_pattern, set_up_users, [
     :shared("/_calls/account/join"),
     :shared("/_calls/reset/*"),
     :shared("/_calls/patterns/list"),
@@ -32,6 +33,14 @@ test "only a lead can tell what a rep's email address is" with scenarios {
       () => admin.post_call(Server.people.invite("Ann", "ann@example.com", :rep)),
       () => admin.post_call(Server.people.invite("Ann", "amy@example.com", :rep)),
     )
+  })
+}
+
+// Patterns belong to the whole team, so this one isn't part of either rep's set-up.
+fn play_with_a_pattern(scene: fn()) {
+  play(() => {
+    _ = add_pattern([1, 3])
+    scene()
   })
 }
 
@@ -64,7 +73,8 @@ fn set_up_users(name: Str) -> Customer {
 
 // These calls only work in order, so the test couldn't find them by itself.
 fn work_on_prospects(rep: TestClient, name: Str) {
-  ids = start_new(rep, ["{name}'s first", "{name}'s second"], add_pattern([1, 3]))
+  pattern = Seen.of(rep.send(Server.patterns.list())[0])
+  ids = start_new(rep, ["{name}'s first", "{name}'s second"], pattern)
   reply = ShownReply { outcome: :meeting, date: march(1), note: "{name}'s note" }
   rep.send(Server.outreach.tick(ids[0], 0))
   rep.send(Server.outreach.untick(ids[0], 0))

@@ -9,7 +9,7 @@ import ./people_screen
 import ./reset_screens
 import ./sign_in { SignInForm }
 import ./team_screen
-import ./welcome
+import ./today_screen
 
 // The page's settings, which an ordinary app leaves as they are.
 const config = site.Config {}

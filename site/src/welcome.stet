@@ -1,13 +1,6 @@
 // The first screen for someone who has no daily limit, and so no plan.
 import icons { Icon }
 import ../../src/account { Me }
-import ./layout { Shell }
-
-view Home() at "/" in Shell {
-  live me = await Server.account.me()
-
-  <Welcome me={@me}/>
-}
 
 pub view Welcome(me: Me) {
   <h1>"Welcome, {me.name}"</h1>

@@ -1,0 +1,57 @@
+// A plan's figures, as the page draws them: how full each day is, and how many starts fit.
+import time { Date }
+import ./calendar { Workday }
+import ./patterns { ListedPattern }
+import ./plan { Plan }
+
+// Of a day's steps, `done` have been ticked, and `late` are overdue or shifted by one that is.
+pub data DayLoad { key date: Date, total: Int, done: Int, late: Int }
+
+// How many prospects can be started today on one pattern.
+pub data Offer {
+  listed: ListedPattern,
+  count: Int,
+  limiting_day: Date,
+  as_tight: List<Date>,  // The other days that have room for just as many.
+}
+
+// Three working weeks are drawn even if they're empty.
+const min_days = 15
+
+// Goes far enough to show every step that's planned, and every day that a start could land on.
+pub fn days_to_draw(plan: Plan, patterns: [ListedPattern]) -> Int {
+  today = plan.today.workday
+  last_planned = plan.runs.values().flat_map(run => run.planned_days(today)).max() else today
+  longest_pattern = patterns.map(listed => listed.pattern.last_day()).max() else 1
+  max(min_days, max(longest_pattern, last_planned - today + 1))
+}
+
+// The loads of `count` working days, from today.
+pub fn days(plan: Plan, count: Int) -> List<DayLoad> {
+  today = plan.today.workday
+  var done = List<Workday>(), late = List<Workday>()
+  for _, run in plan.runs {
+    done.append(run.ticks.map(tick => tick.workday))
+    if run.days_late(today) > 0 { late.extend(run.planned_days(today)[run.ticks.size..]) }
+  }
+
+  List.filled_by(count, i => DayLoad {
+    date: plan.calendar.date(today + i),
+    total: plan.workload.load(today + i),
+    done: done.count(day => day == today + i),
+    late: late.count(day => day == today + i),
+  })
+}
+
+pub fn offer(plan: Plan, listed: ListedPattern) -> Offer {
+  landing = plan.landing_days(listed.pattern)
+  room = plan.workload.room(landing, plan.today.workday)
+  var as_tight = List<Date>()
+  for day in Set.of(landing) {
+    if day != room.limiting_day and plan.workload.room_on(day, landing) == room.count {
+      as_tight.push(plan.calendar.date(day))
+    }
+  }
+
+  Offer { listed, count: room.count, limiting_day: plan.calendar.date(room.limiting_day), as_tight }
+}

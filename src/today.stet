@@ -1,0 +1,34 @@
+// What a rep's main screen shows. It comes from one query, so that its figures and lists agree.
+import time { Date }
+import server/backend { Now, User }
+import ./access
+import ./forecast { DayLoad, Offer }
+import ./patterns
+import ./state { State }
+
+pub data Today {
+  rep_id: Text,
+  rep_name: Text,
+  is_own: Bool,
+  limit: Int,
+  date: Date,
+  days: List<DayLoad>,  // The first is today, or on a day off, the next working day.
+  offers: List<Offer>,
+}
+
+// Gives the user's own plan unless a rep is named, and none for someone who has no limit.
+export query of(user: User, db: State, now: Now, rep_id: Text?) -> Today? {
+  if rep_id is none and not db.limits.has(user.id) { return none }
+  desk = access.desk(db, user, rep_id else user.id)
+  plan = desk.plan(db, now)
+  listed = patterns.list(user, db)
+  Today {
+    rep_id: desk.rep_id(),
+    rep_name: db.name_of(desk.rep_id()),
+    is_own: desk.rep_id() == user.id,
+    limit: try db.limits.get(desk.rep_id()),
+    date: plan.today.date,
+    days: forecast.days(plan, forecast.days_to_draw(plan, listed)),
+    offers: listed.map(entry => forecast.offer(plan, entry)),
+  }
+}

@@ -1,0 +1,101 @@
+// The figures on a rep's main screen, against answers that were worked out by hand.
+import test_tabs { BrowserTab, css }
+import server/scenarios { TestClient, becomes_true, day, wait }
+import ./account { signed_in }
+import ./main { play }
+import ./outreach { add_pattern, start_new, tick_each }
+import ./team { new_rep }
+
+with scenarios, test_tabs
+
+// Ann's limit is 4, and she calls on days 1, 3 and 10. She started three people on Monday the 1st,
+// and kept up with them, so their last calls are on Friday the 12th. It's now Wednesday the 10th.
+pub fn ann_before_a_busy_friday() -> TestClient {
+  ann = new_rep("ann", 4)
+  ids = start_new(ann, ["Ida", "Joe", "Kim"], add_pattern([1, 3, 10]))
+  tick_each(ann, ids, 0)
+  wait(day * 2)
+  tick_each(ann, ids, 1)
+  wait(day * 7)
+  ann
+}
+
+// The chart's days that have any steps, as in "Fri 12: 3".
+pub fn busy_days(tab: BrowserTab) -> List<Text> {
+  (labels, totals) = (tab.texts(css(".day .date")), tab.texts(css(".day .total")))
+  List.filled_by(labels.size, i => "{labels[i]}: {totals[i]}").filter(it => not it.ends_with(": 0"))
+}
+
+pub fn room_shown(tab: BrowserTab) -> Text { tab.texts(css(".room strong")).join("") }
+
+test "the screen says how many fit, and names the future day that sets the limit" {
+  play(() => {
+    tab = ann_before_a_busy_friday().open_tab("/")
+    expect tab.texts(css(".room h2")) == ["1 more prospect can be started today"]
+    expect tab.texts(css(".room p"))
+      == ["Friday, March 12 sets the limit. It has 3 of 4 steps planned, and each start adds 1."]
+    expect busy_days(tab) == ["Fri 12: 3"] and tab.count(css(".day")) == 15
+    expect tab.texts(css(".limiting .date")) == ["Fri 12"]
+    expect tab.count(css(".alert")) == 0
+
+    expect tab.texts(css(".day:has(.added) .date")) == ["Today 10", "Fri 12", "Tue 23"]
+    expect tab.attribute(css(".limiting .planned"), "style") == "height: 75%;"
+    expect tab.attribute(css(".limiting .added"), "style") == "height: 25%;"
+  })
+}
+
+test "each pattern has its own room, and the chart reaches its last day" {
+  play(() => {
+    ann = ann_before_a_busy_friday()
+    doubled = add_pattern([1, 1, 20])
+    tab = ann.open_tab("/")
+    tab.type("On the pattern", doubled.value.id)
+    expect room_shown(tab) == "2"
+    expect tab.texts(css(".room p"))
+      == ["Today sets the limit. It has 0 of 4 steps planned, and each start adds 2."]
+    expect tab.texts(css(".day:has(.added) .date")) == ["Today 10", "Tue 6"]
+  })
+}
+
+test "late steps shift as the days pass, and a day that they overfill is marked" {
+  play(() => {
+    (ann, pattern) = (new_rep("ann", 3), add_pattern([1, 3, 10]))
+    tick_each(ann, start_new(ann, ["Ida", "Joe"], pattern), 0)
+    wait(day)
+    _ = start_new(ann, ["Kim", "Lou"], pattern)
+    tab = ann.open_tab("/")
+    expect busy_days(tab) == ["Today 2: 2", "Wed 3: 2", "Thu 4: 2", "Fri 12: 2", "Mon 15: 2"]
+    expect room_shown(tab) == "1" and tab.is_visible("2 other days are just as tight.")
+
+    // The tab stays open overnight, and Kim and Lou haven't been called.
+    scenarios.move_clock(day)
+    expect becomes_true(
+      1m,
+      () => busy_days(tab) == ["Today 3: 4", "Fri 5: 2", "Fri 12: 2", "Tue 16: 2"],
+    )
+    expect room_shown(tab) == "0" and tab.texts(css(".over .date")) == ["Today 3"]
+    expect tab.has_text(css(".alert"), "Wednesday, March 3 is 1 step over the limit.")
+    expect tab.attribute(css(".over .late"), "style") == "height: 50%;"
+    expect tab.attribute(css(".over .limit-line"), "style") == "bottom: 75%;"
+  })
+}
+
+test "on a Saturday, a start counts toward Monday" {
+  play(() => {
+    (ann, pattern) = (new_rep("ann", 3), add_pattern([1, 3]))
+    wait(day * 5)
+    _ = start_new(ann, ["Ida"], pattern)
+    tab = ann.open_tab("/")
+    expect tab.has_text(css(".alert"), "counts toward Monday, March 8.")
+    expect busy_days(tab) == ["Mon 8: 1", "Wed 10: 1"]
+  })
+}
+
+test "a lead can see a rep's plan, and another rep can't" {
+  play(() => {
+    ann_id = ann_before_a_busy_friday().send(Server.account.me()).id
+    tab = signed_in("admin").open_tab("/team/{ann_id}")
+    expect tab.is_visible("ann's plan") and busy_days(tab) == ["Fri 12: 3"]
+    expect new_rep("bo", 4).send(Server.today.of(ann_id)) fails e and e.kind is :forbidden
+  })
+}
