@@ -18,3 +18,5 @@ fieldset[name=code] { display: contents }
 .channel-email { background: var(--tint-3); color: var(--ink-3) }
 .channel-message { background: var(--tint-5); color: var(--ink-5) }
 .channel-visit { background: var(--tint-2); color: var(--ink-2) }
+
+.field-pairs { display: grid; grid-template-columns: repeat(auto-fit, minmax(14rem, 1fr)); gap: 1rem }

@@ -77,3 +77,11 @@ pub fn Desk.prospect(self, db: State, id: Str) -> Prospect {
 }
 
 pub fn Desk.plan(self, db: State, now: Moment) -> Plan { Plan(db, @rep_id(), now) }
+
+// Returns none for a prospect who is still in the queue.
+pub fn Desk.run(self, db: State, id: Str) -> Run? { db.runs.get((@rep_id(), id)) }
+
+// The ids of the prospects who haven't been started, oldest first.
+pub fn Desk.queue(self, db: State) -> List<Text> {
+  @prospect_ids(db).filter(id => not db.runs.has((@rep_id(), id)))
+}

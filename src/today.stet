@@ -4,6 +4,7 @@ import server/backend { Now, User }
 import ./access
 import ./forecast { DayLoad, Offer }
 import ./patterns
+import ./prospects { Contact }
 import ./state { State }
 
 pub data Today {
@@ -14,7 +15,11 @@ pub data Today {
   date: Date,
   days: List<DayLoad>,  // The first is today, or on a day off, the next working day.
   offers: List<Offer>,
+  next_up: List<Contact>,  // The front of the queue, with at least everyone who could be started.
+  queue_size: Int,
 }
+
+const min_next_up = 6
 
 // Gives the user's own plan unless a rep is named, and none for someone who has no limit.
 export query of(user: User, db: State, now: Now, rep_id: Text?) -> Today? {
@@ -22,6 +27,9 @@ export query of(user: User, db: State, now: Now, rep_id: Text?) -> Today? {
   desk = access.desk(db, user, rep_id else user.id)
   plan = desk.plan(db, now)
   listed = patterns.list(user, db)
+  offers = listed.map(entry => forecast.offer(plan, entry))
+  queue = desk.queue(db)
+  shown = min(queue.size, max(min_next_up, offers.map(offer => offer.count).max() else 0))
   Today {
     rep_id: desk.rep_id(),
     rep_name: db.name_of(desk.rep_id()),
@@ -29,6 +37,8 @@ export query of(user: User, db: State, now: Now, rep_id: Text?) -> Today? {
     limit: try db.limits.get(desk.rep_id()),
     date: plan.today.date,
     days: forecast.days(plan, forecast.days_to_draw(plan, listed)),
-    offers: listed.map(entry => forecast.offer(plan, entry)),
+    offers,
+    next_up: queue[..shown].map(id => Contact { id, details: desk.prospect(db, id).details }),
+    queue_size: queue.size,
   }
 }

@@ -4,6 +4,7 @@ import server/scenarios { TestClient, becomes_true, day, wait }
 import ./account { signed_in }
 import ./main { play }
 import ./outreach { add_pattern, start_new, tick_each }
+import ./prospects { queue }
 import ./team { new_rep }
 
 with scenarios, test_tabs
@@ -97,5 +98,60 @@ test "a lead can see a rep's plan, and another rep can't" {
     tab = signed_in("admin").open_tab("/team/{ann_id}")
     expect tab.is_visible("ann's plan") and busy_days(tab) == ["Fri 12: 3"]
     expect new_rep("bo", 4).send(Server.today.of(ann_id)) fails e and e.kind is :forbidden
+  })
+}
+
+// ## Starting
+
+test "a rep adds a prospect, and starts them" {
+  play(() => {
+    tab = ann_before_a_busy_friday().open_tab("/")
+    for name in ["Lou", "Max", "Lou"] {
+      tab.click("Add a prospect")
+      tab.type("Name", name)
+      tab.click("Add to the queue")
+    }
+
+    expect tab.is_visible("Lou is already one of your prospects.")
+    tab.click("Cancel")
+    expect tab.texts(css(".queue .name")) == ["Lou", "Max"]
+
+    tab.click("Start Max")
+    expect busy_days(tab) == ["Today 10: 1", "Fri 12: 4", "Tue 23: 1"]
+    expect room_shown(tab) == "0" and tab.is_disabled("Start Lou")
+  })
+}
+
+test "one press starts everyone who fits, oldest first, whatever the network does" {
+  play(() => {
+    (ann, _) = (new_rep("ann", 7), add_pattern([1, 3]))
+    _ = queue(ann, ["i", "h", "g", "f", "e", "d", "c", "b", "a"])
+    tab = ann.open_tab("/")
+    expect tab.texts(css(".queue .badge")) == ["9"] and tab.is_visible("2 more in the queue")
+
+    tab.set_network(
+      each(:lost_request(1), :lost_reply(1), :repeat(5s)),
+      only: "/_calls/outreach/start",
+    )
+    tab.click("Start the next 7")
+    wait(45s)
+    expect busy_days(tab) == ["Today 1: 7", "Wed 3: 7"]
+    expect tab.texts(css(".queue .name")) == ["b", "a"]
+    expect not tab.has_text(css("body"), "already been started")
+  })
+}
+
+test "a start from an old screen is refused, with the day that has filled up" {
+  play(() => {
+    ann = ann_before_a_busy_friday()
+    _ = queue(ann, ["Lou", "Max"])
+    (laptop, phone) = (ann.open_tab("/"), ann.open_tab("/", browser: "phone"))
+    phone.set_network(:late_request(2s))
+    phone.click("Start Lou")
+    laptop.click("Start Max")
+
+    refusal = "There's no room on Friday, March 12. It has 4 of 4 steps planned."
+    expect becomes_true(10s, () => phone.is_visible(refusal) and room_shown(phone) == "0")
+    expect phone.texts(css(".queue .name")) == ["Lou"]
   })
 }

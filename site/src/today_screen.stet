@@ -3,6 +3,7 @@ import ../../share/dates
 import ../../src/account
 import ../../src/today { Today }
 import ./layout { Shell }
+import ./queue_panel { QueuePanel }
 import ./room_summary { RoomSummary }
 import ./welcome { Welcome }
 import ./workload_chart { WorkloadChart }
@@ -46,6 +47,7 @@ view PlanView(today: Today) {
     <RoomSummary today={today} offer={@offer} on.choose={@chosen_pattern_id = value}/>
     <WorkloadChart today={today} offer={@offer}/>
   </div>
+  <QueuePanel today={today} offer={@offer}/>
 }
 
 view Warnings(today: Today) {
