@@ -11,12 +11,4 @@
 fieldset[name=code] { display: contents }
 
 .wide-dialog { width: 42rem }
-
-/* The round icon for a kind of step. */
-.channel { display: inline-grid; flex: none; place-items: center; width: 2rem; height: 2rem; border-radius: 50% }
-.channel-call { background: var(--selected); color: var(--primary-text) }
-.channel-email { background: var(--tint-3); color: var(--ink-3) }
-.channel-message { background: var(--tint-5); color: var(--ink-5) }
-.channel-visit { background: var(--tint-2); color: var(--ink-2) }
-
 .field-pairs { display: grid; grid-template-columns: repeat(auto-fit, minmax(14rem, 1fr)); gap: 1rem }

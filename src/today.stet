@@ -2,6 +2,7 @@
 import time { Date }
 import server/backend { Now, User }
 import ./access
+import ./agenda { Task }
 import ./forecast { DayLoad, Offer }
 import ./patterns
 import ./prospects { Contact }
@@ -15,6 +16,7 @@ pub data Today {
   date: Date,
   days: List<DayLoad>,  // The first is today, or on a day off, the next working day.
   offers: List<Offer>,
+  tasks: List<Task>,
   next_up: List<Contact>,  // The front of the queue, with at least everyone who could be started.
   queue_size: Int,
 }
@@ -38,7 +40,16 @@ export query of(user: User, db: State, now: Now, rep_id: Text?) -> Today? {
     date: plan.today.date,
     days: forecast.days(plan, forecast.days_to_draw(plan, listed)),
     offers,
+    tasks: agenda.tasks_on(db, desk, plan, plan.today.workday),
     next_up: queue[..shown].map(id => Contact { id, details: desk.prospect(db, id).details }),
     queue_size: queue.size,
   }
+}
+
+// The steps of one of the coming days. The plan has no past, so an earlier day has none.
+export query tasks_on(user: User, db: State, now: Now, rep_id: Text, date: Date) -> List<Task> {
+  desk = access.desk(db, user, rep_id)
+  plan = desk.plan(db, now)
+  if date < plan.today.date { return [] }
+  agenda.tasks_on(db, desk, plan, plan.calendar.workday(date))
 }

@@ -2,10 +2,10 @@
 import calls
 import icons { Icon }
 import widgets/dialog
-import ../../share/pattern { Channel }
 import ../../src/patterns { ListedPattern }
 import ./layout { Shell }
 import ./pattern_editor { EditPatternDialog, NewPatternDialog }
+import ./step_parts { ChannelIcon }
 import ../../src/account
 
 view PatternsScreen() at "/patterns" in Shell {
@@ -83,15 +83,4 @@ view PatternButtons(listed: ListedPattern) {
   if @is_editing {
     <EditPatternDialog listed={listed} on.close={@is_editing = false}/>
   }
-}
-
-view ChannelIcon(channel: Channel) {
-  <span class="channel channel-{channel.name}">
-    match channel {
-      :call => <Icon name={icons.phone}/>
-      :email => <Icon name={icons.mail}/>
-      :message => <Icon name={icons.message_square}/>
-      :visit => <Icon name={icons.map_pin}/>
-    }
-  </span>
 }

@@ -1,10 +1,12 @@
 // A rep's main screen. A lead can look at anyone's.
+import time { Date }
 import ../../share/dates
 import ../../src/account
 import ../../src/today { Today }
 import ./layout { Shell }
 import ./queue_panel { QueuePanel }
 import ./room_summary { RoomSummary }
+import ./task_list { DayDialog, TodaysTasks }
 import ./welcome { Welcome }
 import ./workload_chart { WorkloadChart }
 
@@ -33,6 +35,7 @@ var chosen_pattern_id = ""
 view PlanView(today: Today) {
   live offer =
     today.offers.first_where(it => it.listed.id == @chosen_pattern_id) else today.offers.first()
+  var open_day: Date? = none
 
   <header>
     <hgroup>
@@ -45,9 +48,15 @@ view PlanView(today: Today) {
   <Warnings today={today}/>
   <div class="card outlook">
     <RoomSummary today={today} offer={@offer} on.choose={@chosen_pattern_id = value}/>
-    <WorkloadChart today={today} offer={@offer}/>
+    <WorkloadChart today={today} offer={@offer} on.open={@open_day = value}/>
   </div>
-  <QueuePanel today={today} offer={@offer}/>
+  <div class="work">
+    <TodaysTasks today={today}/>
+    <QueuePanel today={today} offer={@offer}/>
+  </div>
+  if @open_day is some(date) {
+    <DayDialog rep_id={today.rep_id} date={date} on.close={@open_day = none}/>
+  }
 }
 
 view Warnings(today: Today) {

@@ -9,6 +9,7 @@ figcaption h2 { color: var(--foreground) }
 
 .days { display: flex; overflow-x: auto; padding: 0.75rem 0.75rem 0.25rem; margin-inline: -0.75rem }
 .day { display: grid; flex: 1 0 2.25rem; gap: 0; padding: 1.75rem 0 0.375rem; border-radius: var(--radius); text-align: center }
+.day:hover { background: var(--muted) }
 .new-week { margin-inline-start: 0.75rem }
 
 .bar { position: relative; display: flex; flex-direction: column-reverse; height: 10.5rem; padding-inline: 16%; border-bottom: 1px solid var(--input) }

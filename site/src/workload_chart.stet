@@ -1,9 +1,11 @@
 // The coming working days as stacked bars, under a line for the daily limit.
+import time { Date }
+import widgets/tooltips
 import ../../share/dates
 import ../../src/forecast { DayLoad, Offer }
 import ../../src/today { Today }
 
-pub view WorkloadChart(today: Today, offer: Offer?) {
+pub view WorkloadChart(today: Today, offer: Offer?, on.open: Date) {
   // The number of steps that fills the chart's height.
   live scale = max(max(1, today.limit), today.days.map(day => day.total).max() else 0)
 
@@ -22,10 +24,12 @@ pub view WorkloadChart(today: Today, offer: Offer?) {
           is_limiting={offer?.limiting_day == day.date}
           is_today={day.date == today.date}
           class.new-week={i > 0 and day.date.monday() != today.days[i - 1].date.monday()}
+          on.click={on.open(day.date)}
         />
       }
     </div>
   </figure>
+  <tooltips.Tooltips/>
 }
 
 // How many steps a day would gain if everyone who fits were started. Today is day 1.
@@ -40,9 +44,18 @@ view DayColumn(
   added: Int,
   is_limiting: Bool,
   is_today: Bool,
-  ...div,
+  ...button,
 ) {
-  <div class="day" class.limiting={is_limiting} class.over={day.total > limit} ...>
+  live summary = "{dates.long(day.date)}: {day.total} of {limit} steps"
+
+  <button
+    class="plain day"
+    aria-label={@summary}
+    data-tip={@summary}
+    class.limiting={is_limiting}
+    class.over={day.total > limit}
+    ...
+  >
     <span class="bar">
       <span class="limit-line" style.bottom="{percent(limit, scale)}%"></span>
       <Segment kind="done" steps={day.done} scale={scale}/>
@@ -56,10 +69,9 @@ view DayColumn(
       <span>
         if is_today { "Today" } else { {dates.weekday(day.date)} }
       </span>
-      if day.date.day == 1 and not is_today { " {dates.month(day.date)}" }
       " {day.date.day}"
     </span>
-  </div>
+  </button>
 }
 
 view Segment(kind: Literal, steps: Int, scale: Int) {

@@ -1,0 +1,54 @@
+// A plan's steps, as the page lists them.
+import time { Date }
+import ../share/outcome { Outcome }
+import ../share/pattern { Channel, StepIndex }
+import ./access { Desk }
+import ./calendar { Workday }
+import ./plan { Plan }
+import ./prospects { Contact }
+import ./run { Run }
+import ./state { State }
+
+pub data ShownStep {
+  key index: StepIndex,
+  channel: Channel,
+  hint: Text,
+  date: Date,      // When it was done, or else when it's planned.
+  days_late: Int,  // For a later step, this is how far an overdue one is shifting it.
+  is_done: Bool,
+  can_toggle: Bool,  // Whether its rep can tick it now, or undo its tick.
+}
+
+pub fn shown_step(plan: Plan, run: Run, index: StepIndex) -> ShownStep {
+  today = plan.today.workday
+  planned = run.planned(index, today)
+  ShownStep {
+    index,
+    channel: run.steps[index].channel,
+    hint: run.steps[index].hint,
+    date: run.ticks.get(index)?.date else plan.calendar.date(planned),
+    days_late: planned - run.due(index),
+    is_done: index < run.ticks.size,
+    can_toggle: (run.next_step() == index and planned == today) or run.can_untick(index, today),
+  }
+}
+
+pub data Task { contact: Contact, step: ShownStep, step_count: Int, outcome: Outcome? }
+
+// The steps that count toward one day. The oldest prospects come first, so a tick moves no row.
+pub fn tasks_on(db: State, desk: Desk, plan: Plan, day: Workday) -> List<Task> {
+  var tasks = List<Task>()
+  for id, run in plan.runs {
+    for index, planned in run.planned_days(plan.today.workday) {
+      if planned != day { continue }
+      tasks.push(Task {
+        contact: Contact { id, details: desk.prospect(db, id).details },
+        step: shown_step(plan, run, index),
+        step_count: run.steps.size,
+        outcome: run.reply?.outcome,
+      })
+    }
+  }
+
+  tasks.sorted_by(task => (task.contact.id[..], task.step.index))
+}

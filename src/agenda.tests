@@ -1,0 +1,88 @@
+// The lists of steps on a rep's main screen.
+import test_tabs { css }
+import server/scenarios { day, wait }
+import ./account { signed_in }
+import ./main { play }
+import ./prospects { queue }
+import ./today { ann_before_a_busy_friday, busy_days, room_shown }
+
+with scenarios, test_tabs
+
+test "a rep ticks off a step and undoes it, and neither makes room" {
+  play(() => {
+    ann = ann_before_a_busy_friday()
+    wait(day * 2)
+    tab = ann.open_tab("/")
+    expect tab.texts(css(".tasks .name")) == ["Ida", "Joe", "Kim"]
+    expect tab.is_visible("0 of 3 done") and room_shown(tab) == "1"
+
+    tab.click("Call Joe, step 3")
+    expect tab.is_visible("1 of 3 done") and room_shown(tab) == "1"
+    expect tab.texts(css(".tasks .name")) == ["Ida", "Joe", "Kim"]
+    expect tab.attribute(css(".day .done"), "style") == "height: 25%;"
+
+    wait(1s)
+    tab.click("Call Joe, step 3")
+    expect tab.is_visible("0 of 3 done") and not tab.is_checked("Call Joe, step 3")
+  })
+}
+
+test "Friday's steps are two working days late on Tuesday" {
+  play(() => {
+    ann = ann_before_a_busy_friday()
+    wait(day * 6)
+    expect ann.open_tab("/").texts(css(".tasks .warning")) == List.filled(3, "2 days late")
+  })
+}
+
+test "a reply takes the prospect's steps off the list and the chart" {
+  play(() => {
+    ann = ann_before_a_busy_friday()
+    _ = queue(ann, ["Lou"])
+    tab = ann.open_tab("/")
+    expect tab.is_visible("Nothing is due today.")
+    tab.click("Start Lou")
+    tab.click("Call Lou, step 1")
+    tab.click("Lou replied")
+    tab.click("Meeting booked")
+    tab.click("Record reply")
+    expect busy_days(tab) == ["Today 10: 1", "Fri 12: 3"] and room_shown(tab) == "1"
+    expect tab.texts(css(".tasks li .badge")) == ["Meeting booked"]
+  })
+}
+
+test "a day's bar opens the list of who is on it" {
+  play(() => {
+    tab = ann_before_a_busy_friday().open_tab("/")
+    tab.click("Friday, March 12: 3 of 4 steps")
+    expect tab.texts(css("dialog .name")) == ["Ida", "Joe", "Kim"]
+    expect tab.texts(css("dialog small")) == List.filled(3, "Call, step 3 of 3")
+    tab.click("Close")
+    tab.click("Thursday, March 11: 0 of 4 steps")
+    expect tab.is_visible("Nothing is planned for this day.")
+  })
+}
+
+test "a tick that can't be saved goes back" {
+  play(() => {
+    ann = ann_before_a_busy_friday()
+    wait(day * 2)
+    tab = ann.open_tab("/")
+    tab.set_network(:offline)
+    tab.click("Call Ida, step 3")
+    wait(1m)
+    expect not tab.is_checked("Call Ida, step 3")
+  })
+}
+
+test "a lead sees a rep's steps and queue, with nothing to press" {
+  play(() => {
+    ann = ann_before_a_busy_friday()
+    _ = queue(ann, ["Lou"])
+    wait(day * 2)
+    tab = signed_in("admin").open_tab("/team/{ann.send(Server.account.me()).id}")
+    expect tab.texts(css(".name")) == ["Ida", "Joe", "Kim", "Lou"]
+    expect tab.is_disabled("Call Ida, step 3")
+      and tab.count(css(".tasks button, .queue button")) == 0
+  })
+}
