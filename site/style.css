@@ -12,3 +12,13 @@ fieldset[name=code] { display: contents }
 
 .wide-dialog { width: 42rem }
 .field-pairs { display: grid; grid-template-columns: repeat(auto-fit, minmax(14rem, 1fr)); gap: 1rem }
+
+.with-aside { display: grid; grid-template-columns: minmax(0, 1fr) 21rem; gap: 1.5rem; align-items: start }
+
+@media (max-width: 56rem) {
+  .with-aside { grid-template-columns: minmax(0, 1fr) }
+}
+
+a.name { color: inherit; font-weight: 600; text-decoration: none }
+a.name:hover { text-decoration: underline }
+.notes { white-space: pre-wrap; overflow-wrap: anywhere }

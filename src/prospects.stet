@@ -10,10 +10,6 @@ import ./state { Prospect, State }
 
 pub data Contact { key id: Text, details: Details }
 
-export query contact(user: User, db: State, id: Text) -> Contact {
-  Contact { id, details: access.desk_with(db, user, id).prospect(db, id).details }
-}
-
 // Returns the ids of those that were added. It leaves out anyone whom the rep already has, so that
 // pasting a list twice doesn't get them called twice.
 export mutation add(user: User, edit db: State, edit tx: Tx, batch: Batch) -> List<Text> {

@@ -2,6 +2,7 @@ import server/scenarios { TestClient, anonymous }
 import ./account { joined, signed_in }
 import ./main { play }
 import ./team { new_rep }
+import ./directory
 
 // Adds prospects with these names to a rep's queue, and returns their ids.
 pub fn queue(rep: TestClient, names: [Str]) -> List<Text> {
@@ -25,12 +26,12 @@ test "a prospect is changed only by their rep, and seen only by them and a lead"
     renaming = Server.prospects.update(ida.id, Edit.of(ida.details, Details { name: "Ada" }))
     deleting = Server.prospects.delete(Seen.of(ida))
 
-    expect bo.send(Server.prospects.contact(ida.id)) fails e and e.kind is :not_found
+    expect bo.send(Server.directory.profile(ida.id)) fails e and e.kind is :not_found
     expect bo.send(renaming) fails e and e.kind is :not_found
     expect bo.send(deleting) fails e and e.kind is :not_found
     expect anonymous().send(deleting) fails e and e.kind is :signed_out
 
-    expect lead.send(Server.prospects.contact(ida.id)) == ida
+    expect lead.send(Server.directory.profile(ida.id)).contact == ida
     expect lead.send(renaming) fails e and e.message == "Only ann can change this prospect."
     expect lead.send(deleting) fails e and e.kind is :forbidden
 

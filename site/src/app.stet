@@ -6,6 +6,7 @@ import ./layout { Layout }
 import ./account_screen
 import ./patterns_screen
 import ./people_screen
+import ./prospect_screen
 import ./reset_screens
 import ./sign_in { SignInForm }
 import ./team_screen

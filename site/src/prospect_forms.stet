@@ -4,7 +4,7 @@ import editing { Draft }
 import widgets/dialog { Dialog }
 import widgets/toasts
 import ../../share/details { Details }
-import ../../src/prospects
+import ../../src/prospects { Contact }
 import ./layout { Field, SaveOrCancel }
 
 pub view NewProspectDialog(on.close) {
@@ -34,6 +34,25 @@ fn add_one(details: Details) {
   }
 
   toasts.show("{details.name} is in the queue.", kind: :success)
+}
+
+pub view EditProspectDialog(contact: Contact, on.close) {
+  var draft = Draft.of(contact.details)
+
+  <Dialog aria-label="Edit a prospect" class="wide-dialog" on.close={on.close()}>
+    <form
+      edits={edit @draft}
+      key={contact.id}
+      on.submit={
+        await Server.prospects.update(contact.id, form)
+        on.close()
+      }
+    >
+      <h2>"Edit a prospect"</h2>
+      <DetailsFields draft={edit @draft}/>
+      <SaveOrCancel label="Save" on.cancel={on.close()}/>
+    </form>
+  </Dialog>
 }
 
 view DetailsFields(edit draft: Draft<Details>) {

@@ -40,7 +40,7 @@ view NextUp(today: Today, offer: Offer?) {
     for contact in today.next_up {
       <li>
         <div>
-          <b class="name">{contact.details.name}</b>
+          <a class="name" href="/prospects/{contact.id}">{contact.details.name}</a>
           <small>{contact.details.company}</small>
         </div>
         if today.is_own and offer is some(chosen) {

@@ -2,5 +2,5 @@
 .text { flex: 1 1 13rem }
 .text p { margin: 0 }
 .buttons { margin-inline-start: auto; min-width: 0 }
-.buttons a { font-size: 0.8125rem; text-decoration: none; overflow-wrap: anywhere }
+.contact { font-size: 0.8125rem; overflow-wrap: anywhere }
 .ticked .name { color: var(--muted-foreground); text-decoration: line-through }

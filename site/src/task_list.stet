@@ -7,6 +7,7 @@ import ../../share/dates
 import ../../src/agenda { Task }
 import ../../src/prospects { Contact }
 import ../../src/today { Today }
+import ./contact_links { EmailLink, PhoneLink }
 import ./reply_dialog { ReplyButton, ReplyDialog }
 import ./step_parts { ChannelIcon, LateBadge, OutcomeBadge, TickBox }
 
@@ -82,7 +83,10 @@ view TaskText(task: Task) {
 
   <ChannelIcon channel={task.step.channel}/>
   <div class="text">
-    <p><b class="name">{@details.name}</b> " " <span class="muted">{@details.company}</span></p>
+    <p>
+      <a class="name" href="/prospects/{task.contact.id}">{@details.name}</a> " "
+      <span class="muted">{@details.company}</span>
+    </p>
     <small>
       "{task.step.channel.label}, step {task.step.index + 1} of {task.step_count}"
       if not task.step.hint.is_blank() { " · {task.step.hint}" }
@@ -93,9 +97,11 @@ view TaskText(task: Task) {
 view ContactLink(task: Task) {
   live details = task.contact.details
 
-  if task.step.channel is :email {
-    if not @details.email.is_blank() { <a href="mailto:{@details.email}">{@details.email}</a> }
-  } else if not @details.phone.is_blank() {
-    <a href="tel:{@details.phone}">{@details.phone}</a>
-  }
+  <span class="contact">
+    if task.step.channel is :email {
+      <EmailLink address={@details.email}/>
+    } else {
+      <PhoneLink number={@details.phone}/>
+    }
+  </span>
 }

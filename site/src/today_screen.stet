@@ -50,7 +50,7 @@ view PlanView(today: Today) {
     <RoomSummary today={today} offer={@offer} on.choose={@chosen_pattern_id = value}/>
     <WorkloadChart today={today} offer={@offer} on.open={@open_day = value}/>
   </div>
-  <div class="work">
+  <div class="with-aside">
     <TodaysTasks today={today}/>
     <QueuePanel today={today} offer={@offer}/>
   </div>

@@ -1,0 +1,107 @@
+// The main part of a prospect's screen: their steps, or else the patterns that they could start on.
+import calls
+import ../../share/dates
+import ../../src/agenda { ShownStep }
+import ../../src/directory { Progress }
+import ../../src/outreach { ShownReply }
+import ../../src/prospects { Contact }
+import ../../src/today
+import ./queue_panel { StartButton }
+import ./reply_dialog { ReplyButton, ReplyDialog }
+import ./step_parts { ChannelIcon, LateBadge, OutcomeBadge, TickBox }
+
+pub view ProgressCard(contact: Contact, progress: Progress, is_own: Bool) {
+  var is_replying = false
+
+  <div class="card stack">
+    <hgroup>
+      <h2>{progress.pattern_name}</h2>
+      <p>"Started on {dates.long(progress.started_on)}, {progress.started_on.year}"</p>
+    </hgroup>
+    <ol class="list">
+      for step in progress.steps {
+        <StepRow contact={contact} step={step} is_own={is_own}/>
+      }
+    </ol>
+    if progress.reply is some(reply) {
+      <ReplyNote id={contact.id} reply={reply} dropped={progress.dropped_steps} is_own={is_own}/>
+    } else if is_own {
+      <div class="row">
+        <ReplyButton contact={contact} class="primary" on.click={@is_replying = true}/>
+        if progress.can_unstart {
+          <button on.click={await Server.outreach.unstart(contact.id)}>
+            "Put back in the queue"
+          </button>
+        }
+      </div>
+    }
+  </div>
+  if @is_replying {
+    <ReplyDialog contact={contact} on.close={@is_replying = false}/>
+  }
+}
+
+view StepRow(contact: Contact, step: ShownStep, is_own: Bool) {
+  <li>
+    <TickBox contact={contact} step={step} is_own={is_own}/>
+    <ChannelIcon channel={step.channel}/>
+    <div>
+      <span class="when">"{step.channel.label} on {dates.short(step.date)}"</span> <small>
+        {step.hint}
+      </small>
+    </div>
+    <LateBadge step={step}/>
+  </li>
+}
+
+view ReplyNote(id: Text, reply: ShownReply, dropped: Int, is_own: Bool) {
+  live decision = calls.deciding_on(reply)
+
+  <div class="row">
+    <b>"Replied on {dates.short(reply.date)}"</b>
+    <OutcomeBadge outcome={reply.outcome}/>
+    if is_own {
+      <button
+        class="small end"
+        on.click={await Server.outreach.take_back_reply(id, @decision.seen)}
+      >
+        "Take back the reply"
+      </button>
+    }
+  </div>
+  if not reply.note.is_blank() { <p class="notes">{reply.note}</p> }
+  if dropped > 0 {
+    <p class="muted">"That took {dropped.with_noun("step", "steps")} off the plan."</p>
+  }
+}
+
+pub view StartCard(id: Text, is_own: Bool) {
+  <div class="card stack">
+    <hgroup>
+      <h2>"Waiting to start"</h2>
+      <p>"They take no room in the plan yet."</p>
+    </hgroup>
+    if is_own { <StartChoices id={id}/> }
+  </div>
+}
+
+view StartChoices(id: Text) {
+  live found = Server.today.of(none)
+
+  some(some(plan)) = @found else return
+
+  <ul class="list">
+    for offer in plan.offers key offer.listed.id {
+      name = offer.listed.pattern.name
+      <li>
+        <div>
+          {name}
+          <small>
+            "Room for {offer.count} today. {dates.long(offer.limiting_day)} sets the limit."
+          </small>
+        </div>
+        <StartButton ids={[id]} offer={offer} aria-label="Start on {name}">"Start"</StartButton>
+      </li>
+    }
+  </ul>
+}

@@ -1,0 +1,90 @@
+// One prospect's details and steps.
+import calls
+import router
+import widgets/dialog
+import ../../share/details { Details }
+import ../../src/directory
+import ../../src/prospects { Contact }
+import ./contact_links { EmailLink, PhoneLink }
+import ./layout { Shell }
+import ./progress_card { ProgressCard, StartCard }
+import ./prospect_forms { EditProspectDialog }
+
+view ProspectScreen(id: Text) at "/prospects/{id}" in Shell {
+  live profile = await Server.directory.profile(id)
+  live contact = @profile.contact
+
+  <title>{@contact.details.name}</title>
+  <header>
+    <hgroup>
+      <h1>{@contact.details.name}</h1>
+      <p>{@contact.details.company}</p>
+    </hgroup>
+    if @profile.is_own {
+      <OwnerButtons contact={@contact}/>
+    } else {
+      <a class="button" href="/team/{@profile.rep_id}">"{@profile.rep_name}'s plan"</a>
+    }
+  </header>
+  <div class="with-aside">
+    if @profile.progress is some(progress) {
+      <ProgressCard contact={@contact} progress={progress} is_own={@profile.is_own}/>
+    } else {
+      <StartCard id={id} is_own={@profile.is_own}/>
+    }
+    <DetailsCard details={@contact.details}/>
+  </div>
+}
+
+view OwnerButtons(contact: Contact) {
+  live decision = calls.deciding_on(contact)
+  var is_editing = false
+
+  <div class="row">
+    <button on.click={@is_editing = true}>"Edit details"</button>
+    <button
+      class="ghost"
+      on.click={
+        (question, detail) =
+          ("Delete {contact.details.name}?", "Their details and steps will be gone for good.")
+        if await dialog.confirm(question, detail, accept: "Delete", is_destructive: true) {
+          await Server.prospects.delete(@decision.seen)
+          router.replace("/")
+        }
+      }
+    >
+      "Delete prospect"
+    </button>
+  </div>
+  if @is_editing {
+    <EditProspectDialog contact={contact} on.close={@is_editing = false}/>
+  }
+}
+
+view DetailsCard(details: Details) {
+  <div class="card stack">
+    <h2>"Details"</h2>
+    <dl>
+      <dt>"Phone"</dt>
+      <dd>
+        if details.phone.is_blank() {
+          "None"
+        } else {
+          <PhoneLink number={details.phone}/>
+        }
+      </dd>
+      <dt>"Email"</dt>
+      <dd>
+        if details.email.is_blank() {
+          "None"
+        } else {
+          <EmailLink address={details.email}/>
+        }
+      </dd>
+      <dt>"Notes"</dt>
+      <dd class="notes">
+        if details.notes.is_blank() { "None" } else { {details.notes} }
+      </dd>
+    </dl>
+  </div>
+}

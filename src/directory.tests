@@ -1,0 +1,75 @@
+import test_tabs { css }
+import server/scenarios { day, wait }
+import ./account { signed_in }
+import ./main { play }
+import ./outreach { add_pattern, start_new, tick_each }
+import ./prospects { queue }
+import ./team { new_rep }
+import ./today { busy_days }
+
+with scenarios, test_tabs
+
+test "a step that's two working days late moves the last one by two, over a weekend" {
+  play(() => {
+    ann = new_rep("ann", 4)
+    ida = start_new(ann, ["Ida"], add_pattern([1, 3, 10]))
+    tick_each(ann, ida, 0)
+    wait(day * 4)
+
+    tab = ann.open_tab("/")
+    tab.click("Ida")
+    shifted: List<Text> = ["Call on Mon, Mar 1", "Call on Fri, Mar 5", "Call on Tue, Mar 16"]
+    expect tab.texts(css(".when")) == shifted and tab.count(css(".badge", text: "2 days late")) == 2
+    tab.click("Call Ida, step 2")
+    expect tab.texts(css(".when")) == shifted and tab.texts(css("li .badge")) == ["2 days late"]
+    expect tab.is_disabled("Call Ida, step 1") and tab.is_disabled("Call Ida, step 3")
+  })
+}
+
+test "a rep starts a prospect from their screen, and undoes a reply and the start" {
+  play(() => {
+    (ann, _) = (new_rep("ann", 4), add_pattern([1, 3, 10]))
+    tab = ann.open_tab("/prospects/{queue(ann, ["Ida"])[0]}")
+    expect tab.is_visible("Room for 4 today. Wednesday, March 3 sets the limit.")
+    tab.click("Start on Calls")
+
+    tab.click("Ida replied")
+    tab.click("Not now")
+    tab.type("Note", "Try in May")
+    tab.click("Record reply")
+    expect tab.is_visible("Try in May") and tab.is_visible("That took 3 steps off the plan.")
+    expect tab.count(css(".when")) == 0
+
+    tab.click("Take back the reply")
+    expect tab.texts(css(".when"))
+      == ["Call on Mon, Mar 1", "Call on Wed, Mar 3", "Call on Fri, Mar 12"]
+    tab.click("Put back in the queue")
+    expect tab.is_visible("Waiting to start")
+  })
+}
+
+test "a rep edits a prospect, and deleting them frees their days" {
+  play(() => {
+    ann = new_rep("ann", 4)
+    tab = ann.open_tab("/prospects/{start_new(ann, ["Ida", "Joe"], add_pattern([1, 3]))[0]}")
+    tab.click("Edit details")
+    tab.type("Phone", "+15550100")
+    tab.type("Email", "ida@example.com")
+    tab.click("Save")
+    expect tab.attribute("+15550100", "href") == "tel:+15550100"
+    expect tab.attribute("ida@example.com", "href") == "mailto:ida@example.com"
+
+    tab.click("Delete prospect")
+    tab.click("Delete")
+    expect busy_days(tab) == ["Today 1: 1", "Wed 3: 1"]
+  })
+}
+
+test "a lead gets a prospect's screen with no buttons, and another rep doesn't get it" {
+  play(() => {
+    address = "/prospects/{start_new(new_rep("ann", 4), ["Ida"], add_pattern([1, 3]))[0]}"
+    lead = signed_in("admin").open_tab(address)
+    expect lead.count(css(".when")) == 2 and lead.count(css("main button")) == 0
+    expect new_rep("bo", 4).open_tab(address).has_text(css("h1"), "There's no such prospect.")
+  })
+}
