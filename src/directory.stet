@@ -1,4 +1,4 @@
-// Looking up prospects, whether they're waiting, under way or finished with.
+// Looking up one prospect, with their steps and their reply.
 import time { Date }
 import server/backend { Now, User }
 import ./access

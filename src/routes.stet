@@ -4,6 +4,7 @@ import server/http
 import ./account
 import ./account_mail
 import ./directory
+import ./listing
 import ./outreach
 import ./patterns
 import ./people
@@ -24,6 +25,7 @@ pub fn config() -> http.Config {
 pub fn add(edit router: backend.Router) {
   account.add_routes(edit router)
   directory.add_routes(edit router)
+  listing.add_routes(edit router)
   outreach.add_routes(edit router)
   patterns.add_routes(edit router)
   people.add_routes(edit router)

@@ -7,6 +7,7 @@ import ./account_screen
 import ./patterns_screen
 import ./people_screen
 import ./prospect_screen
+import ./prospects_screen
 import ./reset_screens
 import ./sign_in { SignInForm }
 import ./team_screen

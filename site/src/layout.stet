@@ -36,6 +36,9 @@ pub view Shell(children: view()) in Layout {
       <nav>
         <a href="/" aria-current={current("")}><Icon name={icons.sun}/>"Today"</a>
         if @me.is_on_team {
+          <a href="/prospects" aria-current={current("prospects")}>
+            <Icon name={icons.contact}/>"Prospects"
+          </a>
           <a href="/patterns" aria-current={current("patterns")}>
             <Icon name={icons.route}/>"Patterns"
           </a>

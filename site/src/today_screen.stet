@@ -44,6 +44,9 @@ view PlanView(today: Today) {
       </h1>
       <p>"{dates.long(today.date)} · up to {today.limit.with_noun("step", "steps")} a day"</p>
     </hgroup>
+    if not today.is_own {
+      <a class="button" href="/prospects?rep={today.rep_id}">"All their prospects"</a>
+    }
   </header>
   <Warnings today={today}/>
   <div class="card outlook">

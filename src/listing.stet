@@ -1,0 +1,96 @@
+// All of a rep's prospects, a page at a time, since a year's worth runs to thousands.
+import fields
+import text_search
+import time { Date }
+import extra/data_table { Query, ServerPage }
+import extra/text_order
+import server/backend { Now, User }
+import ../share/details { Details }
+import ../share/outcome { Outcome }
+import ../share/status { Status }
+import ./access { Desk }
+import ./plan { Plan }
+import ./run { Run }
+import ./state { State }
+
+pub data ProspectRow {
+  id: Text,
+  name: Text,
+  company: Text,
+  phone: Text,
+  email: Text,
+  status: Status = :queued,
+  outcome: Outcome? = none,
+  pattern: Text = "",
+  steps_done: Int = 0,
+  step_count: Int = 0,
+  next_step: Date? = none,
+}
+
+pub ProspectRow is fields.Fields
+
+export query rep_name(user: User, db: State, rep_id: Text?) -> Text {
+  db.name_of(access.desk(db, user, rep_id else user.id).rep_id())
+}
+
+// Gives the user's own prospects unless a rep is named.
+export query page(
+  user: User,
+  db: State,
+  now: Now,
+  rep_id: Text?,
+  query: Query,
+) -> ServerPage<ProspectRow> {
+  desk = access.desk(db, user, rep_id else user.id)
+  plan = desk.plan(db, now)
+  (words, statuses) = (query.search_words(), query.filter_values("status"))
+
+  var rows = desk.prospect_ids(db).map(id => row_for(db, desk, plan, id))
+  rows.retain(row => statuses.is_empty() or statuses.has(row.status.name))
+  rows.retain(
+    row => words.all(
+      word => text_search.contains("{row.name} {row.company} {row.phone} {row.email}", word)
+    )
+  )
+
+  order = query.order("status")
+  sort_rows(edit rows, order.field)
+  if order.is_descending { rows.reverse() }
+  query.page_of(rows)
+}
+
+fn row_for(db: State, desk: Desk, plan: Plan, id: Str) -> ProspectRow {
+  Details { name, company, phone, email, .. } = desk.prospect(db, id).details
+  queued = ProspectRow { id, name, company, phone, email }
+  run = desk.run(db, id) else return queued
+  ProspectRow {
+    ..queued,
+    status: status_of(run),
+    outcome: run.reply?.outcome,
+    pattern: run.pattern_name,
+    steps_done: run.ticks.size,
+    step_count: run.steps.size,
+    next_step: run.next_step()
+      .map(next => plan.calendar.date(run.planned(next, plan.today.workday))),
+  }
+}
+
+fn status_of(run: Run) -> Status {
+  if run.reply is not none { return :replied }
+  if run.next_step() is none { :no_reply } else { :active }
+}
+
+fn sort_rows(edit rows: List<ProspectRow>, field: Str) {
+  match field {
+    "name" => text_order.sort_by(edit rows, row => row.name)
+    "company" => text_order.sort_by(edit rows, row => row.company)
+    "pattern" => text_order.sort_by(edit rows, row => row.pattern)
+    "steps_done" => rows.sort_by(row => row.steps_done)
+    "next_step" => rows.sort_by(soonest_first)
+    else => rows.sort_by(row => (Int(row.status), soonest_first(row)))
+  }
+}
+
+fn soonest_first(row: ProspectRow) -> Int {
+  if row.next_step is some(date) { date.day_number() } else { Int.max_value() }
+}

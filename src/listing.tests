@@ -1,0 +1,58 @@
+import test_tabs { css }
+import server/scenarios { TestClient, day, wait }
+import ./account { signed_in }
+import ./main { play }
+import ./outreach { add_pattern, start_new, tick_each }
+import ./prospects { queue }
+import ./team { new_rep }
+
+with scenarios, test_tabs
+
+// It's Thursday the 4th, and Ann has a prospect in each status. Kim's call was due yesterday.
+fn ann_with_each_status() -> TestClient {
+  (ann, pattern) = (new_rep("ann", 4), add_pattern([1, 3, 10]))
+  _ = queue(ann, ["Lou"])
+  tick_each(ann, start_new(ann, ["Ida"], add_pattern([1])), 0)
+  ids = start_new(ann, ["Joe", "Kim"], pattern)
+  tick_each(ann, ids, 0)
+  ann.send(Server.outreach.record_reply(ids[0], :not_now, ""))
+  wait(day * 3)
+  ann
+}
+
+test "each prospect is listed with their status, their progress and their next step" {
+  play(() => {
+    tab = ann_with_each_status().open_tab("/prospects")
+    expect tab.texts(css("tbody td")).chunks(6).map(cells => cells.join("|")) == [
+      "Kim||In progress|Calls|1 of 3|Thu, Mar 4",
+      "Lou||Waiting|||",
+      "Joe||Not now|Calls|1 of 3|",
+      "Ida||No reply|Calls|1 of 1|",
+    ]
+  })
+}
+
+test "the list can be sorted, filtered and searched" {
+  play(() => {
+    tab = ann_with_each_status().open_tab("/prospects")
+    tab.click("Name")
+    expect tab.texts(css(".name")) == ["Ida", "Joe", "Kim", "Lou"]
+    tab.visit("/prospects?filter=status:replied")
+    expect tab.texts(css(".name")) == ["Joe"]
+    tab.visit("/prospects?search=KI")
+    expect tab.texts(css(".name")) == ["Kim"]
+  })
+}
+
+test "a lead can list a rep's prospects, and another rep can't" {
+  play(() => {
+    ann_id = ann_with_each_status().send(Server.account.me()).id
+    lead = signed_in("admin").open_tab("/team/{ann_id}")
+    lead.click("All their prospects")
+    expect lead.is_visible("ann's prospects") and lead.count(css(".name")) == 4
+
+    bo = new_rep("bo", 4)
+    expect bo.open_tab("/prospects").is_visible("There are no prospects yet.")
+    expect bo.send(Server.listing.page(ann_id, Query {})) fails e and e.kind is :forbidden
+  })
+}
