@@ -35,3 +35,4 @@
 - A reply can be recorded at any time after the start, even after the last step. It can be taken back if the remaining steps fit. A prospect goes through a pattern only once.
 - Deleting a prospect erases their steps too, including any that were done today.
 - Whatever is started or ticked on a day off counts toward the next working day. So Friday's step is a day late if it's ticked on Saturday.
+- A pasted list has up to 500 rows. A first row that begins with "Name" is a heading, and one bad row refuses the whole list.

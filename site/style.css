@@ -22,3 +22,4 @@ fieldset[name=code] { display: contents }
 a.name { color: inherit; font-weight: 600; text-decoration: none }
 a.name:hover { text-decoration: underline }
 .notes { white-space: pre-wrap; overflow-wrap: anywhere }
+textarea.tall { min-height: 12rem; max-height: 50dvh }

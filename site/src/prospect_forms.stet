@@ -6,6 +6,7 @@ import widgets/toasts
 import ../../share/details { Details }
 import ../../src/prospects { Contact }
 import ./layout { Field, SaveOrCancel }
+import ./pasted_list
 
 pub view NewProspectDialog(on.close) {
   var draft = Draft<Details>.blank()
@@ -34,6 +35,49 @@ fn add_one(details: Details) {
   }
 
   toasts.show("{details.name} is in the queue.", kind: :success)
+}
+
+pub view PasteDialog(on.close) {
+  <Dialog aria-label="Add a list" class="wide-dialog" on.close={on.close()}>
+    <form
+      on.submit={
+        await add_list(form)
+        form.reset()
+        on.close()
+      }
+    >
+      <hgroup>
+        <h2>"Add a list"</h2>
+        <p>
+          "Copy rows from a spreadsheet, or type them with commas: name, company, phone, email and notes. Only the name is needed."
+        </p>
+      </hgroup>
+      <div>
+        <label>
+          "One prospect on each line"
+          <textarea
+            name="list"
+            class="tall"
+            placeholder="Ida Lee, Acme, 555 0100, ida@example.com"
+            required
+            autofocus
+          ></textarea>
+        </label>
+      </div>
+      <SaveOrCancel label="Add to the queue" on.cancel={on.close()}/>
+    </form>
+  </Dialog>
+}
+
+fn add_list(list: Text) {
+  batch = pasted_list.read(list)
+  added = await Server.prospects.add(batch)
+  repeats = batch.size - added.size
+  skipped = if repeats > 0 { " Skipped {repeats} that you already have." } else { "" }
+  toasts.show(
+    "Added {added.size.with_noun("prospect", "prospects")} to the queue.{skipped}",
+    kind: :success,
+  )
 }
 
 pub view EditProspectDialog(contact: Contact, on.close) {

@@ -5,7 +5,7 @@ import ../../share/dates
 import ../../share/status { Status }
 import ../../src/listing { ProspectRow }
 import ./layout { Shell }
-import ./prospect_forms { NewProspectDialog }
+import ./prospect_forms { NewProspectDialog, PasteDialog }
 import ./step_parts { OutcomeBadge }
 
 // A lead names a `rep` to see theirs.
@@ -91,11 +91,16 @@ view StatusBadge(row: ProspectRow) {
 
 view AddButtons() {
   var is_adding = false
+  var is_pasting = false
 
   <div class="row">
+    <button on.click={@is_pasting = true}>
+      <Icon name={icons.clipboard_paste}/>"Paste a list"
+    </button>
     <button class="primary" on.click={@is_adding = true}>
       <Icon name={icons.plus}/>"Add a prospect"
     </button>
   </div>
+  if @is_pasting { <PasteDialog on.close={@is_pasting = false}/> }
   if @is_adding { <NewProspectDialog on.close={@is_adding = false}/> }
 }
