@@ -64,6 +64,8 @@ fn set_up_users(name: Str) -> Customer {
     staff_only: [
       "/_calls/people/*",
       "/_calls/team/*",
+      "/_calls/days_off/add_holiday",
+      "/_calls/days_off/cancel_holiday",
       "/_calls/patterns/* except /_calls/patterns/list",
     ],
     refused: [(signed_out, "/_calls/account/me"), (clerk, only_for_admins)],

@@ -3,6 +3,7 @@ import server/backend
 import server/http
 import ./account
 import ./account_mail
+import ./days_off
 import ./directory
 import ./listing
 import ./outreach
@@ -24,6 +25,7 @@ pub fn config() -> http.Config {
 // A file's add_routes serves its queries and mutations.
 pub fn add(edit router: backend.Router) {
   account.add_routes(edit router)
+  days_off.add_routes(edit router)
   directory.add_routes(edit router)
   listing.add_routes(edit router)
   outreach.add_routes(edit router)

@@ -39,6 +39,20 @@ pub RunIndexes is store.Indexes<(Text, Text), Run> {
   }
 }
 
+pub type Reason = Text where it.char_count() <= 60, "Keep this to 60 characters."
+
+// A stretch of days off, including both ends.
+pub data Break { first: Date, last: Date, reason: Reason } where first <= last
+
+// The ends of the part that isn't in the future, if there is one.
+fn Break.so_far(self, today: Date) -> (Date, Date)? {
+  if @first > today { return none }
+  (@first, if @last > today { today } else { @last })
+}
+
+// A holiday has this in place of a rep's id.
+pub const whole_team: Str = "team"
+
 pub type State {
   // By user id. Show these to others, and not email addresses.
   pub names: store.Table<Text, UserName> = store.Table(),
@@ -49,6 +63,9 @@ pub type State {
 
   // By rep and prospect. A prospect who has no run is still in the queue.
   pub runs: store.Table<(Text, Text), Run, store.InMemory, RunIndexes> = store.Table(),
+
+  // By rep, or `whole_team`, and id.
+  pub breaks: store.Table<(Text, Text), Break> = store.Table(),
 }
 
 pub State is store.Tables
@@ -57,7 +74,10 @@ pub fn State.name_of(self, user_id: Str) -> Text { @names.get(user_id) else "" }
 
 pub fn State.date_at(self, now: Moment) -> Date { time.date(now) }
 
-pub fn State.calendar_of(self, _rep_id: Str) -> Calendar { Calendar([]) }
+pub fn State.calendar_of(self, rep_id: Str) -> Calendar {
+  breaks = @breaks.all().under(whole_team).values() + @breaks.all().under(rep_id).values()
+  Calendar(breaks.flat_map(it => it.first.through(it.last)))
+}
 
 pub fn State.today_for(self, rep_id: Str, now: Moment) -> Day {
   date = @date_at(now)
@@ -85,7 +105,7 @@ pub State is saved_state.Stored {
   // This runs after every change, and nothing is saved if a rule is broken. A `keeps_rule` is also
   // proved for every mutation. state.tests breaks each rule on purpose.
   fn rules(before: State, after: State, edit tx: saved_state.Tx) {
-    State { names, patterns, limits, prospects, runs } = after
+    State { names, patterns, limits, prospects, runs, breaks } = after
     is_lead = tx.role >= Role.lead.rank()
 
     only_own_name = names.all_changes(before.names, (member_id, _, _) => member_id == tx.user_id)
@@ -104,6 +124,21 @@ pub State is saved_state.Stored {
       and runs.all_changes(before.runs, (key, _, _) => key.0 == tx.user_id)
     kept_prospects = tx.keeps_rule("reps change only their own prospects", only_own_prospects)
     proved require kept_prospects
+
+    only_own_breaks = breaks.all_changes(before.breaks, (key, _, _) => {
+      key.0 == tx.user_id or (key.0 == whole_team and is_lead)
+    })
+
+    kept_breaks =
+      tx.keeps_rule("reps set their own time off, and leads the holidays", only_own_breaks)
+    proved require kept_breaks
+
+    date = after.date_at(tx.now)
+    past_is_kept = breaks.all_changes(before.breaks, (_, old_break, new_break) => {
+      old_break?.so_far(date) == new_break?.so_far(date)
+    })
+
+    tx.guard_rule("only future days off can change", past_is_kept)
 
     if runs.all_changes(before.runs, (_, _, _) => false) { return }
     today = after.today_for(tx.user_id, tx.now)

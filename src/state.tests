@@ -95,3 +95,18 @@ test "a run belongs to one of its rep's prospects" {
   expect broken_by_saving("nobody", run_on([1])) == rule
   expect broken_by("ann", db => db.prospects.remove("ida")) == rule
 }
+
+fn day_off(day: Int) -> Break { Break { first: march(day), last: march(day), reason: "" } }
+
+test "reps set their own time off, and leads the holidays" {
+  rule = "reps set their own time off, and leads the holidays"
+  expect broken_by("ann", db => db.breaks.put(("ann", "1"), day_off(2))) is none
+  expect broken_by("lee", :lead, db => db.breaks.put((whole_team, "1"), day_off(2))) is none
+  expect broken_by("lee", :lead, db => db.breaks.put(("ann", "1"), day_off(2))) == rule
+  expect broken_by("ann", db => db.breaks.put((whole_team, "1"), day_off(2))) == rule
+}
+
+test "only future days off can change" {
+  rule = "only future days off can change"
+  expect broken_by("ann", db => db.breaks.put(("ann", "1"), day_off(each(-5, 1)))) == rule
+}

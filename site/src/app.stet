@@ -4,6 +4,7 @@ import calls { CallError }
 import site
 import ./layout { Layout }
 import ./account_screen
+import ./calendar_screen
 import ./patterns_screen
 import ./people_screen
 import ./prospect_screen

@@ -42,6 +42,9 @@ pub view Shell(children: view()) in Layout {
           <a href="/patterns" aria-current={current("patterns")}>
             <Icon name={icons.route}/>"Patterns"
           </a>
+          <a href="/calendar" aria-current={current("calendar")}>
+            <Icon name={icons.calendar_off}/>"Days off"
+          </a>
         }
         if @me.is_lead {
           <a href="/team" aria-current={current("team")}><Icon name={icons.users}/>"Team"</a>

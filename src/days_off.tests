@@ -1,0 +1,97 @@
+import test_tabs { css }
+import server/scenarios { TestClient, day, wait }
+import ./account { signed_in }
+import ./calendar { march }
+import ./main { play }
+import ./outreach { add_pattern, start_new, tick_each }
+import ./team { new_rep }
+import ./today { busy_days }
+
+with scenarios, test_tabs
+
+pub fn days(first: Int, last: Int) -> NewBreak {
+  NewBreak { first: march(first), last: march(last), reason: "" }
+}
+
+// They've made the first call, and the others are on Wednesday the 3rd and Friday the 12th.
+fn rep_with_a_prospect(name: Str) -> TestClient {
+  rep = new_rep(name, 1)
+  tick_each(rep, start_new(rep, ["Ida"], add_pattern([1, 3, 10])), 0)
+  rep
+}
+
+fn chart_of(rep: TestClient) -> List<Text> {
+  tab = rep.open_tab("/")
+  found = busy_days(tab)
+  tab.close()
+  found
+}
+
+test "time off moves only that rep's steps, and canceling it moves them back" {
+  play(() => {
+    (ann, bo) = (rep_with_a_prospect("ann"), rep_with_a_prospect("bo"))
+    tab = ann.open_tab("/calendar")
+    tab.type("First day", "2027-03-03")
+    tab.type("Last day, if it's longer", "2027-03-07")
+    tab.click("Add time off")
+    expect chart_of(ann) == ["Today 1: 1", "Mon 8: 1", "Wed 17: 1"]
+    expect chart_of(bo) == ["Today 1: 1", "Wed 3: 1", "Fri 12: 1"]
+
+    tab.click("Cancel Wed, Mar 3 to Sun, Mar 7, 2027")
+    expect chart_of(ann) == chart_of(bo)
+  })
+}
+
+test "a holiday moves everyone's steps, and counts once if a rep is off anyway" {
+  play(() => {
+    (ann, bo) = (rep_with_a_prospect("ann"), rep_with_a_prospect("bo"))
+    bo.send(Server.days_off.add_time_off(days(12, 12)))
+    lead = signed_in("admin").open_tab("/calendar")
+    lead.type(css("#holidays [name=first]"), "2027-03-12")
+    lead.click("Add a holiday")
+    for rep in [ann, bo] {
+      expect chart_of(rep) == ["Today 1: 1", "Wed 3: 1", "Mon 15: 1"]
+    }
+  })
+}
+
+test "a break that has begun is cut short, and nothing is late on the day back" {
+  play(() => {
+    ann = rep_with_a_prospect("ann")
+    ann.send(Server.days_off.add_time_off(days(3, 19)))
+    wait(day * 3)
+    tab = ann.open_tab("/calendar")
+    tab.click("Cut short Wed, Mar 3 to Fri, Mar 19, 2027")
+    expect tab.texts(css("#time-off li")) == ["Wed, Mar 3 to Thu, Mar 4, 2027"]
+    tab.click("Today")
+    expect busy_days(tab) == ["Fri 5: 1", "Tue 16: 1"] and tab.count(css(".day .late")) == 0
+  })
+}
+
+test "dates that make no sense are explained" {
+  play(() => {
+    ann = new_rep("ann", 1)
+    ann.send(Server.days_off.add_time_off(days(8, 9)))
+    for (wanted, reason) in [
+      (days(1, 2), "Choose a day after today."),
+      (days(3, 2), "That's before the first day."),
+      (days(10, 368), "Days off can be at most a year ahead."),
+      (days(9, 10), "Some of those days are already on this list."),
+    ] {
+      expect ann.send(Server.days_off.add_time_off(wanted)) fails e and e.message == reason
+    }
+  })
+}
+
+test "a rep can't add or cancel a holiday" {
+  play(() => {
+    ann = new_rep("ann", 1)
+    signed_in("admin").send(Server.days_off.add_holiday(days(8, 8)))
+    expect ann.open_tab("/calendar").count(css("#holidays button")) == 0
+
+    id = copy ann.send(Server.days_off.upcoming()).holidays[0].id
+    expect ann.send(Server.days_off.add_holiday(days(9, 9))) fails e and e.kind is :forbidden
+    expect ann.send(Server.days_off.cancel_holiday(id)) fails e and e.kind is :forbidden
+    expect ann.send(Server.days_off.cancel_time_off(id)) fails e and e.kind is :not_found
+  })
+}
