@@ -4,6 +4,7 @@ import server/scenarios { TestClient, anonymous }
 import server/two_worlds
 import ./account { joined, signed_in }
 import ./calendar { march }
+import ./days_off { days }
 import ./main { play }
 import ./outreach { ShownReply, add_pattern, start_new }
 import ./people { invited }
@@ -58,6 +59,9 @@ fn set_up_users(name: Str) -> Customer {
   ((clerk, _), (leaver, leaver_id)) =
     (invited("clerk-{name}", :lead), invited("left-{name}", :lead))
   work_on_prospects(user, name)
+  user.send(Server.days_off.add_time_off(days(60, 61)))
+  holiday = if name == access_test.names[0] { 70 } else { 71 }
+  admin.send(Server.days_off.add_holiday(days(holiday, holiday)))
   Customer {
     people: [user],
     staff: [copy admin, copy clerk],  // They may see every user's data.

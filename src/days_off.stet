@@ -19,6 +19,7 @@ export query upcoming(user: User, db: State, now: Now) -> Upcoming {
 }
 
 export mutation add_time_off(user: User, edit db: State, edit tx: Tx, wanted: NewBreak) {
+  access.check_on_team(db, user)
   db.breaks.insert((user.id, tx.new_id()), checked(db, user.id, wanted, db.date_at(tx.now)))
 }
 

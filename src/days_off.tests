@@ -1,6 +1,6 @@
 import test_tabs { css }
 import server/scenarios { TestClient, day, wait }
-import ./account { signed_in }
+import ./account { joined, signed_in }
 import ./calendar { march }
 import ./main { play }
 import ./outreach { add_pattern, start_new, tick_each }
@@ -93,5 +93,13 @@ test "a rep can't add or cancel a holiday" {
     expect ann.send(Server.days_off.add_holiday(days(9, 9))) fails e and e.kind is :forbidden
     expect ann.send(Server.days_off.cancel_holiday(id)) fails e and e.kind is :forbidden
     expect ann.send(Server.days_off.cancel_time_off(id)) fails e and e.kind is :not_found
+  })
+}
+
+test "someone who isn't on the team can't see its holidays or add time off" {
+  play(() => {
+    stranger = joined("mal")
+    expect stranger.send(Server.days_off.upcoming()) fails e and e.kind is :forbidden
+    expect stranger.send(Server.days_off.add_time_off(days(8, 8))) fails e and e.kind is :forbidden
   })
 }
