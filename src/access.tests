@@ -68,6 +68,7 @@ fn set_up_users(name: Str) -> Customer {
     staff_only: [
       "/_calls/people/*",
       "/_calls/team/*",
+      "/_calls/time_zone/* except /_calls/time_zone/current",
       "/_calls/days_off/add_holiday",
       "/_calls/days_off/cancel_holiday",
       "/_calls/patterns/* except /_calls/patterns/list",

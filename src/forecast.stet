@@ -20,10 +20,8 @@ const min_days = 15
 
 // Goes far enough to show every step that's planned, and every day that a start could land on.
 pub fn days_to_draw(plan: Plan, patterns: [ListedPattern]) -> Int {
-  today = plan.today.workday
-  last_planned = plan.runs.values().flat_map(run => run.planned_days(today)).max() else today
   longest_pattern = patterns.map(listed => listed.pattern.last_day()).max() else 1
-  max(min_days, max(longest_pattern, last_planned - today + 1))
+  max(min_days, max(longest_pattern, plan.last_day() - plan.today.workday + 1))
 }
 
 // The loads of `count` working days, from today.

@@ -20,6 +20,12 @@ pub fn Plan.new(db: State, rep_id: Str, now: Moment) -> Plan {
   Plan { calendar: db.calendar_of(rep_id), today, runs, workload }
 }
 
+// The last day that has a step, or today if that's later.
+pub fn Plan.last_day(self) -> Workday {
+  today = @today.workday
+  max(today, @runs.values().flat_map(run => run.planned_days(today)).max() else today)
+}
+
 // The run that a start today would make.
 pub fn Plan.new_run(self, pattern: Pattern) -> Run {
   Run { pattern_name: pattern.name, steps: pattern.steps, start: @today }

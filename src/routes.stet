@@ -13,6 +13,7 @@ import ./prospects
 import ./reset
 import ./state { database }
 import ./team
+import ./time_zone
 import ./today
 
 // To keep one user from filling the server, add `calls_per_tenant` (`stet doc OVERLOAD`).
@@ -34,6 +35,7 @@ pub fn add(edit router: backend.Router) {
   prospects.add_routes(edit router)
   reset.add_routes(edit router)
   team.add_routes(edit router)
+  time_zone.add_routes(edit router)
   today.add_routes(edit router)
   backend.add_sign_out(edit router, database)
   router.background(() => account_mail.send_codes(database))

@@ -1,5 +1,4 @@
 // The longer tests in `State.rules`, which are about what a change may do to a rep's runs.
-import ../share/pattern { max_days }
 import ./plan { Plan }
 import ./run { Day, Run }
 import ./state { State }
@@ -9,8 +8,7 @@ import ./state { State }
 // makes a step late or a lead lowers the limit.
 pub fn overfills_no_day(before: State, after: State, rep_id: Str, now: Moment) -> Bool {
   (old_plan, plan) = (Plan(before, rep_id, now), Plan(after, rep_id, now))
-  today = plan.today.workday
-  for day in today..=today + max_days {
+  for day in plan.today.workday..=plan.last_day() {
     if plan.workload.load(day) > max(plan.workload.limit, old_plan.workload.load(day)) {
       return false
     }

@@ -1,6 +1,7 @@
 // What the server saves, and the rules that it follows. Rows are held in memory, and each change is
 // synced to a log on disk before the reply is sent.
 import time { Date }
+import tzdata
 import server/members
 import server/private_rows { Private }
 import server/saved_state
@@ -66,13 +67,16 @@ pub type State {
 
   // By rep, or `whole_team`, and id.
   pub breaks: store.Table<(Text, Text), Break> = store.Table(),
+  pub time_zone: Text = "UTC",
 }
 
 pub State is store.Tables
 
 pub fn State.name_of(self, user_id: Str) -> Text { @names.get(user_id) else "" }
 
-pub fn State.date_at(self, now: Moment) -> Date { time.date(now) }
+pub fn State.date_at(self, now: Moment) -> Date {
+  tzdata.load(@time_zone)?.to_local(now).date else panic("only a known zone is saved")
+}
 
 pub fn State.calendar_of(self, rep_id: Str) -> Calendar {
   breaks = @breaks.all().under(whole_team).values() + @breaks.all().under(rep_id).values()
@@ -105,7 +109,7 @@ pub State is saved_state.Stored {
   // This runs after every change, and nothing is saved if a rule is broken. A `keeps_rule` is also
   // proved for every mutation. state.tests breaks each rule on purpose.
   fn rules(before: State, after: State, edit tx: saved_state.Tx) {
-    State { names, patterns, limits, prospects, runs, breaks } = after
+    State { names, patterns, limits, prospects, runs, breaks, time_zone } = after
     is_lead = tx.role >= Role.lead.rank()
 
     only_own_name = names.all_changes(before.names, (member_id, _, _) => member_id == tx.user_id)
@@ -118,6 +122,10 @@ pub State is saved_state.Stored {
     same_limits = limits.all_changes(before.limits, (_, _, _) => false)
     kept_limits = tx.keeps_rule("only a lead changes a daily limit", is_lead or same_limits)
     proved require kept_limits
+
+    same_zone = time_zone == before.time_zone
+    kept_zone = tx.keeps_rule("only a lead changes the time zone", is_lead or same_zone)
+    proved require kept_zone
 
     only_own_prospects = prospects.all_old_rows(before.prospects, row => row.owner == tx.user_id)
       and prospects.all_new_values(before.prospects, row => row.owner, id => id == tx.user_id)

@@ -54,6 +54,12 @@ test "only a lead changes a daily limit" {
   expect broken_by("ann", db => db.limits.put("ann", 9)) == "only a lead changes a daily limit"
 }
 
+test "only a lead changes the time zone" {
+  expect broken_by("lee", :lead, db => { db.time_zone = "Asia/Tokyo" }) is none
+  expect broken_by("ann", db => { db.time_zone = "Asia/Tokyo" })
+    == "only a lead changes the time zone"
+}
+
 test "reps change only their own prospects" {
   (rule, role) = ("reps change only their own prospects", each(Role.rep, Role.admin))
   expect broken_by("ann", db => db.prospects.remove("joe")) is none

@@ -3,11 +3,14 @@ import time { Date }
 import ../../share/dates
 import ../../src/account
 import ../../src/days_off { ListedBreak, NewBreak }
+import ../../src/time_zone
 import ./layout { Field, Shell }
+import ./time_zone_card { TimeZoneCard }
 
 view CalendarScreen() at "/calendar" in Shell {
   live me = await Server.account.me()
   live upcoming = await Server.days_off.upcoming()
+  live zone = await Server.time_zone.current()
 
   <title>"Days off"</title>
   <header>
@@ -42,6 +45,7 @@ view CalendarScreen() at "/calendar" in Shell {
       }
     </div>
   </div>
+  <TimeZoneCard zone={@zone} may_edit={@me.is_lead}/>
 }
 
 view BreakList(breaks: List<ListedBreak>, today: Date, may_cancel: Bool, on.cancel: Text) {

@@ -6,6 +6,13 @@ pub view Welcome(me: Me) {
   <h1>"Welcome, {me.name}"</h1>
   if me.is_lead {
     <div class="columns">
+      <a class="card stack" href="/calendar">
+        <Icon name={icons.globe}/>
+        <h2>"Set the calendar"</h2>
+        <p class="muted">
+          "Choose the team's time zone, and add its holidays so that no step lands on one."
+        </p>
+      </a>
       <a class="card stack" href="/patterns">
         <Icon name={icons.route}/>
         <h2>"Define a pattern"</h2>
