@@ -19,6 +19,9 @@ test "each route keeps users apart" with scenarios {
     :shared("/_calls/account/join"),
     :shared("/_calls/reset/*"),
     :shared("/_calls/patterns/list"),
+    // A date isn't anyone's own, since two reps may take the same days off.
+    :shared_input("/_calls/days_off/add_time_off", "first"),
+    :shared_input("/_calls/days_off/add_time_off", "last"),
   ])
 }
 

@@ -1,15 +1,16 @@
 // Where a lead sees the whole team, and gives each rep a daily limit.
 import avatar { Avatar }
 import editing { Draft }
-import extra/data_table
 import widgets/dialog { Dialog }
+import ../../src/patterns
 import ../../src/team { Teammate }
 import ./layout { Field, SaveOrCancel, Shell }
+import ./rep_table { RepTable }
 
-view TeamScreen() at "/team" in Shell {
-  live everyone = await Server.team.list()
-  live reps = @everyone.filter(person => person.limit is not none)
-  live others = @everyone.filter(person => person.limit is none)
+view TeamScreen(edit pattern: Text = "") at "/team" in Shell {
+  live team = await Server.team.overview(@pattern)
+  live choices = await Server.patterns.list()
+  live everyone = @team.reps.map(rep => rep.person) + @team.without_limit
   var editing_id: Text? = none
 
   <title>"Team"</title>
@@ -20,38 +21,21 @@ view TeamScreen() at "/team" in Shell {
     </hgroup>
     <a class="button" href="/people">"Invitations and roles"</a>
   </header>
-  <RepTable reps={@reps} on.edit={@editing_id = value}/>
-  if not @others.is_empty() {
-    <WithoutLimit people={@others} on.edit={@editing_id = value}/>
+  if @choices.size > 1 {
+    <label class="row">
+      "Show the room for starts on"
+      <select value={@team.pattern_id} on.change={@pattern = value}>
+        for listed in @choices { <option value={listed.id}>{listed.pattern.name}</option> }
+      </select>
+    </label>
+  }
+  <RepTable reps={@team.reps} on.edit={@editing_id = value}/>
+  if not @team.without_limit.is_empty() {
+    <WithoutLimit people={@team.without_limit} on.edit={@editing_id = value}/>
   }
   if @everyone.first_where(person => person.id == @editing_id) is some(chosen) {
     <LimitDialog person={chosen} on.close={@editing_id = none}/>
   }
-}
-
-view RepTable(reps: List<Teammate>, on.edit: Text) {
-  live columns = [
-    data_table.column("name", "Rep"),
-    data_table.column("limit", "Daily limit", numeric: true),
-  ]
-  live table = data_table.table(reps, rep => rep.id, @columns, default_sort: "name")
-
-  <data_table.Table table={@table} label="Reps" empty="Nobody has a daily limit yet.">
-    view cell(rep, field) {
-      match field {
-        "name" => <span class="row"><Avatar name={rep.name}/><span>{rep.name}</span></span>
-        "limit" => <button
-          class="small"
-          aria-label="Change {rep.name}'s limit"
-          on.click={on.edit(rep.id)}
-        >
-          "{rep.limit else 0} a day"
-        </button>
-        else => "{@table.cell_text(rep, field)}"
-      }
-    }
-  </data_table.Table>
-  if @table.page_count > 1 { <data_table.Footer table={@table}/> }
 }
 
 view WithoutLimit(people: List<Teammate>, on.edit: Text) {
