@@ -42,10 +42,12 @@ test "a reply takes the prospect's steps off the list and the chart" {
     tab = ann.open_tab("/")
     expect tab.is_visible("Nothing is due today.")
     tab.click("Start Lou")
-    tab.click("Call Lou, step 1")
-    tab.click("Lou replied")
+
+    // The call counts whether it's ticked first, or along with the reply.
+    if each(true, false) { tab.click("Call Lou, step 1") }
+    tab.click("Record reply from Lou")
     tab.click("Meeting booked")
-    tab.click("Record reply")
+    tab.click("Save reply")
     expect busy_days(tab) == ["Today 10: 1", "Fri 12: 3"] and room_shown(tab) == "1"
     expect tab.texts(css(".tasks li .badge")) == ["Meeting booked"]
   })

@@ -33,10 +33,11 @@ test "a rep starts a prospect from their screen, and undoes a reply and the star
     expect tab.is_visible("Room for 4 today. Wednesday, March 3 sets the limit.")
     tab.click("Start on Calls")
 
-    tab.click("Ida replied")
+    tab.click("Record reply from Ida")
     tab.click("Not now")
     tab.type("Note", "Try in May")
-    tab.click("Record reply")
+    tab.type("Today's call", "It wasn't needed, since they replied first")
+    tab.click("Save reply")
     expect tab.is_visible("Try in May") and tab.is_visible("That took 3 steps off the plan.")
     expect tab.count(css(".when")) == 0
 

@@ -11,7 +11,7 @@ import ./access
 import ./calendar { Workday }
 import ./patterns { ListedPattern }
 import ./plan { Plan }
-import ./run { Reply, Run, TickRefusal }
+import ./run { Day, Reply, Run, TickRefusal }
 import ./state { Prospect, State }
 
 // Starts all of these prospects today, or none of them. The room that the page showed may be out of
@@ -48,8 +48,12 @@ export mutation unstart(user: User, edit db: State, id: Text) {
 
 export mutation tick(user: User, edit db: State, now: Now, id: Text, step: StepIndex) {
   var run = access.own_run(db, user, id)
-  run.tick(step, db.today_for(user.id, now)) catch refusal { fail calls.invalid(explain(refusal)) }
+  tick_or_explain(edit run, step, db.today_for(user.id, now))
   db.runs.put((user.id, id), run)
+}
+
+fn tick_or_explain(edit run: Run, step: StepIndex, today: Day) {
+  run.tick(step, today) catch refusal { fail calls.invalid(explain(refusal)) }
 }
 
 table explain(refusal: TickRefusal) -> Str {
@@ -71,7 +75,8 @@ export mutation untick(user: User, edit db: State, now: Now, id: Text, step: Ste
   db.runs.put((user.id, id), run)
 }
 
-// A reply can be recorded after the last step too, since that's often when it comes.
+// A reply can be recorded after the last step too, since that's often when it comes. If it came
+// `during` a step, as when they pick up the phone, that step is ticked so that it counts as work.
 export mutation record_reply(
   user: User,
   edit db: State,
@@ -79,10 +84,15 @@ export mutation record_reply(
   id: Text,
   outcome: Outcome,
   note: Notes,
+  during: StepIndex? = none,
 ) {
-  run = access.own_run(db, user, id)
+  var run = access.own_run(db, user, id)
   if run.reply is not none { fail calls.invalid("Their reply has already been recorded.") }
-  db.runs.put((user.id, id), Run { ..run, reply: Reply { outcome, date: db.date_at(now) } })
+
+  today = db.today_for(user.id, now)
+  if during is some(step) and step >= run.ticks.size { tick_or_explain(edit run, step, today) }
+  run.reply = Reply { outcome, date: today.date }
+  db.runs.put((user.id, id), run)
   set_reply_note(edit db, user, id, note)
 }
 

@@ -37,7 +37,7 @@ pub view ProgressCard(contact: Contact, progress: Progress, is_own: Bool) {
     }
   </div>
   if @is_replying {
-    <ReplyDialog contact={contact} on.close={@is_replying = false}/>
+    <ReplyDialog contact={contact} steps={progress.steps} on.close={@is_replying = false}/>
   }
 }
 

@@ -2,18 +2,20 @@
 import icons { Icon }
 import widgets/dialog { Dialog }
 import ../../share/outcome { Outcome }
+import ../../src/agenda { ShownStep }
 import ../../src/outreach
 import ../../src/prospects { Contact }
 import ./layout { SaveOrCancel }
 
 // The dialog belongs to the caller, since a reply can take this button's row off the screen.
 pub view ReplyButton(contact: Contact, ...button) {
-  <button aria-label="{contact.details.name} replied" ...>
-    <Icon name={icons.reply}/>"Replied"
+  <button aria-label="Record reply from {contact.details.name}" ...>
+    <Icon name={icons.reply}/>"Record reply"
   </button>
 }
 
-pub view ReplyDialog(contact: Contact, on.close) {
+// `steps` are those of theirs that are on the screen. If one is due, it can be ticked here too.
+pub view ReplyDialog(contact: Contact, steps: List<ShownStep>, on.close) {
   <Dialog aria-label="Record a reply" on.close={on.close()}>
     <form
       key={contact.id}
@@ -24,18 +26,31 @@ pub view ReplyDialog(contact: Contact, on.close) {
     >
       <hgroup>
         <h2>"What did {contact.details.name} say?"</h2>
-        <p>"Any steps that aren't ticked will leave your plan."</p>
+        <p>"Any steps that are left will leave your plan."</p>
       </hgroup>
-      <fieldset name="outcome">
-        <legend class="sr-only">"Their answer"</legend>
-        for outcome in Outcome.all {
-          <label>
-            <input type="radio" name="outcome" value={outcome.name} required/> {outcome.label}
-          </label>
-        }
-      </fieldset>
+      <OutcomeChoices/>
       <div><label>"Note" <textarea name="note"></textarea></label></div>
-      <SaveOrCancel label="Record reply" on.cancel={on.close()}/>
+      if steps.first_where(step => step.can_toggle and not step.is_done) is some(due) {
+        <label>
+          "Today's {due.channel.label.lower_ascii()}"
+          <select name="during">
+            <option value="{due.index}">"I did it, so tick it off"</option>
+            <option value="">"It wasn't needed, since they replied first"</option>
+          </select>
+        </label>
+      }
+      <SaveOrCancel label="Save reply" on.cancel={on.close()}/>
     </form>
   </Dialog>
+}
+
+view OutcomeChoices() {
+  <fieldset name="outcome">
+    <legend class="sr-only">"Their answer"</legend>
+    for outcome in Outcome.all {
+      <label>
+        <input type="radio" name="outcome" value={outcome.name} required/> {outcome.label}
+      </label>
+    }
+  </fieldset>
 }

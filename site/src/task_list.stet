@@ -51,7 +51,8 @@ pub view TodaysTasks(today: Today) {
     }
   </div>
   if @replying is some(contact) {
-    <ReplyDialog contact={contact} on.close={@replying = none}/>
+    steps = today.tasks.filter(task => task.contact.id == contact.id).map(task => task.step)
+    <ReplyDialog contact={contact} steps={steps} on.close={@replying = none}/>
   }
 }
 
