@@ -36,5 +36,5 @@
 - Deleting a prospect erases their steps too, including any that were done today.
 - Whatever is started or ticked on a day off counts toward the next working day. So Friday's step is a day late if it's ticked on Saturday.
 - A pasted list has up to 500 rows. A first row that begins with "Name" is a heading, and one bad row refuses the whole list.
-- A day off moves every step from that day on back by a working day, and canceling it moves them forward again. Days off can be up to a year ahead. Canceling a break that has begun ends it today.
+- A day off makes every step from that day on a working day later, and canceling it undoes that. Days off can be up to a year ahead. Canceling a break that has begun ends it today.
 - The team's time zone is UTC until a lead sets it. Changing it can change which day it is, and steps keep their dates.

@@ -19,7 +19,8 @@ test "a step that's two working days late moves the last one by two, over a week
     tab = ann.open_tab("/")
     tab.click("Ida")
     shifted: List<Text> = ["Call on Mon, Mar 1", "Call on Fri, Mar 5", "Call on Tue, Mar 16"]
-    expect tab.texts(css(".when")) == shifted and tab.count(css(".badge", text: "2 days late")) == 2
+    expect tab.texts(css(".when")) == shifted
+    expect tab.texts(css("li .badge")) == ["2 days late", "Moved by 2 days"]
     tab.click("Call Ida, step 2")
     expect tab.texts(css(".when")) == shifted and tab.texts(css("li .badge")) == ["2 days late"]
     expect tab.is_disabled("Call Ida, step 1") and tab.is_disabled("Call Ida, step 3")

@@ -84,3 +84,12 @@ test "a lead sees each rep's coming days, overdue prospects and room" with scena
     expect tab.is_visible("bo's plan")
   })
 }
+
+test "a lead's first screen shows the team once it's set up" with scenarios, test_tabs {
+  play(() => {
+    tab = signed_in("admin").open_tab("/")
+    expect tab.is_visible("2. Define a pattern")
+    _ = (new_rep("ann", 3), add_pattern([1]))
+    expect becomes_true(5s, () => tab.texts(css(".can-start")) == ["3"])
+  })
+}

@@ -17,7 +17,7 @@ view CalendarScreen() at "/calendar" in Shell {
     <hgroup>
       <h1>"Days off"</h1>
       <p>
-        "Steps fall on Monday to Friday. A day off moves everything from then on back by a working day, so nothing piles up while you're away."
+        "Steps fall on Monday to Friday. Each day off makes the steps from then on a working day later, so nothing piles up while you're away."
       </p>
     </hgroup>
   </header>

@@ -9,12 +9,26 @@ view PeopleScreen() at "/people" in Shell {
   live me = await Server.account.me()
 
   <title>"People"</title>
-  <nav><a href="/team">"Back to the team"</a></nav>
-  <h1>"People"</h1>
-  <ul class="list">
-    for person in @everyone { <PersonRow person={person} is_admin={@me.is_admin}/> }
-  </ul>
-  <h2>"Invite someone"</h2>
+  <header>
+    <hgroup>
+      <h1>"People"</h1>
+      <p>
+        "A lead sets the patterns and limits, and sees everyone's plan. An admin also gives roles."
+      </p>
+    </hgroup>
+    <a class="button" href="/team">"Back to the team"</a>
+  </header>
+  <div class="with-aside">
+    <div class="card">
+      <ul class="list">
+        for person in @everyone { <PersonRow person={person} is_admin={@me.is_admin}/> }
+      </ul>
+    </div>
+    <InviteForm is_admin={@me.is_admin}/>
+  </div>
+}
+
+view InviteForm(is_admin: Bool) {
   <form
     class="card"
     on.submit={
@@ -22,17 +36,18 @@ view PeopleScreen() at "/people" in Shell {
       form.reset()
     }
   >
+    <h2>"Invite someone"</h2>
     <Field label="Their name" name="name" required autocomplete="off"/>
     <Field label="Their email" name="email" type="email" required autocomplete="off"/>
     <label>
       "Their role"
       <select name="role">
-        for role in Role.all.filter(it => @me.is_admin or it is :rep) key role {
+        for role in Role.all.filter(it => is_admin or it is :rep) key role {
           <option value={role}>{role.name}</option>
         }
       </select>
     </label>
-    if @me.is_admin {
+    if is_admin {
       <p class="muted">"An admin can demote or disable any other admin, including you."</p>
     }
     <button class="primary">"Invite"</button>

@@ -5,11 +5,12 @@ import widgets/toasts
 import ../../src/forecast { Offer }
 import ../../src/outreach
 import ../../src/today { Today }
-import ./prospect_forms { NewProspectDialog }
+import ./prospect_forms { NewProspectDialog, PasteDialog }
 
 pub view QueuePanel(today: Today, offer: Offer?) {
   live fitting = today.next_up[..min(today.next_up.size, offer?.count else 0)].map(it => it.id)
   var is_adding = false
+  var is_pasting = false
 
   <div class="card stack queue">
     <div class="row">
@@ -27,11 +28,17 @@ pub view QueuePanel(today: Today, offer: Offer?) {
       </StartButton>
     }
     if today.next_up.is_empty() {
-      <p class="empty">"Nobody is waiting. Prospects take no room until they're started."</p>
+      <div class="empty">
+        <p>"Nobody is waiting. Prospects take no room until they're started."</p>
+        if today.is_own {
+          <button on.click={@is_pasting = true}>"Paste a list"</button>
+        }
+      </div>
     } else {
       <NextUp today={today} offer={offer}/>
     }
   </div>
+  if @is_pasting { <PasteDialog on.close={@is_pasting = false}/> }
   if @is_adding { <NewProspectDialog on.close={@is_adding = false}/> }
 }
 

@@ -64,7 +64,7 @@ view Cell(rep: RepRow, field: Str, on.edit) {
 view HeatCell(day: TeamDay, limit: Int) {
   <span
     class="heat {fullness(day.steps, limit)}"
-    class.monday={day.date.weekday() == 1}
+    data-weekday={dates.weekday(day.date).first_bytes(2)}
     data-tip={dates.long(day.date)}
   >
     if day.steps is some(steps) { "{steps}" } else { "off" }

@@ -5,4 +5,4 @@
 .channel-message { background: var(--tint-5); color: var(--ink-5) }
 .channel-visit { background: var(--tint-2); color: var(--ink-2) }
 
-input[type=checkbox] { flex: none; width: 1.375rem; height: 1.375rem }
+input[type=checkbox] { flex: none; align-self: center; margin: 0; width: 1.375rem; height: 1.375rem }

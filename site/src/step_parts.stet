@@ -35,8 +35,9 @@ pub view TickBox(contact: Contact, step: ShownStep, is_own: Bool) {
 
 pub view LateBadge(step: ShownStep) {
   if step.days_late > 0 {
+    days = step.days_late.with_noun("day", "days")
     <span class="badge" class.warning={not step.is_done}>
-      "{step.days_late.with_noun("day", "days")} late"
+      if step.is_done or step.can_toggle { "{days} late" } else { "Moved by {days}" }
     </span>
   }
 }

@@ -3,15 +3,13 @@ import avatar { Avatar }
 import editing { Draft }
 import widgets/dialog { Dialog }
 import ../../src/patterns
-import ../../src/team { Teammate }
+import ../../src/team { Overview, Teammate }
 import ./layout { Field, SaveOrCancel, Shell }
 import ./rep_table { RepTable }
 
 view TeamScreen(edit pattern: Text = "") at "/team" in Shell {
   live team = await Server.team.overview(@pattern)
   live choices = await Server.patterns.list()
-  live everyone = @team.reps.map(rep => rep.person) + @team.without_limit
-  var editing_id: Text? = none
 
   <title>"Team"</title>
   <header>
@@ -29,9 +27,16 @@ view TeamScreen(edit pattern: Text = "") at "/team" in Shell {
       </select>
     </label>
   }
-  <RepTable reps={@team.reps} on.edit={@editing_id = value}/>
-  if not @team.without_limit.is_empty() {
-    <WithoutLimit people={@team.without_limit} on.edit={@editing_id = value}/>
+  <Roster team={@team}/>
+}
+
+pub view Roster(team: Overview) {
+  live everyone = team.reps.map(rep => rep.person) + team.without_limit
+  var editing_id: Text? = none
+
+  <div class="card"><RepTable reps={team.reps} on.edit={@editing_id = value}/></div>
+  if not team.without_limit.is_empty() {
+    <WithoutLimit people={team.without_limit} on.edit={@editing_id = value}/>
   }
   if @everyone.first_where(person => person.id == @editing_id) is some(chosen) {
     <LimitDialog person={chosen} on.close={@editing_id = none}/>
@@ -39,7 +44,7 @@ view TeamScreen(edit pattern: Text = "") at "/team" in Shell {
 }
 
 view WithoutLimit(people: List<Teammate>, on.edit: Text) {
-  <section>
+  <div class="card stack">
     <hgroup>
       <h2>"Without a limit"</h2>
       <p>"A rep sees nothing of the team until they have one, so check the address first."</p>
@@ -55,7 +60,7 @@ view WithoutLimit(people: List<Teammate>, on.edit: Text) {
         </li>
       }
     </ul>
-  </section>
+  </div>
 }
 
 view LimitDialog(person: Teammate, on.close) {

@@ -8,11 +8,11 @@ figcaption h2 { color: var(--foreground) }
 .legend .dashes { width: 1rem; height: 0; border-top: 2px dashed var(--input); border-radius: 0 }
 
 .days { display: flex; overflow-x: auto; padding: 0.75rem 0.75rem 0.25rem; margin-inline: -0.75rem }
-.day { display: grid; flex: 1 0 2.25rem; gap: 0; padding: 1.75rem 0 0.375rem; border-radius: var(--radius); text-align: center }
+.day { display: grid; grid-template-columns: 100%; justify-items: stretch; flex: 1 0 2.25rem; gap: 0; padding: 1.75rem 0 0.375rem; border-radius: var(--radius); text-align: center }
 .day:hover { background: var(--muted) }
 .new-week { margin-inline-start: 0.75rem }
 
-.bar { position: relative; display: flex; flex-direction: column-reverse; height: 10.5rem; padding-inline: 16%; border-bottom: 1px solid var(--input) }
+.bar { position: relative; display: flex; flex-direction: column-reverse; height: 10.5rem; padding-inline: 15%; border-bottom: 1px solid var(--input) }
 .limit-line { position: absolute; inset-inline: 0; border-top: 2px dashed var(--input) }
 .segment { flex: none; border-radius: 3px }
 .done { background: var(--success-mark) }

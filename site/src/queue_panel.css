@@ -1,0 +1,1 @@
+.queue > .primary { width: 100% }
