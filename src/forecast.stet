@@ -13,6 +13,7 @@ pub data Offer {
   count: Int,
   limiting_day: Date,
   as_tight: List<Date>,  // The other days that have room for just as many.
+  next_opening: Date?,   // If nobody fits today, the first day on which someone would.
 }
 
 // Three working weeks are drawn even if they're empty.
@@ -51,5 +52,22 @@ pub fn offer(plan: Plan, listed: ListedPattern) -> Offer {
     }
   }
 
-  Offer { listed, count: room.count, limiting_day: plan.calendar.date(room.limiting_day), as_tight }
+  Offer {
+    listed,
+    count: room.count,
+    limiting_day: plan.calendar.date(room.limiting_day),
+    as_tight,
+    next_opening: if room.count == 0 { next_opening(plan, landing) } else { none },
+  }
+}
+
+// This supposes that the rep keeps up. It's none if the pattern wouldn't fit even an empty plan.
+fn next_opening(plan: Plan, landing: [Workday]) -> Date? {
+  today = plan.today.workday
+  for start in today + 1..=plan.last_day() + 1 {
+    room = plan.workload.room(landing.map(day => day + start - today), start)
+    if room.count > 0 { return plan.calendar.date(start) }
+  }
+
+  none
 }

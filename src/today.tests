@@ -5,7 +5,7 @@ import ./account { signed_in }
 import ./main { play }
 import ./outreach { add_pattern, start_new, tick_each }
 import ./prospects { queue }
-import ./team { new_rep }
+import ./team { give_limit, new_rep }
 
 with scenarios, test_tabs
 
@@ -33,7 +33,7 @@ test "the screen says how many fit, and names the future day that sets the limit
   play(() => {
     tab = ann_before_a_busy_friday().open_tab("/")
     expect tab.texts(css(".room h2")) == ["1 more prospect can be started today"]
-    expect tab.texts(css(".room p"))
+    expect tab.texts(css(".reason, .room .muted span"))
       == ["Friday, March 12 sets the limit. It has 3 of 4 steps planned, and each start adds 1."]
     expect busy_days(tab) == ["Fri 12: 3"] and tab.count(css(".day")) == 15
     expect tab.texts(css(".limiting .date")) == ["Fri 12"]
@@ -52,7 +52,7 @@ test "each pattern has its own room, and the chart reaches its last day" {
     tab = ann.open_tab("/")
     tab.type("On the pattern", doubled.value.id)
     expect room_shown(tab) == "2"
-    expect tab.texts(css(".room p"))
+    expect tab.texts(css(".reason, .room .muted span"))
       == ["Today sets the limit. It has 0 of 4 steps planned, and each start adds 2."]
     expect tab.texts(css(".day:has(.added) .date")) == ["Today 10", "Tue 6"]
   })
@@ -78,6 +78,17 @@ test "late steps shift as the days pass, and a day that they overfill is marked"
     expect tab.has_text(css(".alert"), "Wednesday, March 3 is 1 step over the limit.")
     expect tab.attribute(css(".over .late"), "style") == "height: 50%;"
     expect tab.attribute(css(".over .limit-line"), "style") == "bottom: 75%;"
+  })
+}
+
+test "with no room today, the screen says when there will be some" {
+  play(() => {
+    ann = new_rep("ann", 1)
+    _ = start_new(ann, ["Ida"], add_pattern([1, 2, 4]))
+    tab = ann.open_tab("/")
+    expect tab.is_visible("If nothing slips, there's room again on Friday, March 5.")
+    give_limit(ann, 0)
+    expect becomes_true(5s, () => tab.is_visible("The daily limit is too low for this pattern."))
   })
 }
 

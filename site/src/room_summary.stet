@@ -37,9 +37,14 @@ view Reason(today: Today, offer: Offer) {
     </b>
     " sets the limit. It has {today.days[position].total} of {today.limit} steps planned, and each start adds {added}."
   </p>
-  if not offer.as_tight.is_empty() {
-    <p class="ties muted">{ties(offer.as_tight, today.date)}</p>
-  }
+  <p class="muted">
+    if not offer.as_tight.is_empty() { <span>{ties(offer.as_tight, today.date)}</span> " " }
+    if offer.next_opening is some(date) {
+      <span>"If nothing slips, there's room again on {dates.long(date)}."</span>
+    } else if offer.count == 0 {
+      <span>"The daily limit is too low for this pattern."</span>
+    }
+  </p>
 }
 
 fn ties(days: [Date], today: Date) -> Text {
