@@ -1,6 +1,8 @@
 // The figures on a rep's main screen, against answers that were worked out by hand.
+import calls { Edit }
 import test_tabs { BrowserTab, css }
 import server/scenarios { TestClient, becomes_true, day, wait }
+import ../share/pattern { calls_on }
 import ./account { signed_in }
 import ./main { play }
 import ./outreach { add_pattern, start_new, tick_each }
@@ -164,5 +166,25 @@ test "a start from an old screen is refused, with the day that has filled up" {
     refusal = "There's no room on Friday, March 12. It has 4 of 4 steps planned."
     expect becomes_true(10s, () => phone.is_visible(refusal) and room_shown(phone) == "0")
     expect phone.texts(css(".queue .name")) == ["Lou"]
+  })
+}
+
+test "a start is stopped once if a lead has changed the pattern, but not if the rep chose another" {
+  play(() => {
+    (ann, _, second) = (new_rep("ann", 5), add_pattern([1, 3]), add_pattern([1, 4]).value)
+    _ = queue(ann, ["Ida", "Joe"])
+    tab = ann.open_tab("/")
+    tab.type("On the pattern", second.id)
+    tab.click("Start Ida")
+    expect busy_days(tab) == ["Today 1: 1", "Thu 4: 1"]
+
+    _ = signed_in("admin")
+      .send(Server.patterns.update(second.id, Edit.of(second.pattern, calls_on([1, 5]))))
+    wait(5s)
+    tab.click("Start Joe")
+    expect tab.has_text(css("body"), "has changed since")
+    wait(1s)
+    tab.click("Start Joe")
+    expect busy_days(tab) == ["Today 1: 2", "Thu 4: 1", "Fri 5: 1"]
   })
 }

@@ -69,11 +69,13 @@ view NextUp(today: Today, offer: Offer?) {
 }
 
 pub view StartButton(ids: List<Text>, offer: Offer, children: view(), ...button) {
+  live decision = calls.deciding_on(offer.listed)
+
   <button
     disabled={offer.count < ids.size}
     on.click={
       started = ids.size.with_noun("prospect", "prospects")
-      await Server.outreach.start(ids, calls.Seen.of(offer.listed))
+      await Server.outreach.start(ids, @decision.seen)
       toasts.show("Started {started} on “{offer.listed.pattern.name}”.", kind: :success)
     }
     ...
