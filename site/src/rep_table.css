@@ -11,5 +11,5 @@
 .over { background: var(--destructive-fill); color: var(--destructive-foreground) }
 
 @media (max-width: 40rem) {
-  .strip { grid-auto-columns: 1.3rem; font-size: 0.75rem }
+  .strip { grid-auto-flow: row; grid-template-columns: repeat(5, 2rem) }
 }
