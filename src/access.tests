@@ -40,6 +40,17 @@ test "only a lead can tell what a rep's email address is" with scenarios {
   })
 }
 
+test "a rep can't tell anything about another's prospects or time off" with scenarios {
+  set_time_limit(10m)
+  two_worlds.run(play_with_a_pattern, worlds => {
+    (ann, bo) = (new_rep("ann", 5), new_rep("bo", 5))
+    _ = worlds.secretly(owner: ann, outsiders: [bo], () => {
+      work_on_prospects(ann, "ann")
+      ann.post_call(Server.days_off.add_time_off(days(2, 3)))
+    })
+  })
+}
+
 // Patterns belong to the whole team, so this one isn't part of either rep's set-up.
 fn play_with_a_pattern(scene: fn()) {
   play(() => {
