@@ -1,0 +1,93 @@
+#!/usr/bin/env python3
+"""Gives the built server ten of the longest lists and a full day at the highest limit, kills it,
+and checks that the plan is the same when it comes back."""
+import http.cookiejar
+import json
+import os
+import subprocess
+import time
+import urllib.error
+import urllib.request
+
+URL = os.environ["URL"].rstrip("/")
+EMAIL, PASSWORD = "lead@example.com", "a-long-test-password"
+LIMIT = 500
+
+browser = urllib.request.build_opener(
+    urllib.request.ProxyHandler({}), urllib.request.HTTPCookieProcessor(http.cookiejar.CookieJar())
+)
+
+
+def call(export, **arguments):
+    headers = {"Content-Type": "application/json", "Origin": URL}
+    body = json.dumps(arguments, ensure_ascii=False).encode()
+    request = urllib.request.Request(f"{URL}/_calls/{export}", body, headers)
+    began = time.monotonic()
+    with browser.open(request, timeout=30) as reply:
+        result = json.loads(reply.read() or "null")
+    print(f"{export}: {time.monotonic() - began:.3f} s")
+    return result
+
+
+def with_server(work):
+    settings = {**os.environ, "ADMIN_EMAIL": EMAIL, "ADMIN_PASSWORD": PASSWORD}
+    server = subprocess.Popen([os.environ["PROGRAM"]], env=settings)
+    try:
+        wait_until_serving()
+        call("account/sign_in", email=EMAIL, password=PASSWORD)
+        return work()
+    finally:
+        server.kill()
+        server.wait()
+
+
+def wait_until_serving():
+    for _ in range(300):
+        try:
+            return browser.open(f"{URL}/healthz", timeout=5).close()
+        except OSError:
+            time.sleep(0.1)
+    raise SystemExit("The server didn't start.")
+
+
+def longest_prospect(number):
+    filler = "x" * 200
+    return {
+        "name": str(number).ljust(100, "x"),
+        "company": filler,
+        "phone": filler,
+        "email": filler,
+        "notes": filler * 10,
+    }
+
+
+def fill_a_day():
+    call("team/set_limit", id=call("account/me")["id"], change={"was": None, "now": LIMIT})
+    steps = [{"day": day} for day in [1, *range(6, 61, 3)]]
+    call("patterns/add", pattern={"name": "Longest", "steps": steps})
+    pattern = call("patterns/list")[0]
+
+    ids = []
+    for first in range(0, 5000, 500):
+        ids += call("prospects/add", batch=[longest_prospect(first + i) for i in range(500)])
+
+    try:
+        call("outreach/start", ids=ids[: LIMIT + 1], seen=pattern)
+        raise SystemExit("More prospects were started than fit.")
+    except urllib.error.HTTPError as refusal:
+        assert "has room for only 500 more" in refusal.read().decode()
+
+    call("outreach/start", ids=ids[:LIMIT], seen=pattern)
+    check_plan()
+
+
+def check_plan():
+    today = call("today/of", rep_id=None)
+    assert today["offers"][0]["count"] == 0 and today["queue_size"] == 4500
+    assert len(today["tasks"]) == LIMIT
+    assert sum(day["total"] for day in today["days"]) == 20 * LIMIT
+    assert call("listing/page", rep_id=None, query={"search": "4999x"})["total"] == 1
+
+
+with_server(fill_a_day)
+with_server(check_plan)
