@@ -1,5 +1,6 @@
 import calls { Seen }
 import server/access_test { Customer }
+import server/request_search
 import server/scenarios { TestClient, anonymous }
 import server/two_worlds
 import ./account { joined, signed_in }
@@ -105,4 +106,10 @@ fn work_on_prospects(rep: TestClient, name: Str) {
   }
 
   rep.send(Server.outreach.take_back_reply(ids[0], Seen.of(reply)))
+}
+
+// A seed takes about 20 seconds, so this searches with four, where --thorough would use 128.
+test "no request breaks a rule" with scenarios {
+  set_time_limit(10m)
+  request_search.run(play_with_a_pattern, request_search.Seed(each(0..4)), set_up_users)
 }
