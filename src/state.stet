@@ -9,9 +9,9 @@ import server/store
 import ../share/details { Details, Notes }
 import ../share/pattern { Pattern }
 import ./calendar { Calendar, Workday }
+import ./plan_rules
 import ./roles { Role }
 import ./run { Day, Run }
-import ./run_rules
 import ./workload { DailyLimit }
 
 // A form shows the message that follows each `where`.
@@ -44,12 +44,6 @@ pub type Reason = Text where it.char_count() <= 60, "Keep this to 60 characters.
 
 // A stretch of days off, including both ends.
 pub data Break { first: Date, last: Date, reason: Reason } where first <= last
-
-// The ends of the part that isn't in the future, if there is one.
-fn Break.so_far(self, today: Date) -> (Date, Date)? {
-  if @first > today { return none }
-  (@first, if @last > today { today } else { @last })
-}
 
 // A holiday has this in place of a rep's id.
 pub const whole_team: Str = "team"
@@ -95,8 +89,7 @@ pub const store_options: saved_state.Options = saved_state.Options {
   members: members.Options {
     token_transport: :cookie,
     names: :confirmed_emails,
-    // So that an admin who leaves can be removed by another. Any admin can then demote or disable
-    // the rest, so say that in your README.
+    // So that an admin who leaves can be removed by another.
     top_role: Role.admin.rank(),
   },
 }
@@ -141,31 +134,8 @@ pub State is saved_state.Stored {
       tx.keeps_rule("reps set their own time off, and leads the holidays", only_own_breaks)
     proved require kept_breaks
 
-    date = after.date_at(tx.now)
-    past_is_kept = breaks.all_changes(before.breaks, (_, old_break, new_break) => {
-      old_break?.so_far(date) == new_break?.so_far(date)
-    })
-
-    tx.guard_rule("only future days off can change", past_is_kept)
-
-    if runs.all_changes(before.runs, (_, _, _) => false) { return }
-    today = after.today_for(tx.user_id, tx.now)
-
-    fits = run_rules.overfills_no_day(before, after, tx.user_id, tx.now)
-    tx.guard_rule("no work is added to a full day", fits)
-
-    starts_are_kept = runs.all_changes(before.runs, (_, old_run, new_run) => {
-      run_rules.keeps_its_start(old_run, new_run, today)
-    })
-
-    tx.guard_rule("a run starts today, and keeps its steps", starts_are_kept)
-
-    ticks_are_honest = runs.all_changes(before.runs, (_, old_run, new_run) => {
-      (some(was), some(run)) = (old_run, new_run) else return true
-      run_rules.has_honest_ticks(was, run, today)
-    })
-
-    tx.guard_rule("a step is ticked once it's due, and undone only that day", ticks_are_honest)
+    plan_rules.guard_breaks(before, after, edit tx)
+    plan_rules.guard_runs(before, after, edit tx)
   }
 
   // These are true of all the rows, so they're also tested on those that a release starts with.

@@ -1,0 +1,74 @@
+// The part of `State.rules` that says how a plan may change. Each mutation checks these first, and
+// explains its refusal. They're here for the day that one has a bug.
+import time { Date }
+import server/saved_state { Tx }
+import ./plan { Plan }
+import ./run { Day, Run }
+import ./state { Break, State }
+
+pub fn guard_breaks(before: State, after: State, edit tx: Tx) {
+  today = after.date_at(tx.now)
+  past_is_kept = after.breaks.all_changes(before.breaks, (_, old_break, new_break) => {
+    part_so_far(old_break, today) == part_so_far(new_break, today)
+  })
+
+  tx.guard_rule("only future days off can change", past_is_kept)
+}
+
+// The ends of the part of a break that isn't in the future, if there is one.
+fn part_so_far(saved: Break?, today: Date) -> (Date, Date)? {
+  Break { first, last, .. } = try saved
+  if first > today { return none }
+  (first, if last > today { today } else { last })
+}
+
+// Another rule sees to it that the only runs which have changed are the user's own.
+pub fn guard_runs(before: State, after: State, edit tx: Tx) {
+  is_unchanged = after.runs.all_changes(before.runs, (_, _, _) => false)
+  if is_unchanged { return }
+
+  tx.guard_rule(
+    "no work is added to a full day",
+    overfills_no_day(before, after, tx.user_id, tx.now),
+  )
+
+  today = after.today_for(tx.user_id, tx.now)
+  starts_are_kept =
+    after.runs.all_changes(before.runs, (_, was, run) => keeps_its_start(was, run, today))
+  tx.guard_rule("a run starts today, and keeps its steps", starts_are_kept)
+
+  ticks_are_honest =
+    after.runs.all_changes(before.runs, (_, was, run) => has_honest_ticks(was, run, today))
+  tx.guard_rule("a step is ticked once it's due, and undone only that day", ticks_are_honest)
+}
+
+// This doesn't ask what kind of change it was, so it covers a start, a reply that's taken back, and
+// whatever is added later. A day can still go over the limit with no change to a run, when time
+// makes a step late or a lead lowers the limit.
+fn overfills_no_day(before: State, after: State, rep_id: Str, now: Moment) -> Bool {
+  (old_plan, plan) = (Plan(before, rep_id, now), Plan(after, rep_id, now))
+  for day in plan.today.workday..=plan.last_day() {
+    if plan.workload.load(day) > max(plan.workload.limit, old_plan.workload.load(day)) {
+      return false
+    }
+  }
+
+  true
+}
+
+fn keeps_its_start(old_run: Run?, new_run: Run?, today: Day) -> Bool {
+  run = new_run else return true
+  was = old_run else return run.start == today and run.ticks.is_empty()
+  run.start == was.start and run.steps == was.steps
+}
+
+fn has_honest_ticks(old_run: Run?, new_run: Run?, today: Day) -> Bool {
+  (some(was), some(run)) = (old_run, new_run) else return true
+  if run.ticks.size > was.ticks.size {
+    next = was.next_step() else return false
+    return was.due(next) <= today.workday and run.ticks == was.ticks + [today]
+  }
+
+  kept = run.ticks.size
+  run.ticks == was.ticks[..kept] and was.ticks[kept..].all(tick => tick.workday == today.workday)
+}
