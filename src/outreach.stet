@@ -131,13 +131,17 @@ fn set_reply_note(edit db: State, user: User, id: Str, reply_note: Notes) {
 
 // Refuses unless `count` more prospects fit, each with a step on `days`.
 fn check_room(plan: Plan, days: [Workday], count: Int) {
+  claim if count >= 1 {
+    fails == any day in days { plan.workload.overfills(day, days, count) }
+  }
+
   room = plan.workload.room(days, plan.today.workday)
   if count <= room.count { return }
 
-  day = dates.long(plan.calendar.date(room.limiting_day))
+  date = dates.long(plan.calendar.date(room.limiting_day))
   load = "It has {plan.workload.load(room.limiting_day)} of {plan.workload.limit} steps planned."
   fail calls.invalid(match room.count {
-    0 => "There's no room on {day}. {load}"
-    else => "Nobody was started, since {day} has room for only {room.count} more. {load}"
+    0 => "There's no room on {date}. {load}"
+    else => "Nobody was started, since {date} has room for only {room.count} more. {load}"
   })
 }

@@ -20,7 +20,7 @@ pub fn Workload.new(limit: DailyLimit, runs: [Run], today: Workday) -> Workload 
 pub fn Workload.load(self, day: Workday) -> Size { @booked.count(it => it == day) }
 
 // Whether a day would be over the limit with `count` more prospects, each with a step on `days`.
-spec fn Workload.overfills(self, day: Workday, days: [Workday], count: Int) -> Bool {
+pub spec fn Workload.overfills(self, day: Workday, days: [Workday], count: Int) -> Bool {
   @booked.count(it => it == day) + count * days.count(it => it == day) > @limit
 }
 
