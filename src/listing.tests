@@ -81,3 +81,15 @@ test "the longest list can be added, started in one go, and paged through" {
     expect last_page.total == 500 and last_page.rows.last()?.name == "Prospect 499"
   })
 }
+
+test "a lead can still find the prospects of a rep who has left" {
+  play(() => {
+    _ = queue(new_rep("ann", 4), ["Ida"])
+    lead = signed_in("admin").open_tab("/people")
+    lead.click("Disable ann@example.com")
+    lead.click("See ann's prospects")
+    expect lead.texts(css(".name")) == ["Ida"]
+    lead.click("Team")
+    expect lead.is_visible("Nobody has a daily limit yet.")
+  })
+}

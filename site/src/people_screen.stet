@@ -61,6 +61,10 @@ view PersonRow(person: Person, is_admin: Bool) {
       <small>
         {person.role.name}
         if person.is_invited { ", invited" }
+        // Someone who has left isn't on the team's screen, so this is the way to their prospects.
+        if person.is_disabled {
+          ", disabled. " <a href="/prospects?rep={person.id}">"See {person.name}'s prospects"</a>
+        }
       </small>
     </div>
     if person.may_change {
