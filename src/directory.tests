@@ -75,3 +75,14 @@ test "a lead gets a prospect's screen with no buttons, and another rep doesn't g
     expect new_rep("bo", 4).open_tab(address).has_text(css("h1"), "There's no such prospect.")
   })
 }
+
+test "a prospect's screen says what's missing before they can be started" {
+  play(() => {
+    (ann, lead) = (new_rep("ann", 4), signed_in("admin"))
+    expect ann.open_tab("/prospects/{queue(ann, ["Ida"])[0]}")
+      .is_visible("There's no pattern to start them on yet.")
+    expect lead.open_tab("/prospects/{queue(lead, ["Joe"])[0]}")
+      .is_visible("To start them, you need a daily limit.")
+    expect start_new(lead, ["Kim"], add_pattern([1])) fails e and e.message.contains("0 of 0")
+  })
+}

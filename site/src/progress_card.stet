@@ -88,8 +88,15 @@ pub view StartCard(id: Text, is_own: Bool) {
 view StartChoices(id: Text) {
   live found = Server.today.of(none)
 
+  if @found is some(none) {
+    <p class="muted">"To start them, you need a daily limit."</p>
+  }
+
   some(some(plan)) = @found else return
 
+  if plan.offers.is_empty() {
+    <p class="muted">"There's no pattern to start them on yet."</p>
+  }
   <ul class="list">
     for offer in plan.offers key offer.listed.id {
       name = offer.listed.pattern.name
