@@ -20,6 +20,7 @@ test "a rep ticks off a step and undoes it, and neither makes room" {
     expect tab.is_visible("1 of 3 done") and room_shown(tab) == "1"
     expect tab.texts(css(".tasks .name")) == ["Ida", "Joe", "Kim"]
     expect tab.attribute(css(".day .done"), "style") == "height: 25%;"
+    expect tab.attribute(css(".day .planned"), "style") == "height: 50%;"
 
     wait(1s)
     tab.click("Call Joe, step 3")

@@ -80,6 +80,12 @@ test "a lead sees each rep's coming days, overdue prospects and room" with scena
     tab.type("Show the room for starts on", single.value.id)
     expect becomes_true(5s, () => tab.texts(css(".can-start")) == ["0", "4"])
 
+    // Max's only step is done, so he takes room today and isn't in progress.
+    tick_each(bo, start_new(bo, ["Max"], single), 0)
+    expect becomes_true(5s, () => tab.texts(css(".can-start")) == ["0", "3"])
+    wait(3s)
+    expect tab.texts(css(".in-progress")) == ["3", "1"]
+
     tab.click("bo")
     expect tab.is_visible("bo's plan")
   })

@@ -57,6 +57,7 @@ test "each pattern has its own room, and the chart reaches its last day" {
     expect tab.texts(css(".reason, .room .muted span"))
       == ["Today sets the limit. It has 0 of 4 steps planned, and each start adds 2."]
     expect tab.texts(css(".day:has(.added) .date")) == ["Today 10", "Tue 6"]
+    expect tab.attribute(css(".limiting .added"), "style") == "height: 100%;"
   })
 }
 
@@ -79,6 +80,8 @@ test "late steps shift as the days pass, and a day that they overfill is marked"
     expect room_shown(tab) == "0" and tab.texts(css(".over .date")) == ["Today 3"]
     expect tab.has_text(css(".alert"), "Wednesday, March 3 is 1 step over the limit.")
     expect tab.attribute(css(".over .late"), "style") == "height: 50%;"
+    expect tab.attribute(css(".over .planned"), "style") == "height: 50%;"
+    expect tab.texts(css(".day:has(.late) .date")) == ["Today 3", "Fri 5", "Tue 16"]
     expect tab.attribute(css(".over .limit-line"), "style") == "bottom: 75%;"
   })
 }
@@ -132,6 +135,9 @@ test "a rep adds a prospect, and starts them" {
     tab.click("Start Max")
     expect busy_days(tab) == ["Today 10: 1", "Fri 12: 4", "Tue 23: 1"]
     expect room_shown(tab) == "0" and tab.is_disabled("Start Lou")
+
+    // Friday is full, which isn't the same as over the limit.
+    expect tab.count(css(".alert, .over")) == 0
   })
 }
 
