@@ -9,7 +9,7 @@
 ## Rules that must always hold
 **Who may do what**
 1. A visitor sees only the sign-in form. Someone who has joined sees nothing of the team until a lead gives them a daily limit.
-2. A rep sees the patterns, the team's holidays, and their own prospects, plan and time off. They learn nothing about another rep's.
+2. A rep sees the patterns, the team's holidays, and their own prospects, plan and time off. They see nothing of another rep's.
 3. A lead also sees every rep's plan and prospects. An admin is a lead who also gives out roles. Either can be given a limit, and work as a rep too.
 4. Only a lead changes the patterns, the daily limits, the team's holidays or its time zone.
 5. Nobody changes someone else's prospects or time off, not even a lead.
@@ -32,7 +32,7 @@
 - Several prospects can be started at once. If they don't all fit, nobody is started.
 - Of days that are equally tight, the first one after today is named as setting the limit. Today is named only if it's tighter than all the others.
 - A start can be undone until a step is ticked or a reply is recorded. A prospect's latest tick can be undone on the working day that it counts toward.
-- A reply can be recorded at any time after the start, even after the last step. It can be taken back if the remaining steps fit. A prospect goes through a pattern only once.
+- A reply can be recorded at any time after the start, even after the last step. If a step is due, the rep says whether they did it, and then it's ticked too. It can be taken back if the remaining steps fit. A prospect goes through a pattern only once.
 - Deleting a prospect erases their steps too, including any that were done today.
 - Whatever is started or ticked on a day off counts toward the next working day. So Friday's step is a day late if it's ticked on Saturday.
 - A pasted list has up to 500 rows. A first row that begins with "Name" is a heading, and one bad row refuses the whole list.
