@@ -19,9 +19,9 @@ Open http://127.0.0.1:8081, sign in, and follow the three steps there. Give your
 - Only a lead changes the patterns, limits, holidays or time zone.
 
 **Proved of the functions that decide**
-- The check before a start refuses exactly when one of its days would go over the limit. The number that's offered fits, and one more would overfill the day that's named. Finding a rep's saved steps to count, and calling the check, are only tested.
+- The check before a start refuses exactly when one of its days would go over the limit. The number that's offered fits, and one more would overfill the day that's named. Finding a rep's saved steps to count, calling the check and showing its answer are only tested.
 - A late tick shifts the remaining steps by the same number of working days, and no tick makes room. No step that's left is planned in the past, or nearer to the one before it than the pattern says.
-- A working day's number never leads to a weekend, or to a day off that's in the rep's calendar. Filling that calendar from the saved dates, and knowing today's date, are only tested.
+- A working day's number never leads to a day off that's in the rep's calendar. Filling that calendar, skipping weekends and converting to and from dates are only tested.
 - Only their rep or a lead can get the right to read a prospect's details. That each query asks on behalf of its caller is only tested.
 
 **Checked before each change is saved, and not proved:** no change adds work to a day and leaves it over the limit, a started prospect keeps their steps, no step is ticked early, and only future days off change.
@@ -33,7 +33,7 @@ Open http://127.0.0.1:8081, sign in, and follow the three steps there. Give your
 - src/state.stet and plan_rules.stet have the saved data and its rules, and access.stet says who may see what. routes.stet lists the files that the page calls.
 - site/src/ is the page, which starts in app.stet, and share/ is what both sides use.
 
-The page uses Stet's look, data table, dialogs, toasts, tooltips, combobox, avatars and icons. The chart is drawn by hand, since there's no part for one. Tabs and menus are left out, since the screens are links and no row has enough buttons for a menu.
+The page uses Stet's look, data table, dialogs, toasts, tooltips, combobox, avatars and icons. The chart is drawn by hand, since there's no part for one. Tabs and menus are left out, since the screens are links and no row has enough buttons for a menu. So is the sortable list, since a pattern's steps go in the order of their days, and anyone in the queue can be started.
 
 ## Putting it online
 Stet's pages are experimental.
