@@ -1,8 +1,9 @@
-import calls { Seen }
+import calls { Edit, Seen }
 import server/access_test { Customer }
 import server/request_search
 import server/scenarios { TestClient, anonymous }
 import server/two_worlds
+import ../share/details { Details }
 import ./account { joined, signed_in }
 import ./calendar { march }
 import ./days_off { days }
@@ -11,6 +12,7 @@ import ./outreach { ShownReply, add_pattern, start_new }
 import ./people { invited }
 import ./team { new_rep }
 import ./patterns
+import ./prospects
 
 // This finds each export by itself, and fails if one lets a rep see or change what's another's, or
 // use what's only for leads.
@@ -49,6 +51,11 @@ test "a rep can't tell anything about another's prospects or time off" with scen
       work_on_prospects(ann, "ann")
       ann.post_call(Server.days_off.add_time_off(days(2, 3)))
     })
+
+    // Nor does it tell Bo anything to use the names of Ann's prospects.
+    (first, second) = (Details { name: "ann's first" }, Details { name: "ann's second" })
+    added = bo.send(Server.prospects.add([first]))
+    _ = bo.send(Server.prospects.update(added[0], Edit.of(first, second)))
   })
 }
 
