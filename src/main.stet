@@ -1,6 +1,9 @@
 // Starts the server, which embeds the built page. Its settings are HOST, PORT, HOSTS, DATA,
 // STET_BEHIND_PROXY, ADMIN_EMAIL, ADMIN_PASSWORD and those in mail_settings.stet.
 
+// So no claim is only tested, or is known to leave out a case.
+must be proved
+
 import cores
 import settings
 import system

@@ -19,6 +19,45 @@ pub data Run {
   reply: Reply? = none,
 } where ticks.size <= steps.size
 
+// ## What the claims mean by a step's day
+// These go a step at a time, as a rep would count on a calendar. The code takes a shorter way, and
+// is proved to agree. Their sums can't overflow, so a claim about them leaves out no day.
+
+// How many working days the pattern puts between a step and the one before it.
+spec fn Run.gap_before(self, step: Int) -> Int {
+  require 1 <= step < @steps.size
+
+  @steps[step].day - @steps[step - 1].day
+}
+
+// A step is due that long after the one before it was done, or else after that one is due.
+pub spec fn Run.due_on(self, step: Int) -> Int {
+  require 0 <= step < @steps.size
+
+  if step == 0 { return @start.workday }
+  previous = if step <= @ticks.size { @ticks[step - 1].workday } else { @due_on(step - 1) }
+  previous + @gap_before(step)
+}
+
+// A step falls on the day that it was done, or else on the first day that it still could be.
+pub spec fn Run.falls_on(self, step: Int, today: Int) -> Int {
+  require 0 <= step < @steps.size
+
+  if step < @ticks.size { return @ticks[step].workday }
+  if step == 0 { return max(today, @start.workday) }
+  max(today, @falls_on(step - 1, today) + @gap_before(step))
+}
+
+// How many places the run takes in a day. After a reply, only the steps that were done take any.
+pub spec fn Run.steps_on(self, day: Int, today: Int) -> Int {
+  claim result >= 0
+
+  counted = if @reply is none { @steps.size } else { @ticks.size }
+  range_list(0, counted).count(step => @falls_on(step, today) == day)
+}
+
+// ## Working out the days
+
 // The position of the step to do next, or none if the run is over.
 pub fn Run.next_step(self) -> Size? {
   if @reply is none and @ticks.size < @steps.size { @ticks.size } else { none }
@@ -27,7 +66,9 @@ pub fn Run.next_step(self) -> Size? {
 // The day on which a step is due, or was. That's counted from the last one that was done before it.
 pub fn Run.due(self, step: Size) -> Workday {
   require step < @steps.size
+  claim result == @due_on(step)
 
+  proof counts_from_the_next_step(self, step, 0)
   done = min(step, @ticks.size)
   if done == 0 { return @start.workday + @steps[step].day - 1 }
   @ticks[done - 1].workday + @steps[step].day - @steps[done - 1].day
@@ -35,13 +76,21 @@ pub fn Run.due(self, step: Size) -> Workday {
 
 // How many working days the next step is overdue.
 pub fn Run.days_late(self, today: Workday) -> Int {
+  claim if @reply is none and @ticks.size < @steps.size {
+    result == max(0, today - @due_on(@ticks.size))
+  } else {
+    result == 0
+  }
+
   if @next_step() is some(next) { max(0, today - @due(next)) } else { 0 }
 }
 
 // The day that a step counts toward. One that's overdue is expected today, and shifts the rest.
 pub fn Run.planned(self, step: Size, today: Workday) -> Workday {
   require step < @steps.size
+  claim if @reply is none or step < @ticks.size { result == @falls_on(step, today) }
 
+  proof counts_from_the_next_step(self, step, today)
   if step < @ticks.size { @ticks[step].workday } else { @due(step) + @days_late(today) }
 }
 
@@ -49,11 +98,14 @@ pub fn Run.planned(self, step: Size, today: Workday) -> Workday {
 pub fn Run.planned_days(self, today: Workday) -> List<Workday> {
   // A reply takes just the remaining steps out of the plan.
   claim result.size == if @reply is none { @steps.size } else { @ticks.size }
-  claim every step in 0..result.size { result[step] == @planned(step, today) }
+  claim every step in 0..result.size { result[step] == @falls_on(step, today) }
+  claim every day: Workday { result.count(it => it == day) == @steps_on(day, today) }
 
   count = if @reply is none { @steps.size } else { @ticks.size }
   List.filled_by(count, step => @planned(step, today))
 }
+
+// ## Ticking steps
 
 pub fn Run.is_untouched(self) -> Bool { @ticks.is_empty() and @reply is none }
 
@@ -66,19 +118,21 @@ pub fn Run.tick(edit self, step: Size, today: Day) {
     == (was.reply is none
       and step == was.ticks.size
       and step < was.steps.size
-      and was.due(step) <= today.workday)
+      and was.due_on(step) <= today.workday)
   claim if fails { identical(self, was) } else { @ticks == was.ticks + [today] }
   claim identical(self, Run { ..was, ticks: @ticks })
 
   // A late step shifts the remaining ones by the same number of working days.
   claim if succeeds {
     every later in step + 1..@steps.size {
-      @due(later) - was.due(later) == today.workday - was.due(step)
+      @due_on(later) - was.due_on(later) == today.workday - was.due_on(step)
     }
   }
 
   // The plan had allowed for that, so a tick neither makes room nor adds to any day.
-  claim every i in 0..@steps.size { @planned(i, today.workday) == was.planned(i, today.workday) }
+  claim every i in 0..@steps.size {
+    @falls_on(i, today.workday) == was.falls_on(i, today.workday)
+  }
 
   if step < @ticks.size { fail TickRefusal.already_done }
   if @reply is not none { fail TickRefusal.replied }
@@ -92,16 +146,18 @@ pub fn Run.can_untick(self, step: Size, today: Workday) -> Bool {
   step + 1 == @ticks.size and @ticks[step].workday == today
 }
 
+// ## What's true of every run
+
 // On the day of the start, the steps fall on the pattern's own days.
 pub proof fn starts_on_the_pattern(run: Run, step: Size) {
   require run.ticks.is_empty() and step < run.steps.size
-  claim run.planned(step, run.start.workday) == run.start.workday + run.steps[step].day - 1
+  claim run.falls_on(step, run.start.workday) == run.start.workday + run.steps[step].day - 1
 }
 
 // However late a rep is, no work is left in the past, where the plan wouldn't count it.
 pub proof fn nothing_is_left_behind(run: Run, step: Size, today: Workday) {
   require run.reply is none and run.ticks.size <= step < run.steps.size
-  claim run.planned(step, today) >= today
+  claim run.falls_on(step, today) >= today
 }
 
 // Nor is a prospect pestered to catch up. A step is never nearer to the one before it than the
@@ -109,7 +165,21 @@ pub proof fn nothing_is_left_behind(run: Run, step: Size, today: Workday) {
 pub proof fn steps_keep_their_distance(run: Run, step: Size, today: Workday) {
   require max(1, run.ticks.size) <= step < run.steps.size
 
-  spec gap = run.planned(step, today) - run.planned(step - 1, today)
+  spec gap = run.falls_on(step, today) - run.falls_on(step - 1, today)
   spec wanted = run.steps[step].day - run.steps[step - 1].day
   claim if step == run.ticks.size { gap >= wanted } else { gap == wanted }
+}
+
+// The shorter way: the steps that are left all keep their distance from the next one.
+proof fn counts_from_the_next_step(run: Run, step: Int, today: Int) {
+  require 0 <= step < run.steps.size
+
+  spec next = run.ticks.size
+  claim if step >= next {
+    run.due_on(step) == run.due_on(next) + run.steps[step].day - run.steps[next].day
+      and run.falls_on(step, today) == run.due_on(step) + max(0, today - run.due_on(next))
+      and run.falls_on(step, today) >= today
+  }
+
+  if step > next { counts_from_the_next_step(run, step - 1, today) }
 }

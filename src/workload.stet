@@ -11,7 +11,7 @@ pub type Workload { pub readonly limit: DailyLimit, booked: List<Workday> }
 pub fn Workload.new(limit: DailyLimit, runs: [Run], today: Workday) -> Workload {
   claim result.limit == limit
   claim every day: Workday {
-    result.load(day) == runs.sum(run => run.planned_days(today).count(it => it == day))
+    result.load(day) == runs.sum(run => run.steps_on(day, today))
   }
 
   Workload { limit, booked: runs.flat_map(run => run.planned_days(today)) }
