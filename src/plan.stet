@@ -1,4 +1,6 @@
 // One rep's plan as it stands today, gathered from the saved rows.
+part proofs/plan
+
 import ../share/pattern { Pattern }
 import ./calendar { Calendar, Workday }
 import ./run { Day, Run }
@@ -13,11 +15,52 @@ pub data Plan {
 }
 
 pub fn Plan.new(db: State, rep_id: Str, now: Moment) -> Plan {
+  claim result.workload.limit == (db.limits.row(rep_id) else 0)
+
+  // From today on, each of the rep's saved steps is counted once, and nobody else's is.
+  claim every day: Workday {
+    if day >= result.today.workday {
+      result.workload.load(day) == db.load(rep_id, day, result.today.workday)
+    }
+  }
+
   today = db.today_for(rep_id, now)
-  current = db.runs.all_by(it => it.busy_until).under(rep_id).from((rep_id, today.workday))
-  runs = Map.of(current.to_list(), ((key, run)) => (key.1, run))
+  runs = current_runs(db, rep_id, today.workday)
+  prove every day: Workday {
+    if day >= today.workday {
+      runs.values().sum(run => run.steps_on(day, today.workday))
+        == db.load(rep_id, day, today.workday)
+    }
+  } by {
+    same_total(db.runs.entries(), runs.entry_list(), rep_id, day, today.workday)
+  }
+
   workload = Workload(db.limits.get(rep_id) else 0, runs.values(), today.workday)
   Plan { calendar: db.calendar_of(rep_id), today, runs, workload }
+}
+
+// The rep's runs, without those that ended before today.
+fn current_runs(db: State, rep_id: Str, today: Workday) -> Map<Text, Run> {
+  claim every id, run in result { identical(db.runs.row((rep_id, id)), some(run)) }
+  claim every key: (Text, Text) {
+    if key.0 == rep_id and db.runs.row(key) is some(run) and not run.ended_before(today) {
+      result.has(key.1)
+    }
+  }
+
+  current = db.runs
+    .all_by(it => it.busy_until)
+    .from((rep_id, today))
+    .through((rep_id, Int.max_value()))
+    .to_list()
+  prove every key in current.map(row => row.0) { key.0 == rep_id }
+  prove every key: (Text, Text) {
+    if key.0 == rep_id and db.runs.row(key) is some(run) and not run.ended_before(today) {
+      current.map(row => row.0).has(key)
+    }
+  }
+
+  Map.of(current, ((key, run)) => (key.1, run))
 }
 
 // The last day that has a step, or today if that's later.

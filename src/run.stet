@@ -56,6 +56,11 @@ pub spec fn Run.steps_on(self, day: Int, today: Int) -> Int {
   range_list(0, counted).count(step => @falls_on(step, today) == day)
 }
 
+pub spec fn Run.ended_before(self, today: Int) -> Bool {
+  (@reply is not none or @ticks.size == @steps.size)
+    and every tick in @ticks { tick.workday < today }
+}
+
 // ## Working out the days
 
 // The position of the step to do next, or none if the run is over.
@@ -168,6 +173,11 @@ pub proof fn steps_keep_their_distance(run: Run, step: Size, today: Workday) {
   spec gap = run.falls_on(step, today) - run.falls_on(step - 1, today)
   spec wanted = run.steps[step].day - run.steps[step - 1].day
   claim if step == run.ticks.size { gap >= wanted } else { gap == wanted }
+}
+
+pub proof fn Run.takes_no_room_once_ended(self, day: Int, today: Int) {
+  require @ended_before(today), day >= today
+  claim @steps_on(day, today) == 0
 }
 
 // The shorter way: the steps that are left all keep their distance from the next one.

@@ -82,6 +82,11 @@ pub fn State.today_for(self, rep_id: Str, now: Moment) -> Day {
   Day { workday: @calendar_of(rep_id).workday(date), date }
 }
 
+// How many steps a rep has on a day. This looks at every saved run, with no index to leave one out.
+pub spec fn State.load(self, rep_id: Str, day: Int, today: Int) -> Int {
+  @runs.entries().sum(((key, run)) => if key.0 == rep_id { run.steps_on(day, today) } else { 0 })
+}
+
 pub const database = saved_state.Database<State>.new()
 
 // Users sign in with an email address that they've shown is theirs. Their session is in a cookie.

@@ -1,0 +1,36 @@
+part of plan
+
+// Adding up the runs that were found comes to the same as adding up all of the rep's rows.
+proof fn same_total(
+  rows: [((Text, Text), Run)],
+  found: [MapEntry<Text, Run>],
+  rep_id: Str,
+  day: Int,
+  today: Int,
+) {
+  require day >= today, rows.all_distinct(row => row.0), found.all_distinct(entry => entry.key)
+  require every (key, run) in rows {
+    key.0 != rep_id or run.ended_before(today) or any entry in found { entry.key == key.1 }
+  }
+
+  require every entry in found {
+    any (key, run) in rows {
+      key.0 == rep_id and key.1 == entry.key and identical(run, entry.value)
+    }
+  }
+
+  claim found.sum(entry => entry.value.steps_on(day, today))
+    == rows.sum(((key, run)) => if key.0 == rep_id { run.steps_on(day, today) } else { 0 })
+
+  (key, run) = rows.last() else return
+  rest = rows[..rows.size - 1]
+  if key.0 == rep_id and found.find_where(entry => entry.key == key.1) is some(at) {
+    sum_without(found, at, entry => entry.value.steps_on(day, today))
+    distinct_without(found, at, entry => entry.key)
+    prove identical(found[at].value, run)
+    same_total(rest, found.without(at), rep_id, day, today)
+  } else {
+    if key.0 == rep_id { run.takes_no_room_once_ended(day, today) }
+    same_total(rest, found, rep_id, day, today)
+  }
+}
