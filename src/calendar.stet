@@ -31,10 +31,24 @@ pub type Calendar { days_off: List<Weekday> }
     every j in 0..i { @days_off[j] < @days_off[i] }
   }
 
+pub spec fn Calendar.is_working(self, date: Date) -> Bool {
+  date.weekday() <= 5 and not @days_off.has(to_weekday(date.day_number()))
+}
+
 // The dates may be in any order, repeat, or fall on a weekend.
 pub fn Calendar.new(days_off: [Date]) -> Calendar {
+  claim every date: Date {
+    result.is_working(date) == (date.weekday() <= 5 and not days_off.has(date))
+  }
+
   var calendar = Calendar { days_off: [] }
-  for date in days_off {
+  for done, date in days_off {
+    invariant every weekday: Weekday {
+      calendar.days_off.has(weekday) == any off in days_off[..done] {
+        off.weekday() <= 5 and to_weekday(off.day_number()) == weekday
+      }
+    }
+
     if date.weekday() <= 5 { calendar.add_day_off(to_weekday(date.day_number())) }
   }
 
@@ -42,6 +56,10 @@ pub fn Calendar.new(days_off: [Date]) -> Calendar {
 }
 
 fn Calendar.add_day_off(edit self, weekday: Weekday) {
+  claim every other: Weekday {
+    @days_off.has(other) == (other == weekday or (old @days_off).has(other))
+  }
+
   if @days_off.has(weekday) { return }
   position = @days_off.find_where(other => other > weekday) else @days_off.size
   @days_off.insert(position, weekday)
@@ -51,6 +69,10 @@ fn Calendar.add_day_off(edit self, weekday: Weekday) {
 pub fn Calendar.workday(self, date: Date) -> Workday { @number_of(to_weekday(date.day_number())) }
 
 pub fn Calendar.date(self, workday: Workday) -> Date {
+  // Whatever its number, a step isn't planned for a weekend or a day off.
+  claim @is_working(result)
+  claim @workday(result) == workday
+
   Date.from_day_number(DayNumber(from_weekday(@weekday_of(workday))))
 }
 
@@ -68,4 +90,11 @@ fn Calendar.weekday_of(self, workday: Workday) -> Weekday {
   }
 
   weekday
+}
+
+// The numbers count just the working days, so `+ 3` really is three working days later.
+pub proof fn each_working_day_counts_once(calendar: Calendar, date: Date, next: Date) {
+  require next.day_number() == date.day_number() + 1
+  claim calendar.workday(next) - calendar.workday(date)
+    == if calendar.is_working(date) { 1 } else { 0 }
 }

@@ -72,9 +72,32 @@ pub fn State.date_at(self, now: Moment) -> Date {
   tzdata.load(@time_zone)?.to_local(now).date else panic("only a known zone is saved")
 }
 
+// Whether a date is a Monday to Friday that's in no holiday, and in none of the rep's time off.
+pub spec fn State.works_on(self, rep_id: Str, date: Date) -> Bool {
+  date.weekday() <= 5 and not @has_break_on(whole_team, date) and not @has_break_on(rep_id, date)
+}
+
+spec fn State.has_break_on(self, owner: Str, date: Date) -> Bool {
+  any key: (Text, Text) {
+    key.0 == owner and @breaks.row(key) is some(off) and off.first <= date <= off.last
+  }
+}
+
 pub fn State.calendar_of(self, rep_id: Str) -> Calendar {
-  breaks = @breaks.all().under(whole_team).values() + @breaks.all().under(rep_id).values()
-  Calendar(breaks.flat_map(it => it.first.through(it.last)))
+  claim every date: Date { result.is_working(date) == @works_on(rep_id, date) }
+
+  Calendar(@days_off(whole_team) + @days_off(rep_id))
+}
+
+fn State.days_off(self, owner: Str) -> List<Date> {
+  claim every date: Date { result.has(date) == @has_break_on(owner, date) }
+
+  breaks = @breaks.all().under(owner).values()
+  prove every date: Date {
+    @has_break_on(owner, date) == any off in breaks { off.first <= date <= off.last }
+  }
+
+  breaks.flat_map(it => it.first.through(it.last))
 }
 
 pub fn State.today_for(self, rep_id: Str, now: Moment) -> Day {
