@@ -15,6 +15,7 @@ pub data Plan {
 }
 
 pub fn Plan.new(db: State, rep_id: Str, now: Moment) -> Plan {
+  claim result.today == db.today_for(rep_id, now) and result.calendar == db.calendar_of(rep_id)
   claim result.workload.limit == (db.limits.row(rep_id) else 0)
 
   // From today on, each of the rep's saved steps is counted once, and nobody else's is.

@@ -1,5 +1,5 @@
 // The part of `State.rules` that says how a plan may change. Each mutation checks these first, and
-// explains its refusal. They're here for the day that one has a bug.
+// explains its refusal. Stating them here covers any mutation that's added later.
 import time { Date }
 import server/saved_state { Tx }
 import ./plan { Plan }
@@ -12,7 +12,8 @@ pub fn guard_breaks(before: State, after: State, edit tx: Tx) {
     part_so_far(old_break, today) == part_so_far(new_break, today)
   })
 
-  tx.guard_rule("only future days off can change", past_is_kept)
+  kept_past = tx.keeps_rule("only future days off can change", past_is_kept)
+  proved require kept_past
 }
 
 // The ends of the part of a break that isn't in the future, if there is one.
@@ -32,14 +33,28 @@ pub fn guard_runs(before: State, after: State, edit tx: Tx) {
     overfills_no_day(before, after, tx.user_id, tx.now),
   )
 
-  today = after.today_for(tx.user_id, tx.now)
+  today = before.today_for(tx.user_id, tx.now)
   starts_are_kept =
     after.runs.all_changes(before.runs, (_, was, run) => keeps_its_start(was, run, today))
-  tx.guard_rule("a run starts today, and keeps its steps", starts_are_kept)
+  kept_starts = tx.keeps_rule("a run starts today, and keeps its steps", starts_are_kept)
+  proved require kept_starts
 
   ticks_are_honest =
     after.runs.all_changes(before.runs, (_, was, run) => has_honest_ticks(was, run, today))
-  tx.guard_rule("a step is ticked once it's due, and undone only that day", ticks_are_honest)
+  kept_ticks =
+    tx.keeps_rule("a step is ticked once it's due, and undone only that day", ticks_are_honest)
+  proved require kept_ticks
+
+  // Otherwise a prospect could lose their steps, or a rep their ticks, by starting over.
+  work_is_kept = after.runs.all_changes(before.runs, (key, old_run, run) => {
+    was = old_run else return true
+    run is not none
+      or (was.ticks.is_empty() and was.reply is none)
+      or not after.prospects.has(key.1)
+  })
+
+  kept_work = tx.keeps_rule("a run that's been worked on goes only with its prospect", work_is_kept)
+  proved require kept_work
 }
 
 // This doesn't ask what kind of change it was, so it covers a start, a reply that's taken back, and

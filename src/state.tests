@@ -2,6 +2,7 @@
 // would notice if a rule were weakened or removed.
 import ../share/pattern { StepDay, calls_on }
 import ./calendar { march }
+import ./run { Reply }
 
 fn prospect_of(rep_id: Str) -> Private<Prospect> {
   Private(rep_id, Prospect { details: Details { name: "Ida" } })
@@ -29,7 +30,10 @@ fn sample() -> State {
 
 // Returns the name of the rule that `user_id` would break by making this edit, if any.
 fn broken_by(user_id: Str, role: Role = :rep, make_edit: fn(edit State)) -> Text? {
-  before = sample()
+  broken_in(sample(), user_id, role, make_edit)
+}
+
+fn broken_in(before: State, user_id: Str, role: Role = :rep, make_edit: fn(edit State)) -> Text? {
   var after = copy before, tx = saved_state.fake_tx(user_id, now, role.rank())
   make_edit(edit after)
   saved_state.run_rules(before, after, edit tx)
@@ -96,6 +100,44 @@ test "a step is ticked once it's due, and undone only that day" {
   expect broken_by_saving("ida", Run { ..ida, ticks: [] }) == rule
 }
 
+test "no step is ticked after a reply, or two at once" {
+  rule = "a step is ticked once it's due, and undone only that day"
+  (friday, today) = (days_from_now(-1), days_from_now(0))
+  joe = run_on([1, 1], start: -1)
+  replied = Run { ..joe, reply: Reply { outcome: :meeting, date: friday.date } }
+  expect broken_by_changing(joe, Run { ..joe, ticks: [today] }) is none
+  expect broken_by_changing(joe, Run { ..replied, ticks: [today] }) is none
+  expect broken_by_changing(joe, Run { ..joe, ticks: [friday] }) == rule
+  expect broken_by_changing(joe, Run { ..joe, ticks: [today, today] }) == rule
+  expect broken_by_changing(replied, Run { ..replied, ticks: [today] }) == rule
+}
+
+// Ann has plenty of room here.
+fn broken_by_changing(was: Run, run: Run?) -> Text? {
+  var before = sample()
+  before.limits.put("ann", 9)
+  before.runs.put(("ann", "joe"), was)
+  broken_in(before, "ann", db => {
+    if run is some(kept) {
+      db.runs.put(("ann", "joe"), kept)
+    } else {
+      db.runs.remove(("ann", "joe"))
+    }
+  })
+}
+
+test "a run that's been worked on goes only with its prospect" {
+  (rule, joe) = ("a run that's been worked on goes only with its prospect", run_on([1, 3]))
+  expect broken_by_changing(joe, none) is none
+  expect broken_by_changing(Run { ..joe, ticks: [joe.start] }, none) == rule
+  expect broken_by_changing(Run { ..joe, reply: Reply { outcome: :meeting, date: march(1) } }, none)
+    == rule
+  expect broken_by("ann", db => {
+    db.runs.remove(("ann", "ida"))
+    db.prospects.remove("ida")
+  }) is none
+}
+
 test "a run belongs to one of its rep's prospects" {
   rule = "a run belongs to one of its rep's prospects"
   expect broken_by_saving("nobody", run_on([1])) == rule
@@ -115,4 +157,17 @@ test "reps set their own time off, and leads the holidays" {
 test "only future days off can change" {
   rule = "only future days off can change"
   expect broken_by("ann", db => db.breaks.put(("ann", "1"), day_off(each(-5, 1)))) == rule
+}
+
+test "a break that has begun can be cut short, but not taken back" {
+  rule = "only future days off can change"
+  key: (Text, Text) = ("ann", "1")
+  begun = Break { first: march(-2), last: march(3), reason: "" }
+  var before = sample()
+  before.breaks.put(key, begun)
+  expect broken_in(before, "ann", db => db.breaks.put(key, Break { ..begun, last: march(1) }))
+    is none
+  expect broken_in(before, "ann", db => db.breaks.put(key, Break { ..begun, last: march(0) }))
+    == rule
+  expect broken_in(before, "ann", db => db.breaks.remove(key)) == rule
 }
