@@ -112,6 +112,16 @@ pub fn Run.planned_days(self, today: Workday) -> List<Workday> {
 
 // ## Ticking steps
 
+pub spec fn Run.kept_to_the_pattern(self) -> Bool {
+  every step, tick in @ticks { tick.workday >= @due_on(step) }
+}
+
+pub fn Run.has_no_early_tick(self) -> Bool {
+  claim result == @kept_to_the_pattern()
+
+  every step, tick in @ticks { tick.workday >= @due(step) }
+}
+
 pub fn Run.is_untouched(self) -> Bool { @ticks.is_empty() and @reply is none }
 
 pub type TickRefusal = already_done | replied | out_of_order | not_due

@@ -110,6 +110,29 @@ pub spec fn State.load(self, rep_id: Str, day: Int, today: Int) -> Int {
   @runs.entries().sum(((key, run)) => if key.0 == rep_id { run.steps_on(day, today) } else { 0 })
 }
 
+// No saved step was done early. A new server starts so, and `invariants` keeps it so.
+pub spec fn State.is_valid(self) -> Bool {
+  every key: (Text, Text) {
+    if @runs.row(key) is some(run) { run.kept_to_the_pattern() }
+  }
+}
+
+pub proof fn new_state_is_valid() { claim State {}.is_valid() }
+
+fn State.has_no_early_tick(self) -> Bool {
+  claim result == @is_valid()
+
+  for row in @runs.all() {
+    invariant every key: (Text, Text) {
+      if @runs.row(key) is some(run) { _rest.rows_left().has(key) or run.kept_to_the_pattern() }
+    }
+
+    if not row.value().has_no_early_tick() { return false }
+  }
+
+  true
+}
+
 pub const database = saved_state.Database<State>.new()
 
 // Users sign in with an email address that they've shown is theirs. Their session is in a cookie.
@@ -134,7 +157,8 @@ pub State is saved_state.Stored {
     is_lead = tx.role >= Role.lead.rank()
 
     only_own_name = names.all_changes(before.names, (member_id, _, _) => member_id == tx.user_id)
-    tx.guard_rule("only a lead can set someone else's name", only_own_name or is_lead)
+    kept_names = tx.keeps_rule("only a lead can set someone else's name", only_own_name or is_lead)
+    proved require kept_names
 
     same_patterns = patterns.all_changes(before.patterns, (_, _, _) => false)
     kept_patterns = tx.keeps_rule("only a lead changes the patterns", is_lead or same_patterns)
@@ -178,6 +202,15 @@ pub State is saved_state.Stored {
       new_row?.owner == was.owner or not runs.has((was.owner, id))
     })
 
-    checks.guard_rule("a run belongs to one of its rep's prospects", has_prospect and leaves_no_run)
+    kept_prospect = checks.keeps_rule(
+      "a run belongs to one of its rep's prospects",
+      has_prospect and leaves_no_run,
+    )
+    proved require kept_prospect
+
+    // Each change is proved to keep this, so the runs are only walked when they're all new.
+    none_is_early = before.runs.size() > 0 or after.has_no_early_tick()
+    checks.guard_rule("no step was done before it was due", none_is_early)
+    proved require if before.is_valid() and checks.have_passed() { after.is_valid() }
   }
 }

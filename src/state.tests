@@ -144,6 +144,19 @@ test "a run belongs to one of its rep's prospects" {
   expect broken_by("ann", db => db.prospects.remove("ida")) == rule
 }
 
+test "the check at a release's start finds a step that was done early" {
+  joe = run_on([1, 3], start: -5)
+  for (second_day, is_early) in [(-3, true), (-2, false)] {
+    var db = sample()
+    db.runs.put(("ann", "joe"), Run {
+      ..joe,
+      ticks: [days_from_now(-4), days_from_now(second_day)],
+    })
+
+    expect db.has_no_early_tick() != is_early
+  }
+}
+
 fn day_off(day: Int) -> Break { Break { first: march(day), last: march(day), reason: "" } }
 
 test "reps set their own time off, and leads the holidays" {
