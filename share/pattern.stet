@@ -49,3 +49,8 @@ pub Pattern is Json
 pub fn Pattern.last_day(self) -> StepDay { @steps[@steps.size - 1].day }
 
 pub fn Pattern.steps_on(self, day: Int) -> Int { @steps.count(step => step.day == day) }
+
+// How many steps a start on the working day `start` puts on `day`.
+pub spec fn Pattern.lands_on(self, day: Int, start: Int) -> Int {
+  @steps.count(step => start + step.day - 1 == day)
+}

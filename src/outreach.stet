@@ -11,6 +11,7 @@ import ./access
 import ./calendar { Workday }
 import ./patterns { ListedPattern }
 import ./plan { Plan }
+import ./plan_rules { adds_to_no_full_day }
 import ./run { Day, Reply, Run, TickRefusal }
 import ./state { Prospect, State }
 
@@ -24,16 +25,50 @@ export mutation start(
   ids: List<Text>,
   seen: Seen<ListedPattern>,
 ) {
+  spec was = old db
+  spec today = was.today_for(user.id, now)
+  spec shown = seen.value.pattern
+
+  claim if succeeds {
+    has_started(was, db, user.id, ids, Run {
+      pattern_name: shown.name,
+      steps: shown.steps,
+      start: today,
+    })
+  }
+
+  claim if succeeds { adds_to_no_full_day(was, db, user.id, today.workday) }
+
   plan = access.own_desk(db, user).plan(db, now)
   pattern = patterns.as_seen(db, seen)
-  for id in ids {
+  run = plan.new_run(pattern)
+  for done, id in ids {
+    invariant every day: Workday {
+      db.load(user.id, day, plan.today.workday)
+        == was.load(user.id, day, plan.today.workday)
+          + done * pattern.lands_on(day, plan.today.workday)
+    }
+
+    invariant has_started(was, db, user.id, ids[..done], run)
+
     name = access.own_prospect(db, user, id).details.name
     if db.runs.has((user.id, id)) { fail calls.invalid("{name} has already been started.") }
-    db.runs.insert((user.id, id), plan.new_run(pattern))
+    db.runs.insert((user.id, id), run)
   }
 
   // `plan` is from before those rows were added, and a refusal undoes them.
   check_room(plan, plan.landing_days(pattern), ids.size)
+}
+
+// Whether these prospects have gone from the queue to this run, and no other run has changed.
+spec fn has_started(before: State, after: State, rep_id: Str, ids: [Text], run: Run) -> Bool {
+  every key: (Text, Text) {
+    if key.0 == rep_id and ids.has(key.1) {
+      before.runs.row(key) is none and after.runs.row(key) == run
+    } else {
+      identical(after.runs.row(key), before.runs.row(key))
+    }
+  }
 }
 
 // Undoes a start, and puts the prospect back in the queue.
@@ -65,13 +100,14 @@ table explain(refusal: TickRefusal) -> Str {
 
 export mutation untick(user: User, edit db: State, now: Now, id: Text, step: StepIndex) {
   var run = access.own_run(db, user, id)
-  if not run.can_untick(step, db.today_for(user.id, now).workday) {
+  today = db.today_for(user.id, now).workday
+  if not run.can_untick(step, today) {
     fail calls.invalid(
       "Only their latest step can be undone, and only on the day that it was ticked."
     )
   }
 
-  run.ticks.truncate(step)
+  run.untick(step, today)
   db.runs.put((user.id, id), run)
 }
 
@@ -106,6 +142,10 @@ export mutation take_back_reply(
   id: Text,
   seen: Seen<ShownReply>,
 ) {
+  claim if succeeds {
+    adds_to_no_full_day(old db, db, user.id, (old db).today_for(user.id, now).workday)
+  }
+
   var run = access.own_run(db, user, id)
   Reply { outcome, date } =
     run.reply.take() else fail calls.invalid("That reply has already been taken back.")
@@ -120,7 +160,19 @@ export mutation take_back_reply(
     check_room(plan, run.planned_days(plan.today.workday)[next..], 1)
   }
 
+  spec resumed = run
+  spec today = db.today_for(user.id, now).workday
+  prove every day: Workday {
+    left = resumed.steps_left_on(day, today)
+    if day >= today and left > 0 { db.load(user.id, day, today) + left <= db.limit_of(user.id) }
+  }
+
   db.runs.put((user.id, id), run)
+  prove every day: Workday {
+    db.load(user.id, day, today)
+      == (old db).load(user.id, day, today) + resumed.steps_left_on(day, today)
+  }
+
   set_reply_note(edit db, user, id, "")
 }
 
@@ -133,6 +185,11 @@ fn set_reply_note(edit db: State, user: User, id: Str, reply_note: Notes) {
 fn check_room(plan: Plan, days: [Workday], count: Int) {
   claim if count >= 1 {
     fails == any day in days { plan.workload.overfills(day, days, count) }
+  }
+
+  claim succeeds == every day: Workday {
+    added = count * days.count(it => it == day)
+    added <= 0 or plan.workload.load(day) + added <= plan.workload.limit
   }
 
   room = plan.workload.room(days, plan.today.workday)

@@ -16,7 +16,7 @@ pub data Plan {
 
 pub fn Plan.new(db: State, rep_id: Str, now: Moment) -> Plan {
   claim result.today == db.today_for(rep_id, now) and result.calendar == db.calendar_of(rep_id)
-  claim result.workload.limit == (db.limits.row(rep_id) else 0)
+  claim result.workload.limit == db.limit_of(rep_id)
 
   // From today on, each of the rep's saved steps is counted once, and nobody else's is.
   claim every day: Workday {
@@ -72,10 +72,23 @@ pub fn Plan.last_day(self) -> Workday {
 
 // The run that a start today would make.
 pub fn Plan.new_run(self, pattern: Pattern) -> Run {
-  Run { pattern_name: pattern.name, steps: pattern.steps, start: @today }
+  claim result == Run { pattern_name: pattern.name, steps: pattern.steps, start: @today }
+  claim every day: Workday {
+    result.steps_on(day, @today.workday) == pattern.lands_on(day, @today.workday)
+  }
+
+  run = Run { pattern_name: pattern.name, steps: pattern.steps, start: @today }
+  prove range_list(0, run.steps.size).map(step => run.falls_on(step, @today.workday))
+    == pattern.steps.map(step => @today.workday + step.day - 1)
+  run
 }
 
 // The days that its steps would land on.
 pub fn Plan.landing_days(self, pattern: Pattern) -> List<Workday> {
+  claim result == pattern.steps.map(step => @today.workday + step.day - 1)
+  claim every day: Workday {
+    result.count(it => it == day) == pattern.lands_on(day, @today.workday)
+  }
+
   @new_run(pattern).planned_days(@today.workday)
 }

@@ -2,6 +2,7 @@
 // explains its refusal. Stating them here covers any mutation that's added later.
 import time { Date }
 import server/saved_state { Tx }
+import ./calendar { Workday }
 import ./plan { Plan }
 import ./run { Day, Run }
 import ./state { Break, State }
@@ -34,6 +35,12 @@ pub fn guard_runs(before: State, after: State, edit tx: Tx) {
   )
 
   today = before.today_for(tx.user_id, tx.now)
+  if not tx.skips_proof {
+    proved require if before.is_valid() {
+      adds_to_no_full_day(before, after, tx.user_id, today.workday)
+    }
+  }
+
   starts_are_kept =
     after.runs.all_changes(before.runs, (_, was, run) => keeps_its_start(was, run, today))
   kept_starts = tx.keeps_rule("a run starts today, and keeps its steps", starts_are_kept)
@@ -57,9 +64,17 @@ pub fn guard_runs(before: State, after: State, edit tx: Tx) {
   proved require kept_work
 }
 
-// This doesn't ask what kind of change it was, so it covers a start, a reply that's taken back, and
-// whatever is added later. A day can still go over the limit with no change to a run, when time
-// makes a step late or a lead lowers the limit.
+// No day from today on has both gained steps and ended over the rep's limit. A day can still go
+// over with no change to a run, when time makes a step late or a lead lowers the limit.
+pub spec fn adds_to_no_full_day(before: State, after: State, rep_id: Str, today: Workday) -> Bool {
+  every day: Workday {
+    if day >= today {
+      after.load(rep_id, day, today) <= max(after.limit_of(rep_id), before.load(rep_id, day, today))
+    }
+  }
+}
+
+// The same rule as it's checked before each save, which can't afford to read every run.
 fn overfills_no_day(before: State, after: State, rep_id: Str, now: Moment) -> Bool {
   (old_plan, plan) = (Plan(before, rep_id, now), Plan(after, rep_id, now))
   for day in plan.today.workday..=plan.last_day() {

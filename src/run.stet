@@ -52,8 +52,12 @@ pub spec fn Run.falls_on(self, step: Int, today: Int) -> Int {
 pub spec fn Run.steps_on(self, day: Int, today: Int) -> Int {
   claim result >= 0
 
-  counted = if @reply is none { @steps.size } else { @ticks.size }
-  range_list(0, counted).count(step => @falls_on(step, today) == day)
+  done = @ticks.count(tick => tick.workday == day)
+  if @reply is none { done + @steps_left_on(day, today) } else { done }
+}
+
+pub spec fn Run.steps_left_on(self, day: Int, today: Int) -> Int {
+  range_list(@ticks.size, @steps.size).count(step => @falls_on(step, today) == day)
 }
 
 pub spec fn Run.ended_before(self, today: Int) -> Bool {
@@ -105,13 +109,23 @@ pub fn Run.planned_days(self, today: Workday) -> List<Workday> {
   claim result.size == if @reply is none { @steps.size } else { @ticks.size }
   claim every step in 0..result.size { result[step] == @falls_on(step, today) }
   claim every day: Workday { result.count(it => it == day) == @steps_on(day, today) }
+  claim if @reply is none {
+    every day: Workday {
+      result[@ticks.size..].count(it => it == day) == @steps_left_on(day, today)
+    }
+  }
 
   count = if @reply is none { @steps.size } else { @ticks.size }
-  List.filled_by(count, step => @planned(step, today))
+  days = List.filled_by(count, step => @planned(step, today))
+  prove days == days[..@ticks.size] + days[@ticks.size..]
+  prove days[..@ticks.size] == @ticks.map(tick => tick.workday)
+  prove days[@ticks.size..] == range_list(@ticks.size, count).map(step => @falls_on(step, today))
+  days
 }
 
 // ## Ticking steps
 
+// No step was done before it was due, so none was nearer to the last than the pattern says.
 pub spec fn Run.kept_to_the_pattern(self) -> Bool {
   every step, tick in @ticks { tick.workday >= @due_on(step) }
 }
@@ -149,16 +163,40 @@ pub fn Run.tick(edit self, step: Size, today: Day) {
     @falls_on(i, today.workday) == was.falls_on(i, today.workday)
   }
 
+  claim every day: Workday {
+    @steps_on(day, today.workday) == was.steps_on(day, today.workday)
+  }
+
   if step < @ticks.size { fail TickRefusal.already_done }
   if @reply is not none { fail TickRefusal.replied }
   if @next_step() != step { fail TickRefusal.out_of_order }
   if today.workday < @due(step) { fail TickRefusal.not_due }
   @ticks.push(today)
+  proof tick_keeps_its_place(was, self, today.workday)
 }
 
 // Only the latest tick can be undone, and only on its own day, when that leaves the plan as it is.
 pub fn Run.can_untick(self, step: Size, today: Workday) -> Bool {
   step + 1 == @ticks.size and @ticks[step].workday == today
+}
+
+pub fn Run.untick(edit self, step: Size, today: Workday) {
+  require @can_untick(step, today)
+
+  spec was = old self
+  claim identical(self, Run { ..was, ticks: @ticks }) and @ticks == was.ticks[..step]
+
+  // The step is still planned for today, so nothing moves.
+  claim if was.kept_to_the_pattern() {
+    every i in 0..@steps.size { @falls_on(i, today) == was.falls_on(i, today) }
+  }
+
+  claim if was.kept_to_the_pattern() {
+    every day: Workday { @steps_on(day, today) <= was.steps_on(day, today) }
+  }
+
+  @ticks.truncate(step)
+  proof if was.kept_to_the_pattern() { tick_keeps_its_place(self, was, today) }
 }
 
 // ## What's true of every run
@@ -202,4 +240,33 @@ proof fn counts_from_the_next_step(run: Run, step: Int, today: Int) {
   }
 
   if step > next { counts_from_the_next_step(run, step - 1, today) }
+}
+
+// A step that's ticked today was already counted there.
+proof fn tick_keeps_its_place(run: Run, ticked: Run, today: Int) {
+  spec next = run.ticks.size
+
+  require identical(ticked.steps, run.steps)
+    and ticked.start == run.start
+    and ticked.reply == run.reply
+  require ticked.ticks.size == next + 1 and ticked.ticks[..next] == run.ticks
+  require run.due_on(next) <= today and ticked.ticks[next].workday == today
+
+  claim every i in 0..run.steps.size { ticked.falls_on(i, today) == run.falls_on(i, today) }
+  claim every day: Workday {
+    ticked.steps_on(day, today) - run.steps_on(day, today)
+      == if run.reply is not none and day == today { 1 } else { 0 }
+  }
+
+  prove every i in 0..run.steps.size { ticked.falls_on(i, today) == run.falls_on(i, today) }
+  prove every day: Workday {
+    run.steps_left_on(day, today) - ticked.steps_left_on(day, today)
+      == if day == today { 1 } else { 0 }
+  } by {
+    later = range_list(next + 1, run.steps.size)
+    count_same(later, i => run.falls_on(i, today) == day, i => ticked.falls_on(i, today) == day)
+    prove range_list(next, run.steps.size) == [next] + later
+  }
+
+  prove ticked.ticks == run.ticks + [ticked.ticks[next]]
 }

@@ -110,6 +110,8 @@ pub spec fn State.load(self, rep_id: Str, day: Int, today: Int) -> Int {
   @runs.entries().sum(((key, run)) => if key.0 == rep_id { run.steps_on(day, today) } else { 0 })
 }
 
+pub spec fn State.limit_of(self, rep_id: Str) -> Int { @limits.row(rep_id) else 0 }
+
 // No saved step was done early. A new server starts so, and `invariants` keeps it so.
 pub spec fn State.is_valid(self) -> Bool {
   every key: (Text, Text) {
