@@ -50,6 +50,8 @@ pub fn desk_with(db: State, user: User, prospect_id: Str) -> Desk {
 
 // Returns the prospect if the user may change them.
 pub fn own_prospect(db: State, user: User, id: Str) -> Prospect {
+  claim succeeds == (is_on_team(db, user) and db.prospects.row(id)?.owner == user.id)
+
   found = desk_with(db, user, id)
   if found.rep_id() != user.id {
     fail calls.forbidden("Only {db.name_of(found.rep_id())} can change this prospect.")

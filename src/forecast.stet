@@ -1,8 +1,9 @@
 // A plan's figures, as the page draws them: how full each day is, and how many starts fit.
 import time { Date }
-import ./calendar { Workday }
+import ./calendar { Calendar, Workday }
 import ./patterns { ListedPattern }
 import ./plan { Plan }
+import ./state { State }
 
 // Of a day's steps, `done` have been ticked, and `late` are overdue or shifted by one that is.
 pub data DayLoad { key date: Date, total: Int, done: Int, late: Int }
@@ -42,7 +43,30 @@ pub fn days(plan: Plan, count: Int) -> List<DayLoad> {
   })
 }
 
+// Whether just that many starts fit, and one more would overfill the day that's named.
+pub spec fn Offer.is_exact(
+  self,
+  db: State,
+  rep_id: Str,
+  calendar: Calendar,
+  today: Workday,
+) -> Bool {
+  pattern = @listed.pattern
+  (every count: Size {
+    db.has_room(rep_id, pattern, count, today) == (count <= @count)
+  }) and db.starts_overfill(rep_id, pattern, @count + 1, calendar.workday(@limiting_day), today)
+}
+
 pub fn offer(plan: Plan, listed: ListedPattern) -> Offer {
+  claim result.listed == listed
+  claim every db: State {
+    every rep_id: Text {
+      if plan.is_true_to(db, rep_id) {
+        result.is_exact(db, rep_id, plan.calendar, plan.today.workday)
+      }
+    }
+  }
+
   landing = plan.landing_days(listed.pattern)
   room = plan.workload.room(landing, plan.today.workday)
   var as_tight = List<Date>()

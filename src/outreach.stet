@@ -29,6 +29,10 @@ export mutation start(
   spec today = was.today_for(user.id, now)
   spec shown = seen.value.pattern
 
+  // A fair request is refused only for lack of room.
+  claim succeeds
+    == (is_fair_start(was, user, ids, seen)
+      and was.has_room(user.id, shown, ids.size, today.workday))
   claim if succeeds {
     has_started(was, db, user.id, ids, Run {
       pattern_name: shown.name,
@@ -49,6 +53,7 @@ export mutation start(
           + done * pattern.lands_on(day, plan.today.workday)
     }
 
+    invariant are_queued(was, user.id, ids[..done])
     invariant has_started(was, db, user.id, ids[..done], run)
 
     name = access.own_prospect(db, user, id).details.name
@@ -58,6 +63,19 @@ export mutation start(
 
   // `plan` is from before those rows were added, and a refusal undoes them.
   check_room(plan, plan.landing_days(pattern), ids.size)
+}
+
+// The user is on the team and was shown the pattern as it is, and each prospect is in their queue.
+pub spec fn is_fair_start(db: State, user: User, ids: [Text], seen: Seen<ListedPattern>) -> Bool {
+  access.is_on_team(db, user)
+    and db.patterns.row(seen.value.id) == seen.value.pattern
+    and are_queued(db, user.id, ids)
+}
+
+pub spec fn are_queued(db: State, rep_id: Str, ids: [Text]) -> Bool {
+  ids.all_distinct(id => id) and every id in ids {
+    db.prospects.row(id)?.owner == rep_id and db.runs.row((rep_id, id)) is none
+  }
 }
 
 // Whether these prospects have gone from the queue to this run, and no other run has changed.

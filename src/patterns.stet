@@ -10,6 +10,10 @@ pub data ListedPattern { key id: Text, pattern: Pattern }
 
 // Gives the oldest first.
 export query list(user: User, db: State) -> List<ListedPattern> {
+  claim if succeeds {
+    every listed in result { db.patterns.row(listed.id) == listed.pattern }
+  }
+
   access.check_on_team(db, user)
   db.patterns.all().map(row => ListedPattern { id: row.key(), pattern: row.value() })
 }
@@ -34,6 +38,9 @@ export mutation delete(_lead: Staff, edit db: State, seen: Seen<ListedPattern>) 
 
 // Returns the saved pattern, as long as it's still what the person was shown.
 pub fn as_seen(db: State, seen: Seen<ListedPattern>) -> Pattern {
+  claim succeeds == (db.patterns.row(seen.value.id) == seen.value.pattern)
+  claim if succeeds { result == seen.value.pattern }
+
   id = seen.value.id
   saved = find(db, id)
   seen.check_unchanged(

@@ -14,16 +14,16 @@ pub data Plan {
   workload: Workload,
 }
 
+// Whether it has this rep's limit, and from today on counts each of their saved steps once.
+pub spec fn Plan.is_true_to(self, db: State, rep_id: Str) -> Bool {
+  @workload.limit == db.limit_of(rep_id) and every day: Workday {
+    if day >= @today.workday { @workload.load(day) == db.load(rep_id, day, @today.workday) }
+  }
+}
+
 pub fn Plan.new(db: State, rep_id: Str, now: Moment) -> Plan {
   claim result.today == db.today_for(rep_id, now) and result.calendar == db.calendar_of(rep_id)
-  claim result.workload.limit == db.limit_of(rep_id)
-
-  // From today on, each of the rep's saved steps is counted once, and nobody else's is.
-  claim every day: Workday {
-    if day >= result.today.workday {
-      result.workload.load(day) == db.load(rep_id, day, result.today.workday)
-    }
-  }
+  claim result.is_true_to(db, rep_id)
 
   today = db.today_for(rep_id, now)
   runs = current_runs(db, rep_id, today.workday)

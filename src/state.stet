@@ -110,6 +110,23 @@ pub spec fn State.load(self, rep_id: Str, day: Int, today: Int) -> Int {
   @runs.entries().sum(((key, run)) => if key.0 == rep_id { run.steps_on(day, today) } else { 0 })
 }
 
+// Whether starting `count` more prospects today would add to a day, and leave it over the limit.
+pub spec fn State.starts_overfill(
+  self,
+  rep_id: Str,
+  pattern: Pattern,
+  count: Int,
+  day: Int,
+  today: Int,
+) -> Bool {
+  added = count * pattern.lands_on(day, today)
+  added > 0 and @load(rep_id, day, today) + added > @limit_of(rep_id)
+}
+
+pub spec fn State.has_room(self, rep_id: Str, pattern: Pattern, count: Int, today: Int) -> Bool {
+  every day: Workday { not @starts_overfill(rep_id, pattern, count, day, today) }
+}
+
 pub spec fn State.limit_of(self, rep_id: Str) -> Int { @limits.row(rep_id) else 0 }
 
 // No saved step was done early. A new server starts so, and `invariants` keeps it so.

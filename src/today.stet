@@ -1,9 +1,11 @@
 // What a rep's main screen shows. It comes from one query, so that its figures and lists agree.
+import calls { Seen }
 import time { Date }
 import server/backend { Now, User }
 import ./access
 import ./agenda { Task }
 import ./forecast { DayLoad, Offer }
+import ./outreach
 import ./patterns
 import ./prospects { Contact }
 import ./state { State }
@@ -25,6 +27,19 @@ const min_next_up = 6
 
 // Gives the user's own plan unless a rep is named, and none for someone who has no limit.
 export query of(user: User, db: State, now: Now, rep_id: Text?) -> Today? {
+  spec rep = rep_id else user.id
+  spec calendar = db.calendar_of(rep)
+  spec today = db.today_for(rep, now).workday
+  claim if succeeds { (result is not none) == db.limits.has(rep) }
+
+  // Each offer is for a saved pattern, and has the number that `outreach.start` goes by.
+  claim if succeeds and result is some(screen) {
+    every offer in screen.offers {
+      db.patterns.row(offer.listed.id) == offer.listed.pattern
+        and offer.is_exact(db, rep, calendar, today)
+    }
+  }
+
   if rep_id is none and not db.limits.has(user.id) { return none }
   desk = access.desk(db, user, rep_id else user.id)
   plan = desk.plan(db, now)
@@ -44,6 +59,26 @@ export query of(user: User, db: State, now: Now, rep_id: Text?) -> Today? {
     next_up: queue[..shown].map(id => Contact { id, details: desk.prospect(db, id).details }),
     queue_size: queue.size,
   }
+}
+
+// Nothing calls this. It proves that if a rep looks at their screen and then starts some of their
+// queue, that's accepted exactly when they chose no more than the screen offered.
+pub fn start_accepts_what_is_offered(
+  user: User,
+  edit db: State,
+  now: Now,
+  position: Int,
+  ids: List<Text>,
+) -> Bool fails nothing {
+  claim if outreach.are_queued(old db, user.id, ids) { result }
+
+  shown = (of(user, db, now, none) catch _ { return true }) else return true
+  offer = shown.offers.get(position) else return true
+  outreach.start(user, edit db, now, ids, Seen.of(offer.listed)) catch _ {
+    return ids.size > offer.count
+  }
+
+  ids.size <= offer.count
 }
 
 // The steps of one of the coming days. The plan has no past, so an earlier day has none.
