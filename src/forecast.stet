@@ -28,6 +28,13 @@ pub fn days_to_draw(plan: Plan, patterns: [ListedPattern]) -> Int {
 
 // The loads of `count` working days, from today.
 pub fn days(plan: Plan, count: Int) -> List<DayLoad> {
+  claim every i, day in result {
+    workday = plan.today.workday + i
+    plan.calendar.is_working(day.date)
+      and plan.calendar.workday(day.date) == workday
+      and day.total == plan.workload.load(plan.calendar.workday(day.date))
+  }
+
   today = plan.today.workday
   var done = List<Workday>(), late = List<Workday>()
   for _, run in plan.runs {

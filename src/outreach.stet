@@ -100,6 +100,16 @@ export mutation unstart(user: User, edit db: State, id: Text) {
 }
 
 export mutation tick(user: User, edit db: State, now: Now, id: Text, step: StepIndex) {
+  spec was = old db
+  spec today = was.today_for(user.id, now).workday
+
+  // A tick makes no room.
+  claim if succeeds {
+    every day: Workday {
+      db.load(user.id, day, today) == was.load(user.id, day, today)
+    }
+  }
+
   var run = access.own_run(db, user, id)
   tick_or_explain(edit run, step, db.today_for(user.id, now))
   db.runs.put((user.id, id), run)
@@ -140,6 +150,8 @@ export mutation record_reply(
   note: Notes,
   during: StepIndex? = none,
 ) {
+  claim if succeeds { db.runs.row((user.id, id))?.reply?.outcome == outcome }
+
   var run = access.own_run(db, user, id)
   if run.reply is not none { fail calls.invalid("Their reply has already been recorded.") }
 
@@ -160,8 +172,12 @@ export mutation take_back_reply(
   id: Text,
   seen: Seen<ShownReply>,
 ) {
+  spec was = old db
+  spec today = was.today_for(user.id, now).workday
+  claim if succeeds { adds_to_no_full_day(was, db, user.id, today) }
   claim if succeeds {
-    adds_to_no_full_day(old db, db, user.id, (old db).today_for(user.id, now).workday)
+    was.runs.row((user.id, id)) is some(ended)
+      and db.runs.row((user.id, id)) == Run { ..ended, reply: none }
   }
 
   var run = access.own_run(db, user, id)
@@ -179,7 +195,6 @@ export mutation take_back_reply(
   }
 
   spec resumed = run
-  spec today = db.today_for(user.id, now).workday
   prove every day: Workday {
     left = resumed.steps_left_on(day, today)
     if day >= today and left > 0 { db.load(user.id, day, today) + left <= db.limit_of(user.id) }
@@ -188,7 +203,7 @@ export mutation take_back_reply(
   db.runs.put((user.id, id), run)
   prove every day: Workday {
     db.load(user.id, day, today)
-      == (old db).load(user.id, day, today) + resumed.steps_left_on(day, today)
+      == was.load(user.id, day, today) + resumed.steps_left_on(day, today)
   }
 
   set_reply_note(edit db, user, id, "")

@@ -40,6 +40,15 @@ export query of(user: User, db: State, now: Now, rep_id: Text?) -> Today? {
     }
   }
 
+  // The chart has the rep's working days in order from today, each with all of its saved steps.
+  claim if succeeds and result is some(screen) {
+    every i, day in screen.days {
+      db.works_on(rep, day.date)
+        and calendar.workday(day.date) == today + i
+        and day.total == db.load(rep, today + i, today)
+    }
+  }
+
   if rep_id is none and not db.limits.has(user.id) { return none }
   desk = access.desk(db, user, rep_id else user.id)
   plan = desk.plan(db, now)
