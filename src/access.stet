@@ -8,6 +8,15 @@ import ./roles { Role }
 import ./run { Run }
 import ./state { Prospect, State }
 
+// The claims go by these two, and not by the functions below, so that a slip in one is noticed.
+pub spec fn may_see_team(db: State, user: User) -> Bool {
+  user.role >= Role.lead.rank() or db.limits.has(user.id)
+}
+
+pub spec fn may_see_rep(db: State, user: User, rep_id: Str) -> Bool {
+  user.role >= Role.lead.rank() or (rep_id == user.id and db.limits.has(user.id))
+}
+
 pub fn is_lead(user: User) -> Bool { user.role >= Role.lead.rank() }
 
 // Anyone can make an account. It's a lead's giving them a daily limit that puts them on the team.
@@ -24,8 +33,7 @@ pub check Desk { reader: Reader }
 
 // This is the only way to a Desk, and main.stet claims that nothing else can read a prospect.
 pub fn desk(db: State, user: User, rep_id: Str) -> Desk {
-  claim succeeds
-    == (user.role >= Role.lead.rank() or (rep_id == user.id and db.limits.has(user.id)))
+  claim succeeds == may_see_rep(db, user, rep_id)
   claim if succeeds { result.reader.owner == rep_id }
 
   check_on_team(db, user)
@@ -43,14 +51,33 @@ const no_prospect = "There's no such prospect. They may have been deleted."
 
 // The desk of the rep who has this prospect.
 pub fn desk_with(db: State, user: User, prospect_id: Str) -> Desk {
+  spec owner = db.prospects.row(prospect_id)?.owner
+  claim succeeds == (owner is some(rep_id) and may_see_rep(db, user, rep_id))
+  claim if succeeds { owner == result.reader.owner }
+
   stored = db.prospects.get(prospect_id) else fail calls.not_found(no_prospect)
   if stored.owner != user.id and not is_lead(user) { fail calls.not_found(no_prospect) }
   desk(db, user, stored.owner)
 }
 
+// Nothing calls this. It proves that a refusal doesn't tell one rep whether another has a prospect.
+pub fn refusal_hides_others_prospects(edit db: State, user: User, id: Str) -> Bool fails nothing {
+  claim result
+
+  if user.role >= Role.lead.rank() or db.prospects.get(id)?.owner == user.id { return true }
+  with_prospect = refusal_of(db, user, id)
+  db.prospects.remove(id)
+  with_prospect is not none and with_prospect == refusal_of(db, user, id)
+}
+
+fn refusal_of(db: State, user: User, id: Str) -> calls.CallError? {
+  _ = desk_with(db, user, id) catch refusal { return refusal }
+  none
+}
+
 // Returns the prospect if the user may change them.
 pub fn own_prospect(db: State, user: User, id: Str) -> Prospect {
-  claim succeeds == (is_on_team(db, user) and db.prospects.row(id)?.owner == user.id)
+  claim succeeds == (may_see_team(db, user) and db.prospects.row(id)?.owner == user.id)
 
   found = desk_with(db, user, id)
   if found.rep_id() != user.id {

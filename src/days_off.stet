@@ -13,6 +13,14 @@ pub data ListedBreak { key id: Text, first: Date, last: Date, reason: Text }
 pub data Upcoming { today: Date, holidays: List<ListedBreak>, time_off: List<ListedBreak> }
 
 export query upcoming(user: User, db: State, now: Now) -> Upcoming {
+  claim succeeds == access.may_see_team(db, user)
+
+  // Nobody else's time off is listed.
+  claim if succeeds {
+    are_saved_under(db, whole_team, result.holidays)
+      and are_saved_under(db, user.id, result.time_off)
+  }
+
   access.check_on_team(db, user)
   today = db.date_at(now)
   Upcoming { today, holidays: list(db, whole_team, today), time_off: list(db, user.id, today) }
@@ -35,7 +43,16 @@ export mutation cancel_holiday(_lead: Staff, edit db: State, now: Now, id: Text)
   cancel(edit db, whole_team, id, now)
 }
 
+spec fn are_saved_under(db: State, owner: Str, breaks: [ListedBreak]) -> Bool {
+  every listed in breaks {
+    db.breaks.row((owner, listed.id)) is some(saved)
+      and (listed.first, listed.last, listed.reason) == (saved.first, saved.last, saved.reason)
+  }
+}
+
 fn list(db: State, owner: Str, today: Date) -> List<ListedBreak> {
+  claim are_saved_under(db, owner, result)
+
   var found = List<ListedBreak>()
   for row in db.breaks.all().under(owner) {
     Break { first, last, reason } = row.value()

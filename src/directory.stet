@@ -27,6 +27,9 @@ pub data Progress {
 }
 
 export query profile(user: User, db: State, now: Now, id: Text) -> Profile {
+  claim succeeds
+    == (db.prospects.row(id) is some(stored) and access.may_see_rep(db, user, stored.owner))
+
   desk = access.desk_with(db, user, id)
   prospect = desk.prospect(db, id)
   Profile {

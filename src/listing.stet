@@ -30,6 +30,8 @@ pub data ProspectRow {
 pub ProspectRow is fields.Fields
 
 export query rep_name(user: User, db: State, rep_id: Text?) -> Text {
+  claim succeeds == access.may_see_rep(db, user, rep_id else user.id)
+
   db.name_of(access.desk(db, user, rep_id else user.id).rep_id())
 }
 
@@ -41,6 +43,8 @@ export query page(
   rep_id: Text?,
   query: Query,
 ) -> ServerPage<ProspectRow> {
+  claim if succeeds { access.may_see_rep(db, user, rep_id else user.id) }
+
   desk = access.desk(db, user, rep_id else user.id)
   plan = desk.plan(db, now)
   (words, statuses) = (query.search_words(), query.filter_values("status"))

@@ -67,7 +67,7 @@ export mutation start(
 
 // The user is on the team and was shown the pattern as it is, and each prospect is in their queue.
 pub spec fn is_fair_start(db: State, user: User, ids: [Text], seen: Seen<ListedPattern>) -> Bool {
-  access.is_on_team(db, user)
+  access.may_see_team(db, user)
     and db.patterns.row(seen.value.id) == seen.value.pattern
     and are_queued(db, user.id, ids)
 }

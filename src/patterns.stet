@@ -10,6 +10,7 @@ pub data ListedPattern { key id: Text, pattern: Pattern }
 
 // Gives the oldest first.
 export query list(user: User, db: State) -> List<ListedPattern> {
+  claim succeeds == access.may_see_team(db, user)
   claim if succeeds {
     every listed in result { db.patterns.row(listed.id) == listed.pattern }
   }

@@ -11,6 +11,9 @@ pub table Role.rank(self) -> Int {
   :admin => 5
 }
 
+// Whoever joins has rank 0, so the claims about leads would say nothing if that were a lead's too.
+claim Role.rep.rank() == 0 and 0 < Role.lead.rank() < Role.admin.rank()
+
 pub fn with_rank(rank: Int) -> Role {
   Role.all.filter(role => role.rank() <= rank).max_by(role => role.rank()) else :rep
 }

@@ -6,6 +6,8 @@ import ./access
 import ./state { State }
 
 export query current(user: User, db: State) -> Text {
+  claim succeeds == access.may_see_team(db, user)
+
   access.check_on_team(db, user)
   db.time_zone
 }

@@ -31,6 +31,7 @@ export query of(user: User, db: State, now: Now, rep_id: Text?) -> Today? {
   spec calendar = db.calendar_of(rep)
   spec today = db.today_for(rep, now).workday
   claim if succeeds { (result is not none) == db.limits.has(rep) }
+  claim if succeeds and result is not none { access.may_see_rep(db, user, rep) }
 
   // Each offer is for a saved pattern, and has the number that `outreach.start` goes by.
   claim if succeeds and result is some(screen) {
@@ -92,6 +93,8 @@ pub fn start_accepts_what_is_offered(
 
 // The steps of one of the coming days. The plan has no past, so an earlier day has none.
 export query tasks_on(user: User, db: State, now: Now, rep_id: Text, date: Date) -> List<Task> {
+  claim if succeeds { access.may_see_rep(db, user, rep_id) }
+
   desk = access.desk(db, user, rep_id)
   plan = desk.plan(db, now)
   if date < plan.today.date { return [] }
