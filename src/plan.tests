@@ -1,20 +1,29 @@
-// This plays generated weeks against the real exports, and against a wall calendar that's kept by
+// This plays generated weeks against the real server, and against a wall calendar that's kept by
 // hand. That has real dates and moves them one day at a time, so it shares no code with the plan.
-import calls { Seen }
+import calls { Edit, Seen }
 import time { Date }
-import server/backend
-import server/saved_state
+import server/scenarios { TestClient, kill, wait }
 import ../share/details { Details }
-import ../share/pattern { StepDay, calls_on }
+import ../share/pattern { StepDay, StepIndex, calls_on }
+import ./account { signed_in }
 import ./calendar { march }
-import ./directory
-import ./outreach
-import ./patterns
-import ./prospects
+import ./days_off { NewBreak }
+import ./main { play }
+import ./outreach { ShownReply, add_pattern }
+import ./patterns { ListedPattern }
+import ./prospects { Contact }
+import ./team { give_limit, new_rep }
 import ./today
 
-data Card { id: Text, dates: List<Date>, done: Int = 0, has_replied: Bool = false }
+// A card that has no dates is in the queue.
+data Card { contact: Contact, dates: List<Date> = [], done: Int = 0, replied_on: Date? = none }
 
+// The dates of the steps that take room.
+fn Card.counted(self) -> [Date] {
+  if @replied_on is none { @dates[..] } else { @dates[..@done] }
+}
+
+// Each rep has their own.
 data Wall { date: Date, limit: Int, days_off: List<Date> = [], cards: List<Card> = [] }
 
 fn day_after(date: Date) -> Date {
@@ -35,12 +44,9 @@ fn Wall.dates_for(self, days: [StepDay]) -> List<Date> {
   })
 }
 
-fn Wall.load(self, date: Date) -> Int {
-  @cards.sum(card => {
-    counted = if card.has_replied { card.done } else { card.dates.size }
-    card.dates[..counted].count(it => it == date)
-  })
-}
+fn Wall.load(self, date: Date) -> Int { @cards.sum(card => card.counted().count(it => it == date)) }
+
+fn Wall.is_due(self, card: Card) -> Bool { card.counted().get(card.done) == @working_from(@date) }
 
 fn Wall.overfilled_by(self, dates: [Date], count: Int) -> List<Date> {
   dates.filter(date => @load(date) + count * dates.count(it => it == date) > @limit)
@@ -71,122 +77,211 @@ fn Wall.take_off(edit self, date: Date) {
 
 // ## Taking each action in both
 
-const pattern_days: List<List<StepDay>> = [[1, 3, 10], [1, 2, 2], [1, 3]]
+const first_patterns: List<List<StepDay>> = [[1, 3, 10], [1, 2, 2], [1, 3]]
+const edited_patterns: List<List<StepDay>> = [[1], [1, 1, 4], [1, 2, 3, 6]]
 
 type Few = Int where 1 <= it <= 3
+type Who = ann | bo
 
+// A u8 picks one of the rep's cards.
 type Action =
   | start(pattern: Few, count: Few)
   | tick(u8)
   | tick_all
   | untick(u8)
-  | toggle_reply(u8)
+  | toggle_reply(u8, is_during_step: Bool)
+  | unstart(u8)
+  | delete(u8)
   | nights(Few)
   | day_off(Few)
   | set_limit(Few)
+  | edit_pattern(pattern: Few, steps: Few)
+  | crash
 
-data Both { db: State, wall: Wall, tx: saved_state.Tx }
+data Rep { name: Text, client: TestClient, wall: Wall, ever_added: Int = 0 }
+data Team { lead: TestClient, reps: List<Rep>, patterns: List<ListedPattern> }
 
-fn ann() -> backend.User { backend.fake_user("ann") }
+fn days_of(listed: ListedPattern) -> List<StepDay> { listed.pattern.steps.map(step => step.day) }
 
-fn Both.now(self) -> Moment { @wall.date.start_of_day() }
+// Only a refusal that explains itself counts. Any other failure, such as a broken rule's, ends the
+// test.
+fn is_accepted(send: fn() fails calls.CallError) -> Bool {
+  send() catch refusal {
+    expect refusal.kind is :invalid
+    return false
+  }
 
-fn Both.act(edit self, action: Action) {
-  cards = @wall.cards.size
+  true
+}
+
+fn Team.act(edit self, who: Who, action: Action) {
+  rep = Int(who)
+  cards = @reps[rep].wall.cards.size
   match action {
-    :start(pattern, count) => @start(pattern - 1, count)
-    :tick(card) => if cards > 0 { @tick(Int(card) % cards) }
-    :tick_all => for card in 0..cards { @tick(card) }
-    :untick(card) => if cards > 0 { @untick(Int(card) % cards) }
-    :toggle_reply(card) => if cards > 0 { @toggle_reply(Int(card) % cards) }
-    :nights(count) => for _ in 0..count { @wall.pass_night() }
-    :day_off(ahead) => @take_off(@wall.date.plus_days(ahead) else return)
+    :start(pattern, count) => @reps[rep].start(@patterns[pattern - 1], count)
+    :tick(card) => if cards > 0 { @reps[rep].tick(Int(card) % cards) }
+    :tick_all => for card in 0..cards { @reps[rep].tick(card) }
+    :untick(card) => if cards > 0 { @reps[rep].untick(Int(card) % cards) }
+    :toggle_reply(card, is_during_step) => if cards > 0 {
+      @reps[rep].toggle_reply(Int(card) % cards, is_during_step)
+    }
+    :unstart(card) => if cards > 0 { @reps[rep].unstart(Int(card) % cards) }
+    :delete(card) => if cards > 0 { @reps[rep].delete(Int(card) % cards) }
+    :nights(count) => @pass_nights(count)
+    :day_off(ahead) => @reps[rep].take_off(ahead)
     :set_limit(half) => {
-      @wall.limit = half * 2
-      @db.limits.put("ann", half * 2)
+      @reps[rep].wall.limit = half * 2
+      give_limit(@reps[rep].client, half * 2)
+    }
+    :edit_pattern(pattern, steps) => {
+      edit listed = @patterns[pattern - 1]
+      edited = calls_on(edited_patterns[steps - 1])
+      _ = @lead.send(Server.patterns.update(listed.id, Edit.of(listed.pattern, edited)))
+      listed.pattern = edited
+    }
+    :crash => {
+      kill()
+      scenarios.start([])
     }
   }
 }
 
-fn Both.start(edit self, pattern: Int, count: Int) {
-  batch = List.filled_by(count, i => Details { name: "{@db.prospects.size() + i}" })
-  ids = prospects.add(ann(), edit @db, edit @tx, batch)
-  seen = Seen.of(patterns.list(ann(), @db)[pattern])
-  dates = @wall.dates_for(pattern_days[pattern])
-
-  // The server would undo a mutation that fails, so this one works on a copy.
-  var draft = copy @db
-  is_refused = outreach.start(ann(), edit draft, @now(), ids, seen) fails _
-  expect is_refused != @wall.overfilled_by(dates, count).is_empty()
-  if is_refused { return }
-  @db = draft
-  for id in ids { @wall.cards.push(Card { id, dates }) }
+// Everyone signs in again, since a session lasts only 30 days.
+fn Team.pass_nights(edit self, count: Int) {
+  wait(24h * count)
+  @lead = signed_in("admin")
+  for edit rep in @reps {
+    rep.client = signed_in(rep.name)
+    for _ in 0..count { rep.wall.pass_night() }
+  }
 }
 
-fn Both.tick(edit self, i: Int) {
-  (card, now) = (copy @wall.cards[i], @now())
-  is_due = not card.has_replied and card.dates.get(card.done) == @wall.working_from(@wall.date)
-  expect is_due != (outreach.tick(ann(), edit @db, now, card.id, card.done) fails _)
+// This takes from the queue first, so a start that was undone or refused is tried again.
+fn Rep.start(edit self, listed: ListedPattern, count: Int) {
+  while @wall.cards.count(card => card.dates.is_empty()) < count {
+    @ever_added += 1
+    details = Details { name: "{@ever_added}" }
+    ids = @client.send(Server.prospects.add([details]))
+    @wall.cards.push(Card { contact: Contact { id: ids[0], details } })
+  }
+
+  ids = @wall.cards.filter(card => card.dates.is_empty())[..count].map(card => card.contact.id)
+  dates = @wall.dates_for(days_of(listed))
+  fits = @wall.overfilled_by(dates, count).is_empty()
+  expect fits == is_accepted(() => @client.send(Server.outreach.start(ids, Seen.of(listed))))
+  for edit card in @wall.cards {
+    if fits and ids.has(card.contact.id) { card.dates = dates }
+  }
+}
+
+fn Rep.tick(edit self, i: Int) {
+  card = copy @wall.cards[i]
+  is_due = @wall.is_due(card)
+  expect is_due == is_accepted(() => @client.send(Server.outreach.tick(card.contact.id, card.done)))
   if is_due { @wall.cards[i].done += 1 }
 }
 
-fn Both.untick(edit self, i: Int) {
-  (card, now) = (copy @wall.cards[i], @now())
+fn Rep.untick(edit self, i: Int) {
+  card = copy @wall.cards[i]
   if card.done == 0 { return }
   is_todays = card.dates[card.done - 1] == @wall.working_from(@wall.date)
-  expect is_todays != (outreach.untick(ann(), edit @db, now, card.id, card.done - 1) fails _)
+  unticking = Server.outreach.untick(card.contact.id, card.done - 1)
+  expect is_todays == is_accepted(() => @client.send(unticking))
   if is_todays { @wall.cards[i].done -= 1 }
 }
 
-fn Both.toggle_reply(edit self, i: Int) {
-  (card, now) = (copy @wall.cards[i], @now())
-  if directory.profile(ann(), @db, now, card.id).progress?.reply is some(reply) {
-    is_refused = outreach.take_back_reply(ann(), edit @db, now, card.id, Seen.of(reply)) fails _
-    expect is_refused != @wall.overfilled_by(card.dates[card.done..], 1).is_empty()
-    if is_refused { return }
-  } else {
-    outreach.record_reply(ann(), edit @db, now, card.id, :meeting, "")
+fn Rep.toggle_reply(edit self, i: Int, is_during_step: Bool) {
+  card = copy @wall.cards[i]
+  if card.replied_on is some(date) {
+    seen = Seen.of(ShownReply { outcome: :meeting, date, note: "" })
+    fits = @wall.overfilled_by(card.dates[card.done..], 1).is_empty()
+    taking_back = Server.outreach.take_back_reply(card.contact.id, seen)
+    expect fits == is_accepted(() => @client.send(taking_back))
+    if fits { @wall.cards[i].replied_on = none }
+    return
   }
 
-  @wall.cards[i].has_replied = not card.has_replied
+  is_fair = if is_during_step { @wall.is_due(card) } else { not card.dates.is_empty() }
+  during = if is_during_step { StepIndex.of(card.done) } else { none }
+  replying = Server.outreach.record_reply(card.contact.id, :meeting, "", during: during)
+  expect is_fair == is_accepted(() => @client.send(replying))
+  if is_fair { @wall.cards[i].replied_on = @wall.date }
+  if is_fair and is_during_step { @wall.cards[i].done += 1 }
 }
 
-fn Both.take_off(edit self, date: Date) {
+fn Rep.unstart(edit self, i: Int) {
+  card = copy @wall.cards[i]
+  is_fresh = not card.dates.is_empty() and card.done == 0 and card.replied_on is none
+  expect is_fresh == is_accepted(() => @client.send(Server.outreach.unstart(card.contact.id)))
+  if is_fresh { @wall.cards[i] = Card { contact: card.contact } }
+}
+
+fn Rep.delete(edit self, i: Int) {
+  @client.send(Server.prospects.delete(Seen.of(@wall.cards[i].contact)))
+  @wall.cards.remove(i)
+}
+
+fn Rep.take_off(edit self, ahead: Int) {
+  date = @wall.date.plus_days(ahead) else return
   if @wall.days_off.has(date) { return }
-  @db.breaks.put(("ann", "{date}"), state.Break { first: date, last: date, reason: "" })
+  @client.send(Server.days_off.add_time_off(NewBreak { first: date, last: none, reason: "" }))
   @wall.take_off(date)
 }
 
-fn Both.compare(self) {
-  shown = today.of(ann(), @db, @now(), none) else panic("Ann has a limit")
-  expect shown.tasks.size == shown.days[0].total
+// ## Comparing them
 
-  var date = @wall.working_from(@wall.date)
+fn Rep.compare(self, patterns: [ListedPattern]) {
+  shown = @client.send(Server.today.of(none)) else panic("each rep has a limit")
+  expect shown.date == @wall.date
+  expect shown.queue_size == @wall.cards.count(card => card.dates.is_empty())
+
+  var date = @wall.working_from(@wall.date), tasks = List<(Text, Int, Bool)>()
+  for card in @wall.cards {
+    for step, planned in card.counted() {
+      if planned == date { tasks.push((card.contact.id, step, step < card.done)) }
+    }
+  }
+
+  expect shown.tasks.map(task => (task.contact.id, Int(task.step.index), task.step.is_done))
+    == tasks
+
   for day in shown.days {
     expect (day.date, day.total) == (date, @wall.load(date))
+    expect day.done == @wall.cards.sum(card => card.dates[..card.done].count(it => it == date))
     date = @wall.working_from(day_after(date))
   }
 
-  for i, offer in shown.offers {
-    dates = @wall.dates_for(pattern_days[i])
+  // The chart goes far enough.
+  expect @wall.cards.all(card => card.counted().all(planned => planned < date))
+
+  expect shown.offers.map(offer => offer.listed) == patterns
+  for offer in shown.offers {
+    dates = @wall.dates_for(days_of(offer.listed))
     expect offer.count == 0 or @wall.overfilled_by(dates, offer.count).is_empty()
     expect @wall.overfilled_by(dates, offer.count + 1).has(offer.limiting_day)
   }
 }
 
-test "the plan agrees with a wall calendar" (actions: [Action; 40]) {
-  set_time_limit(5m)
-  var both = Both {
-    db: State {},
-    wall: Wall { date: march(1), limit: 4 },
-    tx: saved_state.fake_tx("ann", march(1).start_of_day()),
-  }
+fn play_weeks(actions: [(Who, Action)]) {
+  play(() => {
+    var team = Team {
+      lead: signed_in("admin"),
+      reps: Who.all.map(who => Rep {
+        name: who.name,
+        client: new_rep(who.name, 4),
+        wall: Wall { date: march(1), limit: 4 },
+      }),
+      patterns: first_patterns.map(days => add_pattern(days).value),
+    }
 
-  both.db.limits.put("ann", 4)
-  for i, days in pattern_days { both.db.patterns.put("{i}", calls_on(days)) }
+    for (who, action) in actions {
+      team.act(who, action)
+      for rep in team.reps { rep.compare(team.patterns) }
+    }
+  })
+}
 
-  for action in actions {
-    both.act(action)
-    both.compare()
-  }
+test "the plan agrees with a wall calendar" (actions: [(Who, Action); 100]) with scenarios {
+  set_time_limit(10m)
+  play_weeks(actions)
 }
