@@ -14,9 +14,19 @@ import ./patterns { ListedPattern }
 import ./prospects { Contact }
 import ./team { give_limit, new_rep }
 import ./today
+import ./time_zone
 
-// A card that has no dates is in the queue.
-data Card { contact: Contact, dates: List<Date> = [], done: Int = 0, replied_on: Date? = none }
+// A card that has no dates is in the queue. `slips` says how many working days late each step is.
+data Card {
+  contact: Contact,
+  dates: List<Date> = [],
+  slips: List<Int> = [],
+  done: Int = 0,
+  replied_on: Date? = none,
+}
+
+fn Card.is_active(self) -> Bool { @done < @counted().size }
+fn Card.is_overdue(self) -> Bool { @is_active() and @slips[@done] > 0 }
 
 // The dates of the steps that take room.
 fn Card.counted(self) -> [Date] {
@@ -26,9 +36,11 @@ fn Card.counted(self) -> [Date] {
 // Each rep has their own.
 data Wall { date: Date, limit: Int, days_off: List<Date> = [], cards: List<Card> = [] }
 
-fn day_after(date: Date) -> Date {
-  date.plus_days(1) else panic("that's far from the year 9999")
+fn days_after(date: Date, count: Int) -> Date {
+  date.plus_days(count) else panic("that's far from the year 9999")
 }
+
+fn day_after(date: Date) -> Date { days_after(date, 1) }
 
 fn Wall.is_working(self, date: Date) -> Bool { date.weekday() <= 5 and not @days_off.has(date) }
 
@@ -52,6 +64,12 @@ fn Wall.overfilled_by(self, dates: [Date], count: Int) -> List<Date> {
   dates.filter(date => @load(date) + count * dates.count(it => it == date) > @limit)
 }
 
+fn Wall.room_for(self, dates: [Date]) -> Int {
+  var count = 0
+  while @overfilled_by(dates, count + 1).is_empty() { count += 1 }
+  count
+}
+
 // Moves a card's steps a working day later, from this one on.
 fn Wall.delay(edit self, card: Int, first_step: Int) {
   for step in first_step..@cards[card].dates.size {
@@ -60,18 +78,51 @@ fn Wall.delay(edit self, card: Int, first_step: Int) {
   }
 }
 
-fn Wall.pass_night(edit self) {
-  @date = day_after(@date)
-  for i, card in copy @cards {
-    if card.dates.get(card.done) is some(due) and due < @date { @delay(i, card.done) }
+// Moves them a working day earlier.
+fn Wall.hasten(edit self, card: Int, first_step: Int) {
+  for step in first_step..@cards[card].dates.size {
+    var earlier = days_after(@cards[card].dates[step], -1)
+    while not @is_working(earlier) { earlier = days_after(earlier, -1) }
+    @cards[card].dates[step] = earlier
   }
 }
 
+fn Wall.pass_night(edit self) {
+  @date = day_after(@date)
+  for i, card in copy @cards {
+    if card.dates.get(card.done) is some(due) and due < @date {
+      @delay(i, card.done)
+      @cards[i].slips[card.done] += 1
+    }
+  }
+}
+
+// A new time zone can make it yesterday again, and then a step isn't as late.
+fn Wall.undo_night(edit self) {
+  @date = days_after(@date, -1)
+  for i, card in copy @cards {
+    if @is_working(@date) and card.slips.get(card.done) is some(slip) and slip > 0 {
+      @hasten(i, card.done)
+      @cards[i].slips[card.done] -= 1
+    }
+  }
+}
+
+// A date is listed twice if it's both a holiday and time off.
 fn Wall.take_off(edit self, date: Date) {
   was_working = @is_working(date)
   @days_off.push(date)
   for i, card in copy @cards {
     if was_working and card.dates.find_where(it => it >= date) is some(step) { @delay(i, step) }
+  }
+}
+
+fn Wall.give_back(edit self, date: Date) {
+  @days_off.remove(@days_off.find(date) else panic("it was taken off"))
+  for i, card in copy @cards {
+    if @is_working(date) and card.dates.find_where(it => it > date) is some(step) {
+      @hasten(i, step)
+    }
   }
 }
 
@@ -81,9 +132,17 @@ const first_patterns: List<List<StepDay>> = [[1, 3, 10], [1, 2, 2], [1, 3]]
 const edited_patterns: List<List<StepDay>> = [[1], [1, 1, 4], [1, 2, 3, 6]]
 
 type Few = Int where 1 <= it <= 3
+type Ahead = Int where 0 <= it <= 4
 type Who = ann | bo
 
-// A u8 picks one of the rep's cards.
+// These are 25 hours apart, so a change can move the date by two days. None has summer time.
+table Zone | title: Str           | hours: Int {
+  utc      | "UTC"                | 0
+  earliest | "Pacific/Kiritimati" | 14
+  latest   | "Pacific/Pago_Pago"  | -11
+}
+
+// A u8 picks one of the rep's cards, or one of the team's breaks.
 type Action =
   | start(pattern: Few, count: Few)
   | tick(u8)
@@ -93,13 +152,24 @@ type Action =
   | unstart(u8)
   | delete(u8)
   | nights(Few)
-  | day_off(Few)
+  | hours(Few)
+  | add_break(is_holiday: Bool, ahead: Ahead, length: Few)
+  | cancel_break(u8)
+  | set_zone(Zone)
   | set_limit(Few)
   | edit_pattern(pattern: Few, steps: Few)
   | crash
 
 data Rep { name: Text, client: TestClient, wall: Wall, ever_added: Int = 0 }
-data Team { lead: TestClient, reps: List<Rep>, patterns: List<ListedPattern> }
+data DaysOff { id: Text, owner: Who?, dates: List<Date> }
+
+data Team {
+  lead: TestClient,
+  reps: List<Rep>,
+  patterns: List<ListedPattern>,
+  breaks: List<DaysOff> = [],
+  zone: Zone = :utc,
+}
 
 fn days_of(listed: ListedPattern) -> List<StepDay> { listed.pattern.steps.map(step => step.day) }
 
@@ -127,8 +197,19 @@ fn Team.act(edit self, who: Who, action: Action) {
     }
     :unstart(card) => if cards > 0 { @reps[rep].unstart(Int(card) % cards) }
     :delete(card) => if cards > 0 { @reps[rep].delete(Int(card) % cards) }
-    :nights(count) => @pass_nights(count)
-    :day_off(ahead) => @reps[rep].take_off(ahead)
+    :nights(count) => @pass(24h * count)
+    :hours(count) => @pass(1h * count)
+    :add_break(is_holiday, ahead, length) =>
+      @add_break(if is_holiday { none } else { who }, ahead, length)
+    // This counts from the newest, which is the likeliest to be still ahead.
+    :cancel_break(age) => if @breaks.size > 0 {
+      @cancel_break(@breaks.size - 1 - Int(age) % @breaks.size)
+    }
+    :set_zone(zone) => {
+      @lead.send(Server.time_zone.set(Seen.of(Text(@zone.title)), zone.title))
+      @zone = zone
+      @turn_to_today()
+    }
     :set_limit(half) => {
       @reps[rep].wall.limit = half * 2
       give_limit(@reps[rep].client, half * 2)
@@ -147,13 +228,69 @@ fn Team.act(edit self, who: Who, action: Action) {
 }
 
 // Everyone signs in again, since a session lasts only 30 days.
-fn Team.pass_nights(edit self, count: Int) {
-  wait(24h * count)
+fn Team.pass(edit self, duration: Duration) {
+  wait(duration)
   @lead = signed_in("admin")
+  for edit rep in @reps { rep.client = signed_in(rep.name) }
+  @turn_to_today()
+}
+
+fn Team.today(self) -> Date { time.date(Clock.now() + 1h * @zone.hours) }
+
+fn Team.turn_to_today(edit self) {
+  date = @today()
   for edit rep in @reps {
-    rep.client = signed_in(rep.name)
-    for _ in 0..count { rep.wall.pass_night() }
+    while rep.wall.date < date { rep.wall.pass_night() }
+    while rep.wall.date > date { rep.wall.undo_night() }
   }
+}
+
+// An owner of none makes it a holiday.
+fn Team.add_break(edit self, owner: Who?, ahead: Int, length: Int) {
+  first = days_after(@today(), ahead)
+  last = days_after(first, length - 1)
+  wanted = NewBreak { first, last, reason: "" }
+  is_fair = ahead > 0
+    and not @breaks.any(
+      other => other.owner == owner and other.dates.any(date => first <= date <= last)
+    )
+  adding = if owner is none {
+    Server.days_off.add_holiday(wanted)
+  } else {
+    Server.days_off.add_time_off(wanted)
+  }
+
+  expect is_fair == is_accepted(() => @client_of(owner).send(adding))
+  if not is_fair { return }
+
+  upcoming = @client_of(owner).send(Server.days_off.upcoming())
+  listed = if owner is none { upcoming.holidays } else { upcoming.time_off }
+  added = listed.first_where(it => it.first == first) else panic("it isn't listed")
+  @breaks.push(DaysOff { id: added.id, owner, dates: first.through(last) })
+  for who in Who.all.filter(it => owner is none or owner == it) {
+    for date in first.through(last) { @reps[Int(who)].wall.take_off(date) }
+  }
+}
+
+// Only the days after today are given back.
+fn Team.cancel_break(edit self, i: Int) {
+  DaysOff { id, owner, dates } = @breaks.remove(i)
+  canceling = if owner is none {
+    Server.days_off.cancel_holiday(id)
+  } else {
+    Server.days_off.cancel_time_off(id)
+  }
+
+  @client_of(owner).send(canceling)
+  (so_far, coming) = (dates.filter(date => date <= @today()), dates.filter(date => date > @today()))
+  if not so_far.is_empty() { @breaks.insert(0, DaysOff { id, owner, dates: so_far }) }
+  for who in Who.all.filter(it => owner is none or owner == it) {
+    for date in coming { @reps[Int(who)].wall.give_back(date) }
+  }
+}
+
+fn Team.client_of(self, owner: Who?) -> TestClient {
+  if owner is some(who) { @reps[Int(who)].client } else { @lead }
 }
 
 // This takes from the queue first, so a start that was undone or refused is tried again.
@@ -170,7 +307,10 @@ fn Rep.start(edit self, listed: ListedPattern, count: Int) {
   fits = @wall.overfilled_by(dates, count).is_empty()
   expect fits == is_accepted(() => @client.send(Server.outreach.start(ids, Seen.of(listed))))
   for edit card in @wall.cards {
-    if fits and ids.has(card.contact.id) { card.dates = dates }
+    if fits and ids.has(card.contact.id) {
+      card.dates = dates
+      card.slips = List.filled(dates.size, 0)
+    }
   }
 }
 
@@ -221,13 +361,6 @@ fn Rep.delete(edit self, i: Int) {
   @wall.cards.remove(i)
 }
 
-fn Rep.take_off(edit self, ahead: Int) {
-  date = @wall.date.plus_days(ahead) else return
-  if @wall.days_off.has(date) { return }
-  @client.send(Server.days_off.add_time_off(NewBreak { first: date, last: none, reason: "" }))
-  @wall.take_off(date)
-}
-
 // ## Comparing them
 
 fn Rep.compare(self, patterns: [ListedPattern]) {
@@ -248,6 +381,9 @@ fn Rep.compare(self, patterns: [ListedPattern]) {
   for day in shown.days {
     expect (day.date, day.total) == (date, @wall.load(date))
     expect day.done == @wall.cards.sum(card => card.dates[..card.done].count(it => it == date))
+    expect day.late == @wall.cards
+      .filter(card => card.is_overdue())
+      .sum(card => card.dates[card.done..].count(it => it == date))
     date = @wall.working_from(day_after(date))
   }
 
@@ -257,8 +393,27 @@ fn Rep.compare(self, patterns: [ListedPattern]) {
   expect shown.offers.map(offer => offer.listed) == patterns
   for offer in shown.offers {
     dates = @wall.dates_for(days_of(offer.listed))
-    expect offer.count == 0 or @wall.overfilled_by(dates, offer.count).is_empty()
-    expect @wall.overfilled_by(dates, offer.count + 1).has(offer.limiting_day)
+    expect offer.count == @wall.room_for(dates)
+
+    // Today is only named if no later day is as tight.
+    tightest = @wall.overfilled_by(dates, offer.count + 1)
+    expect offer.limiting_day == (tightest.first_where(it => it != dates[0]) else tightest[0])
+    expect Set.of(offer.as_tight + [offer.limiting_day]) == Set.of(tightest)
+  }
+}
+
+fn Team.compare(self) {
+  rows = @lead.send(Server.team.overview("")).reps
+  for i, rep in @reps {
+    rep.compare(@patterns)
+
+    (row, wall) = (rows[i], rep.wall)
+    expect row.in_progress == wall.cards.count(card => card.is_active())
+    expect row.overdue == wall.cards.count(card => card.is_overdue())
+    expect row.room == wall.room_for(wall.dates_for(days_of(@patterns[0])))
+    for day in row.days {
+      expect day.steps == if wall.is_working(day.date) { some(wall.load(day.date)) } else { none }
+    }
   }
 }
 
@@ -276,7 +431,7 @@ fn play_weeks(actions: [(Who, Action)]) {
 
     for (who, action) in actions {
       team.act(who, action)
-      for rep in team.reps { rep.compare(team.patterns) }
+      team.compare()
     }
   })
 }
