@@ -4,6 +4,7 @@ import server/request_search
 import server/scenarios { TestClient, anonymous }
 import server/two_worlds
 import ../share/details { Details }
+import ../share/pattern { calls_on }
 import ./account { joined, signed_in }
 import ./calendar { march }
 import ./days_off { days }
@@ -13,6 +14,7 @@ import ./people { invited }
 import ./team { new_rep }
 import ./patterns
 import ./prospects
+import ./time_zone
 
 // This finds each export by itself, and fails if one lets a rep see or change what's another's, or
 // use what's only for leads.
@@ -56,6 +58,25 @@ test "a rep can't tell anything about another's prospects or time off" with scen
     (first, second) = (Details { name: "ann's first" }, Details { name: "ann's second" })
     added = bo.send(Server.prospects.add([first]))
     _ = bo.send(Server.prospects.update(added[0], Edit.of(first, second)))
+
+    // Or to start someone, and undo it.
+    bo.send(Server.outreach.start(added, Seen.of(bo.send(Server.patterns.list())[0])))
+    bo.send(Server.outreach.unstart(added[0]))
+  })
+}
+
+// Signing in is left out, since its random token isn't the same in these two worlds.
+test "someone who has no limit can't tell anything about the team" with scenarios {
+  set_time_limit(10m)
+  two_worlds.run(play, except: ["POST /_calls/account/sign_in"], worlds => {
+    (admin, ann, newcomer) = (signed_in("admin"), joined("ann"), joined("mal"))
+    _ = worlds.secretly(owner: admin, outsiders: [newcomer, anonymous()], () => {
+      _ = admin.send(Server.team.set_limit(ann.send(Server.account.me()).id, Edit.of(none, 5)))
+      admin.send(Server.patterns.add(calls_on([1, 3])))
+      _ = start_new(ann, ["Ida"], Seen.of(ann.send(Server.patterns.list())[0]))
+      admin.send(Server.days_off.add_holiday(days(2, 3)))
+      admin.post_call(Server.time_zone.set(Seen.of("UTC"), "Pacific/Honolulu"))
+    })
   })
 }
 
@@ -73,10 +94,17 @@ const only_for_admins = """
   /_calls/people/set_disabled
   """
 
+// Someone with no limit can only see to their account, and be told that they have no plan.
+const only_for_the_team = """
+  /_calls/* except /_calls/account/* /_calls/reset/* /_calls/session /_calls/sign_out
+  /_calls/today/of
+  """
+
 // This is called for each of two users, on one server. If the test can't make an export work, it
 // prints a line to add here, and a release waits for that.
 fn set_up_users(name: Str) -> Customer {
   (user, signed_out, admin) = (new_rep(name, 5), joined("old-{name}"), signed_in("admin"))
+  newcomer = joined("new-{name}")
   expect signed_out.post("/_calls/sign_out", "").status() == 204
   ((clerk, _), (leaver, leaver_id)) =
     (invited("clerk-{name}", :lead), invited("left-{name}", :lead))
@@ -84,6 +112,8 @@ fn set_up_users(name: Str) -> Customer {
   user.send(Server.days_off.add_time_off(days(60, 61)))
   holiday = if name == access_test.names[0] { 70 } else { 71 }
   admin.send(Server.days_off.add_holiday(days(holiday, holiday)))
+  admin.send(Server.time_zone.set(Seen.of("UTC"), "Pacific/Honolulu"))
+  admin.send(Server.time_zone.set(Seen.of("Pacific/Honolulu"), "UTC"))
   Customer {
     people: [user],
     staff: [copy admin, copy clerk],  // They may see every user's data.
@@ -95,7 +125,11 @@ fn set_up_users(name: Str) -> Customer {
       "/_calls/days_off/cancel_holiday",
       "/_calls/patterns/* except /_calls/patterns/list",
     ],
-    refused: [(signed_out, "/_calls/account/me"), (clerk, only_for_admins)],
+    refused: [
+      (signed_out, "/_calls/account/me"),
+      (clerk, only_for_admins),
+      (newcomer, only_for_the_team),
+    ],
     leavers: [(leaver, admin.new_call(Server.people.set_disabled(leaver_id, true)))],
   }
 }

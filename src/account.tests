@@ -81,6 +81,16 @@ test "nobody joins without the code that was mailed to their address" with scena
   })
 }
 
+test "without the mailed code, joining doesn't tell whether an address has an account"
+    with scenarios {
+  play(() => {
+    _ = joined("ann")
+    code: Text? = each(none, some("aaaa-aaaa-aaaa"))
+    (taken, free) = (post_join("ann", code), post_join("amy", code))
+    expect taken.status() == free.status() and taken.body == free.body
+  })
+}
+
 test "a sign-out clears every tab" with scenarios, test_tabs {
   play(() => {
     tab = open_tab("/")

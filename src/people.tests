@@ -65,7 +65,7 @@ test "an admin can disable another, even the first, but not themselves" with sce
 }
 
 // Returns their account's id, and the code in the link that they haven't used yet.
-pub fn open_invitation(name: Str, role: Role = :rep) -> (Text, Text) {
+fn open_invitation(name: Str, role: Role = :rep) -> (Text, Text) {
   (admin, since) = (signed_in("admin"), checkpoint())
   admin.send(Server.people.invite(name, "{name}@example.com", role))
   (id_of(admin, name), mailed_code(name, since))
