@@ -119,7 +119,6 @@ pub fn Run.planned_days(self, today: Workday) -> List<Workday> {
   days = List.filled_by(count, step => @planned(step, today))
   prove days == days[..@ticks.size] + days[@ticks.size..]
   prove days[..@ticks.size] == @ticks.map(tick => tick.workday)
-  prove days[@ticks.size..] == range_list(@ticks.size, count).map(step => @falls_on(step, today))
   days
 }
 
@@ -223,11 +222,6 @@ pub proof fn steps_keep_their_distance(run: Run, step: Size, today: Workday) {
   claim if step == run.ticks.size { gap >= wanted } else { gap == wanted }
 }
 
-pub proof fn Run.takes_no_room_once_ended(self, day: Int, today: Int) {
-  require @ended_before(today), day >= today
-  claim @steps_on(day, today) == 0
-}
-
 // The shorter way: the steps that are left all keep their distance from the next one.
 proof fn counts_from_the_next_step(run: Run, step: Int, today: Int) {
   require 0 <= step < run.steps.size
@@ -267,6 +261,4 @@ proof fn tick_keeps_its_place(run: Run, ticked: Run, today: Int) {
     count_same(later, i => run.falls_on(i, today) == day, i => ticked.falls_on(i, today) == day)
     prove range_list(next, run.steps.size) == [next] + later
   }
-
-  prove ticked.ticks == run.ticks + [ticked.ticks[next]]
 }

@@ -142,10 +142,6 @@ fn State.has_no_early_tick(self) -> Bool {
   claim result == @is_valid()
 
   for row in @runs.all() {
-    invariant every key: (Text, Text) {
-      if @runs.row(key) is some(run) { _rest.rows_left().has(key) or run.kept_to_the_pattern() }
-    }
-
     if not row.value().has_no_early_tick() { return false }
   }
 

@@ -22,15 +22,12 @@ proof fn same_total(
   claim found.sum(entry => entry.value.steps_on(day, today))
     == rows.sum(((key, run)) => if key.0 == rep_id { run.steps_on(day, today) } else { 0 })
 
+  // Take off the last row, and its match. One with no match is another rep's or over, and adds 0.
   (key, run) = rows.last() else return
   rest = rows[..rows.size - 1]
   if key.0 == rep_id and found.find_where(entry => entry.key == key.1) is some(at) {
-    sum_without(found, at, entry => entry.value.steps_on(day, today))
-    distinct_without(found, at, entry => entry.key)
-    prove identical(found[at].value, run)
     same_total(rest, found.without(at), rep_id, day, today)
   } else {
-    if key.0 == rep_id { run.takes_no_room_once_ended(day, today) }
     same_total(rest, found, rep_id, day, today)
   }
 }
