@@ -2,6 +2,7 @@
 
 ## Open questions about the spec
 - **May a late step overfill a day?** The spec shifts the remaining steps by exactly the delay, and refuses only *starts*. So a shift may put a day over the limit. That day is drawn in red, and takes no starts. Pushing the steps further would change the pattern's spacing.
+- **May time off move a day that's already over the limit?** It does. Days off move whole days of work, so none gets fuller, but the overfull one lands on another date. Read by dates, rule 6 would refuse that time off.
 - **When does a late step shift the rest?** As soon as it's late, and not only once it's ticked. The plan assumes that it'll be done today. Otherwise a rep could start people into days that the overdue work is about to fill.
 - **What's a working day?** Monday to Friday in the team's time zone, less the team's holidays and the rep's own time off. Other working weeks aren't supported.
 - **May a lead change a rep's prospects?** No, a lead can only look. So nobody can take over the prospects of a rep who has left.

@@ -4,7 +4,7 @@ import ./account { joined, signed_in }
 import ./calendar { march }
 import ./main { play }
 import ./outreach { add_pattern, start_new, tick_each }
-import ./team { new_rep }
+import ./team { give_limit, new_rep }
 import ./today { busy_days }
 
 with scenarios, test_tabs
@@ -65,6 +65,16 @@ test "a break that has begun is cut short, and nothing is late on the day back" 
     expect tab.texts(css("#time-off li")) == ["Wed, Mar 3 to Thu, Mar 4, 2027"]
     tab.click("Today")
     expect busy_days(tab) == ["Fri 5: 1", "Tue 16: 1"] and tab.count(css(".day .late")) == 0
+  })
+}
+
+test "time off isn't refused for moving a day that's already over the limit" {
+  play(() => {
+    ann = new_rep("ann", 2)
+    _ = start_new(ann, ["Ida", "Joe"], add_pattern([1, 3]))
+    give_limit(ann, 1)
+    ann.send(Server.days_off.add_time_off(days(2, 2)))
+    expect chart_of(ann) == ["Today 1: 2", "Thu 4: 2"]
   })
 }
 
