@@ -14,23 +14,41 @@ Open http://127.0.0.1:8081, sign in, and follow the three steps there. Give your
 `stet prove` proves the claims, and `stet test --scripts` runs the tests, one of which needs Python 3. Run `stet accept` after changing a saved type.
 
 ## What's proved, and what's only tested
-**Proved for every mutation**
+**Proved for every mutation,** including any that's added later, and also checked before each save
 - Nobody changes another rep's prospects, steps or time off.
 - Only a lead changes the patterns, limits, holidays or time zone.
+- No change adds work to a working day, from today on, and leaves it over the limit. That counts every saved step. A day can still go over when time makes a step late or a lead lowers the limit, and days off move whole days of work to other dates.
+- Steps are ticked in order, never before they're due, and never after a reply. A tick is undone only on the working day that it counts toward.
+- A started prospect keeps their steps. Once they have a tick or a reply, their start can't be undone, though they can be deleted.
+- Only days off after today are added or taken back.
 
-**Proved of the functions that decide**
-- The check before a start refuses exactly when one of its days would go over the limit. The number that's offered fits, and one more would overfill the day that's named. Finding a rep's saved steps to count, calling the check and showing its answer are only tested.
-- A late tick shifts the remaining steps by the same number of working days, and no tick makes room. No step that's left is planned in the past, or nearer to the one before it than the pattern says.
-- A working day's number never leads to a day off that's in the rep's calendar. Filling that calendar, skipping weekends and converting to and from dates are only tested.
-- Only their rep or a lead can get the right to read a prospect's details. That each query asks on behalf of its caller is only tested.
+The proof about full days relies on no saved step having been done early. Each mutation is proved to keep that true, and a new release checks it of the rows that it starts with.
 
-**Checked before each change is saved, and not proved:** no change adds work to a day and leaves it over the limit, a started prospect keeps their steps, no step is ticked early, and only future days off change.
+**Proved of today's queries and mutations**
+- A rep's start of their own queued prospects, on a pattern that hasn't changed, is accepted exactly when all its steps fit. It saves that pattern's steps, from today.
+- The number that a rep is offered is exactly how many would be accepted, and one more would overfill the day that's named. Which of several such days is named is only tested.
+- The chart's figures are for the rep's working days in order, with no weekend, holiday or time off, and each counts all of that day's saved steps. How far the chart goes is only tested.
+- A tick makes no room, and a reply takes the remaining steps out of the count.
+- The patterns, days off and time zone are sent only to the team, and a rep's list of days off has nobody else's time off. The queries for a rep's plan and prospects answer only that rep or a lead. Being refused another rep's prospect looks just like asking for one that doesn't exist.
 
-**Only tested:** everything on the page, and that one rep can't see another's workload. The tests compare the plan with a hand-kept wall calendar over generated weeks, and cover old screens, races, lost replies and crashes.
+**Proved of the functions that plan**
+- A late tick shifts the remaining steps by the same number of working days. No step that's left is planned in the past, or nearer to the one before it than the pattern says.
+- A step's working day never has the date of a weekend, a holiday or its rep's time off.
+
+The proofs take the store's word for how tables behave, and sign-in's for who is calling. They say nothing of a call that panics, which saves nothing. Working out today's date in the team's time zone is only tested.
+
+**Only tested**
+- Everything on the page, and accounts and invitations.
+- That a rep's plan loads, and that a fair tick, reply, undo or day off is accepted.
+- The lists of tasks and prospects, the dates on a prospect's screen, the next day with room, and the lead's table of the team.
+- That no other reply gives away anything about another rep, or about the team to someone who has no limit.
+
+src/plan.tests compares the server with a hand-kept wall calendar, over generated weeks with two reps, days off, edited patterns and changes of time zone. Other tests cover old screens, races, lost replies and crashes.
 
 ## Reading the code
 - src/calendar.stet, run.stet and workload.stet are the planning, as pure functions. Start there.
 - src/state.stet and plan_rules.stet have the saved data and its rules, and access.stet says who may see what. routes.stet lists the files that the page calls.
+- `State.load`, `Run.falls_on` and the other spec functions say what the claims mean. They never run, and are kept apart from the code on purpose.
 - site/src/ is the page, which starts in app.stet, and share/ is what both sides use.
 
 The page uses Stet's look, data table, dialogs, toasts, tooltips, combobox, avatars and icons. The chart is drawn by hand, since there's no part for one. Tabs and menus are left out, since the screens are links and no row has enough buttons for a menu. So is the sortable list, since a pattern's steps go in the order of their days, and anyone in the queue can be started.
