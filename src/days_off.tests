@@ -113,3 +113,15 @@ test "someone who isn't on the team can't see its holidays or add time off" {
     expect stranger.send(Server.days_off.add_time_off(days(8, 8))) fails e and e.kind is :forbidden
   })
 }
+
+test "a rep who has been taken off the team can't cancel their time off" {
+  play(() => {
+    ann = rep_with_a_prospect("ann")
+    ann.send(Server.days_off.add_time_off(days(3, 7)))
+    id = copy ann.send(Server.days_off.upcoming()).time_off[0].id
+    give_limit(ann, none)
+    expect ann.send(Server.days_off.cancel_time_off(id)) fails e and e.kind is :forbidden
+    give_limit(ann, 1)
+    expect chart_of(ann) == ["Today 1: 1", "Mon 8: 1", "Wed 17: 1"]
+  })
+}
