@@ -201,6 +201,13 @@ pub State is saved_state.Stored {
       tx.keeps_rule("reps set their own time off, and leads the holidays", only_own_breaks)
     proved require kept_breaks
 
+    is_on_team = is_lead or before.limits.has(tx.user_id)
+    same_plans = prospects.all_changes(before.prospects, (_, _, _) => false)
+      and runs.all_changes(before.runs, (_, _, _) => false)
+      and breaks.all_changes(before.breaks, (_, _, _) => false)
+    kept_plans = tx.keeps_rule("only someone on the team changes a plan", is_on_team or same_plans)
+    proved require kept_plans
+
     plan_rules.guard_breaks(before, after, edit tx)
     plan_rules.guard_runs(before, after, edit tx)
   }

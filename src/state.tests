@@ -167,6 +167,17 @@ test "reps set their own time off, and leads the holidays" {
   expect broken_by("ann", db => db.breaks.put((whole_team, "1"), day_off(2))) == rule
 }
 
+test "only someone on the team changes a plan" {
+  rule = "only someone on the team changes a plan"
+  var before = sample()
+  before.runs.put(("ann", "joe"), run_on([1]))
+  before.limits.remove("ann")
+  expect broken_in(before, "ann", db => db.prospects.put("kim", prospect_of("ann"))) == rule
+  expect broken_in(before, "ann", db => db.runs.remove(("ann", "joe"))) == rule
+  expect broken_in(before, "ann", db => db.breaks.put(("ann", "1"), day_off(2))) == rule
+  expect broken_in(before, "ann", :lead, db => db.breaks.put(("ann", "1"), day_off(2))) is none
+}
+
 test "only future days off can change" {
   rule = "only future days off can change"
   expect broken_by("ann", db => db.breaks.put(("ann", "1"), day_off(each(-5, 1)))) == rule
