@@ -36,6 +36,7 @@ export mutation add_holiday(_lead: Staff, edit db: State, edit tx: Tx, wanted: N
 }
 
 export mutation cancel_time_off(user: User, edit db: State, now: Now, id: Text) {
+  access.check_on_team(db, user)
   cancel(edit db, user.id, id, now)
 }
 
