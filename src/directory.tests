@@ -86,3 +86,18 @@ test "a prospect's screen says what's missing before they can be started" {
     expect start_new(lead, ["Kim"], add_pattern([1])) fails e and e.message.contains("0 of 0")
   })
 }
+
+test "deleting a prospect who seemed to be waiting doesn't erase a meeting that's been booked" {
+  play(() => {
+    (ann, pattern) = (new_rep("ann", 4), add_pattern([1, 3]))
+    ida = copy queue(ann, ["Ida"])[0]
+    laptop = ann.open_tab("/prospects/{ida}")
+    laptop.click("Delete prospect")
+
+    ann.send(Server.outreach.start([ida], pattern))
+    ann.send(Server.outreach.record_reply(ida, :meeting, "Tuesday at 3", during: 0))
+    wait(5s)
+    laptop.click("Delete")
+    expect laptop.is_visible("Tuesday at 3") and laptop.has_text(css("body"), "has changed since")
+  })
+}
