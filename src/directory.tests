@@ -1,6 +1,9 @@
+import calls { Edit, Seen }
 import test_tabs { css }
-import server/scenarios { day, wait }
+import server/scenarios { TestClient, day, wait }
+import ../share/details { Details }
 import ./account { signed_in }
+import ./calendar { march }
 import ./main { play }
 import ./outreach { add_pattern, start_new, tick_each }
 import ./prospects { queue }
@@ -99,5 +102,50 @@ test "deleting a prospect who seemed to be waiting doesn't erase a meeting that'
     wait(5s)
     laptop.click("Delete")
     expect laptop.is_visible("Tuesday at 3") and laptop.has_text(css("body"), "has changed since")
+  })
+}
+
+// Everything that can happen to a prospect, in an order in which each can follow the last.
+type Event = edited | started | ticked | unticked | night | replied | taken_back | unstarted
+
+fn make_happen(event: Event, rep: TestClient, id: Text) {
+  reply = ShownReply { outcome: :meeting, date: march(2), note: "" }
+  (typed, corrected) = (Details { name: "Ida" }, Details { name: "Ida", phone: "555" })
+  match event {
+    :edited => _ = rep.send(Server.prospects.update(id, Edit.of(typed, corrected)))
+    :started => rep.send(Server.outreach.start([id], add_pattern([1, 3])))
+    :ticked => rep.send(Server.outreach.tick(id, 0))
+    :unticked => rep.send(Server.outreach.untick(id, 0))
+    :night => scenarios.move_clock(day)
+    :replied => rep.send(Server.outreach.record_reply(id, reply.outcome, reply.note))
+    :taken_back => rep.send(Server.outreach.take_back_reply(id, Seen.of(reply)))
+    :unstarted => rep.send(Server.outreach.unstart(id))
+  }
+}
+
+test "a delete is stopped once by anything that was saved meanwhile, and not by time passing" {
+  (latest, is_on_its_way) = (Event.all[each(0..Event.all.size)], each(false, true))
+  play(() => {
+    ann = new_rep("ann", 4)
+    ida = copy queue(ann, ["Ida"])[0]
+    for event in Event.all[..Int(latest)] { make_happen(event, ann, ida) }
+    tab = ann.open_tab("/prospects/{ida}")
+    tab.set_network(:late_request(2s), only: "/_calls/prospects/delete")
+    tab.click("Delete prospect")
+
+    if is_on_its_way { tab.click("Delete") }
+    make_happen(latest, ann, ida)
+    wait(5s)
+    if not is_on_its_way { tab.click("Delete") }
+    wait(5s)
+
+    if latest is not :night {
+      expect ann.send(Server.directory.profile(ida)).contact.id == ida
+      tab.click("Delete prospect")
+      tab.click("Delete")
+      wait(5s)
+    }
+
+    expect ann.send(Server.directory.profile(ida)) fails e and e.kind is :not_found
   })
 }
