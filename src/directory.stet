@@ -5,12 +5,12 @@ import ./access
 import ./agenda { ShownStep }
 import ./outreach { ShownReply }
 import ./plan { Plan }
-import ./prospects { Contact }
+import ./prospects { Dossier }
 import ./run { Run }
 import ./state { State }
 
 pub data Profile {
-  contact: Contact,
+  dossier: Dossier,
   rep_id: Text,
   rep_name: Text,
   is_own: Bool,
@@ -31,24 +31,24 @@ export query profile(user: User, db: State, now: Now, id: Text) -> Profile {
     == (db.prospects.row(id) is some(stored) and access.may_see_rep(db, user, stored.owner))
 
   desk = access.desk_with(db, user, id)
-  prospect = desk.prospect(db, id)
+  dossier = prospects.dossier_of(db, desk, id)
   Profile {
-    contact: Contact { id, details: prospect.details },
+    dossier,
     rep_id: desk.rep_id(),
     rep_name: db.name_of(desk.rep_id()),
     is_own: desk.rep_id() == user.id,
-    progress: desk.run(db, id).map(run => progress(desk.plan(db, now), run, prospect.reply_note)),
+    progress: desk.run(db, id).map(run => progress(desk.plan(db, now), run, dossier.reply)),
   }
 }
 
-fn progress(plan: Plan, run: Run, note: Str) -> Progress {
+fn progress(plan: Plan, run: Run, reply: ShownReply?) -> Progress {
   planned = run.planned_days(plan.today.workday).size
   Progress {
     pattern_name: run.pattern_name,
     started_on: run.start.date,
     steps: List.filled_by(planned, index => agenda.shown_step(plan, run, index)),
     dropped_steps: run.steps.size - planned,
-    reply: run.reply.map(reply => ShownReply { outcome: reply.outcome, date: reply.date, note }),
+    reply,
     can_unstart: run.is_untouched(),
   }
 }

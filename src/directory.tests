@@ -64,6 +64,8 @@ test "a rep edits a prospect, and deleting them frees their days" {
     expect tab.attribute("+15550100", "href") == "tel:+15550100"
     expect tab.attribute("ida@example.com", "href") == "mailto:ida@example.com"
 
+    // What they've done on this screen doesn't stop the delete.
+    tab.click("Call Ida, step 1")
     tab.click("Delete prospect")
     tab.click("Delete")
     expect busy_days(tab) == ["Today 1: 1", "Wed 3: 1"]
@@ -140,7 +142,7 @@ test "a delete is stopped once by anything that was saved meanwhile, and not by 
     wait(5s)
 
     if latest is not :night {
-      expect ann.send(Server.directory.profile(ida)).contact.id == ida
+      expect ann.send(Server.directory.profile(ida)).dossier.contact.id == ida
       tab.click("Delete prospect")
       tab.click("Delete")
       wait(5s)

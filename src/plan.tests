@@ -8,6 +8,7 @@ import ../share/pattern { StepDay, StepIndex, calls_on }
 import ./account { signed_in }
 import ./calendar { march }
 import ./days_off { NewBreak }
+import ./directory
 import ./main { play }
 import ./outreach { ShownReply, add_pattern }
 import ./patterns { ListedPattern }
@@ -357,7 +358,8 @@ fn Rep.unstart(edit self, i: Int) {
 }
 
 fn Rep.delete(edit self, i: Int) {
-  @client.send(Server.prospects.delete(Seen.of(@wall.cards[i].contact)))
+  shown = @client.send(Server.directory.profile(@wall.cards[i].contact.id))
+  @client.send(Server.prospects.delete(Seen.of(shown.dossier)))
   @wall.cards.remove(i)
 }
 

@@ -5,7 +5,8 @@ import unicode
 import server/backend { Tx, User }
 import server/private_rows { Private }
 import ../share/details { Batch, Details }
-import ./access
+import ./access { Desk }
+import ./outreach { ShownReply }
 import ./state { Prospect, State }
 
 pub data Contact { key id: Text, details: Details }
@@ -38,9 +39,32 @@ export mutation update(user: User, edit db: State, id: Text, change: Edit<Detail
   prospect.details
 }
 
-export mutation delete(user: User, edit db: State, seen: Seen<Contact>) {
-  id = seen.value.id
-  seen.check_unchanged(Contact { id, details: access.own_prospect(db, user, id).details })
+// What deleting a prospect would erase. It has no planned dates, since those move by themselves.
+pub data Dossier {
+  contact: Contact,
+  pattern_name: Text? = none,
+  steps_done: Int = 0,
+  reply: ShownReply? = none,
+}
+
+pub fn dossier_of(db: State, desk: Desk, id: Str) -> Dossier {
+  (prospect, run) = (desk.prospect(db, id), desk.run(db, id))
+  Dossier {
+    contact: Contact { id, details: prospect.details },
+    pattern_name: run?.pattern_name,
+    steps_done: run?.ticks.size else 0,
+    reply: run?.reply.map(it => ShownReply {
+      outcome: it.outcome,
+      date: it.date,
+      note: prospect.reply_note,
+    }),
+  }
+}
+
+export mutation delete(user: User, edit db: State, seen: Seen<Dossier>) {
+  id = seen.value.contact.id
+  _ = access.own_prospect(db, user, id)
+  seen.check_unchanged(dossier_of(db, access.own_desk(db, user), id))
   db.prospects.remove(id)
   db.runs.remove((user.id, id))
 }

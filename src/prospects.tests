@@ -24,14 +24,14 @@ test "a prospect is changed only by their rep, and seen only by them and a lead"
     (ann, bo, lead) = (new_rep("ann", 2), new_rep("bo", 2), signed_in("admin"))
     ida = Contact { id: queue(ann, ["Ida"])[0], details: Details { name: "Ida" } }
     renaming = Server.prospects.update(ida.id, Edit.of(ida.details, Details { name: "Ada" }))
-    deleting = Server.prospects.delete(Seen.of(ida))
+    deleting = Server.prospects.delete(Seen.of(Dossier { contact: ida }))
 
     expect bo.send(Server.directory.profile(ida.id)) fails e and e.kind is :not_found
     expect bo.send(renaming) fails e and e.kind is :not_found
     expect bo.send(deleting) fails e and e.kind is :not_found
     expect anonymous().send(deleting) fails e and e.kind is :signed_out
 
-    expect lead.send(Server.directory.profile(ida.id)).contact == ida
+    expect lead.send(Server.directory.profile(ida.id)).dossier.contact == ida
     expect lead.send(renaming) fails e and e.message == "Only ann can change this prospect."
     expect lead.send(deleting) fails e and e.kind is :forbidden
 

@@ -4,7 +4,7 @@ import router
 import widgets/dialog
 import ../../share/details { Details }
 import ../../src/directory
-import ../../src/prospects { Contact }
+import ../../src/prospects { Dossier }
 import ./contact_links { EmailLink, PhoneLink }
 import ./layout { Shell }
 import ./progress_card { ProgressCard, StartCard }
@@ -12,7 +12,7 @@ import ./prospect_forms { EditProspectDialog }
 
 view ProspectScreen(id: Text) at "/prospects/{id}" in Shell {
   live profile = await Server.directory.profile(id)
-  live contact = @profile.contact
+  live contact = @profile.dossier.contact
 
   <title>{@contact.details.name}</title>
   <header>
@@ -21,7 +21,7 @@ view ProspectScreen(id: Text) at "/prospects/{id}" in Shell {
       <p>{@contact.details.company}</p>
     </hgroup>
     if @profile.is_own {
-      <OwnerButtons contact={@contact}/>
+      <OwnerButtons dossier={@profile.dossier}/>
     } else {
       <a class="button" href="/team/{@profile.rep_id}">"{@profile.rep_name}'s plan"</a>
     }
@@ -36,8 +36,9 @@ view ProspectScreen(id: Text) at "/prospects/{id}" in Shell {
   </div>
 }
 
-view OwnerButtons(contact: Contact) {
-  live decision = calls.deciding_on(contact)
+view OwnerButtons(dossier: Dossier) {
+  live contact = dossier.contact
+  live decision = calls.deciding_on(dossier)
   var is_editing = false
 
   <div class="row">
@@ -46,7 +47,7 @@ view OwnerButtons(contact: Contact) {
       class="ghost"
       on.click={
         (question, detail) =
-          ("Delete {contact.details.name}?", "Their details and steps will be gone for good.")
+          ("Delete {@contact.details.name}?", "Their details and steps will be gone for good.")
         if await dialog.confirm(question, detail, accept: "Delete", is_destructive: true) {
           await Server.prospects.delete(@decision.seen)
           router.replace("/")
@@ -57,7 +58,7 @@ view OwnerButtons(contact: Contact) {
     </button>
   </div>
   if @is_editing {
-    <EditProspectDialog contact={contact} on.close={@is_editing = false}/>
+    <EditProspectDialog contact={@contact} on.close={@is_editing = false}/>
   }
 }
 
