@@ -3,7 +3,9 @@ import test_tabs { css }
 import server/scenarios { day, wait }
 import ./account { signed_in }
 import ./main { play }
+import ./outreach { add_pattern, start_new, tick_each }
 import ./prospects { queue }
+import ./team { new_rep }
 import ./today { ann_before_a_busy_friday, busy_days, room_shown }
 
 with scenarios, test_tabs
@@ -51,6 +53,20 @@ test "a reply takes the prospect's steps off the list and the chart" {
     tab.click("Save reply")
     expect busy_days(tab) == ["Today 10: 1", "Fri 12: 3"] and room_shown(tab) == "1"
     expect tab.texts(css(".tasks li .badge")) == ["Meeting booked"]
+  })
+}
+
+test "a reply during a call doesn't tick the next step, if the call is ticked elsewhere first" {
+  play(() => {
+    ann = new_rep("ann", 4)
+    ida = start_new(ann, ["Ida"], add_pattern([1, 1]))
+    tab = ann.open_tab("/prospects/{ida[0]}")
+    tab.click("Record reply from Ida")
+    tab.click("Meeting booked")
+    tick_each(ann, ida, 0)
+    wait(5s)
+    tab.click("Save reply")
+    expect busy_days(ann.open_tab("/")) == ["Today 1: 1"]
   })
 }
 
