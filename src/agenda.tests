@@ -2,6 +2,7 @@
 import test_tabs { css }
 import server/scenarios { day, wait }
 import ./account { signed_in }
+import ./directory
 import ./main { play }
 import ./outreach { add_pattern, start_new, tick_each }
 import ./prospects { queue }
@@ -67,6 +68,40 @@ test "a reply during a call doesn't tick the next step, if the call is ticked el
     wait(5s)
     tab.click("Save reply")
     expect busy_days(ann.open_tab("/")) == ["Today 1: 1"]
+  })
+}
+
+type Meanwhile = nothing | tick | night
+
+test "a reply ticks just the step that the rep was asked about, whatever happens meanwhile" {
+  (done_before, meanwhile) = (each(0..3), Meanwhile.all[each(0..Meanwhile.all.size)])
+  is_on_today = each(true, false)
+  play(() => {
+    ann = new_rep("ann", 4)
+    ida = start_new(ann, ["Ida"], add_pattern([1, 1, 2]))
+    for step in 0..done_before { tick_each(ann, ida, step) }
+    tab = ann.open_tab("/")
+    if is_on_today {
+      tab.click(css(".tasks li:first-child button"))
+    } else {
+      tab.visit("/prospects/{ida[0]}")
+      tab.click("Record reply from Ida")
+    }
+
+    was_asked = done_before < 2
+    expect tab.is_visible("Today's call") == was_asked
+    tab.click("Not now")
+    match meanwhile {
+      :nothing => {}
+      :tick => if was_asked { tick_each(ann, ida, done_before) }
+      :night => scenarios.move_clock(day)
+    }
+
+    wait(5s)
+    tab.click("Save reply")
+    saved = ann.send(Server.directory.profile(ida[0])).dossier
+    expect saved.reply?.outcome == :not_now
+    expect saved.steps_done == if was_asked { done_before + 1 } else { done_before }
   })
 }
 
