@@ -16,6 +16,9 @@ pub view ReplyButton(contact: Contact, ...button) {
 
 // `steps` are those of theirs that are on the screen. If one is due, it can be ticked here too.
 pub view ReplyDialog(contact: Contact, steps: List<ShownStep>, on.close) {
+  // This doesn't follow the plan, so that "I did it" can't come to mean another step.
+  var asked_about = steps.first_where(step => step.can_toggle and not step.is_done)
+
   <Dialog aria-label="Record a reply" on.close={on.close()}>
     <form
       key={contact.id}
@@ -30,7 +33,7 @@ pub view ReplyDialog(contact: Contact, steps: List<ShownStep>, on.close) {
       </hgroup>
       <OutcomeChoices/>
       <div><label>"Note" <textarea name="note"></textarea></label></div>
-      if steps.first_where(step => step.can_toggle and not step.is_done) is some(due) {
+      if @asked_about is some(due) {
         <label>
           "Today's {due.channel.label.lower_ascii()}"
           <select name="during">
