@@ -1,9 +1,10 @@
 // What someone has typed isn't erased unless they say so.
-import test_tabs
+import test_tabs { css }
 import server/scenarios
+import ./account { signed_in }
 import ./main { play }
 import ./outreach { add_pattern, start_new }
-import ./team { new_rep }
+import ./team { give_limit, new_rep }
 
 with scenarios, test_tabs
 
@@ -17,6 +18,43 @@ test "a stray key or click doesn't erase the note on a reply" {
     tab.type("Note", "Try in May")
     tab.press("escape")
     expect tab.value("Note") == "Try in May"
+  })
+}
+
+// Each dialog that has a form: the link to its screen, the button that opens it, and a field.
+const dialogs: List<(Text, Text, Text)> = [
+  ("Today", "Add a prospect", "Notes"),
+  ("Today", "Paste a list", "One prospect on each line"),
+  ("Ida", "Edit details", "Notes"),
+  ("Ida", "Record reply from Ida", "Note"),
+  ("Patterns", "New pattern", "Hint for step 1"),
+  ("Patterns", "Edit Calls", "Hint for step 1"),
+  ("Team", "Change Admin's limit", "Steps a day"),
+]
+
+test "a dialog asks before it's dismissed if something has been typed in it, and only then" {
+  (link, button, field) = dialogs[each(0..dialogs.size)]
+  play(() => {
+    lead = signed_in("admin")
+    give_limit(lead, 4)
+    _ = start_new(lead, ["Ida"], add_pattern([1, 3]))
+    tab = lead.open_tab("/")
+    tab.click(link)
+    tab.click(button)
+    tab.press("escape")
+    expect tab.count(css("dialog")) == 0
+
+    tab.click(button)
+    tab.type(field, "12")
+    tab.press("escape")
+    tab.click("Keep editing")
+    expect tab.value(field) == "12"
+
+    tab.press("escape")
+    tab.click("Discard")
+    expect tab.count(css("dialog")) == 0 and not tab.has_text(css("body"), "You had typed")
+    tab.click(button)
+    expect tab.value(field) != "12"
   })
 }
 
