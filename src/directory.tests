@@ -46,6 +46,7 @@ test "a rep starts a prospect from their screen, and undoes a reply and the star
     expect tab.count(css(".when")) == 0
 
     tab.click("Take back the reply")
+    tab.click("Take it back")
     expect tab.texts(css(".when"))
       == ["Call on Mon, Mar 1", "Call on Wed, Mar 3", "Call on Fri, Mar 12"]
     tab.click("Put back in the queue")

@@ -1,9 +1,9 @@
 // The dialogs in which a lead adds or edits a pattern.
 import editing { Draft }
 import icons { Icon }
-import widgets/dialog { Dialog }
 import ../../share/pattern { Channel, Pattern, Step, max_days, max_steps }
 import ../../src/patterns { ListedPattern }
+import ./form_dialog { FormDialog }
 import ./layout { Field, SaveOrCancel }
 
 pub view NewPatternDialog(on.close) {
@@ -11,8 +11,9 @@ pub view NewPatternDialog(on.close) {
     new.steps.set([Step { day: 1 }, Step { day: 3 }, Step { day: 10 }])
   })
 
-  <Dialog aria-label="Add a pattern" class="wide-dialog" on.close={on.close()}>
+  <FormDialog form_id="new-pattern" aria-label="Add a pattern" class="wide-dialog" on.close={on.close()}>
     <form
+      id="new-pattern"
       edits={edit @draft}
       key={1}
       on.submit={
@@ -25,14 +26,15 @@ pub view NewPatternDialog(on.close) {
       <PatternFields draft={edit @draft}/>
       <SaveOrCancel label="Save pattern" on.cancel={on.close()}/>
     </form>
-  </Dialog>
+  </FormDialog>
 }
 
 pub view EditPatternDialog(listed: ListedPattern, on.close) {
   var draft = Draft.of(listed.pattern)
 
-  <Dialog aria-label="Edit a pattern" class="wide-dialog" on.close={on.close()}>
+  <FormDialog form_id="edit-pattern" aria-label="Edit a pattern" class="wide-dialog" on.close={on.close()}>
     <form
+      id="edit-pattern"
       edits={edit @draft}
       key={listed.id}
       on.submit={
@@ -48,7 +50,7 @@ pub view EditPatternDialog(listed: ListedPattern, on.close) {
       <PatternFields draft={edit @draft}/>
       <SaveOrCancel label="Save pattern" on.cancel={on.close()}/>
     </form>
-  </Dialog>
+  </FormDialog>
 }
 
 view PatternFields(edit draft: Draft<Pattern>) {

@@ -1,5 +1,6 @@
 // The main part of a prospect's screen: their steps, or else the patterns that they could start on.
 import calls
+import widgets/dialog
 import ../../share/dates
 import ../../src/agenda { ShownStep }
 import ../../src/directory { Progress }
@@ -63,7 +64,12 @@ view ReplyNote(id: Text, reply: ShownReply, dropped: Int, is_own: Bool) {
     if is_own {
       <button
         class="small end"
-        on.click={await Server.outreach.take_back_reply(id, @decision.seen)}
+        on.click={
+          (question, detail) = ("Take back the reply?", "Its note will be gone for good.")
+          is_sure = reply.note.is_blank()
+            or await dialog.confirm(question, detail, accept: "Take it back", is_destructive: true)
+          if is_sure { await Server.outreach.take_back_reply(id, @decision.seen) }
+        }
       >
         "Take back the reply"
       </button>

@@ -1,18 +1,19 @@
 // The dialogs in which a rep types a prospect's details.
 import calls
 import editing { Draft }
-import widgets/dialog { Dialog }
 import widgets/toasts
 import ../../share/details { Details }
 import ../../src/prospects { Contact }
+import ./form_dialog { FormDialog }
 import ./layout { Field, SaveOrCancel }
 import ./pasted_list
 
 pub view NewProspectDialog(on.close) {
   var draft = Draft<Details>.blank()
 
-  <Dialog aria-label="New prospect" class="wide-dialog" on.close={on.close()}>
+  <FormDialog form_id="new-prospect" aria-label="New prospect" class="wide-dialog" on.close={on.close()}>
     <form
+      id="new-prospect"
       edits={edit @draft}
       key={1}
       on.submit={
@@ -25,7 +26,7 @@ pub view NewProspectDialog(on.close) {
       <DetailsFields draft={edit @draft}/>
       <SaveOrCancel label="Add to the queue" on.cancel={on.close()}/>
     </form>
-  </Dialog>
+  </FormDialog>
 }
 
 fn add_one(details: Details) {
@@ -38,8 +39,9 @@ fn add_one(details: Details) {
 }
 
 pub view PasteDialog(on.close) {
-  <Dialog aria-label="Add a list" class="wide-dialog" on.close={on.close()}>
+  <FormDialog form_id="pasted-list" aria-label="Add a list" class="wide-dialog" on.close={on.close()}>
     <form
+      id="pasted-list"
       on.submit={
         await add_list(form)
         form.reset()
@@ -66,7 +68,7 @@ pub view PasteDialog(on.close) {
       </div>
       <SaveOrCancel label="Add to the queue" on.cancel={on.close()}/>
     </form>
-  </Dialog>
+  </FormDialog>
 }
 
 fn add_list(list: Text) {
@@ -83,8 +85,9 @@ fn add_list(list: Text) {
 pub view EditProspectDialog(contact: Contact, on.close) {
   var draft = Draft.of(contact.details)
 
-  <Dialog aria-label="Edit a prospect" class="wide-dialog" on.close={on.close()}>
+  <FormDialog form_id="edit-prospect" aria-label="Edit a prospect" class="wide-dialog" on.close={on.close()}>
     <form
+      id="edit-prospect"
       edits={edit @draft}
       key={contact.id}
       on.submit={
@@ -96,7 +99,7 @@ pub view EditProspectDialog(contact: Contact, on.close) {
       <DetailsFields draft={edit @draft}/>
       <SaveOrCancel label="Save" on.cancel={on.close()}/>
     </form>
-  </Dialog>
+  </FormDialog>
 }
 
 view DetailsFields(edit draft: Draft<Details>) {

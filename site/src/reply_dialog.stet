@@ -1,10 +1,10 @@
 // Recording a prospect's reply, which ends their pattern.
 import icons { Icon }
-import widgets/dialog { Dialog }
 import ../../share/outcome { Outcome }
 import ../../src/agenda { ShownStep }
 import ../../src/outreach
 import ../../src/prospects { Contact }
+import ./form_dialog { FormDialog }
 import ./layout { SaveOrCancel }
 
 // The dialog belongs to the caller, since a reply can take this button's row off the screen.
@@ -19,8 +19,9 @@ pub view ReplyDialog(contact: Contact, steps: List<ShownStep>, on.close) {
   // This doesn't follow the plan, so that "I did it" can't come to mean another step.
   var asked_about = steps.first_where(step => step.can_toggle and not step.is_done)
 
-  <Dialog aria-label="Record a reply" on.close={on.close()}>
+  <FormDialog form_id="reply" aria-label="Record a reply" on.close={on.close()}>
     <form
+      id="reply"
       key={contact.id}
       on.submit={
         await Server.outreach.record_reply(contact.id, form)
@@ -44,7 +45,7 @@ pub view ReplyDialog(contact: Contact, steps: List<ShownStep>, on.close) {
       }
       <SaveOrCancel label="Save reply" on.cancel={on.close()}/>
     </form>
-  </Dialog>
+  </FormDialog>
 }
 
 view OutcomeChoices() {

@@ -1,9 +1,9 @@
 // Where a lead sees the whole team, and gives each rep a daily limit.
 import avatar { Avatar }
 import editing { Draft }
-import widgets/dialog { Dialog }
 import ../../src/patterns
 import ../../src/team { Overview, Teammate }
+import ./form_dialog { FormDialog }
 import ./layout { Field, SaveOrCancel, Shell }
 import ./rep_table { RepTable }
 
@@ -66,8 +66,9 @@ view WithoutLimit(people: List<Teammate>, on.edit: Text) {
 view LimitDialog(person: Teammate, on.close) {
   var draft = Draft.of(person.limit)
 
-  <Dialog aria-label="Set a limit" on.close={on.close()}>
+  <FormDialog form_id="limit" aria-label="Set a limit" on.close={on.close()}>
     <form
+      id="limit"
       edits={edit @draft}
       key={person.id}
       on.submit={
@@ -82,5 +83,5 @@ view LimitDialog(person: Teammate, on.close) {
       </p>
       <SaveOrCancel label="Save limit" on.cancel={on.close()}/>
     </form>
-  </Dialog>
+  </FormDialog>
 }
