@@ -25,6 +25,22 @@ test "a mistake is reported with its line" {
   expect read("a\n".repeat(each(0, 501))) fails e and e.message.contains("1 to 500")
 }
 
+test "ditto marks don't make someone go missing" {
+  expect read("Ida\tAcme\nJoe\t\"\nKim\t\"\nLou\tBeta") fails e
+    and e.message == "Line 2 can't be read. Check its quotation marks."
+}
+
+test "a stray tab doesn't turn each typed line into one long name" {
+  expect read("Ida, Acme, 555\t\nJoe, Beta, 556") fails e
+    and e.message == "Line 2 has commas, but another line has a tab. Use just one or the other."
+}
+
+test "ordinary quotes and spaces are read as they were meant" {
+  expect read(`Ida, "Acme, Inc."`) == [Details { name: "Ida", company: "Acme, Inc." }]
+  expect read("\"Iz\" Lee\tAcme") == [Details { name: `"Iz" Lee`, company: "Acme" }]
+  expect read("Name\u{a0}\nIda\u{a0}") == [Details { name: "Ida" }]
+}
+
 test "no text makes it panic" (text: Text) {
   _ = read(text) catch _ { return }
 }
