@@ -41,6 +41,53 @@ test "ordinary quotes and spaces are read as they were meant" {
   expect read("Name\u{a0}\nIda\u{a0}") == [Details { name: "Ida" }]
 }
 
+// What a cell means, how a spreadsheet copies it, and how someone would type it.
+table Sample | meant: Str   | copied: Str    | typed: Str {
+  empty      | ""           | ""             | ""
+  word       | "Acme"       | "Acme"         | "Acme"
+  spaced     | "Acme"       | "Acme\u{a0}"   | " Acme "
+  comma      | "Acme, Inc." | "Acme, Inc."   | `"Acme, Inc."`
+  inches     | `27"`        | `27"`          | `27"`
+  nickname   | `"Iz" Lee`   | `"Iz" Lee`     | `"Iz" Lee`
+  two_lines  | "one\ntwo"   | "\"one\ntwo\"" | "\"one\ntwo\""
+  ditto      | `"`          | `"`            | `"`
+  unclosed   | `"Call me`   | `"Call me`     | `"Call me`
+}
+
+fn Sample.opens_a_quote(self) -> Bool { self is :ditto | :unclosed }
+
+// Each row has the four cells that follow the name.
+fn list_of(rows: [[Sample; 4]], is_typed: Bool) -> List<Text> {
+  List.filled_by(rows.size, i => if is_typed {
+    "Person {i}, " + rows[i].map(it => it.typed).join(", ")
+  } else {
+    "Person {i}\t" + rows[i].map(it => it.copied).join("\t")
+  })
+}
+
+fn check_nobody_is_lost(lines: [Text]) {
+  found = read(lines.join("\n")) catch _ { return }
+  expect found.map(details => Text(details.name)) == List.filled_by(lines.size, i => "Person {i}")
+}
+
+test "a list is either refused, or has everyone in it" (rows: [[Sample; 4]; 2], is_typed: Bool) {
+  var lines = list_of(rows, is_typed)
+  check_nobody_is_lost(lines)
+  lines[0].add("\t")
+  check_nobody_is_lost(lines)
+}
+
+test "a list that leaves no quote open is read exactly" (cells: [Sample; 4], is_typed: Bool) {
+  if cells.any(it => it.opens_a_quote()) { return }
+  expect read(list_of([cells, cells], is_typed).join("\n")) == List.filled_by(2, i => Details {
+    name: "Person {i}",
+    company: cells[0].meant,
+    phone: cells[1].meant,
+    email: cells[2].meant,
+    notes: cells[3].meant,
+  })
+}
+
 test "no text makes it panic" (text: Text) {
   _ = read(text) catch _ { return }
 }
