@@ -48,7 +48,7 @@ table Sample | meant: Str   | copied: Str    | typed: Str {
   spaced     | "Acme"       | "Acme\u{a0}"   | " Acme "
   comma      | "Acme, Inc." | "Acme, Inc."   | `"Acme, Inc."`
   inches     | `27"`        | `27"`          | `27"`
-  nickname   | `"Iz" Lee`   | `"Iz" Lee`     | `"Iz" Lee`
+  nickname   | `"Iz" Lee`   | `"Iz" Lee`     | `"""Iz"" Lee"`
   two_lines  | "one\ntwo"   | "\"one\ntwo\"" | "\"one\ntwo\""
   ditto      | `"`          | `"`            | `"`
   unclosed   | `"Call me`   | `"Call me`     | `"Call me`
