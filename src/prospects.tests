@@ -45,3 +45,21 @@ test "someone who isn't on the team can't add prospects" with scenarios {
     expect queue(joined("mal"), ["Ida"]) fails e and e.kind is :forbidden
   })
 }
+
+// In JSON these take 2, 3, 4 and 6 bytes, which is the most that any character does.
+test "the longest list is accepted, whatever it's written in" with scenarios {
+  set_time_limit(3m)
+  letter = each("я", "日", "😀", "\u{1}")
+  play(() => {
+    short = letter.repeat(200)
+    batch = List.filled_by(500, i => Details {
+      name: i.zero_pad(3) + letter.repeat(97),
+      company: short,
+      phone: short,
+      email: short,
+      notes: letter.repeat(2_000),
+    })
+
+    expect new_rep("ann", 2).send(Server.prospects.add(batch)).size == 500
+  })
+}
