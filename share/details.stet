@@ -18,3 +18,6 @@ pub data Details {
 pub Details is Json
 
 pub type Batch = List<Details> where 1 <= it.size <= 500, "Add from 1 to 500 prospects at a time."
+
+// The longest Batch has 1,350,000 characters, and JSON takes up to 6 bytes for each.
+pub const max_batch_bytes = 8_200_000

@@ -1,6 +1,7 @@
 // The server's routes.
 import server/backend
 import server/http
+import ../share/details { max_batch_bytes }
 import ./account
 import ./account_mail
 import ./days_off
@@ -32,7 +33,7 @@ pub fn add(edit router: backend.Router) {
   outreach.add_routes(edit router)
   patterns.add_routes(edit router)
   people.add_routes(edit router)
-  prospects.add_routes(edit router)
+  router.with(http.Options { max_body: max_batch_bytes }, group => prospects.add_routes(edit group))
   reset.add_routes(edit router)
   team.add_routes(edit router)
   time_zone.add_routes(edit router)
