@@ -1,6 +1,6 @@
 #!/usr/bin/env python3
 """Gives the built server ten of the longest lists and a full day at the highest limit, kills it,
-and checks that the plan is the same when it comes back."""
+and checks that the plan is the same when it comes back. Then it tries the costliest queries."""
 import http.cookiejar
 import json
 import os
@@ -89,5 +89,19 @@ def check_plan():
     assert call("listing/page", rep_id=None, query={"search": "4999x"})["total"] == 1
 
 
+def seconds_to_list(query):
+    began = time.monotonic()
+    call("listing/page", rep_id=None, query=query)
+    return time.monotonic() - began
+
+
+# The bound goes by an ordinary search, so that it suits a slow machine too.
+def check_costly_queries():
+    allowed = 1 + 20 * seconds_to_list({"search": "x"})
+    statuses = ",".join(f"status:{i}" for i in range(130_000))
+    assert seconds_to_list({"filter": statuses}) < allowed
+
+
 with_server(fill_a_day)
 with_server(check_plan)
+with_server(check_costly_queries)
