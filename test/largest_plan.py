@@ -12,6 +12,7 @@ import urllib.request
 URL = os.environ["URL"].rstrip("/")
 EMAIL, PASSWORD = "lead@example.com", "a-long-test-password"
 LIMIT = 500
+FILLER = "".join(f"{i:02}" for i in range(100))  # 200 characters that don't repeat themselves
 
 browser = urllib.request.build_opener(
     urllib.request.ProxyHandler({}), urllib.request.HTTPCookieProcessor(http.cookiejar.CookieJar())
@@ -51,13 +52,12 @@ def wait_until_serving():
 
 
 def longest_prospect(number):
-    filler = "x" * 200
     return {
         "name": str(number).ljust(100, "x"),
-        "company": filler,
-        "phone": filler,
-        "email": filler,
-        "notes": filler * 10,
+        "company": FILLER,
+        "phone": FILLER,
+        "email": FILLER,
+        "notes": FILLER * 10,
     }
 
 
@@ -98,8 +98,17 @@ def seconds_to_list(query):
 # The bound goes by an ordinary search, so that it suits a slow machine too.
 def check_costly_queries():
     allowed = 1 + 20 * seconds_to_list({"search": "x"})
-    statuses = ",".join(f"status:{i}" for i in range(130_000))
-    assert seconds_to_list({"filter": statuses}) < allowed
+    many = range(130_000)
+    in_every_row = sorted({FILLER[start:end] for end in range(201) for start in range(end)})
+    for part, text in [
+        ("search", " ".join(in_every_row)),
+        ("search", " ".join(sorted(in_every_row, key=len))),
+        ("search", " ".join(f"word{i}" for i in many)),
+        ("filter", ",".join(f"status:{i}" for i in many)),
+        ("filter", ",".join(f"field{i}:a" for i in many)),
+        ("sort", ",".join(f"field{i}" for i in many)),
+    ]:
+        assert seconds_to_list({part: text}) < allowed, f"A long {part} is slow."
 
 
 with_server(fill_a_day)
