@@ -47,20 +47,34 @@ export query page(
 
   desk = access.desk(db, user, rep_id else user.id)
   plan = desk.plan(db, now)
-  (words, statuses) = (query.search_words(), query.filter_values("status"))
+  wanted = shortened(query)
+  (words, statuses) = (wanted.search_words(), wanted.filter_values("status"))
 
   var rows = desk.prospect_ids(db).map(id => row_for(db, desk, plan, id))
   rows.retain(row => statuses.is_empty() or statuses.has(row.status.name))
-  rows.retain(
-    row => words.all(
-      word => text_search.contains("{row.name} {row.company} {row.phone} {row.email}", word)
-    )
-  )
+  if not words.is_empty() { rows.retain(row => has_words(row, words)) }
 
-  order = query.order("status")
+  order = wanted.order("status")
   sort_rows(edit rows, order.field)
   if order.is_descending { rows.reverse() }
   query.page_of(rows)
+}
+
+// Each word and filter is tried on every row, so without a limit one request could take seconds.
+const max_query_bytes = 1_000
+
+fn shortened(query: Query) -> Query {
+  Query {
+    ..query,
+    search: query.search.first_bytes(max_query_bytes),
+    filter: query.filter.first_bytes(max_query_bytes),
+    sort: query.sort.first_bytes(max_query_bytes),
+  }
+}
+
+fn has_words(row: ProspectRow, folded_words: [Text]) -> Bool {
+  text = text_search.fold("{row.name} {row.company} {row.phone} {row.email}")
+  folded_words.all(word => text.contains(word))
 }
 
 fn row_for(db: State, desk: Desk, plan: Plan, id: Str) -> ProspectRow {

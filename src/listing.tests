@@ -44,6 +44,19 @@ test "the list can be sorted, filtered and searched" {
   })
 }
 
+test "a search needs each of its words, in any column, and ignores case and accents" {
+  play(() => {
+    ann = new_rep("ann", 4)
+    _ = ann.send(Server.prospects.add([
+      Details { name: "Émile", company: "Acme" },
+      Details { name: "Emile", company: "Beta" },
+    ]))
+    for (search, total) in [("emile", 2), ("ÉMI", 2), ("acme emi", 1), ("acme beta", 0)] {
+      expect ann.send(Server.listing.page(none, Query { search })).total == total
+    }
+  })
+}
+
 test "a lead can list a rep's prospects, and another rep can't" {
   play(() => {
     ann_id = ann_with_each_status().send(Server.account.me()).id
