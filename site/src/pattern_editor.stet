@@ -11,7 +11,12 @@ pub view NewPatternDialog(on.close) {
     new.steps.set([Step { day: 1 }, Step { day: 3 }, Step { day: 10 }])
   })
 
-  <FormDialog form_id="new-pattern" aria-label="Add a pattern" class="wide-dialog" on.close={on.close()}>
+  <FormDialog
+    form_id="new-pattern"
+    aria-label="Add a pattern"
+    class="wide-dialog"
+    on.close={on.close()}
+  >
     <form
       id="new-pattern"
       edits={edit @draft}
@@ -32,7 +37,12 @@ pub view NewPatternDialog(on.close) {
 pub view EditPatternDialog(listed: ListedPattern, on.close) {
   var draft = Draft.of(listed.pattern)
 
-  <FormDialog form_id="edit-pattern" aria-label="Edit a pattern" class="wide-dialog" on.close={on.close()}>
+  <FormDialog
+    form_id="edit-pattern"
+    aria-label="Edit a pattern"
+    class="wide-dialog"
+    on.close={on.close()}
+  >
     <form
       id="edit-pattern"
       edits={edit @draft}

@@ -11,7 +11,12 @@ import ./pasted_list
 pub view NewProspectDialog(on.close) {
   var draft = Draft<Details>.blank()
 
-  <FormDialog form_id="new-prospect" aria-label="New prospect" class="wide-dialog" on.close={on.close()}>
+  <FormDialog
+    form_id="new-prospect"
+    aria-label="New prospect"
+    class="wide-dialog"
+    on.close={on.close()}
+  >
     <form
       id="new-prospect"
       edits={edit @draft}
@@ -39,7 +44,12 @@ fn add_one(details: Details) {
 }
 
 pub view PasteDialog(on.close) {
-  <FormDialog form_id="pasted-list" aria-label="Add a list" class="wide-dialog" on.close={on.close()}>
+  <FormDialog
+    form_id="pasted-list"
+    aria-label="Add a list"
+    class="wide-dialog"
+    on.close={on.close()}
+  >
     <form
       id="pasted-list"
       on.submit={
@@ -85,7 +95,12 @@ fn add_list(list: Text) {
 pub view EditProspectDialog(contact: Contact, on.close) {
   var draft = Draft.of(contact.details)
 
-  <FormDialog form_id="edit-prospect" aria-label="Edit a prospect" class="wide-dialog" on.close={on.close()}>
+  <FormDialog
+    form_id="edit-prospect"
+    aria-label="Edit a prospect"
+    class="wide-dialog"
+    on.close={on.close()}
+  >
     <form
       id="edit-prospect"
       edits={edit @draft}
