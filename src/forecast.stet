@@ -28,6 +28,7 @@ pub fn days_to_draw(plan: Plan, patterns: [ListedPattern]) -> Int {
 
 // The loads of `count` working days, from today.
 pub fn days(plan: Plan, count: Int) -> List<DayLoad> {
+  claim result.size == count
   claim every i, day in result {
     workday = plan.today.workday + i
     plan.calendar.is_working(day.date)

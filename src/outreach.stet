@@ -102,6 +102,13 @@ export mutation unstart(user: User, edit db: State, id: Text) {
 export mutation tick(user: User, edit db: State, now: Now, id: Text, step: StepIndex) {
   spec was = old db
   spec today = was.today_for(user.id, now).workday
+  claim if succeeds {
+    was.runs.row((user.id, id)) is some(due)
+      and step == due.ticks.size
+      and db.runs.row((user.id, id)) is some(ticked)
+      and ticked.ticks == due.ticks + [was.today_for(user.id, now)]
+      and ticked.reply is none
+  }
 
   // A tick makes no room.
   claim if succeeds {
@@ -151,6 +158,13 @@ export mutation record_reply(
   during: StepIndex? = none,
 ) {
   claim if succeeds { db.runs.row((user.id, id))?.reply?.outcome == outcome }
+
+  // The work that was done still counts, and no step is ticked but the one that's named.
+  claim if succeeds {
+    (old db).runs.row((user.id, id)) is some(open)
+      and db.runs.row((user.id, id)) is some(ended)
+      and ended.ticks.size == max(open.ticks.size, if during is some(step) { step + 1 } else { 0 })
+  }
 
   var run = access.own_run(db, user, id)
   if run.reply is not none { fail calls.invalid("Their reply has already been recorded.") }

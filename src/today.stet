@@ -33,6 +33,11 @@ export query of(user: User, db: State, now: Now, rep_id: Text?) -> Today? {
   claim if succeeds { (result is not none) == db.limits.has(rep) }
   claim if succeeds and result is not none { access.may_see_rep(db, user, rep) }
 
+  // "Today" is the first day that this rep works, from the date in the team's time zone.
+  claim if succeeds and result is some(screen) {
+    screen.date == db.date_at(now) and today == calendar.workday(screen.date)
+  }
+
   // Each offer is for a saved pattern, and has the number that `outreach.start` goes by.
   claim if succeeds and result is some(screen) {
     every offer in screen.offers {
@@ -41,9 +46,10 @@ export query of(user: User, db: State, now: Now, rep_id: Text?) -> Today? {
     }
   }
 
-  // The chart has the rep's working days in order from today, each with all of its saved steps.
+  // The chart has at least 15 of the rep's working days, in order from today, each with all of its
+  // saved steps.
   claim if succeeds and result is some(screen) {
-    every i, day in screen.days {
+    screen.days.size >= 15 and every i, day in screen.days {
       db.works_on(rep, day.date)
         and calendar.workday(day.date) == today + i
         and day.total == db.load(rep, today + i, today)
