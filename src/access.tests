@@ -14,7 +14,9 @@ import ./people { invited }
 import ./team { new_rep }
 import ./patterns
 import ./prospects
+import ./reset
 import ./time_zone
+import ./today
 
 // This finds each export by itself, and fails if one lets a rep see or change what's another's, or
 // use what's only for leads.
@@ -42,6 +44,7 @@ test "only a lead can tell what a rep's email address is" with scenarios {
       () => admin.post_call(Server.people.invite("Ann", "ann@example.com", :rep)),
       () => admin.post_call(Server.people.invite("Ann", "amy@example.com", :rep)),
     )
+    for outsider in [bo, anonymous()] { try_guesses(outsider) }
   })
 }
 
@@ -54,6 +57,8 @@ test "a rep can't tell anything about another's prospects or time off" with scen
       ann.post_call(Server.days_off.add_time_off(days(2, 3)))
     })
 
+    try_guesses(bo)
+
     // Nor does it tell Bo anything to use the names of Ann's prospects.
     (first, second) = (Details { name: "ann's first" }, Details { name: "ann's second" })
     added = bo.send(Server.prospects.add([first]))
@@ -65,19 +70,33 @@ test "a rep can't tell anything about another's prospects or time off" with scen
   })
 }
 
-// Signing in is left out, since its random token isn't the same in these two worlds.
+// two_worlds would sign the outsiders in with the admin's own password, and then compare the random
+// tokens that they got. So they only try a wrong one.
 test "someone who has no limit can't tell anything about the team" with scenarios {
   set_time_limit(10m)
   two_worlds.run(play, except: ["POST /_calls/account/sign_in"], worlds => {
     (admin, ann, newcomer) = (signed_in("admin"), joined("ann"), joined("mal"))
+    ann_id = ann.send(Server.account.me()).id
     _ = worlds.secretly(owner: admin, outsiders: [newcomer, anonymous()], () => {
-      _ = admin.send(Server.team.set_limit(ann.send(Server.account.me()).id, Edit.of(none, 5)))
+      _ = admin.send(Server.team.set_limit(ann_id, Edit.of(none, 5)))
       admin.send(Server.patterns.add(calls_on([1, 3])))
       _ = start_new(ann, ["Ida"], Seen.of(ann.send(Server.patterns.list())[0]))
       admin.send(Server.days_off.add_holiday(days(2, 3)))
       admin.post_call(Server.time_zone.set(Seen.of("UTC"), "Pacific/Honolulu"))
     })
+
+    for outsider in [newcomer, anonymous()] {
+      try_guesses(outsider)
+      _ = outsider.post_call(Server.today.tasks_on(ann_id, march(1)))
+    }
   })
+}
+
+// These are the calls that two_worlds can't make up by itself, or is told to leave out.
+fn try_guesses(outsider: TestClient) {
+  _ = outsider.post_call(Server.account.sign_in("ann@example.com", "a-wrong-one"))
+  _ = outsider.post_call(Server.reset.set_password("a-wrong-code", "a-password"))
+  _ = outsider.post_call(Server.patterns.update("1", Edit.of(calls_on([1, 3]), calls_on([1]))))
 }
 
 // Patterns belong to the whole team, so this one isn't part of either rep's set-up.
