@@ -15,10 +15,10 @@ Open http://127.0.0.1:8081, sign in, and follow the three steps there. Give your
 
 ## What's proved, and what's only tested
 **Proved for every mutation,** including any that's added later, and also checked before each save
-- Nobody changes another rep's prospects, steps or time off.
+- Nobody changes another rep's prospects, steps or time off, and someone who isn't on the team changes nobody's.
 - Only a lead changes the patterns, limits, holidays or time zone.
 - No change adds work to a working day, from today on, and leaves it over the limit. That counts every saved step. A day can still go over when time makes a step late or a lead lowers the limit, and days off move whole days of work to other dates.
-- Steps are ticked in order, never before they're due, and never after a reply. A tick is undone only on the working day that it counts toward.
+- Steps are ticked in order, never before they're due, and never after a reply. On a day off, the next working day's steps count as due. A tick is undone only on the working day that it counts toward.
 - A started prospect keeps their steps. Once they have a tick or a reply, their start can't be undone, though they can be deleted.
 - Only days off after today are added or taken back.
 
@@ -27,8 +27,8 @@ The proof about full days relies on no saved step having been done early. Each m
 **Proved of today's queries and mutations**
 - A rep's start of their own queued prospects, on a pattern that hasn't changed, is accepted exactly when all its steps fit. It saves that pattern's steps, from today.
 - The number that a rep is offered is exactly how many would be accepted, and one more would overfill the day that's named. Which of several such days is named is only tested.
-- The chart's figures are for the rep's working days in order, with no weekend, holiday or time off, and each counts all of that day's saved steps. How far the chart goes is only tested.
-- A tick makes no room, and a reply takes the remaining steps out of the count.
+- The chart's figures are for the rep's working days in order, with no weekend, holiday or time off, and each counts all of that day's saved steps. It has at least 15 days, and that it reaches the last step is only tested.
+- A tick that's accepted is saved, and makes no room. A reply takes the remaining steps out of the count, undoes no tick, and ticks only the step that it names.
 - The patterns, days off and time zone are sent only to the team, and a rep's list of days off has nobody else's time off. The queries for a rep's plan and prospects answer only that rep or a lead. Being refused another rep's prospect looks just like asking for one that doesn't exist.
 
 **Proved of the functions that plan**
@@ -38,8 +38,9 @@ The proof about full days relies on no saved step having been done early. Each m
 The proofs take the store's word for how tables behave, and sign-in's for who is calling. They say nothing of a call that panics, which saves nothing. Working out today's date in the team's time zone is only tested.
 
 **Only tested**
-- Everything on the page, and accounts and invitations.
+- Everything on the page, including how a pasted list is read, and accounts and invitations.
 - That a rep's plan loads, and that a fair tick, reply, undo or day off is accepted.
+- That a delete from an old screen is stopped.
 - The lists of tasks and prospects, the dates on a prospect's screen, the next day with room, and the lead's table of the team.
 - That no other reply gives away anything about another rep, or about the team to someone who has no limit.
 
