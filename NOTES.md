@@ -1,13 +1,6 @@
 # Notes
 
 ## Open questions about the spec
-- **Should deleting a prospect give back the places of steps that were done today?** It does. So a rep whose limit is 1 can start, tick and delete any number of people in a day, and a lead sees none of it. Counting them would mean keeping a trace of a deleted prospect until the day ends.
-- **May a rep work on a day off?** Yes, and it counts toward their next working day, however far off that is. So on the first day of three weeks off, they can tick a step that's shown for their day back. The alternative is to refuse starts and ticks until then, or until the break is cut short.
-- **May a late step overfill a day?** The spec shifts the remaining steps by exactly the delay, and refuses only *starts*. So a shift may put a day over the limit. That day is drawn in red, and takes no starts. Pushing the steps further would change the pattern's spacing.
-- **May time off move a day that's already over the limit?** It does. Days off move whole days of work, so none gets fuller, but the overfull one lands on another date. Read by dates, rule 6 would refuse that time off.
-- **When does a late step shift the rest?** As soon as it's late, and not only once it's ticked. The plan assumes that it'll be done today. Otherwise a rep could start people into days that the overdue work is about to fill.
-- **What's a working day?** Monday to Friday in the team's time zone, less the team's holidays and the rep's own time off. Other working weeks aren't supported.
-- **May a lead change a rep's prospects?** No, a lead can only look. So nobody can take over the prospects of a rep who has left.
 - **Should a pasted list's heading say which column is which?** It doesn't. Under "Name, Email, Phone", the addresses are saved as companies, and each prospect has to be corrected by hand. The alternatives are to follow the heading, or to refuse one that's in another order.
 - **May an edit make two prospects the same?** Yes, only adding looks for a repeat. So that person can be started twice, as they can by two reps.
 - **How many prospects may a rep have?** There's no limit, so someone on the team could fill the server's memory, at up to 5 MB a list. A limit needs a number from the owner.
@@ -18,19 +11,21 @@
 2. A rep sees the patterns, the team's holidays, and their own prospects, plan and time off. They see nothing of another rep's.
 3. A lead also sees every rep's plan and prospects. An admin is a lead who also gives out roles. Either can be given a limit, and work as a rep too.
 4. Only a lead changes the patterns, the daily limits, the team's holidays or its time zone.
-5. Nobody changes someone else's prospects or time off, not even a lead. Someone who isn't on the team can't change their own either.
+5. Nobody changes someone else's prospects or time off, not even a lead, so nobody takes over the prospects of a rep who has left. Someone who isn't on the team can't change their own either.
 
 **The plan**
 
-6. A start is refused if any of its steps would land on a full day, whatever the rep's screen showed. More generally, nothing that a rep does adds work to a day and leaves it over their limit.
+6. A start is refused if any of its steps would land on a full day, whatever the rep's screen showed. More generally, nothing that a rep does adds work to a day and leaves it over their limit. This counts working days, not dates: days off move whole days of work, and may move one that's already over the limit to another date.
 7. The number of starts that's offered is exact: that many are accepted, and one more would overfill the day that's named.
-8. A late step shifts the remaining ones by the same number of working days. So two steps are never closer together than the pattern says.
+8. A late step shifts the remaining ones by the same number of working days, as soon as it's overdue. So two steps are never closer together than the pattern says, even if that overfills a day.
 9. Steps are ticked in order, and never before they're due. Ticking one makes no room, since work that's done today still counts toward today.
 10. A reply ends the pattern: its remaining steps leave the plan, and can't be ticked.
 11. A prospect keeps the steps that they were started on, whatever happens to the pattern.
 12. No step is planned for a day off. Days off can be added or taken back only for days after today.
 
 ## Other rules
+- The working days are Monday to Friday in the team's time zone, less the team's holidays and the rep's own time off.
+- The plan assumes that an overdue step will be done today. A day that's over the limit is drawn in red, and takes no starts.
 - A pattern has 1 to 20 steps within 60 working days, and begins on day 1. Two steps may share a day, and each takes a place in it.
 - A daily limit is 0 to 500 steps. Lowering it moves nothing that's planned, 0 pauses starts, and clearing it takes the rep off the team but keeps their prospects.
 - A new prospect waits in the rep's queue, oldest first, and takes no room until they're started.
@@ -39,8 +34,8 @@
 - Of days that are equally tight, the first one after today is named as setting the limit. Today is named only if it's tighter than all the others.
 - A start can be undone until a step is ticked or a reply is recorded. A prospect's latest tick can be undone on the working day that it counts toward.
 - A reply can be recorded at any time after the start, even after the last step. If a step is due when its dialog opens, the rep says whether they did it, and then it's ticked too. It can be taken back if the remaining steps fit. That erases its note, so the rep is asked first if it has one. A prospect goes through a pattern only once.
-- Deleting a prospect erases their steps too, including any that were done today. It's stopped once if their details, pattern, ticks or reply have changed since the rep looked.
-- Whatever is started or ticked on a day off counts toward the next working day. So Friday's step is a day late if it's ticked on Saturday.
+- Deleting a prospect erases their steps too, and gives back the places of any that were done today. It's stopped once if their details, pattern, ticks or reply have changed since the rep looked.
+- Whatever is started or ticked on a day off counts toward the next working day, however far off that is. So Friday's step is a day late if it's ticked on Saturday, and a rep who is away can tick the steps of their day back.
 - A pasted list has up to 500 rows. A first row that begins with "Name" is a heading, and one bad row refuses the whole list. Its cells are split at tabs, or if it has none, at commas. A quoted cell other than the name may have several lines, unless those look like other rows.
 - A search goes by its first 1,000 bytes.
 - Escape or a click outside a dialog asks before it discards what was entered. Cancel doesn't ask.
