@@ -91,3 +91,51 @@ test "a list that leaves no quote open is read exactly" (cells: [Sample; 4], is_
 test "no text makes it panic" (text: Text) {
   _ = read(text) catch _ { return }
 }
+
+// A slash stands for a new line. The list is tried with its commas, and with tabs in their place.
+fn read_either_way(list: Str) -> Batch {
+  read(list.replace(" / ", "\n").replace(",", each(",", "\t")))
+}
+
+test "a heading says which column is which" {
+  expect read_either_way("Name, Email, Phone / Ida Lee, ida@example.com, 555 0100")
+    == [Details { name: "Ida Lee", phone: "555 0100", email: "ida@example.com" }]
+  expect read_either_way("COMPANY NAME, full name / Beta, Joe Kim")
+    == [Details { name: "Joe Kim", company: "Beta" }]
+}
+
+test "first and last names are joined, and the columns that aren't used go into the notes" {
+  heading = "First Name, Last Name, Title, Company, Phone, Phone Number, Notes"
+  rows = "Ida, Lee, CFO, Acme, 555 0100, 555 0199, Met in May / , Kim, , Beta"
+  expect read_either_way("{heading} / {rows}") == [
+    Details {
+      name: "Ida Lee",
+      company: "Acme",
+      phone: "555 0100",
+      notes: "Met in May\nTitle: CFO\nPhone Number: 555 0199",
+    },
+    Details { name: "Kim", company: "Beta" },
+  ]
+  expect read_either_way("First name, Name / Lou, Lou Park")
+    == [Details { name: "Lou Park", notes: "First name: Lou" }]
+}
+
+test "a heading needs a name, and a cell needs a title" {
+  expect read_either_way("Contact, Company, Phone / Ida Lee, Acme, 555 0100") fails e
+    and e.message == "The heading needs a Name column."
+  expect read_either_way("Name, Company / Ida Lee, Acme / Joe Kim, Beta, 555 0101") fails e
+    and e.message == "Line 3 has a cell with no title above it."
+}
+
+test "one title that isn't for a name doesn't make a heading" {
+  expect read_either_way("Ida Lee, Acme, 555 0100, ida@example.com, Email / Joe Kim") == [
+    Details {
+      name: "Ida Lee",
+      company: "Acme",
+      phone: "555 0100",
+      email: "ida@example.com",
+      notes: "Email",
+    },
+    Details { name: "Joe Kim" },
+  ]
+}
