@@ -65,8 +65,8 @@ fn list_of(rows: [[Sample; 4]], is_typed: Bool) -> List<Text> {
   })
 }
 
-fn check_nobody_is_lost(lines: [Text]) {
-  found = read(lines.join("\n")) catch _ { return }
+fn check_nobody_is_lost(lines: [Text], heading: Str = "") {
+  found = read(heading + lines.join("\n")) catch _ { return }
   expect found.map(details => Text(details.name)) == List.filled_by(lines.size, i => "Person {i}")
 }
 
@@ -138,4 +138,90 @@ test "one title that isn't for a name doesn't make a heading" {
     },
     Details { name: "Joe Kim" },
   ]
+}
+
+// Every known title, two others, and a column that has none.
+table Title     | written: Str    | gives: Str {
+  just_name     | "Name"          | "name"
+  full_name     | "FULL NAME"     | "name"
+  first_name    | "First Name"    | "first"
+  last_name     | "last name"     | "last"
+  company       | "Company"       | "company"
+  company_name  | "Company name"  | "company"
+  phone         | "phone"         | "phone"
+  phone_number  | "Phone Number"  | "phone"
+  email         | "Email"         | "email"
+  e_mail        | "E-Mail"        | "email"
+  email_address | "Email address" | "email"
+  notes         | "Notes"         | "notes"
+  job           | "Job TITLE"     | ""
+  nickname      | "Nickname"      | ""
+  untitled      | ""              | ""
+}
+
+type NameTitle = Title where it is :just_name | :full_name | :first_name | :last_name
+
+// What a row should be saved as, by README.md's rules. It's none if the list should be refused.
+fn filed_by_hand(titles: [Title], cells: [Text]) -> Details? {
+  has_whole_name = titles.any(it => it.gives == "name")
+  var filed = Map<Text, Text>(), other_lines = List<Text>()
+  for i, title in titles {
+    is_needless = title.gives == "" or (has_whole_name and title is :first_name | :last_name)
+    if not is_needless and not filed.has(title.gives) {
+      filed[title.gives] = cells[i]
+    } else if cells[i] != "" {
+      if title is :untitled { return none }
+      other_lines.push("{title.written}: {cells[i]}")
+    }
+  }
+
+  name: Text =
+    filed.get("name") else "{filed.get("first") else ""} {filed.get("last") else ""}".trim()
+  Details {
+    name: try ProspectName.of(name),
+    company: filed.get("company") else "",
+    phone: filed.get("phone") else "",
+    email: filed.get("email") else "",
+    notes: "{filed.get("notes") else ""}\n{other_lines.join("\n")}".trim(),
+  }
+}
+
+// Each is a title, and whether the cell under it is filled in.
+type FewColumns = List<(Title, Bool)> where it.size <= 20
+
+test "under any heading, a list is refused or each cell is saved where its title says" (
+  others: FewColumns,
+  name: (NameTitle, Bool),
+  name_at: u8,
+  is_typed: Bool,
+) {
+  var columns: List<(Title, Bool)> = copy others
+  columns.insert(name_at % (others.size + 1), name)
+  titles = columns.map(it => it.0)
+  cells = List.filled_by(columns.size, i => if columns[i].1 { "cell {i}" } else { "" })
+  gap = if is_typed { " , " } else { " \t " }
+  list = "{gap}\n{titles.map(it => it.written).join(gap)}\n{cells.join(gap)}"
+
+  if filed_by_hand(titles, cells) is some(details) {
+    expect read(list) == [details]
+  } else {
+    expect read(list) fails _
+  }
+}
+
+// The rows are shorter than the heading, so two that ran together would still fit under it.
+test "a list whose names aren't first is either refused, or has everyone in it" {
+  (is_typed, first) = (each(true, false), Sample.all[each(0..Sample.all.size)])
+  gap = if is_typed { ", " } else { "\t" }
+  for last in Sample.all {
+    for next in Sample.all {
+      // That's just how a cell of two lines is written.
+      if last is :unclosed and next is :ditto | :inches { continue }
+      cells = [first, last, next].map(it => Text(if is_typed { it.typed } else { it.copied }))
+      check_nobody_is_lost(
+        ["{cells[0]}{gap}Person 0{gap}{cells[1]}", "{cells[2]}{gap}Person 1"],
+        heading: "Notes,Name,Company,Phone,Email\n".replace(",", gap),
+      )
+    }
+  }
 }
