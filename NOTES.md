@@ -1,7 +1,6 @@
 # Notes
 
 ## Open questions about the spec
-- **Should a pasted list's heading say which column is which?** It doesn't. Under "Name, Email, Phone", the addresses are saved as companies, and each prospect has to be corrected by hand. The alternatives are to follow the heading, or to refuse one that's in another order.
 - **May an edit make two prospects the same?** Yes, only adding looks for a repeat. So that person can be started twice, as they can by two reps.
 - **How many prospects may a rep have?** There's no limit, so someone on the team could fill the server's memory, at up to 5 MB a list. A limit needs a number from the owner.
 
@@ -23,6 +22,10 @@
 11. A prospect keeps the steps that they were started on, whatever happens to the pattern.
 12. No step is planned for a day off. Days off can be added or taken back only for days after today.
 
+**How prospects get in**
+
+13. A pasted list is either refused, or every cell of each person added is saved where its title says, or else in their notes.
+
 ## Other rules
 - The working days are Monday to Friday in the team's time zone, less the team's holidays and the rep's own time off.
 - The plan assumes that an overdue step will be done today. A day that's over the limit is drawn in red, and takes no starts.
@@ -36,7 +39,8 @@
 - A reply can be recorded at any time after the start, even after the last step. If a step is due when its dialog opens, the rep says whether they did it, and then it's ticked too. It can be taken back if the remaining steps fit. That erases its note, so the rep is asked first if it has one. A prospect goes through a pattern only once.
 - Deleting a prospect erases their steps too, and gives back the places of any that were done today. It's stopped once if their details, pattern, ticks or reply have changed since the rep looked.
 - Whatever is started or ticked on a day off counts toward the next working day, however far off that is. So Friday's step is a day late if it's ticked on Saturday, and a rep who is away can tick the steps of their day back.
-- A pasted list has up to 500 rows. A first row that begins with "Name" is a heading, and one bad row refuses the whole list. Its cells are split at tabs, or if it has none, at commas. A quoted cell other than the name may have several lines, unless those look like other rows.
+- A pasted list has up to 500 rows besides its heading, and one bad row refuses the whole list. Its cells are split at tabs, or if it has none, at commas. A quoted cell other than a name may have several lines, unless those look like other rows.
+- A heading chooses the columns once, for every row. So a row whose Name is blank is refused even if it has a First name, and a later row that looks like a heading is read as a person.
 - A search goes by its first 1,000 bytes.
 - Escape or a click outside a dialog asks before it discards what was entered. Cancel doesn't ask.
 - A day off makes every step from that day on a working day later, and canceling it undoes that. Days off can be up to a year ahead. Canceling a break that has begun ends it today.

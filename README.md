@@ -13,6 +13,22 @@ Open http://127.0.0.1:8081, sign in, and follow the three steps there. Give your
 
 `stet prove` proves the claims, and `stet test --scripts` runs the tests, one of which needs Python 3. Run `stet accept` after changing a saved type.
 
+## Pasting a list
+With no heading, the columns are name, company, phone, email and notes. With one, there may be any number, in any order. These titles are known, whatever their case or the spaces around them:
+
+| Detail | Titles |
+|-|-|
+| Name | Name, Full name, First name, Last name |
+| Company | Company, Company name |
+| Phone | Phone, Phone number |
+| Email | Email, E-mail, Email address |
+| Notes | Notes |
+
+- The first row that isn't blank is a heading if it has a title for a name, or any two known titles.
+- Where there's no Name or Full name column, the name is the first and last names, or whichever isn't blank.
+- If two columns give the same detail, the left one is used. Each titled column that isn't used goes into the notes, after the row's own note, as a line like "Title: CFO". A blank cell adds no line.
+- A list is refused if its heading has no title for a name, if a cell that isn't blank has no title above it, or if a row's notes come to over 2,000 characters.
+
 ## What's proved, and what's only tested
 **Proved for every mutation,** including any that's added later, and also checked before each save
 - Nobody changes another rep's prospects, steps or time off, and someone who isn't on the team changes nobody's.

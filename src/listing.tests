@@ -84,6 +84,23 @@ test "a pasted list joins the queue in order, without those whom the rep already
   })
 }
 
+test "a pasted list's heading is followed, as the dialog says" {
+  play(() => {
+    tab = new_rep("ann", 4).open_tab("/prospects")
+    tab.click("Paste a list")
+    expect tab.has_text(css("dialog"), "If the first row is a heading")
+    tab.type("One prospect on each line", "Contact, Company, Phone\nJoe Kim, Acme, 555 0100")
+    tab.click("Add to the queue")
+    expect tab.is_visible("The heading needs a Name column.")
+    tab.type("One prospect on each line", "Email, Title, Name\nida@example.com, CFO, Ida Lee")
+    tab.click("Add to the queue")
+    expect tab.texts(css(".name")) == ["Ida Lee"]
+    tab.click("Ida Lee")
+    expect tab.attribute("ida@example.com", "href") == "mailto:ida@example.com"
+    expect tab.is_visible("Title: CFO")
+  })
+}
+
 test "the longest list can be added, started in one go, and paged through" {
   set_time_limit(2m)
   play(() => {

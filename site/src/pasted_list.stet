@@ -3,37 +3,56 @@ import calls
 import csv
 import unicode
 import ../../share/details { Batch, Details, Notes, ProspectName, ShortText }
+import ./list_columns { Column, Detail }
 
 // People type a space before a quoted cell, and a spreadsheet may copy a cell's own quotes as they
 // are.
 const as_typed = csv.Leniency { quotes: :allow_bare, trim_around_quotes: true }
 const as_copied = csv.Leniency { quotes: :allow_stray }
 
-// Each line has a name, and then perhaps a company, a phone, an email and notes. One bad line
-// refuses the whole list, so that nobody goes missing unnoticed.
+// A heading says which column is which. Without one, each line has a name, and then perhaps a
+// company, a phone, an email and notes. One bad line refuses the whole list, so that nobody goes
+// missing unnoticed.
 pub fn read(text: Str) -> Batch {
   separator: csv.Separator = if text.has('\t') { '\t' } else { ',' }
   repaired = csv.repair(text, separator, if separator == ',' { as_typed } else { as_copied })
   var reader = csv.reader(repaired, separator), found = List<Details>()
+  var columns = list_columns.without_heading, has_heading = false
   loop {
     has_row = reader.next() catch e { fail bad_quotes(e.line) }
     if not has_row { break }
-    check_split(reader.row, separator, reader.line)
-    is_heading = found.is_empty() and cell(reader.row, 0).equals_no_case_ascii("name")
-    if is_heading or reader.row.all(cell => cell.is_blank()) { continue }
-    found.push(read_row(reader.row, reader.line))
+    (cells, line) = (reader.row, reader.line)
+    if found.is_empty() and not has_heading and list_columns.from_heading(cells) is some(titled) {
+      check_split(cells, titled, separator, line)
+      if not titled.any(it => it.is_name()) { fail problem("The heading needs a Name column.") }
+      (columns, has_heading) = (titled, true)
+      continue
+    }
+
+    check_split(cells, columns, separator, line)
+    if cells.all(cell => cell.is_blank()) { continue }
+    found.push(read_row(cells, columns, has_heading, line))
   }
 
   Batch.of(found) else fail problem("Add from 1 to 500 prospects at a time.")
 }
 
 // Refuses a row that's valid CSV, but wasn't split where its writer meant.
-fn check_split(cells: [Text], separator: csv.Separator, line: Int) {
+fn check_split(cells: [Text], columns: [Column], separator: csv.Separator, line: Int) {
   // A quoted cell may have several lines. But between two stray quotes, such as ditto marks,
   // they're other people's rows.
-  has_other_rows =
-    cells[0].has('\n') or cells.any(it => it.has('\t') or it.cut('\n').1?.has(separator) == true)
-  if has_other_rows { fail bad_quotes(line) }
+  for at, cell in cells {
+    if cell.has('\t') { fail bad_quotes(line) }
+    (first_line, some(later_lines)) = cell.cut('\n') else continue
+    if column_at(columns, at).is_name() or later_lines.has(separator) { fail bad_quotes(line) }
+
+    // If rows don't begin with a name, the second quote may be in the next row's first cell. Then
+    // this cell has the end of one row, and those after it have the rest of the next.
+    may_join_rows = not columns[0].is_name() and at < cells.size - 1
+    if may_join_rows and (first_line.is_blank() or first_line.has(separator)) {
+      fail bad_quotes(line)
+    }
+  }
 
   // A spreadsheet puts tabs in all of its rows, so this one was typed.
   if separator == '\t' and cells.size == 1 and cells[0].has(',') {
@@ -41,26 +60,41 @@ fn check_split(cells: [Text], separator: csv.Separator, line: Int) {
   }
 }
 
-fn read_row(cells: [Text], line: Int) -> Details {
-  if cells.size > 5 and not cells[5..].all(cell => cell.is_blank()) {
-    fail problem("Line {line} has more than five columns.")
+fn read_row(cells: [Text], columns: [Column], has_heading: Bool, line: Int) -> Details {
+  var given = Map.of(Detail.all, detail => (detail, Text(""))), extra_lines = List<Text>()
+  for at, cell in cells {
+    match column_at(columns, at) {
+      :gives(detail) => given[detail] = unicode.trim(cell)
+      :extra(_) | :untitled if cell.is_blank() => {}
+      :extra(title) => extra_lines.push("{title}: {unicode.trim(cell)}")
+      :untitled if has_heading => fail problem("Line {line} has a cell with no title above it.")
+      :untitled => fail problem("Line {line} has more than five columns.")
+    }
   }
 
-  if cells[0].is_blank() { fail problem("Line {line} has no name.") }
-  to_details(cells) else fail problem("Something on line {line} is too long.")
+  given[:full_name] = join_filled([given[:full_name], given[:first_name], given[:last_name]], " ")
+  if given[:full_name].is_empty() { fail problem("Line {line} has no name.") }
+  if not extra_lines.is_empty() {
+    given[:notes] = Notes.of(join_filled([given[:notes]] + extra_lines, "\n"))
+      else fail problem("Line {line}'s notes and extra columns come to over 2,000 characters.")
+  }
+
+  to_details(given) else fail problem("Something on line {line} is too long.")
 }
 
-fn to_details(cells: [Text]) -> Details? {
+fn to_details(given: Map<Detail, Text>) -> Details? {
   Details {
-    name: try ProspectName.of(cell(cells, 0)),
-    company: try ShortText.of(cell(cells, 1)),
-    phone: try ShortText.of(cell(cells, 2)),
-    email: try ShortText.of(cell(cells, 3)),
-    notes: try Notes.of(cell(cells, 4)),
+    name: try ProspectName.of(given[:full_name]),
+    company: try ShortText.of(given[:company]),
+    phone: try ShortText.of(given[:phone]),
+    email: try ShortText.of(given[:email]),
+    notes: try Notes.of(given[:notes]),
   }
 }
 
-fn cell(cells: [Text], column: Size) -> Text { unicode.trim(cells.get(column) else "") }
+fn column_at(columns: [Column], at: Size) -> Column { columns.get(at) else :untitled }
+
+fn join_filled(parts: [Text], gap: Str) -> Text { parts.filter(it => not it.is_blank()).join(gap) }
 
 fn bad_quotes(line: Int) -> calls.CallError {
   problem("Line {line} can't be read. Check its quotation marks.")

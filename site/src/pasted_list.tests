@@ -1,7 +1,7 @@
 test "rows from a spreadsheet are split at tabs, and their heading is skipped" {
-  pasted =
-    "Name\tCompany\r\nIda \"Iz\" Lee\tAcme, Inc.\t555 0100\tida@example.com\tMet in May\r\n\t\r\n"
-  expect read(pasted) == [
+  rows = "Ida \"Iz\" Lee\tAcme, Inc.\t555 0100\tida@example.com\tMet in May\r\n\t\r\n"
+  expect read("Name\tCompany\r\n" + rows) fails e and e.message.contains("no title above it")
+  expect read("Name\tCompany\tPhone\tEmail\tNotes\r\n" + rows) == [
     Details {
       name: "Ida \"Iz\" Lee",
       company: "Acme, Inc.",
@@ -138,6 +138,33 @@ test "one title that isn't for a name doesn't make a heading" {
     },
     Details { name: "Joe Kim" },
   ]
+}
+
+test "a heading may follow blank rows, and isn't one of the 500" {
+  expect read_either_way(" / , / Email, Name" + " / , Ida".repeat(500)).size == 500
+  expect read_either_way("Email, Name") fails e and e.message.contains("1 to 500")
+}
+
+test "only the first row can be a heading" {
+  expect read_either_way("Ida / Joe, Name")[1] == Details { name: "Joe", company: "Name" }
+  expect read_either_way("Name, Prefers, Or / Ida, Phone, Email")
+    == [Details { name: "Ida", notes: "Prefers: Phone\nOr: Email" }]
+}
+
+test "the extra columns count toward the notes' 2,000 characters" {
+  list = "Name, Title, Notes / Joe / Ida, CFO, " + "я".repeat(2_000 - "\nTitle: CFO".size)
+  expect read_either_way(list)[1].notes.char_count() == 2_000
+  expect read_either_way(list + "я") fails e
+    and e.message == "Line 3's notes and extra columns come to over 2,000 characters."
+}
+
+test "a note may have several lines wherever it is, and a name never may" {
+  expect read_either_way(`Notes,Name / "one / two",Ida`)
+    == [Details { name: "Ida", notes: "one\ntwo" }]
+  expect read("Company, Name, Notes\n, Ida, \"one, two\nthree\"")
+    == [Details { name: "Ida", notes: "one, two\nthree" }]
+  expect read_either_way(`First name,Last name / Ida,"Lee / Joe"`) fails e
+    and e.message == "Line 2 can't be read. Check its quotation marks."
 }
 
 // Every known title, two others, and a column that has none.

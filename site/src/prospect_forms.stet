@@ -63,6 +63,9 @@ pub view PasteDialog(on.close) {
         <p>
           "Copy rows from a spreadsheet, or type them with commas: name, company, phone, email and notes. Only the name is needed."
         </p>
+        <p>
+          "If the first row is a heading, such as “First name, Last name, Email”, it's followed, and the columns can be in any order. Extra columns go into the notes."
+        </p>
       </hgroup>
       <div>
         <label>
