@@ -1,3 +1,4 @@
+import test_tabs
 import server/scenarios { TestClient, anonymous }
 import ./account { joined, signed_in }
 import ./main { play }
@@ -17,6 +18,31 @@ test "nobody is added twice, but a namesake can be" with scenarios {
     expect ann.send(Server.prospects.add([Details { name: "Joe", company: "Acme" }])).size == 1
     expect queue(new_rep("bo", 2), ["Joe"]).size == 1
   })
+}
+
+test "an edit can't make the same person twice" with scenarios, test_tabs {
+  play(() => {
+    (ann, bo) = (new_rep("ann", 2), new_rep("bo", 2))
+    lee = Details { name: "Ida Lee", company: "Acme", email: "ida@example.com" }
+    lea = Details { ..lee, name: "Ida Lea" }
+    ids = ann.send(Server.prospects.add([lee, lea]))
+
+    tab = ann.open_tab("/prospects/{ids[1]}")
+    tab.click("Edit details")
+    tab.type("Name", "IDA LEE")
+    tab.click("Save")
+    expect tab.is_visible("IDA LEE is already one of your prospects.")
+    expect tab.value("Name") == "IDA LEE" and saved_details(ann, ids[1]) == lea
+
+    _ = ann.send(Server.prospects.update(ids[0], Edit.of(lee, Details { ..lee, name: "IDA LEE" })))
+    expect saved_details(ann, ids[0]).name == "IDA LEE"
+    joe = copy queue(bo, ["Joe"])[0]
+    expect bo.send(Server.prospects.update(joe, Edit.of(Details { name: "Joe" }, lee))) == lee
+  })
+}
+
+fn saved_details(rep: TestClient, id: Str) -> Details {
+  rep.send(Server.directory.profile(id)).dossier.contact.details
 }
 
 test "a prospect is changed only by their rep, and seen only by them and a lead" with scenarios {
