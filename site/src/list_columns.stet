@@ -20,8 +20,9 @@ pub type Column = gives(Detail) | extra(title: Text) | untitled
 
 pub fn Column.is_name(self) -> Bool { self is :gives(:full_name | :first_name | :last_name) }
 
-pub const without_heading: List<Column> =
-  [:gives(:full_name), :gives(:company), :gives(:phone), :gives(:email), :gives(:notes)]
+pub const without_heading: List<Column> = [
+  :gives(:full_name), :gives(:company), :gives(:phone), :gives(:email), :gives(:notes),
+]
 
 // Returns none if the row isn't a heading. No two of the columns give the same detail.
 pub fn from_heading(cells: [Text]) -> List<Column>? {
