@@ -12,6 +12,7 @@ import ./calendar { Workday }
 import ./patterns { ListedPattern }
 import ./plan { Plan }
 import ./plan_rules { adds_to_no_full_day }
+import ./prospect_rules { makes_no_repeat }
 import ./run { Day, Reply, Run, TickRefusal }
 import ./state { Prospect, State }
 
@@ -224,6 +225,8 @@ export mutation take_back_reply(
 }
 
 fn set_reply_note(edit db: State, user: User, id: Str, reply_note: Notes) {
+  claim makes_no_repeat(old db, db)
+
   prospect = access.own_prospect(db, user, id)
   db.prospects.put(id, Private(user.id, Prospect { ..prospect, reply_note }))
 }

@@ -1,12 +1,13 @@
 // Adding, editing and deleting prospects. A new one waits in the rep's queue, and takes no room
 // until they're started.
 import calls { Edit, Seen }
-import unicode
+import unicode { name_key }
 import server/backend { Tx, User }
 import server/private_rows { Private }
 import ../share/details { Batch, Details }
 import ./access { Desk }
 import ./outreach { ShownReply }
+import ./prospect_rules { makes_no_repeat, person_in }
 import ./state { Prospect, State }
 
 pub data Contact { key id: Text, details: Details }
@@ -14,22 +15,74 @@ pub data Contact { key id: Text, details: Details }
 // Returns the ids of those that were added. It leaves out anyone whom the rep already has, so that
 // pasting a list twice doesn't get them called twice.
 export mutation add(user: User, edit db: State, edit tx: Tx, batch: Batch) -> List<Text> {
+  claim if succeeds { access.may_see_team(db, user) }
+  claim is_fair_add(old db, db, user.id)
+
   desk = access.own_desk(db, user)
-  var known = Set.of(desk.prospect_ids(db).map(id => identity(desk.prospect(db, id).details)))
-  var added = List<Text>()
+  var known = known_people(db, desk), added = List<Text>()
   for details in batch {
+    invariant is_fair_add(old db, db, user.id) and has_everyone(known, db, user.id)
+
     if not known.add(identity(details)) { continue }
     id = tx.new_id()
+    spec before = db
     db.prospects.insert(id, Private(user.id, Prospect { details }))
+    prove person_in(db.prospects.row(id)) == (user.id, identity(details))
+    prove every other_id: Text {
+      other_id == id
+        or person_in(db.prospects.row(other_id)) == person_in(before.prospects.row(other_id))
+    }
+
     added.push(id)
   }
 
   added
 }
 
+// Only new prospects were saved, all of them this rep's, and none a repeat.
+pub spec fn is_fair_add(before: State, after: State, rep_id: Text) -> Bool {
+  makes_no_repeat(before, after) and every id: Text {
+    identical(after.prospects.row(id), before.prospects.row(id))
+      or (before.prospects.row(id) is none
+        and after.prospects.row(id) is some(row)
+        and row.owner == rep_id)
+  }
+}
+
+type Identity = (Text, Text, Text, Text)
+
 // Two people may share a name, so all of these have to match.
-fn identity(details: Details) -> List<Text> {
-  [details.name, details.company, details.phone, details.email].map(part => unicode.name_key(part))
+fn identity(details: Details) -> Identity {
+  Details { name, company, phone, email, .. } = details
+  (name_key(name), name_key(company), name_key(phone), name_key(email))
+}
+
+fn known_people(db: State, desk: Desk) -> Set<Identity> {
+  claim if succeeds { has_everyone(result, db, desk.rep_id()) }
+
+  ids = desk.prospect_ids(db)
+  prove every id: Text {
+    if db.prospects.row(id)?.owner == desk.rep_id() { ids.has(id) }
+  }
+
+  var known = Set<Identity>()
+  for done, id in ids {
+    invariant every earlier in ids[..done] {
+      person_in(db.prospects.row(earlier)) is some((_, person)) and known.has(person)
+    }
+
+    known.add(identity(desk.prospect(db, id).details))
+  }
+
+  known
+}
+
+spec fn has_everyone(known: Set<Identity>, db: State, rep_id: Str) -> Bool {
+  every id: Text {
+    if person_in(db.prospects.row(id)) is some((owner, person)) and owner == rep_id {
+      known.has(person)
+    }
+  }
 }
 
 export mutation update(user: User, edit db: State, id: Text, change: Edit<Details>) -> Details {

@@ -10,6 +10,7 @@ import ../share/details { Details, Notes }
 import ../share/pattern { Pattern }
 import ./calendar { Calendar, Workday }
 import ./plan_rules
+import ./prospect_rules
 import ./roles { Role }
 import ./run { Day, Run }
 import ./workload { DailyLimit }
@@ -208,6 +209,7 @@ pub State is saved_state.Stored {
     kept_plans = tx.keeps_rule("only someone on the team changes a plan", is_on_team or same_plans)
     proved require kept_plans
 
+    prospect_rules.guard_prospects(before, after, edit tx)
     plan_rules.guard_breaks(before, after, edit tx)
     plan_rules.guard_runs(before, after, edit tx)
   }
