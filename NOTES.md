@@ -1,7 +1,6 @@
 # Notes
 
 ## Open questions about the spec
-- **May an edit make two prospects the same?** Yes, only adding looks for a repeat. So that person can be started twice, as they can by two reps.
 - **How many prospects may a rep have?** There's no limit, so someone on the team could fill the server's memory, at up to 5 MB a list. A limit needs a number from the owner.
 
 ## Rules that must always hold
@@ -25,6 +24,7 @@
 **How prospects get in**
 
 13. A pasted list is either refused, or every cell of each person added is saved where its title says, or else in their notes.
+14. No add or edit makes a new repeat among a rep's prospects, whatever their screen showed. A repeat has the same name, company, phone and email, whatever their case.
 
 ## Other rules
 - The working days are Monday to Friday in the team's time zone, less the team's holidays and the rep's own time off.
@@ -32,7 +32,7 @@
 - A pattern has 1 to 20 steps within 60 working days, and begins on day 1. Two steps may share a day, and each takes a place in it.
 - A daily limit is 0 to 500 steps. Lowering it moves nothing that's planned, 0 pauses starts, and clearing it takes the rep off the team but keeps their prospects.
 - A new prospect waits in the rep's queue, oldest first, and takes no room until they're started.
-- A prospect isn't added if the rep already has one with the same name, company, phone and email, whatever their case.
+- An add skips a repeat, and an edit that would make one is refused. Repeats that are already saved stay, and can be edited in any way that makes no new match. Two reps may have the same person.
 - Several prospects can be started at once. If they don't all fit, nobody is started.
 - Of days that are equally tight, the first one after today is named as setting the limit. Today is named only if it's tighter than all the others.
 - A start can be undone until a step is ticked or a reply is recorded. A prospect's latest tick can be undone on the working day that it counts toward.

@@ -38,6 +38,8 @@ With no heading, the columns are name, company, phone, email and notes. With one
 - A started prospect keeps their steps. Once they have a tick or a reply, their start can't be undone, though they can be deleted.
 - Only days off after today are added or taken back.
 
+It's also proved of every mutation, though not checked before a save, that it makes no new repeat among a rep's prospects. That takes the Unicode library's word for which texts differ only in case.
+
 The proof about full days relies on no saved step having been done early. Each mutation is proved to keep that true, and a new release checks it of the rows that it starts with.
 
 **Proved of today's queries and mutations**
@@ -55,7 +57,7 @@ The proofs take the store's word for how tables behave, and sign-in's for who is
 
 **Only tested**
 - Everything on the page, including how a pasted list is read, and accounts and invitations.
-- That a rep's plan loads, and that a fair tick, reply, undo or day off is accepted.
+- That a rep's plan loads, and that a fair add, edit, tick, reply, undo or day off is accepted.
 - That a delete from an old screen is stopped.
 - The lists of tasks and prospects, the dates on a prospect's screen, the next day with room, and the lead's table of the team.
 - That no other reply gives away anything about another rep, or about the team to someone who has no limit.

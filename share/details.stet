@@ -17,6 +17,10 @@ pub data Details {
 
 pub Details is Json
 
+pub fn repeat_message(details: Details) -> Text {
+  "{details.name} is already one of your prospects."
+}
+
 pub type Batch = List<Details> where 1 <= it.size <= 500, "Add from 1 to 500 prospects at a time."
 
 // The longest Batch has 1,350,000 characters, and JSON takes up to 6 bytes for each.

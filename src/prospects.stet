@@ -4,7 +4,7 @@ import calls { Edit, Seen }
 import unicode { name_key }
 import server/backend { Tx, User }
 import server/private_rows { Private }
-import ../share/details { Batch, Details }
+import ../share/details { Batch, Details, repeat_message }
 import ./access { Desk }
 import ./outreach { ShownReply }
 import ./prospect_rules { makes_no_repeat, person_in }
@@ -86,9 +86,20 @@ spec fn has_everyone(known: Set<Identity>, db: State, rep_id: Str) -> Bool {
 }
 
 export mutation update(user: User, edit db: State, id: Text, change: Edit<Details>) -> Details {
+  claim makes_no_repeat(old db, db)
+
   var prospect = access.own_prospect(db, user, id)
-  prospect.details = change.over(prospect.details)
+  details = change.over(prospect.details)
+
+  // A repeat that's already saved can still be edited.
+  is_someone_else = identity(details) != identity(prospect.details)
+  if is_someone_else and known_people(db, access.own_desk(db, user)).has(identity(details)) {
+    fail calls.invalid(repeat_message(details))
+  }
+
+  prospect.details = details
   db.prospects.put(id, Private(user.id, prospect))
+  prove person_in(db.prospects.row(id)) == (user.id, identity(prospect.details))
   prospect.details
 }
 

@@ -1,9 +1,13 @@
+import tasks
 import test_tabs
-import server/scenarios { TestClient, anonymous }
+import extra/data_table { Query }
+import server/backend { fake_user }
+import server/scenarios { TestClient, anonymous, wait }
 import ./account { joined, signed_in }
 import ./main { play }
 import ./team { new_rep }
 import ./directory
+import ./listing
 
 // Adds prospects with these names to a rep's queue, and returns their ids.
 pub fn queue(rep: TestClient, names: [Str]) -> List<Text> {
@@ -39,6 +43,86 @@ test "an edit can't make the same person twice" with scenarios, test_tabs {
     joe = copy queue(bo, ["Joe"])[0]
     expect bo.send(Server.prospects.update(joe, Edit.of(Details { name: "Joe" }, lee))) == lee
   })
+}
+
+test "an edit from an old screen can't repeat someone who was added since"
+    with scenarios, test_tabs {
+  play(() => {
+    ann = new_rep("ann", 2)
+    tab = ann.open_tab("/prospects/{queue(ann, ["Ada"])[0]}")
+    tab.set_network(:late_request(2s), only: "/_calls/prospects/update")
+    tab.click("Edit details")
+    tab.type("Name", "Ida")
+    tab.click("Save")
+    expect queue(ann, ["Ida"]).size == 1
+    wait(5s)
+    expect tab.is_visible("Ida is already one of your prospects.") and tab.value("Name") == "Ida"
+  })
+}
+
+test "two edits and an add race to make the same person, and only one does" with scenarios {
+  play(() => {
+    simulate(only: [], () => {
+      (ann, ida) = (new_rep("ann", 2), Details { name: "Ida" })
+      ids = queue(ann, ["0", "1"])
+      replies = tasks.map_index(3, i => if i == 2 {
+        ann.post_call(Server.prospects.add([ida]))
+      } else {
+        ann.post_call(Server.prospects.update(ids[i], Edit.of(Details { name: "{i}" }, ida)))
+      })
+
+      edits = replies[..2].count(reply => reply.status() == 200)
+      expect replies.count(reply => reply.contains("Ida is already one")) == 2 - edits
+      expect replies[2].status() == 200 and (replies[2].body == "[]") == (edits == 1)
+      expect ann.send(Server.listing.page(none, Query { search: "Ida" })).total == 1
+    })
+  })
+}
+
+// Ida, as she might be typed again, and with each of her details changed.
+const near_misses: List<Details> = [
+  Details { name: "Ida" },
+  Details { name: " IDA", notes: "Met in May" },
+  Details { name: "Ada" },
+  Details { name: "Ida", company: "x" },
+  Details { name: "Ida", phone: "x" },
+  Details { name: "Ida", email: "x" },
+]
+
+test "an edit is refused exactly when it makes a new match" {
+  (other, was, now) = (each(0..6), each(0..6), each(0..6))
+  var db = where_ann_has([near_misses[other], near_misses[was]])
+  change = Edit.of(near_misses[was], near_misses[now])
+
+  // Only the first two are the same person.
+  if max(now, 1) == max(other, 1) and max(was, 1) != max(other, 1) {
+    expect update(fake_user("ann"), edit db, "1", change) fails calls.CallError(e)
+      and e.kind is :invalid
+  } else {
+    expect update(fake_user("ann"), edit db, "1", change) == near_misses[now]
+  }
+}
+
+test "a repeat that's already saved can be edited, but not made again" {
+  ida = Details { name: "Ida Lee", company: "Acme" }
+  noted = Details { ..ida, notes: "Met in May" }
+  moved = Details { ..noted, company: "Beta" }
+  var db = where_ann_has([ida, ida])
+  expect update(fake_user("ann"), edit db, "1", Edit.of(ida, noted)) == noted
+  expect update(fake_user("ann"), edit db, "1", Edit.of(noted, moved)) == moved
+  expect update(fake_user("ann"), edit db, "1", Edit.of(moved, noted)) fails calls.CallError(e)
+    and e.message == "Ida Lee is already one of your prospects."
+}
+
+// Data as an earlier release may have saved it. Each prospect's id is their position.
+fn where_ann_has(saved: [Details]) -> State {
+  var db = State {}
+  db.limits.put("ann", 2)
+  for i, details in saved {
+    db.prospects.put("{i}", Private("ann", Prospect { details }))
+  }
+
+  db
 }
 
 fn saved_details(rep: TestClient, id: Str) -> Details {

@@ -2,7 +2,7 @@
 import calls
 import editing { Draft }
 import widgets/toasts
-import ../../share/details { Details }
+import ../../share/details { Details, repeat_message }
 import ../../src/prospects { Contact }
 import ./form_dialog { FormDialog }
 import ./layout { Field, SaveOrCancel }
@@ -36,9 +36,7 @@ pub view NewProspectDialog(on.close) {
 
 fn add_one(details: Details) {
   added = await Server.prospects.add([details])
-  if added.is_empty() {
-    fail calls.invalid("{details.name} is already one of your prospects.")
-  }
+  if added.is_empty() { fail calls.invalid(repeat_message(details)) }
 
   toasts.show("{details.name} is in the queue.", kind: :success)
 }
