@@ -5,6 +5,7 @@ import server/backend { fake_user }
 import server/scenarios { TestClient, anonymous, wait }
 import ./account { joined, signed_in }
 import ./main { play }
+import ./outreach { add_pattern, start_new }
 import ./team { new_rep }
 import ./directory
 import ./listing
@@ -171,5 +172,41 @@ test "the longest list is accepted, whatever it's written in" with scenarios {
     })
 
     expect new_rep("ann", 2).send(Server.prospects.add(batch)).size == 500
+  })
+}
+
+fn numbered(from: Int, to: Int) -> List<Details> {
+  List.filled_by(to - from, i => Details { name: "{from + i}" })
+}
+
+test "a rep can have 20,000 prospects, and is told how many more there's room for"
+    with scenarios, test_tabs {
+  set_time_limit(5m)
+  play(() => {
+    (ann, bo) = (new_rep("ann", 2), new_rep("bo", 2))
+    started = start_new(ann, ["Active", "Finished"], add_pattern([1, 3]))
+    ann.send(Server.outreach.record_reply(started[1], :meeting, ""))
+    for first in 2..19_998 by 500 {
+      _ = ann.send(Server.prospects.add(numbered(first, min(first + 500, 19_998))))
+    }
+
+    tab = ann.open_tab("/prospects")
+    tab.click("Paste a list")
+    tab.type("One prospect on each line", "Ida\nJoe\nKim")
+    tab.click("Add to the queue")
+    expect tab.is_visible(
+      "A rep can have up to 20,000 prospects. You have room for 2 more, so nobody was added."
+    )
+    expect queue(bo, ["Ida", "Joe", "Kim"]).size == 3
+
+    tab.type("One prospect on each line", "Ida\nJoe\nActive")
+    tab.click("Add to the queue")
+    expect tab.is_visible("Added 2 prospects to the queue. Skipped 1 that you already have.")
+    expect queue(ann, ["Kim"]) fails e and e.message.contains("room for 0 more")
+    expect queue(ann, ["Ida"]).is_empty() and queue(bo, ["Lou"]).size == 1
+
+    active = ann.send(Server.directory.profile(started[0])).dossier
+    ann.send(Server.prospects.delete(Seen.of(active)))
+    expect queue(ann, ["Kim", "KIM"]).size == 1
   })
 }
