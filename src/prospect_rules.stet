@@ -4,9 +4,17 @@ import server/private_rows { Private }
 import server/saved_state { Tx }
 import ./state { Prospect, State }
 
+pub const max_prospects = 20_000  // For each rep, whether queued, started or finished.
+
 pub fn guard_prospects(before: State, after: State, edit tx: Tx) {
   is_unchanged = after.prospects.all_changes(before.prospects, (_, _, _) => false)
   if is_unchanged { return }
+
+  // This looks only at a rep who has gained a prospect, so one who already has more keeps them.
+  is_within_max = after.prospects.all_new_values(before.prospects, row => row.owner, rep_id => after.prospects.count_by(it => it.rep, rep_id) <= max_prospects)
+
+  kept_max = tx.keeps_rule("no add leaves a rep with over 20,000 prospects", is_within_max)
+  proved require kept_max
 
   // This is proved and never run, since only a Desk may look inside a prospect.
   if not tx.skips_proof {

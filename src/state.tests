@@ -73,6 +73,19 @@ test "reps change only their own prospects" {
   expect broken_by("bo", role, db => db.prospects.put("kim", prospect_of("ann"))) == rule
 }
 
+test "no add leaves a rep with over 20,000 prospects" {
+  (rule, count) = ("no add leaves a rep with over 20,000 prospects", each(19_999, 20_000, 20_002))
+  var before = sample()
+  for i in 2..count { before.prospects.put("{i}", prospect_of("ann")) }
+  adding = broken_in(before, "ann", db => db.prospects.put("kim", prospect_of("ann")))
+  expect if count < 20_000 { adding is none } else { adding == rule }
+
+  renamed = Private("ann", Prospect { details: Details { name: "Joe" } })
+  expect broken_in(before, "ann", db => db.prospects.put("joe", renamed)) is none
+  expect broken_in(before, "ann", db => db.prospects.remove("joe")) is none
+  expect broken_in(before, "lee", :lead, db => db.prospects.put("kim", prospect_of("lee"))) is none
+}
+
 fn broken_by_saving(prospect_id: Str, run: Run) -> Text? {
   broken_by("ann", db => db.runs.put(("ann", prospect_id), run))
 }
