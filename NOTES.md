@@ -1,7 +1,7 @@
 # Notes
 
 ## Open questions about the spec
-- **How many prospects may a rep have?** There's no limit, so someone on the team could fill the server's memory, at up to 5 MB a list. A limit needs a number from the owner.
+None.
 
 ## Rules that must always hold
 **Who may do what**
@@ -25,6 +25,7 @@
 
 13. A pasted list is either refused, or every cell of each person added is saved where its title says, or else in their notes.
 14. No add or edit makes a new repeat among a rep's prospects, whatever their screen showed. A repeat has the same name, company, phone and email, whatever their case.
+15. Nothing adds to a rep's prospects and leaves them with more than 20,000, whether queued, started or finished.
 
 ## Other rules
 - The working days are Monday to Friday in the team's time zone, less the team's holidays and the rep's own time off.
@@ -33,6 +34,7 @@
 - A daily limit is 0 to 500 steps. Lowering it moves nothing that's planned, 0 pauses starts, and clearing it takes the rep off the team but keeps their prospects.
 - A new prospect waits in the rep's queue, oldest first, and takes no room until they're started.
 - An add skips a repeat, and an edit that would make one is refused. Repeats that are already saved stay, and can be edited in any way that makes no new match. Two reps may have the same person.
+- An add that would pass 20,000 prospects is refused whole, and says how many more there's room for. Skipped repeats don't count. A rep who already has more keeps them, and can do everything but add new ones.
 - Several prospects can be started at once. If they don't all fit, nobody is started.
 - Of days that are equally tight, the first one after today is named as setting the limit. Today is named only if it's tighter than all the others.
 - A start can be undone until a step is ticked or a reply is recorded. A prospect's latest tick can be undone on the working day that it counts toward.

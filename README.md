@@ -37,6 +37,7 @@ With no heading, the columns are name, company, phone, email and notes. With one
 - Steps are ticked in order, never before they're due, and never after a reply. On a day off, the next working day's steps count as due. A tick is undone only on the working day that it counts toward.
 - A started prospect keeps their steps. Once they have a tick or a reply, their start can't be undone, though they can be deleted.
 - Only days off after today are added or taken back.
+- Nothing adds to a rep's prospects and leaves them with more than 20,000.
 
 It's also proved of every mutation, though not checked before a save, that it makes no new repeat among a rep's prospects. That takes the Unicode library's word for which texts differ only in case.
 
@@ -58,7 +59,7 @@ The proofs take the store's word for how tables behave, and sign-in's for who is
 **Only tested**
 - Everything on the page, including how a pasted list is read, and accounts and invitations.
 - That a rep's plan loads, and that a fair add, edit, tick, reply, undo or day off is accepted.
-- That a delete from an old screen is stopped.
+- That a delete from an old screen is stopped, and how much room a refused add says there is.
 - The lists of tasks and prospects, the dates on a prospect's screen, the next day with room, and the lead's table of the team.
 - That no other reply gives away anything about another rep, or about the team to someone who has no limit.
 
@@ -66,7 +67,7 @@ src/plan.tests compares the server with a hand-kept wall calendar, over generate
 
 ## Reading the code
 - src/calendar.stet, run.stet and workload.stet are the planning, as pure functions. Start there.
-- src/state.stet and plan_rules.stet have the saved data and its rules, and access.stet says who may see what. routes.stet lists the files that the page calls.
+- src/state.stet, plan_rules.stet and prospect_rules.stet have the saved data and its rules, and access.stet says who may see what. routes.stet lists the files that the page calls.
 - `State.load`, `Run.falls_on` and the other spec functions say what the claims mean. They never run, and are kept apart from the code on purpose.
 - site/src/ is the page, which starts in app.stet, and share/ is what both sides use.
 

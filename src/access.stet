@@ -100,6 +100,10 @@ pub fn Desk.prospect_ids(self, db: State) -> List<Text> {
   db.prospects.all_with_key(it => it.rep, @rep_id()).keys()
 }
 
+pub fn Desk.prospect_count(self, db: State) -> Int {
+  db.prospects.count_by(it => it.rep, @rep_id())
+}
+
 pub fn Desk.prospect(self, db: State, id: Str) -> Prospect {
   stored = db.prospects.get(id) else fail calls.not_found(no_prospect)
   stored.read(@reader) else fail calls.not_found(no_prospect)

@@ -7,7 +7,7 @@ import server/private_rows { Private }
 import ../share/details { Batch, Details, repeat_message }
 import ./access { Desk }
 import ./outreach { ShownReply }
-import ./prospect_rules { makes_no_repeat, person_in }
+import ./prospect_rules { makes_no_repeat, max_prospects, person_in }
 import ./state { Prospect, State }
 
 pub data Contact { key id: Text, details: Details }
@@ -24,6 +24,9 @@ export mutation add(user: User, edit db: State, edit tx: Tx, batch: Batch) -> Li
     invariant is_fair_add(old db, db, user.id) and has_everyone(known, db, user.id)
 
     if not known.add(identity(details)) { continue }
+
+    // A refusal undoes those that were added, which is as many as there's room for.
+    if desk.prospect_count(db) >= max_prospects { fail no_room(added.size) }
     id = tx.new_id()
     spec before = db
     db.prospects.insert(id, Private(user.id, Prospect { details }))
@@ -39,14 +42,20 @@ export mutation add(user: User, edit db: State, edit tx: Tx, batch: Batch) -> Li
   added
 }
 
-// Only new prospects were saved, all of them this rep's, and none a repeat.
+// Only new prospects were saved, all of them this rep's, with no repeat and within the limit.
 pub spec fn is_fair_add(before: State, after: State, rep_id: Text) -> Bool {
   makes_no_repeat(before, after) and every id: Text {
     identical(after.prospects.row(id), before.prospects.row(id))
       or (before.prospects.row(id) is none
         and after.prospects.row(id) is some(row)
-        and row.owner == rep_id)
+        and row.owner == rep_id
+        and after.prospects.count_by(it => it.rep, row.owner) <= max_prospects)
   }
+}
+
+fn no_room(room: Int) -> calls.CallError {
+  limit = "A rep can have up to {max_prospects.with_commas()} prospects."
+  calls.invalid("{limit} You have room for {room} more, so nobody was added.")
 }
 
 type Identity = (Text, Text, Text, Text)

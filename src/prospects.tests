@@ -2,8 +2,10 @@ import tasks
 import test_tabs
 import extra/data_table { Query }
 import server/backend { fake_user }
+import server/saved_state { fake_tx }
 import server/scenarios { TestClient, anonymous, wait }
 import ./account { joined, signed_in }
+import ./calendar { march }
 import ./main { play }
 import ./outreach { add_pattern, start_new }
 import ./team { new_rep }
@@ -209,4 +211,15 @@ test "a rep can have 20,000 prospects, and is told how many more there's room fo
     ann.send(Server.prospects.delete(Seen.of(active)))
     expect queue(ann, ["Kim", "KIM"]).size == 1
   })
+}
+
+test "a rep who already has more has no room, but can still edit and delete" {
+  var db = where_ann_has(numbered(0, 20_002)), tx = fake_tx("ann", march(1).start_of_day())
+  (ann, first, ida) = (fake_user("ann"), Details { name: "0" }, Details { name: "Ida" })
+  expect add(ann, edit db, edit tx, [ida]) fails calls.CallError(e)
+    and e.message.contains("room for 0 more")
+  expect add(ann, edit db, edit tx, [first]).is_empty()
+  expect update(ann, edit db, "0", Edit.of(first, ida)) == ida
+  delete(ann, edit db, Seen.of(Dossier { contact: Contact { id: "0", details: ida } }))
+  expect db.prospects.size() == 20_001
 }

@@ -1,6 +1,8 @@
 #!/usr/bin/env python3
-"""Gives the built server ten of the longest lists and a full day at the highest limit, kills it,
-and checks that the plan is the same when it comes back. Then it tries the costliest queries."""
+"""Gives the built server as many of the longest prospects as a rep may have, and a full day at the
+highest limit. It kills it, and checks that the plan is the same when it comes back. Then it tries
+the costliest queries."""
+import concurrent.futures
 import http.cookiejar
 import json
 import os
@@ -12,6 +14,7 @@ import urllib.request
 URL = os.environ["URL"].rstrip("/")
 EMAIL, PASSWORD = "lead@example.com", "a-long-test-password"
 LIMIT = 500
+MAX_PROSPECTS = 20_000
 FILLER = "".join(f"{i:02}" for i in range(100))  # 200 characters that don't repeat themselves
 
 browser = urllib.request.build_opener(
@@ -61,16 +64,41 @@ def longest_prospect(number):
     }
 
 
+def add_list(first):
+    try:
+        return call("prospects/add", batch=[longest_prospect(first + i) for i in range(500)])
+    except urllib.error.HTTPError as refusal:
+        assert "room for 0 more" in refusal.read().decode()
+        return []
+
+
+def fill_the_queue():
+    ids = []
+    for first in range(0, MAX_PROSPECTS - 500, 500):
+        ids += add_list(first)
+
+    # Three lists race for the room that's left, which is enough for one.
+    with concurrent.futures.ThreadPoolExecutor() as pool:
+        added = pool.map(add_list, [30_000, 40_000, 50_000])
+    assert sorted(map(len, added)) == [0, 0, 500]
+
+    try:
+        change = {"was": longest_prospect(0), "now": longest_prospect(19_000)}
+        call("prospects/update", id=ids[0], change=change)
+        raise SystemExit("An edit made a repeat.")
+    except urllib.error.HTTPError as refusal:
+        assert "is already one of your prospects" in refusal.read().decode()
+
+    return ids
+
+
 def fill_a_day():
     call("team/set_limit", id=call("account/me")["id"], change={"was": None, "now": LIMIT})
     steps = [{"day": day} for day in [1, *range(6, 61, 3)]]
     call("patterns/add", pattern={"name": "Longest", "steps": steps})
     pattern = call("patterns/list")[0]
 
-    ids = []
-    for first in range(0, 5000, 500):
-        ids += call("prospects/add", batch=[longest_prospect(first + i) for i in range(500)])
-
+    ids = fill_the_queue()
     try:
         call("outreach/start", ids=ids[: LIMIT + 1], seen=pattern)
         raise SystemExit("More prospects were started than fit.")
@@ -83,10 +111,10 @@ def fill_a_day():
 
 def check_plan():
     today = call("today/of", rep_id=None)
-    assert today["offers"][0]["count"] == 0 and today["queue_size"] == 4500
+    assert today["offers"][0]["count"] == 0 and today["queue_size"] == MAX_PROSPECTS - LIMIT
     assert len(today["tasks"]) == LIMIT
     assert sum(day["total"] for day in today["days"]) == 20 * LIMIT
-    assert call("listing/page", rep_id=None, query={"search": "4999x"})["total"] == 1
+    assert call("listing/page", rep_id=None, query={"search": "14999x"})["total"] == 1
 
 
 def seconds_to_list(query):
