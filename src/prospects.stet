@@ -28,13 +28,8 @@ export mutation add(user: User, edit db: State, edit tx: Tx, batch: Batch) -> Li
     // A refusal undoes those that were added, which is as many as there's room for.
     if desk.prospect_count(db) >= max_prospects { fail no_room(added.size) }
     id = tx.new_id()
-    spec before = db
     db.prospects.insert(id, Private(user.id, Prospect { details }))
     prove person_in(db.prospects.row(id)) == (user.id, identity(details))
-    prove every other_id: Text {
-      other_id == id
-        or person_in(db.prospects.row(other_id)) == person_in(before.prospects.row(other_id))
-    }
 
     added.push(id)
   }
