@@ -11,7 +11,11 @@ pub fn guard_prospects(before: State, after: State, edit tx: Tx) {
   if is_unchanged { return }
 
   // This looks only at a rep who has gained a prospect, so one who already has more keeps them.
-  is_within_max = after.prospects.all_new_values(before.prospects, row => row.owner, rep_id => after.prospects.count_by(it => it.rep, rep_id) <= max_prospects)
+  is_within_max = after.prospects.all_new_values(
+    before.prospects,
+    row => row.owner,
+    rep_id => after.prospects.count_by(it => it.rep, rep_id) <= max_prospects,
+  )
 
   kept_max = tx.keeps_rule("no add leaves a rep with over 20,000 prospects", is_within_max)
   proved require kept_max
