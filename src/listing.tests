@@ -124,6 +124,18 @@ test "a full list with long notes in Russian can be pasted" {
   })
 }
 
+test "a full list with hundreds of columns can be pasted" {
+  set_time_limit(2m)
+  play(() => {
+    tab = new_rep("ann", 4).open_tab("/")
+    tab.click("Paste a list")
+    lines = List.filled_by(500, i => "{"x\t".repeat(400)}Prospect {i}")
+    tab.paste("One prospect on each line", "{"T\t".repeat(400)}Name\n{lines.join("\n")}")
+    tab.click("Add to the queue")
+    expect tab.is_visible("Added 500 prospects to the queue.")
+  })
+}
+
 test "a lead can still find the prospects of a rep who has left" {
   play(() => {
     _ = queue(new_rep("ann", 4), ["Ida"])
