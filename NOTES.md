@@ -41,7 +41,7 @@ None.
 - A reply can be recorded at any time after the start, even after the last step. If a step is due when its dialog opens, the rep says whether they did it, and then it's ticked too. It can be taken back if the remaining steps fit. That erases its note, so the rep is asked first if it has one. A prospect goes through a pattern only once.
 - Deleting a prospect erases their steps too, and gives back the places of any that were done today. It's stopped once if their details, pattern, ticks or reply have changed since the rep looked.
 - Whatever is started or ticked on a day off counts toward the next working day, however far off that is. So Friday's step is a day late if it's ticked on Saturday, and a rep who is away can tick the steps of their day back.
-- A pasted list has up to 500 rows besides its heading, and one bad row refuses the whole list. Its cells are split at tabs, or if it has none, at commas. A quoted cell other than a name may have several lines, unless those look like other rows.
+- A pasted list has up to 500 rows besides its heading, and one bad row refuses the whole list. Its cells are split at tabs, or if it has none, at commas. A quoted cell other than a name may have several lines, unless those look like other rows: it has a tab, or in a comma list, a comma after its first line. If the names aren't in the first column and the cell isn't its row's last, its first line can't be blank or have such a comma either.
 - A heading chooses the columns once, for every row. So a row whose Name is blank is refused even if it has a First name, and a later row that looks like a heading is read as a person.
 - A search goes by its first 1,000 bytes.
 - Escape or a click outside a dialog asks before it discards what was entered. Cancel doesn't ask.
