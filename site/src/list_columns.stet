@@ -15,6 +15,9 @@ table detail_titled(folded_title: Str) -> Detail? {
   else                                   => none
 }
 
+// The known titles are all ASCII, so the page needn't download Unicode's tables of cases.
+fn fold(title: Str) -> Text { unicode.trim(title).lower_ascii() }
+
 // An `extra` column goes into the notes.
 pub type Column = gives(Detail) | extra(title: Text) | untitled
 
@@ -26,7 +29,7 @@ pub const without_heading: List<Column> = [
 
 // Returns none if the row isn't a heading. No two of the columns give the same detail.
 pub fn from_heading(cells: [Text]) -> List<Column>? {
-  known = cells.filter_map(cell => detail_titled(unicode.name_key(cell)))
+  known = cells.filter_map(cell => detail_titled(fold(cell)))
   if known.size < 2 and not known.any(detail => Column.gives(detail).is_name()) { return none }
 
   var taken = Set<Detail>(), columns = List<Column>()
@@ -34,7 +37,7 @@ pub fn from_heading(cells: [Text]) -> List<Column>? {
   for cell in cells {
     if cell.is_blank() {
       columns.push(:untitled)
-    } else if detail_titled(unicode.name_key(cell)) is some(detail) and taken.add(detail) {
+    } else if detail_titled(fold(cell)) is some(detail) and taken.add(detail) {
       columns.push(:gives(detail))
     } else {
       columns.push(:extra(unicode.trim(cell)))
