@@ -9,11 +9,11 @@ None.
 2. A rep sees the patterns, the team's holidays, and their own prospects, plan and time off. They see nothing of another rep's.
 3. A lead also sees every rep's plan and prospects. An admin is a lead who also gives out roles. Either can be given a limit, and work as a rep too.
 4. Only a lead changes the patterns, the daily limits, the team's holidays or its time zone.
-5. Nobody changes someone else's prospects or time off, not even a lead, so nobody takes over the prospects of a rep who has left. Someone who isn't on the team can't change their own either.
+5. Nobody changes someone else's prospects, callbacks or time off, not even a lead, so nobody takes over the prospects of a rep who has left. Someone who isn't on the team can't change their own either.
 
 **The plan**
 
-6. A start is refused if any of its steps would land on a full day, whatever the rep's screen showed. More generally, nothing that a rep does adds work to a day and leaves it over their limit. This counts working days, not dates: days off move whole days of work, and may move one that's already over the limit to another date.
+6. A start is refused if any of its steps would land on a full day, whatever the rep's screen showed, and so is booking or moving a callback. More generally, nothing that a rep does adds work to a day and leaves it over their limit. This counts working days, not dates: days off move whole days of work, and may move one that's already over the limit to another date. The one exception is that adding or canceling days off is never refused over callbacks, even if that overfills a day that has one.
 7. The number of starts that's offered is exact: that many are accepted, and one more would overfill the day that's named.
 8. A late step shifts the remaining ones by the same number of working days, as soon as it's overdue. So two steps are never closer together than the pattern says, even if that overfills a day.
 9. Steps are ticked in order, and never before they're due. Ticking one makes no room, since work that's done today still counts toward today.
@@ -27,6 +27,13 @@ None.
 14. No add or edit makes a new repeat among a rep's prospects, whatever their screen showed. A repeat has the same name, company, phone and email, whatever their case.
 15. Nothing adds to a rep's prospects and leaves them with more than 20,000, whether queued, started or finished.
 
+**Callbacks**
+
+16. A callback is never lost, and only its rep changes its date. Until it's ticked, canceled or deleted, it's in the plan exactly once, on the rep's first working day that's on or after both its date and today.
+17. A callback takes one place wherever steps are counted. It's never ticked before it's due, and ticking it makes no room.
+18. Only a prospect who has replied has callbacks, and at most one of them is open, meaning not yet ticked.
+19. Anything done to a callback that has changed since the screen showed it is refused, even if it was changed back.
+
 ## Other rules
 - The working days are Monday to Friday in the team's time zone, less the team's holidays and the rep's own time off.
 - The plan assumes that an overdue step will be done today. A day that's over the limit is drawn in red, and takes no starts.
@@ -38,8 +45,8 @@ None.
 - Several prospects can be started at once. If they don't all fit, nobody is started.
 - Of days that are equally tight, the first one after today is named as setting the limit. Today is named only if it's tighter than all the others.
 - A start can be undone until a step is ticked or a reply is recorded. A prospect's latest tick can be undone on the working day that it counts toward.
-- A reply can be recorded at any time after the start, even after the last step. If a step is due when its dialog opens, the rep says whether they did it, and then it's ticked too. It can be taken back if the remaining steps fit. That erases its note, so the rep is asked first if it has one. A prospect goes through a pattern only once.
-- Deleting a prospect erases their steps too, and gives back the places of any that were done today. It's stopped once if their details, pattern, ticks or reply have changed since the rep looked.
+- A reply can be recorded at any time after the start, even after the last step. If a step is due when its dialog opens, the rep says whether they did it, and then it's ticked too. It can be taken back if the remaining steps fit, and the prospect has no callback, open or done. That erases its note, so the rep is asked first if it has one. A prospect goes through a pattern only once.
+- Deleting a prospect erases their steps and callbacks too, and gives back the places of any that were done today. It's stopped once if their details, pattern, ticks, reply or callbacks have changed since the rep looked.
 - Whatever is started or ticked on a day off counts toward the next working day, however far off that is. So Friday's step is a day late if it's ticked on Saturday, and a rep who is away can tick the steps of their day back.
 - A pasted list has up to 500 rows besides its heading, and one bad row refuses the whole list. Its cells are split at tabs, or if it has none, at commas. A quoted cell other than a name may have several lines, unless those look like other rows: it has a tab, or in a comma list, a comma after its first line. If the names aren't in the first column and the cell isn't its row's last, its first line can't be blank or have such a comma either.
 - A heading chooses the columns once, for every row. So a row whose Name is blank is refused even if it has a First name, and a later row that looks like a heading is read as a person.
@@ -47,3 +54,17 @@ None.
 - Escape or a click outside a dialog asks before it discards what was entered. Cancel doesn't ask.
 - A day off makes every step from that day on a working day later, and canceling it undoes that. Days off can be up to a year ahead. Canceling a break that has begun ends it today.
 - The team's time zone is UTC until a lead sets it. Changing it can change which day it is, and steps keep their dates.
+
+**Callbacks**
+- A callback is booked in the reply dialog, or later on the prospect's screen. Its date is one of the rep's working days, from today to 366 days ahead, and its optional note has up to 200 characters.
+- The dialog saves both the reply and the callback, or neither, and keeps what was typed. Room is judged with the replier's remaining steps gone.
+- A refusal for a full day or a day off names the first later working day with room, if there's one in range. A callback that's being moved doesn't count against its own day.
+- An open callback can be canceled, which leaves no trace, or have its date and note changed. A new date follows the booking rules, but the day on which it already falls needs no room. A date that's left as it was isn't checked.
+- An overdue callback counts as late, is expected today, and shifts nothing else. In the lead's table, an open one counts as in progress.
+- A callback keeps its date when days off move the steps around it. If it falls on another day than was promised, it shows both. Each listed holiday or time off says how many of the viewer's open callbacks were promised in it.
+- Callbacks come first in a day's list, earliest promise first, then oldest prospect, with their notes. The chart doesn't grow to reach them.
+- A prospect with an open callback has the status "Callback", which sorts first and can be filtered for, and their next step is the day on which it falls. Otherwise lists show their latest outcome.
+- Once the latest callback is due or ticked, the reply dialog records or corrects its answer: an outcome and a note. That ticks it if it's open, and can book the next one.
+- Only the latest callback's tick can be undone, on the working day that it counts toward. That erases its answer, so the rep is asked first if it has one.
+- If a callback was ticked on a day off and the break is then cut short, undoing the tick puts it back on a later day. That's refused if that day is full (rule 6).
+- A prospect's screen shows their reply, and then each callback with its promised date, when it was done, and its answer.
