@@ -5,7 +5,8 @@ import ./patterns { ListedPattern }
 import ./plan { Plan }
 import ./state { State }
 
-// Of a day's steps, `done` have been ticked, and `late` are overdue or shifted by one that is.
+// Of a day's steps and callbacks, `done` have been ticked, and `late` are overdue or shifted by a
+// step that is.
 pub data DayLoad { key date: Date, total: Int, done: Int, late: Int }
 
 // How many prospects can be started today on one pattern.
@@ -20,10 +21,11 @@ pub data Offer {
 // Three working weeks are drawn even if they're empty.
 const min_days = 15
 
-// Goes far enough to show every step that's planned, and every day that a start could land on.
+// Goes far enough to show every step that's planned, and every day that a start could land on. It
+// doesn't stretch for a callback, which may be a year away.
 pub fn days_to_draw(plan: Plan, patterns: [ListedPattern]) -> Int {
   longest_pattern = patterns.map(listed => listed.pattern.last_day()).max() else 1
-  max(min_days, max(longest_pattern, plan.last_day() - plan.today.workday + 1))
+  max(min_days, max(longest_pattern, plan.last_step_day() - plan.today.workday + 1))
 }
 
 // The loads of `count` working days, from today.
@@ -39,8 +41,9 @@ pub fn days(plan: Plan, count: Int) -> List<DayLoad> {
   today = plan.today.workday
   var done = List<Workday>(), late = List<Workday>()
   for _, run in plan.runs {
-    done.append(run.ticks.map(tick => tick.workday))
+    done.append(run.all_ticks().map(tick => tick.workday))
     if run.days_late(today) > 0 { late.extend(run.planned_days(today)[run.ticks.size..]) }
+    if run.has_late_callback(plan.calendar, today) { late.push(today) }
   }
 
   List.filled_by(count, i => DayLoad {
@@ -96,7 +99,7 @@ pub fn offer(plan: Plan, listed: ListedPattern) -> Offer {
 // This supposes that the rep keeps up. It's none if the pattern wouldn't fit even an empty plan.
 fn next_opening(plan: Plan, landing: [Workday]) -> Date? {
   today = plan.today.workday
-  for start in today + 1..=plan.last_day() + 1 {
+  for start in today + 1..=plan.workload.last_day(today) + 1 {
     room = plan.workload.room(landing.map(day => day + start - today), start)
     if room.count > 0 { return plan.calendar.date(start) }
   }

@@ -10,11 +10,11 @@ import ./workload { Workload }
 pub data Plan {
   calendar: Calendar,
   today: Day,
-  runs: Map<Text, Run>,  // Those that may have a step today or later, by prospect.
+  runs: Map<Text, Run>,  // Those that may have work today or later, by prospect.
   workload: Workload,
 }
 
-// Whether it has this rep's limit, and from today on counts each of their saved steps once.
+// Whether it has this rep's limit, and from today on counts each of their steps and callbacks once.
 pub spec fn Plan.is_true_to(self, db: State, rep_id: Str) -> Bool {
   @workload.limit == db.limit_of(rep_id) and every day: Workday {
     if day >= @today.workday { @workload.load(day) == db.load(rep_id, day, @today.workday) }
@@ -25,19 +25,19 @@ pub fn Plan.new(db: State, rep_id: Str, now: Moment) -> Plan {
   claim result.today == db.today_for(rep_id, now) and result.calendar == db.calendar_of(rep_id)
   claim result.is_true_to(db, rep_id)
 
-  today = db.today_for(rep_id, now)
+  (calendar, today) = (db.calendar_of(rep_id), db.today_for(rep_id, now))
   runs = current_runs(db, rep_id, today.workday)
   prove every day: Workday {
     if day >= today.workday {
-      runs.values().sum(run => run.steps_on(day, today.workday))
+      runs.values().sum(run => run.places_on(calendar, day, today.workday))
         == db.load(rep_id, day, today.workday)
     }
   } by {
-    same_total(db.runs.entries(), runs.entry_list(), rep_id, day, today.workday)
+    same_total(db.runs.entries(), runs.entry_list(), rep_id, calendar, day, today.workday)
   }
 
-  workload = Workload(db.limits.get(rep_id) else 0, runs.values(), today.workday)
-  Plan { calendar: db.calendar_of(rep_id), today, runs, workload }
+  workload = Workload(db.limits.get(rep_id) else 0, runs.values(), calendar, today.workday)
+  Plan { calendar, today, runs, workload }
 }
 
 // The rep's runs, without those that ended before today.
@@ -65,7 +65,7 @@ fn current_runs(db: State, rep_id: Str, today: Workday) -> Map<Text, Run> {
 }
 
 // The last day that has a step, or today if that's later.
-pub fn Plan.last_day(self) -> Workday {
+pub fn Plan.last_step_day(self) -> Workday {
   today = @today.workday
   max(today, @runs.values().flat_map(run => run.planned_days(today)).max() else today)
 }

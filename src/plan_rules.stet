@@ -64,8 +64,9 @@ pub fn guard_runs(before: State, after: State, edit tx: Tx) {
   proved require kept_work
 }
 
-// No day from today on has both gained steps and ended over the rep's limit. A day can still go
-// over with no change to a run, when time makes a step late or a lead lowers the limit.
+// No day from today on has both gained work and ended over the rep's limit. A day can still go
+// over with no change to a run, when time makes work late, a lead lowers the limit, or days off
+// bring a callback and other work together.
 pub spec fn adds_to_no_full_day(before: State, after: State, rep_id: Str, today: Workday) -> Bool {
   every day: Workday {
     if day >= today {
@@ -77,7 +78,7 @@ pub spec fn adds_to_no_full_day(before: State, after: State, rep_id: Str, today:
 // The same rule as it's checked before each save, which can't afford to read every run.
 fn overfills_no_day(before: State, after: State, rep_id: Str, now: Moment) -> Bool {
   (old_plan, plan) = (Plan(before, rep_id, now), Plan(after, rep_id, now))
-  for day in plan.today.workday..=plan.last_day() {
+  for day in plan.today.workday..=plan.workload.last_day(plan.today.workday) {
     if plan.workload.load(day) > max(plan.workload.limit, old_plan.workload.load(day)) {
       return false
     }

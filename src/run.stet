@@ -3,7 +3,8 @@
 import time { Date }
 import ../share/outcome { Outcome }
 import ../share/pattern { PatternName, Steps }
-import ./calendar { Workday }
+import ./calendar { Calendar, Workday }
+import ./callback { Callback, Callbacks }
 
 // When something happened. On a day off, `workday` is the next working day, which it counts toward.
 pub data Day { workday: Workday, date: Date }
@@ -17,7 +18,8 @@ pub data Run {
   start: Day,
   ticks: List<Day> = [],
   reply: Reply? = none,
-} where ticks.size <= steps.size
+  callbacks: Callbacks = [],
+} where ticks.size <= steps.size and (reply is not none or callbacks.is_empty())
 
 // ## What the claims mean by a step's day
 // These go a step at a time, as a rep would count on a calendar. The code takes a shorter way, and
@@ -60,9 +62,15 @@ pub spec fn Run.steps_left_on(self, day: Int, today: Int) -> Int {
   range_list(@ticks.size, @steps.size).count(step => @falls_on(step, today) == day)
 }
 
+// Each callback takes one place too.
+pub spec fn Run.places_on(self, calendar: Calendar, day: Int, today: Int) -> Int {
+  @steps_on(day, today) + @callbacks.count(it => it.falls_on(calendar, today) == day)
+}
+
 pub spec fn Run.ended_before(self, today: Int) -> Bool {
   (@reply is not none or @ticks.size == @steps.size)
-    and every tick in @ticks { tick.workday < today }
+    and (every tick in @ticks { tick.workday < today })
+    and every callback in @callbacks { callback.tick is some(tick) and tick.workday < today }
 }
 
 // ## Working out the days
@@ -120,6 +128,29 @@ pub fn Run.planned_days(self, today: Workday) -> List<Workday> {
   prove days == days[..@ticks.size] + days[@ticks.size..]
   prove days[..@ticks.size] == @ticks.map(tick => tick.workday)
   days
+}
+
+// The day of each place that the run takes, for a step or for a callback.
+pub fn Run.booked_days(self, calendar: Calendar, today: Workday) -> List<Workday> {
+  claim every day: Workday {
+    result.count(it => it == day) == @places_on(calendar, day, today)
+  }
+
+  @planned_days(today) + @callbacks.map(it => it.planned(calendar, today))
+}
+
+pub fn Run.open_callback(self) -> Callback? {
+  latest = try @callbacks.last()
+  if latest.is_open() { latest } else { none }
+}
+
+// When each step and each callback that has been done was ticked.
+pub fn Run.all_ticks(self) -> List<Day> { @ticks + @callbacks.filter_map(it => it.tick) }
+
+pub fn Run.has_work_left(self) -> Bool { @next_step() is not none or @open_callback() is not none }
+
+pub fn Run.has_late_callback(self, calendar: Calendar, today: Workday) -> Bool {
+  @open_callback() is some(open) and open.days_late(calendar, today) > 0
 }
 
 // ## Ticking steps

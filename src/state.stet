@@ -33,9 +33,9 @@ pub data RunIndexes { busy_until: store.Index<(Text, Workday)> }
 
 pub RunIndexes is store.Indexes<(Text, Text), Run> {
   fn add_keys(edit self, key: (Text, Text), run: Run) {
-    if run.next_step() is not none {
+    if run.has_work_left() {
       @busy_until.add((key.0, Int.max_value()))
-    } else if run.ticks.map(tick => tick.workday).max() is some(last_day) {
+    } else if run.all_ticks().map(tick => tick.workday).max() is some(last_day) {
       @busy_until.add((key.0, last_day))
     }
   }
@@ -106,9 +106,12 @@ pub fn State.today_for(self, rep_id: Str, now: Moment) -> Day {
   Day { workday: @calendar_of(rep_id).workday(date), date }
 }
 
-// How many steps a rep has on a day. This looks at every saved run, with no index to leave one out.
+// How many steps and callbacks a rep has on a day. This looks at every saved run, with no index to
+// leave one out.
 pub spec fn State.load(self, rep_id: Str, day: Int, today: Int) -> Int {
-  @runs.entries().sum(((key, run)) => if key.0 == rep_id { run.steps_on(day, today) } else { 0 })
+  calendar = @calendar_of(rep_id)
+  @runs.entries()
+    .sum(((key, run)) => if key.0 == rep_id { run.places_on(calendar, day, today) } else { 0 })
 }
 
 // Whether starting `count` more prospects today would add to a day, and leave it over the limit.

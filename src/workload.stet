@@ -1,23 +1,31 @@
 // How full each of a rep's days is, and how much more fits.
-import ./calendar { Workday }
+import ./calendar { Calendar, Workday }
 import ./run { Run }
 
 // A limit of 0 pauses a rep's starts. Nobody makes 500 calls a day, so more is likely a slip.
 pub type DailyLimit = Int where 0 <= it <= 500, "Choose a limit from 0 to 500."
 
-// `booked` has the day of each step, so a day is there as often as it has steps.
+// `booked` has the day of each step and callback, so a day is there once for each place taken.
 pub type Workload { pub readonly limit: DailyLimit, booked: List<Workday> }
 
-pub fn Workload.new(limit: DailyLimit, runs: [Run], today: Workday) -> Workload {
+pub fn Workload.new(
+  limit: DailyLimit,
+  runs: [Run],
+  calendar: Calendar,
+  today: Workday,
+) -> Workload {
   claim result.limit == limit
   claim every day: Workday {
-    result.load(day) == runs.sum(run => run.steps_on(day, today))
+    result.load(day) == runs.sum(run => run.places_on(calendar, day, today))
   }
 
-  Workload { limit, booked: runs.flat_map(run => run.planned_days(today)) }
+  Workload { limit, booked: runs.flat_map(run => run.booked_days(calendar, today)) }
 }
 
 pub fn Workload.load(self, day: Workday) -> Size { @booked.count(it => it == day) }
+
+// The last day that has a step or a callback, or today if that's later.
+pub fn Workload.last_day(self, today: Workday) -> Workday { max(today, @booked.max() else today) }
 
 // Whether a day would be over the limit with `count` more prospects, each with a step on `days`.
 pub spec fn Workload.overfills(self, day: Workday, days: [Workday], count: Int) -> Bool {

@@ -5,6 +5,7 @@ proof fn same_total(
   rows: [((Text, Text), Run)],
   found: [MapEntry<Text, Run>],
   rep_id: Str,
+  calendar: Calendar,
   day: Int,
   today: Int,
 ) {
@@ -19,15 +20,19 @@ proof fn same_total(
     }
   }
 
-  claim found.sum(entry => entry.value.steps_on(day, today))
-    == rows.sum(((key, run)) => if key.0 == rep_id { run.steps_on(day, today) } else { 0 })
+  claim found.sum(entry => entry.value.places_on(calendar, day, today))
+    == rows.sum(((key, run)) => if key.0 == rep_id {
+      run.places_on(calendar, day, today)
+    } else {
+      0
+    })
 
   // Take off the last row, and its match. One with no match is another rep's or over, and adds 0.
   (key, run) = rows.last() else return
   rest = rows[..rows.size - 1]
   if key.0 == rep_id and found.find_where(entry => entry.key == key.1) is some(at) {
-    same_total(rest, found.without(at), rep_id, day, today)
+    same_total(rest, found.without(at), rep_id, calendar, day, today)
   } else {
-    same_total(rest, found, rep_id, day, today)
+    same_total(rest, found, rep_id, calendar, day, today)
   }
 }

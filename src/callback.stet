@@ -1,0 +1,37 @@
+// A call that a rep has promised to someone who replied. Unlike a step, it's saved with a date and
+// not a working day's number, so it stays put when days off move the steps around it.
+import time { Date }
+import ../share/outcome { Outcome }
+import ./calendar { Calendar, Workday }
+import ./run { Day }
+
+// It's open until it's ticked, and only then can it have an outcome. Its notes are in its Prospect.
+pub data Callback {
+  revision: Text,  // This is new at each change, which gives away a screen that's out of date.
+  promised: Date,
+  tick: Day? = none,
+  outcome: Outcome? = none,
+} where tick is not none or outcome is none
+
+// One prospect's, oldest first. Only the latest can be open.
+pub type Callbacks = List<Callback> where every i in 1..it.size { it[i - 1].tick is not none }
+
+// What the claims mean by a callback's day.
+pub spec fn Callback.falls_on(self, calendar: Calendar, today: Int) -> Int {
+  if @tick is some(tick) { return tick.workday }
+  max(today, calendar.workday(@promised))
+}
+
+pub fn Callback.is_open(self) -> Bool { @tick is none }
+
+// The day that it counts toward. One that's overdue is expected today.
+pub fn Callback.planned(self, calendar: Calendar, today: Workday) -> Workday {
+  claim result == @falls_on(calendar, today)
+
+  @tick?.workday else max(today, calendar.workday(@promised))
+}
+
+// How many working days it's overdue, or was when it was done.
+pub fn Callback.days_late(self, calendar: Calendar, today: Workday) -> Int {
+  max(0, @planned(calendar, today) - calendar.workday(@promised))
+}
