@@ -3,10 +3,12 @@ import server/access_test { Customer }
 import server/request_search
 import server/scenarios { TestClient, anonymous }
 import server/two_worlds
+import ../share/booking { Booking }
 import ../share/details { Details }
 import ../share/pattern { calls_on }
 import ./account { joined, signed_in }
 import ./calendar { march }
+import ./callbacks
 import ./days_off { days }
 import ./main { play }
 import ./outreach { ShownReply, add_pattern, start_new }
@@ -166,6 +168,7 @@ fn work_on_prospects(rep: TestClient, name: Str) {
   }
 
   rep.send(Server.outreach.take_back_reply(ids[0], Seen.of(reply)))
+  rep.send(Server.callbacks.book(ids[1], Booking { date: march(1), note: "{name}'s promise" }))
 }
 
 // A seed takes about 20 seconds, so this searches with four, where --thorough would use 128.

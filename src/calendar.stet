@@ -65,6 +65,12 @@ fn Calendar.add_day_off(edit self, weekday: Weekday) {
   @days_off.insert(position, weekday)
 }
 
+pub fn Calendar.works_on(self, date: Date) -> Bool {
+  claim result == @is_working(date)
+
+  date.weekday() <= 5 and not @days_off.has(to_weekday(date.day_number()))
+}
+
 // A day off gets the number of the next working day.
 pub fn Calendar.workday(self, date: Date) -> Workday { @number_of(to_weekday(date.day_number())) }
 

@@ -1,14 +1,16 @@
 // What a rep does with their prospects, from the start of a pattern to its end.
 import calls { Seen }
 import time { Date }
-import server/backend { Now, User }
+import server/backend { Now, Tx, User }
 import server/private_rows { Private }
+import ../share/booking { Booking }
 import ../share/dates
 import ../share/details { Notes }
 import ../share/outcome { Outcome }
 import ../share/pattern { StepIndex }
 import ./access
 import ./calendar { Workday }
+import ./callbacks
 import ./patterns { ListedPattern }
 import ./plan { Plan }
 import ./plan_rules { adds_to_no_full_day }
@@ -149,14 +151,16 @@ export mutation untick(user: User, edit db: State, now: Now, id: Text, step: Ste
 
 // A reply can be recorded after the last step too, since that's often when it comes. If it came
 // `during` a step, as when they pick up the phone, that step is ticked so that it counts as work.
+// If their `callback` is refused, the reply isn't saved either.
 export mutation record_reply(
   user: User,
   edit db: State,
-  now: Now,
+  edit tx: Tx,
   id: Text,
   outcome: Outcome,
   note: Notes,
   during: StepIndex? = none,
+  callback: Booking? = none,
 ) {
   claim if succeeds { db.runs.row((user.id, id))?.reply?.outcome == outcome }
 
@@ -170,11 +174,12 @@ export mutation record_reply(
   var run = access.own_run(db, user, id)
   if run.reply is not none { fail calls.invalid("Their reply has already been recorded.") }
 
-  today = db.today_for(user.id, now)
+  today = db.today_for(user.id, tx.now)
   if during is some(step) and step >= run.ticks.size { tick_or_explain(edit run, step, today) }
   run.reply = Reply { outcome, date: today.date }
   db.runs.put((user.id, id), run)
   set_reply_note(edit db, user, id, note)
+  if callback is some(wanted) { callbacks.add(edit db, edit tx, user, id, wanted) }
 }
 
 pub data ShownReply { outcome: Outcome, date: Date, note: Text }
@@ -196,6 +201,10 @@ export mutation take_back_reply(
   }
 
   var run = access.own_run(db, user, id)
+  if not run.callbacks.is_empty() {
+    fail calls.invalid("Their reply can't be taken back while they have a callback.")
+  }
+
   Reply { outcome, date } =
     run.reply.take() else fail calls.invalid("That reply has already been taken back.")
   seen.check_unchanged(ShownReply {

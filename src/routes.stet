@@ -4,6 +4,7 @@ import server/http
 import ../share/details { max_batch_bytes }
 import ./account
 import ./account_mail
+import ./callbacks
 import ./days_off
 import ./directory
 import ./listing
@@ -27,6 +28,7 @@ pub fn config() -> http.Config {
 // A file's add_routes serves its queries and mutations.
 pub fn add(edit router: backend.Router) {
   account.add_routes(edit router)
+  callbacks.add_routes(edit router)
   days_off.add_routes(edit router)
   directory.add_routes(edit router)
   listing.add_routes(edit router)

@@ -6,7 +6,7 @@ import server/members
 import server/private_rows { Private }
 import server/saved_state
 import server/store
-import ../share/details { Details, Notes }
+import ../share/details { Details, Notes, ShortText }
 import ../share/pattern { Pattern }
 import ./calendar { Calendar, Workday }
 import ./plan_rules
@@ -20,7 +20,13 @@ pub type UserName = Text
   where not it.is_blank() and it.char_count() <= 100, "Enter a name of up to 100 characters."
 
 // All that's personal about a prospect. The row's owner is their rep.
-pub data Prospect { details: Details, reply_note: Notes = "" }
+pub data Prospect {
+  details: Details,
+  reply_note: Notes = "",
+  callback_notes: List<CallbackNotes> = [],  // One for each of their run's callbacks, in order.
+}
+
+pub data CallbackNotes { note: ShortText, answer_note: Notes = "" }
 
 pub data ProspectIndexes { rep: store.Index<Text> }
 
@@ -129,6 +135,14 @@ pub spec fn State.starts_overfill(
 
 pub spec fn State.has_room(self, rep_id: Str, pattern: Pattern, count: Int, today: Int) -> Bool {
   every day: Workday { not @starts_overfill(rep_id, pattern, count, day, today) }
+}
+
+// Whether a date is one of the rep's working days from today to 366 days ahead, and has room.
+pub spec fn State.can_promise(self, rep_id: Str, date: Date, now: Moment) -> Bool {
+  today = @today_for(rep_id, now)
+  0 <= date.day_number() - today.date.day_number() <= 366
+    and @works_on(rep_id, date)
+    and @load(rep_id, @calendar_of(rep_id).workday(date), today.workday) < @limit_of(rep_id)
 }
 
 pub spec fn State.limit_of(self, rep_id: Str) -> Int { @limits.row(rep_id) else 0 }

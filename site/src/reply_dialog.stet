@@ -4,6 +4,7 @@ import ../../share/outcome { Outcome }
 import ../../src/agenda { ShownStep }
 import ../../src/outreach
 import ../../src/prospects { Contact }
+import ./callback_forms { BookingFields }
 import ./form_dialog { FormDialog }
 import ./layout { SaveOrCancel }
 
@@ -43,6 +44,7 @@ pub view ReplyDialog(contact: Contact, steps: List<ShownStep>, on.close) {
           </select>
         </label>
       }
+      <BookingFields label="Call back on (optional)"/>
       <SaveOrCancel label="Save reply" on.cancel={on.close()}/>
     </form>
   </FormDialog>

@@ -1,0 +1,145 @@
+// Callbacks, from the rep's side. A scene starts on Monday, March 1.
+import calls { Seen }
+import tasks
+import test_tabs { BrowserTab, css }
+import server/scenarios { TestClient, day, wait }
+import ./account { signed_in }
+import ./calendar { march }
+import ./directory
+import ./days_off { days }
+import ./main { play }
+import ./outreach { ShownReply, add_pattern, start_new, tick_each }
+import ./prospects { queue }
+import ./team { give_limit, new_rep }
+import ./today { busy_days, room_shown }
+
+with scenarios, test_tabs
+
+// Ann's limit is 2, and she calls on days 1, 3 and 10. She has just started Ida and Joe, and made
+// both first calls, so March 1, 3 and 12 are full. Kim is in her queue.
+fn with_ann(scene: fn(TestClient, Text, Text, Text)) {
+  play(() => {
+    ann = new_rep("ann", 2)
+    ids = start_new(ann, ["Ida", "Joe"], add_pattern([1, 3, 10]))
+    tick_each(ann, ids, 0)
+    scene(ann, ids[0], ids[1], queue(ann, ["Kim"])[0])
+  })
+}
+
+fn on(date: Int, note: Str = "") -> Booking { Booking { date: march(date), note } }
+
+fn reply(rep: TestClient, id: Text, callback: Booking? = none) {
+  rep.send(Server.outreach.record_reply(id, :not_now, "", callback: callback))
+}
+
+fn chart(rep: TestClient) -> List<Text> {
+  tab = rep.open_tab("/")
+  found = busy_days(tab)
+  tab.close()
+  found
+}
+
+// Fills in the reply dialog, and saves it.
+fn type_reply(tab: BrowserTab, name: Str, outcome: Str, date: Str = "", note: Str = "") {
+  tab.click("Record reply from {name}")
+  tab.click(outcome)
+  tab.type("Call back on (optional)", date)
+  tab.type("Note for the callback", note)
+  tab.click("Save reply")
+}
+
+test "a callback can take the place that the replier's own step leaves" {
+  with_ann((ann, _, _, _) => {
+    tab = ann.open_tab("/")
+    type_reply(tab, "Joe", "Not now", "2027-03-03", "After 2 pm")
+    expect busy_days(tab) == ["Today 1: 2", "Wed 3: 2", "Fri 12: 1"]
+  })
+}
+
+test "a refused callback saves no reply, and the dialog keeps what was typed" {
+  with_ann((ann, ida, _, _) => {
+    tab = ann.open_tab("/")
+    tab.click("Record reply from Ida")
+    tab.click("Interested")
+    tab.type("Note", "Wants a demo")
+    tab.type("Note for the callback", "After 2 pm")
+    next = "The next working day with room is"
+    for (date, refusal) in [
+      ("2027-03-01", "There's no room on Monday, March 1. {next} Tuesday, March 2."),
+      ("2027-03-06", "Saturday, March 6 isn't one of your working days. {next} Monday, March 8."),
+      ("2027-02-26", "Choose a day from today to 366 days ahead."),
+      ("2028-03-02", "Choose a day from today to 366 days ahead."),
+      ("", "This is required."),
+    ] {
+      tab.type("Call back on (optional)", date)
+      tab.click("Save reply")
+      expect tab.texts(css(".field-error")) == [refusal]
+      expect ann.send(Server.directory.profile(ida)).dossier.reply is none
+      expect tab.is_checked("Interested") and tab.value("Note") == "Wants a demo"
+      expect tab.value("Call back on (optional)") == date
+      expect tab.value("Note for the callback") == "After 2 pm"
+    }
+
+    tab.type("Call back on (optional)", "2028-03-01")
+    tab.click("Save reply")
+    expect busy_days(tab) == ["Today 1: 2", "Wed 3: 1", "Fri 12: 1"]
+    expect tab.count(css(".day")) == 15
+  })
+}
+
+test "a refusal skips full days and days off, and names no day that's out of range" {
+  with_ann((ann, ida, joe, _) => {
+    give_limit(ann, 1)
+    ann.send(Server.days_off.add_time_off(days(4, 5)))
+    expect reply(ann, ida, on(3)) fails e and e.message.ends_with("room is Monday, March 8.")
+    reply(ann, ida, on(367))
+    expect reply(ann, joe, on(367)) fails e
+      and e.message.ends_with("March 1. No later day has room, up to 366 days ahead.")
+  })
+}
+
+test "a step that's ticked along with the reply keeps its place from the callback" {
+  with_ann((ann, ida, _, _) => {
+    wait(day * 2)
+    expect ann.send(
+      Server.outreach.record_reply(ida, :not_now, "", during: 1, callback: on(3))
+    ) fails e and e.message.starts_with("There's no room on Wednesday, March 3.")
+    reply(ann, ida, on(3))
+  })
+}
+
+test "only someone who has replied can have a callback, and only one that's open" {
+  with_ann((ann, ida, joe, kim) => {
+    expect ann.send(Server.callbacks.book(joe, on(4))) fails e
+      and e.message == "A callback can only follow a reply."
+    expect ann.send(Server.callbacks.book(kim, on(4))) fails e
+      and e.message == "Kim hasn't been started."
+    reply(ann, ida)
+    ann.send(Server.callbacks.book(ida, on(4)))
+    expect ann.send(Server.callbacks.book(ida, on(5))) fails e
+      and e.message == "They already have a callback."
+  })
+}
+
+test "a reply can't be taken back while there's a callback" {
+  with_ann((ann, ida, _, _) => {
+    reply(ann, ida, on(4))
+    seen = Seen.of(ShownReply { outcome: :not_now, date: march(1), note: "" })
+    expect ann.send(Server.outreach.take_back_reply(ida, seen)) fails e
+      and e.message == "Their reply can't be taken back while they have a callback."
+  })
+}
+
+test "two tabs race to book a day's last place, and exactly one gets it" {
+  with_ann((ann, ida, joe, _) => {
+    for id in [ida, joe] { reply(ann, id) }
+    give_limit(ann, 1)
+    simulate(only: [], () => {
+      replies = tasks.map_index(2, i => ann.post_call(Server.callbacks.book([ida, joe][i], on(4))))
+      expect replies.count(it => it.status() == 200) == 1
+      expect replies.count(it => it.contains("There's no room on Thursday, March 4.")) == 1
+    })
+
+    expect chart(ann) == ["Today 1: 2", "Thu 4: 1"]
+  })
+}
