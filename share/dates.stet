@@ -10,6 +10,7 @@ pub fn weekday(date: Date) -> Text { weekday_names[date.weekday() - 1].first_byt
 pub fn month(date: Date) -> Text { time.month_names[date.month - 1].first_bytes(3) }
 
 pub fn short(date: Date) -> Text { "{weekday(date)}, {month(date)} {date.day}" }
+pub fn with_year(date: Date) -> Text { "{short(date)}, {date.year}" }
 
 pub fn long(date: Date) -> Text {
   "{weekday_names[date.weekday() - 1]}, {time.month_names[date.month - 1]} {date.day}"

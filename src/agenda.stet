@@ -1,4 +1,4 @@
-// A plan's steps, as the page lists them.
+// A plan's steps and callbacks, as the page lists them.
 import time { Date }
 import ../share/outcome { Outcome }
 import ../share/pattern { Channel, StepIndex }
@@ -7,7 +7,7 @@ import ./calendar { Workday }
 import ./plan { Plan }
 import ./prospects { Contact }
 import ./run { Run }
-import ./state { State }
+import ./state { Prospect, State }
 
 pub data ShownStep {
   key index: StepIndex,
@@ -30,6 +30,34 @@ pub fn shown_step(plan: Plan, run: Run, index: StepIndex) -> ShownStep {
     days_late: planned - run.due(index),
     is_done: index < run.ticks.size,
     can_toggle: (run.next_step() == index and planned == today) or run.can_untick(index, today),
+  }
+}
+
+pub data ShownCallback {
+  key index: Int,  // Its position among the prospect's callbacks.
+  revision: Text,
+  promised: Date,
+  note: Text,
+  date: Date,  // When it was done, or else the day on which it falls.
+  days_late: Int,
+  is_done: Bool,
+  outcome: Outcome?,
+  answer_note: Text,
+}
+
+pub fn shown_callback(plan: Plan, run: Run, prospect: Prospect, index: Int) -> ShownCallback {
+  (callback, notes) = (run.callbacks[index], prospect.callback_notes[index])
+  (calendar, today) = (plan.calendar, plan.today.workday)
+  ShownCallback {
+    index,
+    revision: callback.revision,
+    promised: callback.promised,
+    note: notes.note,
+    date: callback.tick?.date else calendar.date(callback.planned(calendar, today)),
+    days_late: callback.days_late(calendar, today),
+    is_done: not callback.is_open(),
+    outcome: callback.outcome,
+    answer_note: notes.answer_note,
   }
 }
 

@@ -2,7 +2,7 @@
 import calls { Seen }
 import tasks
 import test_tabs { BrowserTab, css }
-import server/scenarios { TestClient, day, wait }
+import server/scenarios { TestClient, day, kill, wait }
 import ./account { signed_in }
 import ./calendar { march }
 import ./directory
@@ -37,6 +37,11 @@ fn chart(rep: TestClient) -> List<Text> {
   found = busy_days(tab)
   tab.close()
   found
+}
+
+// Each callback on a prospect's screen, with its lines and badges.
+fn history(tab: BrowserTab) -> List<Text> {
+  tab.texts(css(".callbacks :is(.when, small, .badge, .notes)"))
 }
 
 // Fills in the reply dialog, and saves it.
@@ -141,5 +146,49 @@ test "two tabs race to book a day's last place, and exactly one gets it" {
     })
 
     expect chart(ann) == ["Today 1: 2", "Thu 4: 1"]
+  })
+}
+
+test "someone who replied earlier is booked on their screen, and that outlasts a crash" {
+  with_ann((ann, ida, joe, kim) => {
+    reply(ann, ida)
+    wait(day)
+    for id in [joe, kim] {
+      expect not ann.open_tab("/prospects/{id}").is_visible("Book a callback")
+    }
+
+    tab = ann.open_tab("/prospects/{ida}")
+    tab.click("Book a callback")
+    tab.type("Call back on", "2027-03-04")
+    tab.type("Note for the callback", "é".repeat(201))
+    tab.click("Save callback")
+    expect tab.is_visible("Keep this to 200 characters.")
+    tab.type("Note for the callback", "é".repeat(200))
+    tab.click("Save callback")
+
+    kill()
+    scenarios.start([])
+    tab.reload()
+    expect history(tab) == ["Callback promised for Thu, Mar 4, 2027", "é".repeat(200)]
+    expect not tab.is_visible("Book a callback") and not tab.is_visible("Take back the reply")
+  })
+}
+
+test "a delete from before a booking is stopped once, and then frees the callback's day" {
+  with_ann((ann, ida, _, _) => {
+    reply(ann, ida)
+    old_screen = Seen.of(ann.send(Server.directory.profile(ida)).dossier)
+    tab = ann.open_tab("/prospects/{ida}")
+    tab.click("Delete prospect")
+    ann.send(Server.callbacks.book(ida, on(4)))
+    expect ann.send(Server.prospects.delete(old_screen)) fails e and e.code == "changed_elsewhere"
+    wait(5s)
+    tab.click("Delete")
+    expect tab.has_text(css("body"), "has changed since") and chart(ann).has("Thu 4: 1")
+
+    tab.click("Delete prospect")
+    expect tab.is_visible("Their details, steps and callbacks will be gone for good.")
+    tab.click("Delete")
+    expect busy_days(tab) == ["Today 1: 1", "Wed 3: 1", "Fri 12: 1"]
   })
 }

@@ -113,6 +113,9 @@ pub data Dossier {
   pattern_name: Text? = none,
   steps_done: Int = 0,
   reply: ShownReply? = none,
+
+  // Only the latest callback can change, so its revision stands for them all.
+  callback_revision: Text? = none,
 }
 
 pub fn dossier_of(db: State, desk: Desk, id: Str) -> Dossier {
@@ -126,6 +129,7 @@ pub fn dossier_of(db: State, desk: Desk, id: Str) -> Dossier {
       date: it.date,
       note: prospect.reply_note,
     }),
+    callback_revision: run?.callbacks.last()?.revision,
   }
 }
 

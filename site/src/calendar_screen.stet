@@ -73,7 +73,7 @@ view BreakList(breaks: List<ListedBreak>, today: Date, may_cancel: Bool, on.canc
 }
 
 fn span(listed: ListedBreak) -> Text {
-  last = "{dates.short(listed.last)}, {listed.last.year}"
+  last = dates.with_year(listed.last)
   if listed.first == listed.last { last } else { "{dates.short(listed.first)} to {last}" }
 }
 

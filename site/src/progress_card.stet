@@ -7,6 +7,7 @@ import ../../src/directory { Progress }
 import ../../src/outreach { ShownReply }
 import ../../src/prospects { Contact }
 import ../../src/today
+import ./callback_list { CallbackList }
 import ./queue_panel { StartButton }
 import ./reply_dialog { ReplyButton, ReplyDialog }
 import ./step_parts { ChannelIcon, LateBadge, OutcomeBadge, TickBox }
@@ -25,7 +26,8 @@ pub view ProgressCard(contact: Contact, progress: Progress, is_own: Bool) {
       }
     </ol>
     if progress.reply is some(reply) {
-      <ReplyNote id={contact.id} reply={reply} dropped={progress.dropped_steps} is_own={is_own}/>
+      <ReplyNote id={contact.id} reply={reply} dropped={progress.dropped_steps} may_take_back={is_own and progress.callbacks.is_empty()}/>
+      <CallbackList contact={contact} callbacks={progress.callbacks} is_own={is_own}/>
     } else if is_own {
       <div class="row">
         <ReplyButton contact={contact} class="primary" on.click={@is_replying = true}/>
@@ -55,13 +57,13 @@ view StepRow(contact: Contact, step: ShownStep, is_own: Bool) {
   </li>
 }
 
-view ReplyNote(id: Text, reply: ShownReply, dropped: Int, is_own: Bool) {
+view ReplyNote(id: Text, reply: ShownReply, dropped: Int, may_take_back: Bool) {
   live decision = calls.deciding_on(reply)
 
   <div class="row">
     <b>"Replied on {dates.short(reply.date)}"</b>
     <OutcomeBadge outcome={reply.outcome}/>
-    if is_own {
+    if may_take_back {
       <button
         class="small end"
         on.click={
