@@ -8,7 +8,7 @@ import ../share/details { Details }
 import ../share/pattern { calls_on }
 import ./account { joined, signed_in }
 import ./calendar { march }
-import ./callbacks
+import ./callbacks { seen_now }
 import ./days_off { days }
 import ./main { play }
 import ./outreach { ShownReply, add_pattern, start_new }
@@ -169,6 +169,10 @@ fn work_on_prospects(rep: TestClient, name: Str) {
 
   rep.send(Server.outreach.take_back_reply(ids[0], Seen.of(reply)))
   rep.send(Server.callbacks.book(ids[1], Booking { date: march(1), note: "{name}'s promise" }))
+  moved = Booking { date: march(2), note: "{name}'s new promise" }
+  rep.send(Server.callbacks.change(ids[1], seen_now(rep, ids[1]), moved))
+  rep.send(Server.callbacks.cancel(ids[1], seen_now(rep, ids[1])))
+  rep.send(Server.callbacks.book(ids[1], Booking { ..moved, date: march(1) }))
 }
 
 // A seed takes about 20 seconds, so this searches with four, where --thorough would use 128.

@@ -1,11 +1,12 @@
 // Booking the callbacks that prospects ask for, and seeing them through.
-import calls
+import calls { Seen }
 import time { Date }
 import server/backend { Tx, User }
 import server/private_rows { Private }
 import ../share/booking { Booking, max_days_ahead }
 import ../share/dates
 import ./access
+import ./calendar { Workday }
 import ./callback { Callback }
 import ./plan { Plan }
 import ./prospect_rules { makes_no_repeat }
@@ -48,6 +49,77 @@ spec fn may_get_callback(db: State, user: User, id: Str) -> Bool {
     and every callback in run.callbacks { callback.tick is not none }
 }
 
+// A date that's left as it was isn't checked, so the note of an overdue callback can be changed.
+export mutation change(
+  user: User,
+  edit db: State,
+  edit tx: Tx,
+  id: Text,
+  seen: Seen<Text>,
+  callback: Booking,
+) {
+  claim if succeeds { is_latest(old db, user.id, id, seen) }
+  claim if succeeds {
+    latest_in(db, user.id, id) is some(moved)
+      and (moved.promised, moved.tick) == (callback.date, none)
+  }
+
+  var run = access.own_run(db, user, id)
+  open = open_as_seen(run, seen)
+  if callback.date != open.promised {
+    plan = access.own_desk(db, user).plan(db, tx.now)
+    check_date(plan, callback.date, own_day: open.planned(plan.calendar, plan.today.workday))
+  }
+
+  replace_latest(edit run, Callback { revision: tx.new_id(), promised: callback.date })
+  db.runs.put((user.id, id), run)
+  edit_notes(edit db, user, id, notes => { notes[notes.size - 1].note = callback.note })
+}
+
+export mutation cancel(user: User, edit db: State, id: Text, seen: Seen<Text>) {
+  claim if succeeds { is_latest(old db, user.id, id, seen) }
+  claim if succeeds {
+    (old db).runs.row((user.id, id)) is some(booked)
+      and db.runs.row((user.id, id))
+        == Run { ..booked, callbacks: booked.callbacks[..booked.callbacks.size - 1].list() }
+  }
+
+  var run = access.own_run(db, user, id)
+  _ = open_as_seen(run, seen)
+  _ = run.callbacks.pop()
+  db.runs.put((user.id, id), run)
+  edit_notes(edit db, user, id, notes => { _ = notes.pop() })
+}
+
+spec fn latest_in(db: State, rep_id: Str, id: Str) -> Callback? {
+  db.runs.row((rep_id, id))?.callbacks.last()
+}
+
+// Whether the revision that the screen showed is that of the prospect's latest callback.
+spec fn is_latest(db: State, rep_id: Str, id: Str, seen: Seen<Text>) -> Bool {
+  latest_in(db, rep_id, id)?.revision == seen.value
+}
+
+// Only the latest callback can be changed, and only from a screen that showed it as it is.
+fn latest_as_seen(run: Run, seen: Seen<Text>) -> Callback {
+  latest = run.callbacks.last() else fail calls.invalid("That callback has been canceled.")
+  seen.check_unchanged(latest.revision, message: "That callback has changed since it was shown.")
+  latest
+}
+
+fn open_as_seen(run: Run, seen: Seen<Text>) -> Callback {
+  latest = latest_as_seen(run, seen)
+  if not latest.is_open() {
+    fail calls.invalid("That callback has already been ticked off.")
+  }
+
+  latest
+}
+
+fn replace_latest(edit run: Run, callback: Callback) {
+  run.callbacks[run.callbacks.size - 1] = callback
+}
+
 fn edit_notes(edit db: State, user: User, id: Str, change: fn(edit List<CallbackNotes>)) {
   claim makes_no_repeat(old db, db)
 
@@ -56,14 +128,16 @@ fn edit_notes(edit db: State, user: User, id: Str, change: fn(edit List<Callback
   db.prospects.put(id, Private(user.id, prospect))
 }
 
-// Refuses a date for which a callback can't be promised.
-fn check_date(plan: Plan, date: Date) {
+// Refuses a date for which a callback can't be promised. One that's being moved already has a place
+// on its `own_day`, and so needs no room there.
+fn check_date(plan: Plan, date: Date, own_day: Workday? = none) {
   days_ahead = time.days_between(plan.today.date, date)
   if days_ahead < 0 or days_ahead > max_days_ahead {
     fail refusal_of_date("Choose a day from today to {max_days_ahead} days ahead.")
   }
 
-  if is_free(plan, date) { return }
+  if plan.calendar.works_on(date) and plan.calendar.workday(date) == own_day { return }
+  if is_free(plan, date, own_day) { return }
 
   reason = if plan.calendar.works_on(date) {
     "There's no room on {dates.long(date)}."
@@ -72,15 +146,18 @@ fn check_date(plan: Plan, date: Date) {
   }
 
   last = plan.today.date.plus_days(max_days_ahead) else panic("that's far from the year 9999")
-  fail refusal_of_date(match date.through(last).first_where(later => is_free(plan, later)) {
-    some(next) => "{reason} The next working day with room is {dates.long(next)}."
-    none => "{reason} No later day has room, up to {max_days_ahead} days ahead."
-  })
+  fail refusal_of_date(
+    match date.through(last).first_where(later => is_free(plan, later, own_day)) {
+      some(next) => "{reason} The next working day with room is {dates.long(next)}."
+      none => "{reason} No later day has room, up to {max_days_ahead} days ahead."
+    }
+  )
 }
 
-fn is_free(plan: Plan, date: Date) -> Bool {
-  plan.calendar.works_on(date)
-    and plan.workload.load(plan.calendar.workday(date)) < plan.workload.limit
+fn is_free(plan: Plan, date: Date, own_day: Workday?) -> Bool {
+  day = plan.calendar.workday(date)
+  others = plan.workload.load(day) - if day == own_day { 1 } else { 0 }
+  plan.calendar.works_on(date) and others < plan.workload.limit
 }
 
 fn refusal_of_date(message: Str) -> calls.CallError {

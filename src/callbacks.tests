@@ -32,6 +32,16 @@ fn reply(rep: TestClient, id: Text, callback: Booking? = none) {
   rep.send(Server.outreach.record_reply(id, :not_now, "", callback: callback))
 }
 
+// The prospect's latest callback, as a screen that's opened now would send it back.
+pub fn seen_now(rep: TestClient, id: Text) -> Seen<Text> {
+  latest = rep.send(Server.directory.profile(id)).progress?.callbacks.last()?.revision
+  Seen.of(latest else panic("they have a callback"))
+}
+
+fn move(rep: TestClient, id: Text, wanted: Booking) {
+  rep.send(Server.callbacks.change(id, seen_now(rep, id), wanted))
+}
+
 fn chart(rep: TestClient) -> List<Text> {
   tab = rep.open_tab("/")
   found = busy_days(tab)
@@ -190,5 +200,95 @@ test "a delete from before a booking is stopped once, and then frees the callbac
     expect tab.is_visible("Their details, steps and callbacks will be gone for good.")
     tab.click("Delete")
     expect busy_days(tab) == ["Today 1: 1", "Wed 3: 1", "Fri 12: 1"]
+  })
+}
+
+test "the offer follows callbacks as they're booked, moved and canceled" {
+  with_ann((ann, ida, joe, _) => {
+    wait(day)
+    tab = ann.open_tab("/")
+    expect room_shown(tab) == "2"
+    tab.set_network(:late_request(2s), only: "/_calls/outreach/start")
+    tab.click("Start Kim")
+    for id in [ida, joe] { reply(ann, id, on(4)) }
+    wait(5s)
+    expect tab.has_text(css("body"), "There's no room on Thursday, March 4.")
+    expect room_shown(tab) == "0"
+      and tab.has_text(css(".reason"), "Thursday, March 4 sets the limit.")
+
+    other = ann.open_tab("/prospects/{joe}")
+    other.click("Change callback")
+    other.type("Call back on", "2027-03-05")
+    other.click("Save callback")
+    wait(5s)
+    expect room_shown(tab) == "1"
+
+    other.visit("/prospects/{ida}")
+    expect not other.is_visible("Take back the reply")
+    other.click("Cancel callback")
+    wait(5s)
+    expect room_shown(tab) == "2" and history(other).is_empty()
+    other.click("Take back the reply")
+    expect other.is_visible("Record reply from Ida")
+  })
+}
+
+test "an overdue callback is late until its date is changed, and needs no room on its own day" {
+  with_ann((ann, ida, _, _) => {
+    reply(ann, ida, on(2, "After 2 pm"))
+    wait(day * 2)
+    expect chart(ann) == ["Today 3: 2", "Fri 12: 1"]
+    lead = signed_in("admin").open_tab("/team")
+    expect lead.texts(css(".in-progress, .overdue")) == ["2", "1"]
+
+    give_limit(ann, 1)
+    tab = ann.open_tab("/prospects/{ida}")
+    tab.click("Change callback")
+    expect tab.value("Call back on") == "2027-03-02"
+    expect tab.value("Note for the callback") == "After 2 pm"
+    tab.type("Call back on", "2027-03-12")
+    tab.click("Save callback")
+    expect tab.has_text(css(".field-error"), "with room is Monday, March 15.")
+
+    tab.type("Call back on", "2027-03-02")
+    tab.type("Note for the callback", "Before noon")
+    tab.click("Save callback")
+    expect history(tab) == [
+      "Callback promised for Tue, Mar 2, 2027",
+      "Before noon",
+      "Falls on Wed, Mar 3, 2027",
+      "1 day late",
+    ]
+
+    tab.click("Change callback")
+    tab.type("Call back on", "2027-03-03")
+    tab.click("Save callback")
+    expect history(tab) == ["Callback promised for Wed, Mar 3, 2027", "Before noon"]
+  })
+}
+
+test "a callback can't be moved to a day off that leads to its own day, or to the past" {
+  with_ann((ann, ida, _, _) => {
+    give_limit(ann, 1)
+    reply(ann, ida, on(8))
+    expect move(ann, ida, on(6)) fails e and e.message.ends_with("room is Monday, March 8.")
+    wait(day * 8)
+    expect move(ann, ida, on(5)) fails e and e.message.starts_with("Choose a day from today")
+  })
+}
+
+test "a dialog doesn't save over a change that it hasn't shown, even one that was undone" {
+  with_ann((ann, ida, _, _) => {
+    reply(ann, ida, on(4))
+    (tab, old_screen) = (ann.open_tab("/prospects/{ida}"), seen_now(ann, ida))
+    tab.click("Change callback")
+    tab.type("Call back on", "2027-03-09")
+    for date in [5, 4] { move(ann, ida, on(date)) }
+    wait(5s)
+    tab.click("Save callback")
+    expect tab.is_visible("That callback has changed since it was shown.")
+    expect ann.send(Server.callbacks.cancel(ida, old_screen)) fails e
+      and e.code == "changed_elsewhere"
+    expect history(tab) == ["Callback promised for Thu, Mar 4, 2027"]
   })
 }

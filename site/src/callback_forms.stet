@@ -1,30 +1,37 @@
 // Where a rep types a callback's date and note.
+import calls { Seen }
+import ../../src/agenda { ShownCallback }
 import ../../src/callbacks
 import ../../src/prospects { Contact }
 import ./form_dialog { FormDialog }
 import ./layout { Field, SaveOrCancel }
 
-pub view BookingDialog(contact: Contact, on.close) {
-  <FormDialog form_id="booking" aria-label="Book a callback" on.close={on.close()}>
+// `changing` is the callback as it was when the dialog opened, or none to book a new one.
+pub view BookingDialog(contact: Contact, changing: ShownCallback? = none, on.close) {
+  <FormDialog form_id="booking" aria-label="Callback" on.close={on.close()}>
     <form
       id="booking"
       key={contact.id}
       on.submit={
-        await Server.callbacks.book(contact.id, form)
+        if changing is some(shown) {
+          await Server.callbacks.change(contact.id, Seen.of(shown.revision), form)
+        } else {
+          await Server.callbacks.book(contact.id, form)
+        }
         on.close()
       }
     >
       <h2>"When will you call {contact.details.name} back?"</h2>
-      <BookingFields label="Call back on"/>
+      <BookingFields label="Call back on" saved={changing}/>
       <SaveOrCancel label="Save callback" on.cancel={on.close()}/>
     </form>
   </FormDialog>
 }
 
 // These fill in a call's `callback`.
-pub view BookingFields(label: Str) {
+pub view BookingFields(label: Str, saved: ShownCallback? = none) {
   <div class="field-pairs">
-    <Field label={label} name="callback.date" type="date"/>
-    <Field label="Note for the callback" name="callback.note" autocomplete="off"/>
+    <Field label={label} name="callback.date" type="date" value={saved?.promised}/>
+    <Field label="Note for the callback" name="callback.note" autocomplete="off" value={saved?.note}/>
   </div>
 }

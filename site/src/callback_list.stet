@@ -1,36 +1,58 @@
 // A prospect's callbacks, which follow the reply on their screen.
+import calls
 import ../../share/dates
 import ../../src/agenda { ShownCallback }
+import ../../src/callbacks
 import ../../src/prospects { Contact }
 import ./callback_forms { BookingDialog }
 import ./callback_parts { CallbackIcon, OverdueBadge }
 
 pub view CallbackList(contact: Contact, callbacks: List<ShownCallback>, is_own: Bool) {
   var is_booking = false
+  var changing: ShownCallback? = none
 
   if not callbacks.is_empty() {
     <ol class="list callbacks">
-      for callback in callbacks { <CallbackRow callback={callback}/> }
+      for callback in callbacks {
+        <li>
+          <CallbackText callback={callback}/>
+          if is_own and not callback.is_done {
+            <span class="row buttons">
+              <button class="small" on.click={@changing = callback}>"Change callback"</button>
+              <CancelButton id={contact.id} revision={callback.revision}/>
+            </span>
+          }
+        </li>
+      }
     </ol>
   }
   if is_own and callbacks.all(it => it.is_done) {
     <div class="row"><button on.click={@is_booking = true}>"Book a callback"</button></div>
   }
   if @is_booking { <BookingDialog contact={contact} on.close={@is_booking = false}/> }
+  if @changing is some(shown) {
+    <BookingDialog contact={contact} changing={shown} on.close={@changing = none}/>
+  }
 }
 
-view CallbackRow(callback: ShownCallback) {
-  <li>
-    <CallbackIcon/>
-    <div class="text">
-      <span class="when">"Callback promised for {dates.with_year(callback.promised)}"</span>
-      if not callback.note.is_blank() { <small class="notes">{callback.note}</small> }
-      if callback.is_done {
-        <small>"Done on {dates.with_year(callback.date)}"</small>
-      } else if callback.date != callback.promised {
-        <small>"Falls on {dates.with_year(callback.date)}"</small>
-      }
-    </div>
-    <OverdueBadge callback={callback}/>
-  </li>
+view CallbackText(callback: ShownCallback) {
+  <CallbackIcon/>
+  <div class="text">
+    <span class="when">"Callback promised for {dates.with_year(callback.promised)}"</span>
+    if not callback.note.is_blank() { <small class="notes">{callback.note}</small> }
+    if callback.is_done {
+      <small>"Done on {dates.with_year(callback.date)}"</small>
+    } else if callback.date != callback.promised {
+      <small>"Falls on {dates.with_year(callback.date)}"</small>
+    }
+  </div>
+  <OverdueBadge callback={callback}/>
+}
+
+view CancelButton(id: Text, revision: Text) {
+  live decision = calls.deciding_on(revision)
+
+  <button class="small ghost" on.click={await Server.callbacks.cancel(id, @decision.seen)}>
+    "Cancel callback"
+  </button>
 }
