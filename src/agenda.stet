@@ -43,11 +43,14 @@ pub data ShownCallback {
   is_done: Bool,
   outcome: Outcome?,
   answer_note: Text,
+  can_toggle: Bool,
+  can_answer: Bool,
 }
 
 pub fn shown_callback(plan: Plan, run: Run, prospect: Prospect, index: Int) -> ShownCallback {
   (callback, notes) = (run.callbacks[index], prospect.callback_notes[index])
   (calendar, today) = (plan.calendar, plan.today.workday)
+  (is_due, is_latest) = (callback.is_due(calendar, today), index + 1 == run.callbacks.size)
   ShownCallback {
     index,
     revision: callback.revision,
@@ -58,6 +61,8 @@ pub fn shown_callback(plan: Plan, run: Run, prospect: Prospect, index: Int) -> S
     is_done: not callback.is_open(),
     outcome: callback.outcome,
     answer_note: notes.answer_note,
+    can_toggle: is_due or (is_latest and callback.tick?.workday == today),
+    can_answer: is_due or (is_latest and not callback.is_open()),
   }
 }
 

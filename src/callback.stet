@@ -31,6 +31,11 @@ pub fn Callback.planned(self, calendar: Calendar, today: Workday) -> Workday {
   @tick?.workday else max(today, calendar.workday(@promised))
 }
 
+// On a day off, the next working day's callbacks count as due, just as its steps do.
+pub fn Callback.is_due(self, calendar: Calendar, today: Workday) -> Bool {
+  @is_open() and calendar.workday(@promised) <= today
+}
+
 // How many working days it's overdue, or was when it was done.
 pub fn Callback.days_late(self, calendar: Calendar, today: Workday) -> Int {
   max(0, @planned(calendar, today) - calendar.workday(@promised))

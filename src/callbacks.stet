@@ -5,6 +5,8 @@ import server/backend { Tx, User }
 import server/private_rows { Private }
 import ../share/booking { Booking, max_days_ahead }
 import ../share/dates
+import ../share/details { Notes }
+import ../share/outcome { Outcome }
 import ./access
 import ./calendar { Workday }
 import ./callback { Callback }
@@ -89,6 +91,81 @@ export mutation cancel(user: User, edit db: State, id: Text, seen: Seen<Text>) {
   _ = run.callbacks.pop()
   db.runs.put((user.id, id), run)
   edit_notes(edit db, user, id, notes => { _ = notes.pop() })
+}
+
+export mutation tick(user: User, edit db: State, edit tx: Tx, id: Text, seen: Seen<Text>) {
+  spec was = old db
+  spec today = was.today_for(user.id, (old tx).now)
+  claim if succeeds { is_latest(was, user.id, id, seen) }
+  claim if succeeds { latest_in(db, user.id, id)?.tick == today }
+
+  // A tick makes no room.
+  claim if succeeds {
+    every day: Workday {
+      db.load(user.id, day, today.workday) == was.load(user.id, day, today.workday)
+    }
+  }
+
+  var run = access.own_run(db, user, id)
+  done = ticked(db, user.id, open_as_seen(run, seen), tx.now)
+  replace_latest(edit run, Callback { ..done, revision: tx.new_id() })
+  db.runs.put((user.id, id), run)
+}
+
+// Records or corrects what came of a callback, and ticks it if it's open. If the next `callback` is
+// refused, none of that is saved.
+export mutation answer(
+  user: User,
+  edit db: State,
+  edit tx: Tx,
+  id: Text,
+  seen: Seen<Text>,
+  outcome: Outcome,
+  note: Notes,
+  callback: Booking? = none,
+) {
+  claim if succeeds { is_latest(old db, user.id, id, seen) }
+
+  var run = access.own_run(db, user, id)
+  latest = latest_as_seen(run, seen)
+  done = if latest.is_open() { ticked(db, user.id, latest, tx.now) } else { latest }
+  replace_latest(edit run, Callback { ..done, revision: tx.new_id(), outcome })
+  db.runs.put((user.id, id), run)
+  edit_notes(edit db, user, id, notes => { notes[notes.size - 1].answer_note = note })
+  if callback is some(wanted) { add(edit db, edit tx, user, id, wanted) }
+}
+
+fn ticked(db: State, rep_id: Str, open: Callback, now: Moment) -> Callback {
+  today = db.today_for(rep_id, now)
+  if not open.is_due(db.calendar_of(rep_id), today.workday) {
+    fail calls.invalid("That callback isn't due yet.")
+  }
+
+  Callback { ..open, tick: today }
+}
+
+// This erases the callback's answer too.
+export mutation untick(user: User, edit db: State, edit tx: Tx, id: Text, seen: Seen<Text>) {
+  claim if succeeds { is_latest(old db, user.id, id, seen) }
+
+  var run = access.own_run(db, user, id)
+  latest = latest_as_seen(run, seen)
+  plan = access.own_desk(db, user).plan(db, tx.now)
+  if latest.tick?.workday != plan.today.workday {
+    fail calls.invalid("A callback's tick can only be undone on the day that it counts toward.")
+  }
+
+  // It goes back to a later day if it was ticked during a break, which has since been cut short.
+  reopened = Callback { revision: tx.new_id(), promised: latest.promised }
+  day = reopened.planned(plan.calendar, plan.today.workday)
+  if day != plan.today.workday and plan.workload.load(day) >= plan.workload.limit {
+    date = dates.long(plan.calendar.date(day))
+    fail calls.invalid("That would put the callback back on {date}, which has no room.")
+  }
+
+  replace_latest(edit run, reopened)
+  db.runs.put((user.id, id), run)
+  edit_notes(edit db, user, id, notes => { notes[notes.size - 1].answer_note = "" })
 }
 
 spec fn latest_in(db: State, rep_id: Str, id: Str) -> Callback? {

@@ -292,3 +292,159 @@ test "a dialog doesn't save over a change that it hasn't shown, even one that wa
     expect history(tab) == ["Callback promised for Thu, Mar 4, 2027"]
   })
 }
+
+test "each callback's answer can book the next, and their screen has them all in order" {
+  with_ann((ann, ida, _, _) => {
+    reply(ann, ida, on(2))
+    wait(day)
+    (tab, old_screen) = (ann.open_tab("/prospects/{ida}"), seen_now(ann, ida))
+    type_reply(tab, "Ida", "Interested", "2027-03-09")
+    expect chart(ann) == ["Today 2: 1", "Wed 3: 1", "Tue 9: 1", "Fri 12: 1"]
+    expect ann.open_tab("/").count(css(".day .done")) == 1
+
+    second = ann.send(Server.directory.profile(ida))
+    for call in [
+      Server.callbacks.tick(ida, old_screen),
+      Server.callbacks.change(ida, old_screen, on(10)),
+      Server.callbacks.cancel(ida, old_screen),
+      Server.callbacks.untick(ida, old_screen),
+      Server.callbacks.answer(ida, old_screen, :meeting, ""),
+      Server.callbacks.untick(ida, Seen.of(second.progress?.callbacks[0].revision else "")),
+    ] {
+      expect ann.send(call) fails e and e.code == "changed_elsewhere"
+    }
+
+    expect ann.send(Server.callbacks.book(ida, on(10))) fails e and e.kind is :invalid
+    expect ann.send(Server.directory.profile(ida)) == second
+    expect tab.is_disabled("Call Ida, callback 1") and not tab.is_visible("Book a callback")
+
+    wait(day * 7)
+    tab.reload()
+    type_reply(tab, "Ida", "Meeting booked")
+    expect tab.texts(css("main .badge")) == ["Not now", "Interested", "Meeting booked"]
+    expect history(tab) == [
+      "Callback promised for Tue, Mar 2, 2027",
+      "Done on Tue, Mar 2, 2027",
+      "Interested",
+      "Callback promised for Tue, Mar 9, 2027",
+      "Done on Tue, Mar 9, 2027",
+      "Meeting booked",
+    ]
+  })
+}
+
+test "a callback isn't ticked or answered before it's due, or moved or canceled once it's done" {
+  with_ann((ann, ida, _, _) => {
+    reply(ann, ida, on(8))
+    open = seen_now(ann, ida)
+    wait(day * 4)
+    for call in [
+      Server.callbacks.tick(ida, open),
+      Server.callbacks.answer(ida, open, :meeting, ""),
+    ] {
+      expect ann.send(call) fails e and e.message == "That callback isn't due yet."
+    }
+
+    // On Saturday, Monday's callback counts as due.
+    wait(day)
+    ann.send(Server.callbacks.tick(ida, open))
+    done = seen_now(ann, ida)
+    for call in [
+      Server.callbacks.tick(ida, done),
+      Server.callbacks.change(ida, done, on(9)),
+      Server.callbacks.cancel(ida, done),
+    ] {
+      expect ann.send(call) fails e and e.message == "That callback has already been ticked off."
+    }
+
+    wait(day * 3)
+    expect ann.send(Server.callbacks.untick(ida, done)) fails e and e.message.contains("on the day")
+  })
+}
+
+test "an answer is saved only with its next callback, and can be corrected on a later day" {
+  with_ann((ann, ida, _, _) => {
+    give_limit(ann, 1)
+    reply(ann, ida, on(2))
+    wait(day)
+    tab = ann.open_tab("/prospects/{ida}")
+    type_reply(tab, "Ida", "Interested", "2027-03-02")
+    expect tab.has_text(css(".field-error"), "There's no room on Tuesday, March 2.")
+    expect history(tab) == ["Callback promised for Tue, Mar 2, 2027"]
+    tab.type("Call back on (optional)", "")
+    tab.type("Note", "Wants a demo")
+    tab.click("Save reply")
+
+    wait(day)
+    tab.click("Correct reply from Ida")
+    expect tab.is_checked("Interested") and tab.value("Note") == "Wants a demo"
+    tab.click("Not interested")
+    tab.click("Save reply")
+    expect history(tab)[1..] == ["Done on Tue, Mar 2, 2027", "Wants a demo", "Not interested"]
+  })
+}
+
+test "undoing a tick erases its answer, so the rep is asked first" {
+  with_ann((ann, ida, _, _) => {
+    reply(ann, ida, on(2, "After 2 pm"))
+    wait(day)
+    ann.send(Server.callbacks.answer(ida, seen_now(ann, ida), :interested, "Wants a demo"))
+    tab = ann.open_tab("/prospects/{ida}")
+    tab.click("Call Ida, callback 1")
+    tab.click("Cancel")
+    expect tab.is_checked("Call Ida, callback 1") and tab.is_visible("Wants a demo")
+
+    // An answer that comes in while they're being asked isn't erased unseen.
+    tab.click("Call Ida, callback 1")
+    ann.send(Server.callbacks.answer(ida, seen_now(ann, ida), :meeting, "Friday at 3"))
+    wait(5s)
+    tab.click("Undo it")
+    expect tab.is_checked("Call Ida, callback 1") and tab.is_visible("Friday at 3")
+
+    tab.click("Call Ida, callback 1")
+    tab.click("Undo it")
+    expect history(tab) == ["Callback promised for Tue, Mar 2, 2027", "After 2 pm"]
+  })
+}
+
+test "undoing a tick from a break that was cut short doesn't overfill the promised day" {
+  with_ann((ann, ida, joe, _) => {
+    give_limit(ann, 1)
+    reply(ann, joe)
+    reply(ann, ida, on(5))
+    ann.send(Server.days_off.add_time_off(days(2, 4)))
+    wait(day)
+    ann.send(Server.callbacks.tick(ida, seen_now(ann, ida)))
+    ann.send(Server.days_off.cancel_time_off(ann.send(Server.days_off.upcoming()).time_off[0].id))
+    ann.send(Server.callbacks.book(joe, on(5)))
+
+    undoing = Server.callbacks.untick(ida, seen_now(ann, ida))
+    expect ann.send(undoing) fails e and e.message.ends_with("Friday, March 5, which has no room.")
+    move(ann, joe, on(4))
+    ann.send(undoing)
+    expect chart(ann) == ["Thu 4: 1", "Fri 5: 1"]
+  })
+}
+
+test "a lead sees a callback but can't change it, and another rep can't see it" {
+  with_ann((ann, ida, _, _) => {
+    (bo, lead) = (new_rep("bo", 2), signed_in("admin"))
+    reply(ann, ida, on(2, "After 2 pm"))
+    wait(day)
+    (tab, seen) = (lead.open_tab("/prospects/{ida}"), seen_now(lead, ida))
+    expect history(tab) == ["Callback promised for Tue, Mar 2, 2027", "After 2 pm"]
+    expect tab.is_disabled("Call Ida, callback 1") and tab.count(css("main button")) == 0
+    expect bo.open_tab("/prospects/{ida}").has_text(css("h1"), "There's no such prospect.")
+    for call in [
+      Server.callbacks.book(ida, on(4)),
+      Server.callbacks.change(ida, seen, on(4)),
+      Server.callbacks.cancel(ida, seen),
+      Server.callbacks.tick(ida, seen),
+      Server.callbacks.untick(ida, seen),
+      Server.callbacks.answer(ida, seen, :meeting, ""),
+    ] {
+      expect bo.send(call) fails e and e.kind is :not_found
+      expect lead.send(call) fails e and e.message == "Only ann can change this prospect."
+    }
+  })
+}

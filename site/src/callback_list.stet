@@ -5,23 +5,32 @@ import ../../src/agenda { ShownCallback }
 import ../../src/callbacks
 import ../../src/prospects { Contact }
 import ./callback_forms { BookingDialog }
-import ./callback_parts { CallbackIcon, OverdueBadge }
+import ./callback_parts { CallbackIcon, CallbackTickBox, OverdueBadge }
+import ./reply_dialog { ReplyButton, ReplyDialog }
+import ./step_parts { OutcomeBadge }
 
 pub view CallbackList(contact: Contact, callbacks: List<ShownCallback>, is_own: Bool) {
   var is_booking = false
   var changing: ShownCallback? = none
+  var answering: ShownCallback? = none
 
   if not callbacks.is_empty() {
     <ol class="list callbacks">
       for callback in callbacks {
         <li>
+          <CallbackTickBox contact={contact} callback={callback} is_own={is_own}/>
           <CallbackText callback={callback}/>
-          if is_own and not callback.is_done {
-            <span class="row buttons">
+          <span class="row buttons">
+            <OverdueBadge callback={callback}/>
+            if callback.outcome is some(outcome) { <OutcomeBadge outcome={outcome}/> }
+            if is_own and callback.can_answer {
+              <ReplyButton contact={contact} is_correction={callback.outcome is not none} class="small" on.click={@answering = callback}/>
+            }
+            if is_own and not callback.is_done {
               <button class="small" on.click={@changing = callback}>"Change callback"</button>
               <CancelButton id={contact.id} revision={callback.revision}/>
-            </span>
-          }
+            }
+          </span>
         </li>
       }
     </ol>
@@ -32,6 +41,9 @@ pub view CallbackList(contact: Contact, callbacks: List<ShownCallback>, is_own: 
   if @is_booking { <BookingDialog contact={contact} on.close={@is_booking = false}/> }
   if @changing is some(shown) {
     <BookingDialog contact={contact} changing={shown} on.close={@changing = none}/>
+  }
+  if @answering is some(shown) {
+    <ReplyDialog contact={contact} answering={shown} on.close={@answering = none}/>
   }
 }
 
@@ -45,8 +57,8 @@ view CallbackText(callback: ShownCallback) {
     } else if callback.date != callback.promised {
       <small>"Falls on {dates.with_year(callback.date)}"</small>
     }
+    if not callback.answer_note.is_blank() { <p class="notes">{callback.answer_note}</p> }
   </div>
-  <OverdueBadge callback={callback}/>
 }
 
 view CancelButton(id: Text, revision: Text) {

@@ -1,7 +1,9 @@
-// Recording a prospect's reply, which ends their pattern.
+// Recording a prospect's reply, which ends their pattern, or their answer to a callback.
+import calls { Seen }
 import icons { Icon }
 import ../../share/outcome { Outcome }
-import ../../src/agenda { ShownStep }
+import ../../src/agenda { ShownCallback, ShownStep }
+import ../../src/callbacks
 import ../../src/outreach
 import ../../src/prospects { Contact }
 import ./callback_forms { BookingFields }
@@ -9,14 +11,17 @@ import ./form_dialog { FormDialog }
 import ./layout { SaveOrCancel }
 
 // The dialog belongs to the caller, since a reply can take this button's row off the screen.
-pub view ReplyButton(contact: Contact, ...button) {
-  <button aria-label="Record reply from {contact.details.name}" ...>
-    <Icon name={icons.reply}/>"Record reply"
+pub view ReplyButton(contact: Contact, is_correction: Bool = false, ...button) {
+  live label = if is_correction { "Correct reply" } else { "Record reply" }
+
+  <button aria-label="{@label} from {contact.details.name}" ...>
+    <Icon name={icons.reply}/>{@label}
   </button>
 }
 
 // `steps` are those of theirs that are on the screen. If one is due, it can be ticked here too.
-pub view ReplyDialog(contact: Contact, steps: List<ShownStep>, on.close) {
+// If the reply is to a callback, `answering` is that callback as it was when the dialog opened.
+pub view ReplyDialog(contact: Contact, steps: List<ShownStep> = [], answering: ShownCallback? = none, on.close) {
   // This doesn't follow the plan, so that "I did it" can't come to mean another step.
   var asked_about = steps.first_where(step => step.can_toggle and not step.is_done)
 
@@ -25,16 +30,24 @@ pub view ReplyDialog(contact: Contact, steps: List<ShownStep>, on.close) {
       id="reply"
       key={contact.id}
       on.submit={
-        await Server.outreach.record_reply(contact.id, form)
+        if answering is some(shown) {
+          await Server.callbacks.answer(contact.id, Seen.of(shown.revision), form)
+        } else {
+          await Server.outreach.record_reply(contact.id, form)
+        }
         on.close()
       }
     >
       <hgroup>
         <h2>"What did {contact.details.name} say?"</h2>
-        <p>"Any steps that are left will leave your plan."</p>
+        if answering is none {
+          <p>"Any steps that are left will leave your plan."</p>
+        } else if answering?.is_done == false {
+          <p>"This ticks off their callback too."</p>
+        }
       </hgroup>
-      <OutcomeChoices/>
-      <div><label>"Note" <textarea name="note"></textarea></label></div>
+      <OutcomeChoices saved={answering?.outcome}/>
+      <div><label>"Note" <textarea name="note" value={answering?.answer_note}></textarea></label></div>
       if @asked_about is some(due) {
         <label>
           "Today's {due.channel.label.lower_ascii()}"
@@ -50,12 +63,12 @@ pub view ReplyDialog(contact: Contact, steps: List<ShownStep>, on.close) {
   </FormDialog>
 }
 
-view OutcomeChoices() {
+view OutcomeChoices(saved: Outcome?) {
   <fieldset name="outcome">
     <legend class="sr-only">"Their answer"</legend>
     for outcome in Outcome.all {
       <label>
-        <input type="radio" name="outcome" value={outcome.name} required/> {outcome.label}
+        <input type="radio" name="outcome" value={outcome.name} checked={saved == outcome} required/> {outcome.label}
       </label>
     }
   </fieldset>
