@@ -78,10 +78,33 @@ pub fn tasks_on(db: State, desk: Desk, plan: Plan, day: Workday) -> List<Task> {
         contact: Contact { id, details: desk.prospect(db, id).details },
         step: shown_step(plan, run, index),
         step_count: run.steps.size,
-        outcome: run.reply?.outcome,
+        outcome: run.latest_outcome(),
       })
     }
   }
 
   tasks.sorted_by(task => (task.contact.id[..], task.step.index))
+}
+
+// `outcome` is the prospect's latest, which may not be this callback's.
+pub data CallbackTask { contact: Contact, callback: ShownCallback, outcome: Outcome? }
+
+// The callbacks that count toward one day, earliest promise first, and then oldest prospect.
+pub fn callbacks_on(db: State, desk: Desk, plan: Plan, day: Workday) -> List<CallbackTask> {
+  var tasks = List<CallbackTask>()
+  for id, run in plan.runs {
+    days = run.callbacks.map(it => it.planned(plan.calendar, plan.today.workday))
+    if not days.has(day) { continue }
+    (prospect, outcome) = (desk.prospect(db, id), run.latest_outcome())
+    for index, planned in days {
+      if planned != day { continue }
+      tasks.push(CallbackTask {
+        contact: Contact { id, details: prospect.details },
+        callback: shown_callback(plan, run, prospect, index),
+        outcome,
+      })
+    }
+  }
+
+  tasks.sorted_by(task => (task.callback.promised, task.contact.id[..]))
 }

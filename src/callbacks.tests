@@ -49,6 +49,14 @@ fn chart(rep: TestClient) -> List<Text> {
   found
 }
 
+// Each prospect's name, status and next step.
+fn listed(rep: TestClient, query: Str = "") -> List<Text> {
+  tab = rep.open_tab("/prospects{query}")
+  cells = tab.texts(css("tbody td"))
+  tab.close()
+  cells.chunks(6).map(row => "{row[0]}|{row[2]}|{row[5]}")
+}
+
 // Each callback on a prospect's screen, with its lines and badges.
 fn history(tab: BrowserTab) -> List<Text> {
   tab.texts(css(".callbacks :is(.when, small, .badge, .notes)"))
@@ -63,11 +71,28 @@ fn type_reply(tab: BrowserTab, name: Str, outcome: Str, date: Str = "", note: St
   tab.click("Save reply")
 }
 
-test "a callback can take the place that the replier's own step leaves" {
-  with_ann((ann, _, _, _) => {
+test "a callback takes the place that the replier's step leaves, and is ticked as a step is" {
+  with_ann((ann, _, joe, _) => {
     tab = ann.open_tab("/")
     type_reply(tab, "Joe", "Not now", "2027-03-03", "After 2 pm")
     expect busy_days(tab) == ["Today 1: 2", "Wed 3: 2", "Fri 12: 1"]
+    expect listed(ann) == ["Joe|Callback|Wed, Mar 3", "Ida|In progress|Wed, Mar 3", "Kim|Waiting|"]
+
+    wait(day)
+    tab.visit("/prospects/{joe}")
+    expect tab.is_disabled("Call Joe, callback 1")
+
+    wait(day)
+    tab.visit("/")
+    expect tab.texts(css(".tasks :is(.name, small)"))
+      == ["Joe", "Callback · After 2 pm", "Ida", "Call, step 2 of 3"]
+    tab.click("Call Joe, callback 1")
+    expect tab.is_visible("1 of 2 done") and room_shown(tab) == "0"
+    expect busy_days(tab) == ["Today 3: 2", "Fri 12: 1"] and listed(ann).has("Joe|Not now|")
+
+    wait(1s)
+    tab.click("Call Joe, callback 1")
+    expect tab.is_visible("0 of 2 done") and listed(ann)[0] == "Joe|Callback|Wed, Mar 3"
   })
 }
 
@@ -238,6 +263,7 @@ test "an overdue callback is late until its date is changed, and needs no room o
     reply(ann, ida, on(2, "After 2 pm"))
     wait(day * 2)
     expect chart(ann) == ["Today 3: 2", "Fri 12: 1"]
+    expect ann.open_tab("/").texts(css(".tasks li .badge")) == ["1 day late", "Not now"]
     lead = signed_in("admin").open_tab("/team")
     expect lead.texts(css(".in-progress, .overdue")) == ["2", "1"]
 
@@ -300,7 +326,7 @@ test "each callback's answer can book the next, and their screen has them all in
     (tab, old_screen) = (ann.open_tab("/prospects/{ida}"), seen_now(ann, ida))
     type_reply(tab, "Ida", "Interested", "2027-03-09")
     expect chart(ann) == ["Today 2: 1", "Wed 3: 1", "Tue 9: 1", "Fri 12: 1"]
-    expect ann.open_tab("/").count(css(".day .done")) == 1
+    expect ann.send(Server.today.of(none))?.days[0].done == 1
 
     second = ann.send(Server.directory.profile(ida))
     for call in [
@@ -318,9 +344,10 @@ test "each callback's answer can book the next, and their screen has them all in
     expect ann.send(Server.directory.profile(ida)) == second
     expect tab.is_disabled("Call Ida, callback 1") and not tab.is_visible("Book a callback")
 
-    wait(day * 7)
+    scenarios.move_clock(day * 7)
     tab.reload()
     type_reply(tab, "Ida", "Meeting booked")
+    expect listed(ann).has("Ida|Meeting booked|")
     expect tab.texts(css("main .badge")) == ["Not now", "Interested", "Meeting booked"]
     expect history(tab) == [
       "Callback promised for Tue, Mar 2, 2027",
@@ -434,6 +461,8 @@ test "a lead sees a callback but can't change it, and another rep can't see it" 
     (tab, seen) = (lead.open_tab("/prospects/{ida}"), seen_now(lead, ida))
     expect history(tab) == ["Callback promised for Tue, Mar 2, 2027", "After 2 pm"]
     expect tab.is_disabled("Call Ida, callback 1") and tab.count(css("main button")) == 0
+    tab.click("ann's plan")
+    expect tab.is_disabled("Call Ida, callback 1") and tab.count(css(".tasks button")) == 0
     expect bo.open_tab("/prospects/{ida}").has_text(css("h1"), "There's no such prospect.")
     for call in [
       Server.callbacks.book(ida, on(4)),
@@ -446,5 +475,40 @@ test "a lead sees a callback but can't change it, and another rep can't see it" 
       expect bo.send(call) fails e and e.kind is :not_found
       expect lead.send(call) fails e and e.message == "Only ann can change this prospect."
     }
+  })
+}
+
+test "a day lists its callbacks first, by their promise and then by the prospect's age" {
+  with_ann((ann, ida, joe, kim) => {
+    give_limit(ann, 4)
+    pattern = add_pattern([1, 4])
+    ann.send(Server.outreach.start([kim], pattern))
+    tick_each(ann, start_new(ann, ["Lou"], pattern), 0)
+    reply(ann, kim, on(2, "Ask for Mo"))
+    for id in [joe, ida] { reply(ann, id, on(4)) }
+    tab = ann.open_tab("/")
+    tab.click("Thursday, March 4: 3 of 4 steps")
+    expect tab.texts(css("dialog .name")) == ["Ida", "Joe", "Lou"]
+
+    wait(day * 3)
+    tab.reload()
+    expect tab.texts(css(".tasks .name")) == ["Kim", "Ida", "Joe", "Lou"]
+    expect tab.texts(css(".tasks small"))[0] == "Callback, promised for Tue, Mar 2 · Ask for Mo"
+    type_reply(tab, "Joe", "Meeting booked")
+    expect tab.texts(css(".tasks .ticked :is(.name, .badge)")) == ["Joe", "Meeting booked"]
+    expect listed(ann, "?filter=status:callback")
+      == ["Ida|Callback|Thu, Mar 4", "Kim|Callback|Thu, Mar 4"]
+    expect listed(ann, "?filter=status:replied") == ["Joe|Meeting booked|"]
+  })
+}
+
+test "a prospect's outcome is their last answer, even if a later callback has none" {
+  with_ann((ann, ida, _, _) => {
+    give_limit(ann, 4)
+    reply(ann, ida, on(1))
+    ann.send(Server.callbacks.answer(ida, seen_now(ann, ida), :interested, "", callback: on(1)))
+    ann.send(Server.callbacks.tick(ida, seen_now(ann, ida)))
+    expect listed(ann).has("Ida|Interested|")
+    expect ann.open_tab("/").texts(css(".tasks li .badge")) == List.filled(3, "Interested")
   })
 }

@@ -9,6 +9,7 @@ import ../share/details { Details }
 import ../share/outcome { Outcome }
 import ../share/status { Status }
 import ./access { Desk }
+import ./calendar { Workday }
 import ./plan { Plan }
 import ./run { Run }
 import ./state { State }
@@ -84,16 +85,22 @@ fn row_for(db: State, desk: Desk, plan: Plan, id: Str) -> ProspectRow {
   ProspectRow {
     ..queued,
     status: status_of(run),
-    outcome: run.reply?.outcome,
+    outcome: run.latest_outcome(),
     pattern: run.pattern_name,
     steps_done: run.ticks.size,
     step_count: run.steps.size,
-    next_step: run.next_step()
-      .map(next => plan.calendar.date(run.planned(next, plan.today.workday))),
+    next_step: next_day(plan, run).map(day => plan.calendar.date(day)),
   }
 }
 
+fn next_day(plan: Plan, run: Run) -> Workday? {
+  today = plan.today.workday
+  if run.open_callback() is some(open) { return open.planned(plan.calendar, today) }
+  run.planned(try run.next_step(), today)
+}
+
 fn status_of(run: Run) -> Status {
+  if run.open_callback() is not none { return :callback }
   if run.reply is not none { return :replied }
   if run.next_step() is none { :no_reply } else { :active }
 }

@@ -144,6 +144,11 @@ pub fn Run.open_callback(self) -> Callback? {
   if latest.is_open() { latest } else { none }
 }
 
+// The last answer that they gave, to a callback or else to the pattern.
+pub fn Run.latest_outcome(self) -> Outcome? {
+  @callbacks.filter_map(it => it.outcome).last() else @reply?.outcome
+}
+
 // When each step and each callback that has been done was ticked.
 pub fn Run.all_ticks(self) -> List<Day> { @ticks + @callbacks.filter_map(it => it.tick) }
 

@@ -3,7 +3,7 @@ import calls { Seen }
 import time { Date }
 import server/backend { Now, User }
 import ./access
-import ./agenda { Task }
+import ./agenda { CallbackTask, Task }
 import ./forecast { DayLoad, Offer }
 import ./outreach
 import ./patterns
@@ -18,6 +18,7 @@ pub data Today {
   date: Date,
   days: List<DayLoad>,  // The first is today, or on a day off, the next working day.
   offers: List<Offer>,
+  callbacks: List<CallbackTask>,
   tasks: List<Task>,
   next_up: List<Contact>,  // The front of the queue, with at least everyone who could be started.
   queue_size: Int,
@@ -47,7 +48,7 @@ export query of(user: User, db: State, now: Now, rep_id: Text?) -> Today? {
   }
 
   // The chart has at least 15 of the rep's working days, in order from today, each with all of its
-  // saved steps.
+  // saved steps and callbacks.
   claim if succeeds and result is some(screen) {
     screen.days.size >= 15 and every i, day in screen.days {
       db.works_on(rep, day.date)
@@ -71,6 +72,7 @@ export query of(user: User, db: State, now: Now, rep_id: Text?) -> Today? {
     date: plan.today.date,
     days: forecast.days(plan, forecast.days_to_draw(plan, listed)),
     offers,
+    callbacks: agenda.callbacks_on(db, desk, plan, plan.today.workday),
     tasks: agenda.tasks_on(db, desk, plan, plan.today.workday),
     next_up: queue[..shown].map(id => Contact { id, details: desk.prospect(db, id).details }),
     queue_size: queue.size,
@@ -97,12 +99,15 @@ pub fn start_accepts_what_is_offered(
   ids.size <= offer.count
 }
 
-// The steps of one of the coming days. The plan has no past, so an earlier day has none.
-export query tasks_on(user: User, db: State, now: Now, rep_id: Text, date: Date) -> List<Task> {
+pub data DayList { callbacks: List<CallbackTask> = [], tasks: List<Task> = [] }
+
+// The work of one of the coming days. The plan has no past, so an earlier day has none.
+export query tasks_on(user: User, db: State, now: Now, rep_id: Text, date: Date) -> DayList {
   claim if succeeds { access.may_see_rep(db, user, rep_id) }
 
   desk = access.desk(db, user, rep_id)
   plan = desk.plan(db, now)
-  if date < plan.today.date { return [] }
-  agenda.tasks_on(db, desk, plan, plan.calendar.workday(date))
+  if date < plan.today.date { return DayList {} }
+  day = plan.calendar.workday(date)
+  DayList { callbacks: agenda.callbacks_on(db, desk, plan, day), tasks: agenda.tasks_on(db, desk, plan, day) }
 }

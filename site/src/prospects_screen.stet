@@ -82,10 +82,10 @@ fn columns() -> List<data_table.Column> {
 }
 
 view StatusBadge(row: ProspectRow) {
-  if row.outcome is some(outcome) {
+  if row.status is :replied and row.outcome is some(outcome) {
     <OutcomeBadge outcome={outcome}/>
   } else {
-    <span class="badge" class.primary={row.status is :active}>{row.status.label}</span>
+    <span class="badge" class.primary={row.status is :callback | :active}>{row.status.label}</span>
   }
 }
 

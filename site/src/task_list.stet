@@ -1,33 +1,39 @@
-// The steps of one day. Today's can be ticked off, and another day's open from its bar in the
-// chart.
+// The callbacks and steps of one day. Today's can be ticked off, and another day's open from its
+// bar in the chart.
 import icons { Icon }
 import time { Date }
 import widgets/dialog { Dialog }
 import ../../share/dates
-import ../../src/agenda { Task }
+import ../../src/agenda { CallbackTask, ShownCallback, Task }
 import ../../src/prospects { Contact }
 import ../../src/today { Today }
+import ./callback_parts { CallbackIcon, CallbackTickBox, OverdueBadge }
 import ./contact_links { EmailLink, PhoneLink }
 import ./reply_dialog { ReplyButton, ReplyDialog }
 import ./step_parts { ChannelIcon, LateBadge, OutcomeBadge, TickBox }
 
 pub view TodaysTasks(today: Today) {
-  live done = today.tasks.count(task => task.step.is_done)
+  live total = today.callbacks.size + today.tasks.size
+  live done = today.callbacks.count(task => task.callback.is_done) + today.tasks.count(task => task.step.is_done)
   var replying: Contact? = none
+  var answering: CallbackTask? = none
 
   <div class="card stack tasks">
     <div class="row">
       <h2>"To do"</h2>
-      if not today.tasks.is_empty() {
-        <span class="badge" class.success={@done == today.tasks.size}>
-          "{@done} of {today.tasks.size} done"
+      if @total > 0 {
+        <span class="badge" class.success={@done == @total}>
+          "{@done} of {@total} done"
         </span>
       }
     </div>
-    if today.tasks.is_empty() {
+    if @total == 0 {
       <div class="empty"><Icon name={icons.coffee}/><p>"Nothing is due today."</p></div>
     } else {
       <ul class="list">
+        for task in today.callbacks key (task.contact.id, task.callback.index) {
+          <CallbackRow task={task} is_own={today.is_own} on.answer={@answering = task}/>
+        }
         for task in today.tasks key (task.contact.id, task.step.index) {
           <li class.ticked={task.step.is_done}>
             <TickBox contact={task.contact} step={task.step} is_own={today.is_own}/>
@@ -54,6 +60,24 @@ pub view TodaysTasks(today: Today) {
     steps = today.tasks.filter(task => task.contact.id == contact.id).map(task => task.step)
     <ReplyDialog contact={contact} steps={steps} on.close={@replying = none}/>
   }
+  if @answering is some(task) {
+    <ReplyDialog contact={task.contact} answering={task.callback} on.close={@answering = none}/>
+  }
+}
+
+view CallbackRow(task: CallbackTask, is_own: Bool, on.answer) {
+  <li class.ticked={task.callback.is_done}>
+    <CallbackTickBox contact={task.contact} callback={task.callback} is_own={is_own}/>
+    <CallbackText contact={task.contact} callback={task.callback}/>
+    <span class="row buttons">
+      <OverdueBadge callback={task.callback}/>
+      <span class="contact"><PhoneLink number={task.contact.details.phone}/></span>
+      if task.outcome is some(outcome) { <OutcomeBadge outcome={outcome}/> }
+      if is_own and task.callback.can_answer {
+        <ReplyButton contact={task.contact} is_correction={task.callback.outcome is not none} class="small" on.click={on.answer()}/>
+      }
+    </span>
+  </li>
 }
 
 pub view DayDialog(rep_id: Text, date: Date, on.close) {
@@ -67,10 +91,16 @@ pub view DayDialog(rep_id: Text, date: Date, on.close) {
           <Icon name={icons.x}/>
         </button>
       </div>
-      if @found is some(tasks) {
-        if tasks.is_empty() { <p class="empty">"Nothing is planned for this day."</p> }
+      if @found is some(day) {
+        if day.callbacks.is_empty() and day.tasks.is_empty() { <p class="empty">"Nothing is planned for this day."</p> }
         <ul class="list">
-          for task in tasks key (task.contact.id, task.step.index) {
+          for task in day.callbacks key (task.contact.id, task.callback.index) {
+            <li>
+              <CallbackText contact={task.contact} callback={task.callback}/>
+              <OverdueBadge callback={task.callback}/>
+            </li>
+          }
+          for task in day.tasks key (task.contact.id, task.step.index) {
             <li><TaskText task={task}/><LateBadge step={task.step}/></li>
           }
         </ul>
@@ -79,15 +109,29 @@ pub view DayDialog(rep_id: Text, date: Date, on.close) {
   </Dialog>
 }
 
-view TaskText(task: Task) {
-  live details = task.contact.details
+view Who(contact: Contact) {
+  <p>
+    <a class="name" href="/prospects/{contact.id}">{contact.details.name}</a> " "
+    <span class="muted">{contact.details.company}</span>
+  </p>
+}
 
+view CallbackText(contact: Contact, callback: ShownCallback) {
+  <CallbackIcon/>
+  <div class="text">
+    <Who contact={contact}/>
+    <small class="notes">
+      "Callback"
+      if callback.date != callback.promised { ", promised for {dates.short(callback.promised)}" }
+      if not callback.note.is_blank() { " · {callback.note}" }
+    </small>
+  </div>
+}
+
+view TaskText(task: Task) {
   <ChannelIcon channel={task.step.channel}/>
   <div class="text">
-    <p>
-      <a class="name" href="/prospects/{task.contact.id}">{@details.name}</a> " "
-      <span class="muted">{@details.company}</span>
-    </p>
+    <Who contact={task.contact}/>
     <small>
       "{task.step.channel.label}, step {task.step.index + 1} of {task.step_count}"
       if not task.step.hint.is_blank() { " · {task.step.hint}" }
