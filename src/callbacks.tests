@@ -512,3 +512,44 @@ test "a prospect's outcome is their last answer, even if a later callback has no
     expect ann.open_tab("/").texts(css(".tasks li .badge")) == List.filled(3, "Interested")
   })
 }
+
+test "a callback keeps its date while days off move the steps, even if that overfills its day" {
+  with_ann((ann, ida, _, _) => {
+    reply(ann, ida, on(4))
+    give_limit(ann, 1)
+    ann.send(Server.days_off.add_time_off(days(2, 2)))
+    tab = ann.open_tab("/")
+    expect busy_days(tab) == ["Today 1: 2", "Thu 4: 2", "Mon 15: 1"]
+    expect tab.texts(css(".day.over .date")) == ["Today 1", "Thu 4"]
+
+    tab.click("Days off")
+    tab.click("Cancel Tue, Mar 2, 2027")
+    tab.type("First day", "2027-03-04")
+    tab.type("Last day, if it's longer", "2027-03-05")
+    tab.click("Add time off")
+    expect tab.is_visible("1 callback was promised in it.")
+    tab.click("Today")
+    expect busy_days(tab) == ["Today 1: 2", "Wed 3: 1", "Mon 8: 1", "Tue 16: 1"]
+    tab.click("Monday, March 8: 1 of 1 steps")
+    expect tab.texts(css("dialog small")) == ["Callback, promised for Thu, Mar 4"]
+    expect listed(ann)[0] == "Ida|Callback|Mon, Mar 8"
+
+    tab.visit("/calendar")
+    tab.click("Cancel Thu, Mar 4 to Fri, Mar 5, 2027")
+    expect chart(ann) == ["Today 1: 2", "Wed 3: 1", "Thu 4: 1", "Fri 12: 1"]
+  })
+}
+
+test "a holiday counts only the viewer's callbacks, and only those that are open" {
+  with_ann((ann, ida, joe, _) => {
+    (bo, lead) = (new_rep("bo", 2), signed_in("admin"))
+    for id in [ida, joe] { reply(ann, id, on(8)) }
+    wait(day * 5)
+    ann.send(Server.callbacks.tick(joe, seen_now(ann, joe)))
+    for date in [7, 8, 9] { lead.send(Server.days_off.add_holiday(days(date, date))) }
+    for (viewer, count) in [(ann, 1), (bo, 0), (lead, 0)] {
+      expect viewer.send(Server.days_off.upcoming()).holidays.map(it => it.callbacks)
+        == [0, count, 0]
+    }
+  })
+}

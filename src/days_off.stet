@@ -9,7 +9,10 @@ import ./state { Break, State, whole_team }
 pub type Reason = state.Reason
 
 pub data NewBreak { first: Date, last: Date?, reason: Reason }
-pub data ListedBreak { key id: Text, first: Date, last: Date, reason: Text }
+
+// `callbacks` is how many of the viewer's open callbacks were promised in it.
+pub data ListedBreak { key id: Text, first: Date, last: Date, reason: Text, callbacks: Int }
+
 pub data Upcoming { today: Date, holidays: List<ListedBreak>, time_off: List<ListedBreak> }
 
 export query upcoming(user: User, db: State, now: Now) -> Upcoming {
@@ -21,9 +24,13 @@ export query upcoming(user: User, db: State, now: Now) -> Upcoming {
       and are_saved_under(db, user.id, result.time_off)
   }
 
-  access.check_on_team(db, user)
-  today = db.date_at(now)
-  Upcoming { today, holidays: list(db, whole_team, today), time_off: list(db, user.id, today) }
+  plan = access.own_desk(db, user).plan(db, now)
+  (today, promised) = (plan.today.date, plan.promised_dates())
+  Upcoming {
+    today,
+    holidays: list(db, whole_team, today, promised),
+    time_off: list(db, user.id, today, promised),
+  }
 }
 
 export mutation add_time_off(user: User, edit db: State, edit tx: Tx, wanted: NewBreak) {
@@ -51,14 +58,15 @@ spec fn are_saved_under(db: State, owner: Str, breaks: [ListedBreak]) -> Bool {
   }
 }
 
-fn list(db: State, owner: Str, today: Date) -> List<ListedBreak> {
+fn list(db: State, owner: Str, today: Date, promised: [Date] = []) -> List<ListedBreak> {
   claim are_saved_under(db, owner, result)
 
   var found = List<ListedBreak>()
   for row in db.breaks.all().under(owner) {
     Break { first, last, reason } = row.value()
     if last >= today {
-      found.push(ListedBreak { id: row.key().1, first, last, reason })
+      callbacks = promised.count(date => first <= date <= last)
+      found.push(ListedBreak { id: row.key().1, first, last, reason, callbacks })
     }
   }
 

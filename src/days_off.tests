@@ -62,7 +62,8 @@ test "a break that has begun is cut short, and nothing is late on the day back" 
     wait(day * 3)
     tab = ann.open_tab("/calendar")
     tab.click("Cut short Wed, Mar 3 to Fri, Mar 19, 2027")
-    expect tab.texts(css("#time-off li")) == ["Wed, Mar 3 to Thu, Mar 4, 2027"]
+    expect tab.texts(css("#time-off li"))
+      == ["Wed, Mar 3 to Thu, Mar 4, 2027 0 callbacks were promised in it."]
     tab.click("Today")
     expect busy_days(tab) == ["Fri 5: 1", "Tue 16: 1"] and tab.count(css(".day .late")) == 0
   })

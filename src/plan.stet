@@ -1,6 +1,7 @@
 // One rep's plan as it stands today, gathered from the saved rows.
 part proofs/plan
 
+import time { Date }
 import ../share/pattern { Pattern }
 import ./calendar { Calendar, Workday }
 import ./run { Day, Run }
@@ -68,6 +69,16 @@ fn current_runs(db: State, rep_id: Str, today: Workday) -> Map<Text, Run> {
 pub fn Plan.last_step_day(self) -> Workday {
   today = @today.workday
   max(today, @runs.values().flat_map(run => run.planned_days(today)).max() else today)
+}
+
+// The date of each open callback.
+pub fn Plan.promised_dates(self) -> List<Date> {
+  var dates = List<Date>()
+  for _, run in @runs {
+    if run.open_callback() is some(open) { dates.push(open.promised) }
+  }
+
+  dates
 }
 
 // The run that a start today would make.

@@ -109,5 +109,8 @@ export query tasks_on(user: User, db: State, now: Now, rep_id: Text, date: Date)
   plan = desk.plan(db, now)
   if date < plan.today.date { return DayList {} }
   day = plan.calendar.workday(date)
-  DayList { callbacks: agenda.callbacks_on(db, desk, plan, day), tasks: agenda.tasks_on(db, desk, plan, day) }
+  DayList {
+    callbacks: agenda.callbacks_on(db, desk, plan, day),
+    tasks: agenda.tasks_on(db, desk, plan, day),
+  }
 }

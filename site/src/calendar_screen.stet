@@ -17,7 +17,7 @@ view CalendarScreen() at "/calendar" in Shell {
     <hgroup>
       <h1>"Days off"</h1>
       <p>
-        "Steps fall on Monday to Friday. Each day off makes the steps from then on a working day later, so nothing piles up while you're away."
+        "Steps fall on Monday to Friday. Each day off makes the steps from then on a working day later, so nothing piles up while you're away. A callback keeps its date, or falls on the next working day if that's a day off."
       </p>
     </hgroup>
   </header>
@@ -56,7 +56,12 @@ view BreakList(breaks: List<ListedBreak>, today: Date, may_cancel: Bool, on.canc
       for listed in breaks {
         verb = if listed.first > today { "Cancel" } else { "Cut short" }
         <li>
-          <div><b>{span(listed)}</b> <small>{listed.reason}</small></div>
+          <div>
+            <b>{span(listed)}</b> <small>{listed.reason}</small>
+            <small class.warning={listed.callbacks > 0}>
+              "{listed.callbacks.with_noun("callback was", "callbacks were")} promised in it."
+            </small>
+          </div>
           if may_cancel and listed.last > today {
             <button
               class="small ghost"

@@ -77,7 +77,7 @@ view Warnings(today: Today) {
         if @overfull.size > 1 {
           ", and {(@overfull.size - 1).with_noun("later day is", "later days are")} over too"
         }
-        ". That happens when late steps pile up, or the limit is lowered."
+        ". That happens when late work piles up, days off bring a callback and other work together, or the limit is lowered."
       </span>
     </p>
   }
