@@ -3,10 +3,13 @@
 import calls { Edit, Seen }
 import time { Date }
 import server/scenarios { TestClient, kill, wait }
+import ../share/booking { Booking }
+import ../share/dates { long }
 import ../share/details { Details }
 import ../share/pattern { StepDay, StepIndex, calls_on }
 import ./account { signed_in }
 import ./calendar { march }
+import ./callbacks { seen_now }
 import ./days_off { NewBreak }
 import ./directory
 import ./main { play }
@@ -24,7 +27,13 @@ data Card {
   slips: List<Int> = [],
   done: Int = 0,
   replied_on: Date? = none,
+  promises: List<Promise> = [],
 }
+
+// A callback. `done_on` is the working day that its tick counts toward.
+data Promise { date: Date, note: Text, done_on: Date? = none, answer: Text = "" }
+
+fn Card.open_promise(self) -> Promise? { @promises.first_where(it => it.done_on is none) }
 
 fn Card.is_active(self) -> Bool { @done < @counted().size }
 fn Card.is_overdue(self) -> Bool { @is_active() and @slips[@done] > 0 }
@@ -57,7 +66,23 @@ fn Wall.dates_for(self, days: [StepDay]) -> List<Date> {
   })
 }
 
-fn Wall.load(self, date: Date) -> Int { @cards.sum(card => card.counted().count(it => it == date)) }
+fn Wall.day_of(self, promise: Promise) -> Date {
+  promise.done_on else @working_from(if promise.date < @date { @date } else { promise.date })
+}
+
+fn Wall.is_late(self, promise: Promise) -> Bool {
+  promise.done_on is none and @working_from(promise.date) < @date
+}
+
+fn Wall.promises_on(self, date: Date) -> List<Promise> {
+  @cards.flat_map(card => card.promises.filter(it => @day_of(it) == date))
+}
+
+fn Wall.load(self, date: Date) -> Int {
+  @cards.sum(card => card.counted().count(it => it == date)) + @promises_on(date).size
+}
+
+fn Wall.takes_callback(self, date: Date) -> Bool { @is_working(date) and @load(date) < @limit }
 
 fn Wall.is_due(self, card: Card) -> Bool { card.counted().get(card.done) == @working_from(@date) }
 
@@ -82,10 +107,14 @@ fn Wall.delay(edit self, card: Int, first_step: Int) {
 // Moves them a working day earlier.
 fn Wall.hasten(edit self, card: Int, first_step: Int) {
   for step in first_step..@cards[card].dates.size {
-    var earlier = days_after(@cards[card].dates[step], -1)
-    while not @is_working(earlier) { earlier = days_after(earlier, -1) }
+    earlier = @working_before(@cards[card].dates[step])
     @cards[card].dates[step] = earlier
   }
+}
+
+fn Wall.working_before(self, date: Date) -> Date {
+  earlier = days_after(date, -1)
+  if @is_working(earlier) { earlier } else { @working_before(earlier) }
 }
 
 fn Wall.pass_night(edit self) {
@@ -109,12 +138,18 @@ fn Wall.undo_night(edit self) {
   }
 }
 
-// A date is listed twice if it's both a holiday and time off.
+// A date is listed twice if it's both a holiday and time off. Ticks move, and promises don't.
 fn Wall.take_off(edit self, date: Date) {
   was_working = @is_working(date)
   @days_off.push(date)
   for i, card in copy @cards {
     if was_working and card.dates.find_where(it => it >= date) is some(step) { @delay(i, step) }
+    for n, promise in card.promises {
+      if was_working and promise.done_on is some(done) and done >= date {
+        later = @working_from(day_after(done))
+        @cards[i].promises[n].done_on = later
+      }
+    }
   }
 }
 
@@ -123,6 +158,13 @@ fn Wall.give_back(edit self, date: Date) {
   for i, card in copy @cards {
     if @is_working(date) and card.dates.find_where(it => it > date) is some(step) {
       @hasten(i, step)
+    }
+
+    for n, promise in card.promises {
+      if @is_working(date) and promise.done_on is some(done) and done > date {
+        earlier = @working_before(done)
+        @cards[i].promises[n].done_on = earlier
+      }
     }
   }
 }
@@ -150,6 +192,10 @@ type Action =
   | tick_all
   | untick(u8)
   | toggle_reply(u8, is_during_step: Bool)
+  | promise(u8, ahead: Ahead)
+  | cancel_callback(u8)
+  | toggle_callback(u8)
+  | answer(u8, next_ahead: Ahead?)
   | unstart(u8)
   | delete(u8)
   | nights(Few)
@@ -161,7 +207,7 @@ type Action =
   | edit_pattern(pattern: Few, steps: Few)
   | crash
 
-data Rep { name: Text, client: TestClient, wall: Wall, ever_added: Int = 0 }
+data Rep { name: Text, client: TestClient, wall: Wall, ever_added: Int = 0, notes_written: Int = 0 }
 data DaysOff { id: Text, owner: Who?, dates: List<Date> }
 
 data Team {
@@ -185,9 +231,15 @@ fn is_accepted(send: fn() fails calls.CallError) -> Bool {
   true
 }
 
+fn pick(cards: [Int], n: u8) -> Int? {
+  if cards.is_empty() { none } else { cards[Int(n) % cards.size] }
+}
+
 fn Team.act(edit self, who: Who, action: Action) {
   rep = Int(who)
   cards = @reps[rep].wall.cards.size
+  promised =
+    List.filled_by(cards, i => i).filter(i => not @reps[rep].wall.cards[i].promises.is_empty())
   match action {
     :start(pattern, count) => @reps[rep].start(@patterns[pattern - 1], count)
     :tick(card) => if cards > 0 { @reps[rep].tick(Int(card) % cards) }
@@ -196,6 +248,10 @@ fn Team.act(edit self, who: Who, action: Action) {
     :toggle_reply(card, is_during_step) => if cards > 0 {
       @reps[rep].toggle_reply(Int(card) % cards, is_during_step)
     }
+    :promise(card, ahead) => if cards > 0 { @reps[rep].promise(Int(card) % cards, ahead) }
+    :cancel_callback(n) => if pick(promised, n) is some(card) { @reps[rep].cancel_callback(card) }
+    :toggle_callback(n) => if pick(promised, n) is some(card) { @reps[rep].toggle_callback(card) }
+    :answer(n, ahead) => if pick(promised, n) is some(card) { @reps[rep].answer(card, ahead) }
     :unstart(card) => if cards > 0 { @reps[rep].unstart(Int(card) % cards) }
     :delete(card) => if cards > 0 { @reps[rep].delete(Int(card) % cards) }
     :nights(count) => @pass(24h * count)
@@ -335,7 +391,7 @@ fn Rep.toggle_reply(edit self, i: Int, is_during_step: Bool) {
   card = copy @wall.cards[i]
   if card.replied_on is some(date) {
     seen = Seen.of(ShownReply { outcome: :meeting, date, note: "" })
-    fits = @wall.overfilled_by(card.dates[card.done..], 1).is_empty()
+    fits = card.promises.is_empty() and @wall.overfilled_by(card.dates[card.done..], 1).is_empty()
     taking_back = Server.outreach.take_back_reply(card.contact.id, seen)
     expect fits == is_accepted(() => @client.send(taking_back))
     if fits { @wall.cards[i].replied_on = none }
@@ -348,6 +404,83 @@ fn Rep.toggle_reply(edit self, i: Int, is_during_step: Bool) {
   expect is_fair == is_accepted(() => @client.send(replying))
   if is_fair { @wall.cards[i].replied_on = @wall.date }
   if is_fair and is_during_step { @wall.cards[i].done += 1 }
+}
+
+// Each note is different, so one that's kept with the wrong callback is noticed.
+fn Rep.new_note(edit self) -> Text {
+  @notes_written += 1
+  "note {@notes_written}"
+}
+
+// Books a callback, with a reply if there's none yet, or else changes the one that's open.
+fn Rep.promise(edit self, i: Int, ahead: Int) {
+  (card, note) = (copy @wall.cards[i], @new_note())
+  (id, wanted) = (card.contact.id, Booking { date: days_after(@wall.date, ahead), note })
+  if card.dates.is_empty() {
+    expect not is_accepted(() => @client.send(Server.callbacks.book(id, wanted)))
+    return
+  }
+
+  var wall = copy @wall, needs_no_room = false
+  call = if card.open_promise() is some(open) {
+    needs_no_room = wanted.date == open.date or wanted.date == wall.day_of(open)
+    _ = wall.cards[i].promises.pop()
+    Server.callbacks.change(id, seen_now(@client, id), wanted)
+  } else if card.replied_on is none {
+    wall.cards[i].replied_on = wall.date
+    Server.outreach.record_reply(id, :meeting, "", callback: wanted)
+  } else {
+    Server.callbacks.book(id, wanted)
+  }
+
+  fits = needs_no_room or wall.takes_callback(wanted.date)
+  @client.send(call) catch refusal {
+    next =
+      wanted.date.through(days_after(wall.date, 366)).first_where(it => wall.takes_callback(it))
+    expect not fits and next is some(date) and refusal.message.ends_with("room is {long(date)}.")
+    return
+  }
+
+  expect fits
+  wall.cards[i].promises.push(Promise { date: wanted.date, note })
+  @wall = wall
+}
+
+fn Rep.cancel_callback(edit self, i: Int) {
+  (id, is_open) = (copy @wall.cards[i].contact.id, @wall.cards[i].open_promise() is not none)
+  canceling = Server.callbacks.cancel(id, seen_now(@client, id))
+  expect is_open == is_accepted(() => @client.send(canceling))
+  if is_open { _ = @wall.cards[i].promises.pop() }
+}
+
+fn Rep.toggle_callback(edit self, i: Int) {
+  (card, today) = (copy @wall.cards[i], @wall.working_from(@wall.date))
+  (id, last) = (card.contact.id, card.promises.size - 1)
+  (was, seen) = (card.promises[last], seen_now(@client, id))
+  is_tick = was.done_on is none
+  toggled = Promise { ..was, done_on: if is_tick { today } else { none }, answer: "" }
+  day = @wall.day_of(toggled)
+  is_fair = @wall.day_of(was) == today and (day == today or @wall.takes_callback(day))
+  call = if is_tick { Server.callbacks.tick(id, seen) } else { Server.callbacks.untick(id, seen) }
+  expect is_fair == is_accepted(() => @client.send(call))
+  if is_fair { @wall.cards[i].promises[last] = toggled }
+}
+
+fn Rep.answer(edit self, i: Int, next_ahead: Ahead?) {
+  (card, answer, note) = (copy @wall.cards[i], @new_note(), @new_note())
+  (id, last, today) = (card.contact.id, card.promises.size - 1, @wall.working_from(@wall.date))
+  (was, next) =
+    (card.promises[last], next_ahead.map(it => Booking { date: days_after(@wall.date, it), note }))
+  is_fair = (was.done_on is not none or @wall.day_of(was) == today)
+    and (next.map(it => @wall.takes_callback(it.date)) else true)
+  answering = Server.callbacks.answer(id, seen_now(@client, id), :not_now, answer, callback: next)
+  expect is_fair == is_accepted(() => @client.send(answering))
+  if not is_fair { return }
+
+  @wall.cards[i].promises[last] = Promise { ..was, done_on: was.done_on else today, answer }
+  if next is some(wanted) {
+    @wall.cards[i].promises.push(Promise { date: wanted.date, note })
+  }
 }
 
 fn Rep.unstart(edit self, i: Int) {
@@ -380,12 +513,20 @@ fn Rep.compare(self, patterns: [ListedPattern]) {
   expect shown.tasks.map(task => (task.contact.id, Int(task.step.index), task.step.is_done))
     == tasks
 
+  expect shown.callbacks.map(task => task.callback.note)
+    == @wall.promises_on(date).sorted_by(it => it.date).map(it => it.note)
+
   for day in shown.days {
+    promises = @wall.promises_on(date)
     expect (day.date, day.total) == (date, @wall.load(date))
-    expect day.done == @wall.cards.sum(card => card.dates[..card.done].count(it => it == date))
-    expect day.late == @wall.cards
-      .filter(card => card.is_overdue())
-      .sum(card => card.dates[card.done..].count(it => it == date))
+    expect day.done
+      == @wall.cards.sum(card => card.dates[..card.done].count(it => it == date))
+        + promises.count(it => it.done_on is not none)
+    expect day.late
+      == promises.count(it => @wall.is_late(it))
+        + @wall.cards
+          .filter(card => card.is_overdue())
+          .sum(card => card.dates[card.done..].count(it => it == date))
     date = @wall.working_from(day_after(date))
   }
 
@@ -402,6 +543,14 @@ fn Rep.compare(self, patterns: [ListedPattern]) {
     expect offer.limiting_day == (tightest.first_where(it => it != dates[0]) else tightest[0])
     expect Set.of(offer.as_tight + [offer.limiting_day]) == Set.of(tightest)
   }
+
+  for card in @wall.cards.filter(it => not it.promises.is_empty()) {
+    listed = @client.send(Server.directory.profile(card.contact.id)).progress?.callbacks else []
+    expect listed.map(it => (it.promised, it.note, it.is_done, it.answer_note))
+      == card.promises.map(it => (it.date, it.note, it.done_on is not none, it.answer))
+    expect listed.first_where(it => not it.is_done)?.date
+      == card.open_promise().map(it => @wall.day_of(it))
+  }
 }
 
 fn Team.compare(self) {
@@ -410,8 +559,10 @@ fn Team.compare(self) {
     rep.compare(@patterns)
 
     (row, wall) = (rows[i], rep.wall)
-    expect row.in_progress == wall.cards.count(card => card.is_active())
-    expect row.overdue == wall.cards.count(card => card.is_overdue())
+    expect row.in_progress
+      == wall.cards.count(card => card.is_active() or card.open_promise() is not none)
+    expect row.overdue
+      == wall.cards.count(card => card.is_overdue() or card.promises.any(it => wall.is_late(it)))
     expect row.room == wall.room_for(wall.dates_for(days_of(@patterns[0])))
     for day in row.days {
       expect day.steps == if wall.is_working(day.date) { some(wall.load(day.date)) } else { none }
