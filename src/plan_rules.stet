@@ -2,7 +2,8 @@
 // explains its refusal. Stating them here covers any mutation that's added later.
 import time { Date }
 import server/saved_state { Tx }
-import ./calendar { Workday }
+import ./calendar { Calendar, Workday }
+import ./callback { Callback }
 import ./plan { Plan }
 import ./run { Day, Run }
 import ./state { Break, State }
@@ -52,7 +53,15 @@ pub fn guard_runs(before: State, after: State, edit tx: Tx) {
     tx.keeps_rule("a step is ticked once it's due, and undone only that day", ticks_are_honest)
   proved require kept_ticks
 
-  // Otherwise a prospect could lose their steps, or a rep their ticks, by starting over.
+  calendar = before.calendar_of(tx.user_id)
+  promises_are_kept = after.runs.all_changes(before.runs, (_, was, run) => {
+    run is none or keeps_promises(was?.callbacks else [], run?.callbacks else [], calendar, today)
+  })
+
+  kept_promises = tx.keeps_rule("a callback is booked ahead, ticked once it's due, and then kept", promises_are_kept)
+  proved require kept_promises
+
+  // Otherwise a prospect could lose their steps or callbacks, or a rep their ticks, by starting over.
   work_is_kept = after.runs.all_changes(before.runs, (key, old_run, run) => {
     was = old_run else return true
     run is not none
@@ -102,4 +111,30 @@ fn has_honest_ticks(old_run: Run?, new_run: Run?, today: Day) -> Bool {
 
   kept = run.ticks.size
   run.ticks == was.ticks[..kept] and was.ticks[kept..].all(tick => tick.workday == today.workday)
+}
+
+// Only the latest callback changes, though the next may be booked along with that.
+fn keeps_promises(was: [Callback], now: [Callback], calendar: Calendar, today: Day) -> Bool {
+  latest = max(0, was.size - 1)
+  latest <= now.size <= latest + 2
+    and now[..latest] == was[..latest]
+    and may_become(was.get(latest), now.get(latest), calendar, today)
+    and may_become(none, now.get(latest + 1), calendar, today)
+}
+
+// A callback is none before it's booked, and after it's canceled.
+fn may_become(was: read Callback?, now: read Callback?, calendar: Calendar, today: Day) -> Bool {
+  callback = now else return was?.tick is none
+  if was?.promised != callback.promised {
+    return was?.tick is none
+      and callback.tick is none
+      and calendar.works_on(callback.promised)
+      and 0 <= time.days_between(today.date, callback.promised) <= 366
+  }
+
+  match (was?.tick, callback.tick) {
+    (none, some(tick)) => tick == today and calendar.workday(callback.promised) <= today.workday
+    (some(tick), none) => tick.workday == today.workday
+    (old_tick, tick) => old_tick == tick
+  }
 }

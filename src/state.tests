@@ -2,6 +2,7 @@
 // would notice if a rule were weakened or removed.
 import ../share/pattern { StepDay, calls_on }
 import ./calendar { march }
+import ./callback { Callback, Callbacks, promised_for }
 import ./run { Reply }
 
 fn prospect_of(rep_id: Str) -> Private<Prospect> {
@@ -149,6 +150,61 @@ test "a run that's been worked on goes only with its prospect" {
     db.runs.remove(("ann", "ida"))
     db.prospects.remove("ida")
   }) is none
+}
+
+// Joe replied on Friday.
+fn joe_with(callbacks: Callbacks) -> Run {
+  Run { ..run_on([1], start: -1), reply: Reply { outcome: :not_now, date: march(-2) }, callbacks }
+}
+
+fn broken_by_callbacks(was: Callbacks, callbacks: Callbacks) -> Text? {
+  broken_by_changing(joe_with(was), joe_with(callbacks))
+}
+
+const callback_rule = "a callback is booked ahead, ticked once it's due, and then kept"
+
+test "a callback is booked or moved only to a working day in the coming year" {
+  was: Callbacks = if each(true, false) { [] } else { [promised_for(2)] }
+  expect broken_by_callbacks(was, [promised_for(each(1, 367))]) is none
+  for day in [-2, 6, 368] {
+    expect broken_by_callbacks(was, [promised_for(day)]) == callback_rule
+  }
+}
+
+test "a callback is ticked once it's due, and undone only that day" {
+  (friday, today) = (days_from_now(-1), days_from_now(0))
+  (late, early) = (promised_for(-2), promised_for(2))
+  expect broken_by_callbacks([late], [Callback { ..late, tick: today }, early]) is none
+  expect broken_by_callbacks([Callback { ..late, tick: today }], [late]) is none
+  expect broken_by_callbacks([late], [Callback { ..late, tick: friday }]) == callback_rule
+  expect broken_by_callbacks([early], [Callback { ..early, tick: today }]) == callback_rule
+  expect broken_by_callbacks([], [Callback { ..promised_for(1), tick: today }]) == callback_rule
+  expect broken_by_callbacks([Callback { ..late, tick: friday }], [late]) == callback_rule
+}
+
+test "a callback that's done stays, and only the latest one's answer changes" {
+  (done, open) = (Callback { ..promised_for(-2), tick: days_from_now(-1) }, promised_for(2))
+  answered = Callback { ..done, outcome: :meeting }
+  expect broken_by_callbacks([done, open], [done]) is none
+  expect broken_by_callbacks([done], [answered]) is none
+  expect broken_by_callbacks([done], []) == callback_rule
+  expect broken_by_callbacks([done], [open]) == callback_rule
+  expect broken_by_callbacks([done], [Callback { ..done, tick: days_from_now(0) }]) == callback_rule
+  expect broken_by_callbacks([done, open], [answered, open]) == callback_rule
+  expect broken_by_changing(joe_with([open]), none)
+    == "a run that's been worked on goes only with its prospect"
+}
+
+test "no callback is added to a full day, even one that's after the last step" {
+  var before = sample()
+  before.prospects.put("kim", prospect_of("ann"))
+  before.runs.put(("ann", "kim"), joe_with([promised_for(100)]))
+  before.runs.put(("ann", "joe"), joe_with([]))
+  for (day, is_full) in [(2, true), (100, true), (101, false)] {
+    broken =
+      broken_in(before, "ann", db => db.runs.put(("ann", "joe"), joe_with([promised_for(day)])))
+    expect if is_full { broken == "no work is added to a full day" } else { broken is none }
+  }
 }
 
 test "a run belongs to one of its rep's prospects" {
