@@ -175,7 +175,15 @@ fn work_on_prospects(rep: TestClient, name: Str) {
   rep.send(Server.callbacks.book(ids[1], Booking { ..moved, date: march(1) }))
   rep.send(Server.callbacks.tick(ids[1], seen_now(rep, ids[1])))
   rep.send(Server.callbacks.untick(ids[1], seen_now(rep, ids[1])))
-  rep.send(Server.callbacks.answer(ids[1], seen_now(rep, ids[1]), :not_now, "{name}'s answer", callback: moved))
+  rep.send(
+    Server.callbacks.answer(
+      ids[1],
+      seen_now(rep, ids[1]),
+      :not_now,
+      "{name}'s answer",
+      callback: moved,
+    )
+  )
 }
 
 // A seed takes about 20 seconds, so this searches with four, where --thorough would use 128.

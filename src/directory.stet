@@ -38,7 +38,8 @@ export query profile(user: User, db: State, now: Now, id: Text) -> Profile {
     rep_id: desk.rep_id(),
     rep_name: db.name_of(desk.rep_id()),
     is_own: desk.rep_id() == user.id,
-    progress: desk.run(db, id).map(run => progress(desk.plan(db, now), run, prospect, dossier.reply)),
+    progress: desk.run(db, id)
+      .map(run => progress(desk.plan(db, now), run, prospect, dossier.reply)),
   }
 }
 
@@ -50,7 +51,10 @@ fn progress(plan: Plan, run: Run, prospect: Prospect, reply: ShownReply?) -> Pro
     steps: List.filled_by(planned, index => agenda.shown_step(plan, run, index)),
     dropped_steps: run.steps.size - planned,
     reply,
-    callbacks: List.filled_by(run.callbacks.size, index => agenda.shown_callback(plan, run, prospect, index)),
+    callbacks: List.filled_by(
+      run.callbacks.size,
+      index => agenda.shown_callback(plan, run, prospect, index),
+    ),
     can_unstart: run.is_untouched(),
   }
 }

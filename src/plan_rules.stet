@@ -58,10 +58,13 @@ pub fn guard_runs(before: State, after: State, edit tx: Tx) {
     run is none or keeps_promises(was?.callbacks else [], run?.callbacks else [], calendar, today)
   })
 
-  kept_promises = tx.keeps_rule("a callback is booked ahead, ticked once it's due, and then kept", promises_are_kept)
+  kept_promises = tx.keeps_rule(
+    "a callback is booked ahead, ticked once it's due, and then kept",
+    promises_are_kept,
+  )
   proved require kept_promises
 
-  // Otherwise a prospect could lose their steps or callbacks, or a rep their ticks, by starting over.
+  // Otherwise starting over could lose a prospect their steps or callbacks, or a rep their ticks.
   work_is_kept = after.runs.all_changes(before.runs, (key, old_run, run) => {
     was = old_run else return true
     run is not none

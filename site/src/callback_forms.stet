@@ -32,6 +32,11 @@ pub view BookingDialog(contact: Contact, changing: ShownCallback? = none, on.clo
 pub view BookingFields(label: Str, saved: ShownCallback? = none) {
   <div class="field-pairs">
     <Field label={label} name="callback.date" type="date" value={saved?.promised}/>
-    <Field label="Note for the callback" name="callback.note" autocomplete="off" value={saved?.note}/>
+    <Field
+      label="Note for the callback"
+      name="callback.note"
+      autocomplete="off"
+      value={saved?.note}
+    />
   </div>
 }

@@ -5,9 +5,8 @@ import ../../src/agenda { ShownCallback }
 import ../../src/callbacks
 import ../../src/prospects { Contact }
 import ./callback_forms { BookingDialog }
-import ./callback_parts { CallbackIcon, CallbackTickBox, OverdueBadge }
 import ./reply_dialog { ReplyButton, ReplyDialog }
-import ./step_parts { OutcomeBadge }
+import ./step_parts { CallbackIcon, CallbackTickBox, OutcomeBadge, OverdueBadge }
 
 pub view CallbackList(contact: Contact, callbacks: List<ShownCallback>, is_own: Bool) {
   var is_booking = false
@@ -20,17 +19,24 @@ pub view CallbackList(contact: Contact, callbacks: List<ShownCallback>, is_own: 
         <li>
           <CallbackTickBox contact={contact} callback={callback} is_own={is_own}/>
           <CallbackText callback={callback}/>
-          <span class="row buttons">
-            <OverdueBadge callback={callback}/>
-            if callback.outcome is some(outcome) { <OutcomeBadge outcome={outcome}/> }
-            if is_own and callback.can_answer {
-              <ReplyButton contact={contact} is_correction={callback.outcome is not none} class="small" on.click={@answering = callback}/>
-            }
-            if is_own and not callback.is_done {
-              <button class="small" on.click={@changing = callback}>"Change callback"</button>
-              <CancelButton id={contact.id} revision={callback.revision}/>
-            }
-          </span>
+          <OverdueBadge callback={callback}/>
+          if callback.outcome is some(outcome) { <OutcomeBadge outcome={outcome}/> }
+          if is_own and callback.index + 1 == callbacks.size {
+            <span class="row actions">
+              if callback.can_answer {
+                <ReplyButton
+                  contact={contact}
+                  is_correction={callback.outcome is not none}
+                  class="small"
+                  on.click={@answering = callback}
+                />
+              }
+              if not callback.is_done {
+                <button class="small" on.click={@changing = callback}>"Change callback"</button>
+                <CancelButton id={contact.id} revision={callback.revision}/>
+              }
+            </span>
+          }
         </li>
       }
     </ol>
@@ -38,7 +44,9 @@ pub view CallbackList(contact: Contact, callbacks: List<ShownCallback>, is_own: 
   if is_own and callbacks.all(it => it.is_done) {
     <div class="row"><button on.click={@is_booking = true}>"Book a callback"</button></div>
   }
-  if @is_booking { <BookingDialog contact={contact} on.close={@is_booking = false}/> }
+  if @is_booking {
+    <BookingDialog contact={contact} on.close={@is_booking = false}/>
+  }
   if @changing is some(shown) {
     <BookingDialog contact={contact} changing={shown} on.close={@changing = none}/>
   }

@@ -26,7 +26,12 @@ pub view ProgressCard(contact: Contact, progress: Progress, is_own: Bool) {
       }
     </ol>
     if progress.reply is some(reply) {
-      <ReplyNote id={contact.id} reply={reply} dropped={progress.dropped_steps} may_take_back={is_own and progress.callbacks.is_empty()}/>
+      <ReplyNote
+        id={contact.id}
+        reply={reply}
+        dropped={progress.dropped_steps}
+        may_take_back={is_own and progress.callbacks.is_empty()}
+      />
       <CallbackList contact={contact} callbacks={progress.callbacks} is_own={is_own}/>
     } else if is_own {
       <div class="row">

@@ -46,7 +46,11 @@ view OwnerButtons(dossier: Dossier) {
     <button
       class="ghost"
       on.click={
-        erased = if dossier.callback_revision is none { " and steps" } else { ", steps and callbacks" }
+        erased = if dossier.callback_revision is none {
+          " and steps"
+        } else {
+          ", steps and callbacks"
+        }
         (question, detail) =
           ("Delete {@contact.details.name}?", "Their details{erased} will be gone for good.")
         if await dialog.confirm(question, detail, accept: "Delete", is_destructive: true) {

@@ -21,7 +21,12 @@ pub view ReplyButton(contact: Contact, is_correction: Bool = false, ...button) {
 
 // `steps` are those of theirs that are on the screen. If one is due, it can be ticked here too.
 // If the reply is to a callback, `answering` is that callback as it was when the dialog opened.
-pub view ReplyDialog(contact: Contact, steps: List<ShownStep> = [], answering: ShownCallback? = none, on.close) {
+pub view ReplyDialog(
+  contact: Contact,
+  steps: List<ShownStep> = [],
+  answering: ShownCallback? = none,
+  on.close,
+) {
   // This doesn't follow the plan, so that "I did it" can't come to mean another step.
   var asked_about = steps.first_where(step => step.can_toggle and not step.is_done)
 
@@ -47,7 +52,9 @@ pub view ReplyDialog(contact: Contact, steps: List<ShownStep> = [], answering: S
         }
       </hgroup>
       <OutcomeChoices saved={answering?.outcome}/>
-      <div><label>"Note" <textarea name="note" value={answering?.answer_note}></textarea></label></div>
+      <div>
+        <label>"Note" <textarea name="note" value={answering?.answer_note}></textarea></label>
+      </div>
       if @asked_about is some(due) {
         <label>
           "Today's {due.channel.label.lower_ascii()}"
@@ -68,7 +75,13 @@ view OutcomeChoices(saved: Outcome?) {
     <legend class="sr-only">"Their answer"</legend>
     for outcome in Outcome.all {
       <label>
-        <input type="radio" name="outcome" value={outcome.name} checked={saved == outcome} required/> {outcome.label}
+        <input
+          type="radio"
+          name="outcome"
+          value={outcome.name}
+          checked={saved == outcome}
+          required
+        /> {outcome.label}
       </label>
     }
   </fieldset>

@@ -7,14 +7,16 @@ import ../../share/dates
 import ../../src/agenda { CallbackTask, ShownCallback, Task }
 import ../../src/prospects { Contact }
 import ../../src/today { Today }
-import ./callback_parts { CallbackIcon, CallbackTickBox, OverdueBadge }
 import ./contact_links { EmailLink, PhoneLink }
 import ./reply_dialog { ReplyButton, ReplyDialog }
-import ./step_parts { ChannelIcon, LateBadge, OutcomeBadge, TickBox }
+import ./step_parts {
+  CallbackIcon, CallbackTickBox, ChannelIcon, LateBadge, OutcomeBadge, OverdueBadge, TickBox,
+}
 
 pub view TodaysTasks(today: Today) {
   live total = today.callbacks.size + today.tasks.size
-  live done = today.callbacks.count(task => task.callback.is_done) + today.tasks.count(task => task.step.is_done)
+  live done = today.callbacks.count(task => task.callback.is_done)
+    + today.tasks.count(task => task.step.is_done)
   var replying: Contact? = none
   var answering: CallbackTask? = none
 
@@ -22,9 +24,7 @@ pub view TodaysTasks(today: Today) {
     <div class="row">
       <h2>"To do"</h2>
       if @total > 0 {
-        <span class="badge" class.success={@done == @total}>
-          "{@done} of {@total} done"
-        </span>
+        <span class="badge" class.success={@done == @total}>"{@done} of {@total} done"</span>
       }
     </div>
     if @total == 0 {
@@ -74,7 +74,12 @@ view CallbackRow(task: CallbackTask, is_own: Bool, on.answer) {
       <span class="contact"><PhoneLink number={task.contact.details.phone}/></span>
       if task.outcome is some(outcome) { <OutcomeBadge outcome={outcome}/> }
       if is_own and task.callback.can_answer {
-        <ReplyButton contact={task.contact} is_correction={task.callback.outcome is not none} class="small" on.click={on.answer()}/>
+        <ReplyButton
+          contact={task.contact}
+          is_correction={task.callback.outcome is not none}
+          class="small"
+          on.click={on.answer()}
+        />
       }
     </span>
   </li>
@@ -92,7 +97,9 @@ pub view DayDialog(rep_id: Text, date: Date, on.close) {
         </button>
       </div>
       if @found is some(day) {
-        if day.callbacks.is_empty() and day.tasks.is_empty() { <p class="empty">"Nothing is planned for this day."</p> }
+        if day.callbacks.is_empty() and day.tasks.is_empty() {
+          <p class="empty">"Nothing is planned for this day."</p>
+        }
         <ul class="list">
           for task in day.callbacks key (task.contact.id, task.callback.index) {
             <li>
