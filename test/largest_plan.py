@@ -1,8 +1,9 @@
 #!/usr/bin/env python3
 """Gives the built server as many of the longest prospects as a rep may have, and a full day at the
 highest limit. It kills it, and checks that the plan is the same when it comes back. Then it tries
-the costliest queries."""
+the costliest queries, a full day of callbacks, and one prospect with a whole day's worth."""
 import concurrent.futures
+import datetime
 import http.cookiejar
 import json
 import os
@@ -139,6 +140,50 @@ def check_costly_queries():
         assert seconds_to_list({part: text}) < allowed, f"A long {part} is slow."
 
 
+def working_day(days_ahead):
+    date = datetime.datetime.now(datetime.timezone.utc).date() + datetime.timedelta(days_ahead)
+    while date.weekday() > 4:
+        date += datetime.timedelta(1)
+    return date.isoformat()
+
+
+def longest_answer(date):
+    return {"outcome": "not_now", "note": FILLER * 10, "callback": {"date": date, "note": FILLER}}
+
+
+def fill_days_with_callbacks():
+    today, far_off = call("today/of", rep_id=None), working_day(360)
+    for task in today["tasks"]:
+        call("outreach/record_reply", id=task["contact"]["id"], **longest_answer(far_off))
+
+    extra = today["next_up"][0]["id"]
+    call("outreach/start", ids=[extra], seen=today["offers"][0]["listed"])
+    try:
+        call("outreach/record_reply", id=extra, **longest_answer(far_off))
+        raise SystemExit("More callbacks were booked than fit.")
+    except urllib.error.HTTPError as refusal:
+        assert "The next working day with room is" in refusal.read().decode()
+
+    call("outreach/record_reply", id=extra, **longest_answer(working_day(0)))
+    for _ in range(LIMIT - 1):
+        seen = call("directory/profile", id=extra)["dossier"]["callback_revision"]
+        call("callbacks/answer", id=extra, seen=seen, **longest_answer(working_day(0)))
+    return today["rep_id"], far_off, extra
+
+
+def check_callbacks(rep_id, far_off, extra):
+    listed = call("today/tasks_on", rep_id=rep_id, date=far_off)["callbacks"]
+    assert [task["callback"]["note"] for task in listed] == [FILLER] * LIMIT
+    assert call("listing/page", rep_id=None, query={"filter": "status:callback"})["total"] == LIMIT + 1
+
+    profile = call("directory/profile", id=extra)
+    assert len(profile["progress"]["callbacks"]) == LIMIT
+    call("prospects/delete", seen=profile["dossier"])
+    assert call("today/of", rep_id=None)["callbacks"] == []
+
+
 with_server(fill_a_day)
 with_server(check_plan)
 with_server(check_costly_queries)
+booked = with_server(fill_days_with_callbacks)
+with_server(lambda: check_callbacks(*booked))
