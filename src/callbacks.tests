@@ -553,3 +553,37 @@ test "a holiday counts only the viewer's callbacks, and only those that are open
     }
   })
 }
+
+test "what a rep has just saved on a screen doesn't stop their next press there" {
+  with_ann((ann, ida, _, _) => {
+    reply(ann, ida, on(2))
+    wait(day)
+    tab = ann.open_tab("/prospects/{ida}")
+    type_reply(tab, "Ida", "Interested", "2027-03-09")
+    tab.click("Change callback")
+    tab.type("Call back on", "2027-03-10")
+    tab.click("Save callback")
+    tab.click("Cancel callback")
+    tab.click("Call Ida, callback 1")
+    tab.click("Undo it")
+    expect history(tab) == ["Callback promised for Tue, Mar 2, 2027"]
+
+    tab.click("Today")
+    type_reply(tab, "Ida", "Interested")
+    tab.click("Call Ida, callback 1")
+    tab.click("Undo it")
+    expect tab.is_visible("0 of 1 done")
+  })
+}
+
+test "a callback that another tab has just ticked isn't unticked by a press that meant to tick it" {
+  with_ann((ann, ida, _, _) => {
+    reply(ann, ida, on(2))
+    wait(day)
+    tab = ann.open_tab("/")
+    ann.send(Server.callbacks.tick(ida, seen_now(ann, ida)))
+    wait(5s)
+    tab.click("Call Ida, callback 1")
+    expect tab.is_checked("Call Ida, callback 1") and tab.has_text(css("body"), "has changed since")
+  })
+}

@@ -14,8 +14,10 @@ pub view BookingDialog(contact: Contact, changing: ShownCallback? = none, on.clo
       key={contact.id}
       on.submit={
         if changing is some(shown) {
+          // allow(unchecked-edit): `shown` doesn't follow refreshes, so any change is refused.
           await Server.callbacks.change(contact.id, Seen.of(shown.revision), form)
         } else {
+          // allow(unchecked-edit): A new callback's fields start blank, and replace nothing.
           await Server.callbacks.book(contact.id, form)
         }
         on.close()

@@ -36,8 +36,10 @@ pub view ReplyDialog(
       key={contact.id}
       on.submit={
         if answering is some(shown) {
+          // allow(unchecked-edit): `shown` doesn't follow refreshes, so any change is refused.
           await Server.callbacks.answer(contact.id, Seen.of(shown.revision), form)
         } else {
+          // allow(unchecked-edit): A first reply's fields start blank, and replace nothing.
           await Server.outreach.record_reply(contact.id, form)
         }
         on.close()

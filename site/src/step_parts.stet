@@ -1,5 +1,5 @@
 // Small parts for showing a step or a callback, wherever it's listed.
-import calls { Seen }
+import calls
 import icons { Icon }
 import widgets/dialog
 import ../../share/outcome { Outcome }
@@ -46,21 +46,21 @@ pub view LateBadge(step: ShownStep) {
 }
 
 pub view CallbackTickBox(contact: Contact, callback: ShownCallback, is_own: Bool) {
+  live decision = calls.deciding_on(callback.revision)
+
   <input
     type="checkbox"
     aria-label="Call {contact.details.name}, callback {callback.index + 1}"
     checked={callback.is_done}
     disabled={not (is_own and callback.can_toggle)}
     on.change={
-      // This is taken before the question, so that "yes" can't come to mean a newer answer.
-      seen = Seen.of(callback.revision)
       if checked {
-        await Server.callbacks.tick(contact.id, seen)
+        await Server.callbacks.tick(contact.id, @decision.seen)
       } else {
         (question, detail) = ("Undo the tick?", "The callback's answer will be gone for good.")
         is_sure = callback.outcome is none
           or await dialog.confirm(question, detail, accept: "Undo it", is_destructive: true)
-        if is_sure { await Server.callbacks.untick(contact.id, seen) }
+        if is_sure { await Server.callbacks.untick(contact.id, @decision.seen) }
       }
     }
   />

@@ -69,7 +69,7 @@ view CallbackRow(task: CallbackTask, is_own: Bool, on.answer) {
   <li class.ticked={task.callback.is_done}>
     <CallbackTickBox contact={task.contact} callback={task.callback} is_own={is_own}/>
     <CallbackText contact={task.contact} callback={task.callback}/>
-    <span class="row buttons">
+    <span class="row buttons crowded">
       <OverdueBadge callback={task.callback}/>
       <span class="contact"><PhoneLink number={task.contact.details.phone}/></span>
       if task.outcome is some(outcome) { <OutcomeBadge outcome={outcome}/> }
