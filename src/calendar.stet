@@ -104,3 +104,19 @@ pub proof fn each_working_day_counts_once(calendar: Calendar, date: Date, next: 
   claim calendar.workday(next) - calendar.workday(date)
     == if calendar.is_working(date) { 1 } else { 0 }
 }
+
+// A later date never has a lower number, and no two working days share one.
+pub proof fn numbers_follow_dates(calendar: Calendar, date: Date, later: Date) {
+  require date <= later
+  claim calendar.workday(date) <= calendar.workday(later)
+  claim if date < later and calendar.is_working(date) {
+    calendar.workday(date) < calendar.workday(later)
+  }
+
+  decreases later.day_number() - date.day_number()
+
+  if date == later { return }
+  next = Date.from_day_number(DayNumber(date.day_number() + 1))
+  each_working_day_counts_once(calendar, date, next)
+  numbers_follow_dates(calendar, next, later)
+}

@@ -2,7 +2,7 @@
 // not a working day's number, so it stays put when days off move the steps around it.
 import time { Date }
 import ../share/outcome { Outcome }
-import ./calendar { Calendar, Workday }
+import ./calendar { Calendar, Workday, numbers_follow_dates }
 import ./run { Day }
 
 // It's open until it's ticked, and only then can it have an outcome. Its notes are in its Prospect.
@@ -22,6 +22,10 @@ pub spec fn Callback.falls_on(self, calendar: Calendar, today: Int) -> Int {
   max(today, calendar.workday(@promised))
 }
 
+pub spec fn Callback.places_on(self, calendar: Calendar, day: Int, today: Int) -> Int {
+  if @falls_on(calendar, today) == day { 1 } else { 0 }
+}
+
 pub fn Callback.is_open(self) -> Bool { @tick is none }
 
 // The day that it counts toward. One that's overdue is expected today.
@@ -39,4 +43,28 @@ pub fn Callback.is_due(self, calendar: Calendar, today: Workday) -> Bool {
 // How many working days it's overdue, or was when it was done.
 pub fn Callback.days_late(self, calendar: Calendar, today: Workday) -> Int {
   max(0, @planned(calendar, today) - calendar.workday(@promised))
+}
+
+// Whatever the days off, nobody is called back before they asked, no callback is left in the past,
+// and none waits through a day on which it could have been made.
+pub proof fn is_on_the_first_day_it_can_be(
+  callback: Callback,
+  calendar: Calendar,
+  today: Date,
+  date: Date,
+  other: Date,
+) {
+  require callback.tick is none and calendar.is_working(date)
+  require calendar.workday(date) == callback.falls_on(calendar, calendar.workday(today))
+
+  claim date >= callback.promised and date >= today
+  claim if other >= callback.promised and other >= today and calendar.is_working(other) {
+    date <= other
+  }
+
+  if date < callback.promised { numbers_follow_dates(calendar, date, callback.promised) }
+  if date < today { numbers_follow_dates(calendar, date, today) }
+  if other < date { numbers_follow_dates(calendar, other, date) }
+  if callback.promised <= other { numbers_follow_dates(calendar, callback.promised, other) }
+  if today <= other { numbers_follow_dates(calendar, today, other) }
 }

@@ -8,10 +8,11 @@ import ../share/dates
 import ../share/details { Notes }
 import ../share/outcome { Outcome }
 import ./access
-import ./calendar { Workday }
+import ./calendar { Workday, numbers_follow_dates }
 import ./callback { Callback }
 import ./plan { Plan }
-import ./prospect_rules { makes_no_repeat }
+import ./plan_rules { adds_to_no_full_day }
+import ./prospect_rules { has_same_people }
 import ./run { Run }
 import ./state { CallbackNotes, Prospect, State }
 
@@ -22,23 +23,26 @@ export mutation book(user: User, edit db: State, edit tx: Tx, id: Text, callback
 // The room that's judged is what the caller's own edits have left, and a refusal undoes those too.
 pub fn add(edit db: State, edit tx: Tx, user: User, id: Str, wanted: Booking) {
   spec was = old db
+  spec today = was.today_for(user.id, (old tx).now).workday
   claim succeeds
     == (may_get_callback(was, user, id) and was.can_promise(user.id, wanted.date, (old tx).now))
-  claim if succeeds {
-    was.runs.row((user.id, id)) is some(replied)
-      and db.runs.row((user.id, id)) is some(booked)
-      and booked.callbacks.last() is some(added)
-      and (added.promised, added.tick) == (wanted.date, none)
-      and booked == Run { ..replied, callbacks: replied.callbacks + [added] }
-  }
+  claim if succeeds { is_open_for(db, user.id, id, wanted.date) }
+  claim if succeeds { adds_to_no_full_day(was, db, user.id, today) }
+  claim if was.is_valid() { db.is_valid() }
+  claim has_same_people(was, db)
 
-  var run = access.own_run(db, user, id)
+  run = access.own_run(db, user, id)
   if run.reply is none { fail calls.invalid("A callback can only follow a reply.") }
   if run.open_callback() is not none { fail calls.invalid("They already have a callback.") }
 
-  check_date(access.own_desk(db, user).plan(db, tx.now), wanted.date)
-  run.callbacks.push(Callback { revision: tx.new_id(), promised: wanted.date })
-  db.runs.put((user.id, id), run)
+  plan = access.own_desk(db, user).plan(db, tx.now)
+  proof if plan.today.date <= wanted.date {
+    numbers_follow_dates(plan.calendar, plan.today.date, wanted.date)
+  }
+
+  check_date(plan, wanted.date)
+  append(edit db, user.id, id, Callback { revision: tx.new_id(), promised: wanted.date })
+  prove adds_to_no_full_day(was, db, user.id, today)
   edit_notes(edit db, user, id, notes => notes.push(CallbackNotes { note: wanted.note }))
 }
 
@@ -61,20 +65,19 @@ export mutation change(
   callback: Booking,
 ) {
   claim if succeeds { is_latest(old db, user.id, id, seen) }
-  claim if succeeds {
-    latest_in(db, user.id, id) is some(moved)
-      and (moved.promised, moved.tick) == (callback.date, none)
-  }
+  claim if succeeds { is_open_for(db, user.id, id, callback.date) }
 
-  var run = access.own_run(db, user, id)
-  open = open_as_seen(run, seen)
+  open = open_as_seen(access.own_run(db, user, id), seen)
   if callback.date != open.promised {
     plan = access.own_desk(db, user).plan(db, tx.now)
+    proof if plan.today.date <= callback.date {
+      numbers_follow_dates(plan.calendar, plan.today.date, callback.date)
+    }
+
     check_date(plan, callback.date, own_day: open.planned(plan.calendar, plan.today.workday))
   }
 
-  replace_latest(edit run, Callback { revision: tx.new_id(), promised: callback.date })
-  db.runs.put((user.id, id), run)
+  replace_latest(edit db, user.id, id, Callback { revision: tx.new_id(), promised: callback.date })
   edit_notes(edit db, user, id, notes => { notes[notes.size - 1].note = callback.note })
 }
 
@@ -106,10 +109,9 @@ export mutation tick(user: User, edit db: State, edit tx: Tx, id: Text, seen: Se
     }
   }
 
-  var run = access.own_run(db, user, id)
-  done = ticked(db, user.id, open_as_seen(run, seen), tx.now)
-  replace_latest(edit run, Callback { ..done, revision: tx.new_id() })
-  db.runs.put((user.id, id), run)
+  open = open_as_seen(access.own_run(db, user, id), seen)
+  done = ticked(db, user.id, open, tx.now)
+  replace_latest(edit db, user.id, id, Callback { ..done, revision: tx.new_id() })
 }
 
 // Records or corrects what came of a callback, and ticks it if it's open. If the next `callback` is
@@ -124,32 +126,40 @@ export mutation answer(
   note: Notes,
   callback: Booking? = none,
 ) {
-  claim if succeeds { is_latest(old db, user.id, id, seen) }
+  spec was = old db
+  spec today = was.today_for(user.id, (old tx).now).workday
+  claim if succeeds { is_latest(was, user.id, id, seen) }
+  claim if succeeds { adds_to_no_full_day(was, db, user.id, today) }
+  claim if succeeds and callback is some(wanted) { is_open_for(db, user.id, id, wanted.date) }
 
-  var run = access.own_run(db, user, id)
-  latest = latest_as_seen(run, seen)
-  done = if latest.is_open() { ticked(db, user.id, latest, tx.now) } else { latest }
-  replace_latest(edit run, Callback { ..done, revision: tx.new_id(), outcome })
-  db.runs.put((user.id, id), run)
+  latest = latest_as_seen(access.own_run(db, user, id), seen)
+  done = ticked(db, user.id, latest, tx.now)
+  replace_latest(edit db, user.id, id, Callback { ..done, revision: tx.new_id(), outcome })
   edit_notes(edit db, user, id, notes => { notes[notes.size - 1].answer_note = note })
+  prove db.today_for(user.id, tx.now).workday == today
+  prove every day: Workday {
+    db.load(user.id, day, today) == was.load(user.id, day, today)
+  }
+
   if callback is some(wanted) { add(edit db, edit tx, user, id, wanted) }
 }
 
-fn ticked(db: State, rep_id: Str, open: Callback, now: Moment) -> Callback {
-  today = db.today_for(rep_id, now)
-  if not open.is_due(db.calendar_of(rep_id), today.workday) {
+// A callback that's already done keeps its tick.
+fn ticked(db: State, rep_id: Str, callback: Callback, now: Moment) -> Callback {
+  (calendar, today) = (db.calendar_of(rep_id), db.today_for(rep_id, now))
+  if not callback.is_open() { return callback }
+  if not callback.is_due(calendar, today.workday) {
     fail calls.invalid("That callback isn't due yet.")
   }
 
-  Callback { ..open, tick: today }
+  Callback { ..callback, tick: today }
 }
 
 // This erases the callback's answer too.
 export mutation untick(user: User, edit db: State, edit tx: Tx, id: Text, seen: Seen<Text>) {
   claim if succeeds { is_latest(old db, user.id, id, seen) }
 
-  var run = access.own_run(db, user, id)
-  latest = latest_as_seen(run, seen)
+  latest = latest_as_seen(access.own_run(db, user, id), seen)
   plan = access.own_desk(db, user).plan(db, tx.now)
   if latest.tick?.workday != plan.today.workday {
     fail calls.invalid("A callback's tick can only be undone on the day that it counts toward.")
@@ -163,13 +173,16 @@ export mutation untick(user: User, edit db: State, edit tx: Tx, id: Text, seen: 
     fail calls.invalid("That would put the callback back on {date}, which has no room.")
   }
 
-  replace_latest(edit run, reopened)
-  db.runs.put((user.id, id), run)
+  replace_latest(edit db, user.id, id, reopened)
   edit_notes(edit db, user, id, notes => { notes[notes.size - 1].answer_note = "" })
 }
 
 spec fn latest_in(db: State, rep_id: Str, id: Str) -> Callback? {
   db.runs.row((rep_id, id))?.callbacks.last()
+}
+
+pub spec fn is_open_for(db: State, rep_id: Str, id: Str, date: Date) -> Bool {
+  latest_in(db, rep_id, id) is some(latest) and latest.promised == date and latest.tick is none
 }
 
 // Whether the revision that the screen showed is that of the prospect's latest callback.
@@ -193,12 +206,43 @@ fn open_as_seen(run: Run, seen: Seen<Text>) -> Callback {
   latest
 }
 
-fn replace_latest(edit run: Run, callback: Callback) {
+fn append(edit db: State, rep_id: Str, id: Str, callback: Callback) {
+  spec was = old db
+  claim if was.is_valid() { db.is_valid() }
+  claim every day: Workday {
+    every today: Workday {
+      db.load(rep_id, day, today) - was.load(rep_id, day, today)
+        == callback.places_on(was.calendar_of(rep_id), day, today)
+    }
+  }
+
+  var run = db.runs.get((rep_id, id)) else panic("it was just read")
+  run.callbacks.push(callback)
+  db.runs.put((rep_id, id), run)
+}
+
+fn replace_latest(edit db: State, rep_id: Str, id: Str, callback: Callback) {
+  spec was = old db
+  spec calendar = was.calendar_of(rep_id)
+  claim if was.is_valid() { db.is_valid() }
+
+  // It gives up its old place, and takes one on its new day.
+  claim latest_in(was, rep_id, id) is some(latest) and every day: Workday {
+    every today: Workday {
+      db.load(rep_id, day, today) - was.load(rep_id, day, today)
+        == callback.places_on(calendar, day, today) - latest.places_on(calendar, day, today)
+    }
+  }
+
+  var run = db.runs.get((rep_id, id)) else panic("it was just read")
   run.callbacks[run.callbacks.size - 1] = callback
+  db.runs.put((rep_id, id), run)
 }
 
 fn edit_notes(edit db: State, user: User, id: Str, change: fn(edit List<CallbackNotes>)) {
-  claim makes_no_repeat(old db, db)
+  claim succeeds
+    == (access.may_see_team(old db, user) and (old db).prospects.row(id)?.owner == user.id)
+  claim has_same_people(old db, db)
 
   var prospect = access.own_prospect(db, user, id)
   change(edit prospect.callback_notes)
@@ -208,6 +252,12 @@ fn edit_notes(edit db: State, user: User, id: Str, change: fn(edit List<Callback
 // Refuses a date for which a callback can't be promised. One that's being moved already has a place
 // on its `own_day`, and so needs no room there.
 fn check_date(plan: Plan, date: Date, own_day: Workday? = none) {
+  spec day = plan.calendar.workday(date)
+  claim succeeds
+    == (0 <= date.day_number() - plan.today.date.day_number() <= 366
+      and plan.calendar.is_working(date)
+      and (day == own_day or plan.workload.load(day) < plan.workload.limit))
+
   days_ahead = time.days_between(plan.today.date, date)
   if days_ahead < 0 or days_ahead > max_days_ahead {
     fail refusal_of_date("Choose a day from today to {max_days_ahead} days ahead.")

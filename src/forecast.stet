@@ -41,7 +41,7 @@ pub fn days(plan: Plan, count: Int) -> List<DayLoad> {
   today = plan.today.workday
   var done = List<Workday>(), late = List<Workday>()
   for _, run in plan.runs {
-    done.append(run.all_ticks().map(tick => tick.workday))
+    done.append(run.done_days())
     if run.days_late(today) > 0 { late.extend(run.planned_days(today)[run.ticks.size..]) }
     if run.has_late_callback(plan.calendar, today) { late.push(today) }
   }

@@ -14,7 +14,7 @@ import ./callbacks
 import ./patterns { ListedPattern }
 import ./plan { Plan }
 import ./plan_rules { adds_to_no_full_day }
-import ./prospect_rules { makes_no_repeat }
+import ./prospect_rules { has_same_people }
 import ./run { Day, Reply, Run, TickRefusal }
 import ./state { Prospect, State }
 
@@ -162,7 +162,14 @@ export mutation record_reply(
   during: StepIndex? = none,
   callback: Booking? = none,
 ) {
+  spec was = old db
+  spec workday = was.today_for(user.id, (old tx).now).workday
   claim if succeeds { db.runs.row((user.id, id))?.reply?.outcome == outcome }
+  claim if succeeds { adds_to_no_full_day(was, db, user.id, workday) }
+  claim if succeeds and was.is_valid() { db.is_valid() }
+  claim if succeeds and callback is some(wanted) {
+    callbacks.is_open_for(db, user.id, id, wanted.date)
+  }
 
   // The work that was done still counts, and no step is ticked but the one that's named.
   claim if succeeds {
@@ -179,6 +186,13 @@ export mutation record_reply(
   run.reply = Reply { outcome, date: today.date }
   db.runs.put((user.id, id), run)
   set_reply_note(edit db, user, id, note)
+  prove if was.is_valid() { db.is_valid() }
+  prove db.calendar_of(user.id) == was.calendar_of(user.id)
+  prove db.today_for(user.id, tx.now).workday == workday
+  prove every day: Workday {
+    db.load(user.id, day, workday) <= was.load(user.id, day, workday)
+  }
+
   if callback is some(wanted) { callbacks.add(edit db, edit tx, user, id, wanted) }
 }
 
@@ -213,8 +227,8 @@ export mutation take_back_reply(
     note: access.own_prospect(db, user, id).reply_note,
   })
 
+  plan = access.own_desk(db, user).plan(db, now)
   if run.next_step() is some(next) {
-    plan = access.own_desk(db, user).plan(db, now)
     check_room(plan, run.planned_days(plan.today.workday)[next..], 1)
   }
 
@@ -224,7 +238,7 @@ export mutation take_back_reply(
     if day >= today and left > 0 { db.load(user.id, day, today) + left <= db.limit_of(user.id) }
   }
 
-  db.runs.put((user.id, id), run)
+  replace_run(edit db, user.id, id, run)
   prove every day: Workday {
     db.load(user.id, day, today)
       == was.load(user.id, day, today) + resumed.steps_left_on(day, today)
@@ -233,8 +247,24 @@ export mutation take_back_reply(
   set_reply_note(edit db, user, id, "")
 }
 
+// This is a function of its own because the proof finds its claim only in so small a one.
+fn replace_run(edit db: State, rep_id: Str, id: Str, run: Run) {
+  spec was = old db
+  spec calendar = was.calendar_of(rep_id)
+  claim if was.runs.row((rep_id, id)) is some(earlier) {
+    every day: Workday {
+      every today: Workday {
+        db.load(rep_id, day, today) - was.load(rep_id, day, today)
+          == run.places_on(calendar, day, today) - earlier.places_on(calendar, day, today)
+      }
+    }
+  }
+
+  db.runs.put((rep_id, id), run)
+}
+
 fn set_reply_note(edit db: State, user: User, id: Str, reply_note: Notes) {
-  claim makes_no_repeat(old db, db)
+  claim has_same_people(old db, db)
 
   prospect = access.own_prospect(db, user, id)
   db.prospects.put(id, Private(user.id, Prospect { ..prospect, reply_note }))

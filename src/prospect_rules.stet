@@ -41,6 +41,13 @@ pub spec fn makes_no_repeat(before: State, after: State) -> Bool {
   }
 }
 
+// Every prospect is still the same person, which holds over several edits if it does over each.
+pub spec fn has_same_people(before: State, after: State) -> Bool {
+  every id: Text {
+    if person_in(before.prospects.row(id)) returns was { person_in(after.prospects.row(id)) == was }
+  }
+}
+
 // A prospect's rep, with their name, company, phone and email in whatever case. It's only for
 // claims, and the claim in main.stet refuses any code that calls it.
 pub fn person_in(row: Private<Prospect>?) -> (Text, (Text, Text, Text, Text))? {

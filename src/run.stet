@@ -140,6 +140,8 @@ pub fn Run.booked_days(self, calendar: Calendar, today: Workday) -> List<Workday
 }
 
 pub fn Run.open_callback(self) -> Callback? {
+  claim (result is none) == every callback in @callbacks { callback.tick is not none }
+
   latest = try @callbacks.last()
   if latest.is_open() { latest } else { none }
 }
@@ -149,10 +151,25 @@ pub fn Run.latest_outcome(self) -> Outcome? {
   @callbacks.filter_map(it => it.outcome).last() else @reply?.outcome
 }
 
-// When each step and each callback that has been done was ticked.
-pub fn Run.all_ticks(self) -> List<Day> { @ticks + @callbacks.filter_map(it => it.tick) }
+// The day that each ticked step and callback counts toward.
+pub fn Run.done_days(self) -> List<Workday> {
+  @ticks.map(tick => tick.workday) + @callbacks.filter_map(it => it.tick?.workday)
+}
 
 pub fn Run.has_work_left(self) -> Bool { @next_step() is not none or @open_callback() is not none }
+
+// The last day on which the run can take a place, or none if it takes none.
+pub fn Run.busy_until(self) -> Workday? {
+  claim every today: Workday {
+    @ended_before(today) or (result is some(last) and last >= today)
+  }
+
+  if @next_step() is not none { return Int.max_value() }
+  last_step = @ticks.map(tick => tick.workday).max()
+  last_callback =
+    @callbacks.map(it => it.tick?.workday else Int.max_value()).max() else return last_step
+  max(last_step else last_callback, last_callback)
+}
 
 pub fn Run.has_late_callback(self, calendar: Calendar, today: Workday) -> Bool {
   @open_callback() is some(open) and open.days_late(calendar, today) > 0

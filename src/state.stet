@@ -39,11 +39,7 @@ pub data RunIndexes { busy_until: store.Index<(Text, Workday)> }
 
 pub RunIndexes is store.Indexes<(Text, Text), Run> {
   fn add_keys(edit self, key: (Text, Text), run: Run) {
-    if run.has_work_left() {
-      @busy_until.add((key.0, Int.max_value()))
-    } else if run.all_ticks().map(tick => tick.workday).max() is some(last_day) {
-      @busy_until.add((key.0, last_day))
-    }
+    if run.busy_until() is some(last_day) { @busy_until.add((key.0, last_day)) }
   }
 }
 
