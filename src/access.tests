@@ -10,6 +10,7 @@ import ./account { joined, signed_in }
 import ./calendar { march }
 import ./callbacks { seen_now }
 import ./days_off { days }
+import ./directory
 import ./main { play }
 import ./outreach { ShownReply, add_pattern, start_new }
 import ./people { invited }
@@ -101,10 +102,11 @@ fn try_guesses(outsider: TestClient) {
   _ = outsider.post_call(Server.patterns.update("1", Edit.of(calls_on([1, 3]), calls_on([1]))))
 }
 
-// Patterns belong to the whole team, so this one isn't part of either rep's set-up.
+// Patterns and holidays belong to the whole team, so these aren't part of either rep's set-up.
 fn play_with_a_pattern(scene: fn()) {
   play(() => {
     _ = add_pattern([1, 3])
+    signed_in("admin").send(Server.days_off.add_holiday(days(80, 80)))
     scene()
   })
 }
@@ -131,8 +133,18 @@ fn set_up_users(name: Str) -> Customer {
     (invited("clerk-{name}", :lead), invited("left-{name}", :lead))
   work_on_prospects(user, name)
   user.send(Server.days_off.add_time_off(days(60, 61)))
+  user.send(Server.days_off.add_time_off(days(50, 50)))
+  user.send(Server.days_off.cancel_time_off(user.send(Server.days_off.upcoming()).time_off[0].id))
+  gone = user.send(Server.prospects.add([Details { name: "{name}'s third" }]))
+  user.send(Server.prospects.delete(Seen.of(user.send(Server.directory.profile(gone[0])).dossier)))
   holiday = if name == access_test.names[0] { 70 } else { 71 }
   admin.send(Server.days_off.add_holiday(days(holiday, holiday)))
+
+  // If it stayed, the other user would get one more count of callbacks, which looks like a leak.
+  admin.send(Server.days_off.cancel_holiday(admin.send(Server.days_off.upcoming()).holidays[0].id))
+  listed = copy admin.send(Server.patterns.list())[0]
+  _ = admin.send(Server.patterns.update(listed.id, Edit.of(listed.pattern, calls_on([1]))))
+  _ = admin.send(Server.patterns.update(listed.id, Edit.of(calls_on([1]), listed.pattern)))
   admin.send(Server.time_zone.set(Seen.of("UTC"), "Pacific/Honolulu"))
   admin.send(Server.time_zone.set(Seen.of("Pacific/Honolulu"), "UTC"))
   Customer {
@@ -186,7 +198,7 @@ fn work_on_prospects(rep: TestClient, name: Str) {
   )
 }
 
-// A seed takes about 20 seconds, so this searches with four, where --thorough would use 128.
+// A seed takes about 45 seconds, so this searches with four, where --thorough would use 128.
 test "no request breaks a rule" with scenarios {
   set_time_limit(10m)
   request_search.run(play_with_a_pattern, request_search.Seed(each(0..4)), set_up_users)
