@@ -2,7 +2,7 @@
 
 An outreach planner for one team. It tells each rep how many new prospects they can start today without burying themselves in follow-ups, and names the day that sets the limit.
 
-A lead defines the follow-up patterns, gives each rep a daily limit, and sees how full everyone's days are. Reps queue prospects, start those who fit, tick off steps and record replies. Late steps, holidays and time off move the plan by themselves. NOTES.md has the rules, and the open questions.
+A lead defines the follow-up patterns, gives each rep a daily limit, and sees how full everyone's days are. Reps queue prospects, start those who fit, tick off steps, record replies and book the callbacks that prospects ask for. Late steps, holidays and time off move the plan by themselves. NOTES.md has the rules, and the open questions.
 
 ## Starting it
 It's written in Stet, and needs Node 22.15 or later.
@@ -31,42 +31,50 @@ With no heading, the columns are name, company, phone, email and notes. With one
 
 ## What's proved, and what's only tested
 **Proved for every mutation,** including any that's added later, and also checked before each save
-- Nobody changes another rep's prospects, steps or time off, and someone who isn't on the team changes nobody's.
+- Nobody changes another rep's prospects, steps, callbacks or time off, and someone who isn't on the team changes nobody's.
 - Only a lead changes the patterns, limits, holidays or time zone.
-- No change adds work to a working day, from today on, and leaves it over the limit. That counts every saved step. A day can still go over when time makes a step late or a lead lowers the limit, and days off move whole days of work to other dates.
+- No change adds work to a working day, from today on, and leaves it over the limit. That counts every saved step and callback. A day can still go over when time makes work late, a lead lowers the limit, or days off bring a callback and other work together. Days off also move whole days of steps to other dates.
 - Steps are ticked in order, never before they're due, and never after a reply. On a day off, the next working day's steps count as due. A tick is undone only on the working day that it counts toward.
+- A callback is booked or moved only to one of its rep's working days, from today to 366 days ahead. It's ticked only once it's due, and a tick is undone only on the working day that it counts toward.
+- Only a prospect's latest callback changes. One that's ticked keeps its date, and goes only with its prospect.
 - A started prospect keeps their steps. Once they have a tick or a reply, their start can't be undone, though they can be deleted.
 - Only days off after today are added or taken back.
 - Nothing adds to a rep's prospects and leaves them with more than 20,000.
 
 It's also proved of every mutation, though not checked before a save, that it makes no new repeat among a rep's prospects. That takes the Unicode library's word for which texts differ only in case.
 
+That callbacks only follow a reply, and that only the latest can be open, is part of the saved types, and is checked on every change.
+
 The proof about full days relies on no saved step having been done early. Each mutation is proved to keep that true, and a new release checks it of the rows that it starts with.
 
 **Proved of today's queries and mutations**
 - A rep's start of their own queued prospects, on a pattern that hasn't changed, is accepted exactly when all its steps fit. It saves that pattern's steps, from today.
 - The number that a rep is offered is exactly how many would be accepted, and one more would overfill the day that's named. Which of several such days is named is only tested.
-- The chart's figures are for the rep's working days in order, with no weekend, holiday or time off, and each counts all of that day's saved steps. It has at least 15 days, and that it reaches the last step is only tested.
+- The chart's figures are for the rep's working days in order, with no weekend, holiday or time off, and each counts all of that day's saved steps and callbacks. It has at least 15 days, and that it reaches the last step is only tested.
 - A tick that's accepted is saved, and makes no room. A reply takes the remaining steps out of the count, undoes no tick, and ticks only the step that it names.
+- A rep's callback for their own prospect, who has replied and has none open, is accepted exactly when its date is a working day in range that has room. A booking or a move that's accepted leaves it open on that date, and so does a reply or an answer that books one.
+- A callback is moved, canceled, ticked, answered or unticked only if the request has the revision of the prospect's latest one. That each change gives it a new revision is only tested. Its tick is saved and makes no room, and canceling takes just that callback off the prospect.
 - The patterns, days off and time zone are sent only to the team, and a rep's list of days off has nobody else's time off. The queries for a rep's plan and prospects answer only that rep or a lead. Being refused another rep's prospect looks just like asking for one that doesn't exist.
 
 **Proved of the functions that plan**
 - A late tick shifts the remaining steps by the same number of working days. No step that's left is planned in the past, or nearer to the one before it than the pattern says.
 - A step's working day never has the date of a weekend, a holiday or its rep's time off.
+- An open callback takes one place, on its rep's first working day that's on or after both its date and today.
 
 The proofs take the store's word for how tables behave, and sign-in's for who is calling. They say nothing of a call that panics, which saves nothing. Working out today's date in the team's time zone is only tested.
 
 **Only tested**
 - Everything on the page, including how a pasted list is read, and accounts and invitations.
-- That a rep's plan loads, and that a fair add, edit, tick, reply, undo or day off is accepted.
+- That a rep's plan loads, and that a fair add, edit, tick, reply, answer, move, cancel, undo or day off is accepted.
 - That a delete from an old screen is stopped, and how much room a refused add says there is.
-- The lists of tasks and prospects, the dates on a prospect's screen, the next day with room, and the lead's table of the team.
+- That an open callback is removed only by canceling it or deleting its prospect, that its notes and its answer are saved with it, and which day a refused booking names.
+- The lists of tasks and prospects, the dates on a prospect's screen, the next day with room, how many callbacks were promised in a break, and the lead's table of the team.
 - That no other reply gives away anything about another rep, or about the team to someone who has no limit.
 
-src/plan.tests compares the server with a hand-kept wall calendar, over generated weeks with two reps, days off, edited patterns and changes of time zone. Other tests cover old screens, races, lost replies and crashes.
+src/plan.tests compares the server with a hand-kept wall calendar, over generated weeks with two reps, callbacks, days off, edited patterns and changes of time zone. Other tests cover old screens, races, lost replies and crashes.
 
 ## Reading the code
-- src/calendar.stet, run.stet and workload.stet are the planning, as pure functions. Start there.
+- src/calendar.stet, run.stet, callback.stet and workload.stet are the planning, as pure functions. Start there.
 - src/state.stet, plan_rules.stet and prospect_rules.stet have the saved data and its rules, and access.stet says who may see what. routes.stet lists the files that the page calls.
 - `State.load`, `Run.falls_on` and the other spec functions say what the claims mean. They never run, and are kept apart from the code on purpose.
 - site/src/ is the page, which starts in app.stet, and share/ is what both sides use.
