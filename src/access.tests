@@ -14,7 +14,7 @@ import ./directory
 import ./main { play }
 import ./outreach { ShownReply, add_pattern, start_new }
 import ./people { invited }
-import ./team { new_rep }
+import ./team { give_limit, new_rep }
 import ./patterns
 import ./prospects
 import ./reset
@@ -126,11 +126,12 @@ const only_for_the_team = """
 // This is called for each of two users, on one server. If the test can't make an export work, it
 // prints a line to add here, and a release waits for that.
 fn set_up_users(name: Str) -> Customer {
-  (user, signed_out, admin) = (new_rep(name, 5), joined("old-{name}"), signed_in("admin"))
+  (user, signed_out, admin) = (joined(name), joined("old-{name}"), signed_in("admin"))
   newcomer = joined("new-{name}")
   expect signed_out.post("/_calls/sign_out", "").status() == 204
   ((clerk, _), (leaver, leaver_id)) =
     (invited("clerk-{name}", :lead), invited("left-{name}", :lead))
+  give_limit(user, 5)
   work_on_prospects(user, name)
   user.send(Server.days_off.add_time_off(days(60, 61)))
   user.send(Server.days_off.add_time_off(days(50, 50)))
