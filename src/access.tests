@@ -136,7 +136,9 @@ fn set_up_users(name: Str) -> Customer {
   user.send(Server.days_off.add_time_off(days(60, 61)))
   user.send(Server.days_off.add_time_off(days(50, 50)))
   user.send(Server.days_off.cancel_time_off(user.send(Server.days_off.upcoming()).time_off[0].id))
-  gone = user.send(Server.prospects.add([Details { name: "{name}'s third" }]))
+  third = Details { name: "{name}'s third" }
+  gone = user.send(Server.prospects.add([third]))
+  _ = user.send(Server.prospects.update(gone[0], Edit.of(third, Details { ..third, phone: "1" })))
   user.send(Server.prospects.delete(Seen.of(user.send(Server.directory.profile(gone[0])).dossier)))
   holiday = if name == access_test.names[0] { 70 } else { 71 }
   admin.send(Server.days_off.add_holiday(days(holiday, holiday)))
