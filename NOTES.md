@@ -60,6 +60,7 @@ None.
 - The dialog saves both the reply and the callback, or neither, and keeps what was typed. Room is judged with the replier's remaining steps gone.
 - A refusal for a full day or a day off names the first later working day with room, if there's one in range. A callback that's being moved doesn't count against its own day.
 - An open callback can be canceled, which leaves no trace, or have its date and note changed. A new date follows the booking rules, but the day on which it already falls needs no room. A date that's left as it was isn't checked.
+- If a callback changes while a dialog about it is open, that dialog can't be saved. It keeps what was typed, but has to be opened again.
 - An overdue callback counts as late, is expected today, and shifts nothing else. In the lead's table, an open one counts as in progress.
 - A callback keeps its date when days off move the steps around it. If it falls on another day than was promised, it shows both. Each listed holiday or time off says how many of the viewer's open callbacks were promised in it.
 - Callbacks come first in a day's list, earliest promise first, then oldest prospect, with their notes. The chart doesn't grow to reach them.
