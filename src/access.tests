@@ -199,10 +199,18 @@ fn work_on_prospects(rep: TestClient, name: Str) {
       callback: moved,
     )
   )
+
+  // That one's callback is left open, and this one's is left ticked.
+  done = copy start_new(rep, ["{name}'s last"], pattern)[0]
+  today = Booking { date: march(1) }
+  rep.send(Server.outreach.record_reply(done, :not_now, "", callback: today))
+  rep.send(Server.callbacks.answer(done, seen_now(rep, done), :meeting, ""))
+  rep.send(Server.callbacks.untick(done, seen_now(rep, done)))
+  rep.send(Server.callbacks.tick(done, seen_now(rep, done)))
 }
 
-// A seed takes about 45 seconds, so this searches with four, where --thorough would use 128.
+// A seed takes about 100 seconds, so this searches with four, where --thorough would use 128.
 test "no request breaks a rule" with scenarios {
-  set_time_limit(10m)
+  set_time_limit(20m)
   request_search.run(play_with_a_pattern, request_search.Seed(each(0..4)), set_up_users)
 }
