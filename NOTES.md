@@ -16,9 +16,9 @@ None.
 6. A start is refused if any of its steps would land on a full day, whatever the rep's screen showed, and so is booking or moving a callback. More generally, nothing that a rep does adds work to a day and leaves it over their limit. This counts working days, not dates: days off move whole days of work, and may move one that's already over the limit to another date. The one exception is that adding or canceling days off is never refused over callbacks, even if that overfills a day that has one.
 7. The number of starts that's offered is exact: that many are accepted, and one more would overfill the day that's named.
 8. A late step shifts the remaining ones by the same number of working days, as soon as it's overdue. So two steps are never closer together than the pattern says, even if that overfills a day.
-9. Steps are ticked in order, and never before they're due. Ticking one makes no room, since work that's done today still counts toward today.
+9. Steps are ticked in order, and never before they're due. Ticking one makes no room, since work that's done today still counts toward today, even once its prospect is tried again.
 10. A reply ends the pattern: its remaining steps leave the plan, and can't be ticked.
-11. A prospect keeps the steps that they were started on, whatever happens to the pattern.
+11. Until they're tried again, a prospect keeps the steps that they were started on, whatever happens to the pattern.
 12. No step is planned for a day off. Days off can be added or taken back only for days after today.
 
 **How prospects get in**
@@ -34,6 +34,12 @@ None.
 18. Only a prospect who has replied has callbacks, and at most one of them is open, meaning not yet ticked.
 19. Anything done to a callback that has changed since the screen showed it is refused, even if it was changed back.
 
+**Trying again**
+
+20. Only a prospect's own rep can try them again, and only while their status is "No reply", whatever the screen showed.
+21. Nobody is in the queue twice, or on two patterns at once.
+22. An earlier try's line never changes, and goes only when its prospect is deleted.
+
 ## Other rules
 - The working days are Monday to Friday in the team's time zone, less the team's holidays and the rep's own time off.
 - The plan assumes that an overdue step will be done today. A day that's over the limit is drawn in red, and takes no starts.
@@ -45,12 +51,13 @@ None.
 - Several prospects can be started at once. If they don't all fit, nobody is started.
 - Of days that are equally tight, the first one after today is named as setting the limit. Today is named only if it's tighter than all the others.
 - A start can be undone until a step is ticked or a reply is recorded. A prospect's latest tick can be undone on the working day that it counts toward.
-- A reply can be recorded at any time after the start, even after the last step. If a step is due when its dialog opens, the rep says whether they did it, and then it's ticked too. It can be taken back if the remaining steps fit, and the prospect has no callback, open or done. That erases its note, so the rep is asked first if it has one. A prospect goes through a pattern only once.
-- Deleting a prospect erases their steps and callbacks too, and gives back the places of any that were done today. It's stopped once if their details, pattern, ticks, reply or callbacks have changed since the rep looked.
+- A reply can be recorded at any time after the start, even after the last step. If a step is due when its dialog opens, the rep says whether they did it, and then it's ticked too. It can be taken back if the remaining steps fit, and the prospect has no callback, open or done. That erases its note, so the rep is asked first if it has one.
+- Deleting a prospect erases their steps, callbacks and earlier tries too, and gives back the places of any that were done today. It's stopped once if their details, pattern, ticks, reply or callbacks have changed since the rep looked, or they've been tried again.
 - Whatever is started or ticked on a day off counts toward the next working day, however far off that is. So Friday's step is a day late if it's ticked on Saturday, and a rep who is away can tick the steps of their day back.
 - A pasted list has up to 500 rows besides its heading, and one bad row refuses the whole list. Its cells are split at tabs, or if it has none, at commas. A quoted cell other than a name may have several lines, unless those look like other rows: it has a tab, or in a comma list, a comma after its first line. If the names aren't in the first column and the cell isn't its row's last, its first line can't be blank or have such a comma either.
 - A heading chooses the columns once, for every row. So a row whose Name is blank is refused even if it has a First name, and a later row that looks like a heading is read as a person.
 - A search goes by its first 1,000 bytes.
+- "Next step" gives the year when it isn't this year in the team's time zone.
 - Escape or a click outside a dialog asks before it discards what was entered. Cancel doesn't ask.
 - A day off makes every step from that day on a working day later, and canceling it undoes that. Days off can be up to a year ahead. Canceling a break that has begun ends it today.
 - The team's time zone is UTC until a lead sets it. Changing it can change which day it is, and steps keep their dates.
@@ -69,3 +76,10 @@ None.
 - Only the latest callback's tick can be undone, on the working day that it counts toward. That erases its answer, so the rep is asked first if it has one.
 - If a callback was ticked on a day off and the break is then cut short, undoing the tick puts it back on a later day. That's refused if that day is full (rule 6).
 - A prospect's screen shows their reply, and then each callback with its promised date, when it was done, and its answer.
+
+**Trying again**
+- "Try again" asks first, and then puts the prospect back in the queue, with their details and notes. It needs no room, and can't be undone.
+- They go behind everyone who's waiting, and ahead of anyone who's added or tried again later. Undoing their next start returns them to that place. A list that's sorted by status has those who are waiting in the queue's order.
+- They're "Waiting" like anyone else, so they can be started on any pattern, from its first step, and no reply can be recorded until then.
+- In place of the old steps, their screen has a line for each earlier try, oldest first: the pattern's name as it was, the date of the start, and the date on which the last step was ticked. A lead sees the lines, but no button.
+- They can be tried again as soon as their last step is ticked. That step stays in its day's chart and list, but its tick can no longer be undone.
