@@ -26,6 +26,7 @@ pub data ProspectRow {
   steps_done: Int = 0,
   step_count: Int = 0,
   next_step: Date? = none,
+  is_another_year: Bool = false,  // Whether that isn't in this year, in the team's time zone.
 }
 
 pub ProspectRow is fields.Fields
@@ -82,6 +83,7 @@ fn row_for(db: State, desk: Desk, plan: Plan, id: Str) -> ProspectRow {
   Details { name, company, phone, email, .. } = desk.prospect(db, id).details
   queued = ProspectRow { id, name, company, phone, email }
   run = desk.run(db, id) else return queued
+  next_step = next_day(plan, run).map(day => plan.calendar.date(day))
   ProspectRow {
     ..queued,
     status: status_of(run),
@@ -89,7 +91,8 @@ fn row_for(db: State, desk: Desk, plan: Plan, id: Str) -> ProspectRow {
     pattern: run.pattern_name,
     steps_done: run.ticks.size,
     step_count: run.steps.size,
-    next_step: next_day(plan, run).map(day => plan.calendar.date(day)),
+    next_step,
+    is_another_year: next_step is some(date) and date.year != plan.today.date.year,
   }
 }
 

@@ -1,10 +1,14 @@
+import calls { Seen }
 import test_tabs { css }
 import server/scenarios { TestClient, day, wait }
+import ../share/booking { Booking }
 import ./account { signed_in }
+import ./calendar { march }
 import ./main { play }
 import ./outreach { add_pattern, start_new, tick_each }
 import ./prospects { queue }
 import ./team { new_rep }
+import ./time_zone
 
 with scenarios, test_tabs
 
@@ -29,6 +33,28 @@ test "each prospect is listed with their status, their progress and their next s
       "Joe||Not now|Calls|1 of 3|",
       "Ida||No reply|Calls|1 of 1|",
     ]
+  })
+}
+
+test "a next step has its year if that isn't this year in the team's time zone" {
+  play(() => {
+    ann = new_rep("ann", 2)
+    ids = start_new(ann, ["Ida", "Joe"], add_pattern([1, 3, 10]))
+    wait(day * 14)
+    for (id, date) in [(ids[0], march(367)), (ids[1], march(17))] {
+      ann.send(Server.outreach.record_reply(id, :not_now, "", callback: Booking { date }))
+    }
+
+    next_steps = css("tbody td:last-child")
+    expect ann.open_tab("/prospects").texts(next_steps) == ["Wed, Mar 17", "Wed, Mar 1, 2028"]
+
+    // It's 11:00 on December 31 in UTC, and already 2028 in Kiritimati. Joe's call is overdue.
+    scenarios.move_clock(day * 291 + 2h)
+    tab = signed_in("ann").open_tab("/prospects")
+    expect tab.texts(next_steps) == ["Fri, Dec 31", "Wed, Mar 1, 2028"]
+    signed_in("admin").send(Server.time_zone.set(Seen.of("UTC"), "Pacific/Kiritimati"))
+    tab.reload()
+    expect tab.texts(next_steps) == ["Mon, Jan 3", "Wed, Mar 1"]
   })
 }
 

@@ -60,7 +60,9 @@ view ProspectsScreen(
         "name" => <a class="row-link name" href="/prospects/{row.id}">{row.name}</a>
         "status" => <StatusBadge row={row}/>
         "steps_done" => if row.step_count > 0 { "{row.steps_done} of {row.step_count}" }
-        "next_step" => if row.next_step is some(date) { {dates.short(date)} }
+        "next_step" => if row.next_step is some(date) {
+          if row.is_another_year { {dates.with_year(date)} } else { {dates.short(date)} }
+        }
         else => "{@table.cell_text(row, field)}"
       }
     }
