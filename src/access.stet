@@ -114,7 +114,14 @@ pub fn Desk.plan(self, db: State, now: Moment) -> Plan { Plan(db, @rep_id(), now
 // Returns none for a prospect who is still in the queue.
 pub fn Desk.run(self, db: State, id: Str) -> Run? { db.runs.get((@rep_id(), id)) }
 
-// The ids of the prospects who haven't been started, oldest first.
+// The ids of the prospects who are waiting to be started, from the front of the queue.
 pub fn Desk.queue(self, db: State) -> List<Text> {
-  @prospect_ids(db).filter(id => not db.runs.has((@rep_id(), id)))
+  @in_queue_order(db, @prospect_ids(db).filter(id => not db.runs.has((@rep_id(), id))))
+}
+
+// Sorts prospects by when they were last tried again, or else added.
+pub fn Desk.in_queue_order(self, db: State, ids: [Text]) -> List<Text> {
+  var places = Map<Text, Text>()
+  for (_, id, try_id) in db.tries.all().under(@rep_id()).keys() { places[id] = try_id }
+  ids.sorted_by(id => places.get(id) else id)
 }

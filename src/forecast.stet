@@ -46,6 +46,8 @@ pub fn days(plan: Plan, count: Int) -> List<DayLoad> {
     if run.has_late_callback(plan.calendar, today) { late.push(today) }
   }
 
+  for _, run in plan.tries { done.append(run.done_days()) }
+
   List.filled_by(count, i => DayLoad {
     date: plan.calendar.date(today + i),
     total: plan.workload.load(today + i),

@@ -52,7 +52,7 @@ export query page(
   wanted = shortened(query)
   (words, statuses) = (wanted.search_words(), wanted.filter_values("status"))
 
-  var rows = desk.prospect_ids(db).map(id => row_for(db, desk, plan, id))
+  var rows = desk.in_queue_order(db, desk.prospect_ids(db)).map(id => row_for(db, desk, plan, id))
   rows.retain(row => statuses.is_empty() or statuses.has(row.status.name))
   if not words.is_empty() { rows.retain(row => has_words(row, words)) }
 
@@ -105,7 +105,7 @@ fn next_day(plan: Plan, run: Run) -> Workday? {
 fn status_of(run: Run) -> Status {
   if run.open_callback() is not none { return :callback }
   if run.reply is not none { return :replied }
-  if run.next_step() is none { :no_reply } else { :active }
+  if run.went_unanswered() { :no_reply } else { :active }
 }
 
 fn sort_rows(edit rows: List<ProspectRow>, field: Str) {

@@ -102,6 +102,17 @@ export mutation unstart(user: User, edit db: State, id: Text) {
   db.runs.remove((user.id, id))
 }
 
+// Puts a prospect who never replied at the back of the queue, and keeps their run as an earlier try.
+export mutation try_again(user: User, edit db: State, edit tx: Tx, id: Text) {
+  name = access.own_prospect(db, user, id).details.name
+  run = db.runs.get((user.id, id)) else fail calls.invalid("{name} is already in the queue.")
+  if run.reply is not none { fail calls.invalid("{name} has replied, so can't be tried again.") }
+  if not run.went_unanswered() { fail calls.invalid("{name} still has steps to do.") }
+
+  db.runs.remove((user.id, id))
+  db.tries.insert((user.id, id, tx.new_id()), run)
+}
+
 export mutation tick(user: User, edit db: State, now: Now, id: Text, step: StepIndex) {
   spec was = old db
   spec today = was.today_for(user.id, now).workday

@@ -5,13 +5,14 @@ import time { Date }
 import ../share/pattern { Pattern }
 import ./calendar { Calendar, Workday }
 import ./run { Day, Run }
-import ./state { State }
+import ./state { State, TryKey }
 import ./workload { Workload }
 
 pub data Plan {
   calendar: Calendar,
   today: Day,
   runs: Map<Text, Run>,  // Those that may have work today or later, by prospect.
+  tries: Map<TryKey, Run>,  // The earlier tries with a tick that counts toward today or later.
   workload: Workload,
 }
 
@@ -28,6 +29,7 @@ pub fn Plan.new(db: State, rep_id: Str, now: Moment) -> Plan {
 
   (calendar, today) = (db.calendar_of(rep_id), db.today_for(rep_id, now))
   runs = current_runs(db, rep_id, today.workday)
+  tries = current_tries(db, rep_id, today.workday)
   prove every day: Workday {
     if day >= today.workday {
       runs.values().sum(run => run.places_on(calendar, day, today.workday))
@@ -37,8 +39,9 @@ pub fn Plan.new(db: State, rep_id: Str, now: Moment) -> Plan {
     same_total(db.runs.entries(), runs.entry_list(), rep_id, calendar, day, today.workday)
   }
 
-  workload = Workload(db.limits.get(rep_id) else 0, runs.values(), calendar, today.workday)
-  Plan { calendar, today, runs, workload }
+  limit = db.limits.get(rep_id) else 0
+  workload = Workload(limit, runs.values() + tries.values(), calendar, today.workday)
+  Plan { calendar, today, runs, tries, workload }
 }
 
 // The rep's runs, without those that ended before today.
@@ -65,10 +68,18 @@ fn current_runs(db: State, rep_id: Str, today: Workday) -> Map<Text, Run> {
   Map.of(current, ((key, run)) => (key.1, run))
 }
 
+fn current_tries(db: State, rep_id: Str, today: Workday) -> Map<TryKey, Run> {
+  db.tries
+    .all_by(it => it.busy_until)
+    .from((rep_id, today))
+    .through((rep_id, Int.max_value()))
+    .to_map()
+}
+
 // The last day that has a step, or today if that's later.
 pub fn Plan.last_step_day(self) -> Workday {
-  today = @today.workday
-  max(today, @runs.values().flat_map(run => run.planned_days(today)).max() else today)
+  (today, runs) = (@today.workday, @runs.values() + @tries.values())
+  max(today, runs.flat_map(run => run.planned_days(today)).max() else today)
 }
 
 // The date of each open callback.

@@ -70,10 +70,36 @@ pub fn guard_runs(before: State, after: State, edit tx: Tx) {
     run is not none
       or (was.ticks.is_empty() and was.reply is none)
       or not after.prospects.has(key.1)
+      or after.tries.count_under(key) > before.tries.count_under(key)
   })
 
-  kept_work = tx.keeps_rule("a run that's been worked on goes only with its prospect", work_is_kept)
+  kept_work = tx.keeps_rule(
+    "a run that's been worked on goes only with its prospect, or to their earlier tries",
+    work_is_kept,
+  )
   proved require kept_work
+}
+
+pub fn guard_tries(before: State, after: State, edit tx: Tx) {
+  tries_were_runs = after.tries.all_changes(before.tries, (key, was, run) => {
+    (none, some(added)) = (was, run) else return true
+    owners = (key.0, key.1)
+    added.went_unanswered()
+      and before.runs.get(owners) == added
+      and not after.runs.has(owners)
+      and after.tries.count_under(owners) == before.tries.count_under(owners) + 1
+  })
+
+  kept_runs = tx.keeps_rule("only a run with no reply becomes an earlier try", tries_were_runs)
+  proved require kept_runs
+
+  tries_are_kept = after.tries.all_changes(before.tries, (key, was, run) => {
+    was is none or (run is none and not after.prospects.has(key.1))
+  })
+
+  kept_tries =
+    tx.keeps_rule("an earlier try never changes, and goes only with its prospect", tries_are_kept)
+  proved require kept_tries
 }
 
 // No day from today on has both gained work and ended over the rep's limit. A day can still go

@@ -116,6 +116,7 @@ pub data Dossier {
 
   // Only the latest callback can change, so its revision stands for them all.
   callback_revision: Text? = none,
+  earlier_tries: Int = 0,
 }
 
 pub fn dossier_of(db: State, desk: Desk, id: Str) -> Dossier {
@@ -130,6 +131,7 @@ pub fn dossier_of(db: State, desk: Desk, id: Str) -> Dossier {
       note: prospect.reply_note,
     }),
     callback_revision: run?.callbacks.last()?.revision,
+    earlier_tries: db.tries.count_under((desk.rep_id(), id)),
   }
 }
 
@@ -139,4 +141,5 @@ export mutation delete(user: User, edit db: State, seen: Seen<Dossier>) {
   seen.check_unchanged(dossier_of(db, access.own_desk(db, user), id))
   db.prospects.remove(id)
   db.runs.remove((user.id, id))
+  _ = db.tries.remove_range(:under((user.id, id)))
 }

@@ -190,6 +190,9 @@ pub fn Run.has_no_early_tick(self) -> Bool {
 
 pub fn Run.is_untouched(self) -> Bool { @ticks.is_empty() and @reply is none }
 
+// Every step was done, and no reply came. This is the status "No reply".
+pub fn Run.went_unanswered(self) -> Bool { @reply is none and @ticks.size == @steps.size }
+
 pub type TickRefusal = already_done | replied | out_of_order | not_due
 
 // The caller names the step, so that a second press on an old screen can't tick the one after it.

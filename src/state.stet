@@ -43,6 +43,18 @@ pub RunIndexes is store.Indexes<(Text, Text), Run> {
   }
 }
 
+// A rep, a prospect, and an id that was made when they were tried again. Ids sort by age, so the
+// latest also gives the prospect's place in the queue.
+pub type TryKey = (Text, Text, Text)
+
+pub data TryIndexes { busy_until: store.Index<(Text, Workday)> }
+
+pub TryIndexes is store.Indexes<TryKey, Run> {
+  fn add_keys(edit self, key: TryKey, run: Run) {
+    if run.busy_until() is some(last_day) { @busy_until.add((key.0, last_day)) }
+  }
+}
+
 pub type Reason = Text where it.char_count() <= 60, "Keep this to 60 characters."
 
 // A stretch of days off, including both ends.
@@ -61,6 +73,9 @@ pub type State {
 
   // By rep and prospect. A prospect who has no run is still in the queue.
   pub runs: store.Table<(Text, Text), Run, store.InMemory, RunIndexes> = store.Table(),
+
+  // The runs of prospects who were then tried again. Their ticks still count toward their days.
+  pub tries: store.Table<TryKey, Run, store.InMemory, TryIndexes> = store.Table(),
 
   // By rep, or `whole_team`, and id.
   pub breaks: store.Table<(Text, Text), Break> = store.Table(),
@@ -108,12 +123,14 @@ pub fn State.today_for(self, rep_id: Str, now: Moment) -> Day {
   Day { workday: @calendar_of(rep_id).workday(date), date }
 }
 
-// How many steps and callbacks a rep has on a day. This looks at every saved run, with no index to
-// leave one out.
+// How many steps and callbacks a rep has on a day. This looks at every saved run and earlier try,
+// with no index to leave one out.
 pub spec fn State.load(self, rep_id: Str, day: Int, today: Int) -> Int {
   calendar = @calendar_of(rep_id)
   @runs.entries()
-    .sum(((key, run)) => if key.0 == rep_id { run.places_on(calendar, day, today) } else { 0 })
+      .sum(((key, run)) => if key.0 == rep_id { run.places_on(calendar, day, today) } else { 0 })
+    + @tries.entries()
+      .sum(((key, run)) => if key.0 == rep_id { run.places_on(calendar, day, today) } else { 0 })
 }
 
 // Whether starting `count` more prospects today would add to a day, and leave it over the limit.
@@ -182,7 +199,7 @@ pub State is saved_state.Stored {
   // This runs after every change, and nothing is saved if a rule is broken. A `keeps_rule` is also
   // proved for every mutation. state.tests breaks each rule on purpose.
   fn rules(before: State, after: State, edit tx: saved_state.Tx) {
-    State { names, patterns, limits, prospects, runs, breaks, time_zone } = after
+    State { names, patterns, limits, prospects, runs, tries, breaks, time_zone } = after
     is_lead = tx.role >= Role.lead.rank()
 
     only_own_name = names.all_changes(before.names, (member_id, _, _) => member_id == tx.user_id)
@@ -204,6 +221,7 @@ pub State is saved_state.Stored {
     only_own_prospects = prospects.all_old_rows(before.prospects, row => row.owner == tx.user_id)
       and prospects.all_new_values(before.prospects, row => row.owner, id => id == tx.user_id)
       and runs.all_changes(before.runs, (key, _, _) => key.0 == tx.user_id)
+      and tries.all_changes(before.tries, (key, _, _) => key.0 == tx.user_id)
     kept_prospects = tx.keeps_rule("reps change only their own prospects", only_own_prospects)
     proved require kept_prospects
 
@@ -218,6 +236,7 @@ pub State is saved_state.Stored {
     is_on_team = is_lead or before.limits.has(tx.user_id)
     same_plans = prospects.all_changes(before.prospects, (_, _, _) => false)
       and runs.all_changes(before.runs, (_, _, _) => false)
+      and tries.all_changes(before.tries, (_, _, _) => false)
       and breaks.all_changes(before.breaks, (_, _, _) => false)
     kept_plans = tx.keeps_rule("only someone on the team changes a plan", is_on_team or same_plans)
     proved require kept_plans
@@ -225,11 +244,12 @@ pub State is saved_state.Stored {
     prospect_rules.guard_prospects(before, after, edit tx)
     plan_rules.guard_breaks(before, after, edit tx)
     plan_rules.guard_runs(before, after, edit tx)
+    plan_rules.guard_tries(before, after, edit tx)
   }
 
   // These are true of all the rows, so they're also tested on those that a release starts with.
   fn invariants(before: State, after: State, edit checks: saved_state.Checks) {
-    State { prospects, runs, .. } = after
+    State { prospects, runs, tries, .. } = after
     has_prospect = runs.all_changes(before.runs, (key, _, run) => {
       run is none or prospects.get(key.1)?.owner == key.0
     })
@@ -244,6 +264,21 @@ pub State is saved_state.Stored {
       has_prospect and leaves_no_run,
     )
     proved require kept_prospect
+
+    try_has_prospect = tries.all_changes(before.tries, (key, _, run) => {
+      run is none or prospects.get(key.1)?.owner == key.0
+    })
+
+    leaves_no_try = prospects.all_changes(before.prospects, (id, old_row, new_row) => {
+      was = old_row else return true
+      new_row?.owner == was.owner or tries.count_under((was.owner, id)) == 0
+    })
+
+    kept_tries = checks.keeps_rule(
+      "an earlier try belongs to one of its rep's prospects",
+      try_has_prospect and leaves_no_try,
+    )
+    proved require kept_tries
 
     // Each change is proved to keep this, so the runs are only walked when they're all new.
     none_is_early = before.runs.size() > 0 or after.has_no_early_tick()

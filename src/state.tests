@@ -140,8 +140,11 @@ fn broken_by_changing(was: Run, run: Run?) -> Text? {
   })
 }
 
+const work_rule =
+  "a run that's been worked on goes only with its prospect, or to their earlier tries"
+
 test "a run that's been worked on goes only with its prospect" {
-  (rule, joe) = ("a run that's been worked on goes only with its prospect", run_on([1, 3]))
+  (rule, joe) = (work_rule, run_on([1, 3]))
   expect broken_by_changing(joe, none) is none
   expect broken_by_changing(Run { ..joe, ticks: [joe.start] }, none) == rule
   expect broken_by_changing(Run { ..joe, reply: Reply { outcome: :meeting, date: march(1) } }, none)
@@ -191,8 +194,7 @@ test "a callback that's done stays, and only the latest one's answer changes" {
   expect broken_by_callbacks([done], [open]) == callback_rule
   expect broken_by_callbacks([done], [Callback { ..done, tick: days_from_now(0) }]) == callback_rule
   expect broken_by_callbacks([done, open], [answered, open]) == callback_rule
-  expect broken_by_changing(joe_with([open]), none)
-    == "a run that's been worked on goes only with its prospect"
+  expect broken_by_changing(joe_with([open]), none) == work_rule
 }
 
 test "no callback is added to a full day, even one that's after the last step" {
@@ -211,6 +213,48 @@ test "a run belongs to one of its rep's prospects" {
   rule = "a run belongs to one of its rep's prospects"
   expect broken_by_saving("nobody", run_on([1])) == rule
   expect broken_by("ann", db => db.prospects.remove("ida")) == rule
+}
+
+// Joe's only call was on Friday.
+fn joe_unanswered() -> Run { Run { ..run_on([1], start: -1), ticks: [days_from_now(-1)] } }
+
+fn broken_by_trying_again(was: Run, kept: [Run], is_removed: Bool = true) -> Text? {
+  var before = sample()
+  before.runs.put(("ann", "joe"), was)
+  broken_in(before, "ann", db => {
+    if is_removed { db.runs.remove(("ann", "joe")) }
+    for i, run in kept { db.tries.put(("ann", "joe", "{i}"), run) }
+  })
+}
+
+test "only a run with no reply becomes an earlier try" {
+  (rule, joe) = ("only a run with no reply becomes an earlier try", joe_unanswered())
+  replied = Run { ..joe, reply: Reply { outcome: :meeting, date: march(1) } }
+  unfinished = Run { ..joe, steps: calls_on([1, 9]).steps }
+  expect broken_by_trying_again(joe, [joe]) is none
+  expect broken_by_trying_again(joe, []) == work_rule
+  expect broken_by_trying_again(joe, [joe, joe]) == rule
+  expect broken_by_trying_again(joe, [joe], is_removed: false) == rule
+  expect broken_by_trying_again(replied, [each(replied, joe)]) == rule
+  expect broken_by_trying_again(unfinished, [unfinished]) == rule
+}
+
+test "an earlier try never changes, and goes only with its prospect" {
+  rule = "an earlier try never changes, and goes only with its prospect"
+  key: TryKey = ("ann", "joe", "1")
+  var before = sample()
+  before.tries.put(key, joe_unanswered())
+  renamed = Run { ..joe_unanswered(), pattern_name: "Visits" }
+  expect broken_in(before, "ann", db => db.tries.put(key, renamed)) == rule
+  expect broken_in(before, "ann", db => db.tries.remove(key)) == rule
+  expect broken_in(before, "lee", :lead, db => db.tries.remove(key))
+    == "reps change only their own prospects"
+  expect broken_in(before, "ann", db => db.prospects.remove("joe"))
+    == "an earlier try belongs to one of its rep's prospects"
+  expect broken_in(before, "ann", db => {
+    db.tries.remove(key)
+    db.prospects.remove("joe")
+  }) is none
 }
 
 test "the check at a release's start finds a step that was done early" {

@@ -1,0 +1,178 @@
+// Trying again with someone who never replied, from the rep's side.
+import calls { Seen }
+import tasks
+import test_tabs { css }
+import server/scenarios { TestClient, day, kill, wait }
+import ../share/booking { Booking }
+import ../share/pattern { Pattern, calls_on }
+import ./account { signed_in }
+import ./calendar { march }
+import ./directory
+import ./main { play }
+import ./outreach { add_pattern, start_new, tick_each }
+import ./patterns { ListedPattern }
+import ./prospects { queue }
+import ./team { new_rep }
+import ./today { busy_days }
+import ./callbacks
+
+with scenarios, test_tabs
+
+data Scene {
+  ann: TestClient,
+  ida: Text,
+  joe: Text,
+  kim: Text,
+  calls: Seen<ListedPattern>,
+  short: Seen<ListedPattern>,
+}
+
+// Ann's limit is 2. She started Ida and Joe on Calls on March 1, and rang them on the 1st, the 3rd
+// and the 12th. Kim is waiting. It's now Friday the 12th.
+fn after_the_last_calls(scene: fn(Scene)) {
+  play(() => {
+    (ann, lead, calls) = (new_rep("ann", 2), signed_in("admin"), add_pattern([1, 3, 10]))
+    lead.send(Server.patterns.add(Pattern { ..calls_on([1, 2]), name: "Short" }))
+    short = Seen.of(lead.send(Server.patterns.list())[1])
+    ids = start_new(ann, ["Ida", "Joe"], calls)
+    kim = copy queue(ann, ["Kim"])[0]
+    for step, days_later in [0, 2, 9] {
+      wait(day * days_later)
+      tick_each(ann, ids, step)
+    }
+
+    scene(Scene { ann, ida: ids[0], joe: ids[1], kim, calls, short })
+  })
+}
+
+fn on_march_15(scene: fn(Scene)) {
+  after_the_last_calls(given => {
+    wait(day * 3)
+    scene(given)
+  })
+}
+
+fn try_again(rep: TestClient, id: Text) { rep.send(Server.outreach.try_again(id)) }
+
+// The names in the queue, which Today and Prospects have to agree on.
+fn waiting(rep: TestClient) -> List<Text> {
+  tab = rep.open_tab("/")
+  names = tab.texts(css(".queue .name"))
+  tab.visit("/prospects?filter=status:queued")
+  expect tab.texts(css(".name")) == names
+  tab.close()
+  names
+}
+
+fn chart(rep: TestClient) -> List<Text> {
+  tab = rep.open_tab("/")
+  found = busy_days(tab)
+  tab.close()
+  found
+}
+
+fn try_count(rep: TestClient, id: Text) -> Int {
+  rep.send(Server.directory.profile(id)).dossier.earlier_tries
+}
+
+test "they go to the back of the queue, and an undone start returns them to that place" {
+  on_march_15(given => {
+    Scene { ann, ida, joe, .. } = given
+    try_again(ann, ida)
+    _ = queue(ann, ["Lee"])
+    try_again(ann, joe)
+    expect waiting(ann) == ["Kim", "Ida", "Lee", "Joe"]
+
+    tab = ann.open_tab("/")
+    tab.click("Start the next 2")
+    expect busy_days(tab) == ["Today 15: 2", "Wed 17: 2", "Fri 26: 2"]
+    expect waiting(ann) == ["Lee", "Joe"]
+    ann.send(Server.outreach.unstart(ida))
+    expect waiting(ann) == ["Ida", "Lee", "Joe"] and try_count(ann, ida) == 1
+
+    kill()
+    scenarios.start([])
+    _ = queue(ann, ["Mo"])
+    expect waiting(ann) == ["Ida", "Lee", "Joe", "Mo"] and try_count(ann, ida) == 1
+  })
+}
+
+test "trying again needs no room, but the next start does" {
+  on_march_15(given => {
+    Scene { ann, ida, kim, calls, .. } = given
+    others = queue(ann, ["Lee"]) + [kim]
+    ann.send(Server.outreach.start(others, calls))
+    tick_each(ann, others, 0)
+    try_again(ann, ida)
+    starting = Server.outreach.start([ida], calls)
+    expect ann.send(starting) fails e and e.message.starts_with("There's no room")
+
+    wait(day)
+    ann.send(starting)
+    expect chart(ann) == ["Today 16: 1", "Wed 17: 2", "Thu 18: 1", "Fri 26: 2", "Mon 29: 1"]
+  })
+}
+
+test "trying again on the day of the last step makes no room, and deleting them does" {
+  after_the_last_calls(given => {
+    Scene { ann, ida, joe, short, .. } = given
+    for id in [ida, joe] { try_again(ann, id) }
+    expect chart(ann) == ["Today 12: 2"] and ann.send(Server.today.of(none))?.days[0].done == 2
+    starting = Server.outreach.start([ida], short)
+    expect ann.send(starting) fails e
+      and e.message == "There's no room on Friday, March 12. It has 2 of 2 steps planned."
+    expect ann.send(Server.outreach.untick(ida, 2)) fails e and e.kind is :invalid
+
+    ann.send(Server.prospects.delete(Seen.of(ann.send(Server.directory.profile(joe)).dossier)))
+    ann.send(starting)
+    expect chart(ann) == ["Today 12: 2", "Mon 15: 1"]
+  })
+}
+
+test "it's refused for any other status" {
+  on_march_15(given => {
+    Scene { ann, joe, kim, calls, .. } = given
+    expect try_again(ann, kim) fails e and e.message == "Kim is already in the queue."
+    ann.send(Server.outreach.start([kim], calls))
+    expect try_again(ann, kim) fails e and e.message == "Kim still has steps to do."
+    ann.send(Server.outreach.record_reply(joe, :not_now, ""))
+    expect try_again(ann, joe) fails e and e.message == "Joe has replied, so can't be tried again."
+    ann.send(Server.callbacks.book(joe, Booking { date: march(16) }))
+    expect try_again(ann, joe) fails e and e.message == "Joe has replied, so can't be tried again."
+  })
+}
+
+test "two tabs try someone again at the same moment, and they're in the queue once" {
+  on_march_15(given => {
+    Scene { ann, ida, .. } = given
+    replies = simulate(
+      only: [],
+      () => tasks.map_index(2, _ => ann.post_call(Server.outreach.try_again(ida))),
+    )
+    expect replies.count(reply => reply.status() == 200) == 1
+    expect replies.count(reply => reply.contains("Ida is already in the queue.")) == 1
+    expect waiting(ann) == ["Kim", "Ida"] and try_count(ann, ida) == 1
+  })
+}
+
+test "only their own rep can try them again, and they're still a repeat" {
+  on_march_15(given => {
+    Scene { ann, ida, joe, .. } = given
+    expect try_again(signed_in("admin"), joe) fails e
+      and e.message == "Only ann can change this prospect."
+    expect try_again(new_rep("bo", 2), joe) fails e and e.kind is :not_found
+    try_again(ann, ida)
+    expect queue(ann, ["Ida"]).is_empty() and waiting(ann) == ["Kim", "Ida"]
+  })
+}
+
+test "a delete is stopped by a whole try that has come and gone since the rep looked" {
+  on_march_15(given => {
+    Scene { ann, kim, .. } = given
+    deleting = Server.prospects.delete(Seen.of(ann.send(Server.directory.profile(kim)).dossier))
+    ann.send(Server.outreach.start([kim], add_pattern([1])))
+    tick_each(ann, [kim], 0)
+    try_again(ann, kim)
+    expect ann.send(deleting) fails e and e.code == "changed_elsewhere"
+  })
+}
