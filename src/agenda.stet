@@ -66,24 +66,42 @@ pub fn shown_callback(plan: Plan, run: Run, prospect: Prospect, index: Int) -> S
   }
 }
 
-pub data Task { contact: Contact, step: ShownStep, step_count: Int, outcome: Outcome? }
+pub data Task {
+  contact: Contact,
+  step: ShownStep,
+  step_count: Int,
+  outcome: Outcome?,
+  try_id: Text? = none,  // This is set if the prospect has been tried again since the step.
+}
 
 // The steps that count toward one day. The oldest prospects come first, so a tick moves no row.
 pub fn tasks_on(db: State, desk: Desk, plan: Plan, day: Workday) -> List<Task> {
   var tasks = List<Task>()
-  for id, run in plan.runs {
-    for index, planned in run.planned_days(plan.today.workday) {
-      if planned != day { continue }
-      tasks.push(Task {
-        contact: Contact { id, details: desk.prospect(db, id).details },
-        step: shown_step(plan, run, index),
-        step_count: run.steps.size,
-        outcome: run.latest_outcome(),
-      })
+  for (_, id, try_id), run in plan.tries {
+    for task in tasks_of(db, desk, plan, id, run, day) {
+      tasks.push(Task { ..task, step: ShownStep { ..task.step, can_toggle: false }, try_id })
     }
   }
 
-  tasks.sorted_by(task => (task.contact.id[..], task.step.index))
+  for id, run in plan.runs { tasks.append(tasks_of(db, desk, plan, id, run, day)) }
+
+  // The sort is stable, so each prospect's steps stay in order.
+  tasks.sorted_by(task => task.contact.id[..])
+}
+
+fn tasks_of(db: State, desk: Desk, plan: Plan, id: Str, run: Run, day: Workday) -> List<Task> {
+  var tasks = List<Task>()
+  for index, planned in run.planned_days(plan.today.workday) {
+    if planned != day { continue }
+    tasks.push(Task {
+      contact: Contact { id, details: desk.prospect(db, id).details },
+      step: shown_step(plan, run, index),
+      step_count: run.steps.size,
+      outcome: run.latest_outcome(),
+    })
+  }
+
+  tasks
 }
 
 // `outcome` is the prospect's latest, which may not be this callback's.

@@ -12,7 +12,7 @@ import ./main { play }
 import ./outreach { add_pattern, start_new, tick_each }
 import ./patterns { ListedPattern }
 import ./prospects { queue }
-import ./team { new_rep }
+import ./team { give_limit, new_rep }
 import ./today { busy_days }
 import ./callbacks
 
@@ -126,6 +126,35 @@ test "trying again on the day of the last step makes no room, and deleting them 
     ann.send(Server.prospects.delete(Seen.of(ann.send(Server.directory.profile(joe)).dossier)))
     ann.send(starting)
     expect chart(ann) == ["Today 12: 2", "Mon 15: 1"]
+  })
+}
+
+test "an earlier try's step stays in its day's list, where it can't be undone" {
+  after_the_last_calls(given => {
+    Scene { ann, ida, .. } = given
+    give_limit(ann, 4)
+    single = add_pattern([1])
+    try_again(ann, ida)
+    ann.send(Server.outreach.start([ida], single))
+    tick_each(ann, [ida], 0)
+    try_again(ann, ida)
+    ann.send(Server.outreach.start([ida], single))
+
+    tab = ann.open_tab("/")
+    expect tab.texts(css(".tasks li :is(.name, small, .badge, button)"))
+        .chunks(3)
+        .map(it => it.join("|"))
+      == [
+        "Ida|Call, step 3 of 3|Earlier try",
+        "Ida|Call, step 1 of 1|Earlier try",
+        "Ida|Call, step 1 of 1|Record reply",
+        "Joe|Call, step 3 of 3|Record reply",
+      ]
+    expect tab.is_visible("3 of 4 done") and tab.count(css(".tasks input[disabled]")) == 2
+
+    wait(day * 3)
+    tab.reload()
+    expect tab.texts(css(".tasks .name")) == ["Ida"] and busy_days(tab) == ["Today 15: 1"]
   })
 }
 

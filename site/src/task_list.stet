@@ -34,7 +34,7 @@ pub view TodaysTasks(today: Today) {
         for task in today.callbacks key (task.contact.id, task.callback.index) {
           <CallbackRow task={task} is_own={today.is_own} on.answer={@answering = task}/>
         }
-        for task in today.tasks key (task.contact.id, task.step.index) {
+        for task in today.tasks key (task.contact.id, task.try_id, task.step.index) {
           <li class.ticked={task.step.is_done}>
             <TickBox contact={task.contact} step={task.step} is_own={today.is_own}/>
             <TaskText task={task}/>
@@ -43,6 +43,8 @@ pub view TodaysTasks(today: Today) {
               <ContactLink task={task}/>
               if task.outcome is some(outcome) {
                 <OutcomeBadge outcome={outcome}/>
+              } else if task.try_id is not none {
+                <span class="badge">"Earlier try"</span>
               } else if today.is_own {
                 <ReplyButton
                   contact={task.contact}
@@ -107,7 +109,7 @@ pub view DayDialog(rep_id: Text, date: Date, on.close) {
               <OverdueBadge callback={task.callback}/>
             </li>
           }
-          for task in day.tasks key (task.contact.id, task.step.index) {
+          for task in day.tasks key (task.contact.id, task.try_id, task.step.index) {
             <li><TaskText task={task}/><LateBadge step={task.step}/></li>
           }
         </ul>
