@@ -114,6 +114,11 @@ pub fn Desk.plan(self, db: State, now: Moment) -> Plan { Plan(db, @rep_id(), now
 // Returns none for a prospect who is still in the queue.
 pub fn Desk.run(self, db: State, id: Str) -> Run? { db.runs.get((@rep_id(), id)) }
 
+// Gives the oldest first.
+pub fn Desk.earlier_tries(self, db: State, id: Str) -> List<Run> {
+  db.tries.all().under((@rep_id(), id)).values()
+}
+
 // The ids of the prospects who are waiting to be started, from the front of the queue.
 pub fn Desk.queue(self, db: State) -> List<Text> {
   @in_queue_order(db, @prospect_ids(db).filter(id => not db.runs.has((@rep_id(), id))))

@@ -1,4 +1,4 @@
-// Looking up one prospect, with their steps, their reply and their callbacks.
+// Looking up one prospect, with their steps, their reply, their callbacks and their earlier tries.
 import time { Date }
 import server/backend { Now, User }
 import ./access
@@ -15,7 +15,10 @@ pub data Profile {
   rep_name: Text,
   is_own: Bool,
   progress: Progress?,
+  earlier_tries: List<EarlierTry>,  // The oldest is first.
 }
+
+pub data EarlierTry { pattern_name: Text, started_on: Date, ended_on: Date }
 
 pub data Progress {
   pattern_name: Text,
@@ -25,6 +28,7 @@ pub data Progress {
   reply: ShownReply?,
   callbacks: List<ShownCallback>,
   can_unstart: Bool,
+  can_try_again: Bool,
 }
 
 export query profile(user: User, db: State, now: Now, id: Text) -> Profile {
@@ -40,6 +44,11 @@ export query profile(user: User, db: State, now: Now, id: Text) -> Profile {
     is_own: desk.rep_id() == user.id,
     progress: desk.run(db, id)
       .map(run => progress(desk.plan(db, now), run, prospect, dossier.reply)),
+    earlier_tries: desk.earlier_tries(db, id).map(run => EarlierTry {
+      pattern_name: run.pattern_name,
+      started_on: run.start.date,
+      ended_on: run.ticks.last()?.date else panic("each of its steps was ticked"),
+    }),
   }
 }
 
@@ -56,5 +65,6 @@ fn progress(plan: Plan, run: Run, prospect: Prospect, reply: ShownReply?) -> Pro
       index => agenda.shown_callback(plan, run, prospect, index),
     ),
     can_unstart: run.is_untouched(),
+    can_try_again: run.went_unanswered(),
   }
 }

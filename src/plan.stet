@@ -11,7 +11,7 @@ import ./workload { Workload }
 pub data Plan {
   calendar: Calendar,
   today: Day,
-  runs: Map<Text, Run>,  // Those that may have work today or later, by prospect.
+  runs: Map<Text, Run>,     // Those that may have work today or later, by prospect.
   tries: Map<TryKey, Run>,  // The earlier tries with a tick that counts toward today or later.
   workload: Workload,
 }

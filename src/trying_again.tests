@@ -1,9 +1,10 @@
 // Trying again with someone who never replied, from the rep's side.
-import calls { Seen }
+import calls { Edit, Seen }
 import tasks
-import test_tabs { css }
+import test_tabs { BrowserTab, css }
 import server/scenarios { TestClient, day, kill, wait }
 import ../share/booking { Booking }
+import ../share/details { Details }
 import ../share/pattern { Pattern, calls_on }
 import ./account { signed_in }
 import ./calendar { march }
@@ -75,6 +76,129 @@ fn try_count(rep: TestClient, id: Text) -> Int {
   rep.send(Server.directory.profile(id)).dossier.earlier_tries
 }
 
+fn lines(tab: BrowserTab) -> List<Text> { tab.texts(css(".tries li")) }
+
+const first_line = "Calls, March 1 to March 12, 2027"
+
+// A prospect's status and steps done, as they're listed.
+fn listed(rep: TestClient, name: Str) -> Text {
+  tab = rep.open_tab("/prospects?search={name}")
+  cells = tab.texts(css("tbody td"))
+  tab.close()
+  "{cells[2]}|{cells[4]}"
+}
+
+test "the button asks first, and then a line takes the place of the steps" {
+  on_march_15(given => {
+    Scene { ann, ida, kim, .. } = given
+    details = Details { name: "Ida", phone: "555 0100", notes: "Met in May" }
+    _ = ann.send(Server.prospects.update(ida, Edit.of(Details { name: "Ida" }, details)))
+    tab = ann.open_tab("/prospects/{ida}")
+    tab.click("Try again")
+    tab.click("Cancel")
+    expect listed(ann, "Ida") == "No reply|3 of 3" and lines(tab).is_empty()
+
+    tab.click("Try again")
+    tab.click("Add to the queue")
+    expect listed(ann, "Ida") == "Waiting|" and lines(tab) == [first_line]
+    expect tab.texts(css("dd")) == ["555 0100", "None", "Met in May"]
+    expect tab.count(css(".when")) == 0 and not tab.is_visible("Try again")
+
+    tab.click("Start on Calls")
+    expect lines(tab) == [first_line] and not tab.is_visible("Try again")
+    tab.click("Put back in the queue")
+    expect lines(tab) == [first_line]
+      and not ann.open_tab("/prospects/{kim}").is_visible("Try again")
+  })
+}
+
+test "each try gets its line, which keeps the pattern's name as it was" {
+  on_march_15(given => {
+    Scene { ann, ida, calls, .. } = given
+    try_again(ann, ida)
+    tab = ann.open_tab("/prospects/{ida}")
+    tab.click("Start on Short")
+    tab.click("Call Ida, step 1")
+    wait(day)
+    tick_each(ann, [ida], 1)
+    wait(day * 2)
+    expect listed(ann, "Ida") == "No reply|2 of 2"
+    tab.reload()
+    tab.click("Try again")
+    tab.click("Add to the queue")
+    both: List<Text> = [first_line, "Short, March 15 to March 16, 2027"]
+    expect lines(tab) == both
+
+    ListedPattern { id, pattern } = calls.value
+    renaming = Edit.of(pattern, Pattern { ..pattern, name: "Rings" })
+    _ = signed_in("admin").send(Server.patterns.update(id, renaming))
+    tab.reload()
+    expect tab.is_visible("Start on Rings") and lines(tab) == both
+  })
+}
+
+test "a line has the day on which a late step was ticked, and both years if they differ" {
+  on_march_15(given => {
+    Scene { ann, kim, .. } = given
+    ann.send(Server.outreach.start([kim], add_pattern([1])))
+    scenarios.move_clock(day * 292)
+    later = signed_in("ann")
+    tick_each(later, [kim], 0)
+    try_again(later, kim)
+    expect lines(later.open_tab("/prospects/{kim}")) == ["Calls, March 15, 2027 to January 1, 2028"]
+  })
+}
+
+test "an old screen can't try again with someone who has replied" {
+  is_on_its_way = each(false, true)
+  on_march_15(given => {
+    Scene { ann, joe, .. } = given
+    tab = ann.open_tab("/prospects/{joe}")
+    tab.click("Try again")
+    if is_on_its_way {
+      tab.set_network(:late_request(2s), only: "/_calls/outreach/try_again")
+      tab.click("Add to the queue")
+    }
+
+    ann.send(Server.outreach.record_reply(joe, :not_interested, ""))
+    wait(3s)
+
+    // A question that's still open is withdrawn, along with its button.
+    reason = if is_on_its_way { "Joe has replied" } else { "This page changed before you could" }
+    expect tab.has_text(css("body"), reason) and not tab.is_visible("Add to the queue")
+    expect listed(ann, "Joe") == "Not interested|3 of 3" and lines(tab).is_empty()
+  })
+}
+
+test "a lead sees the lines but no button, and another rep sees neither" {
+  on_march_15(given => {
+    Scene { ann, ida, joe, .. } = given
+    try_again(ann, ida)
+    lead = signed_in("admin").open_tab("/prospects/{ida}")
+    expect lines(lead) == [first_line] and lead.count(css("main button")) == 0
+    lead.visit("/prospects/{joe}")
+    expect lead.count(css(".when")) == 3 and lead.count(css("main button")) == 0
+    expect new_rep("bo", 2).send(Server.directory.profile(ida)) fails e and e.kind is :not_found
+  })
+}
+
+test "a delete from before they were tried again is stopped once" {
+  on_march_15(given => {
+    Scene { ann, ida, .. } = given
+    tab = ann.open_tab("/prospects/{ida}")
+    tab.click("Delete prospect")
+    try_again(ann, ida)
+    wait(5s)
+    tab.click("Delete")
+    expect tab.has_text(css("body"), "has changed since") and waiting(ann) == ["Kim", "Ida"]
+
+    tab.click("Delete prospect")
+    expect tab.is_visible("Their details, steps and earlier tries will be gone for good.")
+    tab.click("Delete")
+    expect waiting(ann) == ["Kim"]
+  })
+}
+
 test "they go to the back of the queue, and an undone start returns them to that place" {
   on_march_15(given => {
     Scene { ann, ida, joe, .. } = given
@@ -93,7 +217,8 @@ test "they go to the back of the queue, and an undone start returns them to that
     kill()
     scenarios.start([])
     _ = queue(ann, ["Mo"])
-    expect waiting(ann) == ["Ida", "Lee", "Joe", "Mo"] and try_count(ann, ida) == 1
+    expect waiting(ann) == ["Ida", "Lee", "Joe", "Mo"]
+    expect lines(ann.open_tab("/prospects/{ida}")) == [first_line]
   })
 }
 

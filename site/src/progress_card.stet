@@ -41,12 +41,27 @@ pub view ProgressCard(contact: Contact, progress: Progress, is_own: Bool) {
             "Put back in the queue"
           </button>
         }
+        if progress.can_try_again { <TryAgainButton contact={contact}/> }
       </div>
     }
   </div>
   if @is_replying {
     <ReplyDialog contact={contact} steps={progress.steps} on.close={@is_replying = false}/>
   }
+}
+
+view TryAgainButton(contact: Contact) {
+  <button
+    on.click={
+      question = "Try {contact.details.name} again?"
+      detail = "They'll go to the back of your queue, with their details and notes."
+      if await dialog.confirm(question, detail, accept: "Add to the queue") {
+        await Server.outreach.try_again(contact.id)
+      }
+    }
+  >
+    "Try again"
+  </button>
 }
 
 view StepRow(contact: Contact, step: ShownStep, is_own: Bool) {

@@ -2,8 +2,9 @@
 import calls
 import router
 import widgets/dialog
+import ../../share/dates
 import ../../share/details { Details }
-import ../../src/directory
+import ../../src/directory { EarlierTry }
 import ../../src/prospects { Dossier }
 import ./contact_links { EmailLink, PhoneLink }
 import ./layout { Shell }
@@ -27,11 +28,14 @@ view ProspectScreen(id: Text) at "/prospects/{id}" in Shell {
     }
   </header>
   <div class="with-aside">
-    if @profile.progress is some(progress) {
-      <ProgressCard contact={@contact} progress={progress} is_own={@profile.is_own}/>
-    } else {
-      <StartCard id={id} is_own={@profile.is_own}/>
-    }
+    <div class="stack">
+      if @profile.progress is some(progress) {
+        <ProgressCard contact={@contact} progress={progress} is_own={@profile.is_own}/>
+      } else {
+        <StartCard id={id} is_own={@profile.is_own}/>
+      }
+      if not @profile.earlier_tries.is_empty() { <TriesCard tries={@profile.earlier_tries}/> }
+    </div>
     <DetailsCard details={@contact.details}/>
   </div>
 }
@@ -46,11 +50,7 @@ view OwnerButtons(dossier: Dossier) {
     <button
       class="ghost"
       on.click={
-        erased = if dossier.callback_revision is none {
-          " and steps"
-        } else {
-          ", steps and callbacks"
-        }
+        erased = erased_too(dossier.callback_revision is not none, dossier.earlier_tries > 0)
         (question, detail) =
           ("Delete {@contact.details.name}?", "Their details{erased} will be gone for good.")
         if await dialog.confirm(question, detail, accept: "Delete", is_destructive: true) {
@@ -65,6 +65,24 @@ view OwnerButtons(dossier: Dossier) {
   if @is_editing {
     <EditProspectDialog contact={@contact} on.close={@is_editing = false}/>
   }
+}
+
+table erased_too(has_callbacks: Bool, has_tries: Bool) -> Str {
+  false | false => " and steps"
+  true  | false => ", steps and callbacks"
+  false | true  => ", steps and earlier tries"
+  true  | true  => ", steps, callbacks and earlier tries"
+}
+
+view TriesCard(tries: List<EarlierTry>) {
+  <div class="card stack">
+    <h2>"Earlier tries"</h2>
+    <ol class="list tries">
+      for i, earlier in tries key i {
+        <li>"{earlier.pattern_name}, {dates.span(earlier.started_on, earlier.ended_on)}"</li>
+      }
+    </ol>
+  </div>
 }
 
 view DetailsCard(details: Details) {
