@@ -28,6 +28,9 @@ data Card {
   done: Int = 0,
   replied_on: Date? = none,
   promises: List<Promise> = [],
+  started_on: Date? = none,
+  ticked_on: List<Date> = [],
+  lines: List<(Date?, Date?)> = [],  // When each earlier try began and ended.
 }
 
 // A callback. `done_on` is the working day that its tick counts toward.
@@ -43,8 +46,17 @@ fn Card.counted(self) -> [Date] {
   if @replied_on is none { @dates[..] } else { @dates[..@done] }
 }
 
-// Each rep has their own.
-data Wall { date: Date, limit: Int, days_off: List<Date> = [], cards: List<Card> = [] }
+// Each rep has their own. `cards` is in the queue's order, and `filed` has the cards of earlier
+// tries.
+data Wall {
+  date: Date,
+  limit: Int,
+  days_off: List<Date> = [],
+  cards: List<Card> = [],
+  filed: List<Card> = [],
+}
+
+fn Wall.all_cards(self) -> List<Card> { @filed + @cards }
 
 fn days_after(date: Date, count: Int) -> Date {
   date.plus_days(count) else panic("that's far from the year 9999")
@@ -79,7 +91,7 @@ fn Wall.promises_on(self, date: Date) -> List<Promise> {
 }
 
 fn Wall.load(self, date: Date) -> Int {
-  @cards.sum(card => card.counted().count(it => it == date)) + @promises_on(date).size
+  @all_cards().sum(card => card.counted().count(it => it == date)) + @promises_on(date).size
 }
 
 fn Wall.takes_callback(self, date: Date) -> Bool { @is_working(date) and @load(date) < @limit }
@@ -94,6 +106,11 @@ fn Wall.room_for(self, dates: [Date]) -> Int {
   var count = 0
   while @overfilled_by(dates, count + 1).is_empty() { count += 1 }
   count
+}
+
+fn Wall.tick(edit self, card: Int) {
+  @cards[card].done += 1
+  @cards[card].ticked_on.push(@date)
 }
 
 // Moves a card's steps a working day later, from this one on.
@@ -142,6 +159,11 @@ fn Wall.undo_night(edit self) {
 fn Wall.take_off(edit self, date: Date) {
   was_working = @is_working(date)
   @days_off.push(date)
+  for i, card in copy @filed {
+    moved = card.dates.map(it => if it >= date { @working_from(day_after(it)) } else { it })
+    if was_working { @filed[i].dates = moved }
+  }
+
   for i, card in copy @cards {
     if was_working and card.dates.find_where(it => it >= date) is some(step) { @delay(i, step) }
     for n, promise in card.promises {
@@ -155,6 +177,11 @@ fn Wall.take_off(edit self, date: Date) {
 
 fn Wall.give_back(edit self, date: Date) {
   @days_off.remove(@days_off.find(date) else panic("it was taken off"))
+  for i, card in copy @filed {
+    moved = card.dates.map(it => if it > date { @working_before(it) } else { it })
+    if @is_working(date) { @filed[i].dates = moved }
+  }
+
   for i, card in copy @cards {
     if @is_working(date) and card.dates.find_where(it => it > date) is some(step) {
       @hasten(i, step)
@@ -197,6 +224,8 @@ type Action =
   | toggle_callback(u8)
   | answer(u8, next_ahead: Ahead?)
   | unstart(u8)
+  | try_again(u8)
+  | try_all_again
   | delete(u8)
   | nights(Few)
   | hours(Few)
@@ -253,6 +282,8 @@ fn Team.act(edit self, who: Who, action: Action) {
     :toggle_callback(n) => if pick(promised, n) is some(card) { @reps[rep].toggle_callback(card) }
     :answer(n, ahead) => if pick(promised, n) is some(card) { @reps[rep].answer(card, ahead) }
     :unstart(card) => if cards > 0 { @reps[rep].unstart(Int(card) % cards) }
+    :try_again(card) => if cards > 0 { @reps[rep].try_again(Int(card) % cards) }
+    :try_all_again => for card in reverse 0..cards { @reps[rep].try_again(card) }
     :delete(card) => if cards > 0 { @reps[rep].delete(Int(card) % cards) }
     :nights(count) => @pass(24h * count)
     :hours(count) => @pass(1h * count)
@@ -366,6 +397,7 @@ fn Rep.start(edit self, listed: ListedPattern, count: Int) {
   for edit card in @wall.cards {
     if fits and ids.has(card.contact.id) {
       card.dates = dates
+      card.started_on = @wall.date
       card.slips = List.filled(dates.size, 0)
     }
   }
@@ -375,7 +407,7 @@ fn Rep.tick(edit self, i: Int) {
   card = copy @wall.cards[i]
   is_due = @wall.is_due(card)
   expect is_due == is_accepted(() => @client.send(Server.outreach.tick(card.contact.id, card.done)))
-  if is_due { @wall.cards[i].done += 1 }
+  if is_due { @wall.tick(i) }
 }
 
 fn Rep.untick(edit self, i: Int) {
@@ -384,7 +416,9 @@ fn Rep.untick(edit self, i: Int) {
   is_todays = card.dates[card.done - 1] == @wall.working_from(@wall.date)
   unticking = Server.outreach.untick(card.contact.id, card.done - 1)
   expect is_todays == is_accepted(() => @client.send(unticking))
-  if is_todays { @wall.cards[i].done -= 1 }
+  if not is_todays { return }
+  @wall.cards[i].done -= 1
+  _ = @wall.cards[i].ticked_on.pop()
 }
 
 fn Rep.toggle_reply(edit self, i: Int, is_during_step: Bool) {
@@ -403,7 +437,7 @@ fn Rep.toggle_reply(edit self, i: Int, is_during_step: Bool) {
   replying = Server.outreach.record_reply(card.contact.id, :meeting, "", during: during)
   expect is_fair == is_accepted(() => @client.send(replying))
   if is_fair { @wall.cards[i].replied_on = @wall.date }
-  if is_fair and is_during_step { @wall.cards[i].done += 1 }
+  if is_fair and is_during_step { @wall.tick(i) }
 }
 
 // Each note is different, so one that's kept with the wrong callback is noticed.
@@ -487,13 +521,29 @@ fn Rep.unstart(edit self, i: Int) {
   card = copy @wall.cards[i]
   is_fresh = not card.dates.is_empty() and card.done == 0 and card.replied_on is none
   expect is_fresh == is_accepted(() => @client.send(Server.outreach.unstart(card.contact.id)))
-  if is_fresh { @wall.cards[i] = Card { contact: card.contact } }
+  if is_fresh {
+    @wall.cards[i] = Card { contact: card.contact, lines: card.lines }
+  }
+}
+
+fn Rep.try_again(edit self, i: Int) {
+  card = copy @wall.cards[i]
+  has_no_reply = not card.dates.is_empty() and not card.is_active() and card.replied_on is none
+  trying = Server.outreach.try_again(card.contact.id)
+  expect has_no_reply == is_accepted(() => @client.send(trying))
+  if not has_no_reply { return }
+
+  var lines = copy card.lines
+  lines.push((card.started_on, card.ticked_on.last()))
+  @wall.filed.push(@wall.cards.remove(i))
+  @wall.cards.push(Card { contact: card.contact, lines })
 }
 
 fn Rep.delete(edit self, i: Int) {
   shown = @client.send(Server.directory.profile(@wall.cards[i].contact.id))
   @client.send(Server.prospects.delete(Seen.of(shown.dossier)))
   @wall.cards.remove(i)
+  @wall.filed.retain(card => card.contact != shown.dossier.contact)
 }
 
 // ## Comparing them
@@ -501,10 +551,11 @@ fn Rep.delete(edit self, i: Int) {
 fn Rep.compare(self, patterns: [ListedPattern]) {
   shown = @client.send(Server.today.of(none)) else panic("each rep has a limit")
   expect shown.date == @wall.date
-  expect shown.queue_size == @wall.cards.count(card => card.dates.is_empty())
+  queue = @wall.cards.filter(card => card.dates.is_empty()).map(card => card.contact)
+  expect shown.queue_size == queue.size and shown.next_up == queue[..shown.next_up.size]
 
   var date = @wall.working_from(@wall.date), tasks = List<(Text, Int, Bool)>()
-  for card in @wall.cards {
+  for card in @wall.all_cards().sorted_by(it => it.contact.details.name.to_int() else 0) {
     for step, planned in card.counted() {
       if planned == date { tasks.push((card.contact.id, step, step < card.done)) }
     }
@@ -520,7 +571,7 @@ fn Rep.compare(self, patterns: [ListedPattern]) {
     promises = @wall.promises_on(date)
     expect (day.date, day.total) == (date, @wall.load(date))
     expect day.done
-      == @wall.cards.sum(card => card.dates[..card.done].count(it => it == date))
+      == @wall.all_cards().sum(card => card.dates[..card.done].count(it => it == date))
         + promises.count(it => it.done_on is not none)
     expect day.late
       == promises.count(it => @wall.is_late(it))
@@ -531,7 +582,7 @@ fn Rep.compare(self, patterns: [ListedPattern]) {
   }
 
   // The chart goes far enough.
-  expect @wall.cards.all(card => card.counted().all(planned => planned < date))
+  expect @wall.all_cards().all(card => card.counted().all(planned => planned < date))
 
   expect shown.offers.map(offer => offer.listed) == patterns
   for offer in shown.offers {
@@ -542,6 +593,11 @@ fn Rep.compare(self, patterns: [ListedPattern]) {
     tightest = @wall.overfilled_by(dates, offer.count + 1)
     expect offer.limiting_day == (tightest.first_where(it => it != dates[0]) else tightest[0])
     expect Set.of(offer.as_tight + [offer.limiting_day]) == Set.of(tightest)
+  }
+
+  for card in @wall.cards.filter(it => not it.lines.is_empty()) {
+    listed = @client.send(Server.directory.profile(card.contact.id)).earlier_tries
+    expect listed.map(it => (some(it.started_on), some(it.ended_on))) == card.lines
   }
 
   for card in @wall.cards.filter(it => not it.promises.is_empty()) {
@@ -592,4 +648,17 @@ fn play_weeks(actions: [(Who, Action)]) {
 test "the plan agrees with a wall calendar" (actions: [(Who, Action); 100]) with scenarios {
   set_time_limit(10m)
   play_weeks(actions)
+}
+
+// In the weeks above, few prospects get to their last step. Here each action follows a round of
+// one-step tries, so it meets work that an earlier try has left on the calendar.
+test "the plan agrees with it when prospects are often tried again" (actions: [(Who, Action); 20])
+    with scenarios {
+  set_time_limit(10m)
+  var script: List<(Who, Action)> = [(:ann, :edit_pattern(1, 1))]
+  for (who, action) in actions {
+    script.extend([(who, :start(1, 1)), (who, :tick_all), (who, :try_all_again), (who, action)])
+  }
+
+  play_weeks(script)
 }
