@@ -19,15 +19,13 @@ pub view CallbackList(contact: Contact, callbacks: List<ShownCallback>, is_own: 
         <li>
           <CallbackTickBox contact={contact} callback={callback} is_own={is_own}/>
           <CallbackText callback={callback}/>
-          <OverdueBadge callback={callback}/>
-          if callback.outcome is some(outcome) { <OutcomeBadge outcome={outcome}/> }
           if is_own and callback.index + 1 == callbacks.size {
             <span class="row actions">
               if callback.can_answer {
                 <ReplyButton
                   contact={contact}
                   is_correction={callback.outcome is not none}
-                  class="small"
+                  class="small answer"
                   on.click={@answering = callback}
                 />
               }
@@ -60,12 +58,16 @@ view CallbackText(callback: ShownCallback) {
   <div class="text">
     <span class="when">"Callback promised for {dates.with_year(callback.promised)}"</span>
     if not callback.note.is_blank() { <small class="notes">{callback.note}</small> }
-    if callback.is_done {
-      <small>"Done on {dates.with_year(callback.date)}"</small>
-    } else if callback.date != callback.promised {
-      <small>"Falls on {dates.with_year(callback.date)}"</small>
-    }
+    <div class="timing">
+      if callback.is_done {
+        <small>"Done on {dates.with_year(callback.date)}"</small>
+      } else if callback.date != callback.promised {
+        <small>"Falls on {dates.with_year(callback.date)}"</small>
+      }
+      <OverdueBadge callback={callback}/>
+    </div>
     if not callback.answer_note.is_blank() { <p class="notes">{callback.answer_note}</p> }
+    if callback.outcome is some(outcome) { <p><OutcomeBadge outcome={outcome}/></p> }
   </div>
 }
 
