@@ -54,7 +54,7 @@ test "only a lead can tell what a rep's email address is" with scenarios {
 test "a rep can't tell anything about another's prospects or time off" with scenarios {
   set_time_limit(10m)
   two_worlds.run(play_with_a_pattern, worlds => {
-    (ann, bo) = (new_rep("ann", 5), new_rep("bo", 5))
+    (ann, bo) = (new_rep("ann", 7), new_rep("bo", 5))
     _ = worlds.secretly(owner: ann, outsiders: [bo], () => {
       work_on_prospects(ann, "ann")
       ann.post_call(Server.days_off.add_time_off(days(2, 3)))
@@ -106,6 +106,7 @@ fn try_guesses(outsider: TestClient) {
 fn play_with_a_pattern(scene: fn()) {
   play(() => {
     _ = add_pattern([1, 3])
+    _ = add_pattern([1])
     signed_in("admin").send(Server.days_off.add_holiday(days(80, 80)))
     scene()
   })
@@ -128,10 +129,15 @@ const only_for_the_team = """
 fn set_up_users(name: Str) -> Customer {
   (user, signed_out, admin) = (joined(name), joined("old-{name}"), signed_in("admin"))
   newcomer = joined("new-{name}")
+  signed_out_id = signed_out.send(Server.account.me()).id
   expect signed_out.post("/_calls/sign_out", "").status() == 204
   ((clerk, _), (leaver, leaver_id)) =
     (invited("clerk-{name}", :lead), invited("left-{name}", :lead))
-  give_limit(user, 5)
+
+  // The test copies the first request that sets a limit, so that one is undone, and can work again.
+  give_limit(clerk, 1)
+  give_limit(clerk, none)
+  give_limit(user, 7)
   work_on_prospects(user, name)
   user.send(Server.days_off.add_time_off(days(60, 61)))
   user.send(Server.days_off.add_time_off(days(50, 50)))
@@ -140,6 +146,15 @@ fn set_up_users(name: Str) -> Customer {
   gone = user.send(Server.prospects.add([third]))
   _ = user.send(Server.prospects.update(gone[0], Edit.of(third, Details { ..third, phone: "1" })))
   user.send(Server.prospects.delete(Seen.of(user.send(Server.directory.profile(gone[0])).dossier)))
+
+  // The search can't read a mailed code, but it can copy this first half of joining.
+  user.send(Server.account.join("late-{name}", "late-{name}@example.com", "a-password", none))
+
+  // These come after the user's last request, so that the user can try those that only work once.
+  for is_disabled in [true, false] {
+    admin.send(Server.people.set_disabled(signed_out_id, is_disabled))
+  }
+
   holiday = if name == access_test.names[0] { 70 } else { 71 }
   admin.send(Server.days_off.add_holiday(days(holiday, holiday)))
 
@@ -183,6 +198,8 @@ fn work_on_prospects(rep: TestClient, name: Str) {
   }
 
   rep.send(Server.outreach.take_back_reply(ids[0], Seen.of(reply)))
+  rep.send(Server.outreach.unstart(ids[0]))
+  rep.send(Server.outreach.start(ids[..1], pattern))
   rep.send(Server.callbacks.book(ids[1], Booking { date: march(1), note: "{name}'s promise" }))
   moved = Booking { date: march(2), note: "{name}'s new promise" }
   rep.send(Server.callbacks.change(ids[1], seen_now(rep, ids[1]), moved))
@@ -200,6 +217,19 @@ fn work_on_prospects(rep: TestClient, name: Str) {
     )
   )
 
+  // This one is left ready for a callback to be booked.
+  rep.send(
+    Server.outreach.record_reply(start_new(rep, ["{name}'s next"], pattern)[0], :not_now, "")
+  )
+
+  // This one is left with an earlier try, and ready to be tried again.
+  one_call = Seen.of(rep.send(Server.patterns.list())[1])
+  silent = start_new(rep, ["{name}'s silent one"], one_call)
+  rep.send(Server.outreach.tick(silent[0], 0))
+  rep.send(Server.outreach.try_again(silent[0]))
+  rep.send(Server.outreach.start(silent, one_call))
+  rep.send(Server.outreach.tick(silent[0], 0))
+
   // That one's callback is left open, and this one's is left ticked.
   done = copy start_new(rep, ["{name}'s last"], pattern)[0]
   today = Booking { date: march(1) }
@@ -209,8 +239,8 @@ fn work_on_prospects(rep: TestClient, name: Str) {
   rep.send(Server.callbacks.tick(done, seen_now(rep, done)))
 }
 
-// A seed takes about 100 seconds, so this searches with four, where --thorough would use 128.
+// A seed takes about 100 seconds, so this searches with eight, where --thorough would use 128.
 test "no request breaks a rule" with scenarios {
   set_time_limit(20m)
-  request_search.run(play_with_a_pattern, request_search.Seed(each(0..4)), set_up_users)
+  request_search.run(play_with_a_pattern, request_search.Seed(each(0..8)), set_up_users)
 }
