@@ -121,11 +121,19 @@ pub fn Desk.earlier_tries(self, db: State, id: Str) -> List<Run> {
 
 // The ids of the prospects who are waiting to be started, from the front of the queue.
 pub fn Desk.queue(self, db: State) -> List<Text> {
+  claim result.all_distinct(id => id)
+  claim every id: Text {
+    result.has(id)
+      == (db.prospects.row(id)?.owner == @rep_id() and db.runs.row((@rep_id(), id)) is none)
+  }
+
   @in_queue_order(db, @prospect_ids(db).filter(id => not db.runs.has((@rep_id(), id))))
 }
 
 // Sorts prospects by when they were last tried again, or else added.
 pub fn Desk.in_queue_order(self, db: State, ids: [Text]) -> List<Text> {
+  claim is_permutation(result, ids)
+
   var places = Map<Text, Text>()
   for (_, id, try_id) in db.tries.all().under(@rep_id()).keys() { places[id] = try_id }
   ids.sorted_by(id => places.get(id) else id)

@@ -16,7 +16,7 @@ import ./plan { Plan }
 import ./plan_rules { adds_to_no_full_day }
 import ./prospect_rules { has_same_people }
 import ./run { Day, Reply, Run, TickRefusal }
-import ./state { Prospect, State }
+import ./state { Prospect, State, TryKey }
 
 // Starts all of these prospects today, or none of them. The room that the page showed may be out of
 // date, so it's worked out again here.
@@ -51,8 +51,8 @@ export mutation start(
   run = plan.new_run(pattern)
   for done, id in ids {
     invariant every day: Workday {
-      db.load(user.id, day, plan.today.workday)
-        == was.load(user.id, day, plan.today.workday)
+      db.load_of_runs(user.id, plan.calendar, day, plan.today.workday)
+        == was.load_of_runs(user.id, plan.calendar, day, plan.today.workday)
           + done * pattern.lands_on(day, plan.today.workday)
     }
 
@@ -62,6 +62,11 @@ export mutation start(
     name = access.own_prospect(db, user, id).details.name
     if db.runs.has((user.id, id)) { fail calls.invalid("{name} has already been started.") }
     db.runs.insert((user.id, id), run)
+  }
+
+  prove every day: Workday {
+    db.load(user.id, day, today.workday)
+      == was.load(user.id, day, today.workday) + ids.size * pattern.lands_on(day, today.workday)
   }
 
   // `plan` is from before those rows were added, and a refusal undoes them.
@@ -102,15 +107,50 @@ export mutation unstart(user: User, edit db: State, id: Text) {
   db.runs.remove((user.id, id))
 }
 
-// Puts a prospect who never replied at the back of the queue, and keeps their run as an earlier try.
+// Puts a prospect who never replied at the back of the queue, and keeps their run as an earlier
+// try.
 export mutation try_again(user: User, edit db: State, edit tx: Tx, id: Text) {
+  spec was = old db
+  claim succeeds
+    == (access.may_see_team(was, user)
+      and was.prospects.row(id)?.owner == user.id
+      and was.runs.row((user.id, id)) is some(ended)
+      and ended.reply is none
+      and ended.ticks.size == ended.steps.size)
+  claim if succeeds {
+    are_queued(db, user.id, [id]) and identical(db.prospects, was.prospects)
+  }
+
+  // It makes no room, even on the day of their last step.
+  claim if succeeds {
+    every day: Workday {
+      every today: Workday {
+        db.load(user.id, day, today) == was.load(user.id, day, today)
+      }
+    }
+  }
+
   name = access.own_prospect(db, user, id).details.name
   run = db.runs.get((user.id, id)) else fail calls.invalid("{name} is already in the queue.")
-  if run.reply is not none { fail calls.invalid("{name} has replied, so can't be tried again.") }
+  if run.reply is not none {
+    fail calls.invalid("{name} has replied, so can't be tried again.")
+  }
+
   if not run.went_unanswered() { fail calls.invalid("{name} still has steps to do.") }
 
-  db.runs.remove((user.id, id))
-  db.tries.insert((user.id, id, tx.new_id()), run)
+  move_to_tries(edit db, (user.id, id, tx.new_id()), run)
+}
+
+fn move_to_tries(edit db: State, key: TryKey, run: Run) {
+  spec was = old db
+  claim if identical(was.runs.row((key.0, key.1)), some(run)) {
+    every day: Workday {
+      every today: Workday { db.load(key.0, day, today) == was.load(key.0, day, today) }
+    }
+  }
+
+  db.runs.remove((key.0, key.1))
+  db.tries.insert(key, run)
 }
 
 export mutation tick(user: User, edit db: State, now: Now, id: Text, step: StepIndex) {

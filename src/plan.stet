@@ -33,10 +33,34 @@ pub fn Plan.new(db: State, rep_id: Str, now: Moment) -> Plan {
   prove every day: Workday {
     if day >= today.workday {
       runs.values().sum(run => run.places_on(calendar, day, today.workday))
-        == db.load(rep_id, day, today.workday)
+        == db.runs.entries().sum(((key, run)) => if key.0 == rep_id {
+          run.places_on(calendar, day, today.workday)
+        } else {
+          0
+        })
     }
   } by {
     same_total(db.runs.entries(), runs.entry_list(), rep_id, calendar, day, today.workday)
+  }
+
+  prove every day: Workday {
+    if day >= today.workday {
+      tries.values().sum(run => run.places_on(calendar, day, today.workday))
+        == db.tries.entries().sum(((key, run)) => if key.0 == rep_id {
+          run.places_on(calendar, day, today.workday)
+        } else {
+          0
+        })
+    }
+  } by {
+    same_total_of_tries(
+      db.tries.entries(),
+      tries.entry_list(),
+      rep_id,
+      calendar,
+      day,
+      today.workday,
+    )
   }
 
   limit = db.limits.get(rep_id) else 0
@@ -69,11 +93,26 @@ fn current_runs(db: State, rep_id: Str, today: Workday) -> Map<Text, Run> {
 }
 
 fn current_tries(db: State, rep_id: Str, today: Workday) -> Map<TryKey, Run> {
-  db.tries
+  claim every key, run in result { key.0 == rep_id and identical(db.tries.row(key), some(run)) }
+  claim every key: TryKey {
+    if key.0 == rep_id and db.tries.row(key) is some(run) and not run.ended_before(today) {
+      result.has(key)
+    }
+  }
+
+  current = db.tries
     .all_by(it => it.busy_until)
     .from((rep_id, today))
     .through((rep_id, Int.max_value()))
-    .to_map()
+    .to_list()
+  prove every key in current.map(row => row.0) { key.0 == rep_id }
+  prove every key: TryKey {
+    if key.0 == rep_id and db.tries.row(key) is some(run) and not run.ended_before(today) {
+      current.map(row => row.0).has(key)
+    }
+  }
+
+  Map.of(current, ((key, run)) => (key, run))
 }
 
 // The last day that has a step, or today if that's later.

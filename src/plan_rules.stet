@@ -84,7 +84,8 @@ pub fn guard_tries(before: State, after: State, edit tx: Tx) {
   tries_were_runs = after.tries.all_changes(before.tries, (key, was, run) => {
     (none, some(added)) = (was, run) else return true
     owners = (key.0, key.1)
-    added.went_unanswered()
+    added.reply is none
+      and added.ticks.size == added.steps.size
       and before.runs.get(owners) == added
       and not after.runs.has(owners)
       and after.tries.count_under(owners) == before.tries.count_under(owners) + 1

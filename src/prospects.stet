@@ -6,9 +6,10 @@ import server/backend { Tx, User }
 import server/private_rows { Private }
 import ../share/details { Batch, Details, repeat_message }
 import ./access { Desk }
+import ./calendar { Calendar, Workday }
 import ./outreach { ShownReply }
 import ./prospect_rules { makes_no_repeat, max_prospects, person_in }
-import ./state { Prospect, State }
+import ./state { Prospect, State, TryKey }
 
 pub data Contact { key id: Text, details: Details }
 
@@ -141,5 +142,39 @@ export mutation delete(user: User, edit db: State, seen: Seen<Dossier>) {
   seen.check_unchanged(dossier_of(db, access.own_desk(db, user), id))
   db.prospects.remove(id)
   db.runs.remove((user.id, id))
-  _ = db.tries.remove_range(:under((user.id, id)))
+  erase_tries(edit db, user.id, id)
+}
+
+fn erase_tries(edit db: State, rep_id: Str, id: Str) {
+  spec was = old db
+  claim every key: TryKey {
+    identical(
+      db.tries.row(key),
+      if key.0 == rep_id and key.1 == id { none } else { was.tries.row(key) },
+    )
+  }
+
+  claim adds_no_tried_work(was, db, rep_id)
+
+  keys = db.tries.keys_in(:under((rep_id, id)))
+  for done, erased in keys {
+    invariant every key: TryKey {
+      identical(db.tries.row(key), if keys[..done].has(key) { none } else { was.tries.row(key) })
+    }
+
+    invariant adds_no_tried_work(was, db, rep_id)
+
+    db.tries.remove(erased)
+  }
+}
+
+spec fn adds_no_tried_work(before: State, after: State, rep_id: Str) -> Bool {
+  every calendar: Calendar {
+    every day: Workday {
+      every today: Workday {
+        after.load_of_tries(rep_id, calendar, day, today)
+          <= before.load_of_tries(rep_id, calendar, day, today)
+      }
+    }
+  }
 }

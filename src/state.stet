@@ -127,10 +127,23 @@ pub fn State.today_for(self, rep_id: Str, now: Moment) -> Day {
 // with no index to leave one out.
 pub spec fn State.load(self, rep_id: Str, day: Int, today: Int) -> Int {
   calendar = @calendar_of(rep_id)
+  @load_of_runs(rep_id, calendar, day, today) + @load_of_tries(rep_id, calendar, day, today)
+}
+
+pub spec fn State.load_of_runs(self, rep_id: Str, calendar: Calendar, day: Int, today: Int) -> Int {
   @runs.entries()
-      .sum(((key, run)) => if key.0 == rep_id { run.places_on(calendar, day, today) } else { 0 })
-    + @tries.entries()
-      .sum(((key, run)) => if key.0 == rep_id { run.places_on(calendar, day, today) } else { 0 })
+    .sum(((key, run)) => if key.0 == rep_id { run.places_on(calendar, day, today) } else { 0 })
+}
+
+pub spec fn State.load_of_tries(
+  self,
+  rep_id: Str,
+  calendar: Calendar,
+  day: Int,
+  today: Int,
+) -> Int {
+  @tries.entries()
+    .sum(((key, run)) => if key.0 == rep_id { run.places_on(calendar, day, today) } else { 0 })
 }
 
 // Whether starting `count` more prospects today would add to a day, and leave it over the limit.
@@ -265,6 +278,11 @@ pub State is saved_state.Stored {
     )
     proved require kept_prospect
 
+    // Each change is proved to keep this, so the runs are only walked when they're all new.
+    none_is_early = before.runs.size() > 0 or after.has_no_early_tick()
+    checks.guard_rule("no step was done before it was due", none_is_early)
+    proved require if before.is_valid() and checks.have_passed() { after.is_valid() }
+
     try_has_prospect = tries.all_changes(before.tries, (key, _, run) => {
       run is none or prospects.get(key.1)?.owner == key.0
     })
@@ -279,10 +297,5 @@ pub State is saved_state.Stored {
       try_has_prospect and leaves_no_try,
     )
     proved require kept_tries
-
-    // Each change is proved to keep this, so the runs are only walked when they're all new.
-    none_is_early = before.runs.size() > 0 or after.has_no_early_tick()
-    checks.guard_rule("no step was done before it was due", none_is_early)
-    proved require if before.is_valid() and checks.have_passed() { after.is_valid() }
   }
 }
