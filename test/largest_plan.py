@@ -1,7 +1,8 @@
 #!/usr/bin/env python3
 """Gives the built server as many of the longest prospects as a rep may have, and a full day at the
 highest limit. It kills it, and checks that the plan is the same when it comes back. Then it tries
-the costliest queries, a full day of callbacks, and one prospect with a whole day's worth."""
+the costliest queries, a full day of callbacks, one prospect with a whole day's worth, and one who's
+tried again for a whole day."""
 import concurrent.futures
 import datetime
 import http.cookiejar
@@ -182,8 +183,32 @@ def check_callbacks(rep_id, far_off, extra):
     assert call("today/of", rep_id=None)["callbacks"] == []
 
 
+def fill_a_day_with_tries():
+    call("patterns/add", pattern={"name": "Once", "steps": [{"day": 1}]})
+    once, first = call("patterns/list")[1], call("today/of", rep_id=None)["next_up"][0]["id"]
+    for _ in range(LIMIT):
+        call("outreach/start", ids=[first], seen=once)
+        call("outreach/tick", id=first, step=0)
+        call("outreach/try_again", id=first)
+    return first
+
+
+def check_tries(silent):
+    waiting = call("today/of", rep_id=None)["queue_size"]
+    last_page = {"filter": "status:queued", "page": (waiting + 24) // 25, "page_size": 25}
+    assert call("listing/page", rep_id=None, query=last_page)["rows"][-1]["id"] == silent
+
+    profile = call("directory/profile", id=silent)
+    assert [line["pattern_name"] for line in profile["earlier_tries"]] == ["Once"] * LIMIT
+    call("prospects/delete", seen=profile["dossier"])
+    today = call("today/of", rep_id=None)
+    assert today["tasks"] == [] and today["queue_size"] == waiting - 1
+
+
 with_server(fill_a_day)
 with_server(check_plan)
 with_server(check_costly_queries)
 booked = with_server(fill_days_with_callbacks)
 with_server(lambda: check_callbacks(*booked))
+tried = with_server(fill_a_day_with_tries)
+with_server(lambda: check_tries(tried))
