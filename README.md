@@ -2,7 +2,7 @@
 
 An outreach planner for one team. It tells each rep how many new prospects they can start today without burying themselves in follow-ups, and names the day that sets the limit.
 
-A lead defines the follow-up patterns, gives each rep a daily limit, and sees how full everyone's days are. Reps queue prospects, start those who fit, tick off steps, record replies and book the callbacks that prospects ask for. Late steps, holidays and time off move the plan by themselves. NOTES.md has the rules, and the open questions.
+A lead defines the follow-up patterns, gives each rep a daily limit, and sees how full everyone's days are. Reps queue prospects, start those who fit, tick off steps, record replies, book the callbacks that prospects ask for, and try again with those who never replied. Late steps, holidays and time off move the plan by themselves. NOTES.md has the rules, and the open questions.
 
 ## Starting it
 It's written in Stet, and needs Node 22.15 or later.
@@ -31,19 +31,20 @@ With no heading, the columns are name, company, phone, email and notes. With one
 
 ## What's proved, and what's only tested
 **Proved for every mutation,** including any that's added later, and also checked before each save
-- Nobody changes another rep's prospects, steps, callbacks or time off, and someone who isn't on the team changes nobody's.
+- Nobody changes another rep's prospects, steps, callbacks, earlier tries or time off, and someone who isn't on the team changes nobody's.
 - Only a lead changes the patterns, limits, holidays or time zone.
-- No change adds work to a working day, from today on, and leaves it over the limit. That counts every saved step and callback. A day can still go over when time makes work late, a lead lowers the limit, or days off bring a callback and other work together. Days off also move whole days of steps to other dates.
+- No change adds work to a working day, from today on, and leaves it over the limit. That counts every saved step and callback, including the steps of earlier tries. A day can still go over when time makes work late, a lead lowers the limit, or days off bring a callback and other work together. Days off also move whole days of steps to other dates.
 - Steps are ticked in order, never before they're due, and never after a reply. On a day off, the next working day's steps count as due. A tick is undone only on the working day that it counts toward.
 - A callback is booked or moved only to one of its rep's working days, from today to 366 days ahead. It's ticked only once it's due, and a tick is undone only on the working day that it counts toward.
 - Only a prospect's latest callback changes. One that's ticked keeps its date, and goes only with its prospect.
-- A started prospect keeps their steps. Once they have a tick or a reply, their start can't be undone, though they can be deleted.
+- A started prospect keeps their steps. Once they have a tick or a reply, their start can't be undone, though they can be deleted or tried again.
+- Only a prospect with every step ticked and no reply gets an earlier try. It's an exact copy of their pattern's name, steps and ticks, and takes them off that pattern. It never changes, and it's erased when they're deleted, and only then.
 - Only days off after today are added or taken back.
 - Nothing adds to a rep's prospects and leaves them with more than 20,000.
 
 It's also proved of every mutation, though not checked before a save, that it makes no new repeat among a rep's prospects. That takes the Unicode library's word for which texts differ only in case.
 
-That callbacks only follow a reply, and that only the latest can be open, is part of the saved types, and is checked on every change.
+That callbacks only follow a reply, and that only the latest can be open, is part of the saved types, and is checked on every change. Nobody can be on two patterns at once, since the saved data has room for only one, and an earlier try has no steps left.
 
 The proof about full days relies on no saved step having been done early. Each mutation is proved to keep that true, and a new release checks it of the rows that it starts with.
 
@@ -54,6 +55,8 @@ The proof about full days relies on no saved step having been done early. Each m
 - A tick that's accepted is saved, and makes no room. A reply takes the remaining steps out of the count, undoes no tick, and ticks only the step that it names.
 - A rep's callback for their own prospect, who has replied and has none open, is accepted exactly when its date is a working day in range that has room. A booking or a move that's accepted leaves it open on that date, and so does a reply or an answer that books one.
 - A callback is moved, canceled, ticked, answered or unticked only if the request has the revision of the prospect's latest one. That each change gives it a new revision is only tested. Its tick is saved and makes no room, and canceling takes just that callback off the prospect.
+- Trying again is accepted exactly when the rep is on the team, and their own prospect has every step ticked and no reply. It leaves them waiting, with their details and notes unchanged, and changes no day's count.
+- The queue that Today draws from has each of the rep's waiting prospects exactly once. Its order is only tested.
 - The patterns, days off and time zone are sent only to the team, and a rep's list of days off has nobody else's time off. The queries for a rep's plan and prospects answer only that rep or a lead. Being refused another rep's prospect looks just like asking for one that doesn't exist.
 
 **Proved of the functions that plan**
@@ -68,10 +71,10 @@ The proofs take the store's word for how tables behave, and sign-in's for who is
 - That a rep's plan loads, and that a fair add, edit, tick, reply, answer, move, cancel, undo or day off is accepted.
 - That a delete from an old screen is stopped, and how much room a refused add says there is.
 - That an open callback is removed only by canceling it or deleting its prospect, that its notes and its answer are saved with it, and which day a refused booking names.
-- The lists of tasks and prospects, the dates on a prospect's screen, the next day with room, how many callbacks were promised in a break, and the lead's table of the team.
+- The lists of tasks and prospects, the dates and the lines for earlier tries on a prospect's screen, the next day with room, how many callbacks were promised in a break, and the lead's table of the team.
 - That no other reply gives away anything about another rep, or about the team to someone who has no limit.
 
-src/plan.tests compares the server with a hand-kept wall calendar, over generated weeks with two reps, callbacks, days off, edited patterns and changes of time zone. Other tests cover old screens, races, lost replies and crashes.
+src/plan.tests compares the server with a hand-kept wall calendar, over generated weeks with two reps, callbacks, earlier tries, days off, edited patterns and changes of time zone. Other tests cover old screens, races, lost replies and crashes.
 
 ## Reading the code
 - src/calendar.stet, run.stet, callback.stet and workload.stet are the planning, as pure functions. Start there.
