@@ -33,11 +33,7 @@ pub fn Plan.new(db: State, rep_id: Str, now: Moment) -> Plan {
   prove every day: Workday {
     if day >= today.workday {
       runs.values().sum(run => run.places_on(calendar, day, today.workday))
-        == db.runs.entries().sum(((key, run)) => if key.0 == rep_id {
-          run.places_on(calendar, day, today.workday)
-        } else {
-          0
-        })
+        == db.load_of_runs(rep_id, calendar, day, today.workday)
     }
   } by {
     same_total(db.runs.entries(), runs.entry_list(), rep_id, calendar, day, today.workday)
@@ -46,11 +42,7 @@ pub fn Plan.new(db: State, rep_id: Str, now: Moment) -> Plan {
   prove every day: Workday {
     if day >= today.workday {
       tries.values().sum(run => run.places_on(calendar, day, today.workday))
-        == db.tries.entries().sum(((key, run)) => if key.0 == rep_id {
-          run.places_on(calendar, day, today.workday)
-        } else {
-          0
-        })
+        == db.load_of_tries(rep_id, calendar, day, today.workday)
     }
   } by {
     same_total_of_tries(

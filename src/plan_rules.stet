@@ -83,12 +83,12 @@ pub fn guard_runs(before: State, after: State, edit tx: Tx) {
 pub fn guard_tries(before: State, after: State, edit tx: Tx) {
   tries_were_runs = after.tries.all_changes(before.tries, (key, was, run) => {
     (none, some(added)) = (was, run) else return true
-    owners = (key.0, key.1)
+    run_key = (key.0, key.1)
     added.reply is none
       and added.ticks.size == added.steps.size
-      and before.runs.get(owners) == added
-      and not after.runs.has(owners)
-      and after.tries.count_under(owners) == before.tries.count_under(owners) + 1
+      and before.runs.get(run_key) == added
+      and not after.runs.has(run_key)
+      and after.tries.count_under(run_key) == before.tries.count_under(run_key) + 1
   })
 
   kept_runs = tx.keeps_rule("only a run with no reply becomes an earlier try", tries_were_runs)

@@ -262,6 +262,11 @@ pub State is saved_state.Stored {
 
   // These are true of all the rows, so they're also tested on those that a release starts with.
   fn invariants(before: State, after: State, edit checks: saved_state.Checks) {
+    // Each change is proved to keep this, so the runs are only walked when they're all new.
+    none_is_early = before.runs.size() > 0 or after.has_no_early_tick()
+    checks.guard_rule("no step was done before it was due", none_is_early)
+    proved require if before.is_valid() and checks.have_passed() { after.is_valid() }
+
     State { prospects, runs, tries, .. } = after
     has_prospect = runs.all_changes(before.runs, (key, _, run) => {
       run is none or prospects.get(key.1)?.owner == key.0
@@ -277,11 +282,6 @@ pub State is saved_state.Stored {
       has_prospect and leaves_no_run,
     )
     proved require kept_prospect
-
-    // Each change is proved to keep this, so the runs are only walked when they're all new.
-    none_is_early = before.runs.size() > 0 or after.has_no_early_tick()
-    checks.guard_rule("no step was done before it was due", none_is_early)
-    proved require if before.is_valid() and checks.have_passed() { after.is_valid() }
 
     try_has_prospect = tries.all_changes(before.tries, (key, _, run) => {
       run is none or prospects.get(key.1)?.owner == key.0
