@@ -30,34 +30,37 @@ With no heading, the columns are name, company, phone, email and notes. With one
 - A list is refused if its heading has no title for a name, if a cell that isn't blank has no title above it, or if a row's notes come to over 2,000 characters.
 
 ## What's proved, and what's only tested
-**Proved for every mutation,** including any that's added later, and also checked before each save
+**Proved for every mutation** (a request that saves something), including any that's added later, and also checked before each save
 - Nobody changes another rep's prospects, steps, callbacks, earlier tries or time off, and someone who isn't on the team changes nobody's.
 - Only a lead changes the patterns, limits, holidays or time zone.
-- No change adds work to a working day, from today on, and leaves it over the limit. That counts every saved step and callback, including the steps of earlier tries. A day can still go over when time makes work late, a lead lowers the limit, or days off bring a callback and other work together. Days off also move whole days of steps to other dates.
-- Steps are ticked in order, never before they're due, and never after a reply. On a day off, the next working day's steps count as due. A tick is undone only on the working day that it counts toward.
-- A callback is booked or moved only to one of its rep's working days, from today to 366 days ahead. It's ticked only once it's due, and a tick is undone only on the working day that it counts toward.
-- Only a prospect's latest callback changes. One that's ticked keeps its date, and goes only with its prospect.
-- A started prospect keeps their steps. Once they have a tick or a reply, their start can't be undone, though they can be deleted or tried again.
+- No change adds work to a working day, from today on, and leaves it over the limit. That counts every saved step and callback, including the steps of earlier tries. A day can still go over when time or a new time zone makes work late, a lead lowers the limit, or days off bring a callback and other work together. Days off also move whole days of steps to other dates.
+- Steps are ticked in order, and never after a reply.
+- A step or a callback is ticked only once it's due. On a day off, the next working day's work counts as due. A tick is undone only on the working day that it counts toward.
+- A callback is booked or moved only to one of its rep's working days, from today to 366 days ahead.
+- Only a prospect's latest callback changes, though the proof doesn't cover the notes. One that's ticked keeps its date, and goes only with its prospect.
+- A started prospect keeps their steps. While they have a tick or a reply, their start can't be undone, though they can be deleted or tried again.
 - Only a prospect with every step ticked and no reply gets an earlier try. It's an exact copy of their pattern's name, steps and ticks, and takes them off that pattern. It never changes, and it's erased when they're deleted, and only then.
 - Only days off after today are added or taken back.
 - Nothing adds to a rep's prospects and leaves them with more than 20,000.
 
-It's also proved of every mutation, though not checked before a save, that it makes no new repeat among a rep's prospects. That takes the Unicode library's word for which texts differ only in case.
+No mutation makes a new repeat among a rep's prospects. That's proved, but isn't checked before a save, and it takes the Unicode library's word for which texts differ only in case.
 
 That callbacks only follow a reply, and that only the latest can be open, is part of the saved types, and is checked on every change. Nobody can be on two patterns at once, since the saved data has room for only one, and an earlier try has no steps left.
 
 The proof about full days relies on no saved step having been done early. Each mutation is proved to keep that true, and a new release checks it of the rows that it starts with.
 
-**Proved of today's queries and mutations**
+**Proved of the queries and mutations that exist now**
 - A rep's start of their own queued prospects, on a pattern that hasn't changed, is accepted exactly when all its steps fit. It saves that pattern's steps, from today.
 - The number that a rep is offered is exactly how many would be accepted, and one more would overfill the day that's named. Which of several such days is named is only tested.
-- The chart's figures are for the rep's working days in order, with no weekend, holiday or time off, and each counts all of that day's saved steps and callbacks. It has at least 15 days, and that it reaches the last step is only tested.
-- A tick that's accepted is saved, and makes no room. A reply takes the remaining steps out of the count, undoes no tick, and ticks only the step that it names.
+- The chart has at least 15 of the rep's working days, in order, with no weekend, holiday or time off. Each day's total counts all of its saved steps and callbacks. How many of those are done or late, and that the chart reaches the last step, are only tested.
+- A tick that's accepted is saved, and makes no room. A reply takes the remaining steps out of the count, undoes no tick, and ticks only the step that it names. Both name a step just by its number, so one from an old screen can tick that step of a later try (REVIEWS.md).
 - A rep's callback for their own prospect, who has replied and has none open, is accepted exactly when its date is a working day in range that has room. A booking or a move that's accepted leaves it open on that date, and so does a reply or an answer that books one.
-- A callback is moved, canceled, ticked, answered or unticked only if the request has the revision of the prospect's latest one. That each change gives it a new revision is only tested. Its tick is saved and makes no room, and canceling takes just that callback off the prospect.
+- A callback is moved, canceled, ticked, answered or unticked only from a screen that showed its latest version. That each change makes a new version is only tested.
+- A callback's tick is saved and makes no room. Canceling takes just that callback off the prospect.
 - Trying again is accepted exactly when the rep is on the team, and their own prospect has every step ticked and no reply. It leaves them waiting, with their details and notes unchanged, and changes no day's count.
-- The queue that Today draws from has each of the rep's waiting prospects exactly once. Its order is only tested.
-- The patterns, days off and time zone are sent only to the team, and a rep's list of days off has nobody else's time off. The queries for a rep's plan and prospects answer only that rep or a lead. Being refused another rep's prospect looks just like asking for one that doesn't exist.
+- The queue that Today draws from has each of the rep's waiting prospects exactly once. Its order, and what Today shows of it, are only tested.
+- Only someone on the team can ask for the patterns, days off or time zone, and a rep's list of days off has nobody else's time off. A rep's plan and prospects can be asked for only by them or a lead.
+- Looking up another rep's prospect is refused just like looking up one that doesn't exist. That each request passes on this same refusal is only tested.
 
 **Proved of the functions that plan**
 - A late tick shifts the remaining steps by the same number of working days. No step that's left is planned in the past, or nearer to the one before it than the pattern says.
@@ -69,10 +72,11 @@ The proofs take the store's word for how tables behave, and sign-in's for who is
 **Only tested**
 - Everything on the page, including how a pasted list is read, and accounts and invitations.
 - That a rep's plan loads, and that a fair add, edit, tick, reply, answer, move, cancel, undo or day off is accepted.
+- That details, notes and a callback's answer are saved as they were typed, and that an add skips nobody but repeats.
 - That a delete from an old screen is stopped, and how much room a refused add says there is.
-- That an open callback is removed only by canceling it or deleting its prospect, that its notes and its answer are saved with it, and which day a refused booking names.
+- That an open callback is removed only by canceling it or deleting its prospect, and which day a refused booking names.
 - The lists of tasks and prospects, the dates and the lines for earlier tries on a prospect's screen, the next day with room, how many callbacks were promised in a break, and the lead's table of the team.
-- That no other reply gives away anything about another rep, or about the team to someone who has no limit.
+- That nothing else in the server's answers tells a rep about another rep, or tells someone who has no limit about the team.
 
 src/plan.tests compares the server with a hand-kept wall calendar, over generated weeks with two reps, callbacks, earlier tries, days off, edited patterns and changes of time zone. Other tests cover old screens, races, lost replies and crashes.
 
