@@ -41,3 +41,39 @@ Each of these follows NOTES.md or README.md. I tried each, and it could hurt a u
 - **27 pasted lists,** with quotes, a byte-order mark and cells of several lines. In a tab list, a two-line cell whose own quotes aren't doubled adds its second line as a person. I didn't count that, since it's badly quoted and I had no spreadsheet to show that one copies it so.
 
 I didn't try data saved by an earlier release, or real mail.
+
+## 2027-01-08, of 8de5cf0
+A second review of the same code, which looked where the first didn't. Two more bugs. The first loses a tick, and the second only misleads.
+
+### Bugs, worst first
+**1. Undoing an earlier try's tick from an old screen erases a tick of the new try.** It's like bug 1 above, but by another request, so mending ticks and replies alone would leave it. Seen in a scene.
+- Input: on Monday, March 1, 2027, Ann starts Kim on a one-step pattern and ticks the call. Her phone shows that on Today, and goes offline. On March 2, elsewhere, she tries Kim again, starts her on days 1, 3 and 10, and ticks the first call. Then she unticks Monday's call on the phone, which comes back online.
+- Right answer: it's refused, and Tuesday's call stays done. NOTES.md says that a tick is undone only on the day that it counts toward, and never once its prospect has been tried again.
+- What it did: with no warning, Tuesday's call was unticked, and was due again. So Kim would be called twice.
+
+**2. When a pattern's form is refused and its steps are out of order, it reports faults that aren't there.** Seen in Chromium, with the built server.
+- Input: press "New pattern", which has days 1, 3 and 10. Give it a name, clear the 3, and press "Save pattern". "Edit" does the same.
+- Right answer: only the blank day is marked, and it gets the cursor.
+- What it did: the days became 1, 10 and blank, and both the 10 and the blank said "This is required." The cursor was in the 10, so typing the missing day, 4, made that 104.
+- Input: in a new pattern, change the 3 to 12, give that step the hint "last", and save with no name. Then enter a name, and save again.
+- Right answer: it asks for a name, and then saves with no more said.
+- What it did: it also said "This page has changed, and your text may not have been saved", and quoted "12" and "last". That was still on the screen once the pattern had been saved with both, so a lead might add it again.
+
+### For the owner to decide
+Each of these follows NOTES.md or README.md. I tried each, and it could hurt a user.
+- **Should a rep be able to record a change of mind on a full day?** Ann's limit is 1, and her pattern has days 1, 3 and 10. On March 1 Ida is "Interested", with a callback on March 19. On March 3 Ann starts Joe, and then Ida rings to say no. The callback can't be answered before it's due, and moving it to today is refused for lack of room. Once it's canceled, taking back the reply is refused for the same reason. So Ida stays "Interested" for now, though recording her answer would add no work. A mistaken outcome can't be corrected then either.
+- **Should a pasted list be shown before it's added, or be undoable?** Each of these was added with no warning, and prospects can only be deleted one at a time:
+  - A title row, "Q1 leads", above the heading `Company→Name→Phone` adds people named "Q1 leads", "Company" and "Acme". Acme's company is "Ida Lee".
+  - The heading `Contact name→Email→Organisation` has only one known title, so it's added as a person. Everyone's email is saved as their company, and their company as their phone.
+  - A list with semicolons, as `Kim Ray;Acme;555 0102`, has each whole line saved as a name.
+  - One spreadsheet column of names such as `Lee, Ida` adds "Lee", of the company "Ida".
+- **Should "Put back in the queue" be stopped on an old screen?** Pressed on a screen that showed Monday's start, it undid Tuesday's start on another pattern, which had no tick yet.
+
+### What I tried, and found no fault in
+- **Earlier releases:** data saved by builds of 60cceb7, 2a0a27d and 69e5bf6 opened with the same plan and queue. Someone from then could be tried again, and that outlasted a kill. A reply that was typed before the upgrade was saved after it. Each old build then refused the newer data, and said why.
+- **Mail, through a relay on this machine:** a good address among refused and stalled ones, ten odd addresses, a kill while the relay was down, joining with an invited address, and a lead's inviting an invited admin again. An invitation that can't be delivered shows only in the log, and eight stalled mails held up a reset for over 100 seconds. I didn't count those, since they're the mail library's way.
+- **The built server:** two admins demoting each other at once, 150 times, which always left one. Also a write that ran out of room, a second server on the same data through a link, and DATA_THERE with no data.
+- **Chromium:** a session that ends under an open dialog, and someone else's signing in there. Also nine tabs, plain HTTP under a LAN name, 500 steps in a day, a slow network, 31 reps, sorting and searching, odd limits, phones and emails, two leads editing a pattern, a pattern deleted just before a start, and Escape, Back and reload in dialogs. At 360 pixels, a very long unbroken name makes a prospect's screen or Patterns scroll sideways.
+- **Scenes:** Today, Team and Prospects left open over midnight in New York, just after the clocks changed, and working during a long break.
+
+I couldn't try a backup, since this copy of Stet can't make out/backup. I didn't try a relay with TLS or a login.
