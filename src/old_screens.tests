@@ -2,21 +2,26 @@
 import calls { Seen }
 import test_tabs { BrowserTab, css }
 import server/scenarios { TestClient, day, wait }
-import ../share/pattern { Pattern, StepDay, calls_on }
+import ../share/pattern { Pattern, Step, StepDay, calls_on }
 import ./account { signed_in }
 import ./directory { Profile }
 import ./main { play }
 import ./outreach { add_pattern, start_new, tick_each }
 import ./patterns { ListedPattern }
+import ./prospects { queue }
 import ./team { new_rep }
 import ./today { busy_days }
 
 with scenarios, test_tabs
 
-fn add_named(name: Str, days: [StepDay]) -> Seen<ListedPattern> {
+fn add(pattern: Pattern) -> Seen<ListedPattern> {
   lead = signed_in("admin")
-  lead.send(Server.patterns.add(Pattern { ..calls_on(days), name }))
+  lead.send(Server.patterns.add(pattern))
   Seen.of(lead.send(Server.patterns.list()).last() else panic("it was just added"))
+}
+
+fn add_named(name: Str, days: [StepDay]) -> Seen<ListedPattern> {
+  add(Pattern { ..calls_on(days), name })
 }
 
 fn profile_of(rep: TestClient, id: Text) -> Profile { rep.send(Server.directory.profile(id)) }
@@ -119,5 +124,81 @@ test "a later start on a pattern of the same name isn't undone, and stops a dele
     second.click("Delete prospect")
     second.click("Delete")
     expect profile_of(ann, kim) fails e and e.kind is :not_found
+  })
+}
+
+// ## Every button, after every way of starting over
+
+// How far Kim has got with a start.
+type Stage = started | ticked | replied
+
+// Each thing that a screen can do to a start. A slash comes between clicks.
+table Press       | is_on_today: Bool | stage: Stage | clicks: Str {
+  tick            | false             | :started     | "Call Kim, step 1"
+  tick_on_today   | true              | :started     | "Call Kim, step 1"
+  untick          | false             | :ticked      | "Call Kim, step 1"
+  untick_on_today | true              | :ticked      | "Call Kim, step 1"
+  reply           | false             | :started     | "Record reply from Kim / Not now / Save reply"
+  reply_on_today  | true              | :ticked      | "Record reply from Kim / Not now / Save reply"
+  take_back       | false             | :replied     | "Take back the reply"
+  put_back        | false             | :started     | "Put back in the queue"
+  try_again       | false             | :ticked      | "Try again / Add to the queue"
+  delete          | false             | :started     | "Delete prospect / Delete"
+}
+
+// How the later start differs from the one that was shown. Each differs in just one way.
+type Later = no_different | next_try | next_day | other_name | other_days | other_channel
+
+fn bring_to(stage: Stage, rep: TestClient, id: Text, pattern: Seen<ListedPattern>) {
+  rep.send(Server.outreach.start([id], pattern))
+  match stage {
+    :started => {}
+    :ticked => tick_each(rep, [id], 0)
+    :replied => rep.send(Server.outreach.record_reply(id, :not_now, ""))
+  }
+}
+
+fn undo(stage: Stage, rep: TestClient, id: Text) {
+  match stage {
+    :started => {}
+    :ticked => rep.send(Server.outreach.untick(id, 0))
+    :replied => {
+      reply = profile_of(rep, id).dossier.reply else panic("it was recorded")
+      rep.send(Server.outreach.take_back_reply(id, Seen.of(reply)))
+    }
+  }
+}
+
+// The later start is brought just as far as the one that was shown, so the press would fit it.
+test "a press changes a prospect only if they're on the start that its screen showed" {
+  set_time_limit(5m)
+  (press, later) = (Press.all[each(0..Press.all.size)], Later.all[each(0..Later.all.size)])
+  play(() => {
+    (ann, once) = (new_rep("ann", 2), add_named("Once", [1]))
+    kim = copy queue(ann, ["Kim"])[0]
+    bring_to(press.stage, ann, kim, once)
+    phone = offline_screen(ann, if press.is_on_today { "/" } else { "/prospects/{kim}" })
+
+    undo(press.stage, ann, kim)
+    if later is :next_try {
+      tick_each(ann, [kim], 0)
+      ann.send(Server.outreach.try_again(kim))
+    } else {
+      ann.send(Server.outreach.unstart(kim))
+    }
+
+    if later is :next_day { scenarios.move_clock(day) }
+    bring_to(press.stage, ann, kim, match later {
+      :other_name => add_named("Just once", [1])
+      :other_days => add_named("Once", [1, 2])
+      :other_channel => add(Pattern { name: "Once", steps: [Step { day: 1, channel: :email }] })
+      :no_different | :next_try | :next_day => once
+    })
+
+    before = profile_of(ann, kim)
+    for target in press.clicks.split_text(" / ") { phone.click(target) }
+    reconnect(phone)
+    is_unchanged = (profile_of(ann, kim) == before) catch _ { false }
+    expect is_unchanged == (later is not :no_different)
   })
 }
