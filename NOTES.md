@@ -39,6 +39,7 @@ None.
 20. Only a prospect's own rep can try them again, and only while their status is "No reply", whatever the screen showed.
 21. Nobody is in the queue twice, or on two patterns at once.
 22. An earlier try's line never changes, and goes only when its prospect is deleted.
+23. A tick or an untick never lands on a later try. Those, a reply, taking one back, "Put back in the queue" and "Try again" act only on the start that their screen showed. They're refused, with the reason, if the prospect has since been tried again, or started on another pattern or day.
 
 ## Other rules
 - The working days are Monday to Friday in the team's time zone, less the team's holidays and the rep's own time off.
@@ -51,8 +52,10 @@ None.
 - Several prospects can be started at once. If they don't all fit, nobody is started.
 - Of days that are equally tight, the first one after today is named as setting the limit. Today is named only if it's tighter than all the others.
 - A start can be undone until a step is ticked or a reply is recorded. A prospect's latest tick can be undone on the working day that it counts toward.
+- A start that's undone and made again that day, on a pattern with the same name and steps, counts as the same start.
+- A reply dialog that's refused because the start has changed keeps what was typed, but has to be opened again.
 - A reply can be recorded at any time after the start, even after the last step. If a step is due when its dialog opens, the rep says whether they did it, and then it's ticked too. It can be taken back if the remaining steps fit, and the prospect has no callback, open or done. That erases its note, so the rep is asked first if it has one.
-- Deleting a prospect erases their steps, callbacks and earlier tries too, and gives back the places of any that were done today. It's stopped once if their details, pattern, ticks, reply or callbacks have changed since the rep looked, or they've been tried again.
+- Deleting a prospect erases their steps, callbacks and earlier tries too, and gives back the places of any that were done today. It's stopped once if their details, start, ticks, reply or callbacks have changed since the rep looked, or they've been tried again.
 - Whatever is started or ticked on a day off counts toward the next working day, however far off that is. So Friday's step is a day late if it's ticked on Saturday, and a rep who is away can tick the steps of their day back.
 - A pasted list has up to 500 rows besides its heading, and one bad row refuses the whole list. Its cells are split at tabs, or if it has none, at commas. A quoted cell other than a name may have several lines, unless those look like other rows: it has a tab, or in a comma list, a comma after its first line. If the names aren't in the first column and the cell isn't its row's last, its first line can't be blank or have such a comma either.
 - A heading chooses the columns once, for every row. So a row whose Name is blank is refused even if it has a First name, and a later row that looks like a heading is read as a person.

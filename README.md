@@ -53,11 +53,12 @@ The proof about full days relies on no saved step having been done early. Each m
 - A rep's start of their own queued prospects, on a pattern that hasn't changed, is accepted exactly when all its steps fit. It saves that pattern's steps, from today.
 - The number that a rep is offered is exactly how many would be accepted, and one more would overfill the day that's named. Which of several such days is named is only tested.
 - The chart has at least 15 of the rep's working days, in order, with no weekend, holiday or time off. Each day's total counts all of its saved steps and callbacks. How many of those are done or late, and that the chart reaches the last step, are only tested.
-- A tick that's accepted is saved, and makes no room. A reply takes the remaining steps out of the count, undoes no tick, and ticks only the step that it names. Both name a step just by its number, so one from an old screen can tick that step of a later try (REVIEWS.md).
+- A tick that's accepted is saved, and makes no room. A reply takes the remaining steps out of the count, undoes no tick, and ticks only the step that it names.
+- A tick, an untick, a reply, taking one back, putting someone back in the queue, trying again and a delete are accepted only if the prospect is still on the start that they name, with the same number of earlier tries, pattern name, steps and date. That each screen names the start that it shows is only tested.
 - A rep's callback for their own prospect, who has replied and has none open, is accepted exactly when its date is a working day in range that has room. A booking or a move that's accepted leaves it open on that date, and so does a reply or an answer that books one.
 - A callback is moved, canceled, ticked, answered or unticked only from a screen that showed its latest version. That each change makes a new version is only tested.
 - A callback's tick is saved and makes no room. Canceling takes just that callback off the prospect.
-- Trying again is accepted exactly when the rep is on the team, and their own prospect has every step ticked and no reply. It leaves them waiting, with their details and notes unchanged, and changes no day's count.
+- Trying again is accepted exactly when the rep is on the team, and their own prospect is on the start that was shown, with every step ticked and no reply. It leaves them waiting, with their details and notes unchanged, and changes no day's count.
 - The queue that Today draws from has each of the rep's waiting prospects exactly once. Its order, and what Today shows of it, are only tested.
 - Only someone on the team can ask for the patterns, days off or time zone, and a rep's list of days off has nobody else's time off. A rep's plan and prospects can be asked for only by them or a lead.
 - Looking up another rep's prospect is refused just like looking up one that doesn't exist. That each request passes on this same refusal is only tested.
@@ -73,7 +74,7 @@ The proofs take the store's word for how tables behave, and sign-in's for who is
 - Everything on the page, including how a pasted list is read, and accounts and invitations.
 - That a rep's plan loads, and that a fair add, edit, tick, reply, answer, move, cancel, undo or day off is accepted.
 - That details, notes and a callback's answer are saved as they were typed, and that an add skips nobody but repeats.
-- That a delete from an old screen is stopped, and how much room a refused add says there is.
+- That a delete from an old screen is stopped by changes other than a new start, and how much room a refused add says there is.
 - That an open callback is removed only by canceling it or deleting its prospect, and which day a refused booking names.
 - The lists of tasks and prospects, the dates and the lines for earlier tries on a prospect's screen, the next day with room, how many callbacks were promised in a break, and the lead's table of the team.
 - That nothing else in the server's answers tells a rep about another rep, or tells someone who has no limit about the team.
@@ -82,7 +83,7 @@ src/plan.tests compares the server with a hand-kept wall calendar, over generate
 
 ## Reading the code
 - src/calendar.stet, run.stet, callback.stet and workload.stet are the planning, as pure functions. Start there.
-- src/state.stet, plan_rules.stet and prospect_rules.stet have the saved data and its rules, and access.stet says who may see what. routes.stet lists the files that the page calls.
+- src/state.stet, plan_rules.stet and prospect_rules.stet have the saved data and its rules, and access.stet says who may see what. current_try.stet keeps an old screen from acting on a later start. routes.stet lists the files that the page calls.
 - `State.load`, `Run.falls_on` and the other spec functions say what the claims mean. They never run, and are kept apart from the code on purpose.
 - site/src/ is the page, which starts in app.stet, and share/ is what both sides use.
 

@@ -4,6 +4,7 @@ import ../share/outcome { Outcome }
 import ../share/pattern { Channel, StepIndex }
 import ./access { Desk }
 import ./calendar { Workday }
+import ./current_try { CurrentTry }
 import ./plan { Plan }
 import ./prospects { Contact }
 import ./run { Run }
@@ -72,6 +73,7 @@ pub data Task {
   step_count: Int,
   outcome: Outcome?,
   try_id: Text? = none,  // This is set if the prospect has been tried again since the step.
+  current_try: CurrentTry = CurrentTry {},  // It's blank if so, since nothing can act on the step.
 }
 
 // The steps that count toward one day. The oldest prospects come first, so a tick moves no row.
@@ -83,7 +85,11 @@ pub fn tasks_on(db: State, desk: Desk, plan: Plan, day: Workday) -> List<Task> {
     }
   }
 
-  for id, run in plan.runs { tasks.append(tasks_of(db, desk, plan, id, run, day)) }
+  for id, run in plan.runs {
+    for task in tasks_of(db, desk, plan, id, run, day) {
+      tasks.push(Task { ..task, current_try: current_try.of(db, desk, id) })
+    }
+  }
 
   // The sort is stable, so each prospect's steps stay in order.
   tasks.sorted_by(task => task.contact.id[..])

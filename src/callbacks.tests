@@ -8,7 +8,7 @@ import ./calendar { march }
 import ./directory
 import ./days_off { days }
 import ./main { play }
-import ./outreach { ShownReply, add_pattern, start_new, tick_each }
+import ./outreach { ShownReply, add_pattern, start_new, tick_each, try_now }
 import ./prospects { queue }
 import ./team { give_limit, new_rep }
 import ./today { busy_days, room_shown }
@@ -29,7 +29,7 @@ fn with_ann(scene: fn(TestClient, Text, Text, Text)) {
 fn on(date: Int, note: Str = "") -> Booking { Booking { date: march(date), note } }
 
 fn reply(rep: TestClient, id: Text, callback: Booking? = none) {
-  rep.send(Server.outreach.record_reply(id, :not_now, "", callback: callback))
+  rep.send(Server.outreach.record_reply(id, try_now(rep, id), :not_now, "", callback: callback))
 }
 
 // The prospect's latest callback, as a screen that's opened now would send it back.
@@ -142,7 +142,7 @@ test "a step that's ticked along with the reply keeps its place from the callbac
   with_ann((ann, ida, _, _) => {
     wait(day * 2)
     expect ann.send(
-      Server.outreach.record_reply(ida, :not_now, "", during: 1, callback: on(3))
+      Server.outreach.record_reply(ida, try_now(ann, ida), :not_now, "", during: 1, callback: on(3))
     ) fails e and e.message.starts_with("There's no room on Wednesday, March 3.")
     reply(ann, ida, on(3))
   })
@@ -165,7 +165,7 @@ test "a reply can't be taken back while there's a callback" {
   with_ann((ann, ida, _, _) => {
     reply(ann, ida, on(4))
     seen = Seen.of(ShownReply { outcome: :not_now, date: march(1), note: "" })
-    expect ann.send(Server.outreach.take_back_reply(ida, seen)) fails e
+    expect ann.send(Server.outreach.take_back_reply(ida, try_now(ann, ida), seen)) fails e
       and e.message == "Their reply can't be taken back while they have a callback."
   })
 }

@@ -5,7 +5,7 @@ import ../share/details { Details }
 import ./account { signed_in }
 import ./calendar { march }
 import ./main { play }
-import ./outreach { add_pattern, start_new, tick_each }
+import ./outreach { add_pattern, start_new, tick_each, try_now }
 import ./prospects { queue }
 import ./team { new_rep }
 import ./today { busy_days }
@@ -101,7 +101,9 @@ test "deleting a prospect who seemed to be waiting doesn't erase a meeting that'
     laptop.click("Delete prospect")
 
     ann.send(Server.outreach.start([ida], pattern))
-    ann.send(Server.outreach.record_reply(ida, :meeting, "Tuesday at 3", during: 0))
+    ann.send(
+      Server.outreach.record_reply(ida, try_now(ann, ida), :meeting, "Tuesday at 3", during: 0)
+    )
     wait(5s)
     laptop.click("Delete")
     expect laptop.is_visible("Tuesday at 3") and laptop.has_text(css("body"), "has changed since")
@@ -117,12 +119,13 @@ fn make_happen(event: Event, rep: TestClient, id: Text) {
   match event {
     :edited => _ = rep.send(Server.prospects.update(id, Edit.of(typed, corrected)))
     :started => rep.send(Server.outreach.start([id], add_pattern([1, 3])))
-    :ticked => rep.send(Server.outreach.tick(id, 0))
-    :unticked => rep.send(Server.outreach.untick(id, 0))
+    :ticked => rep.send(Server.outreach.tick(id, try_now(rep, id), 0))
+    :unticked => rep.send(Server.outreach.untick(id, try_now(rep, id), 0))
     :night => scenarios.move_clock(day)
-    :replied => rep.send(Server.outreach.record_reply(id, reply.outcome, reply.note))
-    :taken_back => rep.send(Server.outreach.take_back_reply(id, Seen.of(reply)))
-    :unstarted => rep.send(Server.outreach.unstart(id))
+    :replied =>
+      rep.send(Server.outreach.record_reply(id, try_now(rep, id), reply.outcome, reply.note))
+    :taken_back => rep.send(Server.outreach.take_back_reply(id, try_now(rep, id), Seen.of(reply)))
+    :unstarted => rep.send(Server.outreach.unstart(id, try_now(rep, id)))
   }
 }
 

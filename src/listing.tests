@@ -5,7 +5,7 @@ import ../share/booking { Booking }
 import ./account { signed_in }
 import ./calendar { march }
 import ./main { play }
-import ./outreach { add_pattern, start_new, tick_each }
+import ./outreach { add_pattern, start_new, tick_each, try_now }
 import ./prospects { queue }
 import ./team { new_rep }
 import ./time_zone
@@ -19,7 +19,7 @@ fn ann_with_each_status() -> TestClient {
   tick_each(ann, start_new(ann, ["Ida"], add_pattern([1])), 0)
   ids = start_new(ann, ["Joe", "Kim"], pattern)
   tick_each(ann, ids, 0)
-  ann.send(Server.outreach.record_reply(ids[0], :not_now, ""))
+  ann.send(Server.outreach.record_reply(ids[0], try_now(ann, ids[0]), :not_now, ""))
   wait(day * 3)
   ann
 }
@@ -42,7 +42,9 @@ test "a next step has its year if that isn't this year in the team's time zone" 
     ids = start_new(ann, ["Ida", "Joe"], add_pattern([1, 3, 10]))
     wait(day * 14)
     for (id, date) in [(ids[0], march(367)), (ids[1], march(17))] {
-      ann.send(Server.outreach.record_reply(id, :not_now, "", callback: Booking { date }))
+      ann.send(Server.outreach.record_reply(id, try_now(ann, id), :not_now, "", callback: Booking {
+        date,
+      }))
     }
 
     next_steps = css("tbody td:last-child")

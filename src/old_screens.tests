@@ -6,7 +6,7 @@ import ../share/pattern { Pattern, Step, StepDay, calls_on }
 import ./account { signed_in }
 import ./directory { Profile }
 import ./main { play }
-import ./outreach { add_pattern, start_new, tick_each }
+import ./outreach { add_pattern, start_new, tick_each, try_now }
 import ./patterns { ListedPattern }
 import ./prospects { queue }
 import ./team { new_rep }
@@ -56,7 +56,7 @@ test "an old tick, and a reply dialog left at “I did it”, don't tick a later
 
     tick_each(ann, [kim], 0)
     if not is_same_day { scenarios.move_clock(day) }
-    ann.send(Server.outreach.try_again(kim))
+    ann.send(Server.outreach.try_again(kim, try_now(ann, kim)))
     wait(5s)
     ann.send(Server.outreach.start([kim], if is_same_day { once } else { calls }))
     wait(5s)
@@ -90,7 +90,7 @@ test "an old untick doesn't erase a later try's tick" {
     tick_each(ann, [kim], 0)
     phone = offline_screen(ann, "/")
     scenarios.move_clock(day)
-    ann.send(Server.outreach.try_again(kim))
+    ann.send(Server.outreach.try_again(kim, try_now(ann, kim)))
     ann.send(Server.outreach.start([kim], calls))
     tick_each(ann, [kim], 0)
 
@@ -108,7 +108,7 @@ test "a later start on a pattern of the same name isn't undone, and stops a dele
     kim = copy start_new(ann, ["Kim"], add_pattern([1, 3, 10]))[0]
     first = offline_screen(ann, "/prospects/{kim}")
     second = offline_screen(ann, "/prospects/{kim}", browser: "tablet")
-    ann.send(Server.outreach.unstart(kim))
+    ann.send(Server.outreach.unstart(kim, try_now(ann, kim)))
     scenarios.move_clock(day)
     ann.send(Server.outreach.start([kim], add_pattern([1, 2, 3, 4])))
 
@@ -154,17 +154,17 @@ fn bring_to(stage: Stage, rep: TestClient, id: Text, pattern: Seen<ListedPattern
   match stage {
     :started => {}
     :ticked => tick_each(rep, [id], 0)
-    :replied => rep.send(Server.outreach.record_reply(id, :not_now, ""))
+    :replied => rep.send(Server.outreach.record_reply(id, try_now(rep, id), :not_now, ""))
   }
 }
 
 fn undo(stage: Stage, rep: TestClient, id: Text) {
   match stage {
     :started => {}
-    :ticked => rep.send(Server.outreach.untick(id, 0))
+    :ticked => rep.send(Server.outreach.untick(id, try_now(rep, id), 0))
     :replied => {
       reply = profile_of(rep, id).dossier.reply else panic("it was recorded")
-      rep.send(Server.outreach.take_back_reply(id, Seen.of(reply)))
+      rep.send(Server.outreach.take_back_reply(id, try_now(rep, id), Seen.of(reply)))
     }
   }
 }
@@ -182,9 +182,9 @@ test "a press changes a prospect only if they're on the start that its screen sh
     undo(press.stage, ann, kim)
     if later is :next_try {
       tick_each(ann, [kim], 0)
-      ann.send(Server.outreach.try_again(kim))
+      ann.send(Server.outreach.try_again(kim, try_now(ann, kim)))
     } else {
-      ann.send(Server.outreach.unstart(kim))
+      ann.send(Server.outreach.unstart(kim, try_now(ann, kim)))
     }
 
     if later is :next_day { scenarios.move_clock(day) }

@@ -11,6 +11,7 @@ import ../share/pattern { StepIndex }
 import ./access
 import ./calendar { Workday }
 import ./callbacks
+import ./current_try { CurrentTry, run_as_seen }
 import ./patterns { ListedPattern }
 import ./plan { Plan }
 import ./plan_rules { adds_to_no_full_day }
@@ -98,8 +99,10 @@ spec fn has_started(before: State, after: State, rep_id: Str, ids: [Text], run: 
 }
 
 // Undoes a start, and puts the prospect back in the queue.
-export mutation unstart(user: User, edit db: State, id: Text) {
-  run = access.own_run(db, user, id)
+export mutation unstart(user: User, edit db: State, id: Text, seen: Seen<CurrentTry>) {
+  claim if succeeds { seen.value.still_holds(old db, user.id, id) }
+
+  run = run_as_seen(db, user, id, seen)
   if not run.is_untouched() {
     fail calls.invalid("They can't go back in the queue, since you've been in touch.")
   }
@@ -109,11 +112,18 @@ export mutation unstart(user: User, edit db: State, id: Text) {
 
 // Puts a prospect who never replied at the back of the queue, and keeps their run as an earlier
 // try.
-export mutation try_again(user: User, edit db: State, edit tx: Tx, id: Text) {
+export mutation try_again(
+  user: User,
+  edit db: State,
+  edit tx: Tx,
+  id: Text,
+  seen: Seen<CurrentTry>,
+) {
   spec was = old db
   claim succeeds
     == (access.may_see_team(was, user)
       and was.prospects.row(id)?.owner == user.id
+      and seen.value.still_holds(was, user.id, id)
       and was.runs.row((user.id, id)) is some(ended)
       and ended.reply is none
       and ended.ticks.size == ended.steps.size)
@@ -131,7 +141,8 @@ export mutation try_again(user: User, edit db: State, edit tx: Tx, id: Text) {
   }
 
   name = access.own_prospect(db, user, id).details.name
-  run = db.runs.get((user.id, id)) else fail calls.invalid("{name} is already in the queue.")
+  if not db.runs.has((user.id, id)) { fail calls.invalid("{name} is already in the queue.") }
+  run = run_as_seen(db, user, id, seen)
   if run.reply is not none {
     fail calls.invalid("{name} has replied, so can't be tried again.")
   }
@@ -153,9 +164,17 @@ fn move_to_tries(edit db: State, key: TryKey, run: Run) {
   db.tries.insert(key, run)
 }
 
-export mutation tick(user: User, edit db: State, now: Now, id: Text, step: StepIndex) {
+export mutation tick(
+  user: User,
+  edit db: State,
+  now: Now,
+  id: Text,
+  seen: Seen<CurrentTry>,
+  step: StepIndex,
+) {
   spec was = old db
   spec today = was.today_for(user.id, now).workday
+  claim if succeeds { seen.value.still_holds(was, user.id, id) }
   claim if succeeds {
     was.runs.row((user.id, id)) is some(due)
       and step == due.ticks.size
@@ -171,7 +190,7 @@ export mutation tick(user: User, edit db: State, now: Now, id: Text, step: StepI
     }
   }
 
-  var run = access.own_run(db, user, id)
+  var run = run_as_seen(db, user, id, seen)
   tick_or_explain(edit run, step, db.today_for(user.id, now))
   db.runs.put((user.id, id), run)
 }
@@ -187,8 +206,17 @@ table explain(refusal: TickRefusal) -> Str {
   :not_due      => "That step isn't due yet."
 }
 
-export mutation untick(user: User, edit db: State, now: Now, id: Text, step: StepIndex) {
-  var run = access.own_run(db, user, id)
+export mutation untick(
+  user: User,
+  edit db: State,
+  now: Now,
+  id: Text,
+  seen: Seen<CurrentTry>,
+  step: StepIndex,
+) {
+  claim if succeeds { seen.value.still_holds(old db, user.id, id) }
+
+  var run = run_as_seen(db, user, id, seen)
   today = db.today_for(user.id, now).workday
   if not run.can_untick(step, today) {
     fail calls.invalid(
@@ -208,6 +236,7 @@ export mutation record_reply(
   edit db: State,
   edit tx: Tx,
   id: Text,
+  seen: Seen<CurrentTry>,
   outcome: Outcome,
   note: Notes,
   during: StepIndex? = none,
@@ -215,6 +244,7 @@ export mutation record_reply(
 ) {
   spec was = old db
   spec workday = was.today_for(user.id, (old tx).now).workday
+  claim if succeeds { seen.value.still_holds(was, user.id, id) }
   claim if succeeds { db.runs.row((user.id, id))?.reply?.outcome == outcome }
   claim if succeeds { adds_to_no_full_day(was, db, user.id, workday) }
   claim if succeeds and was.is_valid() { db.is_valid() }
@@ -229,7 +259,7 @@ export mutation record_reply(
       and ended.ticks.size == max(open.ticks.size, if during is some(step) { step + 1 } else { 0 })
   }
 
-  var run = access.own_run(db, user, id)
+  var run = run_as_seen(db, user, id, seen)
   if run.reply is not none { fail calls.invalid("Their reply has already been recorded.") }
 
   today = db.today_for(user.id, tx.now)
@@ -255,24 +285,26 @@ export mutation take_back_reply(
   edit db: State,
   now: Now,
   id: Text,
-  seen: Seen<ShownReply>,
+  seen: Seen<CurrentTry>,
+  seen_reply: Seen<ShownReply>,
 ) {
   spec was = old db
   spec today = was.today_for(user.id, now).workday
+  claim if succeeds { seen.value.still_holds(was, user.id, id) }
   claim if succeeds { adds_to_no_full_day(was, db, user.id, today) }
   claim if succeeds {
     was.runs.row((user.id, id)) is some(ended)
       and db.runs.row((user.id, id)) == Run { ..ended, reply: none }
   }
 
-  var run = access.own_run(db, user, id)
+  var run = run_as_seen(db, user, id, seen)
   if not run.callbacks.is_empty() {
     fail calls.invalid("Their reply can't be taken back while they have a callback.")
   }
 
   Reply { outcome, date } =
     run.reply.take() else fail calls.invalid("That reply has already been taken back.")
-  seen.check_unchanged(ShownReply {
+  seen_reply.check_unchanged(ShownReply {
     outcome,
     date,
     note: access.own_prospect(db, user, id).reply_note,

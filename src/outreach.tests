@@ -4,6 +4,7 @@ import server/scenarios { TestClient, day, kill, wait }
 import ../share/pattern { StepDay, calls_on }
 import ./account { signed_in }
 import ./calendar { march }
+import ./directory
 import ./main { play }
 import ./prospects { queue }
 import ./team { give_limit, new_rep }
@@ -24,8 +25,13 @@ pub fn start_new(rep: TestClient, names: [Str], pattern: Seen<ListedPattern>) ->
   ids
 }
 
+// What a screen that's up to date would send with a request about this prospect.
+pub fn try_now(rep: TestClient, id: Text) -> Seen<CurrentTry> {
+  Seen.of(rep.send(Server.directory.profile(id)).dossier.current_try)
+}
+
 pub fn tick_each(rep: TestClient, ids: [Text], step: StepIndex) {
-  for id in ids { rep.send(Server.outreach.tick(id, step)) }
+  for id in ids { rep.send(Server.outreach.tick(id, try_now(rep, id), step)) }
 }
 
 test "a start is refused once a day is full, and goes by the limit as it is now" {
@@ -116,9 +122,10 @@ test "work that was done today still counts, even once the prospect has replied"
     (ann, pattern) = (new_rep("ann", 1), add_pattern([1, 3]))
     ida = start_new(ann, ["Ida"], pattern)
     tick_each(ann, ida, 0)
-    ann.send(Server.outreach.record_reply(ida[0], :meeting, ""))
+    ann.send(Server.outreach.record_reply(ida[0], try_now(ann, ida[0]), :meeting, ""))
     expect start_new(ann, ["Joe"], pattern) fails e and e.message.contains("Monday, March 1.")
-    expect ann.send(Server.outreach.unstart(ida[0])) fails e and e.message.contains("in touch")
+    expect ann.send(Server.outreach.unstart(ida[0], try_now(ann, ida[0]))) fails e
+      and e.message.contains("in touch")
   })
 }
 
@@ -126,19 +133,19 @@ test "a reply frees its days, and can only be taken back while they're free" {
   play(() => {
     (ann, pattern) = (new_rep("ann", 1), add_pattern([1, 3]))
     ida = copy start_new(ann, ["Ida"], pattern)[0]
-    ann.send(Server.outreach.tick(ida, 0))
-    ann.send(Server.outreach.record_reply(ida, :not_now, "Try in May"))
+    ann.send(Server.outreach.tick(ida, try_now(ann, ida), 0))
+    ann.send(Server.outreach.record_reply(ida, try_now(ann, ida), :not_now, "Try in May"))
     reply = ShownReply { outcome: :not_now, date: march(1), note: "Try in May" }
-    taking_back = Server.outreach.take_back_reply(ida, Seen.of(reply))
+    taking_back = Server.outreach.take_back_reply(ida, try_now(ann, ida), Seen.of(reply))
 
     // Today is full, but only of a step that has been done.
     ann.send(taking_back)
-    ann.send(Server.outreach.record_reply(ida, :not_now, "Try in May"))
+    ann.send(Server.outreach.record_reply(ida, try_now(ann, ida), :not_now, "Try in May"))
 
     wait(day)
     joe = copy start_new(ann, ["Joe"], add_pattern([1, 2]))[0]
     expect ann.send(taking_back) fails e and e.message.contains("no room on Wednesday, March 3")
-    ann.send(Server.outreach.unstart(joe))
+    ann.send(Server.outreach.unstart(joe, try_now(ann, joe)))
     ann.send(taking_back)
   })
 }
@@ -153,9 +160,10 @@ test "a tick or a reply from an old screen is explained" {
 
     wait(day * 2)
     expect tick_each(ann, ida, 0) fails e and e.message == "That step has already been ticked off."
-    expect ann.send(Server.outreach.untick(ida[0], 0)) fails e and e.message.contains("on the day")
+    expect ann.send(Server.outreach.untick(ida[0], try_now(ann, ida[0]), 0)) fails e
+      and e.message.contains("on the day")
 
-    replying = Server.outreach.record_reply(ida[0], :meeting, "")
+    replying = Server.outreach.record_reply(ida[0], try_now(ann, ida[0]), :meeting, "")
     ann.send(replying)
     expect ann.send(replying) fails e and e.message == "Their reply has already been recorded."
     expect tick_each(ann, ida, 1) fails e and e.message.starts_with("They've replied")
@@ -167,12 +175,13 @@ test "neither another rep nor a lead can move a prospect along" {
     (ann, bo, lead) = (new_rep("ann", 5), new_rep("bo", 5), signed_in("admin"))
     ida = copy start_new(ann, ["Ida"], add_pattern([1, 3]))[0]
     reply = ShownReply { outcome: :meeting, date: march(1), note: "" }
+    seen = try_now(ann, ida)
     for call in [
-      Server.outreach.tick(ida, 0),
-      Server.outreach.untick(ida, 0),
-      Server.outreach.record_reply(ida, :meeting, ""),
-      Server.outreach.take_back_reply(ida, Seen.of(reply)),
-      Server.outreach.unstart(ida),
+      Server.outreach.tick(ida, seen, 0),
+      Server.outreach.untick(ida, seen, 0),
+      Server.outreach.record_reply(ida, seen, :meeting, ""),
+      Server.outreach.take_back_reply(ida, seen, Seen.of(reply)),
+      Server.outreach.unstart(ida, seen),
     ] {
       expect bo.send(call) fails e and e.kind is :not_found
       expect lead.send(call) fails e and e.message == "Only ann can change this prospect."

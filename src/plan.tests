@@ -10,10 +10,11 @@ import ../share/pattern { StepDay, StepIndex, calls_on }
 import ./account { signed_in }
 import ./calendar { march }
 import ./callbacks { seen_now }
+import ./current_try { CurrentTry }
 import ./days_off { NewBreak }
 import ./directory
 import ./main { play }
-import ./outreach { ShownReply, add_pattern }
+import ./outreach { ShownReply, add_pattern, try_now }
 import ./patterns { ListedPattern }
 import ./prospects { Contact }
 import ./team { give_limit, new_rep }
@@ -403,10 +404,14 @@ fn Rep.start(edit self, listed: ListedPattern, count: Int) {
   }
 }
 
+fn Rep.try_of(self, card: Card) -> Seen<CurrentTry> { try_now(@client, card.contact.id) }
+
 fn Rep.tick(edit self, i: Int) {
   card = copy @wall.cards[i]
   is_due = @wall.is_due(card)
-  expect is_due == is_accepted(() => @client.send(Server.outreach.tick(card.contact.id, card.done)))
+  expect is_due == is_accepted(
+    () => @client.send(Server.outreach.tick(card.contact.id, @try_of(card), card.done))
+  )
   if is_due { @wall.tick(i) }
 }
 
@@ -414,7 +419,7 @@ fn Rep.untick(edit self, i: Int) {
   card = copy @wall.cards[i]
   if card.done == 0 { return }
   is_todays = card.dates[card.done - 1] == @wall.working_from(@wall.date)
-  unticking = Server.outreach.untick(card.contact.id, card.done - 1)
+  unticking = Server.outreach.untick(card.contact.id, @try_of(card), card.done - 1)
   expect is_todays == is_accepted(() => @client.send(unticking))
   if not is_todays { return }
   @wall.cards[i].done -= 1
@@ -426,7 +431,7 @@ fn Rep.toggle_reply(edit self, i: Int, is_during_step: Bool) {
   if card.replied_on is some(date) {
     seen = Seen.of(ShownReply { outcome: :meeting, date, note: "" })
     fits = card.promises.is_empty() and @wall.overfilled_by(card.dates[card.done..], 1).is_empty()
-    taking_back = Server.outreach.take_back_reply(card.contact.id, seen)
+    taking_back = Server.outreach.take_back_reply(card.contact.id, @try_of(card), seen)
     expect fits == is_accepted(() => @client.send(taking_back))
     if fits { @wall.cards[i].replied_on = none }
     return
@@ -434,7 +439,8 @@ fn Rep.toggle_reply(edit self, i: Int, is_during_step: Bool) {
 
   is_fair = if is_during_step { @wall.is_due(card) } else { not card.dates.is_empty() }
   during = if is_during_step { StepIndex.of(card.done) } else { none }
-  replying = Server.outreach.record_reply(card.contact.id, :meeting, "", during: during)
+  replying =
+    Server.outreach.record_reply(card.contact.id, @try_of(card), :meeting, "", during: during)
   expect is_fair == is_accepted(() => @client.send(replying))
   if is_fair { @wall.cards[i].replied_on = @wall.date }
   if is_fair and is_during_step { @wall.tick(i) }
@@ -462,7 +468,7 @@ fn Rep.promise(edit self, i: Int, ahead: Int) {
     Server.callbacks.change(id, seen_now(@client, id), wanted)
   } else if card.replied_on is none {
     wall.cards[i].replied_on = wall.date
-    Server.outreach.record_reply(id, :meeting, "", callback: wanted)
+    Server.outreach.record_reply(id, @try_of(card), :meeting, "", callback: wanted)
   } else {
     Server.callbacks.book(id, wanted)
   }
@@ -520,7 +526,8 @@ fn Rep.answer(edit self, i: Int, next_ahead: Ahead?) {
 fn Rep.unstart(edit self, i: Int) {
   card = copy @wall.cards[i]
   is_fresh = not card.dates.is_empty() and card.done == 0 and card.replied_on is none
-  expect is_fresh == is_accepted(() => @client.send(Server.outreach.unstart(card.contact.id)))
+  expect is_fresh
+    == is_accepted(() => @client.send(Server.outreach.unstart(card.contact.id, @try_of(card))))
   if is_fresh {
     @wall.cards[i] = Card { contact: card.contact, lines: card.lines }
   }
@@ -529,7 +536,7 @@ fn Rep.unstart(edit self, i: Int) {
 fn Rep.try_again(edit self, i: Int) {
   card = copy @wall.cards[i]
   has_no_reply = not card.dates.is_empty() and not card.is_active() and card.replied_on is none
-  trying = Server.outreach.try_again(card.contact.id)
+  trying = Server.outreach.try_again(card.contact.id, @try_of(card))
   expect has_no_reply == is_accepted(() => @client.send(trying))
   if not has_no_reply { return }
 

@@ -7,6 +7,7 @@ import server/private_rows { Private }
 import ../share/details { Batch, Details, repeat_message }
 import ./access { Desk }
 import ./calendar { Calendar, Workday }
+import ./current_try { CurrentTry }
 import ./outreach { ShownReply }
 import ./prospect_rules { makes_no_repeat, max_prospects, person_in }
 import ./state { Prospect, State, TryKey }
@@ -111,20 +112,19 @@ export mutation update(user: User, edit db: State, id: Text, change: Edit<Detail
 // What deleting a prospect would erase. It has no planned dates, since those move by themselves.
 pub data Dossier {
   contact: Contact,
-  pattern_name: Text? = none,
+  current_try: CurrentTry = CurrentTry {},
   steps_done: Int = 0,
   reply: ShownReply? = none,
 
   // Only the latest callback can change, so its revision stands for them all.
   callback_revision: Text? = none,
-  earlier_tries: Int = 0,
 }
 
 pub fn dossier_of(db: State, desk: Desk, id: Str) -> Dossier {
   (prospect, run) = (desk.prospect(db, id), desk.run(db, id))
   Dossier {
     contact: Contact { id, details: prospect.details },
-    pattern_name: run?.pattern_name,
+    current_try: current_try.of(db, desk, id),
     steps_done: run?.ticks.size else 0,
     reply: run?.reply.map(it => ShownReply {
       outcome: it.outcome,
@@ -132,11 +132,14 @@ pub fn dossier_of(db: State, desk: Desk, id: Str) -> Dossier {
       note: prospect.reply_note,
     }),
     callback_revision: run?.callbacks.last()?.revision,
-    earlier_tries: db.tries.count_under((desk.rep_id(), id)),
   }
 }
 
 export mutation delete(user: User, edit db: State, seen: Seen<Dossier>) {
+  claim if succeeds {
+    seen.value.current_try.still_holds(old db, user.id, seen.value.contact.id)
+  }
+
   id = seen.value.contact.id
   _ = access.own_prospect(db, user, id)
   seen.check_unchanged(dossier_of(db, access.own_desk(db, user), id))

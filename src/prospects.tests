@@ -7,7 +7,7 @@ import server/scenarios { TestClient, anonymous, wait }
 import ./account { joined, signed_in }
 import ./calendar { march }
 import ./main { play }
-import ./outreach { add_pattern, start_new }
+import ./outreach { add_pattern, start_new, try_now }
 import ./team { new_rep }
 import ./directory
 import ./listing
@@ -187,7 +187,7 @@ test "a rep can have 20,000 prospects, and is told how many more there's room fo
   play(() => {
     (ann, bo) = (new_rep("ann", 2), new_rep("bo", 2))
     started = start_new(ann, ["Active", "Finished"], add_pattern([1, 3]))
-    ann.send(Server.outreach.record_reply(started[1], :meeting, ""))
+    ann.send(Server.outreach.record_reply(started[1], try_now(ann, started[1]), :meeting, ""))
     for first in 2..19_998 by 500 {
       _ = ann.send(Server.prospects.add(numbered(first, min(first + 500, 19_998))))
     }

@@ -10,7 +10,7 @@ import ./account { signed_in }
 import ./calendar { march }
 import ./directory
 import ./main { play }
-import ./outreach { add_pattern, start_new, tick_each }
+import ./outreach { add_pattern, start_new, tick_each, try_now }
 import ./patterns { ListedPattern }
 import ./prospects { queue }
 import ./team { give_limit, new_rep }
@@ -53,7 +53,9 @@ fn on_march_15(scene: fn(Scene)) {
   })
 }
 
-fn try_again(rep: TestClient, id: Text) { rep.send(Server.outreach.try_again(id)) }
+fn try_again(rep: TestClient, id: Text) {
+  rep.send(Server.outreach.try_again(id, try_now(rep, id)))
+}
 
 // The names in the queue, which Today and Prospects have to agree on.
 fn waiting(rep: TestClient) -> List<Text> {
@@ -73,7 +75,7 @@ fn chart(rep: TestClient) -> List<Text> {
 }
 
 fn try_count(rep: TestClient, id: Text) -> Int {
-  rep.send(Server.directory.profile(id)).dossier.earlier_tries
+  rep.send(Server.directory.profile(id)).dossier.current_try.earlier_tries
 }
 
 fn lines(tab: BrowserTab) -> List<Text> { tab.texts(css(".tries li")) }
@@ -116,14 +118,15 @@ test "each try gets its line, which keeps the pattern's name as it was" {
   on_march_15(given => {
     Scene { ann, ida, calls, .. } = given
     try_again(ann, ida)
-    tab = ann.open_tab("/prospects/{ida}")
-    tab.click("Start on Short")
-    tab.click("Call Ida, step 1")
+    first_tab = ann.open_tab("/prospects/{ida}")
+    first_tab.click("Start on Short")
+    first_tab.click("Call Ida, step 1")
+    first_tab.close()
     wait(day)
     tick_each(ann, [ida], 1)
     wait(day * 2)
     expect listed(ann, "Ida") == "No reply|2 of 2"
-    tab.reload()
+    tab = ann.open_tab("/prospects/{ida}")
     tab.click("Try again")
     tab.click("Add to the queue")
     both: List<Text> = [first_line, "Short, March 15 to March 16, 2027"]
@@ -160,7 +163,7 @@ test "an old screen can't try again with someone who has replied" {
       tab.click("Add to the queue")
     }
 
-    ann.send(Server.outreach.record_reply(joe, :not_interested, ""))
+    ann.send(Server.outreach.record_reply(joe, try_now(ann, joe), :not_interested, ""))
     wait(3s)
 
     // A question that's still open is withdrawn, along with its button.
@@ -211,7 +214,7 @@ test "they go to the back of the queue, and an undone start returns them to that
     tab.click("Start the next 2")
     expect busy_days(tab) == ["Today 15: 2", "Wed 17: 2", "Fri 26: 2"]
     expect waiting(ann) == ["Lee", "Joe"]
-    ann.send(Server.outreach.unstart(ida))
+    ann.send(Server.outreach.unstart(ida, try_now(ann, ida)))
     expect waiting(ann) == ["Ida", "Lee", "Joe"] and try_count(ann, ida) == 1
 
     kill()
@@ -246,7 +249,8 @@ test "trying again on the day of the last step makes no room, and deleting them 
     starting = Server.outreach.start([ida], short)
     expect ann.send(starting) fails e
       and e.message == "There's no room on Friday, March 12. It has 2 of 2 steps planned."
-    expect ann.send(Server.outreach.untick(ida, 2)) fails e and e.kind is :invalid
+    expect ann.send(Server.outreach.untick(ida, try_now(ann, ida), 2)) fails e
+      and e.kind is :invalid
 
     ann.send(Server.prospects.delete(Seen.of(ann.send(Server.directory.profile(joe)).dossier)))
     ann.send(starting)
@@ -289,7 +293,7 @@ test "it's refused for any other status" {
     expect try_again(ann, kim) fails e and e.message == "Kim is already in the queue."
     ann.send(Server.outreach.start([kim], calls))
     expect try_again(ann, kim) fails e and e.message == "Kim still has steps to do."
-    ann.send(Server.outreach.record_reply(joe, :not_now, ""))
+    ann.send(Server.outreach.record_reply(joe, try_now(ann, joe), :not_now, ""))
     expect try_again(ann, joe) fails e and e.message == "Joe has replied, so can't be tried again."
     ann.send(Server.callbacks.book(joe, Booking { date: march(16) }))
     expect try_again(ann, joe) fails e and e.message == "Joe has replied, so can't be tried again."
@@ -299,10 +303,8 @@ test "it's refused for any other status" {
 test "two tabs try someone again at the same moment, and they're in the queue once" {
   on_march_15(given => {
     Scene { ann, ida, .. } = given
-    replies = simulate(
-      only: [],
-      () => tasks.map_index(2, _ => ann.post_call(Server.outreach.try_again(ida))),
-    )
+    trying = Server.outreach.try_again(ida, try_now(ann, ida))
+    replies = simulate(only: [], () => tasks.map_index(2, _ => ann.post_call(trying)))
     expect replies.count(reply => reply.status() == 200) == 1
     expect replies.count(reply => reply.contains("Ida is already in the queue.")) == 1
     expect waiting(ann) == ["Kim", "Ida"] and try_count(ann, ida) == 1
@@ -312,9 +314,10 @@ test "two tabs try someone again at the same moment, and they're in the queue on
 test "only their own rep can try them again, and they're still a repeat" {
   on_march_15(given => {
     Scene { ann, ida, joe, .. } = given
-    expect try_again(signed_in("admin"), joe) fails e
+    trying = Server.outreach.try_again(joe, try_now(ann, joe))
+    expect signed_in("admin").send(trying) fails e
       and e.message == "Only ann can change this prospect."
-    expect try_again(new_rep("bo", 2), joe) fails e and e.kind is :not_found
+    expect new_rep("bo", 2).send(trying) fails e and e.kind is :not_found
     try_again(ann, ida)
     expect queue(ann, ["Ida"]).is_empty() and waiting(ann) == ["Kim", "Ida"]
   })

@@ -152,20 +152,25 @@ def longest_answer(date):
     return {"outcome": "not_now", "note": FILLER * 10, "callback": {"date": date, "note": FILLER}}
 
 
+def try_now(prospect):
+    return call("directory/profile", id=prospect)["dossier"]["current_try"]
+
+
 def fill_days_with_callbacks():
     today, far_off = call("today/of", rep_id=None), working_day(360)
     for task in today["tasks"]:
-        call("outreach/record_reply", id=task["contact"]["id"], **longest_answer(far_off))
+        seen = task["current_try"]
+        call("outreach/record_reply", id=task["contact"]["id"], seen=seen, **longest_answer(far_off))
 
     extra = today["next_up"][0]["id"]
     call("outreach/start", ids=[extra], seen=today["offers"][0]["listed"])
     try:
-        call("outreach/record_reply", id=extra, **longest_answer(far_off))
+        call("outreach/record_reply", id=extra, seen=try_now(extra), **longest_answer(far_off))
         raise SystemExit("More callbacks were booked than fit.")
     except urllib.error.HTTPError as refusal:
         assert "The next working day with room is" in refusal.read().decode()
 
-    call("outreach/record_reply", id=extra, **longest_answer(working_day(0)))
+    call("outreach/record_reply", id=extra, seen=try_now(extra), **longest_answer(working_day(0)))
     for _ in range(LIMIT - 1):
         seen = call("directory/profile", id=extra)["dossier"]["callback_revision"]
         call("callbacks/answer", id=extra, seen=seen, **longest_answer(working_day(0)))
@@ -188,8 +193,9 @@ def fill_a_day_with_tries():
     once, first = call("patterns/list")[1], call("today/of", rep_id=None)["next_up"][0]["id"]
     for _ in range(LIMIT):
         call("outreach/start", ids=[first], seen=once)
-        call("outreach/tick", id=first, step=0)
-        call("outreach/try_again", id=first)
+        seen = try_now(first)
+        call("outreach/tick", id=first, seen=seen, step=0)
+        call("outreach/try_again", id=first, seen=seen)
     return first
 
 

@@ -3,17 +3,24 @@ import calls
 import widgets/dialog
 import ../../share/dates
 import ../../src/agenda { ShownStep }
+import ../../src/current_try { CurrentTry }
 import ../../src/directory { Progress }
 import ../../src/outreach { ShownReply }
 import ../../src/prospects { Contact }
 import ../../src/today
 import ./callback_list { CallbackList }
 import ./queue_panel { StartButton }
-import ./reply_dialog { ReplyButton, ReplyDialog }
+import ./reply_dialog { ReplyButton }
 import ./step_parts { ChannelIcon, LateBadge, OutcomeBadge, TickBox }
 
-pub view ProgressCard(contact: Contact, progress: Progress, is_own: Bool) {
-  var is_replying = false
+pub view ProgressCard(
+  contact: Contact,
+  current_try: CurrentTry,
+  progress: Progress,
+  is_own: Bool,
+  on.reply,
+) {
+  live decision = calls.deciding_on(current_try)
 
   <div class="card stack">
     <hgroup>
@@ -22,12 +29,13 @@ pub view ProgressCard(contact: Contact, progress: Progress, is_own: Bool) {
     </hgroup>
     <ol class="list">
       for step in progress.steps {
-        <StepRow contact={contact} step={step} is_own={is_own}/>
+        <StepRow contact={contact} current_try={current_try} step={step} is_own={is_own}/>
       }
     </ol>
     if progress.reply is some(reply) {
       <ReplyNote
         id={contact.id}
+        current_try={current_try}
         reply={reply}
         dropped={progress.dropped_steps}
         may_take_back={is_own and progress.callbacks.is_empty()}
@@ -35,28 +43,29 @@ pub view ProgressCard(contact: Contact, progress: Progress, is_own: Bool) {
       <CallbackList contact={contact} callbacks={progress.callbacks} is_own={is_own}/>
     } else if is_own {
       <div class="row">
-        <ReplyButton contact={contact} class="primary" on.click={@is_replying = true}/>
+        <ReplyButton contact={contact} class="primary" on.click={on.reply()}/>
         if progress.can_unstart {
-          <button on.click={await Server.outreach.unstart(contact.id)}>
+          <button on.click={await Server.outreach.unstart(contact.id, @decision.seen)}>
             "Put back in the queue"
           </button>
         }
-        if progress.can_try_again { <TryAgainButton contact={contact}/> }
+        if progress.can_try_again {
+          <TryAgainButton contact={contact} current_try={current_try}/>
+        }
       </div>
     }
   </div>
-  if @is_replying {
-    <ReplyDialog contact={contact} steps={progress.steps} on.close={@is_replying = false}/>
-  }
 }
 
-view TryAgainButton(contact: Contact) {
+view TryAgainButton(contact: Contact, current_try: CurrentTry) {
+  live decision = calls.deciding_on(current_try)
+
   <button
     on.click={
       question = "Try {contact.details.name} again?"
       detail = "They'll go to the back of your queue, with their details and notes."
       if await dialog.confirm(question, detail, accept: "Add to the queue") {
-        await Server.outreach.try_again(contact.id)
+        await Server.outreach.try_again(contact.id, @decision.seen)
       }
     }
   >
@@ -64,9 +73,9 @@ view TryAgainButton(contact: Contact) {
   </button>
 }
 
-view StepRow(contact: Contact, step: ShownStep, is_own: Bool) {
+view StepRow(contact: Contact, current_try: CurrentTry, step: ShownStep, is_own: Bool) {
   <li>
-    <TickBox contact={contact} step={step} is_own={is_own}/>
+    <TickBox contact={contact} current_try={current_try} step={step} is_own={is_own}/>
     <ChannelIcon channel={step.channel}/>
     <div>
       <span class="when">"{step.channel.label} on {dates.short(step.date)}"</span> <small>
@@ -77,8 +86,15 @@ view StepRow(contact: Contact, step: ShownStep, is_own: Bool) {
   </li>
 }
 
-view ReplyNote(id: Text, reply: ShownReply, dropped: Int, may_take_back: Bool) {
-  live decision = calls.deciding_on(reply)
+view ReplyNote(
+  id: Text,
+  current_try: CurrentTry,
+  reply: ShownReply,
+  dropped: Int,
+  may_take_back: Bool,
+) {
+  live on_try = calls.deciding_on(current_try)
+  live on_reply = calls.deciding_on(reply)
 
   <div class="row">
     <b>"Replied on {dates.short(reply.date)}"</b>
@@ -90,7 +106,9 @@ view ReplyNote(id: Text, reply: ShownReply, dropped: Int, may_take_back: Bool) {
           (question, detail) = ("Take back the reply?", "Its note will be gone for good.")
           is_sure = reply.note.is_blank()
             or await dialog.confirm(question, detail, accept: "Take it back", is_destructive: true)
-          if is_sure { await Server.outreach.take_back_reply(id, @decision.seen) }
+          if is_sure {
+            await Server.outreach.take_back_reply(id, @on_try.seen, @on_reply.seen)
+          }
         }
       >
         "Take back the reply"

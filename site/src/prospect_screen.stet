@@ -10,10 +10,13 @@ import ./contact_links { EmailLink, PhoneLink }
 import ./layout { Shell }
 import ./progress_card { ProgressCard, StartCard }
 import ./prospect_forms { EditProspectDialog }
+import ./reply_dialog { ReplyDialog }
 
 view ProspectScreen(id: Text) at "/prospects/{id}" in Shell {
   live profile = await Server.directory.profile(id)
   live contact = @profile.dossier.contact
+  live current_try = @profile.dossier.current_try
+  var is_replying = false
 
   <title>{@contact.details.name}</title>
   <header>
@@ -30,7 +33,13 @@ view ProspectScreen(id: Text) at "/prospects/{id}" in Shell {
   <div class="with-aside">
     <div class="stack">
       if @profile.progress is some(progress) {
-        <ProgressCard contact={@contact} progress={progress} is_own={@profile.is_own}/>
+        <ProgressCard
+          contact={@contact}
+          current_try={@current_try}
+          progress={progress}
+          is_own={@profile.is_own}
+          on.reply={@is_replying = true}
+        />
       } else {
         <StartCard id={id} is_own={@profile.is_own}/>
       }
@@ -38,6 +47,16 @@ view ProspectScreen(id: Text) at "/prospects/{id}" in Shell {
     </div>
     <DetailsCard details={@contact.details}/>
   </div>
+
+  // This is outside the cards, so that it keeps what was typed if one takes the other's place.
+  if @is_replying {
+    <ReplyDialog
+      contact={@contact}
+      current_try={@current_try}
+      steps={@profile.progress?.steps else []}
+      on.close={@is_replying = false}
+    />
+  }
 }
 
 view OwnerButtons(dossier: Dossier) {
@@ -50,7 +69,8 @@ view OwnerButtons(dossier: Dossier) {
     <button
       class="ghost"
       on.click={
-        erased = erased_too(dossier.callback_revision is not none, dossier.earlier_tries > 0)
+        erased =
+          erased_too(dossier.callback_revision is not none, dossier.current_try.earlier_tries > 0)
         (question, detail) =
           ("Delete {@contact.details.name}?", "Their details{erased} will be gone for good.")
         if await dialog.confirm(question, detail, accept: "Delete", is_destructive: true) {

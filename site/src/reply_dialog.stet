@@ -4,6 +4,7 @@ import icons { Icon }
 import ../../share/outcome { Outcome }
 import ../../src/agenda { ShownCallback, ShownStep }
 import ../../src/callbacks
+import ../../src/current_try { CurrentTry }
 import ../../src/outreach
 import ../../src/prospects { Contact }
 import ./callback_forms { BookingFields }
@@ -19,15 +20,18 @@ pub view ReplyButton(contact: Contact, is_correction: Bool = false, ...button) {
   </button>
 }
 
-// `steps` are those of theirs that are on the screen. If one is due, it can be ticked here too.
+// A first reply is for their `current_try`, and `steps` are those of it that are on the screen. If
+// one is due, it can be ticked here too.
 // If the reply is to a callback, `answering` is that callback as it was when the dialog opened.
 pub view ReplyDialog(
   contact: Contact,
+  current_try: CurrentTry = CurrentTry {},
   steps: List<ShownStep> = [],
   answering: ShownCallback? = none,
   on.close,
 ) {
-  // This doesn't follow the plan, so that "I did it" can't come to mean another step.
+  // These don't follow the plan, so that "I did it" can't come to mean another start or step.
+  var opened_on = current_try
   var asked_about = steps.first_where(step => step.can_toggle and not step.is_done)
 
   <FormDialog form_id="reply" aria-label="Record a reply" on.close={on.close()}>
@@ -40,7 +44,7 @@ pub view ReplyDialog(
           await Server.callbacks.answer(contact.id, Seen.of(shown.revision), form)
         } else {
           // allow(unchecked-edit): A first reply's fields start blank, and replace nothing.
-          await Server.outreach.record_reply(contact.id, form)
+          await Server.outreach.record_reply(contact.id, Seen.of(@opened_on), form)
         }
         on.close()
       }

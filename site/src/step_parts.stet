@@ -6,6 +6,7 @@ import ../../share/outcome { Outcome }
 import ../../share/pattern { Channel }
 import ../../src/agenda { ShownCallback, ShownStep }
 import ../../src/callbacks
+import ../../src/current_try { CurrentTry }
 import ../../src/outreach
 import ../../src/prospects { Contact }
 
@@ -20,7 +21,9 @@ pub view ChannelIcon(channel: Channel) {
   </span>
 }
 
-pub view TickBox(contact: Contact, step: ShownStep, is_own: Bool) {
+pub view TickBox(contact: Contact, current_try: CurrentTry, step: ShownStep, is_own: Bool) {
+  live decision = calls.deciding_on(current_try)
+
   <input
     type="checkbox"
     aria-label="{step.channel.label} {contact.details.name}, step {step.index + 1}"
@@ -28,9 +31,9 @@ pub view TickBox(contact: Contact, step: ShownStep, is_own: Bool) {
     disabled={not (is_own and step.can_toggle)}
     on.change={
       if checked {
-        await Server.outreach.tick(contact.id, step.index)
+        await Server.outreach.tick(contact.id, @decision.seen, step.index)
       } else {
-        await Server.outreach.untick(contact.id, step.index)
+        await Server.outreach.untick(contact.id, @decision.seen, step.index)
       }
     }
   />

@@ -17,7 +17,7 @@ pub view TodaysTasks(today: Today) {
   live total = today.callbacks.size + today.tasks.size
   live done = today.callbacks.count(task => task.callback.is_done)
     + today.tasks.count(task => task.step.is_done)
-  var replying: Contact? = none
+  var replying: Task? = none
   var answering: CallbackTask? = none
 
   <div class="card stack tasks">
@@ -36,7 +36,12 @@ pub view TodaysTasks(today: Today) {
         }
         for task in today.tasks key (task.contact.id, task.try_id, task.step.index) {
           <li class.ticked={task.step.is_done}>
-            <TickBox contact={task.contact} step={task.step} is_own={today.is_own}/>
+            <TickBox
+              contact={task.contact}
+              current_try={task.current_try}
+              step={task.step}
+              is_own={today.is_own}
+            />
             <TaskText task={task}/>
             <span class="row buttons">
               <LateBadge step={task.step}/>
@@ -46,11 +51,7 @@ pub view TodaysTasks(today: Today) {
               } else if task.try_id is not none {
                 <span class="badge">"Earlier try"</span>
               } else if today.is_own {
-                <ReplyButton
-                  contact={task.contact}
-                  class="small"
-                  on.click={@replying = task.contact}
-                />
+                <ReplyButton contact={task.contact} class="small" on.click={@replying = task}/>
               }
             </span>
           </li>
@@ -58,9 +59,14 @@ pub view TodaysTasks(today: Today) {
       </ul>
     }
   </div>
-  if @replying is some(contact) {
-    steps = today.tasks.filter(task => task.contact.id == contact.id).map(task => task.step)
-    <ReplyDialog contact={contact} steps={steps} on.close={@replying = none}/>
+  if @replying is some(task) {
+    steps = today.tasks.filter(it => it.contact.id == task.contact.id).map(it => it.step)
+    <ReplyDialog
+      contact={task.contact}
+      current_try={task.current_try}
+      steps={steps}
+      on.close={@replying = none}
+    />
   }
   if @answering is some(task) {
     <ReplyDialog contact={task.contact} answering={task.callback} on.close={@answering = none}/>
