@@ -53,12 +53,12 @@ fn on_march_15(scene: fn(Scene)) {
   })
 }
 
-fn try_again(rep: TestClient, id: Text) {
+pub fn try_again(rep: TestClient, id: Text) {
   rep.send(Server.outreach.try_again(id, try_now(rep, id)))
 }
 
 // The names in the queue, which Today and Prospects have to agree on.
-fn waiting(rep: TestClient) -> List<Text> {
+pub fn waiting(rep: TestClient) -> List<Text> {
   tab = rep.open_tab("/")
   names = tab.texts(css(".queue .name"))
   tab.visit("/prospects?filter=status:queued")
@@ -67,7 +67,7 @@ fn waiting(rep: TestClient) -> List<Text> {
   names
 }
 
-fn chart(rep: TestClient) -> List<Text> {
+pub fn chart(rep: TestClient) -> List<Text> {
   tab = rep.open_tab("/")
   found = busy_days(tab)
   tab.close()
@@ -78,12 +78,12 @@ fn try_count(rep: TestClient, id: Text) -> Int {
   rep.send(Server.directory.profile(id)).dossier.current_try.earlier_tries
 }
 
-fn lines(tab: BrowserTab) -> List<Text> { tab.texts(css(".tries li")) }
+pub fn lines(tab: BrowserTab) -> List<Text> { tab.texts(css(".tries li")) }
 
 const first_line = "Calls, March 1 to March 12, 2027"
 
 // A prospect's status and steps done, as they're listed.
-fn listed(rep: TestClient, name: Str) -> Text {
+pub fn listed(rep: TestClient, name: Str) -> Text {
   tab = rep.open_tab("/prospects?search={name}")
   cells = tab.texts(css("tbody td"))
   tab.close()

@@ -1,0 +1,100 @@
+// A reply from someone who has been tried again, and is waiting in the queue.
+import calls { Seen }
+import test_tabs { BrowserTab, css }
+import server/scenarios { TestClient, day, kill }
+import ./account { signed_in }
+import ./directory
+import ./main { play }
+import ./outreach { add_pattern, start_new, tick_each, try_now }
+import ./patterns { ListedPattern }
+import ./prospects { queue }
+import ./team { new_rep }
+import ./trying_again { chart, lines, listed, try_again, waiting }
+
+with scenarios, test_tabs
+
+data Scene { ann: TestClient, ida: Text, kim: Text, calls: Seen<ListedPattern>, tab: BrowserTab }
+
+// Ann's limit is 2, and today is full with Ida's only call and Joe's first. The queue is Kim, Ida
+// and Lee, and the tab is on Ida's screen.
+fn on_a_full_day(scene: fn(Scene)) {
+  play(() => {
+    (ann, once, calls) = (new_rep("ann", 2), add_pattern([1]), add_pattern([1, 3, 10]))
+    ida = copy start_new(ann, ["Ida"], once)[0]
+    tick_each(ann, [ida], 0)
+    others = queue(ann, ["Joe", "Kim"])
+    try_again(ann, ida)
+    _ = queue(ann, ["Lee"])
+    ann.send(Server.outreach.start(others[..1], calls))
+    scene(Scene { ann, ida, kim: others[1], calls, tab: ann.open_tab("/prospects/{ida}") })
+  })
+}
+
+const idas_line = "Calls, March 1 to March 1, 2027"
+const joes_days: List<Text> = ["Today 1: 2", "Wed 3: 1", "Fri 12: 1"]
+
+fn type_reply(tab: BrowserTab, outcome: Str) {
+  tab.click("Record reply from Ida")
+  tab.click(outcome)
+}
+
+test "a reply takes them out of the queue, and taking it back returns them to their place" {
+  on_a_full_day(given => {
+    Scene { ann, ida, calls, tab, .. } = given
+    type_reply(tab, "Not interested")
+    expect tab.count(css("dialog select")) == 0
+    tab.click("Save reply")
+    expect waiting(ann) == ["Kim", "Lee"] and chart(ann) == joes_days and lines(tab) == [idas_line]
+    expect listed(ann, "Ida") == "Not interested|" and tab.is_visible("Replied on Mon, Mar 1")
+    expect tab.texts(css(".card button")) == ["Take back the reply", "Book a callback"]
+
+    tab.click("Take back the reply")
+    expect waiting(ann) == ["Kim", "Ida", "Lee"] and chart(ann) == joes_days
+    expect listed(ann, "Ida") == "Waiting|" and lines(tab) == [idas_line]
+
+    type_reply(tab, "Not interested")
+    tab.click("Save reply")
+    scenarios.move_clock(day)
+    expect ann.send(Server.outreach.start([ida], calls)) fails e and e.kind is :invalid
+    expect try_again(ann, ida) fails e and e.message == "Ida has replied, so can't be tried again."
+    expect ann.send(Server.outreach.unstart(ida, try_now(ann, ida))) fails e and e.kind is :invalid
+    expect waiting(ann) == ["Kim", "Lee"]
+  })
+}
+
+test "it can't be recorded for someone who was never started, or by anyone but their rep" {
+  on_a_full_day(given => {
+    Scene { ann, ida, kim, .. } = given
+    expect ann.send(Server.outreach.record_reply(kim, try_now(ann, kim), :not_now, "")) fails e
+      and e.message == "Kim hasn't been started."
+    expect not ann.open_tab("/prospects/{kim}").is_visible("Record reply from Kim")
+
+    replying = Server.outreach.record_reply(ida, try_now(ann, ida), :not_now, "")
+    expect signed_in("admin").send(replying) fails e and e.kind is :forbidden
+    expect new_rep("bo", 2).send(replying) fails e and e.kind is :not_found
+    expect waiting(ann) == ["Kim", "Ida", "Lee"]
+    ann.send(replying)
+  })
+}
+
+test "its callback follows the usual rules, and outlasts a restart" {
+  on_a_full_day(given => {
+    Scene { ann, tab, .. } = given
+    type_reply(tab, "Interested")
+    tab.type("Call back on (optional)", "2027-03-01")
+    tab.click("Save reply")
+    expect tab.has_text(css("dialog"), "There's no room on Monday, March 1.")
+    expect waiting(ann) == ["Kim", "Ida", "Lee"]
+
+    tab.type("Call back on (optional)", "2027-03-03")
+    tab.click("Save reply")
+    expect not tab.is_visible("Take back the reply")
+    tab.close()
+    for _ in 0..2 {
+      expect listed(ann, "Ida") == "Callback|" and waiting(ann) == ["Kim", "Lee"]
+      expect chart(ann) == ["Today 1: 2", "Wed 3: 2", "Fri 12: 1"]
+      kill()
+      scenarios.start([])
+    }
+  })
+}
