@@ -21,7 +21,7 @@ import ./team { give_limit, new_rep }
 import ./today
 import ./time_zone
 
-// A card that has no dates is in the queue. `slips` says how many working days late each step is.
+// A card that has no dates is on no pattern. `slips` says how many working days late each step is.
 data Card {
   contact: Contact,
   dates: List<Date> = [],
@@ -39,6 +39,8 @@ data Promise { date: Date, note: Text, done_on: Date? = none, answer: Text = "" 
 
 fn Card.open_promise(self) -> Promise? { @promises.first_where(it => it.done_on is none) }
 
+fn Card.is_waiting(self) -> Bool { @dates.is_empty() and @replied_on is none }
+fn Card.was_ever_started(self) -> Bool { not @dates.is_empty() or not @lines.is_empty() }
 fn Card.is_active(self) -> Bool { @done < @counted().size }
 fn Card.is_overdue(self) -> Bool { @is_active() and @slips[@done] > 0 }
 
@@ -57,7 +59,10 @@ data Wall {
   filed: List<Card> = [],
 }
 
-fn Wall.all_cards(self) -> List<Card> { @filed + @cards }
+// The oldest prospect comes first.
+fn Wall.all_cards(self) -> List<Card> {
+  (@filed + @cards).sorted_by(card => card.contact.details.name.to_int() else 0)
+}
 
 fn days_after(date: Date, count: Int) -> Date {
   date.plus_days(count) else panic("that's far from the year 9999")
@@ -88,7 +93,7 @@ fn Wall.is_late(self, promise: Promise) -> Bool {
 }
 
 fn Wall.promises_on(self, date: Date) -> List<Promise> {
-  @cards.flat_map(card => card.promises.filter(it => @day_of(it) == date))
+  @all_cards().flat_map(card => card.promises.filter(it => @day_of(it) == date))
 }
 
 fn Wall.load(self, date: Date) -> Int {
@@ -384,14 +389,14 @@ fn Team.client_of(self, owner: Who?) -> TestClient {
 
 // This takes from the queue first, so a start that was undone or refused is tried again.
 fn Rep.start(edit self, listed: ListedPattern, count: Int) {
-  while @wall.cards.count(card => card.dates.is_empty()) < count {
+  while @wall.cards.count(card => card.is_waiting()) < count {
     @ever_added += 1
     details = Details { name: "{@ever_added}" }
     ids = @client.send(Server.prospects.add([details]))
     @wall.cards.push(Card { contact: Contact { id: ids[0], details } })
   }
 
-  ids = @wall.cards.filter(card => card.dates.is_empty())[..count].map(card => card.contact.id)
+  ids = @wall.cards.filter(card => card.is_waiting())[..count].map(card => card.contact.id)
   dates = @wall.dates_for(days_of(listed))
   fits = @wall.overfilled_by(dates, count).is_empty()
   expect fits == is_accepted(() => @client.send(Server.outreach.start(ids, Seen.of(listed))))
@@ -437,7 +442,7 @@ fn Rep.toggle_reply(edit self, i: Int, is_during_step: Bool) {
     return
   }
 
-  is_fair = if is_during_step { @wall.is_due(card) } else { not card.dates.is_empty() }
+  is_fair = if is_during_step { @wall.is_due(card) } else { card.was_ever_started() }
   during = if is_during_step { StepIndex.of(card.done) } else { none }
   replying =
     Server.outreach.record_reply(card.contact.id, @try_of(card), :meeting, "", during: during)
@@ -456,7 +461,7 @@ fn Rep.new_note(edit self) -> Text {
 fn Rep.promise(edit self, i: Int, ahead: Int) {
   (card, note) = (copy @wall.cards[i], @new_note())
   (id, wanted) = (card.contact.id, Booking { date: days_after(@wall.date, ahead), note })
-  if card.dates.is_empty() {
+  if not card.was_ever_started() {
     expect not is_accepted(() => @client.send(Server.callbacks.book(id, wanted)))
     return
   }
@@ -558,11 +563,11 @@ fn Rep.delete(edit self, i: Int) {
 fn Rep.compare(self, patterns: [ListedPattern]) {
   shown = @client.send(Server.today.of(none)) else panic("each rep has a limit")
   expect shown.date == @wall.date
-  queue = @wall.cards.filter(card => card.dates.is_empty()).map(card => card.contact)
+  queue = @wall.cards.filter(card => card.is_waiting()).map(card => card.contact)
   expect shown.queue_size == queue.size and shown.next_up == queue[..shown.next_up.size]
 
   var date = @wall.working_from(@wall.date), tasks = List<(Text, Int, Bool)>()
-  for card in @wall.all_cards().sorted_by(it => it.contact.details.name.to_int() else 0) {
+  for card in @wall.all_cards() {
     for step, planned in card.counted() {
       if planned == date { tasks.push((card.contact.id, step, step < card.done)) }
     }
