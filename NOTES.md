@@ -40,6 +40,7 @@ None.
 21. Nobody is in the queue twice, or on two patterns at once.
 22. An earlier try's line never changes, and goes only when its prospect is deleted.
 23. A tick or an untick never lands on a later try. Those, a reply, taking one back, "Put back in the queue" and "Try again" act only on the start that their screen showed. They're refused, with the reason, if the prospect has since been tried again, or started on another pattern or day.
+24. Nobody who has replied is in the queue, or can be started. Someone who has never been started has no reply.
 
 ## Other rules
 - The working days are Monday to Friday in the team's time zone, less the team's holidays and the rep's own time off.
@@ -83,6 +84,7 @@ None.
 **Trying again**
 - "Try again" asks first, and then puts the prospect back in the queue, with their details and notes. It needs no room, and can't be undone.
 - They go behind everyone who's waiting, and ahead of anyone who's added or tried again later. Undoing their next start returns them to that place. A list that's sorted by status has those who are waiting in the queue's order.
-- They're "Waiting" like anyone else, so they can be started on any pattern, from its first step, and no reply can be recorded until then.
+- They're "Waiting" like anyone else, so they can be started on any pattern, from its first step.
+- While they wait, their screen has "Record reply". That needs no room and ticks nothing. They leave the queue, and are like anyone who has replied, though lists show no pattern or steps for them. Taking the reply back needs no room either, and returns them to their place in the queue.
 - In place of the old steps, their screen has a line for each earlier try, oldest first: the pattern's name as it was, the date of the start, and the date on which the last step was ticked. A lead sees the lines, but no button.
 - They can be tried again as soon as their last step is ticked. That step stays in its day's chart and list, but its tick can no longer be undone.

@@ -226,6 +226,9 @@ fn work_on_prospects(rep: TestClient, name: Str) {
   silent = start_new(rep, ["{name}'s silent one"], one_call)
   rep.send(Server.outreach.tick(silent[0], try_now(rep, silent[0]), 0))
   rep.send(Server.outreach.try_again(silent[0], try_now(rep, silent[0])))
+  waiting = try_now(rep, silent[0])
+  rep.send(Server.outreach.record_reply(silent[0], waiting, reply.outcome, reply.note))
+  rep.send(Server.outreach.take_back_reply(silent[0], waiting, Seen.of(reply)))
   rep.send(Server.outreach.start(silent, one_call))
   rep.send(Server.outreach.tick(silent[0], try_now(rep, silent[0]), 0))
 

@@ -1,14 +1,14 @@
 // A reply from someone who has been tried again, and is waiting in the queue.
 import calls { Seen }
+import tasks
 import test_tabs { BrowserTab, css }
-import server/scenarios { TestClient, day, kill }
+import server/scenarios { TestClient, day, kill, wait }
 import ./account { signed_in }
-import ./directory
 import ./main { play }
 import ./outreach { add_pattern, start_new, tick_each, try_now }
 import ./patterns { ListedPattern }
 import ./prospects { queue }
-import ./team { new_rep }
+import ./team { give_limit, new_rep }
 import ./trying_again { chart, lines, listed, try_again, waiting }
 
 with scenarios, test_tabs
@@ -55,7 +55,7 @@ test "a reply takes them out of the queue, and taking it back returns them to th
     type_reply(tab, "Not interested")
     tab.click("Save reply")
     scenarios.move_clock(day)
-    expect ann.send(Server.outreach.start([ida], calls)) fails e and e.kind is :invalid
+    expect ann.send(Server.outreach.start([ida], calls)) fails e and e.message == "Ida has replied."
     expect try_again(ann, ida) fails e and e.message == "Ida has replied, so can't be tried again."
     expect ann.send(Server.outreach.unstart(ida, try_now(ann, ida))) fails e and e.kind is :invalid
     expect waiting(ann) == ["Kim", "Lee"]
@@ -96,5 +96,36 @@ test "its callback follows the usual rules, and outlasts a restart" {
       kill()
       scenarios.start([])
     }
+  })
+}
+
+test "a dialog that was opened while they waited can't end a start that's made since" {
+  on_a_full_day(given => {
+    Scene { ann, ida, calls, tab, .. } = given
+    type_reply(tab, "Not now")
+    tab.type("Note", "Try in May")
+    give_limit(ann, 3)
+    ann.send(Server.outreach.start([ida], calls))
+    wait(5s)
+    tab.click("Save reply")
+    expect tab.has_text(css("dialog"), "Ida has been started since")
+    expect tab.value("Note") == "Try in May" and listed(ann, "Ida") == "In progress|0 of 3"
+  })
+}
+
+test "a reply and a start race for someone who's waiting, and only one is saved" {
+  on_a_full_day(given => {
+    Scene { ann, ida, calls, tab, .. } = given
+    tab.close()
+    give_limit(ann, 3)
+    racing = [
+      Server.outreach.record_reply(ida, try_now(ann, ida), :not_now, ""),
+      Server.outreach.start([ida], calls),
+    ]
+
+    replies = simulate(only: [], () => tasks.map_index(2, i => ann.post_call(racing[i])))
+    has_replied = replies[0].status() == 200
+    expect has_replied != (replies[1].status() == 200)
+    expect listed(ann, "Ida") == if has_replied { "Not now|" } else { "In progress|0 of 3" }
   })
 }

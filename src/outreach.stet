@@ -11,7 +11,7 @@ import ../share/pattern { StepIndex }
 import ./access
 import ./calendar { Workday }
 import ./callbacks
-import ./current_try { CurrentTry, run_as_seen }
+import ./current_try { CurrentTry, check_as_seen, run_as_seen }
 import ./patterns { ListedPattern }
 import ./plan { Plan }
 import ./plan_rules { adds_to_no_full_day }
@@ -61,7 +61,11 @@ export mutation start(
     invariant has_started(was, db, user.id, ids[..done], run)
 
     name = access.own_prospect(db, user, id).details.name
-    if db.runs.has((user.id, id)) { fail calls.invalid("{name} has already been started.") }
+    if db.runs.get((user.id, id)) is some(saved) {
+      reason = if saved.has_pattern() { "already been started" } else { "replied" }
+      fail calls.invalid("{name} has {reason}.")
+    }
+
     db.runs.insert((user.id, id), run)
   }
 
@@ -228,9 +232,10 @@ export mutation untick(
   db.runs.put((user.id, id), run)
 }
 
-// A reply can be recorded after the last step too, since that's often when it comes. If it came
-// `during` a step, as when they pick up the phone, that step is ticked so that it counts as work.
-// If their `callback` is refused, the reply isn't saved either.
+// A reply can be recorded after the last step too, since that's often when it comes, and even once
+// they're waiting to be tried again. If it came `during` a step, as when they pick up the phone,
+// that step is ticked so that it counts as work. If their `callback` is refused, the reply isn't
+// saved either.
 export mutation record_reply(
   user: User,
   edit db: State,
@@ -253,18 +258,23 @@ export mutation record_reply(
   }
 
   // The work that was done still counts, and no step is ticked but the one that's named.
+  spec done = was.runs.row((user.id, id))?.ticks.size else 0
   claim if succeeds {
-    (old db).runs.row((user.id, id)) is some(open)
-      and db.runs.row((user.id, id)) is some(ended)
-      and ended.ticks.size == max(open.ticks.size, if during is some(step) { step + 1 } else { 0 })
+    db.runs.row((user.id, id)) is some(ended)
+      and ended.ticks.size == max(done, if during is some(step) { step + 1 } else { 0 })
   }
 
-  var run = run_as_seen(db, user, id, seen)
-  if run.reply is not none { fail calls.invalid("Their reply has already been recorded.") }
+  // Someone who's waiting needs an earlier try, and no room.
+  claim if are_queued(was, user.id, [id]) and callback is none {
+    succeeds
+      == (access.may_see_team(was, user)
+        and seen.value.still_holds(was, user.id, id)
+        and was.tries.count_under((user.id, id)) > 0
+        and during is none)
+  }
 
-  today = db.today_for(user.id, tx.now)
-  if during is some(step) and step >= run.ticks.size { tick_or_explain(edit run, step, today) }
-  run.reply = Reply { outcome, date: today.date }
+  check_as_seen(db, user, id, seen)
+  run = replied_run(db, user, id, outcome, during, db.today_for(user.id, tx.now))
   db.runs.put((user.id, id), run)
   set_reply_note(edit db, user, id, note)
   prove if was.is_valid() { db.is_valid() }
@@ -277,9 +287,35 @@ export mutation record_reply(
   if callback is some(wanted) { callbacks.add(edit db, edit tx, user, id, wanted) }
 }
 
+fn replied_run(
+  db: State,
+  user: User,
+  id: Str,
+  outcome: Outcome,
+  during: StepIndex?,
+  today: Day,
+) -> Run {
+  reply = Reply { outcome, date: today.date }
+  if not db.runs.has((user.id, id)) and db.tries.count_under((user.id, id)) > 0 {
+    if during is not none {
+      fail calls.invalid("They're waiting, so they have no step to tick.")
+    }
+
+    return Run { pattern_name: "", steps: [], start: today, reply }
+  }
+
+  var run = access.own_run(db, user, id)
+  if run.reply is not none { fail calls.invalid("Their reply has already been recorded.") }
+  if during is some(step) and step >= run.ticks.size { tick_or_explain(edit run, step, today) }
+  Run { ..run, reply }
+}
+
 pub data ShownReply { outcome: Outcome, date: Date, note: Text }
 
-// The remaining steps come back, so they have to fit just as a start's do.
+const already_taken_back = "That reply has already been taken back."
+
+// The remaining steps come back, so they have to fit just as a start's do. Someone who replied
+// while they were waiting goes back to the queue.
 export mutation take_back_reply(
   user: User,
   edit db: State,
@@ -294,22 +330,33 @@ export mutation take_back_reply(
   claim if succeeds { adds_to_no_full_day(was, db, user.id, today) }
   claim if succeeds {
     was.runs.row((user.id, id)) is some(ended)
-      and db.runs.row((user.id, id)) == Run { ..ended, reply: none }
+      and if ended.steps.is_empty() {
+        are_queued(db, user.id, [id])
+      } else {
+        db.runs.row((user.id, id)) == Run { ..ended, reply: none }
+      }
   }
 
-  var run = run_as_seen(db, user, id, seen)
-  if not run.callbacks.is_empty() {
+  check_as_seen(db, user, id, seen)
+  replied = db.runs.get((user.id, id)) else fail calls.invalid(already_taken_back)
+  if not replied.callbacks.is_empty() {
     fail calls.invalid("Their reply can't be taken back while they have a callback.")
   }
 
-  Reply { outcome, date } =
-    run.reply.take() else fail calls.invalid("That reply has already been taken back.")
+  Reply { outcome, date } = replied.reply else fail calls.invalid(already_taken_back)
   seen_reply.check_unchanged(ShownReply {
     outcome,
     date,
     note: access.own_prospect(db, user, id).reply_note,
   })
 
+  if not replied.has_pattern() {
+    db.runs.remove((user.id, id))
+    set_reply_note(edit db, user, id, "")
+    return
+  }
+
+  run = Run { ..replied, reply: none }
   plan = access.own_desk(db, user).plan(db, now)
   if run.next_step() is some(next) {
     check_room(plan, run.planned_days(plan.today.workday)[next..], 1)

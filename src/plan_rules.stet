@@ -47,6 +47,14 @@ pub fn guard_runs(before: State, after: State, edit tx: Tx) {
   kept_starts = tx.keeps_rule("a run starts today, and keeps its steps", starts_are_kept)
   proved require kept_starts
 
+  replies_follow_starts = after.runs.all_changes(before.runs, (key, was, run) => {
+    (none, some(added)) = (was, run) else return true
+    added.has_pattern() or before.tries.count_under(key) > 0
+  })
+
+  kept_replies = tx.keeps_rule("someone who was never started has no reply", replies_follow_starts)
+  proved require kept_replies
+
   ticks_are_honest =
     after.runs.all_changes(before.runs, (_, was, run) => has_honest_ticks(was, run, today))
   kept_ticks =
@@ -65,10 +73,12 @@ pub fn guard_runs(before: State, after: State, edit tx: Tx) {
   proved require kept_promises
 
   // Otherwise starting over could lose a prospect their steps or callbacks, or a rep their ticks.
+  // A run with no pattern goes when its reply is taken back.
   work_is_kept = after.runs.all_changes(before.runs, (key, old_run, run) => {
     was = old_run else return true
     run is not none
       or (was.ticks.is_empty() and was.reply is none)
+      or (was.steps.is_empty() and was.callbacks.is_empty())
       or not after.prospects.has(key.1)
       or after.tries.count_under(key) > before.tries.count_under(key)
   })

@@ -2,7 +2,7 @@
 // that's left is worked out from that, so a late step shifts the rest with no job to run overnight.
 import time { Date }
 import ../share/outcome { Outcome }
-import ../share/pattern { PatternName, Steps }
+import ../share/pattern { Step, are_in_order, max_steps }
 import ./calendar { Calendar, Workday }
 import ./callback { Callback, Callbacks }
 
@@ -11,15 +11,24 @@ pub data Day { workday: Workday, date: Date }
 
 pub data Reply { outcome: Outcome, date: Date }
 
-// `steps` is a copy of the pattern's, and `ticks` says when each of the first few was done.
+pub type RunSteps = List<Step>
+  where it.size <= max_steps and (it.is_empty() or it[0].day == 1) and are_in_order(it)
+
+// `steps` is a copy of the pattern's, and `ticks` says when each of the first few was done. Someone
+// who replies while they're waiting to be tried again gets a run with no pattern, which holds just
+// that reply and its callbacks.
 pub data Run {
-  pattern_name: PatternName,
-  steps: Steps,
+  pattern_name: Text,
+  steps: RunSteps,
   start: Day,
   ticks: List<Day> = [],
   reply: Reply? = none,
   callbacks: Callbacks = [],
-} where ticks.size <= steps.size and (reply is not none or callbacks.is_empty())
+}
+  where ticks.size <= steps.size
+    and (reply is not none or (callbacks.is_empty() and not steps.is_empty()))
+
+pub fn Run.has_pattern(self) -> Bool { not @steps.is_empty() }
 
 // ## What the claims mean by a step's day
 // These go a step at a time, as a rep would count on a calendar. The code takes a shorter way, and

@@ -239,6 +239,18 @@ test "only a run with no reply becomes an earlier try" {
   expect broken_by_trying_again(unfinished, [unfinished]) == rule
 }
 
+test "only someone who has an earlier try can reply with no pattern, and take that back" {
+  reply = Reply { outcome: :not_now, date: march(1) }
+  joe = Run { pattern_name: "", steps: [], start: days_from_now(0), reply }
+  expect broken_by_saving("joe", joe) == "someone who was never started has no reply"
+
+  var before = sample()
+  before.tries.put(("ann", "joe", "1"), joe_unanswered())
+  expect broken_in(before, "ann", db => db.runs.put(("ann", "joe"), joe)) is none
+  expect broken_by_changing(joe, none) is none
+  expect broken_by_changing(Run { ..joe, callbacks: [promised_for(2)] }, none) == work_rule
+}
+
 test "an earlier try never changes, and goes only with its prospect" {
   rule = "an earlier try never changes, and goes only with its prospect"
   key: TryKey = ("ann", "joe", "1")

@@ -23,15 +23,19 @@ pub view ProgressCard(
   live decision = calls.deciding_on(current_try)
 
   <div class="card stack">
-    <hgroup>
-      <h2>{progress.pattern_name}</h2>
-      <p>"Started on {dates.long(progress.started_on)}, {progress.started_on.year}"</p>
-    </hgroup>
-    <ol class="list">
-      for step in progress.steps {
-        <StepRow contact={contact} current_try={current_try} step={step} is_own={is_own}/>
-      }
-    </ol>
+    if current_try.start is some(start) {
+      <hgroup>
+        <h2>{start.pattern_name}</h2>
+        <p>"Started on {dates.long(start.date)}, {start.date.year}"</p>
+      </hgroup>
+      <ol class="list">
+        for step in progress.steps {
+          <StepRow contact={contact} current_try={current_try} step={step} is_own={is_own}/>
+        }
+      </ol>
+    } else {
+      <h2>"Replied to an earlier try"</h2>
+    }
     if progress.reply is some(reply) {
       <ReplyNote
         id={contact.id}
@@ -121,13 +125,16 @@ view ReplyNote(
   }
 }
 
-pub view StartCard(id: Text, is_own: Bool) {
+pub view StartCard(contact: Contact, was_tried: Bool, is_own: Bool, on.reply) {
   <div class="card stack">
     <hgroup>
       <h2>"Waiting to start"</h2>
       <p>"They take no room in the plan yet."</p>
     </hgroup>
-    if is_own { <StartChoices id={id}/> }
+    if is_own { <StartChoices id={contact.id}/> }
+    if is_own and was_tried {
+      <div class="row"><ReplyButton contact={contact} on.click={on.reply()}/></div>
+    }
   </div>
 }
 

@@ -41,7 +41,12 @@ view ProspectScreen(id: Text) at "/prospects/{id}" in Shell {
           on.reply={@is_replying = true}
         />
       } else {
-        <StartCard id={id} is_own={@profile.is_own}/>
+        <StartCard
+          contact={@contact}
+          was_tried={@current_try.earlier_tries > 0}
+          is_own={@profile.is_own}
+          on.reply={@is_replying = true}
+        />
       }
       if not @profile.earlier_tries.is_empty() { <TriesCard tries={@profile.earlier_tries}/> }
     </div>
