@@ -1,5 +1,5 @@
 import calls { Seen }
-import test_tabs { css }
+import test_tabs { BrowserTab, css }
 import server/scenarios { TestClient, day, wait }
 import ../share/booking { Booking }
 import ./account { signed_in }
@@ -126,6 +126,51 @@ test "a pasted list's heading is followed, as the dialog says" {
     tab.click("Ida Lee")
     expect tab.attribute("ida@example.com", "href") == "mailto:ida@example.com"
     expect tab.is_visible("Title: CFO")
+  })
+}
+
+fn paste(tab: BrowserTab, list: Str) {
+  tab.click("Paste a list")
+  tab.paste("One prospect on each line", list)
+  tab.click("Add to the queue")
+}
+
+const two_johns = "John,Smith,Acme,555 0100\nJohn,Park,Acme,555 0101"
+
+test "a list isn't added if only an extra column tells two people apart" {
+  play(() => {
+    tab = new_rep("ann", 2).open_tab("/prospects")
+    paste(tab, "First name,Surname,Company,Mobile\n{two_johns}")
+    expect tab.texts(css(".name")).is_empty()
+    expect tab.has_text(css(".field-error"), "Lines 2 and 3 differ in “Surname”")
+  })
+}
+
+test "the lines that were skipped are named" {
+  play(() => {
+    tab = new_rep("ann", 2).open_tab("/prospects")
+    for _ in 0..2 {
+      paste(tab, "First name,Last name,Company,Mobile\n{two_johns}")
+    }
+
+    expect tab.is_visible("Added 2 prospects to the queue.")
+    expect tab.is_visible(
+      "Added 0 prospects to the queue. Skipped 2 that you already have, on lines 2 and 3."
+    )
+
+    paste(tab, "Name,Title\nIda,CFO\nIda,CFO")
+    expect tab.is_visible(
+      "Added 1 prospect to the queue. Skipped 1 that you already have, on line 3."
+    )
+    expect tab.texts(css(".name")) == ["John Smith", "John Park", "Ida"]
+
+    // Blank lines and each line of a quoted cell count, and only the first ten are named.
+    for count in [10, 11] {
+      paste(tab, "\nNew {count},,,,\"one\ntwo\"\n\n" + "Ida\n".repeat(count))
+      which = if count > 10 { ". The first ten are" } else { "," }
+      lines = "lines 5, 6, 7, 8, 9, 10, 11, 12, 13 and 14"
+      expect tab.has_text(css("body"), "Skipped {count} that you already have{which} on {lines}.")
+    }
   })
 }
 
