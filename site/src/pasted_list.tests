@@ -252,3 +252,50 @@ test "a list whose names aren't first is either refused, or has everyone in it" 
     }
   }
 }
+
+// Ways to write a cell. Those that mean the same differ only in case, or in the spaces around them.
+table Person  | written: Str | meant: Str {
+  emile       | "Émile"      | "emile"
+  loud_emile  | " ÉMILE"     | "emile"
+  other_emile | "Emile"      | "another emile"
+}
+
+table Extra  | written: Str | meant: Str {
+  blank      | ""           | ""
+  smith      | "Smith"      | "smith"
+  loud_smith | "SMITH "     | "smith"
+  park       | "Park"       | "park"
+}
+
+// The second Phone is an extra column, and Notes isn't.
+const with_extras = "Surname,Name,Phone,Notes,Phone"
+
+data Row { surname: Extra, name: Person, phone: Extra, notes: Extra, second_phone: Extra }
+
+// A blank last cell is left off.
+fn Row.typed(self) -> Text {
+  start = "{@surname.written},{@name.written},{@phone.written},{@notes.written}"
+  if @second_phone is :blank { start } else { "{start},{@second_phone.written}" }
+}
+
+// The server skips a repeat, and with it whatever only that row's extra columns say.
+test "a list is refused exactly when a row would be skipped that may be someone else" (
+  rows: [Row; 4],
+) {
+  var reasons = List<Text>()
+  for j, later in rows {
+    for i, row in rows[..j] {
+      if row.name.meant != later.name.meant or row.phone.meant != later.phone.meant { continue }
+      lines = "Lines {i + 2} and {j + 2} differ in"
+      if row.surname.meant != later.surname.meant { reasons.push("{lines} “Surname”") }
+      if row.second_phone.meant != later.second_phone.meant { reasons.push("{lines} “Phone”") }
+    }
+  }
+
+  list = "{with_extras}\n{rows.map(row => row.typed()).join("\n")}"
+  if reasons.is_empty() {
+    expect read(list).size == rows.size
+  } else {
+    expect read(list) fails e and reasons.any(reason => e.message.starts_with(reason))
+  }
+}
