@@ -23,7 +23,7 @@ None.
 
 **How prospects get in**
 
-13. A pasted list is either refused, or every cell of each person added is saved where its title says, or else in their notes.
+13. A pasted list is either refused, or every cell of each person added is saved where its title says, or else in their notes. It's refused if two of its rows would be repeats of each other, but differ in an extra column.
 14. No add or edit makes a new repeat among a rep's prospects, whatever their screen showed. A repeat has the same name, company, phone and email, whatever their case.
 15. Nothing adds to a rep's prospects and leaves them with more than 20,000, whether queued, started or finished.
 
@@ -59,6 +59,8 @@ None.
 - Deleting a prospect erases their steps, callbacks and earlier tries too, and gives back the places of any that were done today. It's stopped once if their details, start, ticks, reply or callbacks have changed since the rep looked, or they've been tried again.
 - Whatever is started or ticked on a day off counts toward the next working day, however far off that is. So Friday's step is a day late if it's ticked on Saturday, and a rep who is away can tick the steps of their day back.
 - A pasted list has up to 500 rows besides its heading, and one bad row refuses the whole list. Its cells are split at tabs, or if it has none, at commas. A quoted cell other than a name may have several lines, unless those look like other rows: it has a tab, or in a comma list, a comma after its first line. If the names aren't in the first column and the cell isn't its row's last, its first line can't be blank or have such a comma either.
+- Two extra cells don't differ if only their case or the spaces around them do. A blank one differs from one that isn't.
+- After a list is added, the message gives the lines of the first ten repeats that were skipped. A row of several lines goes by its first.
 - A heading chooses the columns once, for every row. So a row whose Name is blank is refused even if it has a First name, and a later row that looks like a heading is read as a person.
 - A search goes by its first 1,000 bytes.
 - "Next step" gives the year when it isn't this year in the team's time zone.

@@ -1,5 +1,6 @@
 // What a rep types about a prospect. A form shows the message that follows each `where`.
 import json { Json }
+import unicode { name_key }
 
 pub type ProspectName = Text
   where not it.is_blank() and it.char_count() <= 100, "Enter a name of up to 100 characters."
@@ -16,6 +17,14 @@ pub data Details {
 }
 
 pub Details is Json
+
+pub type Identity = (Text, Text, Text, Text)
+
+// Two people may share a name, so all of these have to match for one to be a repeat.
+pub fn identity(details: Details) -> Identity {
+  Details { name, company, phone, email, .. } = details
+  (name_key(name), name_key(company), name_key(phone), name_key(email))
+}
 
 pub fn repeat_message(details: Details) -> Text {
   "{details.name} is already one of your prospects."

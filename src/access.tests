@@ -64,7 +64,7 @@ test "a rep can't tell anything about another's prospects or time off" with scen
 
     // Nor does it tell Bo anything to use the names of Ann's prospects.
     (first, second) = (Details { name: "ann's first" }, Details { name: "ann's second" })
-    added = bo.send(Server.prospects.add([first]))
+    added = bo.send(Server.prospects.add([first])).ids
     _ = bo.send(Server.prospects.update(added[0], Edit.of(first, second)))
 
     // Or to start someone, and undo it.
@@ -143,7 +143,7 @@ fn set_up_users(name: Str) -> Customer {
   user.send(Server.days_off.add_time_off(days(50, 50)))
   user.send(Server.days_off.cancel_time_off(user.send(Server.days_off.upcoming()).time_off[0].id))
   third = Details { name: "{name}'s third" }
-  gone = user.send(Server.prospects.add([third]))
+  gone = user.send(Server.prospects.add([third])).ids
   _ = user.send(Server.prospects.update(gone[0], Edit.of(third, Details { ..third, phone: "1" })))
   user.send(Server.prospects.delete(Seen.of(user.send(Server.directory.profile(gone[0])).dossier)))
 

@@ -107,7 +107,9 @@ test "a pasted list joins the queue in order, without those whom the rep already
     expect tab.is_visible("Line 2 has no name.")
     tab.type("One prospect on each line", "Zoe\nida\nMax,Acme")
     tab.click("Add to the queue")
-    expect tab.is_visible("Added 2 prospects to the queue. Skipped 1 that you already have.")
+    expect tab.is_visible(
+      "Added 2 prospects to the queue. Skipped 1 that you already have, on line 2."
+    )
     expect tab.texts(css(".name")) == ["Lou", "Zoe", "Max"]
   })
 }
@@ -179,7 +181,9 @@ test "the longest list can be added, started in one go, and paged through" {
   play(() => {
     ann = new_rep("ann", 500)
     batch = List.filled_by(500, i => Details { name: "Prospect {i}", notes: "n".repeat(2_000) })
-    ann.send(Server.outreach.start(ann.send(Server.prospects.add(batch)), add_pattern([1, 3, 60])))
+    ann.send(Server.outreach.start(ann.send(Server.prospects.add(batch)).ids, add_pattern([
+      1, 3, 60,
+    ])))
     last_page = ann.send(Server.listing.page(none, Query { page: 20 }))
     expect last_page.total == 500 and last_page.rows.last()?.name == "Prospect 499"
   })

@@ -392,7 +392,7 @@ fn Rep.start(edit self, listed: ListedPattern, count: Int) {
   while @wall.cards.count(card => card.is_waiting()) < count {
     @ever_added += 1
     details = Details { name: "{@ever_added}" }
-    ids = @client.send(Server.prospects.add([details]))
+    ids = @client.send(Server.prospects.add([details])).ids
     @wall.cards.push(Card { contact: Contact { id: ids[0], details } })
   }
 

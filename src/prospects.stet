@@ -1,10 +1,9 @@
 // Adding, editing and deleting prospects. A new one waits in the rep's queue, and takes no room
 // until they're started.
 import calls { Edit, Seen }
-import unicode { name_key }
 import server/backend { Tx, User }
 import server/private_rows { Private }
-import ../share/details { Batch, Details, repeat_message }
+import ../share/details { Batch, Details, Identity, identity, repeat_message }
 import ./access { Desk }
 import ./calendar { Calendar, Workday }
 import ./current_try { CurrentTry }
@@ -14,29 +13,35 @@ import ./state { Prospect, State, TryKey }
 
 pub data Contact { key id: Text, details: Details }
 
-// Returns the ids of those that were added. It leaves out anyone whom the rep already has, so that
-// pasting a list twice doesn't get them called twice.
-export mutation add(user: User, edit db: State, edit tx: Tx, batch: Batch) -> List<Text> {
+// The ids of those that were added, and the positions in the batch of those that weren't.
+pub data Added { ids: List<Text>, skipped: List<Int> }
+
+// Leaves out anyone whom the rep already has, so that pasting a list twice doesn't get them called
+// twice.
+export mutation add(user: User, edit db: State, edit tx: Tx, batch: Batch) -> Added {
   claim if succeeds { access.may_see_team(db, user) }
   claim is_fair_add(old db, db, user.id)
 
   desk = access.own_desk(db, user)
-  var known = known_people(db, desk), added = List<Text>()
-  for details in batch {
+  var known = known_people(db, desk), ids = List<Text>(), skipped = List<Int>()
+  for position, details in batch {
     invariant is_fair_add(old db, db, user.id) and has_everyone(known, db, user.id)
 
-    if not known.add(identity(details)) { continue }
+    if not known.add(identity(details)) {
+      skipped.push(position)
+      continue
+    }
 
     // A refusal undoes those that were added, which is as many as there's room for.
-    if desk.prospect_count(db) >= max_prospects { fail no_room(added.size) }
+    if desk.prospect_count(db) >= max_prospects { fail no_room(ids.size) }
     id = tx.new_id()
     db.prospects.insert(id, Private(user.id, Prospect { details }))
     prove person_in(db.prospects.row(id)) == (user.id, identity(details))
 
-    added.push(id)
+    ids.push(id)
   }
 
-  added
+  Added { ids, skipped }
 }
 
 // Only new prospects were saved, all of them this rep's, with no repeat and within the limit.
@@ -53,14 +58,6 @@ pub spec fn is_fair_add(before: State, after: State, rep_id: Text) -> Bool {
 fn no_room(room: Int) -> calls.CallError {
   limit = "A rep can have up to {max_prospects.with_commas()} prospects."
   calls.invalid("{limit} You have room for {room} more, so nobody was added.")
-}
-
-type Identity = (Text, Text, Text, Text)
-
-// Two people may share a name, so all of these have to match.
-fn identity(details: Details) -> Identity {
-  Details { name, company, phone, email, .. } = details
-  (name_key(name), name_key(company), name_key(phone), name_key(email))
 }
 
 fn known_people(db: State, desk: Desk) -> Set<Identity> {

@@ -14,7 +14,7 @@ import ./listing
 
 // Adds prospects with these names to a rep's queue, and returns their ids.
 pub fn queue(rep: TestClient, names: [Str]) -> List<Text> {
-  rep.send(Server.prospects.add(names.map(name => Details { name })))
+  rep.send(Server.prospects.add(names.map(name => Details { name }))).ids
 }
 
 test "nobody is added twice, but a namesake can be" with scenarios {
@@ -22,7 +22,7 @@ test "nobody is added twice, but a namesake can be" with scenarios {
     ann = new_rep("ann", 2)
     expect queue(ann, ["Ida", "Joe", " ida "]).size == 2
     expect queue(ann, ["JOE"]).is_empty()
-    expect ann.send(Server.prospects.add([Details { name: "Joe", company: "Acme" }])).size == 1
+    expect ann.send(Server.prospects.add([Details { name: "Joe", company: "Acme" }])).ids.size == 1
     expect queue(new_rep("bo", 2), ["Joe"]).size == 1
   })
 }
@@ -32,7 +32,7 @@ test "an edit can't make the same person twice" with scenarios, test_tabs {
     (ann, bo) = (new_rep("ann", 2), new_rep("bo", 2))
     lee = Details { name: "Ida Lee", company: "Acme", email: "ida@example.com" }
     lea = Details { ..lee, name: "Ida Lea" }
-    ids = ann.send(Server.prospects.add([lee, lea]))
+    ids = ann.send(Server.prospects.add([lee, lea])).ids
 
     tab = ann.open_tab("/prospects/{ids[1]}")
     tab.click("Edit details")
@@ -76,7 +76,7 @@ test "two edits and an add race to make the same person, and only one does" with
 
       edits = replies[..2].count(reply => reply.status() == 200)
       expect replies.count(reply => reply.contains("Ida is already one")) == 2 - edits
-      expect replies[2].status() == 200 and (replies[2].body == "[]") == (edits == 1)
+      expect replies[2].status() == 200 and replies[2].contains(`"ids":[]`) == (edits == 1)
       expect ann.send(Server.listing.page(none, Query { search: "Ida" })).total == 1
     })
   })
@@ -173,7 +173,7 @@ test "the longest list is accepted, whatever it's written in" with scenarios {
       notes: letter.repeat(2_000),
     })
 
-    expect new_rep("ann", 2).send(Server.prospects.add(batch)).size == 500
+    expect new_rep("ann", 2).send(Server.prospects.add(batch)).ids.size == 500
   })
 }
 
@@ -203,7 +203,9 @@ test "a rep can have 20,000 prospects, and is told how many more there's room fo
 
     tab.type("One prospect on each line", "Ida\nJoe\nActive")
     tab.click("Add to the queue")
-    expect tab.is_visible("Added 2 prospects to the queue. Skipped 1 that you already have.")
+    expect tab.is_visible(
+      "Added 2 prospects to the queue. Skipped 1 that you already have, on line 3."
+    )
     expect queue(ann, ["Kim"]) fails e and e.message.contains("room for 0 more")
     expect queue(ann, ["Ida"]).is_empty() and queue(bo, ["Lou"]).size == 1
 
@@ -218,7 +220,7 @@ test "a rep who already has more has no room, but can still edit and delete" {
   (ann, first, ida) = (fake_user("ann"), Details { name: "0" }, Details { name: "Ida" })
   expect add(ann, edit db, edit tx, [ida]) fails calls.CallError(e)
     and e.message.contains("room for 0 more")
-  expect add(ann, edit db, edit tx, [first]).is_empty()
+  expect add(ann, edit db, edit tx, [first]).ids.is_empty()
   expect update(ann, edit db, "0", Edit.of(first, ida)) == ida
   delete(ann, edit db, Seen.of(Dossier { contact: Contact { id: "0", details: ida } }))
   expect db.prospects.size() == 20_001

@@ -68,7 +68,7 @@ def longest_prospect(number):
 
 def add_list(first):
     try:
-        return call("prospects/add", batch=[longest_prospect(first + i) for i in range(500)])
+        return call("prospects/add", batch=[longest_prospect(first + i) for i in range(500)])["ids"]
     except urllib.error.HTTPError as refusal:
         assert "room for 0 more" in refusal.read().decode()
         return []

@@ -15,7 +15,7 @@ table detail_titled(folded_title: Str) -> Detail? {
   else                                   => none
 }
 
-// The known titles are all ASCII, so the page needn't download Unicode's tables of cases.
+// The known titles are all ASCII.
 fn fold(title: Str) -> Text { unicode.trim(title).lower_ascii() }
 
 // An `extra` column goes into the notes.

@@ -2,7 +2,7 @@
 import calls
 import csv
 import unicode
-import ../../share/details { Batch, Details, Notes, ProspectName, ShortText }
+import ../../share/details { Batch, Details, Identity, Notes, ProspectName, ShortText, identity }
 import ./list_columns { Column, Detail }
 
 // People type a space before a quoted cell, and a spreadsheet may copy a cell's own quotes as they
@@ -10,13 +10,19 @@ import ./list_columns { Column, Detail }
 const as_typed = csv.Leniency { quotes: :allow_bare, trim_around_quotes: true }
 const as_copied = csv.Leniency { quotes: :allow_stray }
 
+// `lines` has the line on which each of the batch's rows begins.
+pub data PastedList { batch: Batch, lines: List<Int> }
+
+data PastedRow { line: Int, cells: List<Text> }
+
 // A heading says which column is which. Without one, each line has a name, and then perhaps a
 // company, a phone, an email and notes. One bad line refuses the whole list, so that nobody goes
 // missing unnoticed.
-pub fn read(text: Str) -> Batch {
+pub fn read(text: Str) -> PastedList {
   separator: csv.Separator = if text.has('\t') { '\t' } else { ',' }
   repaired = csv.repair(text, separator, if separator == ',' { as_typed } else { as_copied })
-  var reader = csv.reader(repaired, separator), found = List<Details>()
+  var reader = csv.reader(repaired, separator), found = List<Details>(), lines = List<Int>()
+  var first_rows = Map<Identity, PastedRow>()
   var columns = list_columns.without_heading, has_heading = false
   loop {
     has_row = reader.next() catch e { fail bad_quotes(e.line) }
@@ -31,10 +37,30 @@ pub fn read(text: Str) -> Batch {
 
     check_split(cells, columns, separator, line)
     if cells.all(cell => cell.is_blank()) { continue }
-    found.push(read_row(cells, columns, has_heading, line))
+    (details, row) =
+      (read_row(cells, columns, has_heading, line), PastedRow { line, cells: copy cells })
+    check_same_person(first_rows.get_or_insert(identity(details), row), row, columns)
+    found.push(details)
+    lines.push(line)
   }
 
-  Batch.of(found) else fail problem("Add from 1 to 500 prospects at a time.")
+  batch = Batch.of(found) else fail problem("Add from 1 to 500 prospects at a time.")
+  PastedList { batch, lines }
+}
+
+// The server would skip the later row as a repeat, but a column such as "Surname" may show that
+// it's someone else.
+fn check_same_person(first: PastedRow, later: PastedRow, columns: [Column]) {
+  if first.line == later.line { return }
+  for at, column in columns {
+    :extra(title) = column else continue
+    (one, other) = (first.cells.get(at) else "", later.cells.get(at) else "")
+    if unicode.name_key(one) != unicode.name_key(other) {
+      fail problem(
+        "Lines {first.line} and {later.line} differ in “{title}”, but have the same name, company, phone and email. Change one of those, or remove a line."
+      )
+    }
+  }
 }
 
 // Refuses a row that's valid CSV, but wasn't split where its writer meant.

@@ -1,7 +1,9 @@
+fn people_in(list: Str) -> Batch { read(list).batch }
+
 test "rows from a spreadsheet are split at tabs, and their heading is skipped" {
   rows = "Ida \"Iz\" Lee\tAcme, Inc.\t555 0100\tida@example.com\tMet in May\r\n\t\r\n"
-  expect read("Name\tCompany\r\n" + rows) fails e and e.message.contains("no title above it")
-  expect read("Name\tCompany\tPhone\tEmail\tNotes\r\n" + rows) == [
+  expect people_in("Name\tCompany\r\n" + rows) fails e and e.message.contains("no title above it")
+  expect people_in("Name\tCompany\tPhone\tEmail\tNotes\r\n" + rows) == [
     Details {
       name: "Ida \"Iz\" Lee",
       company: "Acme, Inc.",
@@ -13,32 +15,32 @@ test "rows from a spreadsheet are split at tabs, and their heading is skipped" {
 }
 
 test "typed rows are split at commas, and need only a name" {
-  expect read("Ida, Acme\n\nJoe")
+  expect people_in("Ida, Acme\n\nJoe")
     == [Details { name: "Ida", company: "Acme" }, Details { name: "Joe" }]
 }
 
 test "a mistake is reported with its line" {
-  expect read("Ida\n\n,Acme") fails e and e.message == "Line 3 has no name."
-  expect read("a,b,c,d,e,f") fails e and e.message == "Line 1 has more than five columns."
-  expect read("a".repeat(101)) fails e and e.message == "Something on line 1 is too long."
-  expect read("Ida\n\"Joe") fails e and e.message.starts_with("Line 2 can't be read.")
-  expect read("a\n".repeat(each(0, 501))) fails e and e.message.contains("1 to 500")
+  expect people_in("Ida\n\n,Acme") fails e and e.message == "Line 3 has no name."
+  expect people_in("a,b,c,d,e,f") fails e and e.message == "Line 1 has more than five columns."
+  expect people_in("a".repeat(101)) fails e and e.message == "Something on line 1 is too long."
+  expect people_in("Ida\n\"Joe") fails e and e.message.starts_with("Line 2 can't be read.")
+  expect people_in("a\n".repeat(each(0, 501))) fails e and e.message.contains("1 to 500")
 }
 
 test "ditto marks don't make someone go missing" {
-  expect read("Ida\tAcme\nJoe\t\"\nKim\t\"\nLou\tBeta") fails e
+  expect people_in("Ida\tAcme\nJoe\t\"\nKim\t\"\nLou\tBeta") fails e
     and e.message == "Line 2 can't be read. Check its quotation marks."
 }
 
 test "a stray tab doesn't turn each typed line into one long name" {
-  expect read("Ida, Acme, 555\t\nJoe, Beta, 556") fails e
+  expect people_in("Ida, Acme, 555\t\nJoe, Beta, 556") fails e
     and e.message == "Line 2 has commas, but another line has a tab. Use just one or the other."
 }
 
 test "ordinary quotes and spaces are read as they were meant" {
-  expect read(`Ida, "Acme, Inc."`) == [Details { name: "Ida", company: "Acme, Inc." }]
-  expect read("\"Iz\" Lee\tAcme") == [Details { name: `"Iz" Lee`, company: "Acme" }]
-  expect read("Name\u{a0}\nIda\u{a0}") == [Details { name: "Ida" }]
+  expect people_in(`Ida, "Acme, Inc."`) == [Details { name: "Ida", company: "Acme, Inc." }]
+  expect people_in("\"Iz\" Lee\tAcme") == [Details { name: `"Iz" Lee`, company: "Acme" }]
+  expect people_in("Name\u{a0}\nIda\u{a0}") == [Details { name: "Ida" }]
 }
 
 // What a cell means, how a spreadsheet copies it, and how someone would type it.
@@ -66,7 +68,7 @@ fn list_of(rows: [[Sample; 4]], is_typed: Bool) -> List<Text> {
 }
 
 fn check_nobody_is_lost(lines: [Text], heading: Str = "") {
-  found = read(heading + lines.join("\n")) catch _ { return }
+  found = people_in(heading + lines.join("\n")) catch _ { return }
   expect found.map(details => Text(details.name)) == List.filled_by(lines.size, i => "Person {i}")
 }
 
@@ -79,7 +81,7 @@ test "a list is either refused, or has everyone in it" (rows: [[Sample; 4]; 2], 
 
 test "a list that leaves no quote open is read exactly" (cells: [Sample; 4], is_typed: Bool) {
   if cells.any(it => it.opens_a_quote()) { return }
-  expect read(list_of([cells, cells], is_typed).join("\n")) == List.filled_by(2, i => Details {
+  expect people_in(list_of([cells, cells], is_typed).join("\n")) == List.filled_by(2, i => Details {
     name: "Person {i}",
     company: cells[0].meant,
     phone: cells[1].meant,
@@ -89,12 +91,12 @@ test "a list that leaves no quote open is read exactly" (cells: [Sample; 4], is_
 }
 
 test "no text makes it panic" (text: Text) {
-  _ = read(text) catch _ { return }
+  _ = people_in(text) catch _ { return }
 }
 
 // A slash stands for a new line. The list is tried with its commas, and with tabs in their place.
 fn read_either_way(list: Str) -> Batch {
-  read(list.replace(" / ", "\n").replace(",", each(",", "\t")))
+  people_in(list.replace(" / ", "\n").replace(",", each(",", "\t")))
 }
 
 test "a heading says which column is which" {
@@ -161,7 +163,7 @@ test "the extra columns count toward the notes' 2,000 characters" {
 test "a note may have several lines wherever it is, and a name never may" {
   expect read_either_way(`Notes,Name / "one / two",Ida`)
     == [Details { name: "Ida", notes: "one\ntwo" }]
-  expect read("Company, Name, Notes\n, Ida, \"one, two\nthree\"")
+  expect people_in("Company, Name, Notes\n, Ida, \"one, two\nthree\"")
     == [Details { name: "Ida", notes: "one, two\nthree" }]
   expect read_either_way(`First name,Last name / Ida,"Lee / Joe"`) fails e
     and e.message == "Line 2 can't be read. Check its quotation marks."
@@ -230,9 +232,9 @@ test "under any heading, a list is refused or each cell is saved where its title
   list = "{gap}\n{titles.map(it => it.written).join(gap)}\n{cells.join(gap)}"
 
   if filed_by_hand(titles, cells) is some(details) {
-    expect read(list) == [details]
+    expect people_in(list) == [details]
   } else {
-    expect read(list) fails _
+    expect people_in(list) fails _
   }
 }
 
@@ -294,8 +296,8 @@ test "a list is refused exactly when a row would be skipped that may be someone 
 
   list = "{with_extras}\n{rows.map(row => row.typed()).join("\n")}"
   if reasons.is_empty() {
-    expect read(list).size == rows.size
+    expect people_in(list).size == rows.size
   } else {
-    expect read(list) fails e and reasons.any(reason => e.message.starts_with(reason))
+    expect people_in(list) fails e and reasons.any(reason => e.message.starts_with(reason))
   }
 }

@@ -6,7 +6,7 @@ import ../../share/details { Details, repeat_message }
 import ../../src/prospects { Contact }
 import ./form_dialog { FormDialog }
 import ./layout { Field, SaveOrCancel }
-import ./pasted_list
+import ./pasted_list { PastedList }
 
 pub view NewProspectDialog(on.close) {
   var draft = Draft<Details>.blank()
@@ -36,7 +36,7 @@ pub view NewProspectDialog(on.close) {
 
 fn add_one(details: Details) {
   added = await Server.prospects.add([details])
-  if added.is_empty() { fail calls.invalid(repeat_message(details)) }
+  if added.ids.is_empty() { fail calls.invalid(repeat_message(details)) }
 
   toasts.show("{details.name} is in the queue.", kind: :success)
 }
@@ -83,14 +83,29 @@ pub view PasteDialog(on.close) {
 }
 
 fn add_list(list: Text) {
-  batch = pasted_list.read(list)
+  PastedList { batch, lines } = pasted_list.read(list)
   added = await Server.prospects.add(batch)
-  repeats = batch.size - added.size
-  skipped = if repeats > 0 { " Skipped {repeats} that you already have." } else { "" }
-  toasts.show(
-    "Added {added.size.with_noun("prospect", "prospects")} to the queue.{skipped}",
-    kind: :success,
-  )
+  message = "Added {added.ids.size.with_noun("prospect", "prospects")} to the queue."
+  if added.skipped.is_empty() {
+    toasts.show(message, kind: :success)
+  } else {
+    // This stays longer, so that the lines can be looked up.
+    skipped = skipped_message(added.skipped.map(position => lines[position]))
+    toasts.show("{message} {skipped}", kind: :success, duration: 20s)
+  }
+}
+
+fn skipped_message(lines: [Int]) -> Text {
+  skipped = "Skipped {lines.size} that you already have"
+  if lines is [only] { return "{skipped}, on line {only}." }
+
+  named = lines[..min(lines.size, 10)].map(line => "{line}")
+  listed = "lines {named[..named.size - 1].join(", ")} and {named[named.size - 1]}"
+  if named.size < lines.size {
+    "{skipped}. The first ten are on {listed}."
+  } else {
+    "{skipped}, on {listed}."
+  }
 }
 
 pub view EditProspectDialog(contact: Contact, on.close) {
