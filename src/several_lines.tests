@@ -1,7 +1,11 @@
 // A pasted cell may have several lines, and they stay apart wherever it's shown or edited.
+import calls { Edit }
 import test_tabs { css }
-import server/scenarios
+import server/scenarios { wait }
+import ../share/details { Details }
+import ./directory
 import ./main { play }
+import ./prospects
 import ./team { new_rep }
 
 with scenarios, test_tabs
@@ -25,5 +29,60 @@ test "two phone numbers stay apart in “Edit details”, and after an edit" {
     expect tab.texts(css("dd a")) == ["555 0100", "555 0102"]
     expect tab.attribute("555 0100", "href") == "tel:5550100"
     expect tab.attribute("555 0102", "href") == "tel:5550102"
+  })
+}
+
+table Detail | label: Str {
+  full_name  | "Name"
+  company    | "Company"
+  phone      | "Phone"
+  email      | "Email"
+  notes      | "Notes"
+}
+
+// This names every field, so a new detail won't compile until it's tried here.
+fn Details.with_text(self, detail: Detail, text: Text) -> Details {
+  Details { name, company, phone, email, notes } = self
+  Details {
+    name: if detail is :full_name { text } else { name },
+    company: if detail is :company { text } else { company },
+    phone: if detail is :phone { text } else { phone },
+    email: if detail is :email { text } else { email },
+    notes: if detail is :notes { text } else { notes },
+  }
+}
+
+test "each saved detail keeps its lines through an edit, and no link joins them" {
+  (detail, line_break) = (Detail.all[each(0..Detail.all.size)], each("\n", "\r\n", "\r"))
+  comes_while_open = each(false, true)
+  play(() => {
+    (ann, plain) = (new_rep("ann", 2), Details { name: "Ida" })
+    (first, second) = if detail is :email {
+      ("a@x.org", "b@x.org")
+    } else {
+      ("555 0100", "555 0101")
+    }
+
+    saved = plain.with_text(detail, "{first}{line_break}{second}")
+    id = copy ann.send(Server.prospects.add([plain])).ids[0]
+    tab = ann.open_tab("/prospects/{id}")
+    if comes_while_open { tab.click("Edit details") }
+    _ = ann.send(Server.prospects.update(id, Edit.of(plain, saved)))
+    wait(5s)
+    if not comes_while_open { tab.click("Edit details") }
+
+    // Editing another detail leaves this one exactly as it was.
+    other = if detail is :company { Detail.phone } else { :company }
+    tab.type(other.label, "x")
+    tab.click("Save")
+    expect ann.send(Server.directory.profile(id)).dossier.contact.details
+      == saved.with_text(other, "x")
+
+    tab.click("Edit details")
+    tab.type(detail.label, tab.value(detail.label) + "9")
+    tab.click("Save")
+    expect ann.send(Server.directory.profile(id)).dossier.contact.details
+      == plain.with_text(other, "x").with_text(detail, "{first}\n{second}9")
+    expect tab.texts(css("dd a")).all(link => link == first or link == "{second}9")
   })
 }
