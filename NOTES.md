@@ -62,6 +62,7 @@ None.
 - Two extra cells don't differ if only their case or the spaces around them do. A blank one differs from one that isn't.
 - After a list is added, the message gives the lines of the first ten repeats that were skipped. A row of several lines goes by its first.
 - A heading chooses the columns once, for every row. So a row whose Name is blank is refused even if it has a First name, and a later row that looks like a heading is read as a person.
+- A detail that has several lines keeps them in "Edit details", and each line of a phone or an email is a link of its own.
 - A search goes by its first 1,000 bytes.
 - "Next step" gives the year when it isn't this year in the team's time zone.
 - Escape or a click outside a dialog asks before it discards what was entered. Cancel doesn't ask.

@@ -29,6 +29,10 @@ test "two phone numbers stay apart in “Edit details”, and after an edit" {
     expect tab.texts(css("dd a")) == ["555 0100", "555 0102"]
     expect tab.attribute("555 0100", "href") == "tel:5550100"
     expect tab.attribute("555 0102", "href") == "tel:5550102"
+
+    tab.click("Edit details")
+    tab.type("Phone", "555 0102")
+    expect tab.is_focused("Phone")
   })
 }
 

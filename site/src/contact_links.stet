@@ -1,10 +1,21 @@
-// Links that call or write to a prospect.
+// Links that call or write to a prospect. A detail that has several lines gets one for each.
 
 // What isn't a phone number, such as "ask at reception", is shown as plain text.
 pub view PhoneLink(number: Str) {
-  if Href.tel(number) is some(link) { <a href={link}>{number}</a> } else { {number} }
+  for i, line in lines_of(number) key i {
+    if i > 0 { <br/> }
+    if Href.tel(line) is some(link) { <a href={link}>{line}</a> } else { {line} }
+  }
 }
 
 pub view EmailLink(address: Str) {
-  if address.has('@') { <a href="mailto:{address.trim()}">{address}</a> } else { {address} }
+  for i, line in lines_of(address) key i {
+    if i > 0 { <br/> }
+    if line.has('@') { <a href="mailto:{line.trim()}">{line}</a> } else { {line} }
+  }
+}
+
+// A browser takes a lone carriage return for a line break too.
+pub fn lines_of(detail: Str) -> List<Text> {
+  detail.replace("\r\n", "\n").replace("\r", "\n").split('\n').list().map(line => Text(line))
 }

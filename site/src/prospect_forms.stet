@@ -4,6 +4,7 @@ import editing { Draft }
 import widgets/toasts
 import ../../share/details { Details, repeat_message }
 import ../../src/prospects { Contact }
+import ./contact_links { lines_of }
 import ./form_dialog { FormDialog }
 import ./layout { Field, SaveOrCancel }
 import ./pasted_list { PastedList }
@@ -127,18 +128,42 @@ pub view EditProspectDialog(contact: Contact, on.close) {
       }
     >
       <h2>"Edit a prospect"</h2>
-      <DetailsFields draft={edit @draft}/>
+      <DetailsFields draft={edit @draft} saved={contact.details}/>
       <SaveOrCancel label="Save" on.cancel={on.close()}/>
     </form>
   </FormDialog>
 }
 
-view DetailsFields(edit draft: Draft<Details>) {
+view DetailsFields(edit draft: Draft<Details>, saved: Details? = none) {
   <div class="field-pairs">
-    <Field label="Name" value={edit @draft.name} required autofocus autocomplete="off"/>
-    <Field label="Company" value={edit @draft.company} autocomplete="off"/>
-    <Field label="Phone" type="tel" value={edit @draft.phone} autocomplete="off"/>
-    <Field label="Email" inputmode="email" value={edit @draft.email} autocomplete="off"/>
+    if is_tall(saved?.name, @draft.name.text()) {
+      <TallField label="Name" value={edit @draft.name} required autofocus/>
+    } else {
+      <Field label="Name" value={edit @draft.name} required autofocus autocomplete="off"/>
+    }
+    if is_tall(saved?.company, @draft.company.text()) {
+      <TallField label="Company" value={edit @draft.company}/>
+    } else {
+      <Field label="Company" value={edit @draft.company} autocomplete="off"/>
+    }
+    if is_tall(saved?.phone, @draft.phone.text()) {
+      <TallField label="Phone" value={edit @draft.phone}/>
+    } else {
+      <Field label="Phone" type="tel" value={edit @draft.phone} autocomplete="off"/>
+    }
+    if is_tall(saved?.email, @draft.email.text()) {
+      <TallField label="Email" value={edit @draft.email}/>
+    } else {
+      <Field label="Email" inputmode="email" value={edit @draft.email} autocomplete="off"/>
+    }
   </div>
-  <div><label>"Notes" <textarea value={edit @draft.notes}></textarea></label></div>
+  <TallField label="Notes" value={edit @draft.notes}/>
+}
+
+// A pasted cell may have several lines, which an input would run together. The saved text counts
+// too, so that joining its lines doesn't take the field from under the cursor.
+fn is_tall(saved: Str?, typed: Str) -> Bool { lines_of((saved else "") + typed).size > 1 }
+
+view TallField(label: Str, ...textarea) {
+  <div><label>{label} <textarea ...></textarea></label></div>
 }
