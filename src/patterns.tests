@@ -1,4 +1,4 @@
-import test_tabs { css }
+import test_tabs { BrowserTab, css }
 import server/scenarios
 import ../share/pattern { calls_on }
 import ./account { signed_in }
@@ -41,6 +41,43 @@ test "a mistake in a pattern is explained" with scenarios, test_tabs {
     tab.type("Day of step 1", "2")
     tab.click("Save pattern")
     expect tab.has_text(css("dialog"), "begins on day 1")
+  })
+}
+
+// The labels of the fields that are marked as wrong.
+fn marked(tab: BrowserTab, labels: [Text]) -> List<Text> {
+  labels.filter(label => tab.attribute(label, "aria-invalid") == "true")
+}
+
+const name_and_days: List<Text> = ["Name", "Day of step 1", "Day of step 2", "Day of step 3"]
+
+test "only a blank day is marked, and it gets the cursor" with scenarios, test_tabs {
+  play(() => {
+    tab = signed_in("admin").open_tab("/patterns")
+    tab.click("New pattern")
+    tab.type("Name", "Cold")
+    tab.type("Day of step 2", "")
+    tab.click("Save pattern")
+    expect name_and_days.map(label => tab.value(label)) == ["Cold", "1", "", "10"]
+    expect marked(tab, name_and_days) == ["Day of step 2"] and tab.is_focused("Day of step 2")
+    tab.press("4")
+    tab.click("Save pattern")
+    expect tab.texts(css("article li")) == ["Day 1: Call", "Day 4: Call", "Day 10: Call"]
+  })
+}
+
+test "steps that are out of order aren't said to be unsaved" with scenarios, test_tabs {
+  play(() => {
+    tab = signed_in("admin").open_tab("/patterns")
+    tab.click("New pattern")
+    tab.type("Day of step 2", "12")
+    tab.type("Hint for step 2", "last")
+    tab.click("Save pattern")
+    expect marked(tab, name_and_days) == ["Name"] and tab.is_focused("Name")
+    tab.type("Name", "Cold")
+    tab.click("Save pattern")
+    expect tab.texts(css("article li")) == ["Day 1: Call", "Day 10: Call", "Day 12: Call last"]
+    expect not tab.has_text(css("body"), "may not have been saved")
   })
 }
 
