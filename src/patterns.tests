@@ -81,6 +81,55 @@ test "steps that are out of order aren't said to be unsaved" with scenarios, tes
   })
 }
 
+fn is_a_day(typed: Str) -> Bool { typed.to_int() is some(day) and 1 <= day <= 60 }
+
+test "a refused form stays as it was typed, and marks just what's wrong" with scenarios, test_tabs {
+  set_time_limit(5m)
+  (button, name) = (each("New pattern", "Edit Calls"), each("Cold", ""))
+  typed: List<Text> = [name, each("1", "12", ""), each("7", "61", ""), each("1", "7")]
+  play(() => {
+    lead = signed_in("admin")
+    lead.send(Server.patterns.add(calls_on([1, 3, 10])))
+    tab = lead.open_tab("/patterns")
+    tab.click(button)
+    for i, label in name_and_days { tab.type(label, typed[i]) }
+    for step in 1..=3 { tab.type("Hint for step {step}", "row {step}") }
+    tab.click("Save pattern")
+
+    var days = typed[1..].list(), wrong = List<Text>()
+    if name.is_empty() { wrong.push("Name") }
+    for i, day in days {
+      if not is_a_day(day) { wrong.push("Day of step {i + 1}") }
+    }
+
+    if not wrong.is_empty() or not days.has("1") {
+      expect name_and_days.map(label => tab.value(label)) == typed
+      expect marked(tab, name_and_days) == wrong
+      expect if wrong.first() is some(first) {
+        tab.is_focused(first)
+      } else {
+        tab.has_text(css("dialog"), "begins on day 1")
+      }
+
+      tab.type("Name", "Cold")
+      for i, day in copy days {
+        if is_a_day(day) and (i < 2 or days.has("1")) { continue }
+        days[i] = "1"
+        tab.type("Day of step {i + 1}", "1")
+      }
+
+      tab.click("Save pattern")
+    }
+
+    // Steps that share a day stay in the order that they were typed.
+    expected =
+      [0, 1, 2].sorted_by(i => (days[i].to_int() else 0, i)).map(i => "{days[i]}: row {i + 1}")
+    saved = lead.send(Server.patterns.list()).last()?.pattern.steps else []
+    expect saved.map(step => "{step.day}: {step.hint}") == expected
+    expect tab.count(css("dialog")) == 0 and not tab.has_text(css("body"), "You had typed")
+  })
+}
+
 test "a rep can't change the patterns" with scenarios, test_tabs {
   play(() => {
     (lead, ann) = (signed_in("admin"), new_rep("ann", 5))
