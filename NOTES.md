@@ -45,7 +45,7 @@ None.
 ## Other rules
 - The working days are Monday to Friday in the team's time zone, less the team's holidays and the rep's own time off.
 - The plan assumes that an overdue step will be done today. A day that's over the limit is drawn in red, and takes no starts.
-- A pattern has 1 to 20 steps within 60 working days, and begins on day 1. Two steps may share a day, and each takes a place in it.
+- A pattern has 1 to 20 steps within 60 working days, and begins on day 1. Two steps may share a day, and each takes a place in it. Steps can be typed in any order, and are saved in the order of their days. A form that's refused stays as it was typed.
 - A daily limit is 0 to 500 steps. Lowering it moves nothing that's planned, 0 pauses starts, and clearing it takes the rep off the team but keeps their prospects.
 - A new prospect waits in the rep's queue, oldest first, and takes no room until they're started.
 - An add skips a repeat, and an edit that would make one is refused. Repeats that are already saved stay, and can be edited in any way that makes no new match. Two reps may have the same person.

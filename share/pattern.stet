@@ -46,6 +46,22 @@ pub data Pattern { name: PatternName, steps: Steps }
 // The team may see all of a saved pattern, and a lead sets all of it.
 pub Pattern is Json
 
+// A pattern as it's typed. Its steps may be in any order, so the form never has to move its rows.
+pub data TypedPattern { name: PatternName, steps: TypedSteps }
+
+pub type TypedSteps = List<Step>
+  where it.size <= max_steps and it.any(step => step.day == 1),
+    "A pattern has 1 to 20 steps, and begins on day 1."
+
+pub fn Pattern.as_typed(self) -> TypedPattern { TypedPattern { name: @name, steps: @steps } }
+
+// Steps that share a day stay in the order that they were typed.
+pub fn TypedPattern.in_order(self) -> Pattern {
+  claim result.name == @name and is_permutation(result.steps, @steps)
+
+  Pattern { name: @name, steps: @steps.sorted_by(step => step.day) }
+}
+
 pub fn Pattern.last_day(self) -> StepDay { @steps[@steps.size - 1].day }
 
 pub fn Pattern.steps_on(self, day: Int) -> Int { @steps.count(step => step.day == day) }

@@ -5,7 +5,7 @@ import server/scenarios { TestClient, anonymous }
 import server/two_worlds
 import ../share/booking { Booking }
 import ../share/details { Details }
-import ../share/pattern { calls_on }
+import ../share/pattern { calls_on, pattern_edit }
 import ./account { joined, signed_in }
 import ./calendar { march }
 import ./callbacks { seen_now }
@@ -82,7 +82,7 @@ test "someone who has no limit can't tell anything about the team" with scenario
     ann_id = ann.send(Server.account.me()).id
     _ = worlds.secretly(owner: admin, outsiders: [newcomer, anonymous()], () => {
       _ = admin.send(Server.team.set_limit(ann_id, Edit.of(none, 5)))
-      admin.send(Server.patterns.add(calls_on([1, 3])))
+      admin.send(Server.patterns.add(calls_on([1, 3]).as_typed()))
       _ = start_new(ann, ["Ida"], Seen.of(ann.send(Server.patterns.list())[0]))
       admin.send(Server.days_off.add_holiday(days(2, 3)))
       admin.post_call(Server.time_zone.set(Seen.of("UTC"), "Pacific/Honolulu"))
@@ -99,7 +99,7 @@ test "someone who has no limit can't tell anything about the team" with scenario
 fn try_guesses(outsider: TestClient) {
   _ = outsider.post_call(Server.account.sign_in("ann@example.com", "a-wrong-one"))
   _ = outsider.post_call(Server.reset.set_password("a-wrong-code", "a-password"))
-  _ = outsider.post_call(Server.patterns.update("1", Edit.of(calls_on([1, 3]), calls_on([1]))))
+  _ = outsider.post_call(Server.patterns.update("1", pattern_edit(calls_on([1, 3]), calls_on([1]))))
 }
 
 // Patterns and holidays belong to the whole team, so these aren't part of either rep's set-up.
@@ -161,8 +161,8 @@ fn set_up_users(name: Str) -> Customer {
   // If it stayed, the other user would get one more count of callbacks, which looks like a leak.
   admin.send(Server.days_off.cancel_holiday(admin.send(Server.days_off.upcoming()).holidays[0].id))
   listed = copy admin.send(Server.patterns.list())[0]
-  _ = admin.send(Server.patterns.update(listed.id, Edit.of(listed.pattern, calls_on([1]))))
-  _ = admin.send(Server.patterns.update(listed.id, Edit.of(calls_on([1]), listed.pattern)))
+  _ = admin.send(Server.patterns.update(listed.id, pattern_edit(listed.pattern, calls_on([1]))))
+  _ = admin.send(Server.patterns.update(listed.id, pattern_edit(calls_on([1]), listed.pattern)))
   admin.send(Server.time_zone.set(Seen.of("UTC"), "Pacific/Honolulu"))
   admin.send(Server.time_zone.set(Seen.of("Pacific/Honolulu"), "UTC"))
   Customer {

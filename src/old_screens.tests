@@ -16,7 +16,7 @@ with scenarios, test_tabs
 
 fn add(pattern: Pattern) -> Seen<ListedPattern> {
   lead = signed_in("admin")
-  lead.send(Server.patterns.add(pattern))
+  lead.send(Server.patterns.add(pattern.as_typed()))
   Seen.of(lead.send(Server.patterns.list()).last() else panic("it was just added"))
 }
 

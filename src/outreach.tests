@@ -1,7 +1,7 @@
 // These call the server directly, as anyone could. A scene starts on Monday, March 1.
 import tasks
 import server/scenarios { TestClient, day, kill, wait }
-import ../share/pattern { StepDay, calls_on }
+import ../share/pattern { StepDay, calls_on, pattern_edit }
 import ./account { signed_in }
 import ./calendar { march }
 import ./directory
@@ -14,7 +14,7 @@ with scenarios
 // Has the admin add a pattern with a call on each of these days.
 pub fn add_pattern(days: [StepDay]) -> Seen<ListedPattern> {
   lead = signed_in("admin")
-  lead.send(Server.patterns.add(calls_on(days)))
+  lead.send(Server.patterns.add(calls_on(days).as_typed()))
   Seen.of(lead.send(Server.patterns.list()).last() else panic("it was just added"))
 }
 
@@ -93,7 +93,7 @@ test "nobody is started twice, or by someone else" {
 test "a pattern that has changed since it was shown starts nobody" {
   play(() => {
     (ann, lead, seen) = (new_rep("ann", 5), signed_in("admin"), add_pattern([1, 3]))
-    _ = lead.send(Server.patterns.update(seen.value.id, calls.Edit.of(seen.value.pattern, calls_on([
+    _ = lead.send(Server.patterns.update(seen.value.id, pattern_edit(seen.value.pattern, calls_on([
       1, 4,
     ]))))
     expect start_new(ann, ["Ida"], seen) fails e and e.message.contains("has just been edited")

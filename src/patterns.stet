@@ -2,7 +2,7 @@
 // it as they are.
 import calls { Edit, Seen }
 import server/backend { Staff, Tx, User }
-import ../share/pattern { Pattern }
+import ../share/pattern { Pattern, TypedPattern }
 import ./access
 import ./state { State }
 
@@ -20,15 +20,20 @@ export query list(user: User, db: State) -> List<ListedPattern> {
 }
 
 // allow(mass-assignment): A lead sets all of a pattern.
-export mutation add(_lead: Staff, edit db: State, edit tx: Tx, pattern: Pattern) {
-  db.patterns.insert(tx.new_id(), pattern)
+export mutation add(_lead: Staff, edit db: State, edit tx: Tx, pattern: TypedPattern) {
+  db.patterns.insert(tx.new_id(), pattern.in_order())
 }
 
 // allow(mass-assignment): A lead sets all of a pattern.
-export mutation update(_lead: Staff, edit db: State, id: Text, change: Edit<Pattern>) -> Pattern {
-  edited = change.over(find(db, id))
+export mutation update(
+  _lead: Staff,
+  edit db: State,
+  id: Text,
+  change: Edit<TypedPattern>,
+) -> TypedPattern {
+  edited = change.over(find(db, id).as_typed()).in_order()
   db.patterns.put(id, edited)
-  edited
+  edited.as_typed()
 }
 
 // allow(mass-assignment): The pattern is only compared.

@@ -1,6 +1,6 @@
 import test_tabs { BrowserTab, css }
 import server/scenarios
-import ../share/pattern { calls_on }
+import ../share/pattern { calls_on, pattern_edit }
 import ./account { signed_in }
 import ./main { play }
 import ./team { new_rep }
@@ -40,7 +40,13 @@ test "a mistake in a pattern is explained" with scenarios, test_tabs {
     tab.type("Day of step 3", "60")
     tab.type("Day of step 1", "2")
     tab.click("Save pattern")
-    expect tab.has_text(css("dialog"), "begins on day 1")
+    expect tab.has_text(css("dialog"), "begins on day 1") and tab.is_focused("Day of step 1")
+    tab.type("Day of step 1", "1")
+    expect not tab.has_text(css("dialog"), "begins on day 1")
+
+    for step in reverse 1..=3 { tab.click("Remove step {step}") }
+    tab.click("Save pattern")
+    expect tab.has_text(css("dialog"), "A pattern has 1 to 20 steps")
   })
 }
 
@@ -89,7 +95,7 @@ test "a refused form stays as it was typed, and marks just what's wrong" with sc
   typed: List<Text> = [name, each("1", "12", ""), each("7", "61", ""), each("1", "7")]
   play(() => {
     lead = signed_in("admin")
-    lead.send(Server.patterns.add(calls_on([1, 3, 10])))
+    lead.send(Server.patterns.add(calls_on([1, 3, 10]).as_typed()))
     tab = lead.open_tab("/patterns")
     tab.click(button)
     for i, label in name_and_days { tab.type(label, typed[i]) }
@@ -133,12 +139,12 @@ test "a refused form stays as it was typed, and marks just what's wrong" with sc
 test "a rep can't change the patterns" with scenarios, test_tabs {
   play(() => {
     (lead, ann) = (signed_in("admin"), new_rep("ann", 5))
-    lead.send(Server.patterns.add(calls_on([1, 3])))
+    lead.send(Server.patterns.add(calls_on([1, 3]).as_typed()))
     listed = copy ann.send(Server.patterns.list())[0]
     expect ann.open_tab("/patterns").count(css("main button")) == 0
 
-    change = Edit.of(listed.pattern, calls_on([1]))
-    expect ann.send(Server.patterns.add(calls_on([1]))) fails e and e.kind is :forbidden
+    change = pattern_edit(listed.pattern, calls_on([1]))
+    expect ann.send(Server.patterns.add(calls_on([1]).as_typed())) fails e and e.kind is :forbidden
     expect ann.send(Server.patterns.update(listed.id, change)) fails e and e.kind is :forbidden
     expect ann.send(Server.patterns.delete(Seen.of(listed))) fails e and e.kind is :forbidden
   })
@@ -147,11 +153,11 @@ test "a rep can't change the patterns" with scenarios, test_tabs {
 test "a lead on an old screen can't overwrite or delete another's edit" with scenarios {
   play(() => {
     lead = signed_in("admin")
-    lead.send(Server.patterns.add(calls_on([1, 3])))
+    lead.send(Server.patterns.add(calls_on([1, 3]).as_typed()))
     seen = copy lead.send(Server.patterns.list())[0]
-    _ = lead.send(Server.patterns.update(seen.id, Edit.of(seen.pattern, calls_on([1, 4]))))
+    _ = lead.send(Server.patterns.update(seen.id, pattern_edit(seen.pattern, calls_on([1, 4]))))
 
-    late_edit = Server.patterns.update(seen.id, Edit.of(seen.pattern, calls_on([1, 5])))
+    late_edit = Server.patterns.update(seen.id, pattern_edit(seen.pattern, calls_on([1, 5])))
     expect lead.send(late_edit) fails e and e.code == "changed_elsewhere"
     expect lead.send(Server.patterns.delete(Seen.of(seen))) fails e
       and e.code == "changed_elsewhere"

@@ -6,7 +6,7 @@ import server/scenarios { TestClient, kill, wait }
 import ../share/booking { Booking }
 import ../share/dates { long }
 import ../share/details { Details }
-import ../share/pattern { StepDay, StepIndex, calls_on }
+import ../share/pattern { StepDay, StepIndex, calls_on, pattern_edit }
 import ./account { signed_in }
 import ./calendar { march }
 import ./callbacks { seen_now }
@@ -311,7 +311,7 @@ fn Team.act(edit self, who: Who, action: Action) {
     :edit_pattern(pattern, steps) => {
       edit listed = @patterns[pattern - 1]
       edited = calls_on(edited_patterns[steps - 1])
-      _ = @lead.send(Server.patterns.update(listed.id, Edit.of(listed.pattern, edited)))
+      _ = @lead.send(Server.patterns.update(listed.id, pattern_edit(listed.pattern, edited)))
       listed.pattern = edited
     }
     :crash => {

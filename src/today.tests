@@ -2,7 +2,7 @@
 import calls { Edit }
 import test_tabs { BrowserTab, css }
 import server/scenarios { TestClient, becomes_true, day, wait }
-import ../share/pattern { calls_on }
+import ../share/pattern { calls_on, pattern_edit }
 import ./account { signed_in }
 import ./main { play }
 import ./outreach { add_pattern, start_new, tick_each }
@@ -185,7 +185,7 @@ test "a start is stopped once if a lead has changed the pattern, but not if the 
     expect busy_days(tab) == ["Today 1: 1", "Thu 4: 1"]
 
     _ = signed_in("admin")
-      .send(Server.patterns.update(second.id, Edit.of(second.pattern, calls_on([1, 5]))))
+      .send(Server.patterns.update(second.id, pattern_edit(second.pattern, calls_on([1, 5]))))
     wait(5s)
     tab.click("Start Joe")
     expect tab.has_text(css("body"), "has changed since")

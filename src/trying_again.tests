@@ -5,7 +5,7 @@ import test_tabs { BrowserTab, css }
 import server/scenarios { TestClient, day, kill, wait }
 import ../share/booking { Booking }
 import ../share/details { Details }
-import ../share/pattern { Pattern, calls_on }
+import ../share/pattern { Pattern, calls_on, pattern_edit }
 import ./account { signed_in }
 import ./calendar { march }
 import ./directory
@@ -33,7 +33,7 @@ data Scene {
 fn after_the_last_calls(scene: fn(Scene)) {
   play(() => {
     (ann, lead, calls) = (new_rep("ann", 2), signed_in("admin"), add_pattern([1, 3, 10]))
-    lead.send(Server.patterns.add(Pattern { ..calls_on([1, 2]), name: "Short" }))
+    lead.send(Server.patterns.add(Pattern { ..calls_on([1, 2]), name: "Short" }.as_typed()))
     short = Seen.of(lead.send(Server.patterns.list())[1])
     ids = start_new(ann, ["Ida", "Joe"], calls)
     kim = copy queue(ann, ["Kim"])[0]
@@ -133,7 +133,7 @@ test "each try gets its line, which keeps the pattern's name as it was" {
     expect lines(tab) == both
 
     ListedPattern { id, pattern } = calls.value
-    renaming = Edit.of(pattern, Pattern { ..pattern, name: "Rings" })
+    renaming = pattern_edit(pattern, Pattern { ..pattern, name: "Rings" })
     _ = signed_in("admin").send(Server.patterns.update(id, renaming))
     tab.reload()
     expect tab.is_visible("Start on Rings") and lines(tab) == both

@@ -1,13 +1,13 @@
 // The dialogs in which a lead adds or edits a pattern.
 import editing { Draft }
 import icons { Icon }
-import ../../share/pattern { Channel, Pattern, Step, max_days, max_steps }
+import ../../share/pattern { Channel, Step, TypedPattern, max_days, max_steps }
 import ../../src/patterns { ListedPattern }
 import ./form_dialog { FormDialog }
 import ./layout { Field, SaveOrCancel }
 
 pub view NewPatternDialog(on.close) {
-  var draft = Draft<Pattern>.blank().preset((edit new) => {
+  var draft = Draft<TypedPattern>.blank().preset((edit new) => {
     new.steps.set([Step { day: 1 }, Step { day: 3 }, Step { day: 10 }])
   })
 
@@ -22,7 +22,6 @@ pub view NewPatternDialog(on.close) {
       edits={edit @draft}
       key={1}
       on.submit={
-        @draft.steps.sort_by(step => step.day.value() else max_days)
         await Server.patterns.add(form)
         on.close()
       }
@@ -35,7 +34,7 @@ pub view NewPatternDialog(on.close) {
 }
 
 pub view EditPatternDialog(listed: ListedPattern, on.close) {
-  var draft = Draft.of(listed.pattern)
+  var draft = Draft.of(listed.pattern.as_typed())
 
   <FormDialog
     form_id="edit-pattern"
@@ -48,7 +47,6 @@ pub view EditPatternDialog(listed: ListedPattern, on.close) {
       edits={edit @draft}
       key={listed.id}
       on.submit={
-        @draft.steps.sort_by(step => step.day.value() else max_days)
         await Server.patterns.update(listed.id, form)
         on.close()
       }
@@ -63,14 +61,14 @@ pub view EditPatternDialog(listed: ListedPattern, on.close) {
   </FormDialog>
 }
 
-view PatternFields(edit draft: Draft<Pattern>) {
+view PatternFields(edit draft: Draft<TypedPattern>) {
   fn add_step() {
     last_day = @draft.steps.filter_map(step => step.day.value()).max() else 0
     @draft.steps.add().day.set(min(last_day + 1, max_days))
   }
 
   <Field label="Name" value={edit @draft.name} placeholder="Three calls" required autofocus/>
-  <div class="step-fields">
+  <fieldset class="step-fields" aria-label="Steps" name="steps">
     <div class="muted" aria-hidden="true">
       <span>"Working day"</span>
       <span>"How"</span>
@@ -83,7 +81,7 @@ view PatternFields(edit draft: Draft<Pattern>) {
         on.remove={_ = @draft.steps.remove(i)}
       />
     }
-  </div>
+  </fieldset>
   <div>
     <button type="button" disabled={@draft.steps.size >= max_steps} on.click={add_step()}>
       <Icon name={icons.plus}/>"Add a step"
