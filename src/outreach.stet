@@ -350,14 +350,14 @@ export mutation take_back_reply(
     note: access.own_prospect(db, user, id).reply_note,
   })
 
+  plan = access.own_desk(db, user).plan(db, now)
   if not replied.has_pattern() {
-    db.runs.remove((user.id, id))
+    remove_run(edit db, user.id, id)
     set_reply_note(edit db, user, id, "")
     return
   }
 
   run = Run { ..replied, reply: none }
-  plan = access.own_desk(db, user).plan(db, now)
   if run.next_step() is some(next) {
     check_room(plan, run.planned_days(plan.today.workday)[next..], 1)
   }
@@ -393,7 +393,18 @@ fn replace_run(edit db: State, rep_id: Str, id: Str, run: Run) {
   db.runs.put((rep_id, id), run)
 }
 
+fn remove_run(edit db: State, rep_id: Str, id: Str) {
+  spec was = old db
+  claim every day: Workday {
+    every today: Workday { db.load(rep_id, day, today) <= was.load(rep_id, day, today) }
+  }
+
+  db.runs.remove((rep_id, id))
+}
+
 fn set_reply_note(edit db: State, user: User, id: Str, reply_note: Notes) {
+  claim succeeds
+    == (access.may_see_team(old db, user) and (old db).prospects.row(id)?.owner == user.id)
   claim has_same_people(old db, db)
 
   prospect = access.own_prospect(db, user, id)
