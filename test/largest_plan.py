@@ -2,7 +2,7 @@
 """Gives the built server as many of the longest prospects as a rep may have, and a full day at the
 highest limit. It kills it, and checks that the plan is the same when it comes back. Then it tries
 the costliest queries, a full day of callbacks, one prospect with a whole day's worth, and one who's
-tried again for a whole day."""
+tried again for a whole day and then replies."""
 import concurrent.futures
 import datetime
 import http.cookiejar
@@ -199,6 +199,14 @@ def fill_a_day_with_tries():
     return first
 
 
+def reply_and_take_it_back(silent):
+    seen, reply = try_now(silent), {"outcome": "not_interested", "note": FILLER * 10}
+    call("outreach/record_reply", id=silent, seen=seen, **reply)
+    assert call("listing/page", rep_id=None, query={"filter": "status:replied"})["total"] == 1
+    shown = call("directory/profile", id=silent)["dossier"]["reply"]
+    call("outreach/take_back_reply", id=silent, seen=seen, seen_reply=shown)
+
+
 def check_tries(silent):
     waiting = call("today/of", rep_id=None)["queue_size"]
     last_page = {"filter": "status:queued", "page": (waiting + 24) // 25, "page_size": 25}
@@ -217,4 +225,5 @@ with_server(check_costly_queries)
 booked = with_server(fill_days_with_callbacks)
 with_server(lambda: check_callbacks(*booked))
 tried = with_server(fill_a_day_with_tries)
+with_server(lambda: reply_and_take_it_back(tried))
 with_server(lambda: check_tries(tried))
