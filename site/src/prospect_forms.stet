@@ -42,7 +42,8 @@ fn add_one(details: Details) {
   toasts.show("{details.name} is in the queue.", kind: :success)
 }
 
-pub view PasteDialog(on.close) {
+// This is a separate download, since finding repeats takes Unicode's tables of cases.
+pub lazy view PasteDialog(on.close) {
   <FormDialog
     form_id="pasted-list"
     aria-label="Add a list"
