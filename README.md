@@ -42,6 +42,7 @@ With no heading, the columns are name, company, phone, email and notes. With one
 - Only a prospect's latest callback changes, though the proof doesn't cover the notes. One that's ticked keeps its date, and goes only with its prospect.
 - A started prospect keeps their steps. While they have a tick or a reply, their start can't be undone, though they can be deleted or tried again.
 - Only a prospect with every step ticked and no reply gets an earlier try. It's an exact copy of their pattern's name, steps and ticks, and takes them off that pattern. It never changes, and it's erased when they're deleted, and only then.
+- Someone who's on no pattern gets a reply only if they have an earlier try.
 - Only days off after today are added or taken back.
 - Nothing adds to a rep's prospects and leaves them with more than 20,000.
 
@@ -61,7 +62,9 @@ The proof about full days relies on no saved step having been done early. Each m
 - A callback is moved, canceled, ticked, answered or unticked only from a screen that showed its latest version. That each change makes a new version is only tested.
 - A callback's tick is saved and makes no room. Canceling takes just that callback off the prospect.
 - Trying again is accepted exactly when the rep is on the team, and their own prospect is on the start that was shown, with every step ticked and no reply. It leaves them waiting, with their details and notes unchanged, and changes no day's count.
-- The queue that Today draws from has each of the rep's waiting prospects exactly once. Its order, and what Today shows of it, are only tested.
+- A reply with no callback, for a rep's own prospect who's waiting, is accepted exactly when the rep is on the team, the prospect has an earlier try, the screen showed them waiting after the latest one, and it ticks no step. So it needs no room. Taking it back leaves them waiting again. That this needs no room, and returns them to their place, is only tested.
+- A pattern's steps are put in order with none lost, added or changed. That the mutations save this result, and that steps on the same day keep their order, is only tested.
+- The queue that Today draws from has each of the rep's waiting prospects exactly once. Nobody who has replied is in it, or can be started. Its order, and what Today shows of it, are only tested.
 - Only someone on the team can ask for the patterns, days off or time zone, and a rep's list of days off has nobody else's time off. A rep's plan and prospects can be asked for only by them or a lead.
 - Looking up another rep's prospect is refused just like looking up one that doesn't exist. That each request passes on this same refusal is only tested.
 
@@ -75,7 +78,7 @@ The proofs take the store's word for how tables behave, and sign-in's for who is
 **Only tested**
 - Everything on the page, including how a pasted list is read, and accounts and invitations.
 - That a rep's plan loads, and that a fair add, edit, tick, reply, answer, move, cancel, undo or day off is accepted.
-- That details, notes and a callback's answer are saved as they were typed, and that an add skips nobody but repeats.
+- That details, notes and a callback's answer are saved as they were typed, and that an add skips nobody but repeats, and says which it skipped.
 - That a delete from an old screen is stopped by changes other than a new start, and how much room a refused add says there is.
 - That an open callback is removed only by canceling it or deleting its prospect, and which day a refused booking names.
 - The lists of tasks and prospects, the dates and the lines for earlier tries on a prospect's screen, the next day with room, how many callbacks were promised in a break, and the lead's table of the team.

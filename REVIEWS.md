@@ -1,4 +1,5 @@
 # Reviews
+The five bugs below have since been fixed, and the owner has answered the questions. NOTES.md has the rules as they are today.
 
 ## 2027-01-08, of 24e436c
 Three bugs. None overfills a day, or lets anyone see or change another rep's work.
