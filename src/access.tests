@@ -190,15 +190,18 @@ fn work_on_prospects(rep: TestClient, name: Str) {
   pattern = Seen.of(rep.send(Server.patterns.list())[0])
   ids = start_new(rep, ["{name}'s first", "{name}'s second"], pattern)
   reply = ShownReply { outcome: :meeting, date: march(1), note: "{name}'s note" }
-  rep.send(Server.outreach.tick(ids[0], try_now(rep, ids[0]), 0))
-  rep.send(Server.outreach.untick(ids[0], try_now(rep, ids[0]), 0))
-  rep.send(Server.outreach.tick(ids[1], try_now(rep, ids[1]), 0))
+
+  // Everyone who's started on this pattern below is on the same day of their first try.
+  first_try = try_now(rep, ids[0])
+  rep.send(Server.outreach.tick(ids[0], first_try, 0))
+  rep.send(Server.outreach.untick(ids[0], first_try, 0))
+  rep.send(Server.outreach.tick(ids[1], first_try, 0))
   for id in ids {
-    rep.send(Server.outreach.record_reply(id, try_now(rep, id), reply.outcome, reply.note))
+    rep.send(Server.outreach.record_reply(id, first_try, reply.outcome, reply.note))
   }
 
-  rep.send(Server.outreach.take_back_reply(ids[0], try_now(rep, ids[0]), Seen.of(reply)))
-  rep.send(Server.outreach.unstart(ids[0], try_now(rep, ids[0])))
+  rep.send(Server.outreach.take_back_reply(ids[0], first_try, Seen.of(reply)))
+  rep.send(Server.outreach.unstart(ids[0], first_try))
   rep.send(Server.outreach.start(ids[..1], pattern))
   rep.send(Server.callbacks.book(ids[1], Booking { date: march(1), note: "{name}'s promise" }))
   moved = Booking { date: march(2), note: "{name}'s new promise" }
@@ -219,23 +222,25 @@ fn work_on_prospects(rep: TestClient, name: Str) {
 
   // This one is left ready for a callback to be booked.
   next = copy start_new(rep, ["{name}'s next"], pattern)[0]
-  rep.send(Server.outreach.record_reply(next, try_now(rep, next), :not_now, ""))
+  rep.send(Server.outreach.record_reply(next, first_try, :not_interested, ""))
 
   // This one is left with an earlier try, and ready to be tried again.
   one_call = Seen.of(rep.send(Server.patterns.list())[1])
   silent = start_new(rep, ["{name}'s silent one"], one_call)
-  rep.send(Server.outreach.tick(silent[0], try_now(rep, silent[0]), 0))
-  rep.send(Server.outreach.try_again(silent[0], try_now(rep, silent[0])))
+  unanswered = try_now(rep, silent[0])
+  rep.send(Server.outreach.tick(silent[0], unanswered, 0))
+  rep.send(Server.outreach.try_again(silent[0], unanswered))
   waiting = try_now(rep, silent[0])
-  rep.send(Server.outreach.record_reply(silent[0], waiting, reply.outcome, reply.note))
-  rep.send(Server.outreach.take_back_reply(silent[0], waiting, Seen.of(reply)))
+  rep.send(Server.outreach.record_reply(silent[0], waiting, :interested, reply.note))
+  late_reply = ShownReply { ..reply, outcome: :interested }
+  rep.send(Server.outreach.take_back_reply(silent[0], waiting, Seen.of(late_reply)))
   rep.send(Server.outreach.start(silent, one_call))
   rep.send(Server.outreach.tick(silent[0], try_now(rep, silent[0]), 0))
 
   // That one's callback is left open, and this one's is left ticked.
   done = copy start_new(rep, ["{name}'s last"], pattern)[0]
   today = Booking { date: march(1) }
-  rep.send(Server.outreach.record_reply(done, try_now(rep, done), :not_now, "", callback: today))
+  rep.send(Server.outreach.record_reply(done, first_try, :not_now, "", during: 0, callback: today))
   rep.send(Server.callbacks.answer(done, seen_now(rep, done), :meeting, ""))
   rep.send(Server.callbacks.untick(done, seen_now(rep, done)))
   rep.send(Server.callbacks.tick(done, seen_now(rep, done)))
