@@ -57,7 +57,7 @@ The proof about full days relies on no saved step having been done early. Each m
 - The number that a rep is offered is exactly how many would be accepted, and one more would overfill the day that's named. Which of several such days is named is only tested.
 - The chart has at least 15 of the rep's working days, in order, with no weekend, holiday or time off. Each day's total counts all of its saved steps and callbacks. How many of those are done or late, and that the chart reaches the last step, are only tested.
 - A tick that's accepted is saved, and makes no room. A reply takes the remaining steps out of the count, undoes no tick, and ticks only the step that it names.
-- A tick, an untick, a reply, taking one back, putting someone back in the queue, trying again and a delete are accepted only if the prospect is still on the start that they name, with the same number of earlier tries, pattern name, steps and date. That each screen names the start that it shows is only tested.
+- A tick, an untick, a reply, taking one back, putting someone back in the queue, trying again and a delete never land on a later try than the one that they name, or on a start with another digest. That the digest differs for another pattern or day, and that each screen names the start that it shows, are only tested.
 - A rep's callback for their own prospect, who has replied and has none open, is accepted exactly when its date is a working day in range that has room. A booking or a move that's accepted leaves it open on that date, and so does a reply or an answer that books one.
 - A callback is moved, canceled, ticked, answered or unticked only from a screen that showed its latest version. That each change makes a new version is only tested.
 - A callback's tick is saved and makes no room. Canceling takes just that callback off the prospect.

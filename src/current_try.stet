@@ -1,6 +1,9 @@
 // Which start a prospect is on. A screen sends back the one that it showed with each request that
 // acts on it, so that an old screen can't act on a later one.
 import calls { Seen }
+import codec
+import json { Json }
+import sha256
 import time { Date }
 import server/backend { User }
 import ../share/pattern { Step }
@@ -8,33 +11,33 @@ import ./access { Desk }
 import ./run { Run }
 import ./state { State }
 
-// `start` is none while they're waiting, or if they replied then.
-pub data CurrentTry { earlier_tries: Int = 0, start: Start? = none }
-
-pub data Start { pattern_name: Text, steps: List<Step>, date: Date }
+// `start` is a digest, since each of a day's tasks carries one. It's blank while they're waiting,
+// or if they replied then.
+pub data CurrentTry { earlier_tries: Int = 0, start: Text = "" }
 
 pub fn of(db: State, desk: Desk, id: Str) -> CurrentTry {
   CurrentTry {
     earlier_tries: db.tries.count_under((desk.rep_id(), id)),
-    start: start_of(desk.run(db, id)),
+    start: digest_of(desk.run(db, id)),
   }
 }
 
-fn start_of(saved: Run?) -> Start? {
-  run = try saved
-  if not run.has_pattern() { return none }
-  Start { pattern_name: run.pattern_name, steps: run.steps, date: run.start.date }
+// What tells one start of a try from another.
+data Start { pattern_name: Text, steps: List<Step>, date: Date }
+
+Start is Json
+
+fn digest_of(saved: Run?) -> Text {
+  run = saved else return ""
+  if not run.has_pattern() { return "" }
+  start = Start { pattern_name: run.pattern_name, steps: run.steps, date: run.start.date }
+  codec.hex(sha256.sha256(json.encode(start)))
 }
 
 // Whether the prospect hasn't since been tried again, or started on another pattern or day.
 pub spec fn CurrentTry.still_holds(self, db: State, rep_id: Str, id: Str) -> Bool {
-  if @earlier_tries != db.tries.count_under((rep_id, id)) { return false }
-  run = db.runs.row((rep_id, id)) else return @start is none
-  shown = @start else return run.steps.is_empty()
-  not run.steps.is_empty()
-    and shown.pattern_name == run.pattern_name
-    and shown.steps == run.steps
-    and shown.date == run.start.date
+  @earlier_tries == db.tries.count_under((rep_id, id))
+    and @start == digest_of(db.runs.row((rep_id, id)))
 }
 
 // Refuses unless the user may change the prospect, who's on the start that the user was shown.
@@ -60,6 +63,6 @@ pub fn run_as_seen(db: State, user: User, id: Str, seen: Seen<CurrentTry>) -> Ru
 
 fn what_happened(shown: CurrentTry, current: CurrentTry) -> Text {
   if current.earlier_tries != shown.earlier_tries { return "tried again" }
-  if current.start is none { return "put back in the queue" }
-  if shown.start is none { "started" } else { "started on another pattern or day" }
+  if current.start.is_empty() { return "put back in the queue" }
+  if shown.start.is_empty() { "started" } else { "started on another pattern or day" }
 }

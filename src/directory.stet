@@ -21,6 +21,8 @@ pub data Profile {
 pub data EarlierTry { pattern_name: Text, started_on: Date, ended_on: Date }
 
 pub data Progress {
+  pattern_name: Text,
+  started_on: Date,
   steps: List<ShownStep>,
   dropped_steps: Int,  // How many a reply has made needless.
   reply: ShownReply?,
@@ -53,6 +55,8 @@ export query profile(user: User, db: State, now: Now, id: Text) -> Profile {
 fn progress(plan: Plan, run: Run, prospect: Prospect, reply: ShownReply?) -> Progress {
   planned = run.planned_days(plan.today.workday).size
   Progress {
+    pattern_name: run.pattern_name,
+    started_on: run.start.date,
     steps: List.filled_by(planned, index => agenda.shown_step(plan, run, index)),
     dropped_steps: run.steps.size - planned,
     reply,

@@ -23,18 +23,18 @@ pub view ProgressCard(
   live decision = calls.deciding_on(current_try)
 
   <div class="card stack">
-    if current_try.start is some(start) {
+    if current_try.start.is_empty() {
+      <h2>"Replied to an earlier try"</h2>
+    } else {
       <hgroup>
-        <h2>{start.pattern_name}</h2>
-        <p>"Started on {dates.long(start.date)}, {start.date.year}"</p>
+        <h2>{progress.pattern_name}</h2>
+        <p>"Started on {dates.long(progress.started_on)}, {progress.started_on.year}"</p>
       </hgroup>
       <ol class="list">
         for step in progress.steps {
           <StepRow contact={contact} current_try={current_try} step={step} is_own={is_own}/>
         }
       </ol>
-    } else {
-      <h2>"Replied to an earlier try"</h2>
     }
     if progress.reply is some(reply) {
       <ReplyNote

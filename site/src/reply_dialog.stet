@@ -51,7 +51,7 @@ pub view ReplyDialog(
     >
       <hgroup>
         <h2>"What did {contact.details.name} say?"</h2>
-        if answering is none and @opened_on.start is none {
+        if answering is none and @opened_on.start.is_empty() {
           <p>"They'll leave your queue."</p>
         } else if answering is none {
           <p>"Any steps that are left will leave your plan."</p>
