@@ -55,12 +55,14 @@ test "a rep can't tell anything about another's prospects or time off" with scen
   set_time_limit(10m)
   two_worlds.run(play_with_a_pattern, worlds => {
     (ann, bo) = (new_rep("ann", 7), new_rep("bo", 5))
+    ann_id = ann.send(Server.account.me()).id
     _ = worlds.secretly(owner: ann, outsiders: [bo], () => {
       work_on_prospects(ann, "ann")
       ann.post_call(Server.days_off.add_time_off(days(2, 3)))
     })
 
     try_guesses(bo)
+    _ = bo.post_call(Server.today.tasks_on(ann_id, march(1)))
 
     // Nor does it tell Bo anything to use the names of Ann's prospects.
     (first, second) = (Details { name: "ann's first" }, Details { name: "ann's second" })
@@ -163,6 +165,7 @@ fn set_up_users(name: Str) -> Customer {
   listed = copy admin.send(Server.patterns.list())[0]
   _ = admin.send(Server.patterns.update(listed.id, pattern_edit(listed.pattern, calls_on([1]))))
   _ = admin.send(Server.patterns.update(listed.id, pattern_edit(calls_on([1]), listed.pattern)))
+  admin.send(Server.patterns.delete(add_pattern([1, 2])))
   admin.send(Server.time_zone.set(Seen.of("UTC"), "Pacific/Honolulu"))
   admin.send(Server.time_zone.set(Seen.of("Pacific/Honolulu"), "UTC"))
   Customer {
@@ -246,7 +249,7 @@ fn work_on_prospects(rep: TestClient, name: Str) {
   rep.send(Server.callbacks.tick(done, seen_now(rep, done)))
 }
 
-// A seed takes about 100 seconds, so this searches with eight, where --thorough would use 128.
+// A seed takes several minutes, so this searches with eight, where --thorough would use 128.
 test "no request breaks a rule" with scenarios {
   set_time_limit(20m)
   request_search.run(play_with_a_pattern, request_search.Seed(each(0..8)), set_up_users)
