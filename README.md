@@ -27,8 +27,9 @@ With no heading, the columns are name, company, phone, email and notes. With one
 - The first row that isn't blank is a heading if it has a title for a name, or any two known titles.
 - Where there's no Name or Full name column, the name is the first and last names, or whichever isn't blank.
 - If two columns give the same detail, the left one is used. Each titled column that isn't used goes into the notes, after the row's own note, as a line like "Title: CFO". A blank cell adds no line.
-- A list is refused if its heading has no title for a name, if a cell that isn't blank has no title above it, or if a row's notes come to over 2,000 characters.
-- A row is skipped as a repeat if it has the same name, company, phone and email as an earlier row, or as someone who's already saved. If two such rows differ in an extra column, such as "Surname", the list is refused, and the message names both lines and that column.
+- A list has up to 500 rows besides its heading, and one bad row refuses all of it. It's also refused if its heading has no title for a name, if a cell that isn't blank has no title above it, or if a row's notes come to over 2,000 characters.
+- A row is skipped as a repeat if it has the same name, company, phone and email as an earlier row, or as someone who's already saved. The message gives the lines of the first ten that were skipped, and a row of several lines goes by its first.
+- If two such rows differ in an extra column, such as "Surname", the list is refused, and the message names both lines and that column. Case and surrounding spaces make no difference there, but a blank cell differs from one that isn't.
 - Extra columns don't tell a row apart from someone who's already saved. If John Smith was added as "John" with "Surname: Smith" in his notes, a later list's John Park of the same company is skipped, and the message gives his line.
 
 ## What's proved, and what's only tested
