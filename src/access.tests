@@ -5,19 +5,20 @@ import server/scenarios { TestClient, anonymous }
 import server/two_worlds
 import ../share/booking { Booking }
 import ../share/details { Details }
-import ../share/pattern { calls_on, pattern_edit }
 import ./account { joined, signed_in }
-import ./calendar { march }
-import ./callbacks { seen_now }
-import ./days_off { days }
-import ./directory
+import ./callbacks
+import ./days_off
 import ./main { play }
-import ./outreach { ShownReply, add_pattern, start_new, try_now }
+import ./outreach { ShownReply }
 import ./people { invited }
-import ./team { give_limit, new_rep }
+import ./team
 import ./patterns
 import ./prospects
 import ./reset
+import ./test_helpers/requests {
+  add_pattern, give_limit, new_rep, profile_of, seen_now, start_new, try_now,
+}
+import ./test_helpers/samples { calls_on, days, march, pattern_edit }
 import ./time_zone
 import ./today
 
@@ -147,7 +148,7 @@ fn set_up_users(name: Str) -> Customer {
   third = Details { name: "{name}'s third" }
   gone = user.send(Server.prospects.add([third])).ids
   _ = user.send(Server.prospects.update(gone[0], Edit.of(third, Details { ..third, phone: "1" })))
-  user.send(Server.prospects.delete(Seen.of(user.send(Server.directory.profile(gone[0])).dossier)))
+  user.send(Server.prospects.delete(Seen.of(profile_of(user, gone[0]).dossier)))
 
   // The search can't read a mailed code, but it can copy this first half of joining.
   user.send(Server.account.join("late-{name}", "late-{name}@example.com", "a-password", none))

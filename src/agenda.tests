@@ -2,12 +2,11 @@
 import test_tabs { css }
 import server/scenarios { day, wait }
 import ./account { signed_in }
-import ./directory
 import ./main { play }
-import ./outreach { add_pattern, start_new, tick_each }
-import ./prospects { queue }
-import ./team { new_rep }
-import ./today { ann_before_a_busy_friday, busy_days, room_shown }
+import ./test_helpers/requests {
+  add_pattern, ann_before_a_busy_friday, new_rep, profile_of, queue, start_new, tick_each,
+}
+import ./today { busy_days, room_shown }
 
 with scenarios, test_tabs
 
@@ -99,7 +98,7 @@ test "a reply ticks just the step that the rep was asked about, whatever happens
 
     wait(5s)
     tab.click("Save reply")
-    saved = ann.send(Server.directory.profile(ida[0])).dossier
+    saved = profile_of(ann, ida[0]).dossier
     expect saved.reply?.outcome == :not_now
     expect saved.steps_done == if was_asked { done_before + 1 } else { done_before }
   })

@@ -1,7 +1,4 @@
-// March 1, 2027 is a Monday, and is the day on which scenes start.
-pub fn march(day: Int) -> Date {
-  Date.of(2027, 3, 1)?.plus_days(day - 1) else panic("not a date")
-}
+import ./test_helpers/samples { march }
 
 fn working_days_after(calendar: Calendar, date: Date, count: Int) -> Date {
   calendar.date(calendar.workday(date) + count)

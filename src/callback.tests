@@ -1,17 +1,14 @@
 // Where a saved callback falls in its rep's plan. These make up the rows, and need no server.
-import ../share/pattern { calls_on }
-import ./calendar { march }
 import ./forecast
 import ./patterns { ListedPattern }
 import ./plan { Plan }
 import ./run { Reply, Run }
 import ./state { Break, State }
+import ./test_helpers/samples { calls_on, march, promised_for }
 
 fn on_march(day: Int) -> Day {
   Day { workday: Calendar([]).workday(march(day)), date: march(day) }
 }
-
-pub fn promised_for(day: Int) -> Callback { Callback { revision: "1", promised: march(day) } }
 
 // Ann's limit is 1, and each of these callbacks is for a prospect who replied on Monday the 1st.
 fn ann_with(callbacks: [Callback]) -> State {

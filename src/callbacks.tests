@@ -4,13 +4,14 @@ import tasks
 import test_tabs { BrowserTab, css }
 import server/scenarios { TestClient, day, kill, wait }
 import ./account { signed_in }
-import ./calendar { march }
-import ./directory
-import ./days_off { days }
+import ./days_off
 import ./main { play }
-import ./outreach { ShownReply, add_pattern, start_new, tick_each, try_now }
-import ./prospects { queue }
-import ./team { give_limit, new_rep }
+import ./outreach { ShownReply }
+import ./prospects
+import ./test_helpers/requests {
+  add_pattern, give_limit, new_rep, profile_of, queue, seen_now, start_new, tick_each, try_now,
+}
+import ./test_helpers/samples { days, march }
 import ./today { busy_days, room_shown }
 
 with scenarios, test_tabs
@@ -30,12 +31,6 @@ fn on(date: Int, note: Str = "") -> Booking { Booking { date: march(date), note 
 
 fn reply(rep: TestClient, id: Text, callback: Booking? = none) {
   rep.send(Server.outreach.record_reply(id, try_now(rep, id), :not_now, "", callback: callback))
-}
-
-// The prospect's latest callback, as a screen that's opened now would send it back.
-pub fn seen_now(rep: TestClient, id: Text) -> Seen<Text> {
-  latest = rep.send(Server.directory.profile(id)).progress?.callbacks.last()?.revision
-  Seen.of(latest else panic("they have a callback"))
 }
 
 fn move(rep: TestClient, id: Text, wanted: Booking) {
@@ -114,7 +109,7 @@ test "a refused callback saves no reply, and the dialog keeps what was typed" {
       tab.type("Call back on (optional)", date)
       tab.click("Save reply")
       expect tab.texts(css(".field-error")) == [refusal]
-      expect ann.send(Server.directory.profile(ida)).dossier.reply is none
+      expect profile_of(ann, ida).dossier.reply is none
       expect tab.is_checked("Interested") and tab.value("Note") == "Wants a demo"
       expect tab.value("Call back on (optional)") == date
       expect tab.value("Note for the callback") == "After 2 pm"
@@ -212,7 +207,7 @@ test "someone who replied earlier is booked on their screen, and that outlasts a
 test "a delete from before a booking is stopped once, and then frees the callback's day" {
   with_ann((ann, ida, _, _) => {
     reply(ann, ida)
-    old_screen = Seen.of(ann.send(Server.directory.profile(ida)).dossier)
+    old_screen = Seen.of(profile_of(ann, ida).dossier)
     tab = ann.open_tab("/prospects/{ida}")
     tab.click("Delete prospect")
     ann.send(Server.callbacks.book(ida, on(4)))
@@ -328,7 +323,7 @@ test "each callback's answer can book the next, and their screen has them all in
     expect chart(ann) == ["Today 2: 1", "Wed 3: 1", "Tue 9: 1", "Fri 12: 1"]
     expect ann.send(Server.today.of(none))?.days[0].done == 1
 
-    second = ann.send(Server.directory.profile(ida))
+    second = profile_of(ann, ida)
     for call in [
       Server.callbacks.tick(ida, old_screen),
       Server.callbacks.change(ida, old_screen, on(10)),
@@ -341,7 +336,7 @@ test "each callback's answer can book the next, and their screen has them all in
     }
 
     expect ann.send(Server.callbacks.book(ida, on(10))) fails e and e.kind is :invalid
-    expect ann.send(Server.directory.profile(ida)) == second
+    expect profile_of(ann, ida) == second
     expect tab.is_disabled("Call Ida, callback 1") and not tab.is_visible("Book a callback")
 
     scenarios.move_clock(day * 7)

@@ -1,17 +1,12 @@
 import test_tabs { css }
 import server/scenarios { TestClient, day, wait }
 import ./account { joined, signed_in }
-import ./calendar { march }
 import ./main { play }
-import ./outreach { add_pattern, start_new, tick_each }
-import ./team { give_limit, new_rep }
+import ./test_helpers/requests { add_pattern, give_limit, new_rep, start_new, tick_each }
+import ./test_helpers/samples { days }
 import ./today { busy_days }
 
 with scenarios, test_tabs
-
-pub fn days(first: Int, last: Int) -> NewBreak {
-  NewBreak { first: march(first), last: march(last), reason: "" }
-}
 
 // They've made the first call, and the others are on Wednesday the 3rd and Friday the 12th.
 fn rep_with_a_prospect(name: Str) -> TestClient {

@@ -3,11 +3,13 @@ import test_tabs { css }
 import server/scenarios { TestClient, day, wait }
 import ../share/details { Details }
 import ./account { signed_in }
-import ./calendar { march }
 import ./main { play }
-import ./outreach { add_pattern, start_new, tick_each, try_now }
-import ./prospects { queue }
-import ./team { new_rep }
+import ./outreach
+import ./prospects
+import ./test_helpers/requests {
+  add_pattern, new_rep, profile_of, queue, start_new, tick_each, try_now,
+}
+import ./test_helpers/samples { march }
 import ./today { busy_days }
 
 with scenarios, test_tabs
@@ -146,12 +148,12 @@ test "a delete is stopped once by anything that was saved meanwhile, and not by 
     wait(5s)
 
     if latest is not :night {
-      expect ann.send(Server.directory.profile(ida)).dossier.contact.id == ida
+      expect profile_of(ann, ida).dossier.contact.id == ida
       tab.click("Delete prospect")
       tab.click("Delete")
       wait(5s)
     }
 
-    expect ann.send(Server.directory.profile(ida)) fails e and e.kind is :not_found
+    expect profile_of(ann, ida) fails e and e.kind is :not_found
   })
 }

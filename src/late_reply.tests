@@ -5,11 +5,12 @@ import test_tabs { BrowserTab, css }
 import server/scenarios { TestClient, day, kill, wait }
 import ./account { signed_in }
 import ./main { play }
-import ./outreach { add_pattern, start_new, tick_each, try_now }
+import ./outreach
 import ./patterns { ListedPattern }
-import ./prospects { queue }
-import ./team { give_limit, new_rep }
-import ./trying_again { chart, lines, listed, try_again, waiting }
+import ./test_helpers/requests {
+  add_pattern, give_limit, new_rep, queue, start_new, tick_each, try_again, try_now,
+}
+import ./trying_again { chart, lines, listed, waiting }
 
 with scenarios, test_tabs
 

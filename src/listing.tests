@@ -3,11 +3,11 @@ import test_tabs { BrowserTab, css }
 import server/scenarios { TestClient, day, wait }
 import ../share/booking { Booking }
 import ./account { signed_in }
-import ./calendar { march }
 import ./main { play }
-import ./outreach { add_pattern, start_new, tick_each, try_now }
-import ./prospects { queue }
-import ./team { new_rep }
+import ./outreach
+import ./prospects
+import ./test_helpers/requests { add_pattern, new_rep, queue, start_new, tick_each, try_now }
+import ./test_helpers/samples { march }
 import ./time_zone
 
 with scenarios, test_tabs

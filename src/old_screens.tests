@@ -2,29 +2,16 @@
 import calls { Seen }
 import test_tabs { BrowserTab, css }
 import server/scenarios { TestClient, day, wait }
-import ../share/pattern { Pattern, Step, StepDay, calls_on }
-import ./account { signed_in }
-import ./directory { Profile }
+import ../share/pattern { Pattern, Step, StepDay }
 import ./main { play }
-import ./outreach { add_pattern, start_new, tick_each, try_now }
+import ./outreach
 import ./patterns { ListedPattern }
-import ./prospects { queue }
-import ./team { new_rep }
+import ./test_helpers/requests {
+  add_pattern, new_rep, profile_of, queue, save_pattern, start_new, tick_each, try_now,
+}
 import ./today { busy_days }
 
 with scenarios, test_tabs
-
-fn add(pattern: Pattern) -> Seen<ListedPattern> {
-  lead = signed_in("admin")
-  lead.send(Server.patterns.add(pattern.as_typed()))
-  Seen.of(lead.send(Server.patterns.list()).last() else panic("it was just added"))
-}
-
-fn add_named(name: Str, days: [StepDay]) -> Seen<ListedPattern> {
-  add(Pattern { ..calls_on(days), name })
-}
-
-fn profile_of(rep: TestClient, id: Text) -> Profile { rep.send(Server.directory.profile(id)) }
 
 fn steps_done(rep: TestClient, id: Text) -> List<Bool> {
   (profile_of(rep, id).progress?.steps else []).map(step => step.is_done)
@@ -46,7 +33,8 @@ fn says(tab: BrowserTab, text: Str) -> Bool { tab.has_text(css("body"), text) }
 test "an old tick, and a reply dialog left at “I did it”, don't tick a later try's first call" {
   (is_same_day, is_on_today) = (each(false, true), each(true, false))
   play(() => {
-    (ann, once, calls) = (new_rep("ann", 2), add_named("Once", [1]), add_pattern([1, 3, 10]))
+    (ann, once, calls) =
+      (new_rep("ann", 2), add_pattern([1], name: "Once"), add_pattern([1, 3, 10]))
     kim = copy start_new(ann, ["Kim"], once)[0]
     address = if is_on_today { "/" } else { "/prospects/{kim}" }
     (phone, tab) = (offline_screen(ann, address), ann.open_tab(address))
@@ -85,7 +73,8 @@ test "an old tick, and a reply dialog left at “I did it”, don't tick a later
 
 test "an old untick doesn't erase a later try's tick" {
   play(() => {
-    (ann, once, calls) = (new_rep("ann", 2), add_named("Once", [1]), add_pattern([1, 3, 10]))
+    (ann, once, calls) =
+      (new_rep("ann", 2), add_pattern([1], name: "Once"), add_pattern([1, 3, 10]))
     kim = copy start_new(ann, ["Kim"], once)[0]
     tick_each(ann, [kim], 0)
     phone = offline_screen(ann, "/")
@@ -174,7 +163,7 @@ test "a press changes a prospect only if they're on the start that its screen sh
   set_time_limit(5m)
   (press, later) = (Press.all[each(0..Press.all.size)], Later.all[each(0..Later.all.size)])
   play(() => {
-    (ann, once) = (new_rep("ann", 2), add_named("Once", [1]))
+    (ann, once) = (new_rep("ann", 2), add_pattern([1], name: "Once"))
     kim = copy queue(ann, ["Kim"])[0]
     bring_to(press.stage, ann, kim, once)
     phone = offline_screen(ann, if press.is_on_today { "/" } else { "/prospects/{kim}" })
@@ -189,9 +178,10 @@ test "a press changes a prospect only if they're on the start that its screen sh
 
     if later is :next_day { scenarios.move_clock(day) }
     bring_to(press.stage, ann, kim, match later {
-      :other_name => add_named("Just once", [1])
-      :other_days => add_named("Once", [1, 2])
-      :other_channel => add(Pattern { name: "Once", steps: [Step { day: 1, channel: :email }] })
+      :other_name => add_pattern([1], name: "Just once")
+      :other_days => add_pattern([1, 2], name: "Once")
+      :other_channel =>
+        save_pattern(Pattern { name: "Once", steps: [Step { day: 1, channel: :email }] })
       :no_different | :next_try | :next_day => once
     })
 

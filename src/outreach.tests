@@ -1,38 +1,14 @@
 // These call the server directly, as anyone could. A scene starts on Monday, March 1.
 import tasks
 import server/scenarios { TestClient, day, kill, wait }
-import ../share/pattern { StepDay, calls_on, pattern_edit }
 import ./account { signed_in }
-import ./calendar { march }
-import ./directory
 import ./main { play }
-import ./prospects { queue }
-import ./team { give_limit, new_rep }
+import ./test_helpers/requests {
+  add_pattern, give_limit, new_rep, queue, start_new, tick_each, try_now,
+}
+import ./test_helpers/samples { calls_on, march, pattern_edit }
 
 with scenarios
-
-// Has the admin add a pattern with a call on each of these days.
-pub fn add_pattern(days: [StepDay]) -> Seen<ListedPattern> {
-  lead = signed_in("admin")
-  lead.send(Server.patterns.add(calls_on(days).as_typed()))
-  Seen.of(lead.send(Server.patterns.list()).last() else panic("it was just added"))
-}
-
-// Adds prospects with these names, starts them, and returns their ids.
-pub fn start_new(rep: TestClient, names: [Str], pattern: Seen<ListedPattern>) -> List<Text> {
-  ids = queue(rep, names)
-  rep.send(Server.outreach.start(ids, pattern))
-  ids
-}
-
-// What a screen that's up to date would send with a request about this prospect.
-pub fn try_now(rep: TestClient, id: Text) -> Seen<CurrentTry> {
-  Seen.of(rep.send(Server.directory.profile(id)).dossier.current_try)
-}
-
-pub fn tick_each(rep: TestClient, ids: [Text], step: StepIndex) {
-  for id in ids { rep.send(Server.outreach.tick(id, try_now(rep, id), step)) }
-}
 
 test "a start is refused once a day is full, and goes by the limit as it is now" {
   play(() => {

@@ -1,9 +1,9 @@
 import test_tabs { BrowserTab, css }
 import server/scenarios
-import ../share/pattern { calls_on, pattern_edit }
 import ./account { signed_in }
 import ./main { play }
-import ./team { new_rep }
+import ./test_helpers/requests { add_pattern, new_rep }
+import ./test_helpers/samples { calls_on, pattern_edit }
 
 test "a lead adds, edits and deletes a pattern" with scenarios, test_tabs {
   play(() => {
@@ -94,8 +94,7 @@ test "a refused form stays as it was typed, and marks just what's wrong" with sc
   (button, name) = (each("New pattern", "Edit Calls"), each("Cold", ""))
   typed: List<Text> = [name, each("1", "12", ""), each("7", "61", ""), each("1", "7")]
   play(() => {
-    lead = signed_in("admin")
-    lead.send(Server.patterns.add(calls_on([1, 3, 10]).as_typed()))
+    (lead, _) = (signed_in("admin"), add_pattern([1, 3, 10]))
     tab = lead.open_tab("/patterns")
     tab.click(button)
     for i, label in name_and_days { tab.type(label, typed[i]) }
@@ -138,8 +137,7 @@ test "a refused form stays as it was typed, and marks just what's wrong" with sc
 
 test "a rep can't change the patterns" with scenarios, test_tabs {
   play(() => {
-    (lead, ann) = (signed_in("admin"), new_rep("ann", 5))
-    lead.send(Server.patterns.add(calls_on([1, 3]).as_typed()))
+    (ann, _) = (new_rep("ann", 5), add_pattern([1, 3]))
     listed = copy ann.send(Server.patterns.list())[0]
     expect ann.open_tab("/patterns").count(css("main button")) == 0
 
@@ -152,9 +150,7 @@ test "a rep can't change the patterns" with scenarios, test_tabs {
 
 test "a lead on an old screen can't overwrite or delete another's edit" with scenarios {
   play(() => {
-    lead = signed_in("admin")
-    lead.send(Server.patterns.add(calls_on([1, 3]).as_typed()))
-    seen = copy lead.send(Server.patterns.list())[0]
+    (lead, seen) = (signed_in("admin"), add_pattern([1, 3]).value)
     _ = lead.send(Server.patterns.update(seen.id, pattern_edit(seen.pattern, calls_on([1, 4]))))
 
     late_edit = Server.patterns.update(seen.id, pattern_edit(seen.pattern, calls_on([1, 5])))

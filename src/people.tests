@@ -8,7 +8,8 @@ import ./people
 import ./reset
 import ./roles { Role }
 import ./listing
-import ./team { give_limit }
+import ./team
+import ./test_helpers/requests { give_limit }
 import ./today
 
 // Returns someone whom the admin has invited, and their account's id.

@@ -6,18 +6,20 @@ import server/scenarios { TestClient, kill, wait }
 import ../share/booking { Booking }
 import ../share/dates { long }
 import ../share/details { Details }
-import ../share/pattern { StepDay, StepIndex, calls_on, pattern_edit }
+import ../share/pattern { StepDay, StepIndex }
 import ./account { signed_in }
-import ./calendar { march }
-import ./callbacks { seen_now }
+import ./callbacks
 import ./current_try { CurrentTry }
 import ./days_off { NewBreak }
-import ./directory
 import ./main { play }
-import ./outreach { ShownReply, add_pattern, try_now }
+import ./outreach { ShownReply }
 import ./patterns { ListedPattern }
 import ./prospects { Contact }
-import ./team { give_limit, new_rep }
+import ./team
+import ./test_helpers/requests {
+  add_pattern, give_limit, new_rep, profile_of, seen_now, try_again, try_now,
+}
+import ./test_helpers/samples { calls_on, march, pattern_edit }
 import ./today
 import ./time_zone
 
@@ -552,7 +554,7 @@ fn Rep.try_again(edit self, i: Int) {
 }
 
 fn Rep.delete(edit self, i: Int) {
-  shown = @client.send(Server.directory.profile(@wall.cards[i].contact.id))
+  shown = profile_of(@client, @wall.cards[i].contact.id)
   @client.send(Server.prospects.delete(Seen.of(shown.dossier)))
   @wall.cards.remove(i)
   @wall.filed.retain(card => card.contact != shown.dossier.contact)
@@ -608,12 +610,12 @@ fn Rep.compare(self, patterns: [ListedPattern]) {
   }
 
   for card in @wall.cards.filter(it => not it.lines.is_empty()) {
-    listed = @client.send(Server.directory.profile(card.contact.id)).earlier_tries
+    listed = profile_of(@client, card.contact.id).earlier_tries
     expect listed.map(it => (some(it.started_on), some(it.ended_on))) == card.lines
   }
 
   for card in @wall.cards.filter(it => not it.promises.is_empty()) {
-    listed = @client.send(Server.directory.profile(card.contact.id)).progress?.callbacks else []
+    listed = profile_of(@client, card.contact.id).progress?.callbacks else []
     expect listed.map(it => (it.promised, it.note, it.is_done, it.answer_note))
       == card.promises.map(it => (it.date, it.note, it.done_on is not none, it.answer))
     expect listed.first_where(it => not it.is_done)?.date

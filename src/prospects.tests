@@ -5,17 +5,11 @@ import server/backend { fake_user }
 import server/saved_state { fake_tx }
 import server/scenarios { TestClient, anonymous, wait }
 import ./account { joined, signed_in }
-import ./calendar { march }
 import ./main { play }
-import ./outreach { add_pattern, start_new, try_now }
-import ./team { new_rep }
-import ./directory
+import ./outreach
 import ./listing
-
-// Adds prospects with these names to a rep's queue, and returns their ids.
-pub fn queue(rep: TestClient, names: [Str]) -> List<Text> {
-  rep.send(Server.prospects.add(names.map(name => Details { name }))).ids
-}
+import ./test_helpers/requests { add_pattern, new_rep, profile_of, queue, start_new, try_now }
+import ./test_helpers/samples { march }
 
 test "nobody is added twice, but a namesake can be" with scenarios {
   play(() => {
@@ -129,7 +123,7 @@ fn where_ann_has(saved: [Details]) -> State {
 }
 
 fn saved_details(rep: TestClient, id: Str) -> Details {
-  rep.send(Server.directory.profile(id)).dossier.contact.details
+  profile_of(rep, id).dossier.contact.details
 }
 
 test "a prospect is changed only by their rep, and seen only by them and a lead" with scenarios {
@@ -139,12 +133,12 @@ test "a prospect is changed only by their rep, and seen only by them and a lead"
     renaming = Server.prospects.update(ida.id, Edit.of(ida.details, Details { name: "Ada" }))
     deleting = Server.prospects.delete(Seen.of(Dossier { contact: ida }))
 
-    expect bo.send(Server.directory.profile(ida.id)) fails e and e.kind is :not_found
+    expect profile_of(bo, ida.id) fails e and e.kind is :not_found
     expect bo.send(renaming) fails e and e.kind is :not_found
     expect bo.send(deleting) fails e and e.kind is :not_found
     expect anonymous().send(deleting) fails e and e.kind is :signed_out
 
-    expect lead.send(Server.directory.profile(ida.id)).dossier.contact == ida
+    expect profile_of(lead, ida.id).dossier.contact == ida
     expect lead.send(renaming) fails e and e.message == "Only ann can change this prospect."
     expect lead.send(deleting) fails e and e.kind is :forbidden
 
@@ -209,7 +203,7 @@ test "a rep can have 20,000 prospects, and is told how many more there's room fo
     expect queue(ann, ["Kim"]) fails e and e.message.contains("room for 0 more")
     expect queue(ann, ["Ida"]).is_empty() and queue(bo, ["Lou"]).size == 1
 
-    active = ann.send(Server.directory.profile(started[0])).dossier
+    active = profile_of(ann, started[0]).dossier
     ann.send(Server.prospects.delete(Seen.of(active)))
     expect queue(ann, ["Kim", "KIM"]).size == 1
   })

@@ -1,5 +1,5 @@
-import ../share/pattern { StepDay, calls_on }
-import ./calendar { march }
+import ../share/pattern { StepDay }
+import ./test_helpers/samples { calls_on, march }
 
 fn day(workday: Workday) -> Day { Day { workday, date: march(1) } }
 

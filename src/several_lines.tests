@@ -3,10 +3,9 @@ import calls { Edit }
 import test_tabs { css }
 import server/scenarios { wait }
 import ../share/details { Details }
-import ./directory
 import ./main { play }
 import ./prospects
-import ./team { new_rep }
+import ./test_helpers/requests { new_rep, profile_of }
 
 with scenarios, test_tabs
 
@@ -79,13 +78,12 @@ test "each saved detail keeps its lines through an edit, and no link joins them"
     other = if detail is :company { Detail.phone } else { :company }
     tab.type(other.label, "x")
     tab.click("Save")
-    expect ann.send(Server.directory.profile(id)).dossier.contact.details
-      == saved.with_text(other, "x")
+    expect profile_of(ann, id).dossier.contact.details == saved.with_text(other, "x")
 
     tab.click("Edit details")
     tab.type(detail.label, tab.value(detail.label) + "9")
     tab.click("Save")
-    expect ann.send(Server.directory.profile(id)).dossier.contact.details
+    expect profile_of(ann, id).dossier.contact.details
       == plain.with_text(other, "x").with_text(detail, "{first}\n{second}9")
     expect tab.texts(css("dd a")).all(link => link == first or link == "{second}9")
   })

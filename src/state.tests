@@ -1,9 +1,9 @@
 // These tests break each rule in `State.rules` on purpose. The mutations never do, so nothing else
 // would notice if a rule were weakened or removed.
-import ../share/pattern { StepDay, calls_on }
-import ./calendar { march }
-import ./callback { Callback, Callbacks, promised_for }
+import ../share/pattern { StepDay }
+import ./callback { Callback, Callbacks }
 import ./run { Reply }
+import ./test_helpers/samples { calls_on, march, promised_for }
 
 fn prospect_of(rep_id: Str) -> Private<Prospect> {
   Private(rep_id, Prospect { details: Details { name: "Ida" } })

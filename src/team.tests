@@ -1,22 +1,11 @@
 import test_tabs { css, open_tab }
 import server/scenarios { TestClient, becomes_true, day, wait }
 import ./account { join_by_form, joined, signed_in }
-import ./days_off { days }
+import ./days_off
 import ./main { play }
-import ./outreach { add_pattern, start_new, tick_each }
 import ./patterns
-
-// Returns someone who has joined, and whom the admin has given this limit.
-pub fn new_rep(name: Str, limit: DailyLimit) -> TestClient {
-  rep = joined(name)
-  give_limit(rep, limit)
-  rep
-}
-
-pub fn give_limit(rep: TestClient, limit: DailyLimit?) {
-  me = rep.send(Server.account.me())
-  _ = signed_in("admin").send(Server.team.set_limit(me.id, Edit.of(me.limit, limit)))
-}
+import ./test_helpers/requests { add_pattern, give_limit, new_rep, start_new, tick_each }
+import ./test_helpers/samples { days }
 
 test "a newcomer is on the team once a lead gives them a limit" with scenarios, test_tabs {
   play(() => {

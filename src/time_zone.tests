@@ -2,8 +2,7 @@ import test_tabs { css }
 import server/scenarios { wait }
 import ./account { signed_in }
 import ./main { play }
-import ./outreach { add_pattern, start_new }
-import ./team { new_rep }
+import ./test_helpers/requests { add_pattern, new_rep, start_new }
 import ./today { busy_days }
 
 with scenarios, test_tabs

@@ -2,26 +2,14 @@
 import calls { Edit }
 import test_tabs { BrowserTab, css }
 import server/scenarios { TestClient, becomes_true, day, wait }
-import ../share/pattern { calls_on, pattern_edit }
 import ./account { signed_in }
 import ./main { play }
-import ./outreach { add_pattern, start_new, tick_each }
-import ./prospects { queue }
-import ./team { give_limit, new_rep }
+import ./test_helpers/requests {
+  add_pattern, ann_before_a_busy_friday, give_limit, new_rep, queue, start_new, tick_each,
+}
+import ./test_helpers/samples { calls_on, pattern_edit }
 
 with scenarios, test_tabs
-
-// Ann's limit is 4, and she calls on days 1, 3 and 10. She started three people on Monday the 1st,
-// and kept up with them, so their last calls are on Friday the 12th. It's now Wednesday the 10th.
-pub fn ann_before_a_busy_friday() -> TestClient {
-  ann = new_rep("ann", 4)
-  ids = start_new(ann, ["Ida", "Joe", "Kim"], add_pattern([1, 3, 10]))
-  tick_each(ann, ids, 0)
-  wait(day * 2)
-  tick_each(ann, ids, 1)
-  wait(day * 7)
-  ann
-}
 
 // The chart's days that have any steps, as in "Fri 12: 3".
 pub fn busy_days(tab: BrowserTab) -> List<Text> {

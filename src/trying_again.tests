@@ -5,17 +5,18 @@ import test_tabs { BrowserTab, css }
 import server/scenarios { TestClient, day, kill, wait }
 import ../share/booking { Booking }
 import ../share/details { Details }
-import ../share/pattern { Pattern, calls_on, pattern_edit }
+import ../share/pattern { Pattern }
 import ./account { signed_in }
-import ./calendar { march }
-import ./directory
 import ./main { play }
-import ./outreach { add_pattern, start_new, tick_each, try_now }
+import ./outreach
 import ./patterns { ListedPattern }
-import ./prospects { queue }
-import ./team { give_limit, new_rep }
+import ./prospects
 import ./today { busy_days }
 import ./callbacks
+import ./test_helpers/requests {
+  add_pattern, give_limit, new_rep, profile_of, queue, start_new, tick_each, try_again, try_now,
+}
+import ./test_helpers/samples { march, pattern_edit }
 
 with scenarios, test_tabs
 
@@ -32,9 +33,8 @@ data Scene {
 // and the 12th. Kim is waiting. It's now Friday the 12th.
 fn after_the_last_calls(scene: fn(Scene)) {
   play(() => {
-    (ann, lead, calls) = (new_rep("ann", 2), signed_in("admin"), add_pattern([1, 3, 10]))
-    lead.send(Server.patterns.add(Pattern { ..calls_on([1, 2]), name: "Short" }.as_typed()))
-    short = Seen.of(lead.send(Server.patterns.list())[1])
+    ann = new_rep("ann", 2)
+    (calls, short) = (add_pattern([1, 3, 10]), add_pattern([1, 2], name: "Short"))
     ids = start_new(ann, ["Ida", "Joe"], calls)
     kim = copy queue(ann, ["Kim"])[0]
     for step, days_later in [0, 2, 9] {
@@ -51,10 +51,6 @@ fn on_march_15(scene: fn(Scene)) {
     wait(day * 3)
     scene(given)
   })
-}
-
-pub fn try_again(rep: TestClient, id: Text) {
-  rep.send(Server.outreach.try_again(id, try_now(rep, id)))
 }
 
 // The names in the queue, which Today and Prospects have to agree on.
@@ -75,7 +71,7 @@ pub fn chart(rep: TestClient) -> List<Text> {
 }
 
 fn try_count(rep: TestClient, id: Text) -> Int {
-  rep.send(Server.directory.profile(id)).dossier.current_try.earlier_tries
+  profile_of(rep, id).dossier.current_try.earlier_tries
 }
 
 pub fn lines(tab: BrowserTab) -> List<Text> { tab.texts(css(".tries li")) }
@@ -181,7 +177,7 @@ test "a lead sees the lines but no button, and another rep sees neither" {
     expect lines(lead) == [first_line] and lead.count(css("main button")) == 0
     lead.visit("/prospects/{joe}")
     expect lead.count(css(".when")) == 3 and lead.count(css("main button")) == 0
-    expect new_rep("bo", 2).send(Server.directory.profile(ida)) fails e and e.kind is :not_found
+    expect profile_of(new_rep("bo", 2), ida) fails e and e.kind is :not_found
   })
 }
 
@@ -252,7 +248,7 @@ test "trying again on the day of the last step makes no room, and deleting them 
     expect ann.send(Server.outreach.untick(ida, try_now(ann, ida), 2)) fails e
       and e.kind is :invalid
 
-    ann.send(Server.prospects.delete(Seen.of(ann.send(Server.directory.profile(joe)).dossier)))
+    ann.send(Server.prospects.delete(Seen.of(profile_of(ann, joe).dossier)))
     ann.send(starting)
     expect chart(ann) == ["Today 12: 2", "Mon 15: 1"]
   })
@@ -326,7 +322,7 @@ test "only their own rep can try them again, and they're still a repeat" {
 test "a delete is stopped by a whole try that has come and gone since the rep looked" {
   on_march_15(given => {
     Scene { ann, kim, .. } = given
-    deleting = Server.prospects.delete(Seen.of(ann.send(Server.directory.profile(kim)).dossier))
+    deleting = Server.prospects.delete(Seen.of(profile_of(ann, kim).dossier))
     ann.send(Server.outreach.start([kim], add_pattern([1])))
     tick_each(ann, [kim], 0)
     try_again(ann, kim)

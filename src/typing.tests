@@ -3,8 +3,8 @@ import test_tabs { css }
 import server/scenarios
 import ./account { signed_in }
 import ./main { play }
-import ./outreach { add_pattern, start_new, try_now }
-import ./team { give_limit, new_rep }
+import ./outreach
+import ./test_helpers/requests { add_pattern, give_limit, new_rep, start_new, try_now }
 
 with scenarios, test_tabs
 
