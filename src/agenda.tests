@@ -6,7 +6,7 @@ import ./main { play }
 import ./test_helpers/requests {
   add_pattern, ann_before_a_busy_friday, new_rep, profile_of, queue, start_new, tick_each,
 }
-import ./today { busy_days, room_shown }
+import ./test_helpers/screens { begin_reply, busy_days, room_shown, save_reply }
 
 with scenarios, test_tabs
 
@@ -48,9 +48,7 @@ test "a reply takes the prospect's steps off the list and the chart" {
 
     // The call counts whether it's ticked first, or along with the reply.
     if each(true, false) { tab.click("Call Lou, step 1") }
-    tab.click("Record reply from Lou")
-    tab.click("Meeting booked")
-    tab.click("Save reply")
+    save_reply(tab, "Lou", "Meeting booked")
     expect busy_days(tab) == ["Today 10: 1", "Fri 12: 3"] and room_shown(tab) == "1"
     expect tab.texts(css(".tasks li .badge")) == ["Meeting booked"]
   })
@@ -61,8 +59,7 @@ test "a reply during a call doesn't tick the next step, if the call is ticked el
     ann = new_rep("ann", 4)
     ida = start_new(ann, ["Ida"], add_pattern([1, 1]))
     tab = ann.open_tab("/prospects/{ida[0]}")
-    tab.click("Record reply from Ida")
-    tab.click("Meeting booked")
+    begin_reply(tab, "Ida", "Meeting booked")
     tick_each(ann, ida, 0)
     wait(5s)
     tab.click("Save reply")

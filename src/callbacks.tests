@@ -12,7 +12,10 @@ import ./test_helpers/requests {
   add_pattern, give_limit, new_rep, profile_of, queue, seen_now, start_new, tick_each, try_now,
 }
 import ./test_helpers/samples { days, march }
-import ./today { busy_days, room_shown }
+import ./test_helpers/screens {
+  begin_reply, busy_days, callback_lines, chart, listed_next_steps, room_shown, save_reply, says,
+}
+import ./today
 
 with scenarios, test_tabs
 
@@ -37,41 +40,13 @@ fn move(rep: TestClient, id: Text, wanted: Booking) {
   rep.send(Server.callbacks.change(id, seen_now(rep, id), wanted))
 }
 
-fn chart(rep: TestClient) -> List<Text> {
-  tab = rep.open_tab("/")
-  found = busy_days(tab)
-  tab.close()
-  found
-}
-
-// Each prospect's name, status and next step.
-fn listed(rep: TestClient, query: Str = "") -> List<Text> {
-  tab = rep.open_tab("/prospects{query}")
-  cells = tab.texts(css("tbody td"))
-  tab.close()
-  cells.chunks(6).map(row => "{row[0]}|{row[2]}|{row[5]}")
-}
-
-// Each callback on a prospect's screen, with its lines and badges.
-fn history(tab: BrowserTab) -> List<Text> {
-  tab.texts(css(".callbacks :is(.when, small, .badge, .notes)"))
-}
-
-// Fills in the reply dialog, and saves it.
-fn type_reply(tab: BrowserTab, name: Str, outcome: Str, date: Str = "", note: Str = "") {
-  tab.click("Record reply from {name}")
-  tab.click(outcome)
-  tab.type("Call back on (optional)", date)
-  tab.type("Note for the callback", note)
-  tab.click("Save reply")
-}
-
 test "a callback takes the place that the replier's step leaves, and is ticked as a step is" {
   with_ann((ann, _, joe, _) => {
     tab = ann.open_tab("/")
-    type_reply(tab, "Joe", "Not now", "2027-03-03", "After 2 pm")
+    save_reply(tab, "Joe", "Not now", "2027-03-03", "After 2 pm")
     expect busy_days(tab) == ["Today 1: 2", "Wed 3: 2", "Fri 12: 1"]
-    expect listed(ann) == ["Joe|Callback|Wed, Mar 3", "Ida|In progress|Wed, Mar 3", "Kim|Waiting|"]
+    expect listed_next_steps(ann)
+      == ["Joe|Callback|Wed, Mar 3", "Ida|In progress|Wed, Mar 3", "Kim|Waiting|"]
 
     wait(day)
     tab.visit("/prospects/{joe}")
@@ -83,19 +58,19 @@ test "a callback takes the place that the replier's step leaves, and is ticked a
       == ["Joe", "Callback · After 2 pm", "Ida", "Call, step 2 of 3"]
     tab.click("Call Joe, callback 1")
     expect tab.is_visible("1 of 2 done") and room_shown(tab) == "0"
-    expect busy_days(tab) == ["Today 3: 2", "Fri 12: 1"] and listed(ann).has("Joe|Not now|")
+    expect busy_days(tab) == ["Today 3: 2", "Fri 12: 1"]
+      and listed_next_steps(ann).has("Joe|Not now|")
 
     wait(1s)
     tab.click("Call Joe, callback 1")
-    expect tab.is_visible("0 of 2 done") and listed(ann)[0] == "Joe|Callback|Wed, Mar 3"
+    expect tab.is_visible("0 of 2 done") and listed_next_steps(ann)[0] == "Joe|Callback|Wed, Mar 3"
   })
 }
 
 test "a refused callback saves no reply, and the dialog keeps what was typed" {
   with_ann((ann, ida, _, _) => {
     tab = ann.open_tab("/")
-    tab.click("Record reply from Ida")
-    tab.click("Interested")
+    begin_reply(tab, "Ida", "Interested")
     tab.type("Note", "Wants a demo")
     tab.type("Note for the callback", "After 2 pm")
     next = "The next working day with room is"
@@ -199,7 +174,7 @@ test "someone who replied earlier is booked on their screen, and that outlasts a
     kill()
     scenarios.start([])
     tab.reload()
-    expect history(tab) == ["Callback promised for Thu, Mar 4, 2027", "é".repeat(200)]
+    expect callback_lines(tab) == ["Callback promised for Thu, Mar 4, 2027", "é".repeat(200)]
     expect not tab.is_visible("Book a callback") and not tab.is_visible("Take back the reply")
   })
 }
@@ -214,7 +189,7 @@ test "a delete from before a booking is stopped once, and then frees the callbac
     expect ann.send(Server.prospects.delete(old_screen)) fails e and e.code == "changed_elsewhere"
     wait(5s)
     tab.click("Delete")
-    expect tab.has_text(css("body"), "has changed since") and chart(ann).has("Thu 4: 1")
+    expect says(tab, "has changed since") and chart(ann).has("Thu 4: 1")
 
     tab.click("Delete prospect")
     expect tab.is_visible("Their details, steps and callbacks will be gone for good.")
@@ -232,7 +207,7 @@ test "the offer follows callbacks as they're booked, moved and canceled" {
     tab.click("Start Kim")
     for id in [ida, joe] { reply(ann, id, on(4)) }
     wait(5s)
-    expect tab.has_text(css("body"), "There's no room on Thursday, March 4.")
+    expect says(tab, "There's no room on Thursday, March 4.")
     expect room_shown(tab) == "0"
       and tab.has_text(css(".reason"), "Thursday, March 4 sets the limit.")
 
@@ -247,7 +222,7 @@ test "the offer follows callbacks as they're booked, moved and canceled" {
     expect not other.is_visible("Take back the reply")
     other.click("Cancel callback")
     wait(5s)
-    expect room_shown(tab) == "2" and history(other).is_empty()
+    expect room_shown(tab) == "2" and callback_lines(other).is_empty()
     other.click("Take back the reply")
     expect other.is_visible("Record reply from Ida")
   })
@@ -274,7 +249,7 @@ test "an overdue callback is late until its date is changed, and needs no room o
     tab.type("Call back on", "2027-03-02")
     tab.type("Note for the callback", "Before noon")
     tab.click("Save callback")
-    expect history(tab) == [
+    expect callback_lines(tab) == [
       "Callback promised for Tue, Mar 2, 2027",
       "Before noon",
       "Falls on Wed, Mar 3, 2027",
@@ -284,7 +259,7 @@ test "an overdue callback is late until its date is changed, and needs no room o
     tab.click("Change callback")
     tab.type("Call back on", "2027-03-03")
     tab.click("Save callback")
-    expect history(tab) == ["Callback promised for Wed, Mar 3, 2027", "Before noon"]
+    expect callback_lines(tab) == ["Callback promised for Wed, Mar 3, 2027", "Before noon"]
   })
 }
 
@@ -310,7 +285,7 @@ test "a dialog doesn't save over a change that it hasn't shown, even one that wa
     expect tab.is_visible("That callback has changed since it was shown.")
     expect ann.send(Server.callbacks.cancel(ida, old_screen)) fails e
       and e.code == "changed_elsewhere"
-    expect history(tab) == ["Callback promised for Thu, Mar 4, 2027"]
+    expect callback_lines(tab) == ["Callback promised for Thu, Mar 4, 2027"]
   })
 }
 
@@ -319,7 +294,7 @@ test "each callback's answer can book the next, and their screen has them all in
     reply(ann, ida, on(2))
     wait(day)
     (tab, old_screen) = (ann.open_tab("/prospects/{ida}"), seen_now(ann, ida))
-    type_reply(tab, "Ida", "Interested", "2027-03-09")
+    save_reply(tab, "Ida", "Interested", "2027-03-09")
     expect chart(ann) == ["Today 2: 1", "Wed 3: 1", "Tue 9: 1", "Fri 12: 1"]
     expect ann.send(Server.today.of(none))?.days[0].done == 1
 
@@ -341,10 +316,10 @@ test "each callback's answer can book the next, and their screen has them all in
 
     scenarios.move_clock(day * 7)
     tab.reload()
-    type_reply(tab, "Ida", "Meeting booked")
-    expect listed(ann).has("Ida|Meeting booked|")
+    save_reply(tab, "Ida", "Meeting booked")
+    expect listed_next_steps(ann).has("Ida|Meeting booked|")
     expect tab.texts(css("main .badge")) == ["Not now", "Interested", "Meeting booked"]
-    expect history(tab) == [
+    expect callback_lines(tab) == [
       "Callback promised for Tue, Mar 2, 2027",
       "Done on Tue, Mar 2, 2027",
       "Interested",
@@ -390,9 +365,9 @@ test "an answer is saved only with its next callback, and can be corrected on a 
     reply(ann, ida, on(2))
     wait(day)
     tab = ann.open_tab("/prospects/{ida}")
-    type_reply(tab, "Ida", "Interested", "2027-03-02")
+    save_reply(tab, "Ida", "Interested", "2027-03-02")
     expect tab.has_text(css(".field-error"), "There's no room on Tuesday, March 2.")
-    expect history(tab) == ["Callback promised for Tue, Mar 2, 2027"]
+    expect callback_lines(tab) == ["Callback promised for Tue, Mar 2, 2027"]
     tab.type("Call back on (optional)", "")
     tab.type("Note", "Wants a demo")
     tab.click("Save reply")
@@ -402,7 +377,8 @@ test "an answer is saved only with its next callback, and can be corrected on a 
     expect tab.is_checked("Interested") and tab.value("Note") == "Wants a demo"
     tab.click("Not interested")
     tab.click("Save reply")
-    expect history(tab)[1..] == ["Done on Tue, Mar 2, 2027", "Wants a demo", "Not interested"]
+    expect callback_lines(tab)[1..]
+      == ["Done on Tue, Mar 2, 2027", "Wants a demo", "Not interested"]
   })
 }
 
@@ -425,7 +401,7 @@ test "undoing a tick erases its answer, so the rep is asked first" {
 
     tab.click("Call Ida, callback 1")
     tab.click("Undo it")
-    expect history(tab) == ["Callback promised for Tue, Mar 2, 2027", "After 2 pm"]
+    expect callback_lines(tab) == ["Callback promised for Tue, Mar 2, 2027", "After 2 pm"]
   })
 }
 
@@ -454,7 +430,7 @@ test "a lead sees a callback but can't change it, and another rep can't see it" 
     reply(ann, ida, on(2, "After 2 pm"))
     wait(day)
     (tab, seen) = (lead.open_tab("/prospects/{ida}"), seen_now(lead, ida))
-    expect history(tab) == ["Callback promised for Tue, Mar 2, 2027", "After 2 pm"]
+    expect callback_lines(tab) == ["Callback promised for Tue, Mar 2, 2027", "After 2 pm"]
     expect tab.is_disabled("Call Ida, callback 1") and tab.count(css("main button")) == 0
     tab.click("ann's plan")
     expect tab.is_disabled("Call Ida, callback 1") and tab.count(css(".tasks button")) == 0
@@ -489,11 +465,11 @@ test "a day lists its callbacks first, by their promise and then by the prospect
     tab.reload()
     expect tab.texts(css(".tasks .name")) == ["Kim", "Ida", "Joe", "Lou"]
     expect tab.texts(css(".tasks small"))[0] == "Callback, promised for Tue, Mar 2 · Ask for Mo"
-    type_reply(tab, "Joe", "Meeting booked")
+    save_reply(tab, "Joe", "Meeting booked")
     expect tab.texts(css(".tasks .ticked :is(.name, .badge)")) == ["Joe", "Meeting booked"]
-    expect listed(ann, "?filter=status:callback")
+    expect listed_next_steps(ann, "?filter=status:callback")
       == ["Ida|Callback|Thu, Mar 4", "Kim|Callback|Thu, Mar 4"]
-    expect listed(ann, "?filter=status:replied") == ["Joe|Meeting booked|"]
+    expect listed_next_steps(ann, "?filter=status:replied") == ["Joe|Meeting booked|"]
   })
 }
 
@@ -503,7 +479,7 @@ test "a prospect's outcome is their last answer, even if a later callback has no
     reply(ann, ida, on(1))
     ann.send(Server.callbacks.answer(ida, seen_now(ann, ida), :interested, "", callback: on(1)))
     ann.send(Server.callbacks.tick(ida, seen_now(ann, ida)))
-    expect listed(ann).has("Ida|Interested|")
+    expect listed_next_steps(ann).has("Ida|Interested|")
     expect ann.open_tab("/").texts(css(".tasks li .badge")) == List.filled(3, "Interested")
   })
 }
@@ -527,7 +503,7 @@ test "a callback keeps its date while days off move the steps, even if that over
     expect busy_days(tab) == ["Today 1: 2", "Wed 3: 1", "Mon 8: 1", "Tue 16: 1"]
     tab.click("Monday, March 8: 1 of 1 steps")
     expect tab.texts(css("dialog small")) == ["Callback, promised for Thu, Mar 4"]
-    expect listed(ann)[0] == "Ida|Callback|Mon, Mar 8"
+    expect listed_next_steps(ann)[0] == "Ida|Callback|Mon, Mar 8"
 
     tab.visit("/calendar")
     tab.click("Cancel Thu, Mar 4 to Fri, Mar 5, 2027")
@@ -554,17 +530,17 @@ test "what a rep has just saved on a screen doesn't stop their next press there"
     reply(ann, ida, on(2))
     wait(day)
     tab = ann.open_tab("/prospects/{ida}")
-    type_reply(tab, "Ida", "Interested", "2027-03-09")
+    save_reply(tab, "Ida", "Interested", "2027-03-09")
     tab.click("Change callback")
     tab.type("Call back on", "2027-03-10")
     tab.click("Save callback")
     tab.click("Cancel callback")
     tab.click("Call Ida, callback 1")
     tab.click("Undo it")
-    expect history(tab) == ["Callback promised for Tue, Mar 2, 2027"]
+    expect callback_lines(tab) == ["Callback promised for Tue, Mar 2, 2027"]
 
     tab.click("Today")
-    type_reply(tab, "Ida", "Interested")
+    save_reply(tab, "Ida", "Interested")
     tab.click("Call Ida, callback 1")
     tab.click("Undo it")
     expect tab.is_visible("0 of 1 done")
@@ -579,6 +555,6 @@ test "a callback that another tab has just ticked isn't unticked by a press that
     ann.send(Server.callbacks.tick(ida, seen_now(ann, ida)))
     wait(5s)
     tab.click("Call Ida, callback 1")
-    expect tab.is_checked("Call Ida, callback 1") and tab.has_text(css("body"), "has changed since")
+    expect tab.is_checked("Call Ida, callback 1") and says(tab, "has changed since")
   })
 }

@@ -4,7 +4,7 @@ import ./account { joined, signed_in }
 import ./main { play }
 import ./test_helpers/requests { add_pattern, give_limit, new_rep, start_new, tick_each }
 import ./test_helpers/samples { days }
-import ./today { busy_days }
+import ./test_helpers/screens { busy_days, chart }
 
 with scenarios, test_tabs
 
@@ -15,13 +15,6 @@ fn rep_with_a_prospect(name: Str) -> TestClient {
   rep
 }
 
-fn chart_of(rep: TestClient) -> List<Text> {
-  tab = rep.open_tab("/")
-  found = busy_days(tab)
-  tab.close()
-  found
-}
-
 test "time off moves only that rep's steps, and canceling it moves them back" {
   play(() => {
     (ann, bo) = (rep_with_a_prospect("ann"), rep_with_a_prospect("bo"))
@@ -29,11 +22,11 @@ test "time off moves only that rep's steps, and canceling it moves them back" {
     tab.type("First day", "2027-03-03")
     tab.type("Last day, if it's longer", "2027-03-07")
     tab.click("Add time off")
-    expect chart_of(ann) == ["Today 1: 1", "Mon 8: 1", "Wed 17: 1"]
-    expect chart_of(bo) == ["Today 1: 1", "Wed 3: 1", "Fri 12: 1"]
+    expect chart(ann) == ["Today 1: 1", "Mon 8: 1", "Wed 17: 1"]
+    expect chart(bo) == ["Today 1: 1", "Wed 3: 1", "Fri 12: 1"]
 
     tab.click("Cancel Wed, Mar 3 to Sun, Mar 7, 2027")
-    expect chart_of(ann) == chart_of(bo)
+    expect chart(ann) == chart(bo)
   })
 }
 
@@ -44,9 +37,7 @@ test "a holiday moves everyone's steps, and counts once if a rep is off anyway" 
     lead = signed_in("admin").open_tab("/calendar")
     lead.type(css("#holidays [name=first]"), "2027-03-12")
     lead.click("Add a holiday")
-    for rep in [ann, bo] {
-      expect chart_of(rep) == ["Today 1: 1", "Wed 3: 1", "Mon 15: 1"]
-    }
+    for rep in [ann, bo] { expect chart(rep) == ["Today 1: 1", "Wed 3: 1", "Mon 15: 1"] }
   })
 }
 
@@ -70,7 +61,7 @@ test "time off isn't refused for moving a day that's already over the limit" {
     _ = start_new(ann, ["Ida", "Joe"], add_pattern([1, 3]))
     give_limit(ann, 1)
     ann.send(Server.days_off.add_time_off(days(2, 2)))
-    expect chart_of(ann) == ["Today 1: 2", "Thu 4: 2"]
+    expect chart(ann) == ["Today 1: 2", "Thu 4: 2"]
   })
 }
 
@@ -118,6 +109,6 @@ test "a rep who has been taken off the team can't cancel their time off" {
     give_limit(ann, none)
     expect ann.send(Server.days_off.cancel_time_off(id)) fails e and e.kind is :forbidden
     give_limit(ann, 1)
-    expect chart_of(ann) == ["Today 1: 1", "Mon 8: 1", "Wed 17: 1"]
+    expect chart(ann) == ["Today 1: 1", "Mon 8: 1", "Wed 17: 1"]
   })
 }

@@ -10,7 +10,7 @@ import ./test_helpers/requests {
   add_pattern, new_rep, profile_of, queue, start_new, tick_each, try_now,
 }
 import ./test_helpers/samples { march }
-import ./today { busy_days }
+import ./test_helpers/screens { begin_reply, busy_days, says }
 
 with scenarios, test_tabs
 
@@ -39,8 +39,7 @@ test "a rep starts a prospect from their screen, and undoes a reply and the star
     expect tab.is_visible("Room for 4 today. Wednesday, March 3 sets the limit.")
     tab.click("Start on Calls")
 
-    tab.click("Record reply from Ida")
-    tab.click("Not now")
+    begin_reply(tab, "Ida", "Not now")
     tab.type("Note", "Try in May")
     tab.type("Today's call", "It wasn't needed, since they replied first")
     tab.click("Save reply")
@@ -108,7 +107,7 @@ test "deleting a prospect who seemed to be waiting doesn't erase a meeting that'
     )
     wait(5s)
     laptop.click("Delete")
-    expect laptop.is_visible("Tuesday at 3") and laptop.has_text(css("body"), "has changed since")
+    expect laptop.is_visible("Tuesday at 3") and says(laptop, "has changed since")
   })
 }
 

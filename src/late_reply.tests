@@ -10,7 +10,7 @@ import ./patterns { ListedPattern }
 import ./test_helpers/requests {
   add_pattern, give_limit, new_rep, queue, start_new, tick_each, try_again, try_now,
 }
-import ./trying_again { chart, lines, listed, waiting }
+import ./test_helpers/screens { begin_reply, chart, listed_status, save_reply, try_lines, waiting }
 
 with scenarios, test_tabs
 
@@ -34,27 +34,24 @@ fn on_a_full_day(scene: fn(Scene)) {
 const idas_line = "Calls, March 1 to March 1, 2027"
 const joes_days: List<Text> = ["Today 1: 2", "Wed 3: 1", "Fri 12: 1"]
 
-fn type_reply(tab: BrowserTab, outcome: Str) {
-  tab.click("Record reply from Ida")
-  tab.click(outcome)
-}
-
 test "a reply takes them out of the queue, and taking it back returns them to their place" {
   on_a_full_day(given => {
     Scene { ann, ida, calls, tab, .. } = given
-    type_reply(tab, "Not interested")
+    begin_reply(tab, "Ida", "Not interested")
     expect tab.count(css("dialog select")) == 0
     tab.click("Save reply")
-    expect waiting(ann) == ["Kim", "Lee"] and chart(ann) == joes_days and lines(tab) == [idas_line]
-    expect listed(ann, "Ida") == "Not interested|" and tab.is_visible("Replied on Mon, Mar 1")
+    expect waiting(ann) == ["Kim", "Lee"]
+      and chart(ann) == joes_days
+      and try_lines(tab) == [idas_line]
+    expect listed_status(ann, "Ida") == "Not interested|"
+      and tab.is_visible("Replied on Mon, Mar 1")
     expect tab.texts(css(".card button")) == ["Take back the reply", "Book a callback"]
 
     tab.click("Take back the reply")
     expect waiting(ann) == ["Kim", "Ida", "Lee"] and chart(ann) == joes_days
-    expect listed(ann, "Ida") == "Waiting|" and lines(tab) == [idas_line]
+    expect listed_status(ann, "Ida") == "Waiting|" and try_lines(tab) == [idas_line]
 
-    type_reply(tab, "Not interested")
-    tab.click("Save reply")
+    save_reply(tab, "Ida", "Not interested")
     scenarios.move_clock(day)
     expect ann.send(Server.outreach.start([ida], calls)) fails e and e.message == "Ida has replied."
     expect try_again(ann, ida) fails e and e.message == "Ida has replied, so can't be tried again."
@@ -81,7 +78,7 @@ test "it can't be recorded for someone who was never started, or by anyone but t
 test "its callback follows the usual rules, and outlasts a restart" {
   on_a_full_day(given => {
     Scene { ann, tab, .. } = given
-    type_reply(tab, "Interested")
+    begin_reply(tab, "Ida", "Interested")
     tab.type("Call back on (optional)", "2027-03-01")
     tab.click("Save reply")
     expect tab.has_text(css("dialog"), "There's no room on Monday, March 1.")
@@ -92,7 +89,7 @@ test "its callback follows the usual rules, and outlasts a restart" {
     expect not tab.is_visible("Take back the reply")
     tab.close()
     for _ in 0..2 {
-      expect listed(ann, "Ida") == "Callback|" and waiting(ann) == ["Kim", "Lee"]
+      expect listed_status(ann, "Ida") == "Callback|" and waiting(ann) == ["Kim", "Lee"]
       expect chart(ann) == ["Today 1: 2", "Wed 3: 2", "Fri 12: 1"]
       kill()
       scenarios.start([])
@@ -103,14 +100,14 @@ test "its callback follows the usual rules, and outlasts a restart" {
 test "a dialog that was opened while they waited can't end a start that's made since" {
   on_a_full_day(given => {
     Scene { ann, ida, calls, tab, .. } = given
-    type_reply(tab, "Not now")
+    begin_reply(tab, "Ida", "Not now")
     tab.type("Note", "Try in May")
     give_limit(ann, 3)
     ann.send(Server.outreach.start([ida], calls))
     wait(5s)
     tab.click("Save reply")
     expect tab.has_text(css("dialog"), "Ida has been started since")
-    expect tab.value("Note") == "Try in May" and listed(ann, "Ida") == "In progress|0 of 3"
+    expect tab.value("Note") == "Try in May" and listed_status(ann, "Ida") == "In progress|0 of 3"
   })
 }
 
@@ -127,6 +124,6 @@ test "a reply and a start race for someone who's waiting, and only one is saved"
     replies = simulate(only: [], () => tasks.map_index(2, i => ann.post_call(racing[i])))
     has_replied = replies[0].status() == 200
     expect has_replied != (replies[1].status() == 200)
-    expect listed(ann, "Ida") == if has_replied { "Not now|" } else { "In progress|0 of 3" }
+    expect listed_status(ann, "Ida") == if has_replied { "Not now|" } else { "In progress|0 of 3" }
   })
 }

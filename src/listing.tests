@@ -8,6 +8,7 @@ import ./outreach
 import ./prospects
 import ./test_helpers/requests { add_pattern, new_rep, queue, start_new, tick_each, try_now }
 import ./test_helpers/samples { march }
+import ./test_helpers/screens { paste_list, says }
 import ./time_zone
 
 with scenarios, test_tabs
@@ -101,9 +102,7 @@ test "a lead can list a rep's prospects, and another rep can't" {
 test "a pasted list joins the queue in order, without those whom the rep already has" {
   play(() => {
     tab = ann_with_each_status().open_tab("/prospects?filter=status:queued")
-    tab.click("Paste a list")
-    tab.type("One prospect on each line", "Zoe\n,Acme")
-    tab.click("Add to the queue")
+    paste_list(tab, "Zoe\n,Acme")
     expect tab.is_visible("Line 2 has no name.")
     tab.type("One prospect on each line", "Zoe\nida\nMax,Acme")
     tab.click("Add to the queue")
@@ -131,18 +130,12 @@ test "a pasted list's heading is followed, as the dialog says" {
   })
 }
 
-fn paste(tab: BrowserTab, list: Str) {
-  tab.click("Paste a list")
-  tab.paste("One prospect on each line", list)
-  tab.click("Add to the queue")
-}
-
 const two_johns = "John,Smith,Acme,555 0100\nJohn,Park,Acme,555 0101"
 
 test "a list isn't added if only an extra column tells two people apart" {
   play(() => {
     tab = new_rep("ann", 2).open_tab("/prospects")
-    paste(tab, "First name,Surname,Company,Mobile\n{two_johns}")
+    paste_list(tab, "First name,Surname,Company,Mobile\n{two_johns}")
     expect tab.texts(css(".name")).is_empty()
     expect tab.has_text(css(".field-error"), "Lines 2 and 3 differ in “Surname”")
   })
@@ -152,7 +145,7 @@ test "the lines that were skipped are named" {
   play(() => {
     tab = new_rep("ann", 2).open_tab("/prospects")
     for _ in 0..2 {
-      paste(tab, "First name,Last name,Company,Mobile\n{two_johns}")
+      paste_list(tab, "First name,Last name,Company,Mobile\n{two_johns}")
     }
 
     expect tab.is_visible("Added 2 prospects to the queue.")
@@ -160,7 +153,7 @@ test "the lines that were skipped are named" {
       "Added 0 prospects to the queue. Skipped 2 that you already have, on lines 2 and 3."
     )
 
-    paste(tab, "Name,Title\nIda,CFO\nIda,CFO")
+    paste_list(tab, "Name,Title\nIda,CFO\nIda,CFO")
     expect tab.is_visible(
       "Added 1 prospect to the queue. Skipped 1 that you already have, on line 3."
     )
@@ -168,10 +161,10 @@ test "the lines that were skipped are named" {
 
     // Blank lines and each line of a quoted cell count, and only the first ten are named.
     for count in [10, 11] {
-      paste(tab, "\nNew {count},,,,\"one\ntwo\"\n\n" + "Ida\n".repeat(count))
+      paste_list(tab, "\nNew {count},,,,\"one\ntwo\"\n\n" + "Ida\n".repeat(count))
       which = if count > 10 { ". The first ten are" } else { "," }
       lines = "lines 5, 6, 7, 8, 9, 10, 11, 12, 13 and 14"
-      expect tab.has_text(css("body"), "Skipped {count} that you already have{which} on {lines}.")
+      expect says(tab, "Skipped {count} that you already have{which} on {lines}.")
     }
   })
 }
@@ -193,10 +186,8 @@ test "a full list with long notes in Russian can be pasted" {
   set_time_limit(2m)
   play(() => {
     tab = new_rep("ann", 4).open_tab("/")
-    tab.click("Paste a list")
     lines = List.filled_by(500, i => "Prospect {i},,,,{"я".repeat(2_000)}")
-    tab.paste("One prospect on each line", lines.join("\n"))
-    tab.click("Add to the queue")
+    paste_list(tab, lines.join("\n"))
     expect tab.is_visible("Added 500 prospects to the queue.")
   })
 }
@@ -205,10 +196,8 @@ test "a full list with hundreds of columns can be pasted" {
   set_time_limit(2m)
   play(() => {
     tab = new_rep("ann", 4).open_tab("/")
-    tab.click("Paste a list")
     lines = List.filled_by(500, i => "{"x\t".repeat(400)}Prospect {i}")
-    tab.paste("One prospect on each line", "{"T\t".repeat(400)}Name\n{lines.join("\n")}")
-    tab.click("Add to the queue")
+    paste_list(tab, "{"T\t".repeat(400)}Name\n{lines.join("\n")}")
     expect tab.is_visible("Added 500 prospects to the queue.")
   })
 }

@@ -9,7 +9,7 @@ import ./patterns { ListedPattern }
 import ./test_helpers/requests {
   add_pattern, new_rep, profile_of, queue, save_pattern, start_new, tick_each, try_now,
 }
-import ./today { busy_days }
+import ./test_helpers/screens { begin_reply, busy_days, says }
 
 with scenarios, test_tabs
 
@@ -28,8 +28,6 @@ fn reconnect(tab: BrowserTab) {
   wait(30s)
 }
 
-fn says(tab: BrowserTab, text: Str) -> Bool { tab.has_text(css("body"), text) }
-
 test "an old tick, and a reply dialog left at “I did it”, don't tick a later try's first call" {
   (is_same_day, is_on_today) = (each(false, true), each(true, false))
   play(() => {
@@ -38,8 +36,7 @@ test "an old tick, and a reply dialog left at “I did it”, don't tick a later
     kim = copy start_new(ann, ["Kim"], once)[0]
     address = if is_on_today { "/" } else { "/prospects/{kim}" }
     (phone, tab) = (offline_screen(ann, address), ann.open_tab(address))
-    tab.click("Record reply from Kim")
-    tab.click("Interested")
+    begin_reply(tab, "Kim", "Interested")
     tab.type("Note", "Send a quote")
 
     tick_each(ann, [kim], 0)

@@ -4,6 +4,7 @@ import ./account { signed_in }
 import ./main { play }
 import ./test_helpers/requests { add_pattern, new_rep }
 import ./test_helpers/samples { calls_on, pattern_edit }
+import ./test_helpers/screens { says }
 
 test "a lead adds, edits and deletes a pattern" with scenarios, test_tabs {
   play(() => {
@@ -83,7 +84,7 @@ test "steps that are out of order aren't said to be unsaved" with scenarios, tes
     tab.type("Name", "Cold")
     tab.click("Save pattern")
     expect tab.texts(css("article li")) == ["Day 1: Call", "Day 10: Call", "Day 12: Call last"]
-    expect not tab.has_text(css("body"), "may not have been saved")
+    expect not says(tab, "may not have been saved")
   })
 }
 
@@ -131,7 +132,7 @@ test "a refused form stays as it was typed, and marks just what's wrong" with sc
       [0, 1, 2].sorted_by(i => (days[i].to_int() else 0, i)).map(i => "{days[i]}: row {i + 1}")
     saved = lead.send(Server.patterns.list()).last()?.pattern.steps else []
     expect saved.map(step => "{step.day}: {step.hint}") == expected
-    expect tab.count(css("dialog")) == 0 and not tab.has_text(css("body"), "You had typed")
+    expect tab.count(css("dialog")) == 0 and not says(tab, "You had typed")
   })
 }
 

@@ -10,6 +10,7 @@ import ./outreach
 import ./listing
 import ./test_helpers/requests { add_pattern, new_rep, profile_of, queue, start_new, try_now }
 import ./test_helpers/samples { march }
+import ./test_helpers/screens { paste_list }
 
 test "nobody is added twice, but a namesake can be" with scenarios {
   play(() => {
@@ -187,9 +188,7 @@ test "a rep can have 20,000 prospects, and is told how many more there's room fo
     }
 
     tab = ann.open_tab("/prospects")
-    tab.click("Paste a list")
-    tab.type("One prospect on each line", "Ida\nJoe\nKim")
-    tab.click("Add to the queue")
+    paste_list(tab, "Ida\nJoe\nKim")
     expect tab.is_visible(
       "A rep can have up to 20,000 prospects. You have room for 2 more, so nobody was added."
     )

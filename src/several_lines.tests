@@ -6,15 +6,14 @@ import ../share/details { Details }
 import ./main { play }
 import ./prospects
 import ./test_helpers/requests { new_rep, profile_of }
+import ./test_helpers/screens { paste_list }
 
 with scenarios, test_tabs
 
 test "two phone numbers stay apart in “Edit details”, and after an edit" {
   play(() => {
     tab = new_rep("ann", 2).open_tab("/")
-    tab.click("Paste a list")
-    tab.paste("One prospect on each line", "Name\tPhone\nIda\t\"555 0100\n555 0101\"")
-    tab.click("Add to the queue")
+    paste_list(tab, "Name\tPhone\nIda\t\"555 0100\n555 0101\"")
     tab.click("Ida")
     tab.click("Edit details")
     expect tab.value("Phone") == "555 0100\n555 0101"

@@ -3,7 +3,8 @@ import server/scenarios { wait }
 import ./account { signed_in }
 import ./main { play }
 import ./test_helpers/requests { add_pattern, new_rep, start_new }
-import ./today { busy_days }
+import ./test_helpers/screens { busy_days }
+import ./today
 
 with scenarios, test_tabs
 

@@ -8,16 +8,9 @@ import ./test_helpers/requests {
   add_pattern, ann_before_a_busy_friday, give_limit, new_rep, queue, start_new, tick_each,
 }
 import ./test_helpers/samples { calls_on, pattern_edit }
+import ./test_helpers/screens { busy_days, room_shown, says }
 
 with scenarios, test_tabs
-
-// The chart's days that have any steps, as in "Fri 12: 3".
-pub fn busy_days(tab: BrowserTab) -> List<Text> {
-  (labels, totals) = (tab.texts(css(".day .date")), tab.texts(css(".day .total")))
-  List.filled_by(labels.size, i => "{labels[i]}: {totals[i]}").filter(it => not it.ends_with(": 0"))
-}
-
-pub fn room_shown(tab: BrowserTab) -> Text { tab.texts(css(".room strong")).join("") }
 
 test "the screen says how many fit, and names the future day that sets the limit" {
   play(() => {
@@ -144,7 +137,7 @@ test "one press starts everyone who fits, oldest first, whatever the network doe
     wait(45s)
     expect busy_days(tab) == ["Today 1: 7", "Wed 3: 7"]
     expect tab.texts(css(".queue .name")) == ["b", "a"]
-    expect not tab.has_text(css("body"), "already been started")
+    expect not says(tab, "already been started")
   })
 }
 
@@ -176,7 +169,7 @@ test "a start is stopped once if a lead has changed the pattern, but not if the 
       .send(Server.patterns.update(second.id, pattern_edit(second.pattern, calls_on([1, 5]))))
     wait(5s)
     tab.click("Start Joe")
-    expect tab.has_text(css("body"), "has changed since")
+    expect says(tab, "has changed since")
     wait(1s)
     tab.click("Start Joe")
     expect busy_days(tab) == ["Today 1: 2", "Thu 4: 1", "Fri 5: 1"]

@@ -11,12 +11,13 @@ import ./main { play }
 import ./outreach
 import ./patterns { ListedPattern }
 import ./prospects
-import ./today { busy_days }
+import ./today
 import ./callbacks
 import ./test_helpers/requests {
   add_pattern, give_limit, new_rep, profile_of, queue, start_new, tick_each, try_again, try_now,
 }
 import ./test_helpers/samples { march, pattern_edit }
+import ./test_helpers/screens { busy_days, chart, listed_status, says, try_lines, waiting }
 
 with scenarios, test_tabs
 
@@ -53,38 +54,11 @@ fn on_march_15(scene: fn(Scene)) {
   })
 }
 
-// The names in the queue, which Today and Prospects have to agree on.
-pub fn waiting(rep: TestClient) -> List<Text> {
-  tab = rep.open_tab("/")
-  names = tab.texts(css(".queue .name"))
-  tab.visit("/prospects?filter=status:queued")
-  expect tab.texts(css(".name")) == names
-  tab.close()
-  names
-}
-
-pub fn chart(rep: TestClient) -> List<Text> {
-  tab = rep.open_tab("/")
-  found = busy_days(tab)
-  tab.close()
-  found
-}
-
 fn try_count(rep: TestClient, id: Text) -> Int {
   profile_of(rep, id).dossier.current_try.earlier_tries
 }
 
-pub fn lines(tab: BrowserTab) -> List<Text> { tab.texts(css(".tries li")) }
-
 const first_line = "Calls, March 1 to March 12, 2027"
-
-// A prospect's status and steps done, as they're listed.
-pub fn listed(rep: TestClient, name: Str) -> Text {
-  tab = rep.open_tab("/prospects?search={name}")
-  cells = tab.texts(css("tbody td"))
-  tab.close()
-  "{cells[2]}|{cells[4]}"
-}
 
 test "the button asks first, and then a line takes the place of the steps" {
   on_march_15(given => {
@@ -94,18 +68,18 @@ test "the button asks first, and then a line takes the place of the steps" {
     tab = ann.open_tab("/prospects/{ida}")
     tab.click("Try again")
     tab.click("Cancel")
-    expect listed(ann, "Ida") == "No reply|3 of 3" and lines(tab).is_empty()
+    expect listed_status(ann, "Ida") == "No reply|3 of 3" and try_lines(tab).is_empty()
 
     tab.click("Try again")
     tab.click("Add to the queue")
-    expect listed(ann, "Ida") == "Waiting|" and lines(tab) == [first_line]
+    expect listed_status(ann, "Ida") == "Waiting|" and try_lines(tab) == [first_line]
     expect tab.texts(css("dd")) == ["555 0100", "None", "Met in May"]
     expect tab.count(css(".when")) == 0 and not tab.is_visible("Try again")
 
     tab.click("Start on Calls")
-    expect lines(tab) == [first_line] and not tab.is_visible("Try again")
+    expect try_lines(tab) == [first_line] and not tab.is_visible("Try again")
     tab.click("Put back in the queue")
-    expect lines(tab) == [first_line]
+    expect try_lines(tab) == [first_line]
       and not ann.open_tab("/prospects/{kim}").is_visible("Try again")
   })
 }
@@ -121,18 +95,18 @@ test "each try gets its line, which keeps the pattern's name as it was" {
     wait(day)
     tick_each(ann, [ida], 1)
     wait(day * 2)
-    expect listed(ann, "Ida") == "No reply|2 of 2"
+    expect listed_status(ann, "Ida") == "No reply|2 of 2"
     tab = ann.open_tab("/prospects/{ida}")
     tab.click("Try again")
     tab.click("Add to the queue")
     both: List<Text> = [first_line, "Short, March 15 to March 16, 2027"]
-    expect lines(tab) == both
+    expect try_lines(tab) == both
 
     ListedPattern { id, pattern } = calls.value
     renaming = pattern_edit(pattern, Pattern { ..pattern, name: "Rings" })
     _ = signed_in("admin").send(Server.patterns.update(id, renaming))
     tab.reload()
-    expect tab.is_visible("Start on Rings") and lines(tab) == both
+    expect tab.is_visible("Start on Rings") and try_lines(tab) == both
   })
 }
 
@@ -144,7 +118,8 @@ test "a line has the day on which a late step was ticked, and both years if they
     later = signed_in("ann")
     tick_each(later, [kim], 0)
     try_again(later, kim)
-    expect lines(later.open_tab("/prospects/{kim}")) == ["Calls, March 15, 2027 to January 1, 2028"]
+    expect try_lines(later.open_tab("/prospects/{kim}"))
+      == ["Calls, March 15, 2027 to January 1, 2028"]
   })
 }
 
@@ -164,8 +139,8 @@ test "an old screen can't try again with someone who has replied" {
 
     // A question that's still open is withdrawn, along with its button.
     reason = if is_on_its_way { "Joe has replied" } else { "This page changed before you could" }
-    expect tab.has_text(css("body"), reason) and not tab.is_visible("Add to the queue")
-    expect listed(ann, "Joe") == "Not interested|3 of 3" and lines(tab).is_empty()
+    expect says(tab, reason) and not tab.is_visible("Add to the queue")
+    expect listed_status(ann, "Joe") == "Not interested|3 of 3" and try_lines(tab).is_empty()
   })
 }
 
@@ -174,7 +149,7 @@ test "a lead sees the lines but no button, and another rep sees neither" {
     Scene { ann, ida, joe, .. } = given
     try_again(ann, ida)
     lead = signed_in("admin").open_tab("/prospects/{ida}")
-    expect lines(lead) == [first_line] and lead.count(css("main button")) == 0
+    expect try_lines(lead) == [first_line] and lead.count(css("main button")) == 0
     lead.visit("/prospects/{joe}")
     expect lead.count(css(".when")) == 3 and lead.count(css("main button")) == 0
     expect profile_of(new_rep("bo", 2), ida) fails e and e.kind is :not_found
@@ -189,7 +164,7 @@ test "a delete from before they were tried again is stopped once" {
     try_again(ann, ida)
     wait(5s)
     tab.click("Delete")
-    expect tab.has_text(css("body"), "has changed since") and waiting(ann) == ["Kim", "Ida"]
+    expect says(tab, "has changed since") and waiting(ann) == ["Kim", "Ida"]
 
     tab.click("Delete prospect")
     expect tab.is_visible("Their details, steps and earlier tries will be gone for good.")
@@ -217,7 +192,7 @@ test "they go to the back of the queue, and an undone start returns them to that
     scenarios.start([])
     _ = queue(ann, ["Mo"])
     expect waiting(ann) == ["Ida", "Lee", "Joe", "Mo"]
-    expect lines(ann.open_tab("/prospects/{ida}")) == [first_line]
+    expect try_lines(ann.open_tab("/prospects/{ida}")) == [first_line]
   })
 }
 

@@ -5,6 +5,7 @@ import ./account { signed_in }
 import ./main { play }
 import ./outreach
 import ./test_helpers/requests { add_pattern, give_limit, new_rep, start_new, try_now }
+import ./test_helpers/screens { says }
 
 with scenarios, test_tabs
 
@@ -52,7 +53,7 @@ test "a dialog asks before it's dismissed if something has been typed in it, and
 
     tab.press("escape")
     tab.click("Discard")
-    expect tab.count(css("dialog")) == 0 and not tab.has_text(css("body"), "You had typed")
+    expect tab.count(css("dialog")) == 0 and not says(tab, "You had typed")
     tab.click(button)
     expect tab.value(field) != "12"
   })
