@@ -15,9 +15,7 @@ import ./team
 import ./patterns
 import ./prospects
 import ./reset
-import ./test_helpers/requests {
-  add_pattern, give_limit, new_rep, profile_of, seen_now, start_new, try_now,
-}
+import ./test_helpers/requests { add_pattern, give_limit, new_rep, profile_of, put_back_in_queue, seen_callback, seen_try, start_new, tick_step }
 import ./test_helpers/samples { calls_on, days, march, pattern_edit }
 import ./time_zone
 import ./today
@@ -72,7 +70,7 @@ test "a rep can't tell anything about another's prospects or time off" with scen
 
     // Or to start someone, and undo it.
     bo.send(Server.outreach.start(added, Seen.of(bo.send(Server.patterns.list())[0])))
-    bo.send(Server.outreach.unstart(added[0], try_now(bo, added[0])))
+    put_back_in_queue(bo, added[0])
   })
 }
 
@@ -196,7 +194,7 @@ fn work_on_prospects(rep: TestClient, name: Str) {
   reply = ShownReply { outcome: :meeting, date: march(1), note: "{name}'s note" }
 
   // Everyone who's started on this pattern below is on the same day of their first try.
-  first_try = try_now(rep, ids[0])
+  first_try = seen_try(rep, ids[0])
   rep.send(Server.outreach.tick(ids[0], first_try, 0))
   rep.send(Server.outreach.untick(ids[0], first_try, 0))
   rep.send(Server.outreach.tick(ids[1], first_try, 0))
@@ -209,15 +207,15 @@ fn work_on_prospects(rep: TestClient, name: Str) {
   rep.send(Server.outreach.start(ids[..1], pattern))
   rep.send(Server.callbacks.book(ids[1], Booking { date: march(1), note: "{name}'s promise" }))
   moved = Booking { date: march(2), note: "{name}'s new promise" }
-  rep.send(Server.callbacks.change(ids[1], seen_now(rep, ids[1]), moved))
-  rep.send(Server.callbacks.cancel(ids[1], seen_now(rep, ids[1])))
+  rep.send(Server.callbacks.change(ids[1], seen_callback(rep, ids[1]), moved))
+  rep.send(Server.callbacks.cancel(ids[1], seen_callback(rep, ids[1])))
   rep.send(Server.callbacks.book(ids[1], Booking { ..moved, date: march(1) }))
-  rep.send(Server.callbacks.tick(ids[1], seen_now(rep, ids[1])))
-  rep.send(Server.callbacks.untick(ids[1], seen_now(rep, ids[1])))
+  rep.send(Server.callbacks.tick(ids[1], seen_callback(rep, ids[1])))
+  rep.send(Server.callbacks.untick(ids[1], seen_callback(rep, ids[1])))
   rep.send(
     Server.callbacks.answer(
       ids[1],
-      seen_now(rep, ids[1]),
+      seen_callback(rep, ids[1]),
       :not_now,
       "{name}'s answer",
       callback: moved,
@@ -231,23 +229,23 @@ fn work_on_prospects(rep: TestClient, name: Str) {
   // This one is left with an earlier try, and ready to be tried again.
   one_call = Seen.of(rep.send(Server.patterns.list())[1])
   silent = start_new(rep, ["{name}'s silent one"], one_call)
-  unanswered = try_now(rep, silent[0])
+  unanswered = seen_try(rep, silent[0])
   rep.send(Server.outreach.tick(silent[0], unanswered, 0))
   rep.send(Server.outreach.try_again(silent[0], unanswered))
-  waiting = try_now(rep, silent[0])
+  waiting = seen_try(rep, silent[0])
   rep.send(Server.outreach.record_reply(silent[0], waiting, :interested, reply.note))
   late_reply = ShownReply { ..reply, outcome: :interested }
   rep.send(Server.outreach.take_back_reply(silent[0], waiting, Seen.of(late_reply)))
   rep.send(Server.outreach.start(silent, one_call))
-  rep.send(Server.outreach.tick(silent[0], try_now(rep, silent[0]), 0))
+  tick_step(rep, silent[0], 0)
 
   // That one's callback is left open, and this one's is left ticked.
   done = copy start_new(rep, ["{name}'s last"], pattern)[0]
   today = Booking { date: march(1) }
   rep.send(Server.outreach.record_reply(done, first_try, :not_now, "", during: 0, callback: today))
-  rep.send(Server.callbacks.answer(done, seen_now(rep, done), :meeting, ""))
-  rep.send(Server.callbacks.untick(done, seen_now(rep, done)))
-  rep.send(Server.callbacks.tick(done, seen_now(rep, done)))
+  rep.send(Server.callbacks.answer(done, seen_callback(rep, done), :meeting, ""))
+  rep.send(Server.callbacks.untick(done, seen_callback(rep, done)))
+  rep.send(Server.callbacks.tick(done, seen_callback(rep, done)))
 }
 
 // A seed takes several minutes, so this searches with eight, where --thorough would use 128.

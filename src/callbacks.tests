@@ -9,7 +9,8 @@ import ./main { play }
 import ./outreach { ShownReply }
 import ./prospects
 import ./test_helpers/requests {
-  add_pattern, give_limit, new_rep, profile_of, queue, seen_now, start_new, tick_each, try_now,
+  add_pattern, give_limit, new_rep, profile_of, queue, seen_callback, send_reply, start_new,
+  take_back, tick_each,
 }
 import ./test_helpers/samples { days, march }
 import ./test_helpers/screens {
@@ -33,11 +34,11 @@ fn with_ann(scene: fn(TestClient, Text, Text, Text)) {
 fn on(date: Int, note: Str = "") -> Booking { Booking { date: march(date), note } }
 
 fn reply(rep: TestClient, id: Text, callback: Booking? = none) {
-  rep.send(Server.outreach.record_reply(id, try_now(rep, id), :not_now, "", callback: callback))
+  send_reply(rep, id, :not_now, callback: callback)
 }
 
 fn move(rep: TestClient, id: Text, wanted: Booking) {
-  rep.send(Server.callbacks.change(id, seen_now(rep, id), wanted))
+  rep.send(Server.callbacks.change(id, seen_callback(rep, id), wanted))
 }
 
 test "a callback takes the place that the replier's step leaves, and is ticked as a step is" {
@@ -111,9 +112,8 @@ test "a refusal skips full days and days off, and names no day that's out of ran
 test "a step that's ticked along with the reply keeps its place from the callback" {
   with_ann((ann, ida, _, _) => {
     wait(day * 2)
-    expect ann.send(
-      Server.outreach.record_reply(ida, try_now(ann, ida), :not_now, "", during: 1, callback: on(3))
-    ) fails e and e.message.starts_with("There's no room on Wednesday, March 3.")
+    expect send_reply(ann, ida, :not_now, during: 1, callback: on(3)) fails e
+      and e.message.starts_with("There's no room on Wednesday, March 3.")
     reply(ann, ida, on(3))
   })
 }
@@ -134,8 +134,8 @@ test "only someone who has replied can have a callback, and only one that's open
 test "a reply can't be taken back while there's a callback" {
   with_ann((ann, ida, _, _) => {
     reply(ann, ida, on(4))
-    seen = Seen.of(ShownReply { outcome: :not_now, date: march(1), note: "" })
-    expect ann.send(Server.outreach.take_back_reply(ida, try_now(ann, ida), seen)) fails e
+    shown = ShownReply { outcome: :not_now, date: march(1), note: "" }
+    expect take_back(ann, ida, shown) fails e
       and e.message == "Their reply can't be taken back while they have a callback."
   })
 }
@@ -276,7 +276,7 @@ test "a callback can't be moved to a day off that leads to its own day, or to th
 test "a dialog doesn't save over a change that it hasn't shown, even one that was undone" {
   with_ann((ann, ida, _, _) => {
     reply(ann, ida, on(4))
-    (tab, old_screen) = (ann.open_tab("/prospects/{ida}"), seen_now(ann, ida))
+    (tab, old_screen) = (ann.open_tab("/prospects/{ida}"), seen_callback(ann, ida))
     tab.click("Change callback")
     tab.type("Call back on", "2027-03-09")
     for date in [5, 4] { move(ann, ida, on(date)) }
@@ -293,7 +293,7 @@ test "each callback's answer can book the next, and their screen has them all in
   with_ann((ann, ida, _, _) => {
     reply(ann, ida, on(2))
     wait(day)
-    (tab, old_screen) = (ann.open_tab("/prospects/{ida}"), seen_now(ann, ida))
+    (tab, old_screen) = (ann.open_tab("/prospects/{ida}"), seen_callback(ann, ida))
     save_reply(tab, "Ida", "Interested", "2027-03-09")
     expect chart(ann) == ["Today 2: 1", "Wed 3: 1", "Tue 9: 1", "Fri 12: 1"]
     expect ann.send(Server.today.of(none))?.days[0].done == 1
@@ -333,7 +333,7 @@ test "each callback's answer can book the next, and their screen has them all in
 test "a callback isn't ticked or answered before it's due, or moved or canceled once it's done" {
   with_ann((ann, ida, _, _) => {
     reply(ann, ida, on(8))
-    open = seen_now(ann, ida)
+    open = seen_callback(ann, ida)
     wait(day * 4)
     for call in [
       Server.callbacks.tick(ida, open),
@@ -345,7 +345,7 @@ test "a callback isn't ticked or answered before it's due, or moved or canceled 
     // On Saturday, Monday's callback counts as due.
     wait(day)
     ann.send(Server.callbacks.tick(ida, open))
-    done = seen_now(ann, ida)
+    done = seen_callback(ann, ida)
     for call in [
       Server.callbacks.tick(ida, done),
       Server.callbacks.change(ida, done, on(9)),
@@ -386,7 +386,7 @@ test "undoing a tick erases its answer, so the rep is asked first" {
   with_ann((ann, ida, _, _) => {
     reply(ann, ida, on(2, "After 2 pm"))
     wait(day)
-    ann.send(Server.callbacks.answer(ida, seen_now(ann, ida), :interested, "Wants a demo"))
+    ann.send(Server.callbacks.answer(ida, seen_callback(ann, ida), :interested, "Wants a demo"))
     tab = ann.open_tab("/prospects/{ida}")
     tab.click("Call Ida, callback 1")
     tab.click("Cancel")
@@ -394,7 +394,7 @@ test "undoing a tick erases its answer, so the rep is asked first" {
 
     // An answer that comes in while they're being asked isn't erased unseen.
     tab.click("Call Ida, callback 1")
-    ann.send(Server.callbacks.answer(ida, seen_now(ann, ida), :meeting, "Friday at 3"))
+    ann.send(Server.callbacks.answer(ida, seen_callback(ann, ida), :meeting, "Friday at 3"))
     wait(5s)
     tab.click("Undo it")
     expect tab.is_checked("Call Ida, callback 1") and tab.is_visible("Friday at 3")
@@ -412,11 +412,11 @@ test "undoing a tick from a break that was cut short doesn't overfill the promis
     reply(ann, ida, on(5))
     ann.send(Server.days_off.add_time_off(days(2, 4)))
     wait(day)
-    ann.send(Server.callbacks.tick(ida, seen_now(ann, ida)))
+    ann.send(Server.callbacks.tick(ida, seen_callback(ann, ida)))
     ann.send(Server.days_off.cancel_time_off(ann.send(Server.days_off.upcoming()).time_off[0].id))
     ann.send(Server.callbacks.book(joe, on(5)))
 
-    undoing = Server.callbacks.untick(ida, seen_now(ann, ida))
+    undoing = Server.callbacks.untick(ida, seen_callback(ann, ida))
     expect ann.send(undoing) fails e and e.message.ends_with("Friday, March 5, which has no room.")
     move(ann, joe, on(4))
     ann.send(undoing)
@@ -429,7 +429,7 @@ test "a lead sees a callback but can't change it, and another rep can't see it" 
     (bo, lead) = (new_rep("bo", 2), signed_in("admin"))
     reply(ann, ida, on(2, "After 2 pm"))
     wait(day)
-    (tab, seen) = (lead.open_tab("/prospects/{ida}"), seen_now(lead, ida))
+    (tab, seen) = (lead.open_tab("/prospects/{ida}"), seen_callback(lead, ida))
     expect callback_lines(tab) == ["Callback promised for Tue, Mar 2, 2027", "After 2 pm"]
     expect tab.is_disabled("Call Ida, callback 1") and tab.count(css("main button")) == 0
     tab.click("ann's plan")
@@ -477,8 +477,10 @@ test "a prospect's outcome is their last answer, even if a later callback has no
   with_ann((ann, ida, _, _) => {
     give_limit(ann, 4)
     reply(ann, ida, on(1))
-    ann.send(Server.callbacks.answer(ida, seen_now(ann, ida), :interested, "", callback: on(1)))
-    ann.send(Server.callbacks.tick(ida, seen_now(ann, ida)))
+    ann.send(
+      Server.callbacks.answer(ida, seen_callback(ann, ida), :interested, "", callback: on(1))
+    )
+    ann.send(Server.callbacks.tick(ida, seen_callback(ann, ida)))
     expect listed_next_steps(ann).has("Ida|Interested|")
     expect ann.open_tab("/").texts(css(".tasks li .badge")) == List.filled(3, "Interested")
   })
@@ -516,7 +518,7 @@ test "a holiday counts only the viewer's callbacks, and only those that are open
     (bo, lead) = (new_rep("bo", 2), signed_in("admin"))
     for id in [ida, joe] { reply(ann, id, on(8)) }
     wait(day * 5)
-    ann.send(Server.callbacks.tick(joe, seen_now(ann, joe)))
+    ann.send(Server.callbacks.tick(joe, seen_callback(ann, joe)))
     for date in [7, 8, 9] { lead.send(Server.days_off.add_holiday(days(date, date))) }
     for (viewer, count) in [(ann, 1), (bo, 0), (lead, 0)] {
       expect viewer.send(Server.days_off.upcoming()).holidays.map(it => it.callbacks)
@@ -552,7 +554,7 @@ test "a callback that another tab has just ticked isn't unticked by a press that
     reply(ann, ida, on(2))
     wait(day)
     tab = ann.open_tab("/")
-    ann.send(Server.callbacks.tick(ida, seen_now(ann, ida)))
+    ann.send(Server.callbacks.tick(ida, seen_callback(ann, ida)))
     wait(5s)
     tab.click("Call Ida, callback 1")
     expect tab.is_checked("Call Ida, callback 1") and says(tab, "has changed since")

@@ -7,7 +7,8 @@ import ./main { play }
 import ./outreach
 import ./prospects
 import ./test_helpers/requests {
-  add_pattern, new_rep, profile_of, queue, start_new, tick_each, try_now,
+  add_pattern, new_rep, profile_of, put_back_in_queue, queue, send_reply, start_new, take_back,
+  tick_each, tick_step, untick_step,
 }
 import ./test_helpers/samples { march }
 import ./test_helpers/screens { begin_reply, busy_days, says }
@@ -102,9 +103,7 @@ test "deleting a prospect who seemed to be waiting doesn't erase a meeting that'
     laptop.click("Delete prospect")
 
     ann.send(Server.outreach.start([ida], pattern))
-    ann.send(
-      Server.outreach.record_reply(ida, try_now(ann, ida), :meeting, "Tuesday at 3", during: 0)
-    )
+    send_reply(ann, ida, :meeting, note: "Tuesday at 3", during: 0)
     wait(5s)
     laptop.click("Delete")
     expect laptop.is_visible("Tuesday at 3") and says(laptop, "has changed since")
@@ -120,13 +119,12 @@ fn make_happen(event: Event, rep: TestClient, id: Text) {
   match event {
     :edited => _ = rep.send(Server.prospects.update(id, Edit.of(typed, corrected)))
     :started => rep.send(Server.outreach.start([id], add_pattern([1, 3])))
-    :ticked => rep.send(Server.outreach.tick(id, try_now(rep, id), 0))
-    :unticked => rep.send(Server.outreach.untick(id, try_now(rep, id), 0))
+    :ticked => tick_step(rep, id, 0)
+    :unticked => untick_step(rep, id, 0)
     :night => scenarios.move_clock(day)
-    :replied =>
-      rep.send(Server.outreach.record_reply(id, try_now(rep, id), reply.outcome, reply.note))
-    :taken_back => rep.send(Server.outreach.take_back_reply(id, try_now(rep, id), Seen.of(reply)))
-    :unstarted => rep.send(Server.outreach.unstart(id, try_now(rep, id)))
+    :replied => send_reply(rep, id, reply.outcome, note: reply.note)
+    :taken_back => take_back(rep, id, reply)
+    :unstarted => put_back_in_queue(rep, id)
   }
 }
 

@@ -8,7 +8,8 @@ import ./main { play }
 import ./outreach
 import ./patterns { ListedPattern }
 import ./test_helpers/requests {
-  add_pattern, give_limit, new_rep, queue, start_new, tick_each, try_again, try_now,
+  add_pattern, give_limit, new_rep, put_back_in_queue, queue, seen_try, send_reply, start_new,
+  tick_step, try_again,
 }
 import ./test_helpers/screens { begin_reply, chart, listed_status, save_reply, try_lines, waiting }
 
@@ -22,7 +23,7 @@ fn on_a_full_day(scene: fn(Scene)) {
   play(() => {
     (ann, once, calls) = (new_rep("ann", 2), add_pattern([1]), add_pattern([1, 3, 10]))
     ida = copy start_new(ann, ["Ida"], once)[0]
-    tick_each(ann, [ida], 0)
+    tick_step(ann, ida, 0)
     others = queue(ann, ["Joe", "Kim"])
     try_again(ann, ida)
     _ = queue(ann, ["Lee"])
@@ -55,7 +56,7 @@ test "a reply takes them out of the queue, and taking it back returns them to th
     scenarios.move_clock(day)
     expect ann.send(Server.outreach.start([ida], calls)) fails e and e.message == "Ida has replied."
     expect try_again(ann, ida) fails e and e.message == "Ida has replied, so can't be tried again."
-    expect ann.send(Server.outreach.unstart(ida, try_now(ann, ida))) fails e and e.kind is :invalid
+    expect put_back_in_queue(ann, ida) fails e and e.kind is :invalid
     expect waiting(ann) == ["Kim", "Lee"]
   })
 }
@@ -63,11 +64,10 @@ test "a reply takes them out of the queue, and taking it back returns them to th
 test "it can't be recorded for someone who was never started, or by anyone but their rep" {
   on_a_full_day(given => {
     Scene { ann, ida, kim, .. } = given
-    expect ann.send(Server.outreach.record_reply(kim, try_now(ann, kim), :not_now, "")) fails e
-      and e.message == "Kim hasn't been started."
+    expect send_reply(ann, kim, :not_now) fails e and e.message == "Kim hasn't been started."
     expect not ann.open_tab("/prospects/{kim}").is_visible("Record reply from Kim")
 
-    replying = Server.outreach.record_reply(ida, try_now(ann, ida), :not_now, "")
+    replying = Server.outreach.record_reply(ida, seen_try(ann, ida), :not_now, "")
     expect signed_in("admin").send(replying) fails e and e.kind is :forbidden
     expect new_rep("bo", 2).send(replying) fails e and e.kind is :not_found
     expect waiting(ann) == ["Kim", "Ida", "Lee"]
@@ -117,7 +117,7 @@ test "a reply and a start race for someone who's waiting, and only one is saved"
     tab.close()
     give_limit(ann, 3)
     racing = [
-      Server.outreach.record_reply(ida, try_now(ann, ida), :not_now, ""),
+      Server.outreach.record_reply(ida, seen_try(ann, ida), :not_now, ""),
       Server.outreach.start([ida], calls),
     ]
 

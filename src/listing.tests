@@ -6,7 +6,7 @@ import ./account { signed_in }
 import ./main { play }
 import ./outreach
 import ./prospects
-import ./test_helpers/requests { add_pattern, new_rep, queue, start_new, tick_each, try_now }
+import ./test_helpers/requests { add_pattern, new_rep, queue, send_reply, start_new, tick_each }
 import ./test_helpers/samples { march }
 import ./test_helpers/screens { paste_list, says }
 import ./time_zone
@@ -20,7 +20,7 @@ fn ann_with_each_status() -> TestClient {
   tick_each(ann, start_new(ann, ["Ida"], add_pattern([1])), 0)
   ids = start_new(ann, ["Joe", "Kim"], pattern)
   tick_each(ann, ids, 0)
-  ann.send(Server.outreach.record_reply(ids[0], try_now(ann, ids[0]), :not_now, ""))
+  send_reply(ann, ids[0], :not_now)
   wait(day * 3)
   ann
 }
@@ -43,9 +43,7 @@ test "a next step has its year if that isn't this year in the team's time zone" 
     ids = start_new(ann, ["Ida", "Joe"], add_pattern([1, 3, 10]))
     wait(day * 14)
     for (id, date) in [(ids[0], march(367)), (ids[1], march(17))] {
-      ann.send(Server.outreach.record_reply(id, try_now(ann, id), :not_now, "", callback: Booking {
-        date,
-      }))
+      send_reply(ann, id, :not_now, callback: Booking { date })
     }
 
     next_steps = css("tbody td:last-child")

@@ -7,7 +7,8 @@ import ./main { play }
 import ./outreach
 import ./patterns { ListedPattern }
 import ./test_helpers/requests {
-  add_pattern, new_rep, profile_of, queue, save_pattern, start_new, tick_each, try_now,
+  add_pattern, new_rep, profile_of, put_back_in_queue, queue, save_pattern, send_reply, start_new,
+  take_back, tick_step, try_again, untick_step,
 }
 import ./test_helpers/screens { begin_reply, busy_days, says }
 
@@ -39,9 +40,9 @@ test "an old tick, and a reply dialog left at “I did it”, don't tick a later
     begin_reply(tab, "Kim", "Interested")
     tab.type("Note", "Send a quote")
 
-    tick_each(ann, [kim], 0)
+    tick_step(ann, kim, 0)
     if not is_same_day { scenarios.move_clock(day) }
-    ann.send(Server.outreach.try_again(kim, try_now(ann, kim)))
+    try_again(ann, kim)
     wait(5s)
     ann.send(Server.outreach.start([kim], if is_same_day { once } else { calls }))
     wait(5s)
@@ -73,12 +74,12 @@ test "an old untick doesn't erase a later try's tick" {
     (ann, once, calls) =
       (new_rep("ann", 2), add_pattern([1], name: "Once"), add_pattern([1, 3, 10]))
     kim = copy start_new(ann, ["Kim"], once)[0]
-    tick_each(ann, [kim], 0)
+    tick_step(ann, kim, 0)
     phone = offline_screen(ann, "/")
     scenarios.move_clock(day)
-    ann.send(Server.outreach.try_again(kim, try_now(ann, kim)))
+    try_again(ann, kim)
     ann.send(Server.outreach.start([kim], calls))
-    tick_each(ann, [kim], 0)
+    tick_step(ann, kim, 0)
 
     phone.click("Call Kim, step 1")
     reconnect(phone)
@@ -94,7 +95,7 @@ test "a later start on a pattern of the same name isn't undone, and stops a dele
     kim = copy start_new(ann, ["Kim"], add_pattern([1, 3, 10]))[0]
     first = offline_screen(ann, "/prospects/{kim}")
     second = offline_screen(ann, "/prospects/{kim}", browser: "tablet")
-    ann.send(Server.outreach.unstart(kim, try_now(ann, kim)))
+    put_back_in_queue(ann, kim)
     scenarios.move_clock(day)
     ann.send(Server.outreach.start([kim], add_pattern([1, 2, 3, 4])))
 
@@ -139,18 +140,18 @@ fn bring_to(stage: Stage, rep: TestClient, id: Text, pattern: Seen<ListedPattern
   rep.send(Server.outreach.start([id], pattern))
   match stage {
     :started => {}
-    :ticked => tick_each(rep, [id], 0)
-    :replied => rep.send(Server.outreach.record_reply(id, try_now(rep, id), :not_now, ""))
+    :ticked => tick_step(rep, id, 0)
+    :replied => send_reply(rep, id, :not_now)
   }
 }
 
 fn undo(stage: Stage, rep: TestClient, id: Text) {
   match stage {
     :started => {}
-    :ticked => rep.send(Server.outreach.untick(id, try_now(rep, id), 0))
+    :ticked => untick_step(rep, id, 0)
     :replied => {
       reply = profile_of(rep, id).dossier.reply else panic("it was recorded")
-      rep.send(Server.outreach.take_back_reply(id, try_now(rep, id), Seen.of(reply)))
+      take_back(rep, id, reply)
     }
   }
 }
@@ -167,10 +168,10 @@ test "a press changes a prospect only if they're on the start that its screen sh
 
     undo(press.stage, ann, kim)
     if later is :next_try {
-      tick_each(ann, [kim], 0)
-      ann.send(Server.outreach.try_again(kim, try_now(ann, kim)))
+      tick_step(ann, kim, 0)
+      try_again(ann, kim)
     } else {
-      ann.send(Server.outreach.unstart(kim, try_now(ann, kim)))
+      put_back_in_queue(ann, kim)
     }
 
     if later is :next_day { scenarios.move_clock(day) }

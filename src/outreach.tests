@@ -4,7 +4,8 @@ import server/scenarios { TestClient, day, kill, wait }
 import ./account { signed_in }
 import ./main { play }
 import ./test_helpers/requests {
-  add_pattern, give_limit, new_rep, queue, start_new, tick_each, try_now,
+  add_pattern, give_limit, new_rep, put_back_in_queue, queue, seen_try, send_reply, start_new,
+  tick_each, tick_step, untick_step,
 }
 import ./test_helpers/samples { calls_on, march, pattern_edit }
 
@@ -98,10 +99,9 @@ test "work that was done today still counts, even once the prospect has replied"
     (ann, pattern) = (new_rep("ann", 1), add_pattern([1, 3]))
     ida = start_new(ann, ["Ida"], pattern)
     tick_each(ann, ida, 0)
-    ann.send(Server.outreach.record_reply(ida[0], try_now(ann, ida[0]), :meeting, ""))
+    send_reply(ann, ida[0], :meeting)
     expect start_new(ann, ["Joe"], pattern) fails e and e.message.contains("Monday, March 1.")
-    expect ann.send(Server.outreach.unstart(ida[0], try_now(ann, ida[0]))) fails e
-      and e.message.contains("in touch")
+    expect put_back_in_queue(ann, ida[0]) fails e and e.message.contains("in touch")
   })
 }
 
@@ -109,19 +109,19 @@ test "a reply frees its days, and can only be taken back while they're free" {
   play(() => {
     (ann, pattern) = (new_rep("ann", 1), add_pattern([1, 3]))
     ida = copy start_new(ann, ["Ida"], pattern)[0]
-    ann.send(Server.outreach.tick(ida, try_now(ann, ida), 0))
-    ann.send(Server.outreach.record_reply(ida, try_now(ann, ida), :not_now, "Try in May"))
+    tick_step(ann, ida, 0)
+    send_reply(ann, ida, :not_now, note: "Try in May")
     reply = ShownReply { outcome: :not_now, date: march(1), note: "Try in May" }
-    taking_back = Server.outreach.take_back_reply(ida, try_now(ann, ida), Seen.of(reply))
+    taking_back = Server.outreach.take_back_reply(ida, seen_try(ann, ida), Seen.of(reply))
 
     // Today is full, but only of a step that has been done.
     ann.send(taking_back)
-    ann.send(Server.outreach.record_reply(ida, try_now(ann, ida), :not_now, "Try in May"))
+    send_reply(ann, ida, :not_now, note: "Try in May")
 
     wait(day)
     joe = copy start_new(ann, ["Joe"], add_pattern([1, 2]))[0]
     expect ann.send(taking_back) fails e and e.message.contains("no room on Wednesday, March 3")
-    ann.send(Server.outreach.unstart(joe, try_now(ann, joe)))
+    put_back_in_queue(ann, joe)
     ann.send(taking_back)
   })
 }
@@ -136,10 +136,9 @@ test "a tick or a reply from an old screen is explained" {
 
     wait(day * 2)
     expect tick_each(ann, ida, 0) fails e and e.message == "That step has already been ticked off."
-    expect ann.send(Server.outreach.untick(ida[0], try_now(ann, ida[0]), 0)) fails e
-      and e.message.contains("on the day")
+    expect untick_step(ann, ida[0], 0) fails e and e.message.contains("on the day")
 
-    replying = Server.outreach.record_reply(ida[0], try_now(ann, ida[0]), :meeting, "")
+    replying = Server.outreach.record_reply(ida[0], seen_try(ann, ida[0]), :meeting, "")
     ann.send(replying)
     expect ann.send(replying) fails e and e.message == "Their reply has already been recorded."
     expect tick_each(ann, ida, 1) fails e and e.message.starts_with("They've replied")
@@ -151,7 +150,7 @@ test "neither another rep nor a lead can move a prospect along" {
     (ann, bo, lead) = (new_rep("ann", 5), new_rep("bo", 5), signed_in("admin"))
     ida = copy start_new(ann, ["Ida"], add_pattern([1, 3]))[0]
     reply = ShownReply { outcome: :meeting, date: march(1), note: "" }
-    seen = try_now(ann, ida)
+    seen = seen_try(ann, ida)
     for call in [
       Server.outreach.tick(ida, seen, 0),
       Server.outreach.untick(ida, seen, 0),

@@ -17,7 +17,8 @@ import ./patterns { ListedPattern }
 import ./prospects { Contact }
 import ./team
 import ./test_helpers/requests {
-  add_pattern, give_limit, new_rep, profile_of, seen_now, try_again, try_now,
+  add_pattern, give_limit, new_rep, profile_of, put_back_in_queue, seen_callback, seen_try,
+  send_reply, take_back, tick_step, try_again, untick_step,
 }
 import ./test_helpers/samples { calls_on, march, pattern_edit }
 import ./today
@@ -411,14 +412,10 @@ fn Rep.start(edit self, listed: ListedPattern, count: Int) {
   }
 }
 
-fn Rep.try_of(self, card: Card) -> Seen<CurrentTry> { try_now(@client, card.contact.id) }
-
 fn Rep.tick(edit self, i: Int) {
   card = copy @wall.cards[i]
   is_due = @wall.is_due(card)
-  expect is_due == is_accepted(
-    () => @client.send(Server.outreach.tick(card.contact.id, @try_of(card), card.done))
-  )
+  expect is_due == is_accepted(() => tick_step(@client, card.contact.id, card.done))
   if is_due { @wall.tick(i) }
 }
 
@@ -426,8 +423,7 @@ fn Rep.untick(edit self, i: Int) {
   card = copy @wall.cards[i]
   if card.done == 0 { return }
   is_todays = card.dates[card.done - 1] == @wall.working_from(@wall.date)
-  unticking = Server.outreach.untick(card.contact.id, @try_of(card), card.done - 1)
-  expect is_todays == is_accepted(() => @client.send(unticking))
+  expect is_todays == is_accepted(() => untick_step(@client, card.contact.id, card.done - 1))
   if not is_todays { return }
   @wall.cards[i].done -= 1
   _ = @wall.cards[i].ticked_on.pop()
@@ -436,19 +432,17 @@ fn Rep.untick(edit self, i: Int) {
 fn Rep.toggle_reply(edit self, i: Int, is_during_step: Bool) {
   card = copy @wall.cards[i]
   if card.replied_on is some(date) {
-    seen = Seen.of(ShownReply { outcome: :meeting, date, note: "" })
+    reply = ShownReply { outcome: :meeting, date, note: "" }
     fits = card.promises.is_empty() and @wall.overfilled_by(card.dates[card.done..], 1).is_empty()
-    taking_back = Server.outreach.take_back_reply(card.contact.id, @try_of(card), seen)
-    expect fits == is_accepted(() => @client.send(taking_back))
+    expect fits == is_accepted(() => take_back(@client, card.contact.id, reply))
     if fits { @wall.cards[i].replied_on = none }
     return
   }
 
   is_fair = if is_during_step { @wall.is_due(card) } else { card.was_ever_started() }
   during = if is_during_step { StepIndex.of(card.done) } else { none }
-  replying =
-    Server.outreach.record_reply(card.contact.id, @try_of(card), :meeting, "", during: during)
-  expect is_fair == is_accepted(() => @client.send(replying))
+  expect is_fair
+    == is_accepted(() => send_reply(@client, card.contact.id, :meeting, during: during))
   if is_fair { @wall.cards[i].replied_on = @wall.date }
   if is_fair and is_during_step { @wall.tick(i) }
 }
@@ -472,10 +466,10 @@ fn Rep.promise(edit self, i: Int, ahead: Int) {
   call = if card.open_promise() is some(open) {
     needs_no_room = wanted.date == open.date or wanted.date == wall.day_of(open)
     _ = wall.cards[i].promises.pop()
-    Server.callbacks.change(id, seen_now(@client, id), wanted)
+    Server.callbacks.change(id, seen_callback(@client, id), wanted)
   } else if card.replied_on is none {
     wall.cards[i].replied_on = wall.date
-    Server.outreach.record_reply(id, @try_of(card), :meeting, "", callback: wanted)
+    Server.outreach.record_reply(id, seen_try(@client, id), :meeting, "", callback: wanted)
   } else {
     Server.callbacks.book(id, wanted)
   }
@@ -495,7 +489,7 @@ fn Rep.promise(edit self, i: Int, ahead: Int) {
 
 fn Rep.cancel_callback(edit self, i: Int) {
   (id, is_open) = (copy @wall.cards[i].contact.id, @wall.cards[i].open_promise() is not none)
-  canceling = Server.callbacks.cancel(id, seen_now(@client, id))
+  canceling = Server.callbacks.cancel(id, seen_callback(@client, id))
   expect is_open == is_accepted(() => @client.send(canceling))
   if is_open { _ = @wall.cards[i].promises.pop() }
 }
@@ -503,7 +497,7 @@ fn Rep.cancel_callback(edit self, i: Int) {
 fn Rep.toggle_callback(edit self, i: Int) {
   (card, today) = (copy @wall.cards[i], @wall.working_from(@wall.date))
   (id, last) = (card.contact.id, card.promises.size - 1)
-  (was, seen) = (card.promises[last], seen_now(@client, id))
+  (was, seen) = (card.promises[last], seen_callback(@client, id))
   is_tick = was.done_on is none
   toggled = Promise { ..was, done_on: if is_tick { today } else { none }, answer: "" }
   day = @wall.day_of(toggled)
@@ -520,7 +514,8 @@ fn Rep.answer(edit self, i: Int, next_ahead: Ahead?) {
     (card.promises[last], next_ahead.map(it => Booking { date: days_after(@wall.date, it), note }))
   is_fair = (was.done_on is not none or @wall.day_of(was) == today)
     and (next.map(it => @wall.takes_callback(it.date)) else true)
-  answering = Server.callbacks.answer(id, seen_now(@client, id), :not_now, answer, callback: next)
+  answering =
+    Server.callbacks.answer(id, seen_callback(@client, id), :not_now, answer, callback: next)
   expect is_fair == is_accepted(() => @client.send(answering))
   if not is_fair { return }
 
@@ -533,8 +528,7 @@ fn Rep.answer(edit self, i: Int, next_ahead: Ahead?) {
 fn Rep.unstart(edit self, i: Int) {
   card = copy @wall.cards[i]
   is_fresh = not card.dates.is_empty() and card.done == 0 and card.replied_on is none
-  expect is_fresh
-    == is_accepted(() => @client.send(Server.outreach.unstart(card.contact.id, @try_of(card))))
+  expect is_fresh == is_accepted(() => put_back_in_queue(@client, card.contact.id))
   if is_fresh {
     @wall.cards[i] = Card { contact: card.contact, lines: card.lines }
   }
@@ -543,8 +537,7 @@ fn Rep.unstart(edit self, i: Int) {
 fn Rep.try_again(edit self, i: Int) {
   card = copy @wall.cards[i]
   has_no_reply = not card.dates.is_empty() and not card.is_active() and card.replied_on is none
-  trying = Server.outreach.try_again(card.contact.id, @try_of(card))
-  expect has_no_reply == is_accepted(() => @client.send(trying))
+  expect has_no_reply == is_accepted(() => try_again(@client, card.contact.id))
   if not has_no_reply { return }
 
   var lines = copy card.lines

@@ -6,9 +6,8 @@ import server/saved_state { fake_tx }
 import server/scenarios { TestClient, anonymous, wait }
 import ./account { joined, signed_in }
 import ./main { play }
-import ./outreach
 import ./listing
-import ./test_helpers/requests { add_pattern, new_rep, profile_of, queue, start_new, try_now }
+import ./test_helpers/requests { add_pattern, new_rep, profile_of, queue, send_reply, start_new }
 import ./test_helpers/samples { march }
 import ./test_helpers/screens { paste_list }
 
@@ -182,7 +181,7 @@ test "a rep can have 20,000 prospects, and is told how many more there's room fo
   play(() => {
     (ann, bo) = (new_rep("ann", 2), new_rep("bo", 2))
     started = start_new(ann, ["Active", "Finished"], add_pattern([1, 3]))
-    ann.send(Server.outreach.record_reply(started[1], try_now(ann, started[1]), :meeting, ""))
+    send_reply(ann, started[1], :meeting)
     for first in 2..19_998 by 500 {
       _ = ann.send(Server.prospects.add(numbered(first, min(first + 500, 19_998))))
     }

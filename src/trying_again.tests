@@ -14,7 +14,8 @@ import ./prospects
 import ./today
 import ./callbacks
 import ./test_helpers/requests {
-  add_pattern, give_limit, new_rep, profile_of, queue, start_new, tick_each, try_again, try_now,
+  add_pattern, give_limit, new_rep, profile_of, put_back_in_queue, queue, seen_try, send_reply,
+  start_new, tick_each, tick_step, try_again, untick_step,
 }
 import ./test_helpers/samples { march, pattern_edit }
 import ./test_helpers/screens { busy_days, chart, listed_status, says, try_lines, waiting }
@@ -93,7 +94,7 @@ test "each try gets its line, which keeps the pattern's name as it was" {
     first_tab.click("Call Ida, step 1")
     first_tab.close()
     wait(day)
-    tick_each(ann, [ida], 1)
+    tick_step(ann, ida, 1)
     wait(day * 2)
     expect listed_status(ann, "Ida") == "No reply|2 of 2"
     tab = ann.open_tab("/prospects/{ida}")
@@ -116,7 +117,7 @@ test "a line has the day on which a late step was ticked, and both years if they
     ann.send(Server.outreach.start([kim], add_pattern([1])))
     scenarios.move_clock(day * 292)
     later = signed_in("ann")
-    tick_each(later, [kim], 0)
+    tick_step(later, kim, 0)
     try_again(later, kim)
     expect try_lines(later.open_tab("/prospects/{kim}"))
       == ["Calls, March 15, 2027 to January 1, 2028"]
@@ -134,7 +135,7 @@ test "an old screen can't try again with someone who has replied" {
       tab.click("Add to the queue")
     }
 
-    ann.send(Server.outreach.record_reply(joe, try_now(ann, joe), :not_interested, ""))
+    send_reply(ann, joe, :not_interested)
     wait(3s)
 
     // A question that's still open is withdrawn, along with its button.
@@ -185,7 +186,7 @@ test "they go to the back of the queue, and an undone start returns them to that
     tab.click("Start the next 2")
     expect busy_days(tab) == ["Today 15: 2", "Wed 17: 2", "Fri 26: 2"]
     expect waiting(ann) == ["Lee", "Joe"]
-    ann.send(Server.outreach.unstart(ida, try_now(ann, ida)))
+    put_back_in_queue(ann, ida)
     expect waiting(ann) == ["Ida", "Lee", "Joe"] and try_count(ann, ida) == 1
 
     kill()
@@ -220,8 +221,7 @@ test "trying again on the day of the last step makes no room, and deleting them 
     starting = Server.outreach.start([ida], short)
     expect ann.send(starting) fails e
       and e.message == "There's no room on Friday, March 12. It has 2 of 2 steps planned."
-    expect ann.send(Server.outreach.untick(ida, try_now(ann, ida), 2)) fails e
-      and e.kind is :invalid
+    expect untick_step(ann, ida, 2) fails e and e.kind is :invalid
 
     ann.send(Server.prospects.delete(Seen.of(profile_of(ann, joe).dossier)))
     ann.send(starting)
@@ -236,7 +236,7 @@ test "an earlier try's step stays in its day's list, where it can't be undone" {
     single = add_pattern([1])
     try_again(ann, ida)
     ann.send(Server.outreach.start([ida], single))
-    tick_each(ann, [ida], 0)
+    tick_step(ann, ida, 0)
     try_again(ann, ida)
     ann.send(Server.outreach.start([ida], single))
 
@@ -264,7 +264,7 @@ test "it's refused for any other status" {
     expect try_again(ann, kim) fails e and e.message == "Kim is already in the queue."
     ann.send(Server.outreach.start([kim], calls))
     expect try_again(ann, kim) fails e and e.message == "Kim still has steps to do."
-    ann.send(Server.outreach.record_reply(joe, try_now(ann, joe), :not_now, ""))
+    send_reply(ann, joe, :not_now)
     expect try_again(ann, joe) fails e and e.message == "Joe has replied, so can't be tried again."
     ann.send(Server.callbacks.book(joe, Booking { date: march(16) }))
     expect try_again(ann, joe) fails e and e.message == "Joe has replied, so can't be tried again."
@@ -274,7 +274,7 @@ test "it's refused for any other status" {
 test "two tabs try someone again at the same moment, and they're in the queue once" {
   on_march_15(given => {
     Scene { ann, ida, .. } = given
-    trying = Server.outreach.try_again(ida, try_now(ann, ida))
+    trying = Server.outreach.try_again(ida, seen_try(ann, ida))
     replies = simulate(only: [], () => tasks.map_index(2, _ => ann.post_call(trying)))
     expect replies.count(reply => reply.status() == 200) == 1
     expect replies.count(reply => reply.contains("Ida is already in the queue.")) == 1
@@ -285,7 +285,7 @@ test "two tabs try someone again at the same moment, and they're in the queue on
 test "only their own rep can try them again, and they're still a repeat" {
   on_march_15(given => {
     Scene { ann, ida, joe, .. } = given
-    trying = Server.outreach.try_again(joe, try_now(ann, joe))
+    trying = Server.outreach.try_again(joe, seen_try(ann, joe))
     expect signed_in("admin").send(trying) fails e
       and e.message == "Only ann can change this prospect."
     expect new_rep("bo", 2).send(trying) fails e and e.kind is :not_found
@@ -299,7 +299,7 @@ test "a delete is stopped by a whole try that has come and gone since the rep lo
     Scene { ann, kim, .. } = given
     deleting = Server.prospects.delete(Seen.of(profile_of(ann, kim).dossier))
     ann.send(Server.outreach.start([kim], add_pattern([1])))
-    tick_each(ann, [kim], 0)
+    tick_step(ann, kim, 0)
     try_again(ann, kim)
     expect ann.send(deleting) fails e and e.code == "changed_elsewhere"
   })

@@ -3,8 +3,7 @@ import test_tabs { css }
 import server/scenarios
 import ./account { signed_in }
 import ./main { play }
-import ./outreach
-import ./test_helpers/requests { add_pattern, give_limit, new_rep, start_new, try_now }
+import ./test_helpers/requests { add_pattern, give_limit, new_rep, send_reply, start_new }
 import ./test_helpers/screens { says }
 
 with scenarios, test_tabs
@@ -63,7 +62,7 @@ test "taking back a reply asks before it erases the note" {
   play(() => {
     ann = new_rep("ann", 4)
     ida = copy start_new(ann, ["Ida"], add_pattern([1, 3]))[0]
-    ann.send(Server.outreach.record_reply(ida, try_now(ann, ida), :not_now, "Try in May"))
+    send_reply(ann, ida, :not_now, note: "Try in May")
     tab = ann.open_tab("/prospects/{ida}")
     tab.click("Take back the reply")
     tab.press("escape")

@@ -1,12 +1,14 @@
 // What a scene has a rep or a lead do, by calling the server as the page would.
 import calls { Edit, Seen }
 import server/scenarios { TestClient, day, wait }
+import ../../share/booking { Booking }
 import ../../share/details { Details }
+import ../../share/outcome { Outcome }
 import ../../share/pattern { Pattern, StepDay, StepIndex }
 import ../account { joined, signed_in }
 import ../current_try { CurrentTry }
 import ../directory { Profile }
-import ../outreach
+import ../outreach { ShownReply }
 import ../patterns { ListedPattern }
 import ../prospects
 import ../team
@@ -56,23 +58,56 @@ pub fn profile_of(viewer: TestClient, id: Str) -> Profile {
   viewer.send(Server.directory.profile(id))
 }
 
-// What a screen that's up to date would send with a request about this prospect.
-pub fn try_now(rep: TestClient, id: Text) -> Seen<CurrentTry> {
-  Seen.of(profile_of(rep, id).dossier.current_try)
+// ## What a screen that's opened now would send back
+// A test needs these only for a request that it keeps for later, or has someone else send.
+
+pub fn seen_try(viewer: TestClient, id: Str) -> Seen<CurrentTry> {
+  Seen.of(profile_of(viewer, id).dossier.current_try)
 }
 
-// The prospect's latest callback, as a screen that's opened now would send it back.
-pub fn seen_now(rep: TestClient, id: Text) -> Seen<Text> {
-  latest = profile_of(rep, id).progress?.callbacks.last()?.revision
+pub fn seen_callback(viewer: TestClient, id: Str) -> Seen<Text> {
+  latest = profile_of(viewer, id).progress?.callbacks.last()?.revision
   Seen.of(latest else panic("they have a callback"))
 }
 
+// ## Moving a prospect along, from a screen that's up to date
+
+pub fn tick_step(rep: TestClient, id: Text, step: StepIndex) {
+  rep.send(Server.outreach.tick(id, seen_try(rep, id), step))
+}
+
 pub fn tick_each(rep: TestClient, ids: [Text], step: StepIndex) {
-  for id in ids { rep.send(Server.outreach.tick(id, try_now(rep, id), step)) }
+  for id in ids { tick_step(rep, id, step) }
+}
+
+pub fn untick_step(rep: TestClient, id: Text, step: StepIndex) {
+  rep.send(Server.outreach.untick(id, seen_try(rep, id), step))
+}
+
+pub fn send_reply(
+  rep: TestClient,
+  id: Text,
+  outcome: Outcome,
+  note: Str = "",
+  during: StepIndex? = none,
+  callback: Booking? = none,
+) {
+  seen = seen_try(rep, id)
+  rep.send(
+    Server.outreach.record_reply(id, seen, outcome, note, during: during, callback: callback)
+  )
+}
+
+pub fn take_back(rep: TestClient, id: Text, reply: ShownReply) {
+  rep.send(Server.outreach.take_back_reply(id, seen_try(rep, id), Seen.of(reply)))
+}
+
+pub fn put_back_in_queue(rep: TestClient, id: Text) {
+  rep.send(Server.outreach.unstart(id, seen_try(rep, id)))
 }
 
 pub fn try_again(rep: TestClient, id: Text) {
-  rep.send(Server.outreach.try_again(id, try_now(rep, id)))
+  rep.send(Server.outreach.try_again(id, seen_try(rep, id)))
 }
 
 // ## A set-up that several files share
