@@ -1,11 +1,11 @@
 // A pasted cell may have several lines, and they stay apart wherever it's shown or edited.
 import calls { Edit }
-import test_tabs { css }
+import test_tabs { BrowserTab, css }
 import server/scenarios { wait }
 import ../share/details { Details }
 import ./main { play }
 import ./prospects
-import ./test_helpers/requests { new_rep, profile_of }
+import ./test_helpers/requests { add_pattern, new_rep, profile_of }
 import ./test_helpers/screens { paste_list }
 
 with scenarios, test_tabs
@@ -86,4 +86,22 @@ test "each saved detail keeps its lines through an edit, and no link joins them"
       == plain.with_text(other, "x").with_text(detail, "{first}\n{second}9")
     expect tab.texts(css("dd a")).all(link => link == first or link == "{second}9")
   })
+}
+
+test "a line that isn't a phone number is shown, but isn't a link" {
+  play(() => {
+    (ann, _) = (new_rep("ann", 2), add_pattern([1, 3, 10]))
+    tab = ann.open_tab("/")
+    paste_list(tab, "Name\tPhone\nIda\t\"555 0100\nask at reception\"")
+    tab.click("Start Ida")
+    expect_two_lines_and_one_link(tab, ".contact")
+    tab.click("Ida")
+    expect_two_lines_and_one_link(tab, "dd:first-of-type")
+  })
+}
+
+fn expect_two_lines_and_one_link(tab: BrowserTab, phone: Str) {
+  expect tab.texts(css(phone)) == ["555 0100 ask at reception"]
+    and tab.count(css("{phone} br")) == 1
+  expect tab.texts(css("{phone} a")) == ["555 0100"]
 }

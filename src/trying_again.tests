@@ -7,6 +7,7 @@ import ../share/booking { Booking }
 import ../share/details { Details }
 import ../share/pattern { Pattern }
 import ./account { signed_in }
+import ./days_off
 import ./main { play }
 import ./outreach
 import ./patterns { ListedPattern }
@@ -17,8 +18,10 @@ import ./test_helpers/requests {
   add_pattern, give_limit, new_rep, profile_of, put_back_in_queue, queue, seen_try, send_reply,
   start_new, tick_each, tick_step, try_again, untick_step,
 }
-import ./test_helpers/samples { march, pattern_edit }
-import ./test_helpers/screens { busy_days, chart, listed_status, says, try_lines, waiting }
+import ./test_helpers/samples { days, march, pattern_edit }
+import ./test_helpers/screens {
+  busy_days, chart, listed_status, room_shown, says, try_lines, waiting,
+}
 
 with scenarios, test_tabs
 
@@ -302,5 +305,23 @@ test "a delete is stopped by a whole try that has come and gone since the rep lo
     tick_step(ann, kim, 0)
     try_again(ann, kim)
     expect ann.send(deleting) fails e and e.code == "changed_elsewhere"
+  })
+}
+
+test "an earlier try's tick from a Saturday keeps its place when time off moves its day" {
+  play(() => {
+    (ann, once) = (new_rep("ann", 1), add_pattern([1], name: "Once"))
+    wait(day * 4)
+    ida = copy start_new(ann, ["Ida"], once)[0]
+    wait(day)
+    tick_step(ann, ida, 0)
+    try_again(ann, ida)
+    expect chart(ann) == ["Mon 8: 1"]
+
+    ann.send(Server.days_off.add_time_off(days(8, 8)))
+    tab = ann.open_tab("/")
+    expect busy_days(tab) == ["Tue 9: 1"] and room_shown(tab) == "0"
+    tab.visit("/prospects/{ida}")
+    expect try_lines(tab) == ["Once, March 5 to March 6, 2027"]
   })
 }

@@ -1,10 +1,14 @@
 // What someone has typed isn't erased unless they say so.
 import test_tabs { css }
 import server/scenarios
+import ../share/booking { Booking }
 import ./account { signed_in }
 import ./main { play }
-import ./test_helpers/requests { add_pattern, give_limit, new_rep, send_reply, start_new }
-import ./test_helpers/screens { says }
+import ./test_helpers/requests {
+  add_pattern, give_limit, new_rep, profile_of, send_reply, start_new,
+}
+import ./test_helpers/samples { march }
+import ./test_helpers/screens { save_reply, says }
 
 with scenarios, test_tabs
 
@@ -27,6 +31,9 @@ const dialogs: List<(Text, Text, Text)> = [
   ("Today", "Paste a list", "One prospect on each line"),
   ("Ida", "Edit details", "Notes"),
   ("Ida", "Record reply from Ida", "Note"),
+  ("Joe", "Book a callback", "Note for the callback"),
+  ("Kim", "Change callback", "Note for the callback"),
+  ("Kim", "Record reply from Kim", "Note"),
   ("Patterns", "New pattern", "Hint for step 1"),
   ("Patterns", "Edit Calls", "Hint for step 1"),
   ("Team", "Change Admin's limit", "Steps a day"),
@@ -37,7 +44,9 @@ test "a dialog asks before it's dismissed if something has been typed in it, and
   play(() => {
     lead = signed_in("admin")
     give_limit(lead, 4)
-    _ = start_new(lead, ["Ida"], add_pattern([1, 3]))
+    ids = start_new(lead, ["Ida", "Joe", "Kim"], add_pattern([1, 3]))
+    send_reply(lead, ids[1], :not_now, during: 0)
+    send_reply(lead, ids[2], :not_now, callback: Booking { date: march(1) })
     tab = lead.open_tab("/")
     tab.click(link)
     tab.click(button)
@@ -55,6 +64,29 @@ test "a dialog asks before it's dismissed if something has been typed in it, and
     expect tab.count(css("dialog")) == 0 and not says(tab, "You had typed")
     tab.click(button)
     expect tab.value(field) != "12"
+  })
+}
+
+test "a callback that's discarded isn't booked" {
+  play(() => {
+    ann = new_rep("ann", 2)
+    ida = copy start_new(ann, ["Ida"], add_pattern([1, 3, 10]))[0]
+    tab = ann.open_tab("/prospects/{ida}")
+    save_reply(tab, "Ida", "Not now")
+    tab.click("Book a callback")
+    tab.press("escape")
+    expect tab.count(css("dialog")) == 0
+
+    tab.click("Book a callback")
+    tab.type("Note for the callback", "After 2")
+    tab.press("escape")
+    expect tab.is_visible("Discard what you've entered?")
+    tab.click("Keep editing")
+    expect tab.value("Note for the callback") == "After 2"
+
+    tab.press("escape")
+    tab.click("Discard")
+    expect tab.count(css("dialog")) == 0 and profile_of(ann, ida).progress?.callbacks.size == 0
   })
 }
 
