@@ -5,17 +5,22 @@ import server/scenarios { TestClient, anonymous }
 import server/two_worlds
 import ../share/booking { Booking }
 import ../share/details { Details }
+import ../share/outcome { Outcome }
 import ./account { joined, signed_in }
 import ./callbacks
+import ./current_try { CurrentTry }
 import ./days_off
 import ./main { play }
 import ./outreach { ShownReply }
 import ./people { invited }
 import ./team
-import ./patterns
+import ./patterns { ListedPattern }
 import ./prospects
 import ./reset
-import ./test_helpers/requests { add_pattern, give_limit, new_rep, profile_of, put_back_in_queue, seen_callback, seen_try, start_new, tick_step }
+import ./test_helpers/requests {
+  add_pattern, give_limit, new_rep, profile_of, put_back_in_queue, seen_callback, seen_try,
+  start_new, tick_step,
+}
 import ./test_helpers/samples { calls_on, days, march, pattern_edit }
 import ./time_zone
 import ./today
@@ -187,66 +192,91 @@ fn set_up_users(name: Str) -> Customer {
   }
 }
 
-// These calls only work in order, so the test couldn't find them by itself.
+// ## A rep's work
+// These calls only work in order, so the tests couldn't find them by themselves. The searches
+// replay each request of the set-up, and slow down with each, so a try is read once and reused.
+
 fn work_on_prospects(rep: TestClient, name: Str) {
-  pattern = Seen.of(rep.send(Server.patterns.list())[0])
-  ids = start_new(rep, ["{name}'s first", "{name}'s second"], pattern)
-  reply = ShownReply { outcome: :meeting, date: march(1), note: "{name}'s note" }
+  listed = rep.send(Server.patterns.list())
+  (two_calls, one_call) = (Seen.of(listed[0]), Seen.of(listed[1]))
+  ids = start_new(rep, ["{name}'s first", "{name}'s second"], two_calls)
 
   // Everyone who's started on this pattern below is on the same day of their first try.
   first_try = seen_try(rep, ids[0])
-  rep.send(Server.outreach.tick(ids[0], first_try, 0))
-  rep.send(Server.outreach.untick(ids[0], first_try, 0))
-  rep.send(Server.outreach.tick(ids[1], first_try, 0))
-  for id in ids {
-    rep.send(Server.outreach.record_reply(id, first_try, reply.outcome, reply.note))
-  }
-
-  rep.send(Server.outreach.take_back_reply(ids[0], first_try, Seen.of(reply)))
-  rep.send(Server.outreach.unstart(ids[0], first_try))
-  rep.send(Server.outreach.start(ids[..1], pattern))
-  rep.send(Server.callbacks.book(ids[1], Booking { date: march(1), note: "{name}'s promise" }))
-  moved = Booking { date: march(2), note: "{name}'s new promise" }
-  rep.send(Server.callbacks.change(ids[1], seen_callback(rep, ids[1]), moved))
-  rep.send(Server.callbacks.cancel(ids[1], seen_callback(rep, ids[1])))
-  rep.send(Server.callbacks.book(ids[1], Booking { ..moved, date: march(1) }))
-  rep.send(Server.callbacks.tick(ids[1], seen_callback(rep, ids[1])))
-  rep.send(Server.callbacks.untick(ids[1], seen_callback(rep, ids[1])))
-  rep.send(
-    Server.callbacks.answer(
-      ids[1],
-      seen_callback(rep, ids[1]),
-      :not_now,
-      "{name}'s answer",
-      callback: moved,
-    )
-  )
-
-  // This one is left ready for a callback to be booked.
-  next = copy start_new(rep, ["{name}'s next"], pattern)[0]
-  rep.send(Server.outreach.record_reply(next, first_try, :not_interested, ""))
-
-  // This one is left with an earlier try, and ready to be tried again.
-  one_call = Seen.of(rep.send(Server.patterns.list())[1])
-  silent = start_new(rep, ["{name}'s silent one"], one_call)
-  unanswered = seen_try(rep, silent[0])
-  rep.send(Server.outreach.tick(silent[0], unanswered, 0))
-  rep.send(Server.outreach.try_again(silent[0], unanswered))
-  waiting = seen_try(rep, silent[0])
-  rep.send(Server.outreach.record_reply(silent[0], waiting, :interested, reply.note))
-  late_reply = ShownReply { ..reply, outcome: :interested }
-  rep.send(Server.outreach.take_back_reply(silent[0], waiting, Seen.of(late_reply)))
-  rep.send(Server.outreach.start(silent, one_call))
-  tick_step(rep, silent[0], 0)
-
-  // That one's callback is left open, and this one's is left ticked.
-  done = copy start_new(rep, ["{name}'s last"], pattern)[0]
-  today = Booking { date: march(1) }
-  rep.send(Server.outreach.record_reply(done, first_try, :not_now, "", during: 0, callback: today))
-  rep.send(Server.callbacks.answer(done, seen_callback(rep, done), :meeting, ""))
-  rep.send(Server.callbacks.untick(done, seen_callback(rep, done)))
-  rep.send(Server.callbacks.tick(done, seen_callback(rep, done)))
+  undo_each_step(rep, name, ids[0], first_try, two_calls)
+  leave_a_callback_open(rep, name, ids[1], first_try)
+  leave_ready_for_a_callback(rep, start_new(rep, ["{name}'s next"], two_calls)[0], first_try)
+  leave_ready_to_try_again(rep, name, one_call)
+  leave_a_callback_ticked(rep, start_new(rep, ["{name}'s last"], two_calls)[0], first_try)
 }
+
+// This leaves the prospect just started.
+fn undo_each_step(
+  rep: TestClient,
+  name: Str,
+  id: Text,
+  seen: Seen<CurrentTry>,
+  pattern: Seen<ListedPattern>,
+) {
+  rep.send(Server.outreach.tick(id, seen, 0))
+  rep.send(Server.outreach.untick(id, seen, 0))
+  reply_and_take_it_back(rep, name, id, seen, :meeting)
+  rep.send(Server.outreach.unstart(id, seen))
+  rep.send(Server.outreach.start([id], pattern))
+}
+
+fn reply_and_take_it_back(
+  rep: TestClient,
+  name: Str,
+  id: Text,
+  seen: Seen<CurrentTry>,
+  outcome: Outcome,
+) {
+  reply = ShownReply { outcome, date: march(1), note: "{name}'s note" }
+  rep.send(Server.outreach.record_reply(id, seen, outcome, reply.note))
+  rep.send(Server.outreach.take_back_reply(id, seen, Seen.of(reply)))
+}
+
+// On the way, this does each thing that can be done to a callback.
+fn leave_a_callback_open(rep: TestClient, name: Str, id: Text, seen: Seen<CurrentTry>) {
+  rep.send(Server.outreach.tick(id, seen, 0))
+  rep.send(Server.outreach.record_reply(id, seen, :meeting, "{name}'s note"))
+  rep.send(Server.callbacks.book(id, Booking { date: march(1), note: "{name}'s promise" }))
+  moved = Booking { date: march(2), note: "{name}'s new promise" }
+  rep.send(Server.callbacks.change(id, seen_callback(rep, id), moved))
+  rep.send(Server.callbacks.cancel(id, seen_callback(rep, id)))
+
+  rep.send(Server.callbacks.book(id, Booking { ..moved, date: march(1) }))
+  rep.send(Server.callbacks.tick(id, seen_callback(rep, id)))
+  rep.send(Server.callbacks.untick(id, seen_callback(rep, id)))
+  reopened = seen_callback(rep, id)
+  rep.send(Server.callbacks.answer(id, reopened, :not_now, "{name}'s answer", callback: moved))
+}
+
+fn leave_ready_for_a_callback(rep: TestClient, id: Text, seen: Seen<CurrentTry>) {
+  rep.send(Server.outreach.record_reply(id, seen, :not_interested, ""))
+}
+
+// On the way, the prospect gets an earlier try and a late reply.
+fn leave_ready_to_try_again(rep: TestClient, name: Str, one_call: Seen<ListedPattern>) {
+  id = copy start_new(rep, ["{name}'s silent one"], one_call)[0]
+  unanswered = seen_try(rep, id)
+  rep.send(Server.outreach.tick(id, unanswered, 0))
+  rep.send(Server.outreach.try_again(id, unanswered))
+  reply_and_take_it_back(rep, name, id, seen_try(rep, id), :interested)
+  rep.send(Server.outreach.start([id], one_call))
+  tick_step(rep, id, 0)
+}
+
+fn leave_a_callback_ticked(rep: TestClient, id: Text, seen: Seen<CurrentTry>) {
+  today = Booking { date: march(1) }
+  rep.send(Server.outreach.record_reply(id, seen, :not_now, "", during: 0, callback: today))
+  rep.send(Server.callbacks.answer(id, seen_callback(rep, id), :meeting, ""))
+  rep.send(Server.callbacks.untick(id, seen_callback(rep, id)))
+  rep.send(Server.callbacks.tick(id, seen_callback(rep, id)))
+}
+
+// ## The request search
 
 // A seed takes several minutes, so this searches with eight, where --thorough would use 128.
 test "no request breaks a rule" with scenarios {

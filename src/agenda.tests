@@ -3,7 +3,9 @@ import test_tabs { css }
 import server/scenarios { day, wait }
 import ./account { signed_in }
 import ./main { play }
-import ./test_helpers/requests { add_pattern, ann_before_a_busy_friday, new_rep, profile_of, queue, start_new, tick_each }
+import ./test_helpers/requests {
+  add_pattern, ann_before_a_busy_friday, new_rep, profile_of, queue, start_new, tick_each,
+}
 import ./test_helpers/screens { begin_reply, busy_days, room_shown, save_reply }
 
 with scenarios, test_tabs

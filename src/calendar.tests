@@ -1,6 +1,5 @@
 import ./test_helpers/samples { march }
 
-
 fn working_days_after(calendar: Calendar, date: Date, count: Int) -> Date {
   calendar.date(calendar.workday(date) + count)
 }

@@ -8,9 +8,14 @@ import ./days_off
 import ./main { play }
 import ./outreach { ShownReply }
 import ./prospects
-import ./test_helpers/requests { add_pattern, give_limit, new_rep, profile_of, queue, seen_callback, send_reply, start_new, take_back, tick_each }
+import ./test_helpers/requests {
+  add_pattern, give_limit, new_rep, profile_of, queue, seen_callback, send_reply, start_new,
+  take_back, tick_each,
+}
 import ./test_helpers/samples { days, march }
-import ./test_helpers/screens { begin_reply, busy_days, callback_lines, chart, listed_next_steps, room_shown, save_reply, says }
+import ./test_helpers/screens {
+  begin_reply, busy_days, callback_lines, chart, listed_next_steps, room_shown, save_reply, says,
+}
 import ./today
 
 with scenarios, test_tabs

@@ -6,7 +6,10 @@ import ./account { signed_in }
 import ./main { play }
 import ./outreach
 import ./prospects
-import ./test_helpers/requests { add_pattern, new_rep, profile_of, put_back_in_queue, queue, send_reply, start_new, take_back, tick_each, tick_step, untick_step }
+import ./test_helpers/requests {
+  add_pattern, new_rep, profile_of, put_back_in_queue, queue, send_reply, start_new, take_back,
+  tick_each, tick_step, untick_step,
+}
 import ./test_helpers/samples { march }
 import ./test_helpers/screens { begin_reply, busy_days, says }
 

@@ -6,7 +6,10 @@ import ../share/pattern { Pattern, Step, StepDay }
 import ./main { play }
 import ./outreach
 import ./patterns { ListedPattern }
-import ./test_helpers/requests { add_pattern, new_rep, profile_of, put_back_in_queue, queue, save_pattern, send_reply, start_new, take_back, tick_step, try_again, untick_step }
+import ./test_helpers/requests {
+  add_pattern, new_rep, profile_of, put_back_in_queue, queue, save_pattern, send_reply, start_new,
+  take_back, tick_step, try_again, untick_step,
+}
 import ./test_helpers/screens { begin_reply, busy_days, says }
 
 with scenarios, test_tabs

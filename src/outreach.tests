@@ -3,7 +3,10 @@ import tasks
 import server/scenarios { TestClient, day, kill, wait }
 import ./account { signed_in }
 import ./main { play }
-import ./test_helpers/requests { add_pattern, give_limit, new_rep, put_back_in_queue, queue, seen_try, send_reply, start_new, tick_each, tick_step, untick_step }
+import ./test_helpers/requests {
+  add_pattern, give_limit, new_rep, put_back_in_queue, queue, seen_try, send_reply, start_new,
+  tick_each, tick_step, untick_step,
+}
 import ./test_helpers/samples { calls_on, march, pattern_edit }
 
 with scenarios

@@ -9,14 +9,16 @@ import ../share/details { Details }
 import ../share/pattern { StepDay, StepIndex }
 import ./account { signed_in }
 import ./callbacks
-import ./current_try { CurrentTry }
 import ./days_off { NewBreak }
 import ./main { play }
 import ./outreach { ShownReply }
 import ./patterns { ListedPattern }
 import ./prospects { Contact }
 import ./team
-import ./test_helpers/requests { add_pattern, give_limit, new_rep, profile_of, put_back_in_queue, seen_callback, seen_try, send_reply, take_back, tick_step, try_again, untick_step }
+import ./test_helpers/requests {
+  add_pattern, give_limit, new_rep, profile_of, put_back_in_queue, seen_callback, seen_try,
+  send_reply, take_back, tick_step, try_again, untick_step,
+}
 import ./test_helpers/samples { calls_on, march, pattern_edit }
 import ./today
 import ./time_zone

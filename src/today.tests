@@ -4,7 +4,9 @@ import test_tabs { BrowserTab, css }
 import server/scenarios { TestClient, becomes_true, day, wait }
 import ./account { signed_in }
 import ./main { play }
-import ./test_helpers/requests { add_pattern, ann_before_a_busy_friday, give_limit, new_rep, queue, start_new, tick_each }
+import ./test_helpers/requests {
+  add_pattern, ann_before_a_busy_friday, give_limit, new_rep, queue, start_new, tick_each,
+}
 import ./test_helpers/samples { calls_on, pattern_edit }
 import ./test_helpers/screens { busy_days, room_shown, says }
 
