@@ -1,0 +1,181 @@
+// Recording a reply, and taking it back.
+part of outreach
+
+// A reply can be recorded after the last step too, since that's often when it comes, and even once
+// they're waiting to be tried again. If it came `during` a step, as when they pick up the phone,
+// that step is ticked so that it counts as work. If their `callback` is refused, the reply isn't
+// saved either.
+export mutation record_reply(
+  user: User,
+  edit db: State,
+  edit tx: Tx,
+  id: Text,
+  seen: Seen<CurrentTry>,
+  outcome: Outcome,
+  note: Notes,
+  during: StepIndex? = none,
+  callback: Booking? = none,
+) {
+  spec was = old db
+  spec workday = was.today_for(user.id, (old tx).now).workday
+  claim if succeeds { seen.value.still_holds(was, user.id, id) }
+  claim if succeeds { db.runs.row((user.id, id))?.reply?.outcome == outcome }
+  claim if succeeds { adds_to_no_full_day(was, db, user.id, workday) }
+  claim if succeeds and was.is_valid() { db.is_valid() }
+  claim if succeeds and callback is some(wanted) {
+    callbacks.is_open_for(db, user.id, id, wanted.date)
+  }
+
+  // The work that was done still counts, and no step is ticked but the one that's named.
+  spec done = was.runs.row((user.id, id))?.ticks.size else 0
+  claim if succeeds {
+    db.runs.row((user.id, id)) is some(ended)
+      and ended.ticks.size == max(done, if during is some(step) { step + 1 } else { 0 })
+  }
+
+  // Someone who's waiting needs an earlier try, and no room.
+  claim if are_queued(was, user.id, [id]) and callback is none {
+    succeeds
+      == (access.may_see_team(was, user)
+        and seen.value.still_holds(was, user.id, id)
+        and was.tries.count_under((user.id, id)) > 0
+        and during is none)
+  }
+
+  check_as_seen(db, user, id, seen)
+  run = replied_run(db, user, id, outcome, during, db.today_for(user.id, tx.now))
+  db.runs.put((user.id, id), run)
+  set_reply_note(edit db, user, id, note)
+  prove if was.is_valid() { db.is_valid() }
+  prove db.calendar_of(user.id) == was.calendar_of(user.id)
+  prove db.today_for(user.id, tx.now).workday == workday
+  prove every day: Workday {
+    db.load(user.id, day, workday) <= was.load(user.id, day, workday)
+  }
+
+  if callback is some(wanted) { callbacks.add(edit db, edit tx, user, id, wanted) }
+}
+
+fn replied_run(
+  db: State,
+  user: User,
+  id: Str,
+  outcome: Outcome,
+  during: StepIndex?,
+  today: Day,
+) -> Run {
+  reply = Reply { outcome, date: today.date }
+  if not db.runs.has((user.id, id)) and db.tries.count_under((user.id, id)) > 0 {
+    if during is not none {
+      fail calls.invalid("They're waiting, so they have no step to tick.")
+    }
+
+    return Run { pattern_name: "", steps: [], start: today, reply }
+  }
+
+  var run = access.own_run(db, user, id)
+  if run.reply is not none { fail calls.invalid("Their reply has already been recorded.") }
+  if during is some(step) and step >= run.ticks.size { tick_or_explain(edit run, step, today) }
+  Run { ..run, reply }
+}
+
+pub data ShownReply { outcome: Outcome, date: Date, note: Text }
+
+const already_taken_back = "That reply has already been taken back."
+
+// The remaining steps come back, so they have to fit just as a start's do. Someone who replied
+// while they were waiting goes back to the queue.
+export mutation take_back_reply(
+  user: User,
+  edit db: State,
+  now: Now,
+  id: Text,
+  seen: Seen<CurrentTry>,
+  seen_reply: Seen<ShownReply>,
+) {
+  spec was = old db
+  spec today = was.today_for(user.id, now).workday
+  claim if succeeds { seen.value.still_holds(was, user.id, id) }
+  claim if succeeds { adds_to_no_full_day(was, db, user.id, today) }
+  claim if succeeds {
+    was.runs.row((user.id, id)) is some(ended)
+      and if ended.steps.is_empty() {
+        are_queued(db, user.id, [id])
+      } else {
+        db.runs.row((user.id, id)) == Run { ..ended, reply: none }
+      }
+  }
+
+  check_as_seen(db, user, id, seen)
+  replied = db.runs.get((user.id, id)) else fail calls.invalid(already_taken_back)
+  if not replied.callbacks.is_empty() {
+    fail calls.invalid("Their reply can't be taken back while they have a callback.")
+  }
+
+  Reply { outcome, date } = replied.reply else fail calls.invalid(already_taken_back)
+  seen_reply.check_unchanged(ShownReply {
+    outcome,
+    date,
+    note: access.own_prospect(db, user, id).reply_note,
+  })
+
+  plan = access.own_desk(db, user).plan(db, now)
+  if not replied.has_pattern() {
+    remove_run(edit db, user.id, id)
+    set_reply_note(edit db, user, id, "")
+    return
+  }
+
+  run = Run { ..replied, reply: none }
+  if run.next_step() is some(next) {
+    check_room(plan, run.planned_days(plan.today.workday)[next..], 1)
+  }
+
+  spec resumed = run
+  prove every day: Workday {
+    left = resumed.steps_left_on(day, today)
+    if day >= today and left > 0 { db.load(user.id, day, today) + left <= db.limit_of(user.id) }
+  }
+
+  replace_run(edit db, user.id, id, run)
+  prove every day: Workday {
+    db.load(user.id, day, today)
+      == was.load(user.id, day, today) + resumed.steps_left_on(day, today)
+  }
+
+  set_reply_note(edit db, user, id, "")
+}
+
+// This is a function of its own because the proof finds its claim only in so small a one.
+fn replace_run(edit db: State, rep_id: Str, id: Str, run: Run) {
+  spec was = old db
+  spec calendar = was.calendar_of(rep_id)
+  claim if was.runs.row((rep_id, id)) is some(earlier) {
+    every day: Workday {
+      every today: Workday {
+        db.load(rep_id, day, today) - was.load(rep_id, day, today)
+          == run.places_on(calendar, day, today) - earlier.places_on(calendar, day, today)
+      }
+    }
+  }
+
+  db.runs.put((rep_id, id), run)
+}
+
+fn remove_run(edit db: State, rep_id: Str, id: Str) {
+  spec was = old db
+  claim every day: Workday {
+    every today: Workday { db.load(rep_id, day, today) <= was.load(rep_id, day, today) }
+  }
+
+  db.runs.remove((rep_id, id))
+}
+
+fn set_reply_note(edit db: State, user: User, id: Str, reply_note: Notes) {
+  claim succeeds
+    == (access.may_see_team(old db, user) and (old db).prospects.row(id)?.owner == user.id)
+  claim has_same_people(old db, db)
+
+  prospect = access.own_prospect(db, user, id)
+  db.prospects.put(id, Private(user.id, Prospect { ..prospect, reply_note }))
+}
