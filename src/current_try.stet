@@ -29,7 +29,7 @@ Start is Json
 
 fn digest_of(saved: Run?) -> Text {
   run = saved else return ""
-  if not run.has_pattern() { return "" }
+  if run.is_late_reply() { return "" }
   start = Start { pattern_name: run.pattern_name, steps: run.steps, date: run.start.date }
   codec.hex(sha256.sha256(json.encode(start)))
 }

@@ -12,7 +12,7 @@ import ../share/details { Notes }
 import ../share/outcome { Outcome }
 import ../share/pattern { StepIndex }
 import ./access
-import ./calendar { Workday }
+import ./calendar { Calendar, Workday }
 import ./callbacks
 import ./current_try { CurrentTry, check_as_seen, run_as_seen }
 import ./patterns { ListedPattern }

@@ -49,7 +49,7 @@ pub fn guard_runs(before: State, after: State, edit tx: Tx) {
 
   replies_follow_starts = after.runs.all_changes(before.runs, (key, was, run) => {
     (none, some(added)) = (was, run) else return true
-    added.has_pattern() or before.tries.count_under(key) > 0
+    not added.is_late_reply() or before.tries.count_under(key) > 0
   })
 
   kept_replies = tx.keeps_rule("someone who was never started has no reply", replies_follow_starts)

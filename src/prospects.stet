@@ -123,11 +123,7 @@ pub fn dossier_of(db: State, desk: Desk, id: Str) -> Dossier {
     contact: Contact { id, details: prospect.details },
     current_try: current_try.of(db, desk, id),
     steps_done: run?.ticks.size else 0,
-    reply: run?.reply.map(it => ShownReply {
-      outcome: it.outcome,
-      date: it.date,
-      note: prospect.reply_note,
-    }),
+    reply: if run is some(saved) { outreach.shown_reply(saved, prospect) } else { none },
     callback_revision: run?.callbacks.last()?.revision,
   }
 }

@@ -14,9 +14,7 @@ pub data Reply { outcome: Outcome, date: Date }
 pub type RunSteps = List<Step>
   where it.size <= max_steps and (it.is_empty() or it[0].day == 1) and are_in_order(it)
 
-// `steps` is a copy of the pattern's, and `ticks` says when each of the first few was done. Someone
-// who replies while they're waiting to be tried again gets a run with no pattern, which holds just
-// that reply and its callbacks.
+// `steps` is a copy of the pattern's, and `ticks` says when each of the first few was done.
 pub data Run {
   pattern_name: Text,
   steps: RunSteps,
@@ -28,7 +26,13 @@ pub data Run {
   where ticks.size <= steps.size
     and (reply is not none or (callbacks.is_empty() and not steps.is_empty()))
 
-pub fn Run.has_pattern(self) -> Bool { not @steps.is_empty() }
+// A late reply comes from someone who's waiting to be tried again. They're on no pattern, so it's
+// saved as a run with no steps, which holds just that reply and its callbacks.
+pub fn Run.of_late_reply(reply: Reply, today: Day) -> Run {
+  Run { pattern_name: "", steps: [], start: today, reply }
+}
+
+pub fn Run.is_late_reply(self) -> Bool { @steps.is_empty() }
 
 // ## What the claims mean by a step's day
 // These go a step at a time, as a rep would count on a calendar. The code takes a shorter way, and

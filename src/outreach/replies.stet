@@ -1,10 +1,19 @@
-// Recording a reply, and taking it back.
+// Recording a reply, and taking it back. A reply ends the prospect's run, unless it's a late reply
+// (see `Run.of_late_reply`), which takes them out of the queue.
 part of outreach
 
-// A reply can be recorded after the last step too, since that's often when it comes, and even once
-// they're waiting to be tried again. If it came `during` a step, as when they pick up the phone,
-// that step is ticked so that it counts as work. If their `callback` is refused, the reply isn't
-// saved either.
+pub data ShownReply { outcome: Outcome, date: Date, note: Text }
+
+pub fn shown_reply(run: Run, prospect: Prospect) -> ShownReply? {
+  Reply { outcome, date } = try run.reply
+  ShownReply { outcome, date, note: prospect.reply_note }
+}
+
+// ## Recording one
+
+// A reply can be recorded after the last step too, since that's often when it comes. If it came
+// `during` a step, as when they pick up the phone, that step is ticked so that it counts as work.
+// If their `callback` is refused, the reply isn't saved either.
 export mutation record_reply(
   user: User,
   edit db: State,
@@ -33,7 +42,7 @@ export mutation record_reply(
       and ended.ticks.size == max(done, if during is some(step) { step + 1 } else { 0 })
   }
 
-  // Someone who's waiting needs an earlier try, and no room.
+  // A late reply needs an earlier try, and no room.
   claim if are_queued(was, user.id, [id]) and callback is none {
     succeeds
       == (access.may_see_team(was, user)
@@ -44,7 +53,7 @@ export mutation record_reply(
 
   check_as_seen(db, user, id, seen)
   run = replied_run(db, user, id, outcome, during, db.today_for(user.id, tx.now))
-  db.runs.put((user.id, id), run)
+  save_run(edit db, user.id, id, run)
   set_reply_note(edit db, user, id, note)
   prove if was.is_valid() { db.is_valid() }
   prove db.calendar_of(user.id) == was.calendar_of(user.id)
@@ -65,26 +74,33 @@ fn replied_run(
   today: Day,
 ) -> Run {
   reply = Reply { outcome, date: today.date }
-  if not db.runs.has((user.id, id)) and db.tries.count_under((user.id, id)) > 0 {
-    if during is not none {
-      fail calls.invalid("They're waiting, so they have no step to tick.")
-    }
+  is_late = not db.runs.has((user.id, id)) and db.tries.count_under((user.id, id)) > 0
+  if is_late {
+    late_reply(reply, during, today)
+  } else {
+    ended_by(reply, access.own_run(db, user, id), during, today)
+  }
+}
 
-    return Run { pattern_name: "", steps: [], start: today, reply }
+fn late_reply(reply: Reply, during: StepIndex?, today: Day) -> Run {
+  if during is not none {
+    fail calls.invalid("They're waiting, so they have no step to tick.")
   }
 
-  var run = access.own_run(db, user, id)
+  Run.of_late_reply(reply, today)
+}
+
+fn ended_by(reply: Reply, take run: Run, during: StepIndex?, today: Day) -> Run {
   if run.reply is not none { fail calls.invalid("Their reply has already been recorded.") }
   if during is some(step) and step >= run.ticks.size { tick_or_explain(edit run, step, today) }
   Run { ..run, reply }
 }
 
-pub data ShownReply { outcome: Outcome, date: Date, note: Text }
+// ## Taking one back
 
 const already_taken_back = "That reply has already been taken back."
 
-// The remaining steps come back, so they have to fit just as a start's do. Someone who replied
-// while they were waiting goes back to the queue.
+// The prospect goes back to their pattern, or after a late reply, to the queue.
 export mutation take_back_reply(
   user: User,
   edit db: State,
@@ -112,18 +128,33 @@ export mutation take_back_reply(
     fail calls.invalid("Their reply can't be taken back while they have a callback.")
   }
 
-  Reply { outcome, date } = replied.reply else fail calls.invalid(already_taken_back)
-  seen_reply.check_unchanged(ShownReply {
-    outcome,
-    date,
-    note: access.own_prospect(db, user, id).reply_note,
-  })
-
+  prospect = access.own_prospect(db, user, id)
+  shown = shown_reply(replied, prospect) else fail calls.invalid(already_taken_back)
+  seen_reply.check_unchanged(shown)
   plan = access.own_desk(db, user).plan(db, now)
-  if not replied.has_pattern() {
+  if replied.is_late_reply() {
     remove_run(edit db, user.id, id)
-    set_reply_note(edit db, user, id, "")
-    return
+  } else {
+    resume(edit db, user.id, id, replied, plan)
+  }
+
+  set_reply_note(edit db, user, id, "")
+  prove db.calendar_of(user.id) == was.calendar_of(user.id)
+}
+
+// The remaining steps come back, so they have to fit just as a start's do.
+fn resume(edit db: State, rep_id: Str, id: Str, replied: Run, plan: Plan) {
+  proved require identical(db.runs.row((rep_id, id)), some(replied)) and replied.reply is not none
+  proved require plan.is_true_to(db, rep_id)
+
+  spec was = old db
+  spec today = plan.today.workday
+  claim if succeeds {
+    every day: Workday {
+      if day >= today {
+        db.load(rep_id, day, today) <= max(db.limit_of(rep_id), was.load(rep_id, day, today))
+      }
+    }
   }
 
   run = Run { ..replied, reply: none }
@@ -134,28 +165,27 @@ export mutation take_back_reply(
   spec resumed = run
   prove every day: Workday {
     left = resumed.steps_left_on(day, today)
-    if day >= today and left > 0 { db.load(user.id, day, today) + left <= db.limit_of(user.id) }
+    if day >= today and left > 0 { db.load(rep_id, day, today) + left <= db.limit_of(rep_id) }
   }
 
-  replace_run(edit db, user.id, id, run)
+  save_run(edit db, rep_id, id, run)
   prove every day: Workday {
-    db.load(user.id, day, today)
-      == was.load(user.id, day, today) + resumed.steps_left_on(day, today)
+    db.load(rep_id, day, today) == was.load(rep_id, day, today) + resumed.steps_left_on(day, today)
   }
-
-  set_reply_note(edit db, user, id, "")
 }
 
-// This is a function of its own because the proof finds its claim only in so small a one.
-fn replace_run(edit db: State, rep_id: Str, id: Str, run: Run) {
+// ## Saving
+// `save_run` and `remove_run` are functions for the proofs' sake. The prover finds what an edit
+// does to each day's load only in a function that's this small.
+
+fn save_run(edit db: State, rep_id: Str, id: Str, run: Run) {
   spec was = old db
   spec calendar = was.calendar_of(rep_id)
-  claim if was.runs.row((rep_id, id)) is some(earlier) {
-    every day: Workday {
-      every today: Workday {
-        db.load(rep_id, day, today) - was.load(rep_id, day, today)
-          == run.places_on(calendar, day, today) - earlier.places_on(calendar, day, today)
-      }
+  spec earlier = was.runs.row((rep_id, id))
+  claim every day: Workday {
+    every today: Workday {
+      db.load(rep_id, day, today) - was.load(rep_id, day, today)
+        == run.places_on(calendar, day, today) - (earlier?.places_on(calendar, day, today) else 0)
     }
   }
 

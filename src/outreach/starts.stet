@@ -44,7 +44,7 @@ export mutation start(
 
     name = access.own_prospect(db, user, id).details.name
     if db.runs.get((user.id, id)) is some(saved) {
-      reason = if saved.has_pattern() { "already been started" } else { "replied" }
+      reason = if saved.is_late_reply() { "replied" } else { "already been started" }
       fail calls.invalid("{name} has {reason}.")
     }
 
