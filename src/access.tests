@@ -4,11 +4,11 @@ import server/request_search
 import server/scenarios { TestClient, anonymous }
 import server/two_worlds
 import ../share/booking { Booking }
+import ../share/current_try { CurrentTry }
 import ../share/details { Details }
 import ../share/outcome { Outcome }
 import ./account { joined, signed_in }
 import ./callbacks
-import ./current_try { CurrentTry }
 import ./days_off
 import ./main { play }
 import ./outreach { ShownReply }

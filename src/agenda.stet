@@ -1,10 +1,11 @@
 // A plan's steps and callbacks, as the page lists them.
 import time { Date }
+import ../share/current_try { CurrentTry }
 import ../share/outcome { Outcome }
 import ../share/pattern { Channel, StepIndex }
 import ./access { Desk }
 import ./calendar { Workday }
-import ./current_try { CurrentTry }
+import ./old_screens { current_try_of }
 import ./plan { Plan }
 import ./prospects { Contact }
 import ./run { Run }
@@ -87,7 +88,7 @@ pub fn tasks_on(db: State, desk: Desk, plan: Plan, day: Workday) -> List<Task> {
 
   for id, run in plan.runs {
     for task in tasks_of(db, desk, plan, id, run, day) {
-      tasks.push(Task { ..task, current_try: current_try.of(db, desk, id) })
+      tasks.push(Task { ..task, current_try: current_try_of(db, desk, id) })
     }
   }
 

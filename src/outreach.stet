@@ -7,6 +7,7 @@ import time { Date }
 import server/backend { Now, Tx, User }
 import server/private_rows { Private }
 import ../share/booking { Booking }
+import ../share/current_try { CurrentTry }
 import ../share/dates
 import ../share/details { Notes }
 import ../share/outcome { Outcome }
@@ -14,7 +15,7 @@ import ../share/pattern { StepIndex }
 import ./access
 import ./calendar { Calendar, Workday }
 import ./callbacks
-import ./current_try { CurrentTry, check_as_seen, run_as_seen }
+import ./old_screens { check_as_seen, run_as_seen, still_holds }
 import ./patterns { ListedPattern }
 import ./plan { Plan }
 import ./plan_rules { adds_to_no_full_day }

@@ -3,10 +3,11 @@
 import calls { Edit, Seen }
 import server/backend { Tx, User }
 import server/private_rows { Private }
+import ../share/current_try { CurrentTry }
 import ../share/details { Batch, Details, Identity, identity, repeat_message }
 import ./access { Desk }
 import ./calendar { Calendar, Workday }
-import ./current_try { CurrentTry }
+import ./old_screens { current_try_of, still_holds }
 import ./outreach { ShownReply }
 import ./prospect_rules { makes_no_repeat, max_prospects, person_in }
 import ./state { Prospect, State, TryKey }
@@ -121,7 +122,7 @@ pub fn dossier_of(db: State, desk: Desk, id: Str) -> Dossier {
   (prospect, run) = (desk.prospect(db, id), desk.run(db, id))
   Dossier {
     contact: Contact { id, details: prospect.details },
-    current_try: current_try.of(db, desk, id),
+    current_try: current_try_of(db, desk, id),
     steps_done: run?.ticks.size else 0,
     reply: if run is some(saved) { outreach.shown_reply(saved, prospect) } else { none },
     callback_revision: run?.callbacks.last()?.revision,
@@ -130,7 +131,7 @@ pub fn dossier_of(db: State, desk: Desk, id: Str) -> Dossier {
 
 export mutation delete(user: User, edit db: State, seen: Seen<Dossier>) {
   claim if succeeds {
-    seen.value.current_try.still_holds(old db, user.id, seen.value.contact.id)
+    still_holds(seen.value.current_try, old db, user.id, seen.value.contact.id)
   }
 
   id = seen.value.contact.id

@@ -1,9 +1,9 @@
 // The main part of a prospect's screen: their steps, or else the patterns that they could start on.
 import calls
 import widgets/dialog
+import ../../share/current_try { CurrentTry }
 import ../../share/dates
 import ../../src/agenda { ShownStep }
-import ../../src/current_try { CurrentTry }
 import ../../src/directory { Progress }
 import ../../src/outreach { ShownReply }
 import ../../src/prospects { Contact }
@@ -21,9 +21,10 @@ pub view ProgressCard(
   on.reply,
 ) {
   live decision = calls.deciding_on(current_try)
+  live has_late_reply = progress.reply is not none and not current_try.is_on_a_pattern()
 
   <div class="card stack">
-    if current_try.start.is_empty() {
+    if @has_late_reply {
       <h2>"Replied to an earlier try"</h2>
     } else {
       <hgroup>

@@ -1,10 +1,10 @@
 // Recording a prospect's reply, which ends their pattern, or their answer to a callback.
 import calls { Seen }
 import icons { Icon }
+import ../../share/current_try { CurrentTry }
 import ../../share/outcome { Outcome }
 import ../../src/agenda { ShownCallback, ShownStep }
 import ../../src/callbacks
-import ../../src/current_try { CurrentTry }
 import ../../src/outreach
 import ../../src/prospects { Contact }
 import ./callback_forms { BookingFields }
@@ -51,7 +51,7 @@ pub view ReplyDialog(
     >
       <hgroup>
         <h2>"What did {contact.details.name} say?"</h2>
-        if answering is none and @opened_on.start.is_empty() {
+        if answering is none and not @opened_on.is_on_a_pattern() {
           <p>"They'll leave your queue."</p>
         } else if answering is none {
           <p>"Any steps that are left will leave your plan."</p>

@@ -2,11 +2,11 @@
 import calls
 import icons { Icon }
 import widgets/dialog
+import ../../share/current_try { CurrentTry }
 import ../../share/outcome { Outcome }
 import ../../share/pattern { Channel }
 import ../../src/agenda { ShownCallback, ShownStep }
 import ../../src/callbacks
-import ../../src/current_try { CurrentTry }
 import ../../src/outreach
 import ../../src/prospects { Contact }
 

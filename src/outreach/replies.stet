@@ -27,7 +27,7 @@ export mutation record_reply(
 ) {
   spec was = old db
   spec workday = was.today_for(user.id, (old tx).now).workday
-  claim if succeeds { seen.value.still_holds(was, user.id, id) }
+  claim if succeeds { still_holds(seen.value, was, user.id, id) }
   claim if succeeds { db.runs.row((user.id, id))?.reply?.outcome == outcome }
   claim if succeeds { adds_to_no_full_day(was, db, user.id, workday) }
   claim if succeeds and was.is_valid() { db.is_valid() }
@@ -46,7 +46,7 @@ export mutation record_reply(
   claim if are_queued(was, user.id, [id]) and callback is none {
     succeeds
       == (access.may_see_team(was, user)
-        and seen.value.still_holds(was, user.id, id)
+        and still_holds(seen.value, was, user.id, id)
         and was.tries.count_under((user.id, id)) > 0
         and during is none)
   }
@@ -111,7 +111,7 @@ export mutation take_back_reply(
 ) {
   spec was = old db
   spec today = was.today_for(user.id, now).workday
-  claim if succeeds { seen.value.still_holds(was, user.id, id) }
+  claim if succeeds { still_holds(seen.value, was, user.id, id) }
   claim if succeeds { adds_to_no_full_day(was, db, user.id, today) }
   claim if succeeds {
     was.runs.row((user.id, id)) is some(ended)

@@ -86,7 +86,7 @@ spec fn has_started(before: State, after: State, rep_id: Str, ids: [Text], run: 
 
 // Undoes a start, and puts the prospect back in the queue.
 export mutation unstart(user: User, edit db: State, id: Text, seen: Seen<CurrentTry>) {
-  claim if succeeds { seen.value.still_holds(old db, user.id, id) }
+  claim if succeeds { still_holds(seen.value, old db, user.id, id) }
 
   run = run_as_seen(db, user, id, seen)
   if not run.is_untouched() {

@@ -11,7 +11,7 @@ export mutation tick(
 ) {
   spec was = old db
   spec today = was.today_for(user.id, now).workday
-  claim if succeeds { seen.value.still_holds(was, user.id, id) }
+  claim if succeeds { still_holds(seen.value, was, user.id, id) }
   claim if succeeds {
     was.runs.row((user.id, id)) is some(due)
       and step == due.ticks.size
@@ -51,7 +51,7 @@ export mutation untick(
   seen: Seen<CurrentTry>,
   step: StepIndex,
 ) {
-  claim if succeeds { seen.value.still_holds(old db, user.id, id) }
+  claim if succeeds { still_holds(seen.value, old db, user.id, id) }
 
   var run = run_as_seen(db, user, id, seen)
   today = db.today_for(user.id, now).workday

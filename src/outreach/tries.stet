@@ -14,7 +14,7 @@ export mutation try_again(
   claim succeeds
     == (access.may_see_team(was, user)
       and was.prospects.row(id)?.owner == user.id
-      and seen.value.still_holds(was, user.id, id)
+      and still_holds(seen.value, was, user.id, id)
       and was.runs.row((user.id, id)) is some(ended)
       and ended.reply is none
       and ended.ticks.size == ended.steps.size)

@@ -2,11 +2,11 @@
 import calls { Edit, Seen }
 import server/scenarios { TestClient, day, wait }
 import ../../share/booking { Booking }
+import ../../share/current_try { CurrentTry }
 import ../../share/details { Details }
 import ../../share/outcome { Outcome }
 import ../../share/pattern { Pattern, StepDay, StepIndex }
 import ../account { joined, signed_in }
-import ../current_try { CurrentTry }
 import ../directory { Profile }
 import ../outreach { ShownReply }
 import ../patterns { ListedPattern }

@@ -1,21 +1,17 @@
-// Which start a prospect is on. A screen sends back the one that it showed with each request that
-// acts on it, so that an old screen can't act on a later one.
+// Keeps a screen that showed one of a prospect's starts from acting on a later one.
 import calls { Seen }
 import codec
 import json { Json }
 import sha256
 import time { Date }
 import server/backend { User }
+import ../share/current_try { CurrentTry }
 import ../share/pattern { Step }
 import ./access { Desk }
 import ./run { Run }
 import ./state { State }
 
-// `start` is a digest, since each of a day's tasks carries one. It's blank while they're waiting,
-// or if they replied then.
-pub data CurrentTry { earlier_tries: Int = 0, start: Text = "" }
-
-pub fn of(db: State, desk: Desk, id: Str) -> CurrentTry {
+pub fn current_try_of(db: State, desk: Desk, id: Str) -> CurrentTry {
   CurrentTry {
     earlier_tries: db.tries.count_under((desk.rep_id(), id)),
     start: digest_of(desk.run(db, id)),
@@ -35,9 +31,9 @@ fn digest_of(saved: Run?) -> Text {
 }
 
 // Whether the prospect hasn't since been tried again, or started on another pattern or day.
-pub spec fn CurrentTry.still_holds(self, db: State, rep_id: Str, id: Str) -> Bool {
-  @earlier_tries == db.tries.count_under((rep_id, id))
-    and @start == digest_of(db.runs.row((rep_id, id)))
+pub spec fn still_holds(shown: CurrentTry, db: State, rep_id: Str, id: Str) -> Bool {
+  shown.earlier_tries == db.tries.count_under((rep_id, id))
+    and shown.start == digest_of(db.runs.row((rep_id, id)))
 }
 
 // Refuses unless the user may change the prospect, who's on the start that the user was shown.
@@ -45,10 +41,10 @@ pub fn check_as_seen(db: State, user: User, id: Str, seen: Seen<CurrentTry>) {
   claim succeeds
     == (access.may_see_team(db, user)
       and db.prospects.row(id)?.owner == user.id
-      and seen.value.still_holds(db, user.id, id))
+      and still_holds(seen.value, db, user.id, id))
 
   name = access.own_prospect(db, user, id).details.name
-  current = of(db, access.own_desk(db, user), id)
+  current = current_try_of(db, access.own_desk(db, user), id)
   change = what_happened(seen.value, current)
   seen.check_unchanged(
     current,
@@ -63,6 +59,6 @@ pub fn run_as_seen(db: State, user: User, id: Str, seen: Seen<CurrentTry>) -> Ru
 
 fn what_happened(shown: CurrentTry, current: CurrentTry) -> Text {
   if current.earlier_tries != shown.earlier_tries { return "tried again" }
-  if current.start.is_empty() { return "put back in the queue" }
-  if shown.start.is_empty() { "started" } else { "started on another pattern or day" }
+  if not current.is_on_a_pattern() { return "put back in the queue" }
+  if shown.is_on_a_pattern() { "started on another pattern or day" } else { "started" }
 }
