@@ -6,7 +6,7 @@ import ../share/pattern { Channel, StepIndex }
 import ./access { Desk }
 import ./calendar { Workday }
 import ./old_screens { current_try_of }
-import ./plan { Plan }
+import ./plan { Plan, PlannedRun }
 import ./prospects { Contact }
 import ./run { Run }
 import ./state { Prospect, State }
@@ -79,32 +79,30 @@ pub data Task {
 
 // The steps that count toward one day. The oldest prospects come first, so a tick moves no row.
 pub fn tasks_on(db: State, desk: Desk, plan: Plan, day: Workday) -> List<Task> {
-  var tasks = List<Task>()
-  for (_, id, try_id), run in plan.tries {
-    for task in tasks_of(db, desk, plan, id, run, day) {
-      tasks.push(Task { ..task, step: ShownStep { ..task.step, can_toggle: false }, try_id })
-    }
-  }
-
-  for id, run in plan.runs {
-    for task in tasks_of(db, desk, plan, id, run, day) {
-      tasks.push(Task { ..task, current_try: current_try_of(db, desk, id) })
-    }
-  }
-
   // The sort is stable, so each prospect's steps stay in order.
-  tasks.sorted_by(task => task.contact.id[..])
+  plan.runs.flat_map(it => tasks_of(db, desk, plan, it, day)).sorted_by(task => task.contact.id[..])
 }
 
-fn tasks_of(db: State, desk: Desk, plan: Plan, id: Str, run: Run, day: Workday) -> List<Task> {
+fn tasks_of(
+  db: State,
+  desk: Desk,
+  plan: Plan,
+  planned_run: PlannedRun,
+  day: Workday,
+) -> List<Task> {
+  PlannedRun { id, try_id, run } = planned_run
+  is_present = try_id is none
   var tasks = List<Task>()
   for index, planned in run.planned_days(plan.today.workday) {
     if planned != day { continue }
+    step = shown_step(plan, run, index)
     tasks.push(Task {
       contact: Contact { id, details: desk.prospect(db, id).details },
-      step: shown_step(plan, run, index),
+      step: ShownStep { ..step, can_toggle: is_present and step.can_toggle },
       step_count: run.steps.size,
       outcome: run.latest_outcome(),
+      try_id,
+      current_try: if is_present { current_try_of(db, desk, id) } else { CurrentTry {} },
     })
   }
 
@@ -117,7 +115,7 @@ pub data CallbackTask { contact: Contact, callback: ShownCallback, outcome: Outc
 // The callbacks that count toward one day, earliest promise first, and then oldest prospect.
 pub fn callbacks_on(db: State, desk: Desk, plan: Plan, day: Workday) -> List<CallbackTask> {
   var tasks = List<CallbackTask>()
-  for id, run in plan.runs {
+  for PlannedRun { id, run, .. } in plan.runs {
     days = run.callbacks.map(it => it.planned(plan.calendar, plan.today.workday))
     if not days.has(day) { continue }
     (prospect, outcome) = (desk.prospect(db, id), run.latest_outcome())

@@ -2,7 +2,7 @@
 import time { Date }
 import ./calendar { Calendar, Workday }
 import ./patterns { ListedPattern }
-import ./plan { Plan }
+import ./plan { Plan, PlannedRun }
 import ./state { State }
 
 // Of a day's steps and callbacks, `done` have been ticked, and `late` are overdue or shifted by a
@@ -40,13 +40,11 @@ pub fn days(plan: Plan, count: Int) -> List<DayLoad> {
 
   today = plan.today.workday
   var done = List<Workday>(), late = List<Workday>()
-  for _, run in plan.runs {
+  for PlannedRun { run, .. } in plan.runs {
     done.append(run.done_days())
     if run.days_late(today) > 0 { late.extend(run.planned_days(today)[run.ticks.size..]) }
     if run.has_late_callback(plan.calendar, today) { late.push(today) }
   }
-
-  for _, run in plan.tries { done.append(run.done_days()) }
 
   List.filled_by(count, i => DayLoad {
     date: plan.calendar.date(today + i),

@@ -2,19 +2,18 @@
 part proofs/plan
 
 import time { Date }
+import server/store
 import ../share/pattern { Pattern }
 import ./calendar { Calendar, Workday }
 import ./run { Day, Run }
 import ./state { State, TryKey }
 import ./workload { Workload }
 
-pub data Plan {
-  calendar: Calendar,
-  today: Day,
-  runs: Map<Text, Run>,     // Those that may have work today or later, by prospect.
-  tries: Map<TryKey, Run>,  // The earlier tries with a tick that counts toward today or later.
-  workload: Workload,
-}
+// `runs` has those that may take a place today or later. Earlier tries come first.
+pub data Plan { calendar: Calendar, today: Day, runs: List<PlannedRun>, workload: Workload }
+
+// A prospect's run, or if it has a `try_id`, one of their earlier tries.
+pub data PlannedRun { id: Text, try_id: Text? = none, run: Run }
 
 // Whether it has this rep's limit, and from today on counts each of their steps and callbacks once.
 pub spec fn Plan.is_true_to(self, db: State, rep_id: Str) -> Bool {
@@ -28,99 +27,57 @@ pub fn Plan.new(db: State, rep_id: Str, now: Moment) -> Plan {
   claim result.is_true_to(db, rep_id)
 
   (calendar, today) = (db.calendar_of(rep_id), db.today_for(rep_id, now))
-  runs = current_runs(db, rep_id, today.workday)
-  tries = current_tries(db, rep_id, today.workday)
-  prove every day: Workday {
-    if day >= today.workday {
-      runs.values().sum(run => run.places_on(calendar, day, today.workday))
-        == db.load_of_runs(rep_id, calendar, day, today.workday)
-    }
-  } by {
-    same_total(db.runs.entries(), runs.entry_list(), rep_id, calendar, day, today.workday)
-  }
+  workday = today.workday
+  earlier = busy_earlier_tries(db, rep_id, workday)
+  present = busy_runs(db, rep_id, workday)
+  proof same_total(earlier.entry_list(), db.tries.entries(), key => key.0 == rep_id, workday)
+  proof same_total(present.entry_list(), db.runs.entries(), key => key.0 == rep_id, workday)
 
-  prove every day: Workday {
-    if day >= today.workday {
-      tries.values().sum(run => run.places_on(calendar, day, today.workday))
-        == db.load_of_tries(rep_id, calendar, day, today.workday)
-    }
-  } by {
-    same_total_of_tries(
-      db.tries.entries(),
-      tries.entry_list(),
-      rep_id,
-      calendar,
-      day,
-      today.workday,
-    )
-  }
-
-  limit = db.limits.get(rep_id) else 0
-  workload = Workload(limit, runs.values() + tries.values(), calendar, today.workday)
-  Plan { calendar, today, runs, tries, workload }
+  workload =
+    Workload(db.limits.get(rep_id) else 0, earlier.values() + present.values(), calendar, workday)
+  var runs = List<PlannedRun>()
+  for (_, id, try_id), run in take earlier { runs.push(PlannedRun { id, try_id, run }) }
+  for (_, id), run in take present { runs.push(PlannedRun { id, run }) }
+  Plan { calendar, today, runs, workload }
 }
 
-// The rep's runs, without those that ended before today.
-fn current_runs(db: State, rep_id: Str, today: Workday) -> Map<Text, Run> {
-  claim every id, run in result { identical(db.runs.row((rep_id, id)), some(run)) }
-  claim every key: (Text, Text) {
-    if key.0 == rep_id and db.runs.row(key) is some(run) and not run.ended_before(today) {
-      result.has(key.1)
-    }
-  }
+// These skip the runs that ended before today. They can't be one function, since each table is
+// saved with a key and an index of its own type. A Map tells the proof that no row comes twice.
+fn busy_runs(db: State, rep_id: Str, today: Workday) -> Map<(Text, Text), Run> {
+  claim are_the_busy_rows(result.entry_list(), db.runs.entries(), key => key.0 == rep_id, today)
 
-  current = db.runs
+  found = db.runs
     .all_by(it => it.busy_until)
     .from((rep_id, today))
     .through((rep_id, Int.max_value()))
     .to_list()
-  prove every key in current.map(row => row.0) { key.0 == rep_id }
-  prove every key: (Text, Text) {
-    if key.0 == rep_id and db.runs.row(key) is some(run) and not run.ended_before(today) {
-      current.map(row => row.0).has(key)
-    }
-  }
-
-  Map.of(current, ((key, run)) => (key.1, run))
+  prove every key in found.map(row => row.0) { key.0 == rep_id }
+  prove misses_no_busy_row(found.map(row => row.0), db.runs, key => key.0 == rep_id, today)
+  Map.of(found, ((key, run)) => (key, run))
 }
 
-fn current_tries(db: State, rep_id: Str, today: Workday) -> Map<TryKey, Run> {
-  claim every key, run in result { key.0 == rep_id and identical(db.tries.row(key), some(run)) }
-  claim every key: TryKey {
-    if key.0 == rep_id and db.tries.row(key) is some(run) and not run.ended_before(today) {
-      result.has(key)
-    }
-  }
+fn busy_earlier_tries(db: State, rep_id: Str, today: Workday) -> Map<TryKey, Run> {
+  claim are_the_busy_rows(result.entry_list(), db.tries.entries(), key => key.0 == rep_id, today)
 
-  current = db.tries
+  found = db.tries
     .all_by(it => it.busy_until)
     .from((rep_id, today))
     .through((rep_id, Int.max_value()))
     .to_list()
-  prove every key in current.map(row => row.0) { key.0 == rep_id }
-  prove every key: TryKey {
-    if key.0 == rep_id and db.tries.row(key) is some(run) and not run.ended_before(today) {
-      current.map(row => row.0).has(key)
-    }
-  }
-
-  Map.of(current, ((key, run)) => (key, run))
+  prove every key in found.map(row => row.0) { key.0 == rep_id }
+  prove misses_no_busy_row(found.map(row => row.0), db.tries, key => key.0 == rep_id, today)
+  Map.of(found, ((key, run)) => (key, run))
 }
 
 // The last day that has a step, or today if that's later.
 pub fn Plan.last_step_day(self) -> Workday {
-  (today, runs) = (@today.workday, @runs.values() + @tries.values())
-  max(today, runs.flat_map(run => run.planned_days(today)).max() else today)
+  today = @today.workday
+  max(today, @runs.flat_map(it => it.run.planned_days(today)).max() else today)
 }
 
 // The date of each open callback.
 pub fn Plan.promised_dates(self) -> List<Date> {
-  var dates = List<Date>()
-  for _, run in @runs {
-    if run.open_callback() is some(open) { dates.push(open.promised) }
-  }
-
-  dates
+  @runs.filter_map(it => it.run.open_callback()?.promised)
 }
 
 // The run that a start today would make.

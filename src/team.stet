@@ -65,9 +65,9 @@ fn rep_row(person: Teammate, plan: Plan, dates: [Date], pattern: Pattern?) -> Re
   RepRow {
     person,
     days: dates.map(date => TeamDay { date, steps: steps_on(plan, date) }),
-    in_progress: plan.runs.count((_, run) => run.has_work_left()),
+    in_progress: plan.runs.count(it => it.run.has_work_left()),
     overdue: plan.runs.count(
-      (_, run) => run.days_late(today) > 0 or run.has_late_callback(plan.calendar, today)
+      it => it.run.days_late(today) > 0 or it.run.has_late_callback(plan.calendar, today)
     ),
     room: pattern.map(chosen => plan.workload.room(plan.landing_days(chosen), today).count),
   }
