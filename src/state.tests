@@ -141,7 +141,7 @@ fn broken_by_changing(was: Run, run: Run?) -> Text? {
 }
 
 const work_rule =
-  "a run that's been worked on goes only with its prospect, or to their earlier tries"
+  "a run goes only by a delete, by trying again, or by undoing a bare start or late reply"
 
 test "a run that's been worked on goes only with its prospect" {
   (rule, joe) = (work_rule, run_on([1, 3]))
