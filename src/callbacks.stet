@@ -28,7 +28,7 @@ pub fn add(edit db: State, edit tx: Tx, user: User, id: Str, wanted: Booking) {
     == (may_get_callback(was, user, id) and was.can_promise(user.id, wanted.date, (old tx).now))
   claim if succeeds { is_open_for(db, user.id, id, wanted.date) }
   claim if succeeds { adds_to_no_full_day(was, db, user.id, today) }
-  claim if was.is_valid() { db.is_valid() }
+  claim if was.has_no_early_tick() { db.has_no_early_tick() }
   claim has_same_people(was, db)
 
   run = access.own_run(db, user, id)
@@ -208,7 +208,7 @@ fn open_as_seen(run: Run, seen: Seen<Text>) -> Callback {
 
 fn append(edit db: State, rep_id: Str, id: Str, callback: Callback) {
   spec was = old db
-  claim if was.is_valid() { db.is_valid() }
+  claim if was.has_no_early_tick() { db.has_no_early_tick() }
   claim every day: Workday {
     every today: Workday {
       db.load(rep_id, day, today) - was.load(rep_id, day, today)
@@ -224,7 +224,7 @@ fn append(edit db: State, rep_id: Str, id: Str, callback: Callback) {
 fn replace_latest(edit db: State, rep_id: Str, id: Str, callback: Callback) {
   spec was = old db
   spec calendar = was.calendar_of(rep_id)
-  claim if was.is_valid() { db.is_valid() }
+  claim if was.has_no_early_tick() { db.has_no_early_tick() }
 
   // It gives up its old place, and takes one on its new day.
   claim latest_in(was, rep_id, id) is some(latest) and every day: Workday {

@@ -50,7 +50,7 @@ fn guard_room(before: State, after: State, edit tx: Tx, today: Day) {
   )
 
   if not tx.skips_proof {
-    proved require if before.is_valid() {
+    proved require if before.has_no_early_tick() {
       adds_to_no_full_day(before, after, tx.user_id, today.workday)
     }
   }
@@ -147,7 +147,12 @@ fn keeps_promises(was: [Callback], callbacks: [Callback], calendar: Calendar, to
 }
 
 // A callback is none before it's booked, and after it's canceled.
-fn may_become(was: read Callback?, changed: read Callback?, calendar: Calendar, today: Day) -> Bool {
+fn may_become(
+  was: read Callback?,
+  changed: read Callback?,
+  calendar: Calendar,
+  today: Day,
+) -> Bool {
   callback = changed else return was?.tick is none
   if was?.promised != callback.promised {
     return was?.tick is none

@@ -191,12 +191,13 @@ pub fn Run.has_late_callback(self, calendar: Calendar, today: Workday) -> Bool {
 // ## Ticking steps
 
 // No step was done before it was due, so none was nearer to the last than the pattern says.
-pub spec fn Run.kept_to_the_pattern(self) -> Bool {
+pub spec fn Run.has_no_early_tick(self) -> Bool {
   every step, tick in @ticks { tick.workday >= @due_on(step) }
 }
 
-pub fn Run.has_no_early_tick(self) -> Bool {
-  claim result == @kept_to_the_pattern()
+// The same, as code that can run.
+pub fn Run.finds_no_early_tick(self) -> Bool {
+  claim result == @has_no_early_tick()
 
   every step, tick in @ticks { tick.workday >= @due(step) }
 }
@@ -255,16 +256,16 @@ pub fn Run.untick(edit self, step: Size, today: Workday) {
   claim identical(self, Run { ..was, ticks: @ticks }) and @ticks == was.ticks[..step]
 
   // The step is still planned for today, so nothing moves.
-  claim if was.kept_to_the_pattern() {
+  claim if was.has_no_early_tick() {
     every i in 0..@steps.size { @falls_on(i, today) == was.falls_on(i, today) }
   }
 
-  claim if was.kept_to_the_pattern() {
+  claim if was.has_no_early_tick() {
     every day: Workday { @steps_on(day, today) <= was.steps_on(day, today) }
   }
 
   @ticks.truncate(step)
-  proof if was.kept_to_the_pattern() { tick_keeps_its_place(self, was, today) }
+  proof if was.has_no_early_tick() { tick_keeps_its_place(self, was, today) }
 }
 
 // ## What's true of every run

@@ -174,23 +174,24 @@ pub spec fn State.can_promise(self, rep_id: Str, date: Date, now: Moment) -> Boo
 pub spec fn State.limit_of(self, rep_id: Str) -> Int { @limits.row(rep_id) else 0 }
 
 // No saved step was done early. A new server starts so, and `invariants` keeps it so.
-pub spec fn State.is_valid(self) -> Bool {
+pub spec fn State.has_no_early_tick(self) -> Bool {
   every key: (Text, Text) {
-    if @runs.row(key) is some(run) { run.kept_to_the_pattern() }
+    if @runs.row(key) is some(run) { run.has_no_early_tick() }
   }
 }
 
-pub proof fn new_state_is_valid() { claim State {}.is_valid() }
-
-fn State.has_no_early_tick(self) -> Bool {
-  claim result == @is_valid()
+// The same, as code that can run.
+fn State.finds_no_early_tick(self) -> Bool {
+  claim result == @has_no_early_tick()
 
   for row in @runs.all() {
-    if not row.value().has_no_early_tick() { return false }
+    if not row.value().finds_no_early_tick() { return false }
   }
 
   true
 }
+
+pub proof fn new_state_has_no_early_tick() { claim State {}.has_no_early_tick() }
 
 pub const database = saved_state.Database<State>.new()
 
@@ -263,9 +264,11 @@ pub State is saved_state.Stored {
   // These are true of all the rows, so they're also tested on those that a release starts with.
   fn invariants(before: State, after: State, edit checks: saved_state.Checks) {
     // Each change is proved to keep this, so the runs are only walked when they're all new.
-    none_is_early = before.runs.size() > 0 or after.has_no_early_tick()
+    none_is_early = before.runs.size() > 0 or after.finds_no_early_tick()
     checks.guard_rule("no step was done before it was due", none_is_early)
-    proved require if before.is_valid() and checks.have_passed() { after.is_valid() }
+    proved require if before.has_no_early_tick() and checks.have_passed() {
+      after.has_no_early_tick()
+    }
 
     State { prospects, runs, tries, .. } = after
     has_prospect = runs.all_changes(before.runs, (key, _, run) => {

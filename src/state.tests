@@ -278,7 +278,7 @@ test "the check at a release's start finds a step that was done early" {
       ticks: [days_from_now(-4), days_from_now(second_day)],
     })
 
-    expect db.has_no_early_tick() != is_early
+    expect db.finds_no_early_tick() != is_early
   }
 }
 

@@ -30,7 +30,7 @@ export mutation record_reply(
   claim if succeeds { still_holds(seen.value, was, user.id, id) }
   claim if succeeds { db.runs.row((user.id, id))?.reply?.outcome == outcome }
   claim if succeeds { adds_to_no_full_day(was, db, user.id, workday) }
-  claim if succeeds and was.is_valid() { db.is_valid() }
+  claim if succeeds and was.has_no_early_tick() { db.has_no_early_tick() }
   claim if succeeds and callback is some(wanted) {
     callbacks.is_open_for(db, user.id, id, wanted.date)
   }
@@ -55,7 +55,7 @@ export mutation record_reply(
   run = replied_run(db, user, id, outcome, during, db.today_for(user.id, tx.now))
   save_run(edit db, user.id, id, run)
   set_reply_note(edit db, user, id, note)
-  prove if was.is_valid() { db.is_valid() }
+  prove if was.has_no_early_tick() { db.has_no_early_tick() }
   prove db.calendar_of(user.id) == was.calendar_of(user.id)
   prove db.today_for(user.id, tx.now).workday == workday
   prove every day: Workday {
