@@ -5,7 +5,7 @@ import ../../src/agenda { ShownCallback }
 import ../../src/callbacks
 import ../../src/prospects { Contact }
 import ./callback_forms { BookingDialog }
-import ./reply_dialog { ReplyButton, ReplyDialog }
+import ./reply_dialog { AnswerDialog, ReplyButton }
 import ./step_parts { CallbackIcon, CallbackTickBox, OutcomeBadge, OverdueBadge }
 
 pub view CallbackList(contact: Contact, callbacks: List<ShownCallback>, is_own: Bool) {
@@ -49,7 +49,7 @@ pub view CallbackList(contact: Contact, callbacks: List<ShownCallback>, is_own: 
     <BookingDialog contact={contact} changing={shown} on.close={@changing = none}/>
   }
   if @answering is some(shown) {
-    <ReplyDialog contact={contact} answering={shown} on.close={@answering = none}/>
+    <AnswerDialog contact={contact} callback={shown} on.close={@answering = none}/>
   }
 }
 

@@ -1,4 +1,4 @@
-// Recording a prospect's reply, which ends their pattern, or their answer to a callback.
+// The dialogs for recording a prospect's reply, and their answer to a callback.
 import calls { Seen }
 import icons { Icon }
 import ../../share/current_try { CurrentTry }
@@ -20,16 +20,9 @@ pub view ReplyButton(contact: Contact, is_correction: Bool = false, ...button) {
   </button>
 }
 
-// A first reply is for their `current_try`, and `steps` are those of it that are on the screen. If
-// one is due, it can be ticked here too.
-// If the reply is to a callback, `answering` is that callback as it was when the dialog opened.
-pub view ReplyDialog(
-  contact: Contact,
-  current_try: CurrentTry = CurrentTry {},
-  steps: List<ShownStep> = [],
-  answering: ShownCallback? = none,
-  on.close,
-) {
+// The reply is for their `current_try`, and `steps` are those of it that are on the screen. If one
+// is due, it can be ticked here too.
+pub view ReplyDialog(contact: Contact, current_try: CurrentTry, steps: List<ShownStep>, on.close) {
   // These don't follow the plan, so that "I did it" can't come to mean another start or step.
   var opened_on = current_try
   var asked_about = steps.first_where(step => step.can_toggle and not step.is_done)
@@ -39,30 +32,19 @@ pub view ReplyDialog(
       id="reply"
       key={contact.id}
       on.submit={
-        if answering is some(shown) {
-          // allow(unchecked-edit): `shown` doesn't follow refreshes, so any change is refused.
-          await Server.callbacks.answer(contact.id, Seen.of(shown.revision), form)
-        } else {
-          // allow(unchecked-edit): A first reply's fields start blank, and replace nothing.
-          await Server.outreach.record_reply(contact.id, Seen.of(@opened_on), form)
-        }
+        // allow(unchecked-edit): A reply's fields start blank, and replace nothing.
+        await Server.outreach.record_reply(contact.id, Seen.of(@opened_on), form)
         on.close()
       }
     >
-      <hgroup>
-        <h2>"What did {contact.details.name} say?"</h2>
-        if answering is none and not @opened_on.is_on_a_pattern() {
-          <p>"They'll leave your queue."</p>
-        } else if answering is none {
+      <Heading contact={contact}>
+        if @opened_on.is_on_a_pattern() {
           <p>"Any steps that are left will leave your plan."</p>
-        } else if answering?.is_done == false {
-          <p>"This ticks off their callback too."</p>
+        } else {
+          <p>"They'll leave your queue."</p>
         }
-      </hgroup>
-      <OutcomeChoices saved={answering?.outcome}/>
-      <div>
-        <label>"Note" <textarea name="note" value={answering?.answer_note}></textarea></label>
-      </div>
+      </Heading>
+      <OutcomeAndNote/>
       if @asked_about is some(due) {
         <label>
           "Today's {due.channel.label.lower_ascii()}"
@@ -72,13 +54,40 @@ pub view ReplyDialog(
           </select>
         </label>
       }
-      <BookingFields label="Call back on (optional)"/>
-      <SaveOrCancel label="Save reply" on.cancel={on.close()}/>
+      <CallbackAndButtons on.cancel={on.close()}/>
     </form>
   </FormDialog>
 }
 
-view OutcomeChoices(saved: Outcome?) {
+// Records or corrects the answer to a `callback`, which is as it was when the dialog opened.
+pub view AnswerDialog(contact: Contact, callback: ShownCallback, on.close) {
+  <FormDialog form_id="reply" aria-label="Record a reply" on.close={on.close()}>
+    <form
+      id="reply"
+      key={contact.id}
+      on.submit={
+        // allow(unchecked-edit): `callback` doesn't follow refreshes, so any change is refused.
+        await Server.callbacks.answer(contact.id, Seen.of(callback.revision), form)
+        on.close()
+      }
+    >
+      <Heading contact={contact}>
+        if not callback.is_done { <p>"This ticks off their callback too."</p> }
+      </Heading>
+      <OutcomeAndNote saved_outcome={callback.outcome} saved_note={callback.answer_note}/>
+      <CallbackAndButtons on.cancel={on.close()}/>
+    </form>
+  </FormDialog>
+}
+
+view Heading(contact: Contact, children: view()) {
+  <hgroup>
+    <h2>"What did {contact.details.name} say?"</h2>
+    children()
+  </hgroup>
+}
+
+view OutcomeAndNote(saved_outcome: Outcome? = none, saved_note: Text? = none) {
   <fieldset name="outcome">
     <legend class="sr-only">"Their answer"</legend>
     for outcome in Outcome.all {
@@ -87,10 +96,16 @@ view OutcomeChoices(saved: Outcome?) {
           type="radio"
           name="outcome"
           value={outcome.name}
-          checked={saved == outcome}
+          checked={saved_outcome == outcome}
           required
         /> {outcome.label}
       </label>
     }
   </fieldset>
+  <div><label>"Note" <textarea name="note" value={saved_note}></textarea></label></div>
+}
+
+view CallbackAndButtons(on.cancel) {
+  <BookingFields label="Call back on (optional)"/>
+  <SaveOrCancel label="Save reply" on.cancel={on.cancel()}/>
 }

@@ -8,7 +8,7 @@ import ../../src/agenda { CallbackTask, ShownCallback, Task }
 import ../../src/prospects { Contact }
 import ../../src/today { Today }
 import ./contact_links { EmailLink, PhoneLink }
-import ./reply_dialog { ReplyButton, ReplyDialog }
+import ./reply_dialog { AnswerDialog, ReplyButton, ReplyDialog }
 import ./step_parts {
   CallbackIcon, CallbackTickBox, ChannelIcon, LateBadge, OutcomeBadge, OverdueBadge, TickBox,
 }
@@ -69,7 +69,7 @@ pub view TodaysTasks(today: Today) {
     />
   }
   if @answering is some(task) {
-    <ReplyDialog contact={task.contact} answering={task.callback} on.close={@answering = none}/>
+    <AnswerDialog contact={task.contact} callback={task.callback} on.close={@answering = none}/>
   }
 }
 
