@@ -6,7 +6,7 @@ import ../../src/callbacks
 import ../../src/prospects { Contact }
 import ./callback_forms { BookingDialog }
 import ./reply_dialog { AnswerDialog, ReplyButton }
-import ./step_parts { CallbackIcon, CallbackTickBox, OutcomeBadge, OverdueBadge }
+import ./step_parts { CallbackIcon, CallbackLateBadge, CallbackTickBox, OutcomeBadge }
 
 pub view CallbackList(contact: Contact, callbacks: List<ShownCallback>, is_own: Bool) {
   var is_booking = false
@@ -18,7 +18,7 @@ pub view CallbackList(contact: Contact, callbacks: List<ShownCallback>, is_own: 
       for callback in callbacks {
         <li>
           <CallbackTickBox contact={contact} callback={callback} is_own={is_own}/>
-          <CallbackText callback={callback}/>
+          <CallbackHistoryText callback={callback}/>
           if is_own and callback.index + 1 == callbacks.size {
             <span class="row actions">
               if callback.can_answer {
@@ -53,7 +53,7 @@ pub view CallbackList(contact: Contact, callbacks: List<ShownCallback>, is_own: 
   }
 }
 
-view CallbackText(callback: ShownCallback) {
+view CallbackHistoryText(callback: ShownCallback) {
   <CallbackIcon/>
   <div class="text">
     <span class="when">"Callback promised for {dates.with_year(callback.promised)}"</span>
@@ -64,7 +64,7 @@ view CallbackText(callback: ShownCallback) {
       } else if callback.date != callback.promised {
         <small>"Falls on {dates.with_year(callback.date)}"</small>
       }
-      <OverdueBadge callback={callback}/>
+      <CallbackLateBadge callback={callback}/>
     </div>
     if not callback.answer_note.is_blank() { <p class="notes">{callback.answer_note}</p> }
     if callback.outcome is some(outcome) { <p><OutcomeBadge outcome={outcome}/></p> }

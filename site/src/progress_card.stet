@@ -11,7 +11,7 @@ import ../../src/today
 import ./callback_list { CallbackList }
 import ./queue_panel { StartButton }
 import ./reply_dialog { ReplyButton }
-import ./step_parts { ChannelIcon, LateBadge, OutcomeBadge, TickBox }
+import ./step_parts { ChannelIcon, OutcomeBadge, StepLateBadge, StepTickBox }
 
 pub view ProgressCard(
   contact: Contact,
@@ -80,14 +80,14 @@ view TryAgainButton(contact: Contact, current_try: CurrentTry) {
 
 view StepRow(contact: Contact, current_try: CurrentTry, step: ShownStep, is_own: Bool) {
   <li>
-    <TickBox contact={contact} current_try={current_try} step={step} is_own={is_own}/>
+    <StepTickBox contact={contact} current_try={current_try} step={step} is_own={is_own}/>
     <ChannelIcon channel={step.channel}/>
     <div>
       <span class="when">"{step.channel.label} on {dates.short(step.date)}"</span> <small>
         {step.hint}
       </small>
     </div>
-    <LateBadge step={step}/>
+    <StepLateBadge step={step}/>
   </li>
 }
 

@@ -21,7 +21,7 @@ pub view ChannelIcon(channel: Channel) {
   </span>
 }
 
-pub view TickBox(contact: Contact, current_try: CurrentTry, step: ShownStep, is_own: Bool) {
+pub view StepTickBox(contact: Contact, current_try: CurrentTry, step: ShownStep, is_own: Bool) {
   live decision = calls.deciding_on(current_try)
 
   <input
@@ -39,7 +39,7 @@ pub view TickBox(contact: Contact, current_try: CurrentTry, step: ShownStep, is_
   />
 }
 
-pub view LateBadge(step: ShownStep) {
+pub view StepLateBadge(step: ShownStep) {
   if step.days_late > 0 {
     days = step.days_late.with_noun("day", "days")
     <span class="badge" class.warning={not step.is_done}>
@@ -73,7 +73,7 @@ pub view CallbackIcon() {
   <span class="channel channel-call"><Icon name={icons.phone_outgoing}/></span>
 }
 
-pub view OverdueBadge(callback: ShownCallback) {
+pub view CallbackLateBadge(callback: ShownCallback) {
   if callback.days_late > 0 {
     <span class="badge" class.warning={not callback.is_done}>
       "{callback.days_late.with_noun("day", "days")} late"

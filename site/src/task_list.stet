@@ -10,7 +10,8 @@ import ../../src/today { Today }
 import ./contact_links { EmailLink, PhoneLink }
 import ./reply_dialog { AnswerDialog, ReplyButton, ReplyDialog }
 import ./step_parts {
-  CallbackIcon, CallbackTickBox, ChannelIcon, LateBadge, OutcomeBadge, OverdueBadge, TickBox,
+  CallbackIcon, CallbackLateBadge, CallbackTickBox, ChannelIcon, OutcomeBadge, StepLateBadge,
+  StepTickBox,
 }
 
 pub view TodaysTasks(today: Today) {
@@ -36,15 +37,15 @@ pub view TodaysTasks(today: Today) {
         }
         for task in today.tasks key (task.contact.id, task.try_id, task.step.index) {
           <li class.ticked={task.step.is_done}>
-            <TickBox
+            <StepTickBox
               contact={task.contact}
               current_try={task.current_try}
               step={task.step}
               is_own={today.is_own}
             />
-            <TaskText task={task}/>
+            <StepTaskText task={task}/>
             <span class="row buttons">
-              <LateBadge step={task.step}/>
+              <StepLateBadge step={task.step}/>
               <ContactLink task={task}/>
               if task.outcome is some(outcome) {
                 <OutcomeBadge outcome={outcome}/>
@@ -76,9 +77,9 @@ pub view TodaysTasks(today: Today) {
 view CallbackRow(task: CallbackTask, is_own: Bool, on.answer) {
   <li class.ticked={task.callback.is_done}>
     <CallbackTickBox contact={task.contact} callback={task.callback} is_own={is_own}/>
-    <CallbackText contact={task.contact} callback={task.callback}/>
+    <CallbackTaskText contact={task.contact} callback={task.callback}/>
     <span class="row buttons crowded">
-      <OverdueBadge callback={task.callback}/>
+      <CallbackLateBadge callback={task.callback}/>
       <span class="contact"><PhoneLink number={task.contact.details.phone}/></span>
       if task.outcome is some(outcome) { <OutcomeBadge outcome={outcome}/> }
       if is_own and task.callback.can_answer {
@@ -111,12 +112,12 @@ pub view DayDialog(rep_id: Text, date: Date, on.close) {
         <ul class="list">
           for task in day.callbacks key (task.contact.id, task.callback.index) {
             <li>
-              <CallbackText contact={task.contact} callback={task.callback}/>
-              <OverdueBadge callback={task.callback}/>
+              <CallbackTaskText contact={task.contact} callback={task.callback}/>
+              <CallbackLateBadge callback={task.callback}/>
             </li>
           }
           for task in day.tasks key (task.contact.id, task.try_id, task.step.index) {
-            <li><TaskText task={task}/><LateBadge step={task.step}/></li>
+            <li><StepTaskText task={task}/><StepLateBadge step={task.step}/></li>
           }
         </ul>
       }
@@ -131,7 +132,7 @@ view Who(contact: Contact) {
   </p>
 }
 
-view CallbackText(contact: Contact, callback: ShownCallback) {
+view CallbackTaskText(contact: Contact, callback: ShownCallback) {
   <CallbackIcon/>
   <div class="text">
     <Who contact={contact}/>
@@ -143,7 +144,7 @@ view CallbackText(contact: Contact, callback: ShownCallback) {
   </div>
 }
 
-view TaskText(task: Task) {
+view StepTaskText(task: Task) {
   <ChannelIcon channel={task.step.channel}/>
   <div class="text">
     <Who contact={task.contact}/>
