@@ -18,6 +18,11 @@ pub data Details {
 
 pub Details is Json
 
+// A pasted detail may have several lines. A browser takes a lone carriage return for a break too.
+pub fn lines_of(detail: Str) -> List<Text> {
+  detail.replace("\r\n", "\n").replace("\r", "\n").split('\n').list().map(line => Text(line))
+}
+
 pub type Identity = (Text, Text, Text, Text)
 
 // Two people may share a name, so all of these have to match for one to be a repeat.

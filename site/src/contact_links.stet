@@ -1,4 +1,5 @@
 // Links that call or write to a prospect. A detail that has several lines gets one for each.
+import ../../share/details { lines_of }
 
 // What isn't a phone number, such as "ask at reception", is shown as plain text.
 pub view PhoneLink(number: Str) {
@@ -13,9 +14,4 @@ pub view EmailLink(address: Str) {
     if i > 0 { <br/> }
     if line.has('@') { <a href="mailto:{line.trim()}">{line}</a> } else { {line} }
   }
-}
-
-// A browser takes a lone carriage return for a line break too.
-pub fn lines_of(detail: Str) -> List<Text> {
-  detail.replace("\r\n", "\n").replace("\r", "\n").split('\n').list().map(line => Text(line))
 }

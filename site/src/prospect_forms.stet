@@ -1,13 +1,11 @@
-// The dialogs in which a rep types a prospect's details.
+// The dialogs in which a rep adds or edits one prospect.
 import calls
 import editing { Draft }
 import widgets/toasts
-import ../../share/details { Details, repeat_message }
+import ../../share/details { Details, ProspectName, ShortText, lines_of, repeat_message }
 import ../../src/prospects { Contact }
-import ./contact_links { lines_of }
 import ./form_dialog { FormDialog }
 import ./layout { Field, SaveOrCancel }
-import ./pasted_list { PastedList }
 
 pub view NewProspectDialog(on.close) {
   var draft = Draft<Details>.blank()
@@ -42,74 +40,6 @@ fn add_one(details: Details) {
   toasts.show("{details.name} is in the queue.", kind: :success)
 }
 
-// This is a separate download, since finding repeats takes Unicode's tables of cases.
-pub lazy view PasteDialog(on.close) {
-  <FormDialog
-    form_id="pasted-list"
-    aria-label="Add a list"
-    class="wide-dialog"
-    on.close={on.close()}
-  >
-    <form
-      id="pasted-list"
-      on.submit={
-        await add_list(form)
-        form.reset()
-        on.close()
-      }
-    >
-      <hgroup>
-        <h2>"Add a list"</h2>
-        <p>
-          "Copy rows from a spreadsheet, or type them with commas: name, company, phone, email and notes. Only the name is needed."
-        </p>
-        <p>
-          "If the first row is a heading, such as “First name, Last name, Email”, it's followed, and the columns can be in any order. Extra columns go into the notes."
-        </p>
-      </hgroup>
-      <div>
-        <label>
-          "One prospect on each line"
-          <textarea
-            name="list"
-            class="tall"
-            placeholder="Ida Lee, Acme, 555 0100, ida@example.com"
-            required
-            autofocus
-          ></textarea>
-        </label>
-      </div>
-      <SaveOrCancel label="Add to the queue" on.cancel={on.close()}/>
-    </form>
-  </FormDialog>
-}
-
-fn add_list(list: Text) {
-  PastedList { batch, lines } = pasted_list.read(list)
-  added = await Server.prospects.add(batch)
-  message = "Added {added.ids.size.with_noun("prospect", "prospects")} to the queue."
-  if added.skipped.is_empty() {
-    toasts.show(message, kind: :success)
-  } else {
-    // This stays longer, so that the lines can be looked up.
-    skipped = skipped_message(added.skipped.map(position => lines[position]))
-    toasts.show("{message} {skipped}", kind: :success, duration: 20s)
-  }
-}
-
-fn skipped_message(lines: [Int]) -> Text {
-  skipped = "Skipped {lines.size} that you already have"
-  if lines is [only] { return "{skipped}, on line {only}." }
-
-  named = lines[..min(lines.size, 10)].map(line => "{line}")
-  listed = "lines {named[..named.size - 1].join(", ")} and {named[named.size - 1]}"
-  if named.size < lines.size {
-    "{skipped}. The first ten are on {listed}."
-  } else {
-    "{skipped}, on {listed}."
-  }
-}
-
 pub view EditProspectDialog(contact: Contact, on.close) {
   var draft = Draft.of(contact.details)
 
@@ -137,28 +67,29 @@ pub view EditProspectDialog(contact: Contact, on.close) {
 
 view DetailsFields(edit draft: Draft<Details>, saved: Details? = none) {
   <div class="field-pairs">
-    if is_tall(saved?.name, @draft.name.text()) {
-      <TallField label="Name" value={edit @draft.name} required autofocus/>
-    } else {
-      <Field label="Name" value={edit @draft.name} required autofocus autocomplete="off"/>
-    }
-    if is_tall(saved?.company, @draft.company.text()) {
-      <TallField label="Company" value={edit @draft.company}/>
-    } else {
-      <Field label="Company" value={edit @draft.company} autocomplete="off"/>
-    }
-    if is_tall(saved?.phone, @draft.phone.text()) {
-      <TallField label="Phone" value={edit @draft.phone}/>
-    } else {
-      <Field label="Phone" type="tel" value={edit @draft.phone} autocomplete="off"/>
-    }
-    if is_tall(saved?.email, @draft.email.text()) {
-      <TallField label="Email" value={edit @draft.email}/>
-    } else {
-      <Field label="Email" inputmode="email" value={edit @draft.email} autocomplete="off"/>
-    }
+    <NameField name={edit @draft.name} saved={saved?.name}/>
+    <DetailField label="Company" detail={edit @draft.company} saved={saved?.company}/>
+    <DetailField label="Phone" detail={edit @draft.phone} saved={saved?.phone} type="tel"/>
+    <DetailField label="Email" detail={edit @draft.email} saved={saved?.email} inputmode="email"/>
   </div>
   <TallField label="Notes" value={edit @draft.notes}/>
+}
+
+view DetailField(label: Str, edit detail: Draft<ShortText>, saved: Text?, ...input) {
+  if is_tall(saved, @detail.text()) {
+    <TallField label={label} value={edit @detail}/>
+  } else {
+    <Field label={label} value={edit @detail} autocomplete="off" .../>
+  }
+}
+
+// This can't be a DetailField, since a view edits a draft of just one type.
+view NameField(edit name: Draft<ProspectName>, saved: Text?) {
+  if is_tall(saved, @name.text()) {
+    <TallField label="Name" value={edit @name} required autofocus/>
+  } else {
+    <Field label="Name" value={edit @name} required autofocus autocomplete="off"/>
+  }
 }
 
 // A pasted cell may have several lines, which an input would run together. The saved text counts

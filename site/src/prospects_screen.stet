@@ -5,7 +5,8 @@ import ../../share/dates
 import ../../share/status { Status }
 import ../../src/listing { ProspectRow }
 import ./layout { Shell }
-import ./prospect_forms { NewProspectDialog, PasteDialog }
+import ./paste_dialog { PasteDialog }
+import ./prospect_forms { NewProspectDialog }
 import ./step_parts { OutcomeBadge }
 
 // A lead names a `rep` to see theirs.

@@ -5,7 +5,8 @@ import widgets/toasts
 import ../../src/forecast { Offer }
 import ../../src/outreach
 import ../../src/today { Today }
-import ./prospect_forms { NewProspectDialog, PasteDialog }
+import ./paste_dialog { PasteDialog }
+import ./prospect_forms { NewProspectDialog }
 
 pub view QueuePanel(today: Today, offer: Offer?) {
   live fitting = today.next_up[..min(today.next_up.size, offer?.count else 0)].map(it => it.id)
