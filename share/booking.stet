@@ -1,4 +1,4 @@
-// What a rep types to book a callback. A form shows the message that follows each `where`.
+// What a rep types to book a callback.
 import time { Date }
 import ./details { ShortText }
 

@@ -1,8 +1,8 @@
 // A rep's working days, which are Monday to Friday less their days off.
 //
-// The plan doesn't hold dates. It numbers the working days, so "three working days later" is just
-// `+ 3`. A new day off then moves all that follows it by a day, with no row to rewrite, and it
-// can't make any day fuller or bring two steps closer.
+// Steps aren't planned by date. The working days are numbered, so "three working days later" is
+// just `+ 3`. A new day off then moves each later step by a day, with no row to rewrite, and it
+// can't bring two steps closer. Only a callback keeps its date (see callback.stet).
 import time { Date, DayNumber }
 
 // The number of one of a rep's working days. It only has a date in that rep's Calendar.

@@ -71,7 +71,7 @@ pub type State {
   pub prospects: store.Table<Text, Private<Prospect>, store.InMemory, ProspectIndexes> =
     store.Table(),
 
-  // By rep and prospect. A prospect who has no run is still in the queue.
+  // By rep and prospect. A prospect who has no run is in the queue.
   pub runs: store.Table<(Text, Text), Run, store.InMemory, RunIndexes> = store.Table(),
 
   // The runs of prospects who were then tried again. Their ticks still count toward their days.

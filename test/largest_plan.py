@@ -152,7 +152,7 @@ def longest_answer(date):
     return {"outcome": "not_now", "note": FILLER * 10, "callback": {"date": date, "note": FILLER}}
 
 
-def try_now(prospect):
+def seen_try(prospect):
     return call("directory/profile", id=prospect)["dossier"]["current_try"]
 
 
@@ -165,12 +165,12 @@ def fill_days_with_callbacks():
     extra = today["next_up"][0]["id"]
     call("outreach/start", ids=[extra], seen=today["offers"][0]["listed"])
     try:
-        call("outreach/record_reply", id=extra, seen=try_now(extra), **longest_answer(far_off))
+        call("outreach/record_reply", id=extra, seen=seen_try(extra), **longest_answer(far_off))
         raise SystemExit("More callbacks were booked than fit.")
     except urllib.error.HTTPError as refusal:
         assert "The next working day with room is" in refusal.read().decode()
 
-    call("outreach/record_reply", id=extra, seen=try_now(extra), **longest_answer(working_day(0)))
+    call("outreach/record_reply", id=extra, seen=seen_try(extra), **longest_answer(working_day(0)))
     for _ in range(LIMIT - 1):
         seen = call("directory/profile", id=extra)["dossier"]["callback_revision"]
         call("callbacks/answer", id=extra, seen=seen, **longest_answer(working_day(0)))
@@ -193,14 +193,14 @@ def fill_a_day_with_tries():
     once, first = call("patterns/list")[1], call("today/of", rep_id=None)["next_up"][0]["id"]
     for _ in range(LIMIT):
         call("outreach/start", ids=[first], seen=once)
-        seen = try_now(first)
+        seen = seen_try(first)
         call("outreach/tick", id=first, seen=seen, step=0)
         call("outreach/try_again", id=first, seen=seen)
     return first
 
 
 def reply_and_take_it_back(silent):
-    seen, reply = try_now(silent), {"outcome": "not_interested", "note": FILLER * 10}
+    seen, reply = seen_try(silent), {"outcome": "not_interested", "note": FILLER * 10}
     call("outreach/record_reply", id=silent, seen=seen, **reply)
     assert call("listing/page", rep_id=None, query={"filter": "status:replied"})["total"] == 1
     shown = call("directory/profile", id=silent)["dossier"]["reply"]
