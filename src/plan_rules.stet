@@ -28,22 +28,9 @@ fn part_so_far(saved: Break?, today: Date) -> (Date, Date)? {
 }
 
 // ## Runs
-
 // Another rule sees to it that the only runs which have changed are the user's own.
-pub fn guard_runs(before: State, after: State, edit tx: Tx) {
-  is_unchanged = after.runs.all_changes(before.runs, (_, _, _) => false)
-  if is_unchanged { return }
 
-  today = before.today_for(tx.user_id, tx.now)
-  guard_room(before, after, edit tx, today)
-  guard_starts(before, after, edit tx, today)
-  guard_late_replies(before, after, edit tx)
-  guard_ticks(before, after, edit tx, today)
-  guard_callbacks(before, after, edit tx, today)
-  guard_removals(before, after, edit tx)
-}
-
-fn guard_room(before: State, after: State, edit tx: Tx, today: Day) {
+pub fn guard_room(before: State, after: State, edit tx: Tx, today: Day) {
   tx.guard_rule(
     "no work is added to a full day",
     overfills_no_day(before, after, tx.user_id, tx.now),
@@ -79,7 +66,7 @@ fn overfills_no_day(before: State, after: State, rep_id: Str, now: Moment) -> Bo
   true
 }
 
-fn guard_starts(before: State, after: State, edit tx: Tx, today: Day) {
+pub fn guard_starts(before: State, after: State, edit tx: Tx, today: Day) {
   starts_are_kept =
     after.runs.all_changes(before.runs, (_, was, run) => keeps_its_start(was, run, today))
   kept_starts = tx.keeps_rule("a run starts today, and keeps its steps", starts_are_kept)
@@ -92,7 +79,7 @@ fn keeps_its_start(old_run: Run?, new_run: Run?, today: Day) -> Bool {
   run.start == was.start and run.steps == was.steps
 }
 
-fn guard_late_replies(before: State, after: State, edit tx: Tx) {
+pub fn guard_late_replies(before: State, after: State, edit tx: Tx) {
   replies_follow_starts = after.runs.all_changes(before.runs, (key, was, run) => {
     (none, some(added)) = (was, run) else return true
     not added.is_late_reply() or before.tries.count_under(key) > 0
@@ -102,7 +89,7 @@ fn guard_late_replies(before: State, after: State, edit tx: Tx) {
   proved require kept_replies
 }
 
-fn guard_ticks(before: State, after: State, edit tx: Tx, today: Day) {
+pub fn guard_ticks(before: State, after: State, edit tx: Tx, today: Day) {
   ticks_are_honest =
     after.runs.all_changes(before.runs, (_, was, run) => has_honest_ticks(was, run, today))
   kept_ticks =
@@ -121,7 +108,7 @@ fn has_honest_ticks(old_run: Run?, new_run: Run?, today: Day) -> Bool {
   run.ticks == was.ticks[..kept] and was.ticks[kept..].all(tick => tick.workday == today.workday)
 }
 
-fn guard_callbacks(before: State, after: State, edit tx: Tx, today: Day) {
+pub fn guard_callbacks(before: State, after: State, edit tx: Tx, today: Day) {
   calendar = before.calendar_of(tx.user_id)
   promises_are_kept = after.runs.all_changes(before.runs, (_, was, run) => {
     run is none or keeps_promises(was?.callbacks else [], run?.callbacks else [], calendar, today)
@@ -169,7 +156,7 @@ fn may_become(
 }
 
 // Otherwise starting over could lose a prospect their steps or callbacks, or a rep their ticks.
-fn guard_removals(before: State, after: State, edit tx: Tx) {
+pub fn guard_removals(before: State, after: State, edit tx: Tx) {
   work_is_kept = after.runs.all_changes(before.runs, (key, was, run) => {
     (some(removed), none) = (was, run) else return true
     is_deleted = not after.prospects.has(key.1)

@@ -257,7 +257,19 @@ pub State is saved_state.Stored {
 
     prospect_rules.guard_prospects(before, after, edit tx)
     plan_rules.guard_breaks(before, after, edit tx)
-    plan_rules.guard_runs(before, after, edit tx)
+
+    // A helper that only called these wouldn't pass their proofs on to each mutation.
+    same_runs = runs.all_changes(before.runs, (_, _, _) => false)
+    if not same_runs {
+      today = before.today_for(tx.user_id, tx.now)
+      plan_rules.guard_room(before, after, edit tx, today)
+      plan_rules.guard_starts(before, after, edit tx, today)
+      plan_rules.guard_late_replies(before, after, edit tx)
+      plan_rules.guard_ticks(before, after, edit tx, today)
+      plan_rules.guard_callbacks(before, after, edit tx, today)
+      plan_rules.guard_removals(before, after, edit tx)
+    }
+
     plan_rules.guard_tries(before, after, edit tx)
   }
 
