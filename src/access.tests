@@ -7,6 +7,7 @@ import ../share/booking { Booking }
 import ../share/current_try { CurrentTry }
 import ../share/details { Details }
 import ../share/outcome { Outcome }
+import ../share/pattern { StepDay }
 import ./account { joined, signed_in }
 import ./callbacks
 import ./days_off
@@ -130,6 +131,8 @@ const only_for_the_team = """
   /_calls/today/of
   """
 
+const days_of_deleted_pattern: List<StepDay> = [1, 2]
+
 // This is called for each of two users, on one server. If the test can't make an export work, it
 // prints a line to add here, and a release waits for that.
 fn set_up_users(name: Str) -> Customer {
@@ -169,7 +172,7 @@ fn set_up_users(name: Str) -> Customer {
   listed = copy admin.send(Server.patterns.list())[0]
   _ = admin.send(Server.patterns.update(listed.id, pattern_edit(listed.pattern, calls_on([1]))))
   _ = admin.send(Server.patterns.update(listed.id, pattern_edit(calls_on([1]), listed.pattern)))
-  admin.send(Server.patterns.delete(add_pattern([1, 2])))
+  admin.send(Server.patterns.delete(add_pattern(days_of_deleted_pattern)))
   admin.send(Server.time_zone.set(Seen.of("UTC"), "Pacific/Honolulu"))
   admin.send(Server.time_zone.set(Seen.of("Pacific/Honolulu"), "UTC"))
   Customer {
@@ -278,8 +281,17 @@ fn leave_a_callback_ticked(rep: TestClient, id: Text, seen: Seen<CurrentTry>) {
 
 // ## The request search
 
+// An add doesn't return the pattern's id, so the search can replay the set-up's delete only if it
+// finds a pattern just like that one, in its place in the list. The first test can't have that,
+// since it would take a pattern that one user's set-up leaves behind for a leak to the other.
+fn set_up_for_search(name: Str) -> Customer {
+  customer = set_up_users(name)
+  _ = add_pattern(days_of_deleted_pattern)
+  customer
+}
+
 // A seed takes several minutes, so this searches with eight, where --thorough would use 128.
 test "no request breaks a rule" with scenarios {
   set_time_limit(20m)
-  request_search.run(play_with_a_pattern, request_search.Seed(each(0..8)), set_up_users)
+  request_search.run(play_with_a_pattern, request_search.Seed(each(0..8)), set_up_for_search)
 }
