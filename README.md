@@ -93,7 +93,7 @@ Everything on the page is only tested, and so are the lists and dates that the s
 The proofs take the store's word for how tables behave, sign-in's for who is calling, and the Unicode library's for which texts differ only in case. They say nothing of a request that panics, which saves nothing. The proof about full days relies on no saved step having been done early. Each request is proved to keep that true, and a new release checks it of the rows that it starts with.
 
 ## Working on it
-`stet prove --thorough` proves the claims, and `stet test --thorough --scripts` runs the tests, one of which needs Python 3. Together they take about 20 minutes from cold, so while you work, run one file's tests, as in `stet test src/today.tests`. Run `stet accept` after changing a saved type.
+`stet prove --thorough` proves the claims, and `stet test --thorough --scripts` runs the tests, one of which needs Python 3. Together they take 15 to 30 minutes from cold, so while you work, run one file's tests, as in `stet test src/today.tests`. Run `stet accept` after changing a saved type.
 
 - src/calendar.stet, run.stet, callback.stet and workload.stet are the planning, as pure functions. Start there. plan.stet gathers one rep's plan from the saved rows.
 - src/state.stet, plan_rules.stet and prospect_rules.stet have the saved data and its rules, and access.stet says who may see what.

@@ -6,10 +6,11 @@ import ../share/pattern { Channel, StepIndex }
 import ./access { Desk }
 import ./calendar { Workday }
 import ./old_screens { current_try_of }
-import ./plan { Plan, PlannedRun }
+import ./plan { Plan }
 import ./prospects { Contact }
 import ./run { Run }
 import ./state { Prospect, State }
+import ./workload { PlannedRun }
 
 pub data ShownStep {
   key index: StepIndex,

@@ -2,8 +2,9 @@
 import time { Date }
 import ./calendar { Calendar, Workday }
 import ./patterns { ListedPattern }
-import ./plan { Plan, PlannedRun }
+import ./plan { Plan }
 import ./state { State }
+import ./workload { PlannedRun }
 
 // Of a day's steps and callbacks, `done` have been ticked, and `late` are overdue or shifted by a
 // step that is.

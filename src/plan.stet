@@ -7,13 +7,10 @@ import ../share/pattern { Pattern }
 import ./calendar { Calendar, Workday }
 import ./run { Day, Run }
 import ./state { State, TryKey }
-import ./workload { Workload }
+import ./workload { PlannedRun, Workload }
 
 // `runs` has those that may take a place today or later. Earlier tries come first.
 pub data Plan { calendar: Calendar, today: Day, runs: List<PlannedRun>, workload: Workload }
-
-// A prospect's run, or if it has a `try_id`, one of their earlier tries.
-pub data PlannedRun { id: Text, try_id: Text? = none, run: Run }
 
 // Whether it has this rep's limit, and from today on counts each of their steps and callbacks once.
 pub spec fn Plan.is_true_to(self, db: State, rep_id: Str) -> Bool {
@@ -33,11 +30,9 @@ pub fn Plan.new(db: State, rep_id: Str, now: Moment) -> Plan {
   proof same_total(earlier.entry_list(), db.tries.entries(), key => key.0 == rep_id, workday)
   proof same_total(present.entry_list(), db.runs.entries(), key => key.0 == rep_id, workday)
 
-  workload =
-    Workload(db.limits.get(rep_id) else 0, earlier.values() + present.values(), calendar, workday)
-  var runs = List<PlannedRun>()
-  for (_, id, try_id), run in take earlier { runs.push(PlannedRun { id, try_id, run }) }
-  for (_, id), run in take present { runs.push(PlannedRun { id, run }) }
+  runs = earlier.map((key, run) => PlannedRun { id: key.1, try_id: key.2, run })
+    + present.map((key, run) => PlannedRun { id: key.1, run })
+  workload = Workload(db.limits.get(rep_id) else 0, runs, calendar, workday)
   Plan { calendar, today, runs, workload }
 }
 

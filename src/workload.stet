@@ -5,21 +5,24 @@ import ./run { Run }
 // A limit of 0 pauses a rep's starts. Nobody makes 500 calls a day, so more is likely a slip.
 pub type DailyLimit = Int where 0 <= it <= 500, "Choose a limit from 0 to 500."
 
+// A prospect's run, or if it has a `try_id`, one of their earlier tries.
+pub data PlannedRun { id: Text, try_id: Text? = none, run: Run }
+
 // `booked` has the day of each step and callback, so a day is there once for each place taken.
 pub type Workload { pub readonly limit: DailyLimit, booked: List<Workday> }
 
 pub fn Workload.new(
   limit: DailyLimit,
-  runs: [Run],
+  runs: [PlannedRun],
   calendar: Calendar,
   today: Workday,
 ) -> Workload {
   claim result.limit == limit
   claim every day: Workday {
-    result.load(day) == runs.sum(run => run.places_on(calendar, day, today))
+    result.load(day) == runs.sum(it => it.run.places_on(calendar, day, today))
   }
 
-  Workload { limit, booked: runs.flat_map(run => run.booked_days(calendar, today)) }
+  Workload { limit, booked: runs.flat_map(it => it.run.booked_days(calendar, today)) }
 }
 
 pub fn Workload.load(self, day: Workday) -> Size { @booked.count(it => it == day) }
